@@ -1,0 +1,41 @@
+# Notes
+
+## Open questions
+The brief leaves these open. Each says what the app does today.
+
+1. **What makes a cancellation the oldest?** The day on which the visit should have happened, and not the day on which staff typed it in. If that ties too, the one that was recorded first wins.
+2. **Is the order binding?** Nearly. A liaison can pass over a family that comes first, but only by giving a reason, which stays on the record.
+3. **Where do families with no chances go?** To the top, since none is the fewest. That includes those past their deadline, and those who haven't ticked anything. So a family can move up by ticking less, at the risk of getting nothing.
+4. **Can a visit be made up after its deadline?** Yes, since it stays owed. Such a session doesn't count as a chance, and the visit is marked as late.
+5. **What if a family is owed several visits?** Each is ranked by its own deadline, and needs a session of its own.
+6. **What's a place?** Room for one family's visit, however many people come.
+
+## Who may see and do what
+| Person | Sees | Does |
+|-|-|-|
+| Relative | Their own family's details and visits, and the spare sessions | Ticks the sessions that they can travel to, and gives back a place |
+| Staff | Every family, visit and session, and the queue | Adds families, invites relatives, records canceled visits, lists and cancels sessions, ticks for a family that phones, and records whether a replacement took place |
+| Liaison | The same | Also gives places and takes them back, and withdraws and reopens visits |
+| Admin | The same | Also invites staff and gives out roles |
+
+## Rules that must always hold
+1. Relatives see only their own family's visits.
+2. A session never has more families than places, even if two people fill its last place at once.
+3. Those with the fewest chances left come first, and ties go to the oldest cancellation.
+4. A visit stays owed past its deadline. It's only settled when staff record that its replacement took place, or a liaison withdraws it. It's never deleted.
+5. A visit's original date and its deadline never change, even if its replacement is canceled.
+6. Only a liaison gives a place, and only at a session that the family has ticked, and that hasn't started.
+7. Nobody is left holding a place at a canceled session.
+8. A family never has two places at one session.
+9. A session's day and time never change, since families have ticked it for those.
+10. Only a family's own relatives, or staff, change its ticks.
+11. Whatever happens to a visit is added to its history, which is never rewritten.
+
+## Other rules that a user would notice
+- A chance is a session that the family has ticked, on or before the deadline, that hasn't started, isn't canceled or full, and where the family has no place yet.
+- A visit is past its deadline from the day after it, by the prison's clock.
+- Nobody joins by themselves. Staff invite each relative to a family, and one person may be in several.
+- A family can't be owed two visits for the same day, so that two people can't record one closure twice.
+- A visit that's recorded wrongly is withdrawn and recorded again.
+- A booked visit is still owed until staff say that it took place.
+- Relatives aren't shown their position in the queue, the names of staff, or why a place was given out of turn. They can see that a session is full.
