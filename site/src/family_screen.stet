@@ -1,0 +1,32 @@
+// One family, as staff see it.
+import icons { Icon }
+import ../../src/families { Details }
+import ./family_forms { EditFamilyDialog }
+import ./layout { Shell }
+
+view FamilyScreen(id: Text) at "/families/{id}" in Shell {
+  live family = await Server.families.get(id)
+  var is_editing = false
+
+  <title>"{@family.name} family"</title>
+  <header>
+    <hgroup>
+      <h1>"{@family.name} family"</h1>
+      <FamilyFacts family={@family}/>
+    </hgroup>
+    <button on.click={@is_editing = true}>"Edit details"</button>
+  </header>
+  if @is_editing {
+    <EditFamilyDialog id={id} family={@family} on.close={@is_editing = false}/>
+  }
+}
+
+pub view FamilyFacts(family: Details) {
+  <p class="facts">
+    <span><Icon name={icons.user}/>"Visiting {family.prisoner} ({family.prison_number})"</span>
+    if not family.phone.is_blank() { <span><Icon name={icons.phone}/>{family.phone}</span> }
+    if not family.travel_note.is_blank() {
+      <span><Icon name={icons.bus}/>{family.travel_note}</span>
+    }
+  </p>
+}

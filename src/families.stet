@@ -1,0 +1,69 @@
+// The families that staff keep records for.
+import calls { Edit }
+import fields
+import unicode
+import server/backend { Tx, User }
+import server/private_rows { Private }
+import ./access
+import ./records { Family, Name, Note, Phone, PrisonNumber }
+import ./state { State }
+
+// What the page may see and set of a family.
+pub data Details {
+  name: Name,
+  prisoner: Name,
+  prison_number: PrisonNumber,
+  phone: Phone = "",
+  travel_note: Note = "",
+}
+
+pub data ListedFamily { key id: Text, family: Details }
+
+pub ListedFamily is fields.Fields
+
+pub fn details(db: State, user: User, id: Str) -> Details {
+  Family { name, prisoner, prison_number, phone, travel_note } = access.family(db, user, id)
+  Details { name, prisoner, prison_number, phone, travel_note }
+}
+
+export query list(user: User, db: State) -> List<ListedFamily> {
+  access.check_staff(user)
+  db.families.all().keys().map(id => ListedFamily { id, family: details(db, user, id) })
+}
+
+export query get(user: User, db: State, id: Text) -> Details {
+  access.check_staff(user)
+  details(db, user, id)
+}
+
+export mutation add(user: User, edit db: State, edit tx: Tx, family: Details) -> Text {
+  access.check_staff(user)
+  id = tx.new_id()
+  save(edit db, user, id, family)
+  id
+}
+
+export mutation update(user: User, edit db: State, id: Text, change: Edit<Details>) -> Details {
+  access.check_staff(user)
+  family = change.over(details(db, user, id))
+  save(edit db, user, id, family)
+  family
+}
+
+fn save(edit db: State, user: User, id: Str, entered: Details) {
+  Details { name, prisoner, prison_number, phone, travel_note } = entered
+  family = Family { name, prisoner, prison_number, phone, travel_note }
+  for other_id in db.families.all().keys() {
+    if other_id != id and is_repeat(access.family(db, user, other_id), family) {
+      fail calls.invalid("That family is already listed for this prisoner.", field: "name")
+    }
+  }
+
+  db.families.put(id, Private(id, family))
+}
+
+// Two households may visit one prisoner separately, so the number alone doesn't make a repeat.
+fn is_repeat(one: Family, other: Family) -> Bool {
+  unicode.name_key(one.prison_number) == unicode.name_key(other.prison_number)
+    and unicode.name_key(one.name) == unicode.name_key(other.name)
+}

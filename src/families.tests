@@ -1,0 +1,46 @@
+import test_tabs { css }
+import server/scenarios
+import ./account { signed_in }
+import ./fixtures { add_family }
+import ./main { play }
+import ./people { invited }
+
+with scenarios
+
+test "staff add a family, correct it, and find it in the list" with test_tabs {
+  play(() => {
+    tab = invited("olu", :staff).0.open_tab("/families")
+    expect tab.has_text(css("main"), "No families yet.")
+    tab.click("Add a family")
+    tab.type("Family name", "Reyes")
+    tab.type("Person they visit", "Luis Reyes")
+    tab.type("Prison number", "A1")
+    tab.click("Add family")
+    expect tab.texts(css("h1")) == ["Reyes family"]
+
+    tab.click("Edit details")
+    tab.type("Phone", "555 0101")
+    tab.click("Save")
+    tab.click("Families")
+    expect tab.texts(css("tbody td"))[..4] == ["Reyes", "Luis Reyes", "A1", "555 0101"]
+  })
+}
+
+test "a family isn't listed twice, however its name is typed" {
+  play(() => {
+    admin = signed_in("admin")
+    _ = add_family(admin, "Reyes")
+    expect add_family(admin, " REYES ") fails e and e.message.contains("already listed")
+  })
+}
+
+test "an edit from an old screen doesn't undo someone else's" {
+  play(() => {
+    admin = signed_in("admin")
+    id = add_family(admin, "Reyes")
+    seen = admin.send(Server.families.get(id))
+    _ = admin.send(Server.families.update(id, Edit.of(seen, Details { ..seen, phone: "1" })))
+    late = Edit.of(seen, Details { ..seen, phone: "2" })
+    expect admin.send(Server.families.update(id, late)) fails e and e.code == "changed_elsewhere"
+  })
+}

@@ -1,0 +1,12 @@
+// What each rule in `State.rules` means. They look only at the rows that a change has touched.
+part of state
+
+fn is_by_staff(tx: Tx) -> Bool { tx.role >= Role.staff.rank() }
+
+fn names_are_own(before: State, after: State, tx: Tx) -> Bool {
+  is_by_staff(tx) or after.names.all_changes(before.names, (id, _, _) => id == tx.user_id)
+}
+
+fn staff_keep_families(before: State, after: State, tx: Tx) -> Bool {
+  after.families.all_changes(before.families, (id, _, row) => is_by_staff(tx) and row?.owner == id)
+}
