@@ -16,17 +16,19 @@ pub fn check_staff(user: User) {
 }
 
 // The only way for a query or a mutation to look inside a family's row.
-pub fn open<T>(user: User, stored: Private<T>) -> read T? {
+pub fn open<T>(db: State, user: User, stored: Private<T>) -> read T? {
   from stored
 
-  claim (result is not none) == (user.role >= Role.staff.rank())
+  // Relatives see only their own family's rows.
+  claim (result is not none)
+    == (user.role >= Role.staff.rank() or db.relatives.has((stored.owner, user.id)))
 
-  if not is_staff(user) { return none }
+  if not is_staff(user) and not db.relatives.has((stored.owner, user.id)) { return none }
   stored.read(private_rows.read_as(stored.owner))
 }
 
 // Someone else's family gets the same answer as one that doesn't exist.
 pub fn family(db: State, user: User, id: Str) -> Family {
   stored = db.families.get(id) else fail calls.not_found()
-  open(user, stored) else fail calls.not_found()
+  open(db, user, stored) else fail calls.not_found()
 }

@@ -31,11 +31,6 @@ export query list(user: User, db: State) -> List<ListedFamily> {
   db.families.all().keys().map(id => ListedFamily { id, family: details(db, user, id) })
 }
 
-export query get(user: User, db: State, id: Text) -> Details {
-  access.check_staff(user)
-  details(db, user, id)
-}
-
 export mutation add(user: User, edit db: State, edit tx: Tx, family: Details) -> Text {
   access.check_staff(user)
   id = tx.new_id()

@@ -38,7 +38,7 @@ test "an edit from an old screen doesn't undo someone else's" {
   play(() => {
     admin = signed_in("admin")
     id = add_family(admin, "Reyes")
-    seen = admin.send(Server.families.get(id))
+    seen = admin.send(Server.families.list())[0].family
     _ = admin.send(Server.families.update(id, Edit.of(seen, Details { ..seen, phone: "1" })))
     late = Edit.of(seen, Details { ..seen, phone: "2" })
     expect admin.send(Server.families.update(id, late)) fails e and e.code == "changed_elsewhere"

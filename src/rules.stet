@@ -10,3 +10,7 @@ fn names_are_own(before: State, after: State, tx: Tx) -> Bool {
 fn staff_keep_families(before: State, after: State, tx: Tx) -> Bool {
   after.families.all_changes(before.families, (id, _, row) => is_by_staff(tx) and row?.owner == id)
 }
+
+fn staff_choose_relatives(before: State, after: State, tx: Tx) -> Bool {
+  after.relatives.all_changes(before.relatives, (_, _, _) => is_by_staff(tx))
+}

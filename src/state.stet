@@ -13,9 +13,26 @@ import ./roles { Role }
 pub type State {
   pub names: store.Table<Text, Name> = store.Table(),  // by user id
   pub families: store.Table<Text, Private<Family>> = store.Table(),
+
+  // When each relative was added, by family and user.
+  pub relatives: store.Table<(Text, Text), Moment, store.InMemory, RelativeIndexes> = store.Table(),
 }
 
 pub State is store.Tables
+
+pub data RelativeIndexes { user: store.Index<Text> }
+
+pub RelativeIndexes is store.Indexes<(Text, Text), Moment> {
+  fn add_keys(edit self, key: (Text, Text), _added: Moment) { @user.add(key.1) }
+}
+
+pub fn State.families_of(self, user_id: Str) -> List<Text> {
+  @relatives.all_with_key(it => it.user, user_id).keys().map(key => key.0)
+}
+
+pub fn State.relatives_of(self, family_id: Str) -> List<Text> {
+  @relatives.all().under(family_id).keys().map(key => key.1)
+}
 
 pub const database = saved_state.Database<State>.new()
 
@@ -39,11 +56,15 @@ pub State is saved_state.Stored {
   // is saved. Each `proved require` also has `stet prove` show that no mutation breaks that rule.
   fn rules(before: State, after: State, edit tx: Tx) {
     // A new table won't compile until it's listed here. Give it a rule in rules.stet.
-    State { names: _, families: _ } = after
+    State { names: _, families: _, relatives: _ } = after
 
     tx.guard_rule("only staff can set someone else's name", names_are_own(before, after, tx))
 
     families = tx.keeps_rule("only staff change a family", staff_keep_families(before, after, tx))
     proved require families
+
+    relatives =
+      tx.keeps_rule("only staff choose relatives", staff_choose_relatives(before, after, tx))
+    proved require relatives
   }
 }

@@ -30,3 +30,8 @@ test "only staff change a family, and it stays" {
   expect not is_allowed(:admin, db => db.families.put("new", Private("reyes", reyes)))
   expect not is_allowed(:admin, db => db.families.remove("reyes"))
 }
+
+test "only staff choose relatives" {
+  expect is_allowed(:staff, db => db.relatives.put(("reyes", "bo"), Moment.epoch()))
+  expect not is_allowed(:relative, "bo", db => db.relatives.put(("reyes", "bo"), Moment.epoch()))
+}

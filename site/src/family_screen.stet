@@ -1,11 +1,16 @@
 // One family, as staff see it.
 import icons { Icon }
 import ../../src/families { Details }
+import ../../src/overview
+import ../../src/relatives
 import ./family_forms { EditFamilyDialog }
 import ./layout { Shell }
+import ./relatives_panel { RelativesPanel }
 
 view FamilyScreen(id: Text) at "/families/{id}" in Shell {
-  live family = await Server.families.get(id)
+  live shown = await Server.overview.of_family(id)
+  live accounts = await Server.relatives.list(id)
+  live family = @shown.family
   var is_editing = false
 
   <title>"{@family.name} family"</title>
@@ -16,6 +21,7 @@ view FamilyScreen(id: Text) at "/families/{id}" in Shell {
     </hgroup>
     <button on.click={@is_editing = true}>"Edit details"</button>
   </header>
+  <RelativesPanel family_id={id} listed={@accounts}/>
   if @is_editing {
     <EditFamilyDialog id={id} family={@family} on.close={@is_editing = false}/>
   }

@@ -1,4 +1,38 @@
-// The first screen.
+// The one screen that a relative needs.
+import widgets/tabs
+import ../../src/overview { Overview }
+import ./family_screen { FamilyFacts }
 import ./layout { Shell }
 
-view HomeScreen() at "/" in Shell { <h1>"Your visits"</h1> }
+view HomeScreen() at "/" in Shell {
+  live mine = await Server.overview.mine()
+  var chosen = 0
+
+  <title>"Your visits"</title>
+  if @mine.size > 1 {
+    shown = min(@chosen, @mine.size - 1)
+    <tabs.Tabs
+      id="families"
+      aria-label="Who you visit"
+      items={List.filled_by(@mine.size, i => Int(i))}
+      selected={shown}
+      on.select={@chosen = value}
+    >
+      view label(i) { "{@mine.get(i)?.family.prisoner else ""}" }
+    </tabs.Tabs>
+    <tabs.Panel id="families"><FamilyHome home={@mine[shown]} key={@mine[shown].id}/></tabs.Panel>
+  } else if @mine.first() is some(only) {
+    <FamilyHome home={only}/>
+  } else {
+    <p class="empty">"You aren't in a family yet. Ask the prison's family liaison to add you."</p>
+  }
+}
+
+view FamilyHome(home: Overview) {
+  <div class="stack family-home">
+    <hgroup>
+      <h1>"Your visits"</h1>
+      <FamilyFacts family={home.family}/>
+    </hgroup>
+  </div>
+}
