@@ -21,6 +21,16 @@
 .facts { display: flex; flex-wrap: wrap; gap: .25rem 1.25rem }
 .facts > span { display: inline-flex; align-items: center; gap: .4rem }
 
+/* Sessions */
+.tiles { display: grid; grid-template-columns: repeat(auto-fill, minmax(min(100%, 19rem), 1fr)); gap: .75rem; margin: 0; padding: 0; list-style: none }
+.tile { display: flex; align-items: center; gap: .9rem; height: 100%; padding: .8rem 1rem; border: 1px solid var(--border); border-radius: var(--radius); background: var(--card); color: inherit; font-weight: inherit; text-decoration: none }
+a.tile:hover { border-color: var(--primary) }
+.lines { display: grid; flex: 1; gap: .2rem; min-width: 0; overflow-wrap: anywhere }
+.lines small { color: var(--muted-foreground) }
+.leaf { display: grid; flex: none; width: 3rem; overflow: hidden; border: 1px solid var(--border); border-radius: .45rem; background: var(--background); text-align: center }
+.leaf > span { background: var(--primary); color: var(--primary-foreground); font-size: .68rem; font-weight: 600; letter-spacing: .06em; text-transform: uppercase }
+.leaf > b { font: 600 1.3rem/1.5 var(--font-heading) }
+
 /* Signing in */
 .sign-in { width: 100%; max-width: 24rem; margin-inline: auto }
 .signed-out { visibility: hidden }

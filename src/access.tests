@@ -2,7 +2,7 @@ import server/access_test { Customer }
 import server/scenarios { anonymous }
 import server/two_worlds
 import ./account { joined, signed_in }
-import ./fixtures { add_family, add_relative }
+import ./fixtures { add_family, add_relative, add_session }
 import ./main { play }
 import ./people { invited }
 
@@ -44,6 +44,7 @@ fn set_up_users(name: Str) -> Customer {
   (signed_out, admin) = (joined("old-{name}"), signed_in("admin"))
   family = add_family(admin, name)
   user = add_relative(admin, family, name)
+  _ = add_session(admin, name.size)  // The two users' names differ in length.
   expect signed_out.post("/_calls/sign_out", "").status() == 204
   ((clerk, _), (leaver, leaver_id)) =
     (invited("clerk-{name}", :staff), invited("left-{name}", :staff))
@@ -51,7 +52,8 @@ fn set_up_users(name: Str) -> Customer {
     people: [user],
     staff: [copy admin, copy clerk],  // They may see every user's data.
     staff_only: [
-      "/_calls/people/*", "/_calls/families/*", "/_calls/relatives/*", "/_calls/overview/of_family",
+      "/_calls/people/*", "/_calls/families/*", "/_calls/relatives/*", "/_calls/sessions/*",
+      "/_calls/session_sheet/*", "/_calls/overview/of_family",
     ],
     refused: [(signed_out, "/_calls/account/me"), (clerk, only_for_admins)],
     leavers: [(leaver, admin.new_call(Server.people.set_disabled(leaver_id, true)))],

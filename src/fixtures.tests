@@ -1,9 +1,15 @@
 // What the scenes share. Each starts on Monday, March 1, 2027, just after 09:00.
+import time { Date, TimeOfDay }
 import server/scenarios { Checkpoint, TestClient, anonymous, checkpoint }
 import ./account { mailed_code, signed_in }
 import ./families { Details }
 import ./relatives
 import ./reset
+import ./sessions { NewSession }
+
+pub const two_pm: TimeOfDay = TimeOfDay { hour: 14, minute: 0, second: 0, ms: 0 }
+
+pub fn march(day: Int) -> Date { Date { year: 2027, month: 3, day } }
 
 pub fn add_family(staff: TestClient, name: Str) -> Text {
   staff.send(Server.families.add(Details { name, prisoner: "Sam {name}", prison_number: "A1234" }))
@@ -18,4 +24,10 @@ pub fn add_relative(staff: TestClient, family_id: Str, name: Str) -> TestClient 
 pub fn accept_invitation(name: Str, since: Checkpoint) -> TestClient {
   anonymous().send(Server.reset.set_password(mailed_code(name, since), "a-password"))
   signed_in(name)
+}
+
+// Lists a session for 14:00 on a day in March.
+pub fn add_session(staff: TestClient, day: Int, places: Int = 1) -> Text {
+  new = NewSession { date: march(day), start: two_pm, room: "Hall", places }
+  staff.send(Server.sessions.add(new))[0]
 }

@@ -1,4 +1,5 @@
 // The rows that the server saves. A form shows the message that follows each `where`.
+import time { Date, TimeOfDay }
 
 pub type Name = Text
   where not it.is_blank() and it.char_count() <= 100, "Enter a name of up to 100 characters."
@@ -17,3 +18,18 @@ pub data Family {
   phone: Phone = "",
   travel_note: Note = "",
 }
+
+pub type Places = Int where 1 <= it <= 500, "Enter from 1 to 500 places."
+
+// A spare session. Its date and start are as the prison's clock shows them.
+pub data Session {
+  date: Date,
+  start: TimeOfDay,
+  starts_at: Moment,
+  room: Name,
+  places: Places,
+  why_canceled: Text? = none,
+}
+
+pub fn Session.is_canceled(self) -> Bool { @why_canceled is not none }
+pub fn Session.has_started(self, now: Moment) -> Bool { @starts_at <= now }

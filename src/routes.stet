@@ -8,6 +8,8 @@ import ./overview
 import ./people
 import ./relatives
 import ./reset
+import ./session_sheet
+import ./sessions
 import ./state { database }
 
 // To keep one user from filling the server, add `calls_per_tenant` (`stet doc OVERLOAD`).
@@ -25,6 +27,8 @@ pub fn add(edit router: backend.Router) {
   people.add_routes(edit router)
   relatives.add_routes(edit router)
   reset.add_routes(edit router)
+  session_sheet.add_routes(edit router)
+  sessions.add_routes(edit router)
   backend.add_sign_out(edit router, database)
   router.background(() => account_mail.send_codes(database))
   router.background(() => account_mail.send_links(database))

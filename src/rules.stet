@@ -14,3 +14,11 @@ fn staff_keep_families(before: State, after: State, tx: Tx) -> Bool {
 fn staff_choose_relatives(before: State, after: State, tx: Tx) -> Bool {
   after.relatives.all_changes(before.relatives, (_, _, _) => is_by_staff(tx))
 }
+
+fn sessions_keep_their_time(before: State, after: State, tx: Tx) -> Bool {
+  after.sessions.all_changes(before.sessions, (_, old_row, new_row) => {
+    now = new_row else return false
+    was = old_row else return is_by_staff(tx)
+    is_by_staff(tx) and (now.date, now.start, now.starts_at) == (was.date, was.start, was.starts_at)
+  })
+}

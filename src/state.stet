@@ -2,17 +2,19 @@
 // the reply is sent.
 part rules
 
+import calls
 import server/members
 import server/private_rows { Private }
 import server/saved_state { Tx }
 import server/store
-import ./records { Family, Name }
+import ./records { Family, Name, Session }
 import ./roles { Role }
 
 // The owner of each private row is the id of the family that it's about.
 pub type State {
   pub names: store.Table<Text, Name> = store.Table(),  // by user id
   pub families: store.Table<Text, Private<Family>> = store.Table(),
+  pub sessions: store.Table<Text, Session, store.InMemory, SessionIndexes> = store.Table(),
 
   // When each relative was added, by family and user.
   pub relatives: store.Table<(Text, Text), Moment, store.InMemory, RelativeIndexes> = store.Table(),
@@ -25,6 +27,14 @@ pub data RelativeIndexes { user: store.Index<Text> }
 pub RelativeIndexes is store.Indexes<(Text, Text), Moment> {
   fn add_keys(edit self, key: (Text, Text), _added: Moment) { @user.add(key.1) }
 }
+
+pub data SessionIndexes { starts_at: store.Index<Moment> }
+
+pub SessionIndexes is store.Indexes<Text, Session> {
+  fn add_keys(edit self, _id: Text, session: Session) { @starts_at.add(session.starts_at) }
+}
+
+pub fn State.session(self, id: Str) -> Session { @sessions.get(id) else fail calls.not_found() }
 
 pub fn State.families_of(self, user_id: Str) -> List<Text> {
   @relatives.all_with_key(it => it.user, user_id).keys().map(key => key.0)
@@ -56,7 +66,7 @@ pub State is saved_state.Stored {
   // is saved. Each `proved require` also has `stet prove` show that no mutation breaks that rule.
   fn rules(before: State, after: State, edit tx: Tx) {
     // A new table won't compile until it's listed here. Give it a rule in rules.stet.
-    State { names: _, families: _, relatives: _ } = after
+    State { names: _, families: _, sessions: _, relatives: _ } = after
 
     tx.guard_rule("only staff can set someone else's name", names_are_own(before, after, tx))
 
@@ -66,5 +76,11 @@ pub State is saved_state.Stored {
     relatives =
       tx.keeps_rule("only staff choose relatives", staff_choose_relatives(before, after, tx))
     proved require relatives
+
+    sessions = tx.keeps_rule(
+      "only staff change a session, and never its time",
+      sessions_keep_their_time(before, after, tx),
+    )
+    proved require sessions
   }
 }

@@ -9,6 +9,8 @@ import ./home_screen
 import ./layout { Porch }
 import ./people_screen
 import ./reset_screens
+import ./session_screen
+import ./sessions_screen
 import ./sign_in { SignInForm }
 
 // The page's settings, which an ordinary app leaves as they are.

@@ -59,6 +59,10 @@ view StaffNav() {
   live section = router.segments().first() else ""
 
   <nav>
+    <a href="/sessions" aria-current={if @section == "sessions" { "page" }}>
+      <Icon name={icons.calendar_days}/>
+      "Sessions"
+    </a>
     <a href="/families" aria-current={if @section == "families" { "page" }}>
       <Icon name={icons.users}/>
       "Families"

@@ -1,4 +1,6 @@
 // Small views that several screens use.
+import locale
+import time { Date }
 import widgets/dialog
 
 // An input and its label. If what's typed is refused, Stet puts the reason after the label, inside
@@ -25,4 +27,12 @@ pub view FormButtons(accept: Str, is_destructive: Bool = false, on.close) {
       {accept}
     </button>
   </footer>
+}
+
+// A leaf from a calendar. The date is always written out beside it, so screen readers skip this.
+pub view DateTile(date: Date) {
+  <span class="leaf" aria-hidden="true">
+    <span>{locale.month_name(date.month, short: true)}</span>
+    <b>"{date.day}"</b>
+  </span>
 }

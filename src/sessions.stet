@@ -1,0 +1,80 @@
+// The spare sessions that staff list.
+import calls { Edit }
+import time { Date, TimeOfDay }
+import unicode
+import zone { LocalTime }
+import server/backend { Now, ServerZone, Tx, User }
+import ./access
+import ./records { Name, Places, Session }
+import ./slots { Slot }
+import ./state { State }
+
+pub data Listing { slot: Slot, places: Places }
+
+pub fn listing(db: State, id: Str, now: Moment) -> Listing {
+  Listing { slot: slots.slot(db, id, now), places: db.session(id).places }
+}
+
+// Gives the earliest first.
+export query list(user: User, db: State, now: Now) -> List<Listing> {
+  access.check_staff(user)
+  db.sessions.all_by(it => it.starts_at).keys().map(id => listing(db, id, now))
+}
+
+pub type Weeks = Int where 1 <= it <= 12, "Choose from 1 to 12 weeks."
+pub data NewSession { date: Date, start: TimeOfDay, room: Name, places: Places, weeks: Weeks = 1 }
+
+// Lists one session for each week, all at the same time by the prison's clock.
+export mutation add(
+  user: User,
+  edit db: State,
+  edit tx: Tx,
+  here: ServerZone,
+  new: NewSession,
+) -> List<Text> {
+  access.check_staff(user)
+  var ids = List<Text>()
+  for week in 0..new.weeks {
+    date = new.date.plus_days(7 * week) else fail calls.invalid("Check the year.", field: "date")
+    starts_at = match here.to_moment(LocalTime { date, time: new.start }) {
+      :unique(moment) | :ambiguous(moment, _) | :skipped(_, moment) => moment
+    }
+
+    session = Session { date, start: new.start, starts_at, room: new.room, places: new.places }
+    if session.has_started(tx.now) {
+      fail calls.invalid("That time has already passed.", field: "date")
+    }
+
+    id = tx.new_id()
+    check_room_is_free(db, id, session)
+    db.sessions.insert(id, session)
+    ids.push(id)
+  }
+
+  ids
+}
+
+// What can be changed about a session once families may have ticked it.
+pub data Setup { room: Name, places: Places }
+
+export mutation update(user: User, edit db: State, id: Text, change: Edit<Setup>) -> Setup {
+  access.check_staff(user)
+  saved = db.session(id)
+  setup = change.over(Setup { room: saved.room, places: saved.places })
+  session = Session { ..saved, room: setup.room, places: setup.places }
+  if session.is_canceled() { fail calls.invalid("This session has been canceled.") }
+  check_room_is_free(db, id, session)
+  db.sessions.put(id, session)
+  setup
+}
+
+// A session that was listed twice would double the room's places, and each family's chances.
+fn check_room_is_free(db: State, id: Str, session: Session) {
+  room = unicode.name_key(session.room)
+  for row in db.sessions.all_with_key(it => it.starts_at, session.starts_at) {
+    other = row.value()
+    if row.key() != id and not other.is_canceled() and unicode.name_key(other.room) == room {
+      fail calls.invalid("That room already has a session at that time.", field: "room")
+    }
+  }
+}

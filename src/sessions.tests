@@ -1,0 +1,53 @@
+import test_tabs { css }
+import server/scenarios { kill, start, wait }
+import ./account { signed_in }
+import ./fixtures { add_session }
+import ./main { play }
+
+with scenarios
+
+test "staff list a weekly session, and change one week's places" with test_tabs {
+  play(() => {
+    tab = signed_in("admin").open_tab("/sessions")
+    expect tab.is_visible("There are no upcoming sessions.")
+    tab.click("List a session")
+    tab.type("Day", "2027-02-27")
+    tab.type("Places", "3")
+    tab.type("Weeks in a row", "2")
+    tab.click("List it")
+    expect tab.is_visible("That time has already passed.")
+    tab.type("Day", "2027-03-07")
+    tab.click("List it")
+    expect tab.texts(css(".tile strong")) == ["Sun, Mar 7 at 2:00 PM", "Sun, Mar 14 at 2:00 PM"]
+
+    tab.click("Sun, Mar 14 at 2:00 PM")
+    tab.click("Edit")
+    tab.type("Places", "1")
+    tab.click("Save")
+    tab.click("Sessions")
+    expect tab.texts(css(".tile strong + small"))
+      == ["Visits hall · 3 places", "Visits hall · 1 place"]
+  })
+}
+
+test "a room isn't listed twice for the same time" {
+  play(() => {
+    admin = signed_in("admin")
+    _ = add_session(admin, 6)
+    expect add_session(admin, 6) fails e
+      and e.message == "That room already has a session at that time."
+  })
+}
+
+test "a session starts by the prison's clock" {
+  play(() => {
+    kill()
+    start(["TZ=EAT-3"])  // It's now just after 12:00 there.
+    admin = signed_in("admin")
+    _ = add_session(admin, 1)
+    wait(110m)
+    expect admin.send(Server.sessions.list())[0].slot.phase is :upcoming
+    wait(10m)
+    expect admin.send(Server.sessions.list())[0].slot.phase is :started
+  })
+}
