@@ -31,6 +31,10 @@ a.tile:hover { border-color: var(--primary) }
 .leaf > span { background: var(--primary); color: var(--primary-foreground); font-size: .68rem; font-weight: 600; letter-spacing: .06em; text-transform: uppercase }
 .leaf > b { font: 600 1.3rem/1.5 var(--font-heading) }
 
+.ticks .tile { cursor: pointer }
+.ticks .tile:has(:checked) { border-color: var(--primary); background: var(--selected) }
+.ticks input { flex: none; width: 1.5rem; height: 1.5rem }
+
 /* Signing in */
 .sign-in { width: 100%; max-width: 24rem; margin-inline: auto }
 .signed-out { visibility: hidden }

@@ -30,5 +30,6 @@ pub fn open<T>(db: State, user: User, stored: Private<T>) -> read T? {
 // Someone else's family gets the same answer as one that doesn't exist.
 pub fn family(db: State, user: User, id: Str) -> Family {
   stored = db.families.get(id) else fail calls.not_found()
+  if stored.owner != id { panic("a family is saved under its own id") }
   open(db, user, stored) else fail calls.not_found()
 }

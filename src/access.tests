@@ -5,14 +5,17 @@ import ./account { joined, signed_in }
 import ./fixtures { add_family, add_relative, add_session }
 import ./main { play }
 import ./people { invited }
+import ./ticks
+import ./sessions
 
 // This fails if a user can see or change what's another's, or use what's only for staff. It finds
 // each export by itself.
 test "each route keeps users apart" with scenarios {
   set_time_limit(5m)
-  access_test.run(play, set_up_users, [
+  access_test.run(play_with_sessions, set_up_users, [
     :shared("/_calls/account/join"),
     :shared("/_calls/reset/*"),
+    :shared_input("/_calls/ticks/set", "session_id"),  // Every family is offered every session.
   ])
 }
 
@@ -29,6 +32,8 @@ test "only staff can tell what a member's email address is" with scenarios {
       () => admin.post_call(Server.people.invite("Ann", "ann@example.com", :relative)),
       () => admin.post_call(Server.people.invite("Ann", "amy@example.com", :relative)),
     )
+
+    for outsider in [bo, anonymous()] { expect add_session(outsider, 9) fails _ }
   })
 }
 
@@ -38,13 +43,22 @@ const only_for_admins = """
   /_calls/people/set_disabled
   """
 
+// The sessions are the prison's and not any family's, so they're listed before the users come.
+fn play_with_sessions(scene: fn()) {
+  play(() => {
+    for day in [6, 7] { _ = add_session(signed_in("admin"), day, places: 20) }
+    scene()
+  })
+}
+
 // This is called for each of two users, on one server. If the test can't make an export work, it
 // prints a line to add here, and a release waits for that.
 fn set_up_users(name: Str) -> Customer {
   (signed_out, admin) = (joined("old-{name}"), signed_in("admin"))
   family = add_family(admin, name)
   user = add_relative(admin, family, name)
-  _ = add_session(admin, name.size)  // The two users' names differ in length.
+  session = admin.send(Server.sessions.list())[0].slot.id
+  user.send(Server.ticks.set(session, family, true))
   expect signed_out.post("/_calls/sign_out", "").status() == 204
   ((clerk, _), (leaver, leaver_id)) =
     (invited("clerk-{name}", :staff), invited("left-{name}", :staff))

@@ -22,3 +22,11 @@ fn sessions_keep_their_time(before: State, after: State, tx: Tx) -> Bool {
     is_by_staff(tx) and (now.date, now.start, now.starts_at) == (was.date, was.start, was.starts_at)
   })
 }
+
+fn acts_for(before: State, tx: Tx, family_id: Str) -> Bool {
+  is_by_staff(tx) or before.relatives.has((family_id, tx.user_id))
+}
+
+fn ticks_are_own(before: State, after: State, tx: Tx) -> Bool {
+  after.ticks.all_changes(before.ticks, (key, _, _) => acts_for(before, tx, key.0))
+}

@@ -3,7 +3,7 @@ import calls { Edit }
 import time { Date, TimeOfDay }
 import unicode
 import zone { LocalTime }
-import server/backend { Now, ServerZone, Tx, User }
+import server/backend { Now, ServerZone, Staff, Tx, User }
 import ./access
 import ./records { Name, Places, Session }
 import ./slots { Slot }
@@ -26,13 +26,12 @@ pub data NewSession { date: Date, start: TimeOfDay, room: Name, places: Places, 
 
 // Lists one session for each week, all at the same time by the prison's clock.
 export mutation add(
-  user: User,
+  _: Staff,
   edit db: State,
   edit tx: Tx,
   here: ServerZone,
   new: NewSession,
 ) -> List<Text> {
-  access.check_staff(user)
   var ids = List<Text>()
   for week in 0..new.weeks {
     date = new.date.plus_days(7 * week) else fail calls.invalid("Check the year.", field: "date")

@@ -18,6 +18,9 @@ pub type State {
 
   // When each relative was added, by family and user.
   pub relatives: store.Table<(Text, Text), Moment, store.InMemory, RelativeIndexes> = store.Table(),
+
+  // When each family said that it can travel to a session, by family and session.
+  pub ticks: store.Table<(Text, Text), Moment> = store.Table(),
 }
 
 pub State is store.Tables
@@ -35,6 +38,12 @@ pub SessionIndexes is store.Indexes<Text, Session> {
 }
 
 pub fn State.session(self, id: Str) -> Session { @sessions.get(id) else fail calls.not_found() }
+
+// The sessions that haven't started or been canceled, soonest first.
+pub fn State.upcoming_sessions(self, now: Moment) -> List<Text> {
+  ids = @sessions.all_by(it => it.starts_at).after(now).keys()
+  ids.filter(id => @sessions.get(id) is some(session) and not session.is_canceled())
+}
 
 pub fn State.families_of(self, user_id: Str) -> List<Text> {
   @relatives.all_with_key(it => it.user, user_id).keys().map(key => key.0)
@@ -66,7 +75,7 @@ pub State is saved_state.Stored {
   // is saved. Each `proved require` also has `stet prove` show that no mutation breaks that rule.
   fn rules(before: State, after: State, edit tx: Tx) {
     // A new table won't compile until it's listed here. Give it a rule in rules.stet.
-    State { names: _, families: _, sessions: _, relatives: _ } = after
+    State { names: _, families: _, sessions: _, relatives: _, ticks: _ } = after
 
     tx.guard_rule("only staff can set someone else's name", names_are_own(before, after, tx))
 
@@ -82,5 +91,9 @@ pub State is saved_state.Stored {
       sessions_keep_their_time(before, after, tx),
     )
     proved require sessions
+
+    ticks =
+      tx.keeps_rule("only a family or staff change its ticks", ticks_are_own(before, after, tx))
+    proved require ticks
   }
 }

@@ -18,6 +18,8 @@ fn sample_state() -> State {
   var sample = State {}
   sample.families.insert("reyes", Private("reyes", reyes))
   sample.sessions.insert("open", session_on(6))
+  sample.relatives.insert(("reyes", "ana"), Moment.epoch())
+  sample.ticks.insert(("reyes", "open"), Moment.epoch())
   sample
 }
 
@@ -56,4 +58,10 @@ test "only staff change a session, and never its time" {
   )
   expect not is_allowed(:admin, db => db.sessions.put("open", session_on(7)))
   expect not is_allowed(:admin, db => db.sessions.remove("open"))
+}
+
+test "only a family or staff change its ticks" {
+  expect is_allowed(:relative, "ana", db => db.ticks.remove(("reyes", "open")))
+  expect is_allowed(:staff, "olu", db => db.ticks.remove(("reyes", "open")))
+  expect not is_allowed(:relative, "bo", db => db.ticks.remove(("reyes", "open")))
 }

@@ -6,6 +6,7 @@ import ../../src/relatives
 import ./family_forms { EditFamilyDialog }
 import ./layout { Shell }
 import ./relatives_panel { RelativesPanel }
+import ./tick_list { TickList }
 
 view FamilyScreen(id: Text) at "/families/{id}" in Shell {
   live shown = await Server.overview.of_family(id)
@@ -21,6 +22,13 @@ view FamilyScreen(id: Text) at "/families/{id}" in Shell {
     </hgroup>
     <button on.click={@is_editing = true}>"Edit details"</button>
   </header>
+  <section>
+    <hgroup>
+      <h2>"Sessions they can travel to"</h2>
+      <p>"If the family phones or writes, tick for them here."</p>
+    </hgroup>
+    <TickList family_id={id} choices={@shown.choices}/>
+  </section>
   <RelativesPanel family_id={id} listed={@accounts}/>
   if @is_editing {
     <EditFamilyDialog id={id} family={@family} on.close={@is_editing = false}/>

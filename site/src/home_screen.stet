@@ -3,6 +3,7 @@ import widgets/tabs
 import ../../src/overview { Overview }
 import ./family_screen { FamilyFacts }
 import ./layout { Shell }
+import ./tick_list { TickList }
 
 view HomeScreen() at "/" in Shell {
   live mine = await Server.overview.mine()
@@ -34,5 +35,12 @@ view FamilyHome(home: Overview) {
       <h1>"Your visits"</h1>
       <FamilyFacts family={home.family}/>
     </hgroup>
+    <hgroup>
+      <h2>"Which sessions can you travel to?"</h2>
+      <p>
+        "Tick every one that you could manage. A tick isn't a booking, so please don't travel until your visit says “Booked”."
+      </p>
+    </hgroup>
+    <TickList family_id={home.id} choices={home.choices}/>
   </div>
 }

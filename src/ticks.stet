@@ -1,0 +1,35 @@
+// The sessions that each family can travel to.
+import calls
+import server/backend { Tx, User }
+import ./access
+import ./slots { Slot }
+import ./state { State }
+
+// An upcoming session, as one family sees it.
+pub data Choice { slot: Slot, is_ticked: Bool }
+
+pub fn choices(db: State, user: User, family_id: Str, now: Moment) -> List<Choice> {
+  _ = access.family(db, user, family_id)
+  db.upcoming_sessions(now)
+    .map(id => Choice { slot: slots.slot(db, id, now), is_ticked: db.ticks.has((family_id, id)) })
+}
+
+export mutation set(
+  user: User,
+  edit db: State,
+  edit tx: Tx,
+  session_id: Text,
+  family_id: Text,
+  is_ticked: Bool,
+) {
+  _ = access.family(db, user, family_id)
+  session = db.session(session_id)
+  if session.is_canceled() { fail calls.invalid("That session has been canceled.") }
+  if session.has_started(tx.now) { fail calls.invalid("That session has already started.") }
+
+  if is_ticked {
+    db.ticks.put((family_id, session_id), tx.now)
+  } else {
+    db.ticks.remove((family_id, session_id))
+  }
+}

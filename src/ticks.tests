@@ -1,0 +1,51 @@
+import test_tabs { css }
+import server/scenarios { becomes_true, wait }
+import ./account { signed_in }
+import ./fixtures { add_family, add_relative, add_session }
+import ./main { play }
+
+with scenarios
+
+const saturday = "Can travel on Sat, Mar 6 at 2:00 PM"
+
+test "a relative's tick reaches staff, who can change it for them" with test_tabs {
+  play(() => {
+    admin = signed_in("admin")
+    (reyes, novak) = (add_family(admin, "Reyes"), add_family(admin, "Novak"))
+    _ = (add_session(admin, 9), add_session(admin, 6))
+    (home, office) =
+      (add_relative(admin, reyes, "ana").open_tab("/"), admin.open_tab("/families/{reyes}"))
+    expect home.texts(css(".ticks strong")) == ["Sat, Mar 6 at 2:00 PM", "Tue, Mar 9 at 2:00 PM"]
+    home.click(saturday)
+    expect becomes_true(15s, () => office.is_checked(saturday))
+    expect not admin.open_tab("/families/{novak}").is_checked(saturday)
+    office.click(saturday)
+    expect becomes_true(15s, () => not home.is_checked(saturday))
+  })
+}
+
+test "a tick that can't be saved goes back, and says so" with test_tabs {
+  play(() => {
+    admin = signed_in("admin")
+    _ = add_session(admin, 6)
+    home = add_relative(admin, add_family(admin, "Reyes"), "ana").open_tab("/")
+    home.set_network(:offline)
+    home.click(saturday)
+    expect home.is_checked(saturday)
+    wait(1m)
+    expect not home.is_checked(saturday) and home.has_text(css("body"), "can't be reached")
+  })
+}
+
+test "nobody ticks for another family, or for a session that has started" {
+  play(() => {
+    admin = signed_in("admin")
+    (reyes, novak, today) =
+      (add_family(admin, "Reyes"), add_family(admin, "Novak"), add_session(admin, 1))
+    ana = add_relative(admin, reyes, "ana")
+    expect ana.send(Server.ticks.set(today, novak, true)) fails e and e.kind is :not_found
+    wait(5h)
+    expect ana.send(Server.ticks.set(today, reyes, true)) fails e
+      and e.message == "That session has already started."
+  })
+}
