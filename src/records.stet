@@ -33,3 +33,42 @@ pub data Session {
 
 pub fn Session.is_canceled(self) -> Bool { @why_canceled is not none }
 pub fn Session.has_started(self, now: Moment) -> Bool { @starts_at <= now }
+
+pub type Reason = Text
+  where not it.is_blank() and it.char_count() <= 300, "Give a reason, in up to 300 characters."
+
+// A visit is owed while it's waiting or booked. Nothing here depends on the date, so a deadline
+// that passes can't settle one.
+pub type Status = waiting | booked(session_id: Text) | made_up(session_id: Text) | withdrawn
+
+pub type Step =
+  | recorded
+  | place_given
+  | place_taken_back
+  | place_given_back
+  | session_canceled
+  | missed
+  | made_up
+  | withdrawn
+  | reopened
+
+pub data Event { step: Step, at: Moment, user_id: Text, session_id: Text?, note: Text }
+
+// A visit that the prison canceled. `original_date` is the day on which it should have happened.
+pub data Visit {
+  original_date: Date,
+  deadline: Date,
+  reason: Reason,
+  status: Status = :waiting,
+  history: List<Event>,
+}
+
+pub fn Visit.is_owed(self) -> Bool { @status is :waiting | :booked(_) }
+
+// The session in which this visit takes up a place.
+pub fn Visit.session_id(self) -> Text? {
+  match @status {
+    :booked(id) | :made_up(id) => id
+    :waiting | :withdrawn => none
+  }
+}

@@ -2,6 +2,7 @@
 part of state
 
 fn is_by_staff(tx: Tx) -> Bool { tx.role >= Role.staff.rank() }
+fn is_by_liaison(tx: Tx) -> Bool { tx.role >= Role.liaison.rank() }
 
 fn names_are_own(before: State, after: State, tx: Tx) -> Bool {
   is_by_staff(tx) or after.names.all_changes(before.names, (id, _, _) => id == tx.user_id)
@@ -29,4 +30,75 @@ fn acts_for(before: State, tx: Tx, family_id: Str) -> Bool {
 
 fn ticks_are_own(before: State, after: State, tx: Tx) -> Bool {
   after.ticks.all_changes(before.ticks, (key, _, _) => acts_for(before, tx, key.0))
+}
+
+// ## Visits
+
+// The rules have to read every family's visits. Nothing else may call this (see main.stet).
+fn inside(stored: Private<Visit>) -> Visit {
+  stored.read(private_rows.read_as(stored.owner)) else panic("an owner can read their own row")
+}
+
+fn visits_keep_dates(before: State, after: State) -> Bool {
+  after.visits.all_changes(before.visits, (_, old_row, new_row) => {
+    stored = new_row else return false
+    earlier = old_row else return true
+    (was, now) = (inside(earlier), inside(stored))
+    stored.owner == earlier.owner
+      and now.original_date == was.original_date
+      and now.deadline == was.deadline
+  })
+}
+
+fn steps_are_allowed(before: State, after: State, tx: Tx) -> Bool {
+  after.visits.all_changes(before.visits, (_, old_row, new_row) => {
+    stored = new_row else return false
+    status = inside(stored).status
+    earlier = old_row else return is_by_staff(tx) and status is :waiting
+    may_move(before, tx, stored.owner, inside(earlier).status, status)
+  })
+}
+
+fn may_move(before: State, tx: Tx, family_id: Str, from: Status, to: Status) -> Bool {
+  match (from, to) {
+    (:waiting, :booked(id)) => is_by_liaison(tx)
+      and before.ticks.has((family_id, id))
+      and before.sessions.get(id) is some(session)
+      and tx.now < session.starts_at
+    (:booked(booked_id), :made_up(id)) => is_by_staff(tx)
+      and id == booked_id
+      and before.sessions.get(id) is some(session)
+      and tx.now >= session.starts_at
+    (:booked(_), :waiting) => acts_for(before, tx, family_id)
+    (:waiting, :withdrawn) | (:withdrawn, :waiting) | (:made_up(_), :waiting) => is_by_liaison(tx)
+    else => from == to and is_by_staff(tx)
+  }
+}
+
+fn history_only_grows(before: State, after: State) -> Bool {
+  after.visits.all_changes(before.visits, (_, old_row, new_row) => {
+    stored = new_row else return false
+    earlier = old_row else return true
+    (was, now) = (inside(earlier), inside(stored))
+    has_grown = now.history.size > was.history.size
+    now.history.starts_with(was.history) and (has_grown or now.status == was.status)
+  })
+}
+
+// ## Places
+
+// A session can be overfilled by giving a place in it, or by cutting its places or canceling it.
+fn places_suffice(before: State, after: State) -> Bool {
+  after.sessions.all_changes(before.sessions, (id, _, _) => everyone_fits(after, id))
+    and after.visits.all_new_values(
+      before.visits,
+      stored => inside(stored).session_id(),
+      session_id => if session_id is some(id) { everyone_fits(after, id) } else { true },
+    )
+}
+
+fn everyone_fits(db: State, session_id: Str) -> Bool {
+  session = db.sessions.get(session_id) else return false
+  limit: Int = if session.why_canceled is none { session.places } else { 0 }
+  db.places_taken(session_id) <= limit
 }

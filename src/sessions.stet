@@ -45,6 +45,7 @@ export mutation add(
     }
 
     id = tx.new_id()
+    if db.places_taken(id) > 0 { panic("nobody has a place at a new session") }
     check_room_is_free(db, id, session)
     db.sessions.insert(id, session)
     ids.push(id)
@@ -62,6 +63,11 @@ export mutation update(user: User, edit db: State, id: Text, change: Edit<Setup>
   setup = change.over(Setup { room: saved.room, places: saved.places })
   session = Session { ..saved, room: setup.room, places: setup.places }
   if session.is_canceled() { fail calls.invalid("This session has been canceled.") }
+  taken = db.places_taken(id)
+  if session.places < taken {
+    fail calls.invalid("{taken} families already have a place here.", field: "places")
+  }
+
   check_room_is_free(db, id, session)
   db.sessions.put(id, session)
   setup

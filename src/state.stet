@@ -7,13 +7,14 @@ import server/members
 import server/private_rows { Private }
 import server/saved_state { Tx }
 import server/store
-import ./records { Family, Name, Session }
+import ./records { Family, Name, Session, Status, Visit }
 import ./roles { Role }
 
 // The owner of each private row is the id of the family that it's about.
 pub type State {
   pub names: store.Table<Text, Name> = store.Table(),  // by user id
   pub families: store.Table<Text, Private<Family>> = store.Table(),
+  pub visits: store.Table<Text, Private<Visit>, store.InMemory, VisitIndexes> = store.Table(),
   pub sessions: store.Table<Text, Session, store.InMemory, SessionIndexes> = store.Table(),
 
   // When each relative was added, by family and user.
@@ -35,6 +36,33 @@ pub data SessionIndexes { starts_at: store.Index<Moment> }
 
 pub SessionIndexes is store.Indexes<Text, Session> {
   fn add_keys(edit self, _id: Text, session: Session) { @starts_at.add(session.starts_at) }
+}
+
+pub data VisitIndexes {
+  family: store.Index<Text>,
+  owed: store.Index<Text>,  // The ids of the visits that are still owed.
+  session: store.Index<Text>,
+  place: store.Index<(Text, Text)>,  // by family and session
+}
+
+pub VisitIndexes is store.Indexes<Text, Private<Visit>> {
+  fn add_keys(edit self, id: Text, stored: Private<Visit>) {
+    visit = stored.read_for_index(@session)
+    @family.add(stored.owner)
+    if visit.is_owed() { @owed.add(id) }
+    if visit.session_id() is some(session_id) {
+      @session.add(session_id)
+      @place.add_unique((stored.owner, session_id))
+    }
+  }
+}
+
+pub fn State.places_taken(self, session_id: Str) -> Int {
+  @visits.count_by(it => it.session, session_id)
+}
+
+pub fn State.has_place(self, family_id: Str, session_id: Str) -> Bool {
+  @visits.count_by(it => it.place, (family_id, session_id)) > 0
 }
 
 pub fn State.session(self, id: Str) -> Session { @sessions.get(id) else fail calls.not_found() }
@@ -75,7 +103,7 @@ pub State is saved_state.Stored {
   // is saved. Each `proved require` also has `stet prove` show that no mutation breaks that rule.
   fn rules(before: State, after: State, edit tx: Tx) {
     // A new table won't compile until it's listed here. Give it a rule in rules.stet.
-    State { names: _, families: _, sessions: _, relatives: _, ticks: _ } = after
+    State { names: _, families: _, visits: _, sessions: _, relatives: _, ticks: _ } = after
 
     tx.guard_rule("only staff can set someone else's name", names_are_own(before, after, tx))
 
@@ -95,5 +123,20 @@ pub State is saved_state.Stored {
     ticks =
       tx.keeps_rule("only a family or staff change its ticks", ticks_are_own(before, after, tx))
     proved require ticks
+
+    dates = tx.keeps_rule("a visit keeps its family and dates", visits_keep_dates(before, after))
+    proved require dates
+
+    steps = tx.keeps_rule("a visit takes only allowed steps", steps_are_allowed(before, after, tx))
+    proved require steps
+
+    history = tx.keeps_rule("each step is added to the history", history_only_grows(before, after))
+    proved require history
+  }
+
+  // These are proved too, and a release tests them on the rows that it starts with.
+  fn invariants(before: State, after: State, edit checks: saved_state.Checks) {
+    places = checks.keeps_rule("no session is overfilled", places_suffice(before, after))
+    proved require places
   }
 }

@@ -1,8 +1,17 @@
 // These tests break each rule on purpose. The mutations never do, so nothing else would notice if
 // one were weakened or removed.
 import ./fixtures { march, two_pm }
+import ./records { Event }
 
 const reyes = Family { name: "Reyes", prisoner: "Luis Reyes", prison_number: "A1" }
+
+const event = Event {
+  step: :recorded,
+  at: Moment.epoch(),
+  user_id: "olu",
+  session_id: none,
+  note: "",
+}
 
 fn session_on(day: Int, places: Int = 1) -> Session {
   Session {
@@ -14,13 +23,44 @@ fn session_on(day: Int, places: Int = 1) -> Session {
   }
 }
 
+// It's March 2. The Reyes family is waiting, and has ticked the sessions of March 1 and 6. The
+// Novak family was booked for March 1.
 fn sample_state() -> State {
   var sample = State {}
   sample.families.insert("reyes", Private("reyes", reyes))
   sample.sessions.insert("open", session_on(6))
   sample.relatives.insert(("reyes", "ana"), Moment.epoch())
   sample.ticks.insert(("reyes", "open"), Moment.epoch())
+  sample.sessions.insert("unticked", session_on(7))
+  sample.sessions.insert("past", session_on(1, places: 2))
+  sample.ticks.insert(("reyes", "past"), Moment.epoch())
+  sample.visits.insert("waiting", Private("reyes", visit_that_is(:waiting)))
+  sample.visits.insert("booked", Private("novak", visit_that_is(:booked("past"))))
+  sample.relatives.insert(("novak", "nia"), Moment.epoch())
   sample
+}
+
+fn visit_that_is(status: Status) -> Visit {
+  Visit {
+    original_date: march(1),
+    deadline: march(1),
+    reason: "Lockdown",
+    status,
+    history: [event],
+  }
+}
+
+// Edits a visit without any of the mutations' checks, and adds to its history.
+fn force(edit db: State, id: Str, change: fn(edit Visit)) {
+  stored = db.visits.get(id) else panic("it's in the sample")
+  var visit = inside(stored)
+  visit.history.push(event)
+  change(edit visit)
+  db.visits.put(id, Private(stored.owner, visit))
+}
+
+fn move(edit db: State, id: Str, status: Status) {
+  force(edit db, id, visit => { visit.status = status })
 }
 
 // Returns whether the rules let someone make this edit to the sample.
@@ -64,4 +104,80 @@ test "only a family or staff change its ticks" {
   expect is_allowed(:relative, "ana", db => db.ticks.remove(("reyes", "open")))
   expect is_allowed(:staff, "olu", db => db.ticks.remove(("reyes", "open")))
   expect not is_allowed(:relative, "bo", db => db.ticks.remove(("reyes", "open")))
+}
+
+test "only staff record a visit, and it starts out waiting" {
+  expect is_allowed(:staff, db => db.visits.put("new", Private("reyes", visit_that_is(:waiting))))
+  expect not is_allowed(
+    :relative,
+    db => db.visits.put("new", Private("reyes", visit_that_is(:waiting))),
+  )
+  expect not is_allowed(
+    :admin,
+    db => db.visits.put("new", Private("reyes", visit_that_is(:withdrawn))),
+  )
+}
+
+test "a visit stays, with its family, original date and deadline" {
+  expect is_allowed(:admin, db => force(edit db, "waiting", _ => {}))
+  expect not is_allowed(:admin, db => db.visits.remove("waiting"))
+  expect not is_allowed(:admin, db => force(edit db, "waiting", visit => {
+    visit.original_date = march(2)
+  }))
+
+  expect not is_allowed(:admin, db => force(edit db, "waiting", visit => {
+    visit.deadline = march(9)
+  }))
+
+  expect not is_allowed(
+    :admin,
+    db => db.visits.put("waiting", Private("novak", visit_that_is(:waiting))),
+  )
+}
+
+test "only a liaison gives a place, at a ticked session that hasn't started" {
+  expect is_allowed(:liaison, db => move(edit db, "waiting", :booked("open")))
+  expect not is_allowed(
+    each(Role.relative, Role.staff),
+    db => move(edit db, "waiting", :booked("open")),
+  )
+  expect not is_allowed(:liaison, db => move(edit db, "waiting", :booked(each("unticked", "past"))))
+}
+
+test "a visit is only settled by taking place, or by a liaison" {
+  expect is_allowed(:staff, db => move(edit db, "booked", :made_up("past")))
+  expect not is_allowed(:relative, "nia", db => move(edit db, "booked", :made_up("past")))
+  expect not is_allowed(:admin, db => move(edit db, "waiting", :made_up("past")))
+  expect is_allowed(:liaison, db => move(edit db, "waiting", :withdrawn))
+  expect not is_allowed(:staff, db => move(edit db, "waiting", :withdrawn))
+}
+
+test "only a family or staff give up its place" {
+  expect is_allowed(:relative, "nia", db => move(edit db, "booked", :waiting))
+  expect not is_allowed(:relative, "ana", db => move(edit db, "booked", :waiting))
+}
+
+test "each step is added to a visit's history" {
+  expect not is_allowed(:admin, db => force(edit db, "waiting", visit => {
+    visit.history[0].note = "Edited"
+  }))
+
+  expect not is_allowed(
+    :admin,
+    db => db.visits.put("waiting", Private("reyes", visit_that_is(:withdrawn))),
+  )
+}
+
+test "no session has more families than places, and a canceled one has none" {
+  var full = sample_state()
+  move(edit full, "waiting", :booked("past"))
+  expect places_suffice(sample_state(), full)
+
+  var crowded = copy full, shrunk = copy full
+  crowded.visits.put("third", Private("adler", visit_that_is(:made_up("past"))))
+  shrunk.sessions.put("past", session_on(1, places: 1))
+  for after in [crowded, shrunk] { expect not places_suffice(full, after) }
+
+  canceled = Session { ..session_on(1), why_canceled: "Flood" }
+  expect not is_allowed(:admin, db => db.sessions.put("past", canceled))
 }
