@@ -15,6 +15,7 @@
 .form-dialog > h2 { margin-block-end: 1rem }
 .short-form { max-width: 36rem }
 .pair { display: grid; grid-template-columns: repeat(auto-fit, minmax(11rem, 1fr)); gap: 1rem }
+.presets { margin-block-start: .3rem; font-size: .9em }
 .hint { display: block; margin-block-start: .3rem }
 
 /* A line of facts, each with its icon */
@@ -34,6 +35,16 @@ a.tile:hover { border-color: var(--primary) }
 .ticks .tile { cursor: pointer }
 .ticks .tile:has(:checked) { border-color: var(--primary); background: var(--selected) }
 .ticks input { flex: none; width: 1.5rem; height: 1.5rem }
+
+/* A family's visits */
+.visits { display: grid; grid-template-columns: repeat(auto-fill, minmax(min(100%, 24rem), 1fr)); gap: 1rem; margin-block: 0; padding: 0; list-style: none }
+.visits:empty { display: none }
+.visit { display: flex; flex-direction: column; align-items: start; gap: .6rem; padding: 1rem 1.25rem; border: 1px solid var(--border); border-radius: var(--radius); background: var(--card); overflow-wrap: anywhere }
+.visit[data-stage=booked] { border-color: var(--primary); background: var(--selected) }
+.visit > header { display: flex; justify-content: space-between; align-items: center; gap: 1rem; width: 100% }
+.visit h3 { font: 500 1rem var(--font-sans); color: var(--muted-foreground) }
+.visit > footer { display: grid; width: 100%; margin-block-start: auto; padding-block-start: .6rem; border-block-start: 1px solid var(--border); color: var(--muted-foreground); font-size: .92em }
+.headline { font: 600 1.35rem/1.25 var(--font-heading) }
 
 /* Signing in */
 .sign-in { width: 100%; max-width: 24rem; margin-inline: auto }

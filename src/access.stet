@@ -3,7 +3,7 @@
 import calls
 import server/backend { User }
 import server/private_rows { Private }
-import ./records { Family }
+import ./records { Family, Visit }
 import ./roles { Role }
 import ./state { State }
 
@@ -32,4 +32,10 @@ pub fn family(db: State, user: User, id: Str) -> Family {
   stored = db.families.get(id) else fail calls.not_found()
   if stored.owner != id { panic("a family is saved under its own id") }
   open(db, user, stored) else fail calls.not_found()
+}
+
+// Returns the id of the visit's family, and the visit.
+pub fn visit(db: State, user: User, id: Str) -> (Text, Visit) {
+  stored = db.visits.get(id) else fail calls.not_found()
+  (stored.owner, open(db, user, stored) else fail calls.not_found())
 }

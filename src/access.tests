@@ -2,7 +2,7 @@ import server/access_test { Customer }
 import server/scenarios { anonymous }
 import server/two_worlds
 import ./account { joined, signed_in }
-import ./fixtures { add_family, add_relative, add_session }
+import ./fixtures { add_family, add_relative, add_session, add_visits }
 import ./main { play }
 import ./people { invited }
 import ./ticks
@@ -59,6 +59,7 @@ fn set_up_users(name: Str) -> Customer {
   user = add_relative(admin, family, name)
   session = admin.send(Server.sessions.list())[0].slot.id
   user.send(Server.ticks.set(session, family, true))
+  _ = add_visits(admin, [family, add_family(admin, "{name}-cousins")])
   expect signed_out.post("/_calls/sign_out", "").status() == 204
   ((clerk, _), (leaver, leaver_id)) =
     (invited("clerk-{name}", :staff), invited("left-{name}", :staff))
@@ -66,8 +67,8 @@ fn set_up_users(name: Str) -> Customer {
     people: [user],
     staff: [copy admin, copy clerk],  // They may see every user's data.
     staff_only: [
-      "/_calls/people/*", "/_calls/families/*", "/_calls/relatives/*", "/_calls/sessions/*",
-      "/_calls/session_sheet/*", "/_calls/overview/of_family",
+      "/_calls/people/*", "/_calls/families/*", "/_calls/relatives/*", "/_calls/visits/*",
+      "/_calls/sessions/*", "/_calls/session_sheet/*", "/_calls/overview/of_family",
     ],
     refused: [(signed_out, "/_calls/account/me"), (clerk, only_for_admins)],
     leavers: [(leaver, admin.new_call(Server.people.set_disabled(leaver_id, true)))],

@@ -6,9 +6,11 @@ import ./families { Details }
 import ./relatives
 import ./reset
 import ./sessions { NewSession }
+import ./visits { Closure }
 
 pub const two_pm: TimeOfDay = TimeOfDay { hour: 14, minute: 0, second: 0, ms: 0 }
 
+pub fn february(day: Int) -> Date { Date { year: 2027, month: 2, day } }
 pub fn march(day: Int) -> Date { Date { year: 2027, month: 3, day } }
 
 pub fn add_family(staff: TestClient, name: Str) -> Text {
@@ -30,4 +32,19 @@ pub fn accept_invitation(name: Str, since: Checkpoint) -> TestClient {
 pub fn add_session(staff: TestClient, day: Int, places: Int = 1) -> Text {
   new = NewSession { date: march(day), start: two_pm, room: "Hall", places }
   staff.send(Server.sessions.add(new))[0]
+}
+
+// Records a visit that was canceled on a day in February, and is due by a day in March.
+pub fn add_visit(staff: TestClient, family_id: Text, canceled: Int = 20, due: Int = 20) -> Text {
+  add_visits(staff, [family_id], canceled, due)[0]
+}
+
+pub fn add_visits(
+  staff: TestClient,
+  family_ids: List<Text>,
+  canceled: Int = 20,
+  due: Int = 20,
+) -> List<Text> {
+  closure = Closure { original_date: february(canceled), deadline: march(due), reason: "Lockdown" }
+  staff.send(Server.visits.record(family_ids, closure))
 }

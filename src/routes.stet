@@ -12,6 +12,7 @@ import ./session_sheet
 import ./sessions
 import ./state { database }
 import ./ticks
+import ./visits
 
 // To keep one user from filling the server, add `calls_per_tenant` (`stet doc OVERLOAD`).
 pub fn config() -> http.Config {
@@ -31,6 +32,7 @@ pub fn add(edit router: backend.Router) {
   session_sheet.add_routes(edit router)
   sessions.add_routes(edit router)
   ticks.add_routes(edit router)
+  visits.add_routes(edit router)
   backend.add_sign_out(edit router, database)
   router.background(() => account_mail.send_codes(database))
   router.background(() => account_mail.send_links(database))

@@ -57,6 +57,10 @@ pub VisitIndexes is store.Indexes<Text, Private<Visit>> {
   }
 }
 
+pub fn State.visits_of(self, family_id: Str) -> List<Text> {
+  @visits.all_with_key(it => it.family, family_id).keys()
+}
+
 pub fn State.places_taken(self, session_id: Str) -> Int {
   @visits.count_by(it => it.session, session_id)
 }

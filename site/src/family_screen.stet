@@ -7,6 +7,7 @@ import ./family_forms { EditFamilyDialog }
 import ./layout { Shell }
 import ./relatives_panel { RelativesPanel }
 import ./tick_list { TickList }
+import ./visit_parts { VisitCard }
 
 view FamilyScreen(id: Text) at "/families/{id}" in Shell {
   live shown = await Server.overview.of_family(id)
@@ -21,7 +22,14 @@ view FamilyScreen(id: Text) at "/families/{id}" in Shell {
       <FamilyFacts family={@family}/>
     </hgroup>
     <button on.click={@is_editing = true}>"Edit details"</button>
+    <a class="button primary" href="/record?family={id}">"Record a canceled visit"</a>
   </header>
+  if @shown.visits.is_empty() {
+    <p class="empty">"None of this family's visits has been canceled."</p>
+  }
+  <ul class="visits">
+    for visit in @shown.visits.sorted_by(it => not it.is_owed) { <VisitCard visit={visit}/> }
+  </ul>
   <section>
     <hgroup>
       <h2>"Sessions they can travel to"</h2>

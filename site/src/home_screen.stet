@@ -4,6 +4,8 @@ import ../../src/overview { Overview }
 import ./family_screen { FamilyFacts }
 import ./layout { Shell }
 import ./tick_list { TickList }
+import ./visit_parts { VisitCard }
+import ./words
 
 view HomeScreen() at "/" in Shell {
   live mine = await Server.overview.mine()
@@ -30,11 +32,22 @@ view HomeScreen() at "/" in Shell {
 }
 
 view FamilyHome(home: Overview) {
+  live owed = home.visits.filter(visit => visit.is_owed)
+
   <div class="stack family-home">
     <hgroup>
-      <h1>"Your visits"</h1>
+      <h1>
+        if @owed.is_empty() {
+          "No visits are owed to you"
+        } else {
+          "You're owed {words.visits(@owed.size)}"
+        }
+      </h1>
       <FamilyFacts family={home.family}/>
     </hgroup>
+    <ul class="visits">
+      for visit in @owed { <VisitCard visit={visit}/> }
+    </ul>
     <hgroup>
       <h2>"Which sessions can you travel to?"</h2>
       <p>

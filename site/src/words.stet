@@ -2,6 +2,7 @@
 import locale
 import time { Date }
 import ../../src/slots { Slot }
+import ../../src/summaries { Summary }
 
 pub fn weekday(date: Date) -> Text { locale.weekday_name(date.weekday(), short: true) }
 
@@ -10,3 +11,15 @@ pub fn day(date: Date) -> Text { "{weekday(date)}, {locale.date(date, :month_and
 pub fn when(slot: Slot) -> Text { "{day(slot.date)} at {locale.time(slot.start)}" }
 
 pub fn places(count: Int) -> Text { count.with_noun("place", "places") }
+pub fn visits(count: Int) -> Text { count.with_noun("visit", "visits") }
+
+pub fn time_left(visit: Summary) -> Text {
+  days = visit.days_left.abs().with_noun("day", "days")
+  if visit.days_left < 0 {
+    "{days} overdue"
+  } else if visit.days_left == 0 {
+    "Due today"
+  } else {
+    "{days} left"
+  }
+}

@@ -1,0 +1,99 @@
+// The form that records a closure, for all the families whose visits it canceled.
+import locale
+import router
+import text_search
+import time { Date }
+import widgets/combobox { MultiSelect, Option }
+import widgets/toasts
+import ../../src/families { ListedFamily }
+import ../../src/visits
+import ./family_forms { NewFamilyDialog }
+import ./layout { Shell }
+import ./parts { Field, FormButtons }
+import ./words
+
+fn option(listed: ListedFamily) -> Option {
+  family = listed.family
+  Option { value: listed.id, label: "{family.name} ({family.prisoner}, {family.prison_number})" }
+}
+
+view RecordScreen(family: Text? = none) at "/record" in Shell {
+  live listed = await Server.families.list()
+  live options = @listed.map(option).sorted_by(it => it.label)
+  var chosen: List<Text> = if family is some(id) { [id] } else { [] }
+  var search = ""
+  var is_adding_family = false
+
+  <title>"Record canceled visits"</title>
+  <hgroup>
+    <h1>"Record canceled visits"</h1>
+    <p>"Each family will be owed one visit. The two dates can't be changed afterward."</p>
+  </hgroup>
+  <form
+    class="card short-form"
+    on.submit={
+      // allow(unchecked-edit): This only adds visits, and its date starts as today's.
+      ids = await Server.visits.record(@chosen, form)
+      toasts.show("Recorded {words.visits(ids.size)} as owed.", kind: :success)
+      router.push("/")
+    }
+  >
+    <div>
+      <label for="whose">"Whose visits were canceled?"</label>
+      <MultiSelect
+        id="whose"
+        placeholder="Name or prison number"
+        chosen={@chosen.filter_map(
+          id => @options.first_where(it => it.value == id).map(it => copy it)
+        )}
+        options={@options.filter(it => text_search.contains(it.label, @search))}
+        on.search={@search = value}
+        on.change={@chosen = value.map(it => it.value)}
+      />
+      <button type="button" class="link hint" on.click={@is_adding_family = true}>
+        "Add a family that isn't listed"
+      </button>
+    </div>
+    <DateFields/>
+    <Field label="Reason" hint="The families will read this." name="reason" required/>
+    <FormButtons accept="Record as owed" on.close={router.return_to("/")}/>
+  </form>
+  if @is_adding_family {
+    <NewFamilyDialog
+      on.add={
+        @chosen.push(value)
+        @is_adding_family = false
+      }
+      on.close={@is_adding_family = false}
+    />
+  }
+}
+
+view DateFields() {
+  var original_date: Date? = locale.local_date(Clock.now())
+  var deadline: Date? = none
+
+  <div class="pair">
+    <Field
+      label="Day of the canceled visits"
+      name="original_date"
+      type="date"
+      value={edit @original_date}
+      required
+    />
+    <div>
+      <Field label="Make them up by" name="deadline" type="date" value={edit @deadline} required/>
+      <div class="row presets">
+        for weeks in [2, 4, 8] {
+          <button
+            type="button"
+            class="link"
+            on.click={@deadline = @original_date?.plus_days(7 * weeks)}
+          >
+            "{weeks} weeks"
+          </button>
+        }
+      </div>
+    </div>
+  </div>
+}

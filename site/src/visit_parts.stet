@@ -1,0 +1,50 @@
+// How a visit is shown in lists.
+import locale
+import ../../src/summaries { Stage, Summary }
+import ./words
+
+pub table stage_name(stage: Stage) -> Str {
+  :waiting    => "Waiting"
+  :booked     => "Booked"
+  :to_confirm => "To confirm"
+  :made_up    => "Made up"
+  :withdrawn  => "Withdrawn"
+}
+
+table stage_tone(stage: Stage) -> Literal {
+  :waiting               => "warning"
+  :booked or :to_confirm => "primary"
+  :made_up               => "success"
+  :withdrawn             => "muted"
+}
+
+pub view StageBadge(stage: Stage) {
+  <span class="badge {stage_tone(stage)}">{stage_name(stage)}</span>
+}
+
+pub view Deadline(visit: Summary) {
+  <span class="deadline">
+    "Due by {locale.date(visit.deadline)}"
+    if visit.is_owed {
+      " · " <span class.danger={visit.is_overdue}>{words.time_left(visit)}</span>
+    }
+  </span>
+}
+
+// One of a family's visits, as they or staff see it.
+pub view VisitCard(visit: Summary, children: view()) {
+  <li class="visit" data-stage={visit.stage.name}>
+    <header>
+      <h3>"For the visit of {locale.date(visit.original_date)}"</h3>
+      <StageBadge stage={visit.stage}/>
+    </header>
+    if visit.replacement is some(slot) {
+      <p class="headline">"{words.when(slot)}, {slot.room}"</p>
+    }
+    children()
+    <footer>
+      <span>"Canceled: {visit.reason}"</span>
+      <Deadline visit={visit}/>
+    </footer>
+  </li>
+}

@@ -1,0 +1,58 @@
+// A visit as every screen shows it. Relatives are sent these, so they say nothing of other
+// families.
+import time { Date }
+import server/backend { User }
+import ./access
+import ./families { Details }
+import ./prison_time { PrisonTime }
+import ./records { Visit }
+import ./slots { Slot }
+import ./state { State }
+
+// A booked visit is `to_confirm` from when its session starts until staff say how it went.
+pub type Stage = waiting | booked | to_confirm | made_up | withdrawn
+
+pub data Summary {
+  key id: Text,
+  family_id: Text,
+  family: Details,
+  original_date: Date,
+  deadline: Date,
+  days_left: Int,
+  reason: Text,
+  stage: Stage,
+  is_owed: Bool,
+  is_overdue: Bool,
+  replacement: Slot?,
+}
+
+pub fn summary(db: State, user: User, id: Str, clock: PrisonTime) -> Summary {
+  (family_id, visit) = access.visit(db, user, id)
+  Summary {
+    id,
+    family_id,
+    family: families.details(db, user, family_id),
+    original_date: visit.original_date,
+    deadline: visit.deadline,
+    days_left: time.days_between(clock.today, visit.deadline),
+    reason: visit.reason,
+    stage: stage(db, visit, clock.now),
+    is_owed: visit.is_owed(),
+    is_overdue: visit.is_owed() and visit.deadline < clock.today,
+    replacement: visit.session_id().map(session_id => slots.slot(db, session_id, clock.now)),
+  }
+}
+
+// Gives the oldest cancellation first.
+pub fn all_of(db: State, user: User, ids: [Text], clock: PrisonTime) -> List<Summary> {
+  ids.map(id => summary(db, user, id, clock)).sorted_by(visit => visit.original_date)
+}
+
+fn stage(db: State, visit: Visit, now: Moment) -> Stage {
+  match visit.status {
+    :waiting => :waiting
+    :booked(id) => if db.session(id).has_started(now) { :to_confirm } else { :booked }
+    :made_up(_) => :made_up
+    :withdrawn => :withdrawn
+  }
+}

@@ -1,0 +1,71 @@
+// Recording the visits that the prison has canceled.
+import calls
+import time { Date }
+import server/backend { Tx, User }
+import server/private_rows { Private }
+import ./access
+import ./records { Event, Reason, Visit }
+import ./state { State }
+
+pub data Closure { original_date: Date, deadline: Date, reason: Reason }
+
+// Dates can't be changed later, and a mistyped year would decide a family's turn.
+const most_days_away = 5 * 365
+
+// Records a visit for each of the families, or for none of them, and returns the visits' ids.
+export mutation record(
+  user: User,
+  edit db: State,
+  edit tx: Tx,
+  family_ids: List<Text>,
+  closure: Closure,
+) -> List<Text> {
+  access.check_staff(user)
+  check_dates(closure, time.date(tx.now))
+  if family_ids.is_empty() { fail calls.invalid("Choose at least one family.") }
+
+  Closure { original_date, deadline, reason } = closure
+  event = Event { step: :recorded, at: tx.now, user_id: user.id, session_id: none, note: "" }
+  visit = Visit { original_date, deadline, reason, history: [event] }
+  var ids = List<Text>()
+  for family_id in family_ids {
+    // The loop only adds copies of this visit, and leaves the saved ones alone.
+    invariant every key: Text {
+      identical(db.visits.row(key), (old db).visits.row(key))
+        or ((old db).visits.row(key) is none
+          and db.visits.row(key) is some(added)
+          and identical(added, Private(added.owner, visit)))
+    }
+
+    check_not_recorded(db, user, family_id, original_date)
+    id = tx.new_id()
+    db.visits.insert(id, Private(family_id, visit))
+    ids.push(id)
+  }
+
+  ids
+}
+
+fn check_dates(closure: Closure, today: Date) {
+  if time.days_between(today, closure.original_date).abs() > most_days_away {
+    fail calls.invalid("Check the year.", field: "original_date")
+  }
+
+  if closure.deadline < closure.original_date {
+    fail calls.invalid("The deadline can't be before the canceled visit.", field: "deadline")
+  }
+
+  if time.days_between(today, closure.deadline) > most_days_away {
+    fail calls.invalid("Check the year.", field: "deadline")
+  }
+}
+
+fn check_not_recorded(db: State, user: User, family_id: Str, day: Date) {
+  family = access.family(db, user, family_id)
+  for id in db.visits_of(family_id) {
+    (_, other) = access.visit(db, user, id)
+    if other.original_date == day and other.status is not :withdrawn {
+      fail calls.invalid("The {family.name} family's visit on that day is already on the record.")
+    }
+  }
+}

@@ -1,0 +1,72 @@
+import test_tabs { css }
+import server/scenarios { kill, start, wait }
+import ./account { signed_in }
+import ./fixtures { add_family, add_relative, add_visit, february, march }
+import ./main { play }
+import ./overview
+
+with scenarios
+
+test "staff record a closure for two families, and each sees its own visit" with test_tabs {
+  play(() => {
+    admin = signed_in("admin")
+    (reyes, _) = (add_family(admin, "Reyes"), add_family(admin, "Novak"))
+    ana = add_relative(admin, reyes, "ana")
+    expect ana.open_tab("/").is_visible("No visits are owed to you")
+
+    office = admin.open_tab("/record?family={reyes}")
+    office.type("Whose visits were canceled?", "nov")
+    office.click("Novak (Sam Novak, A1234)")
+    office.type("Day of the canceled visits", "2027-02-20")
+    office.click("4 weeks")
+    office.type("Reason", "Flood")
+    office.click("Record as owed")
+    expect office.is_visible("Recorded 2 visits as owed.")
+
+    home = ana.open_tab("/")
+    expect home.texts(css("h1, h3")) == ["You're owed 1 visit", "For the visit of Feb 20, 2027"]
+    expect home.texts(css(".visit footer > span"))
+      == ["Canceled: Flood", "Due by Mar 20, 2027 · 19 days left"]
+  })
+}
+
+test "a visit stays owed past its deadline, by the prison's calendar" with test_tabs {
+  play(() => {
+    kill()
+    start(["TZ=EAT-3"])  // It's now just after 12:00 there.
+    admin = signed_in("admin")
+    reyes = add_family(admin, "Reyes")
+    (ana, _) = (add_relative(admin, reyes, "ana"), add_visit(admin, reyes, due: 1))
+    wait(11h)
+    expect not ana.send(Server.overview.mine())[0].visits[0].is_overdue
+    wait(1h)
+    home = ana.open_tab("/")
+    expect home.is_visible("You're owed 1 visit")
+      and home.texts(css(".danger")) == ["1 day overdue"]
+  })
+}
+
+test "a closure that repeats one family's visit is recorded for nobody" {
+  play(() => {
+    admin = signed_in("admin")
+    (reyes, novak) = (add_family(admin, "Reyes"), add_family(admin, "Novak"))
+    _ = add_visit(admin, reyes, canceled: 20)
+    closure = Closure { original_date: february(20), deadline: march(9), reason: "Flood" }
+    expect admin.send(Server.visits.record([novak, each(reyes, novak)], closure)) fails e
+      and e.message.contains("is already on the record")
+    expect admin.send(Server.overview.of_family(novak)).visits.is_empty()
+    expect admin.send(Server.visits.record([], closure)) fails e
+      and e.message == "Choose at least one family."
+  })
+}
+
+test "dates that can't be right are refused" {
+  fine = Closure { original_date: february(20), deadline: february(20), reason: "Flood" }
+  check_dates(fine, march(1))
+  (long_ago, far_off) =
+    (Date { year: 27, month: 2, day: 20 }, Date { year: 2207, month: 3, day: 1 })
+  expect check_dates(Closure { ..fine, original_date: long_ago }, march(1)) fails e
+    and e.field == "original_date"
+  expect check_dates(Closure { ..fine, deadline: each(february(19), far_off) }, march(1)) fails e
+    and e.field == "deadline"
+}
