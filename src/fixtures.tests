@@ -6,6 +6,7 @@ import ./families { Details }
 import ./relatives
 import ./reset
 import ./sessions { NewSession }
+import ./ticks
 import ./visits { Closure }
 
 pub const two_pm: TimeOfDay = TimeOfDay { hour: 14, minute: 0, second: 0, ms: 0 }
@@ -47,4 +48,8 @@ pub fn add_visits(
 ) -> List<Text> {
   closure = Closure { original_date: february(canceled), deadline: march(due), reason: "Lockdown" }
   staff.send(Server.visits.record(family_ids, closure))
+}
+
+pub fn tick(person: TestClient, family_id: Str, session_ids: [Text]) {
+  for id in session_ids { person.send(Server.ticks.set(id, family_id, true)) }
 }

@@ -1,5 +1,6 @@
 // What the server saves. Rows are held in memory, and each change is synced to a log on disk before
 // the reply is sent.
+part lookups
 part rules
 
 import calls
@@ -25,65 +26,6 @@ pub type State {
 }
 
 pub State is store.Tables
-
-pub data RelativeIndexes { user: store.Index<Text> }
-
-pub RelativeIndexes is store.Indexes<(Text, Text), Moment> {
-  fn add_keys(edit self, key: (Text, Text), _added: Moment) { @user.add(key.1) }
-}
-
-pub data SessionIndexes { starts_at: store.Index<Moment> }
-
-pub SessionIndexes is store.Indexes<Text, Session> {
-  fn add_keys(edit self, _id: Text, session: Session) { @starts_at.add(session.starts_at) }
-}
-
-pub data VisitIndexes {
-  family: store.Index<Text>,
-  owed: store.Index<Text>,  // The ids of the visits that are still owed.
-  session: store.Index<Text>,
-  place: store.Index<(Text, Text)>,  // by family and session
-}
-
-pub VisitIndexes is store.Indexes<Text, Private<Visit>> {
-  fn add_keys(edit self, id: Text, stored: Private<Visit>) {
-    visit = stored.read_for_index(@session)
-    @family.add(stored.owner)
-    if visit.is_owed() { @owed.add(id) }
-    if visit.session_id() is some(session_id) {
-      @session.add(session_id)
-      @place.add_unique((stored.owner, session_id))
-    }
-  }
-}
-
-pub fn State.visits_of(self, family_id: Str) -> List<Text> {
-  @visits.all_with_key(it => it.family, family_id).keys()
-}
-
-pub fn State.places_taken(self, session_id: Str) -> Int {
-  @visits.count_by(it => it.session, session_id)
-}
-
-pub fn State.has_place(self, family_id: Str, session_id: Str) -> Bool {
-  @visits.count_by(it => it.place, (family_id, session_id)) > 0
-}
-
-pub fn State.session(self, id: Str) -> Session { @sessions.get(id) else fail calls.not_found() }
-
-// The sessions that haven't started or been canceled, soonest first.
-pub fn State.upcoming_sessions(self, now: Moment) -> List<Text> {
-  ids = @sessions.all_by(it => it.starts_at).after(now).keys()
-  ids.filter(id => @sessions.get(id) is some(session) and not session.is_canceled())
-}
-
-pub fn State.families_of(self, user_id: Str) -> List<Text> {
-  @relatives.all_with_key(it => it.user, user_id).keys().map(key => key.0)
-}
-
-pub fn State.relatives_of(self, family_id: Str) -> List<Text> {
-  @relatives.all().under(family_id).keys().map(key => key.1)
-}
 
 pub const database = saved_state.Database<State>.new()
 

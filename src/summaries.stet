@@ -3,14 +3,21 @@
 import time { Date }
 import server/backend { User }
 import ./access
+import ./chances
 import ./families { Details }
 import ./prison_time { PrisonTime }
+import ./ranking { Waiting }
 import ./records { Visit }
 import ./slots { Slot }
 import ./state { State }
 
 // A booked visit is `to_confirm` from when its session starts until staff say how it went.
 pub type Stage = waiting | booked | to_confirm | made_up | withdrawn
+
+// What a waiting visit can hope for. Only `in_time` has any chances.
+pub type Prospect = in_time | only_late | no_room | nothing_ticked
+
+pub data Outlook { chances: List<Date>, prospect: Prospect }
 
 pub data Summary {
   key id: Text,
@@ -24,6 +31,7 @@ pub data Summary {
   is_owed: Bool,
   is_overdue: Bool,
   replacement: Slot?,
+  outlook: Outlook?,  // Only a waiting visit has one.
 }
 
 pub fn summary(db: State, user: User, id: Str, clock: PrisonTime) -> Summary {
@@ -40,6 +48,7 @@ pub fn summary(db: State, user: User, id: Str, clock: PrisonTime) -> Summary {
     is_owed: visit.is_owed(),
     is_overdue: visit.is_owed() and visit.deadline < clock.today,
     replacement: visit.session_id().map(session_id => slots.slot(db, session_id, clock.now)),
+    outlook: chances.waiting(db, user, id, clock.now).map(it => outlook(db, it, clock.now)),
   }
 }
 
@@ -55,4 +64,19 @@ fn stage(db: State, visit: Visit, now: Moment) -> Stage {
     :made_up(_) => :made_up
     :withdrawn => :withdrawn
   }
+}
+
+fn outlook(db: State, waiting: Waiting, now: Moment) -> Outlook {
+  dates = waiting.chances().map(chance => chance.date)
+  prospect: Prospect = if not dates.is_empty() {
+    :in_time
+  } else if not waiting.openings.is_empty() {
+    :only_late
+  } else if not db.upcoming_ticks(waiting.family_id, now).is_empty() {
+    :no_room
+  } else {
+    :nothing_ticked
+  }
+
+  Outlook { chances: dates, prospect }
 }

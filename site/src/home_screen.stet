@@ -1,6 +1,7 @@
 // The one screen that a relative needs.
 import widgets/tabs
 import ../../src/overview { Overview }
+import ../../src/summaries { Outlook, Summary }
 import ./family_screen { FamilyFacts }
 import ./layout { Shell }
 import ./tick_list { TickList }
@@ -46,7 +47,7 @@ view FamilyHome(home: Overview) {
       <FamilyFacts family={home.family}/>
     </hgroup>
     <ul class="visits">
-      for visit in @owed { <VisitCard visit={visit}/> }
+      for visit in @owed { <OwnVisit visit={visit}/> }
     </ul>
     <hgroup>
       <h2>"Which sessions can you travel to?"</h2>
@@ -56,4 +57,20 @@ view FamilyHome(home: Overview) {
     </hgroup>
     <TickList family_id={home.id} choices={home.choices}/>
   </div>
+}
+
+view OwnVisit(visit: Summary) {
+  <VisitCard visit={visit}>
+    if visit.outlook is some(outlook) { <p class="advice">{advice(outlook)}</p> }
+  </VisitCard>
+}
+
+fn advice(outlook: Outlook) -> Text {
+  match outlook.prospect {
+    :in_time => "The liaison will look for a place on {words.any_of(outlook.chances)}."
+    :only_late => "The sessions open to you are after the deadline, but you can still be given one."
+    :no_room =>
+      "The sessions that you've ticked have no room for this visit. Can you manage another?"
+    :nothing_ticked => "Tick the sessions that you can travel to, so that you can be given a place."
+  }
 }

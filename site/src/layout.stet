@@ -33,6 +33,14 @@ pub view Shell(children: view()) in Layout {
 
   task live { await Server.follow_changes() }
 
+  // Sessions start and deadlines pass without anything being saved.
+  task follow_clock {
+    loop {
+      await sleep(5m)
+      Server.refresh()
+    }
+  }
+
   <div class="shell" class.side={@me.is_staff}>
     <header>
       <Brand/>

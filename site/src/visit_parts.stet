@@ -41,6 +41,17 @@ pub view VisitCard(visit: Summary, children: view()) {
     if visit.replacement is some(slot) {
       <p class="headline">"{words.when(slot)}, {slot.room}"</p>
     }
+    if visit.outlook is some(outlook) {
+      <p class="headline">
+        if visit.is_overdue {
+          "Overdue, and still owed"
+        } else if outlook.chances.is_empty() {
+          "Needs a session before the deadline"
+        } else {
+          "{words.chances(outlook.chances.size)} before the deadline"
+        }
+      </p>
+    }
     children()
     <footer>
       <span>"Canceled: {visit.reason}"</span>

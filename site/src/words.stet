@@ -8,8 +8,13 @@ pub fn weekday(date: Date) -> Text { locale.weekday_name(date.weekday(), short: 
 
 pub fn day(date: Date) -> Text { "{weekday(date)}, {locale.date(date, :month_and_day)}" }
 
+pub fn any_of(dates: [Date]) -> Text {
+  locale.list(dates.map(date => locale.date(date, :month_and_day)), :disjunction)
+}
+
 pub fn when(slot: Slot) -> Text { "{day(slot.date)} at {locale.time(slot.start)}" }
 
+pub fn chances(count: Int) -> Text { count.with_noun("chance", "chances") }
 pub fn places(count: Int) -> Text { count.with_noun("place", "places") }
 pub fn visits(count: Int) -> Text { count.with_noun("visit", "visits") }
 
