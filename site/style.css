@@ -46,6 +46,25 @@ a.tile:hover { border-color: var(--primary) }
 .visit > footer { display: grid; width: 100%; margin-block-start: auto; padding-block-start: .6rem; border-block-start: 1px solid var(--border); color: var(--muted-foreground); font-size: .92em }
 .headline { font: 600 1.35rem/1.25 var(--font-heading) }
 
+/* The queue */
+.queue { margin-block-end: 0; padding: 0; border: 1px solid var(--border); border-radius: var(--radius); background: var(--card); list-style: none }
+.queue:empty { display: none }
+.queue > li { display: flex; align-items: center; gap: .5rem 1rem; margin: 0; padding: .7rem 1rem }
+.queue > li + li { border-block-start: 1px solid var(--border) }
+.turn { min-width: 1.25rem; color: var(--muted-foreground); font-variant-numeric: tabular-nums; text-align: end }
+.who { color: inherit; font-weight: 600; text-decoration: none }
+.who:hover { text-decoration: underline }
+.chances { display: grid; flex: none; width: 4rem; padding-block: .3rem; border-radius: .5rem; background: var(--secondary); font-size: .72rem; text-align: center }
+.chances > b { font: 600 1.5rem/1.1 var(--font-heading) }
+.chances.none-left { background: var(--destructive-soft); color: var(--destructive) }
+.chances.one-left { background: var(--warning-soft); color: var(--warning) }
+
+@media (width < 44rem) {
+  .queue > li { flex-wrap: wrap; column-gap: .75rem }
+  .queue .turn { min-width: 0 }
+  .queue .outlook { flex-basis: 100% }
+}
+
 /* Signing in */
 .sign-in { width: 100%; max-width: 24rem; margin-inline: auto }
 .signed-out { visibility: hidden }

@@ -67,8 +67,9 @@ fn set_up_users(name: Str) -> Customer {
     people: [user],
     staff: [copy admin, copy clerk],  // They may see every user's data.
     staff_only: [
-      "/_calls/people/*", "/_calls/families/*", "/_calls/relatives/*", "/_calls/visits/*",
-      "/_calls/sessions/*", "/_calls/session_sheet/*", "/_calls/overview/of_family",
+      "/_calls/people/*", "/_calls/families/*", "/_calls/relatives/*", "/_calls/queue/*",
+      "/_calls/visits/*", "/_calls/sessions/*", "/_calls/session_sheet/*",
+      "/_calls/overview/of_family",
     ],
     refused: [(signed_out, "/_calls/account/me"), (clerk, only_for_admins)],
     leavers: [(leaver, admin.new_call(Server.people.set_disabled(leaver_id, true)))],

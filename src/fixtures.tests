@@ -53,3 +53,18 @@ pub fn add_visits(
 pub fn tick(person: TestClient, family_id: Str, session_ids: [Text]) {
   for id in session_ids { person.send(Server.ticks.set(id, family_id, true)) }
 }
+
+pub data Owed { family: Text, visit: Text }
+
+// Adds a family that's owed one visit, and can travel to these sessions.
+pub fn add_owed(
+  staff: TestClient,
+  name: Str,
+  session_ids: [Text],
+  canceled: Int = 20,
+  due: Int = 20,
+) -> Owed {
+  family = add_family(staff, name)
+  tick(staff, family, session_ids)
+  Owed { family, visit: add_visit(staff, family, canceled, due) }
+}

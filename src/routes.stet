@@ -6,6 +6,7 @@ import ./account_mail
 import ./families
 import ./overview
 import ./people
+import ./queue
 import ./relatives
 import ./reset
 import ./session_sheet
@@ -27,6 +28,7 @@ pub fn add(edit router: backend.Router) {
   families.add_routes(edit router)
   overview.add_routes(edit router)
   people.add_routes(edit router)
+  queue.add_routes(edit router)
   relatives.add_routes(edit router)
   reset.add_routes(edit router)
   session_sheet.add_routes(edit router)

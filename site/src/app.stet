@@ -8,6 +8,7 @@ import ./family_screen
 import ./home_screen
 import ./layout { Porch }
 import ./people_screen
+import ./queue_screen
 import ./record_screen
 import ./reset_screens
 import ./session_screen

@@ -1,5 +1,7 @@
-// The one screen that a relative needs.
+// The one screen that a relative needs. Staff are sent on to the queue.
+import router
 import widgets/tabs
+import ../../src/account
 import ../../src/overview { Overview }
 import ../../src/summaries { Outlook, Summary }
 import ./family_screen { FamilyFacts }
@@ -9,9 +11,17 @@ import ./visit_parts { VisitCard }
 import ./words
 
 view HomeScreen() at "/" in Shell {
+  live me = await Server.account.me()
   live mine = await Server.overview.mine()
   var chosen = 0
 
+  task send_staff_on {
+    run while @me.is_staff
+
+    router.replace("/queue")
+  }
+
+  if @me.is_staff { return }
   <title>"Your visits"</title>
   if @mine.size > 1 {
     shown = min(@chosen, @mine.size - 1)

@@ -67,6 +67,10 @@ view StaffNav() {
   live section = router.segments().first() else ""
 
   <nav>
+    <a href="/queue" aria-current={if @section == "queue" { "page" }}>
+      <Icon name={icons.list_ordered}/>
+      "Queue"
+    </a>
     <a href="/sessions" aria-current={if @section == "sessions" { "page" }}>
       <Icon name={icons.calendar_days}/>
       "Sessions"

@@ -35,7 +35,7 @@ view RecordScreen(family: Text? = none) at "/record" in Shell {
       // allow(unchecked-edit): This only adds visits, and its date starts as today's.
       ids = await Server.visits.record(@chosen, form)
       toasts.show("Recorded {words.visits(ids.size)} as owed.", kind: :success)
-      router.push("/")
+      router.push("/queue")
     }
   >
     <div>
@@ -56,7 +56,7 @@ view RecordScreen(family: Text? = none) at "/record" in Shell {
     </div>
     <DateFields/>
     <Field label="Reason" hint="The families will read this." name="reason" required/>
-    <FormButtons accept="Record as owed" on.close={router.return_to("/")}/>
+    <FormButtons accept="Record as owed" on.close={router.return_to("/queue")}/>
   </form>
   if @is_adding_family {
     <NewFamilyDialog

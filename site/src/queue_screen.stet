@@ -1,0 +1,99 @@
+// The staff's first screen: every visit that's still owed, with the most pressing at the top.
+import icons { Icon }
+import locale
+import ../../src/queue { Queue }
+import ../../src/summaries { Outlook, Summary }
+import ./layout { Shell }
+import ./visit_parts { Deadline, StageBadge }
+import ./words
+
+view QueueScreen() at "/queue" in Shell {
+  live owed = await Server.queue.get()
+
+  <title>"Visits still owed"</title>
+  <header>
+    <hgroup>
+      <h1>"Visits still owed"</h1>
+      <p>"Families with the fewest chances left come first. Ties go to the oldest cancellation."</p>
+    </hgroup>
+    <a class="button primary" href="/record">
+      <Icon name={icons.calendar_x}/>"Record canceled visits"
+    </a>
+  </header>
+  <Totals owed={@owed}/>
+  <section>
+    <h2>"Waiting for a place"</h2>
+    if @owed.waiting.is_empty() { <p class="empty">"Nobody is waiting for a place."</p> }
+    <ol class="queue">
+      for index, visit in @owed.waiting { <WaitingRow turn={index + 1} visit={visit}/> }
+    </ol>
+  </section>
+  if not @owed.booked.is_empty() {
+    <section class="booked">
+      <hgroup>
+        <h2>"Booked, but not yet made up"</h2>
+        <p>"These are owed until someone confirms that they took place."</p>
+      </hgroup>
+      <ul class="list">
+        for visit in @owed.booked { <BookedRow visit={visit}/> }
+      </ul>
+    </section>
+  }
+}
+
+view Totals(owed: Queue) {
+  live overdue = (owed.waiting + owed.booked).count(visit => visit.is_overdue)
+
+  <dl class="stats">
+    <div><dt>"Still owed"</dt><dd>"{owed.waiting.size + owed.booked.size}"</dd></div>
+    <div><dt>"Without a place"</dt><dd>"{owed.waiting.size}"</dd></div>
+    <div><dt>"Past their deadline"</dt><dd class.danger={@overdue > 0}>"{@overdue}"</dd></div>
+    <div><dt>"Free places"</dt><dd>"{owed.free_places}"</dd></div>
+  </dl>
+}
+
+view WaitingRow(turn: Int, visit: Summary) {
+  outlook = visit.outlook else return
+
+  <li>
+    <span class="turn">"{turn}"</span>
+    <ChanceCount count={outlook.chances.size}/>
+    <div class="lines">
+      <a class="who" href="/families/{visit.family_id}">"{visit.family.name} family"</a>
+      <small>"{visit.family.prisoner} · Canceled {locale.date(visit.original_date)}"</small>
+    </div>
+    <div class="lines outlook">
+      <span class="prospect">{prospect(outlook)}</span>
+      <small><Deadline visit={visit}/></small>
+    </div>
+  </li>
+}
+
+pub view ChanceCount(count: Int) {
+  <span class="chances" class.none-left={count == 0} class.one-left={count == 1}>
+    <b>"{count}"</b>
+    if count == 1 { " chance" } else { " chances" }
+  </span>
+}
+
+fn prospect(outlook: Outlook) -> Text {
+  match outlook.prospect {
+    :in_time => "Can come on {words.any_of(outlook.chances)}"
+    :only_late => "Can only come after the deadline"
+    :no_room => "No room at the sessions they ticked"
+    :nothing_ticked => "No upcoming session ticked"
+  }
+}
+
+view BookedRow(visit: Summary) {
+  slot = visit.replacement else return
+
+  <li>
+    <div>
+      <a class="who" href="/families/{visit.family_id}">"{visit.family.name} family"</a>
+      <small><Deadline visit={visit}/></small>
+    </div>
+    <a href="/sessions/{slot.id}">{words.when(slot)}</a>
+    <StageBadge stage={visit.stage}/>
+  </li>
+}
