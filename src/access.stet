@@ -15,6 +15,10 @@ pub fn check_staff(user: User) {
   if not is_staff(user) { fail calls.forbidden("Only prison staff can do that.") }
 }
 
+pub fn check_liaison(user: User) {
+  if not is_liaison(user) { fail calls.forbidden("Only a family liaison can do that.") }
+}
+
 // The only way for a query or a mutation to look inside a family's row.
 pub fn open<T>(db: State, user: User, stored: Private<T>) -> read T? {
   from stored

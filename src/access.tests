@@ -43,6 +43,8 @@ const only_for_admins = """
   /_calls/people/set_disabled
   """
 
+const only_for_liaisons = "/_calls/places/*"
+
 // The sessions are the prison's and not any family's, so they're listed before the users come.
 fn play_with_sessions(scene: fn()) {
   play(() => {
@@ -67,11 +69,15 @@ fn set_up_users(name: Str) -> Customer {
     people: [user],
     staff: [copy admin, copy clerk],  // They may see every user's data.
     staff_only: [
-      "/_calls/people/*", "/_calls/families/*", "/_calls/relatives/*", "/_calls/queue/*",
-      "/_calls/visits/*", "/_calls/sessions/*", "/_calls/session_sheet/*",
+      "/_calls/people/*", "/_calls/families/*", "/_calls/relatives/*", "/_calls/places/*",
+      "/_calls/queue/*", "/_calls/visits/*", "/_calls/sessions/*", "/_calls/session_sheet/*",
       "/_calls/overview/of_family",
     ],
-    refused: [(signed_out, "/_calls/account/me"), (clerk, only_for_admins)],
+    refused: [
+      (signed_out, "/_calls/account/me"),
+      (copy clerk, only_for_liaisons),
+      (clerk, only_for_admins),
+    ],
     leavers: [(leaver, admin.new_call(Server.people.set_disabled(leaver_id, true)))],
   }
 }

@@ -46,3 +46,41 @@ spec fn may_precede(first: Waiting, second: Waiting) -> Bool {
     chances_left(first) < chances_left(second)
   }
 }
+
+// ## What giving a place costs the others
+
+// A visit only competes for a session after its deadline if it has no chance before it.
+pub fn Waiting.needs(self, session_id: Str) -> Bool {
+  has_no_chance = @chance_count() == 0
+  @openings.any(it => it.session_id == session_id and (it.date <= @deadline or has_no_chance))
+}
+
+// Returns the families who come first for an opening, if there wouldn't be a place left for each of
+// them once `family_id` had one. `ahead` is the part of the queue that's before their visit.
+pub fn passed_over(ahead: [Waiting], family_id: Str, opening: Opening) -> List<Text> {
+  rivals = line_for(ahead, opening.session_id).filter(it => it.family_id != family_id)
+  if rivals.size < opening.free_places { [] } else { rivals.map(it => it.family_id) }
+}
+
+// The visits that need a session, in turn. A family can only use one place, so it's listed once.
+pub fn line_for(queue: [Waiting], session_id: Str) -> List<Waiting> {
+  var line = List<Waiting>(), families = Set<Text>()
+  for visit in queue {
+    if not visit.needs(session_id) or families.has(visit.family_id) { continue }
+    families.add(visit.family_id)
+    line.push(visit)
+  }
+
+  line
+}
+
+// Returns the families of the other visits that would lose their last chance if `chosen` took this
+// opening. That may be its own family, which can't have two places there.
+pub fn stranded(queue: [Waiting], chosen: Waiting, opening: Opening) -> List<Text> {
+  losers = queue.filter(other => {
+    is_shut_out = opening.free_places == 1 or other.family_id == chosen.family_id
+    is_shut_out and other.visit_id != chosen.visit_id and other.chance_count() == 1
+  })
+
+  line_for(losers, opening.session_id).map(it => it.family_id)
+}

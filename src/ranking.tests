@@ -35,3 +35,30 @@ test "a visit with no chances comes first" {
   expect order([visit("a", [2], canceled: 1), visit("b", []), visit("c", [5], due: 1)]) == "bca"
   expect order([]) == ""
 }
+
+test "nobody is passed over while there's still a place for each family ahead" {
+  ahead = [visit("a", [6]), visit("a", [6], canceled: 21), visit("b", [6, 7]), visit("c", [7])]
+  expect passed_over(ahead, "z", visit("z", [6], free_places: 3).openings[0]).is_empty()
+  expect passed_over(ahead, "z", visit("z", [6], free_places: 2).openings[0]) == ["a", "b"]
+  expect passed_over(ahead, "a", visit("a", [6], free_places: 2).openings[0]).is_empty()
+}
+
+test "a family only competes for a late session if it has no chance in time" {
+  queue = [visit("overdue", [9], due: 1), visit("in time", [6, 9], due: 6)]
+  expect line_for(queue, "9").map(it => it.family_id) == ["overdue"]
+}
+
+test "the last place strands those who have no other chance" {
+  queue = [visit("a", [6], due: 1), visit("b", [6, 21]), visit("c", [7]), visit("d", [6, 7])]
+  expect stranded(queue, queue[0], queue[0].openings[0]) == ["b"]
+  expect stranded(queue, queue[1], queue[1].openings[0]).is_empty()
+}
+
+test "any place can strand the same family's other visit" {
+  roomy = visit("a", [6, 9], canceled: 21, free_places: 5)
+  expect stranded(
+    [visit("a", [6, 9], due: 6), visit("b", [6]), copy roomy],
+    roomy,
+    roomy.openings[0],
+  ) == ["a"]
+}

@@ -6,6 +6,7 @@ import ./account_mail
 import ./families
 import ./overview
 import ./people
+import ./places
 import ./queue
 import ./relatives
 import ./reset
@@ -28,6 +29,7 @@ pub fn add(edit router: backend.Router) {
   families.add_routes(edit router)
   overview.add_routes(edit router)
   people.add_routes(edit router)
+  places.add_routes(edit router)
   queue.add_routes(edit router)
   relatives.add_routes(edit router)
   reset.add_routes(edit router)

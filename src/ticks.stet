@@ -29,6 +29,8 @@ export mutation set(
 
   if is_ticked {
     db.ticks.put((family_id, session_id), tx.now)
+  } else if db.has_place(family_id, session_id) {
+    fail calls.invalid("A visit is booked for that session. Give its place back first.")
   } else {
     db.ticks.remove((family_id, session_id))
   }

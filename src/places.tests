@@ -1,0 +1,94 @@
+import tasks
+import server/scenarios { TestClient, wait }
+import ./account { signed_in }
+import ./fixtures { add_owed, add_relative, add_session, add_visit }
+import ./main { play }
+import ./people { invited }
+import ./queue
+import ./ticks
+
+with scenarios
+
+// Returns why a place wasn't given, or "" if it was.
+fn refusal(person: TestClient, visit: Str, session: Str, reason: Str = "") -> Text {
+  person.send(Server.places.give(visit, session, reason)) catch e { return e.message }
+  ""
+}
+
+test "of three liaisons who race for a session's last place, just one gets it" {
+  set_time_limit(2m)
+  play(() => {
+    admin = signed_in("admin")
+    session = add_session(admin, 6, places: 2)
+    visits =
+      ["Adler", "Novak", "Reyes", "Silva"].map(name => add_owed(admin, name, [session]).visit)
+    liaisons = ["lee", "mo", "pat"].map(name => invited(name, :liaison).0)
+    expect refusal(admin, visits[0], session) == ""
+    simulate(only: [], () => {
+      answers = tasks.map_index(3, i => refusal(liaisons[i], visits[i + 1], session, "Urgent"))
+      full = "That session's last place has been filled."
+      expect answers.sorted() == ["", full, full]
+    })
+
+    expect admin.send(Server.queue.get()).booked.size == 2
+  })
+}
+
+test "two liaisons can't give one visit two places" {
+  play(() => {
+    admin = signed_in("admin")
+    sessions = [add_session(admin, 6), add_session(admin, 7)]
+    visit = add_owed(admin, "Reyes", sessions).visit
+    simulate(only: [], () => {
+      answers = tasks.map_index(2, i => refusal(admin, visit, sessions[i]))
+      expect answers.sorted() == ["", "That visit is no longer waiting for a place."]
+    })
+  })
+}
+
+test "a place is given once, even if the server crashes or its disk fails" {
+  set_time_limit(2m)
+  play(() => {
+    admin = signed_in("admin")
+    session = add_session(admin, 6, places: 3)
+    giving = Server.places.give(add_owed(admin, "Reyes", [session]).visit, session, "")
+    same_call = admin.with_header("idempotency-key", "first-place")
+    _ = simulate(() => same_call.post_call(giving))
+    same_call.send(giving)
+    expect admin.send(Server.queue.get()).free_places == 2
+  })
+}
+
+test "a place can't be given out of turn without a reason" {
+  play(() => {
+    admin = signed_in("admin")
+    (sixth, ninth) = (add_session(admin, 6), add_session(admin, 9))
+    adler = add_owed(admin, "Adler", [sixth, ninth], canceled: 1)
+    _ = add_owed(admin, "Reyes", [sixth])
+    expect refusal(admin, adler.visit, sixth, " ").starts_with("The Reyes family comes first")
+    expect refusal(admin, adler.visit, sixth, "He's being moved on the 8th") == ""
+    expect admin.send(Server.queue.get()).waiting[0].outlook?.prospect == :no_room
+  })
+}
+
+test "only a liaison gives a place, and only one that the family can use" {
+  play(() => {
+    admin = signed_in("admin")
+    (today, sixth, ninth) =
+      (add_session(admin, 1), add_session(admin, 6, places: 2), add_session(admin, 9))
+    reyes = add_owed(admin, "Reyes", [today, sixth])
+    ana = add_relative(admin, reyes.family, "ana")
+    for person in [copy ana, invited("olu", :staff).0] {
+      expect refusal(person, reyes.visit, sixth) == "Only a family liaison can do that."
+    }
+
+    wait(5h)
+    expect refusal(admin, reyes.visit, today) == "That session has already started."
+    expect refusal(admin, reyes.visit, ninth).contains("hasn't ticked")
+    expect refusal(admin, reyes.visit, sixth) == ""
+    expect refusal(admin, add_visit(admin, reyes.family, canceled: 27), sixth)
+      .contains("already has a place")
+    expect ana.send(Server.ticks.set(sixth, reyes.family, false)) fails e
+      and e.message.contains("Give its place back")
+  })
+}
