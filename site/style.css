@@ -32,8 +32,8 @@ a.tile:hover { border-color: var(--primary) }
 .leaf > span { background: var(--primary); color: var(--primary-foreground); font-size: .68rem; font-weight: 600; letter-spacing: .06em; text-transform: uppercase }
 .leaf > b { font: 600 1.3rem/1.5 var(--font-heading) }
 
-.ticks .tile { cursor: pointer }
-.ticks .tile:has(:checked) { border-color: var(--primary); background: var(--selected) }
+label.tile { cursor: pointer }
+.tile:has(:checked) { border-color: var(--primary); background: var(--selected) }
 .ticks input { flex: none; width: 1.5rem; height: 1.5rem }
 
 /* A family's visits */
@@ -64,6 +64,12 @@ a.tile:hover { border-color: var(--primary) }
   .queue .turn { min-width: 0 }
   .queue .outlook { flex-basis: 100% }
 }
+
+/* Giving a place */
+.act { display: grid; flex: none; width: 8.5rem }
+.offers { margin-block-start: 1rem }
+.offers .stack { --gap: .5rem }
+.caution { color: var(--warning); font-size: .9em; font-weight: 500 }
 
 /* Signing in */
 .sign-in { width: 100%; max-width: 24rem; margin-inline: auto }

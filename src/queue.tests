@@ -1,8 +1,9 @@
 import test_tabs { css }
-import server/scenarios { wait }
+import server/scenarios { becomes_true, wait }
 import ./account { signed_in }
 import ./fixtures { add_owed, add_session }
 import ./main { play }
+import ./people { invited }
 
 with scenarios
 
@@ -44,5 +45,48 @@ test "the queue goes by chances and then by age, and is counted again as days pa
     ]
     expect later.texts(css(".deadline"))[0] == "Due by Mar 2, 2027 · 1 day overdue"
     expect later.texts(css(".stats dd")) == ["4", "4", "1", "6"]
+  })
+}
+
+test "the suggested place spares another family's last chance" with test_tabs {
+  play(() => {
+    admin = signed_in("admin")
+    (sixth, ninth) = (add_session(admin, 6), add_session(admin, 9, places: 3))
+    _ = add_owed(admin, "Novak", [sixth, ninth], due: 2)
+    _ = add_owed(admin, "Reyes", [sixth])
+    expect not invited("olu", :staff).0.open_tab("/queue").is_visible("Give Novak a place")
+
+    tab = invited("lee", :liaison).0.open_tab("/queue")
+    tab.click("Give Novak a place")
+    expect tab.texts(css(".offers small")) == ["Hall · 1 place free", "Hall · 3 places free"]
+    expect tab.texts(css(".caution"))
+      == ["After their deadline", "Takes the last chance from Reyes", "After their deadline"]
+    expect tab.is_checked("Tue, Mar 9 at 2:00 PM")
+    tab.set_network(each(:ok, :lost_reply(1)))
+    tab.click("Give this place")
+    expect becomes_true(45s, () => tab.is_visible("The Novak family has a place."))
+    expect tab.texts(css(".queue .who")) == ["Reyes family"]
+    expect tab.texts(css(".booked a")) == ["Novak family", "Tue, Mar 9 at 2:00 PM"]
+    expect tab.texts(css(".stats dd")) == ["2", "1", "0", "3"]
+  })
+}
+
+test "the liaison who loses a race for the last place is told so" with test_tabs {
+  play(() => {
+    admin = signed_in("admin")
+    sixth = add_session(admin, 6)
+    _ = (add_owed(admin, "Novak", [sixth]), add_owed(admin, "Reyes", [sixth]))
+    (slow, quick) = (admin.open_tab("/queue"), invited("lee", :liaison).0.open_tab("/queue"))
+    slow.click("Give Novak a place")
+    quick.click("Give Reyes a place")
+    expect quick.is_visible("Goes ahead of Novak")
+    quick.type("Why go out of turn?", "A funeral")
+
+    slow.set_network(:late_request(2s))
+    slow.click("Give this place")
+    quick.click("Give this place")
+    expect becomes_true(10s, () => slow.is_visible("That session's last place has been filled."))
+    expect quick.texts(css(".booked .who")) == ["Reyes family"]
+    expect quick.texts(css(".prospect")) == ["No room at the sessions they ticked"]
   })
 }

@@ -1,14 +1,18 @@
 // The staff's first screen: every visit that's still owed, with the most pressing at the top.
 import icons { Icon }
 import locale
+import ../../src/account
 import ../../src/queue { Queue }
 import ../../src/summaries { Outlook, Summary }
 import ./layout { Shell }
+import ./place_dialog { PlaceButton, can_be_placed }
 import ./visit_parts { Deadline, StageBadge }
 import ./words
 
 view QueueScreen() at "/queue" in Shell {
+  live me = await Server.account.me()
   live owed = await Server.queue.get()
+  live next = @owed.waiting.find_where(can_be_placed)
 
   <title>"Visits still owed"</title>
   <header>
@@ -25,7 +29,15 @@ view QueueScreen() at "/queue" in Shell {
     <h2>"Waiting for a place"</h2>
     if @owed.waiting.is_empty() { <p class="empty">"Nobody is waiting for a place."</p> }
     <ol class="queue">
-      for index, visit in @owed.waiting { <WaitingRow turn={index + 1} visit={visit}/> }
+      for index, visit in @owed.waiting {
+        <WaitingRow turn={index + 1} visit={visit}>
+          if @me.is_liaison and can_be_placed(visit) {
+            <PlaceButton visit={visit} is_next={@next == index}/>
+          } else {
+            <a class="button ghost" href="/families/{visit.family_id}">"See their ticks"</a>
+          }
+        </WaitingRow>
+      }
     </ol>
   </section>
   if not @owed.booked.is_empty() {
@@ -52,7 +64,7 @@ view Totals(owed: Queue) {
   </dl>
 }
 
-view WaitingRow(turn: Int, visit: Summary) {
+view WaitingRow(turn: Int, visit: Summary, children: view()) {
   outlook = visit.outlook else return
 
   <li>
@@ -66,6 +78,7 @@ view WaitingRow(turn: Int, visit: Summary) {
       <span class="prospect">{prospect(outlook)}</span>
       <small><Deadline visit={visit}/></small>
     </div>
+    <div class="act">children()</div>
   </li>
 }
 

@@ -28,3 +28,11 @@ pub fn time_left(visit: Summary) -> Text {
     "{days} left"
   }
 }
+
+pub fn some_of(names: [Text]) -> Text {
+  if names.size <= 3 {
+    locale.list(names)
+  } else {
+    "{names[..2].join(", ")}, and {names.size - 2} others"
+  }
+}
