@@ -7,6 +7,7 @@ import ./main { play }
 import ./people { invited }
 import ./ticks
 import ./sessions
+import ./places
 
 // This fails if a user can see or change what's another's, or use what's only for staff. It finds
 // each export by itself.
@@ -43,7 +44,9 @@ const only_for_admins = """
   /_calls/people/set_disabled
   """
 
-const only_for_liaisons = "/_calls/places/*"
+const only_for_liaisons = """
+  /_calls/places/* /_calls/outcomes/* except /_calls/outcomes/give_back /_calls/outcomes/confirm
+  """
 
 // The sessions are the prison's and not any family's, so they're listed before the users come.
 fn play_with_sessions(scene: fn()) {
@@ -61,7 +64,8 @@ fn set_up_users(name: Str) -> Customer {
   user = add_relative(admin, family, name)
   session = admin.send(Server.sessions.list())[0].slot.id
   user.send(Server.ticks.set(session, family, true))
-  _ = add_visits(admin, [family, add_family(admin, "{name}-cousins")])
+  owed = add_visits(admin, [family, add_family(admin, "{name}-cousins")])
+  admin.send(Server.places.give(owed[0], session, ""))
   expect signed_out.post("/_calls/sign_out", "").status() == 204
   ((clerk, _), (leaver, leaver_id)) =
     (invited("clerk-{name}", :staff), invited("left-{name}", :staff))
@@ -69,8 +73,15 @@ fn set_up_users(name: Str) -> Customer {
     people: [user],
     staff: [copy admin, copy clerk],  // They may see every user's data.
     staff_only: [
-      "/_calls/people/*", "/_calls/families/*", "/_calls/relatives/*", "/_calls/places/*",
-      "/_calls/queue/*", "/_calls/visits/*", "/_calls/sessions/*", "/_calls/session_sheet/*",
+      "/_calls/people/*",
+      "/_calls/families/*",
+      "/_calls/relatives/*",
+      "/_calls/outcomes/* except /_calls/outcomes/give_back",
+      "/_calls/places/*",
+      "/_calls/queue/*",
+      "/_calls/visits/*",
+      "/_calls/sessions/*",
+      "/_calls/session_sheet/*",
       "/_calls/overview/of_family",
     ],
     refused: [

@@ -1,11 +1,15 @@
 // What the scenes share. Each starts on Monday, March 1, 2027, just after 09:00.
+import calls { Seen }
 import time { Date, TimeOfDay }
 import server/scenarios { Checkpoint, TestClient, anonymous, checkpoint }
 import ./account { mailed_code, signed_in }
 import ./families { Details }
+import ./overview
+import ./places
 import ./relatives
 import ./reset
 import ./sessions { NewSession }
+import ./summaries { Standing, Summary }
 import ./ticks
 import ./visits { Closure }
 
@@ -68,3 +72,16 @@ pub fn add_owed(
   tick(staff, family, session_ids)
   Owed { family, visit: add_visit(staff, family, canceled, due) }
 }
+
+pub fn add_booked(liaison: TestClient, name: Str, session_id: Text) -> Owed {
+  owed = add_owed(liaison, name, [session_id])
+  liaison.send(Server.places.give(owed.visit, session_id, ""))
+  owed
+}
+
+pub fn Owed.summary(self, staff: TestClient) -> Summary {
+  listed = staff.send(Server.overview.of_family(@family)).visits
+  listed.first_where(it => it.id == @visit) else panic("a visit is never deleted")
+}
+
+pub fn Owed.seen(self, staff: TestClient) -> Seen<Standing> { Seen.of(@summary(staff).standing) }

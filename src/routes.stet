@@ -4,6 +4,7 @@ import server/http
 import ./account
 import ./account_mail
 import ./families
+import ./outcomes
 import ./overview
 import ./people
 import ./places
@@ -27,6 +28,7 @@ pub fn config() -> http.Config {
 pub fn add(edit router: backend.Router) {
   account.add_routes(edit router)
   families.add_routes(edit router)
+  outcomes.add_routes(edit router)
   overview.add_routes(edit router)
   people.add_routes(edit router)
   places.add_routes(edit router)

@@ -7,7 +7,7 @@ import ./chances
 import ./families { Details }
 import ./prison_time { PrisonTime }
 import ./ranking { Waiting }
-import ./records { Visit }
+import ./records { Status, Visit }
 import ./slots { Slot }
 import ./state { State }
 
@@ -19,6 +19,9 @@ pub type Prospect = in_time | only_late | no_room | nothing_ticked
 
 pub data Outlook { chances: List<Date>, prospect: Prospect }
 
+// What a decision about a visit depends on. The page sends this back, in case it's out of date.
+pub data Standing { key id: Text, status: Status }
+
 pub data Summary {
   key id: Text,
   family_id: Text,
@@ -27,6 +30,7 @@ pub data Summary {
   deadline: Date,
   days_left: Int,
   reason: Text,
+  standing: Standing,
   stage: Stage,
   is_owed: Bool,
   is_overdue: Bool,
@@ -44,6 +48,7 @@ pub fn summary(db: State, user: User, id: Str, clock: PrisonTime) -> Summary {
     deadline: visit.deadline,
     days_left: time.days_between(clock.today, visit.deadline),
     reason: visit.reason,
+    standing: Standing { id, status: visit.status },
     stage: stage(db, visit, clock.now),
     is_owed: visit.is_owed(),
     is_overdue: visit.is_owed() and visit.deadline < clock.today,

@@ -6,12 +6,16 @@ import ./slots { Slot }
 import ./state { State }
 
 // An upcoming session, as one family sees it.
-pub data Choice { slot: Slot, is_ticked: Bool }
+pub data Choice { slot: Slot, is_ticked: Bool, has_place: Bool, is_full: Bool }
 
 pub fn choices(db: State, user: User, family_id: Str, now: Moment) -> List<Choice> {
   _ = access.family(db, user, family_id)
-  db.upcoming_sessions(now)
-    .map(id => Choice { slot: slots.slot(db, id, now), is_ticked: db.ticks.has((family_id, id)) })
+  db.upcoming_sessions(now).map(id => Choice {
+    slot: slots.slot(db, id, now),
+    is_ticked: db.ticks.has((family_id, id)),
+    has_place: db.has_place(family_id, id),
+    is_full: db.free_places(id) == 0,
+  })
 }
 
 export mutation set(

@@ -60,7 +60,7 @@ fn check_dates(closure: Closure, today: Date) {
   }
 }
 
-fn check_not_recorded(db: State, user: User, family_id: Str, day: Date) {
+pub fn check_not_recorded(db: State, user: User, family_id: Str, day: Date) {
   family = access.family(db, user, family_id)
   for id in db.visits_of(family_id) {
     (_, other) = access.visit(db, user, id)

@@ -35,7 +35,7 @@ view FamilyScreen(id: Text) at "/families/{id}" in Shell {
       <h2>"Sessions they can travel to"</h2>
       <p>"If the family phones or writes, tick for them here."</p>
     </hgroup>
-    <TickList family_id={id} choices={@shown.choices}/>
+    <TickList family={@shown}/>
   </section>
   <RelativesPanel family_id={id} listed={@accounts}/>
   if @is_editing {

@@ -1,5 +1,7 @@
 // The one screen that a relative needs. Staff are sent on to the queue.
+import calls
 import router
+import widgets/dialog
 import widgets/tabs
 import ../../src/account
 import ../../src/overview { Overview }
@@ -9,6 +11,7 @@ import ./layout { Shell }
 import ./tick_list { TickList }
 import ./visit_parts { VisitCard }
 import ./words
+import ../../src/outcomes
 
 view HomeScreen() at "/" in Shell {
   live me = await Server.account.me()
@@ -65,13 +68,33 @@ view FamilyHome(home: Overview) {
         "Tick every one that you could manage. A tick isn't a booking, so please don't travel until your visit says “Booked”."
       </p>
     </hgroup>
-    <TickList family_id={home.id} choices={home.choices}/>
+    <TickList family={home}/>
   </div>
 }
 
 view OwnVisit(visit: Summary) {
+  live decision = calls.deciding_on(visit.standing)
+
+  action give_back() {
+    skip if running
+
+    detail = "It can go to another family. You'll still be owed this visit, with the same dates."
+    if await dialog.confirm(
+      "Give this place back?",
+      detail,
+      accept: "Give it back",
+      decline: "Keep it",
+    ) {
+      await Server.outcomes.give_back(@decision.seen)
+    }
+  }
+
   <VisitCard visit={visit}>
     if visit.outlook is some(outlook) { <p class="advice">{advice(outlook)}</p> }
+    if visit.stage is :booked { <button on.click={give_back()}>"We can't come"</button> }
+    if visit.stage is :to_confirm {
+      <p class="advice">"This stays owed until staff confirm that it took place."</p>
+    }
   </VisitCard>
 }
 

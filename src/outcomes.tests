@@ -1,0 +1,71 @@
+import test_tabs { css }
+import server/scenarios { wait }
+import ./account { signed_in }
+import ./fixtures { add_booked, add_owed, add_relative, add_session, add_visit }
+import ./main { play }
+import ./places
+
+with scenarios
+
+test "a family gives a place back, which frees it and leaves their visit owed" with test_tabs {
+  play(() => {
+    admin = signed_in("admin")
+    (sixth, _, _) = (add_session(admin, 6), add_session(admin, 20), add_session(admin, 21))
+    (reyes, novak) = (add_booked(admin, "Reyes", sixth), add_owed(admin, "Novak", [sixth], due: 20))
+    theirs = add_relative(admin, novak.family, "nia").open_tab("/")
+    expect theirs.texts(css(".ticks .status")) == ["Full for now", "After the deadline"]
+
+    home = add_relative(admin, reyes.family, "ana").open_tab("/")
+    expect home.texts(css(".headline")) == ["Sat, Mar 6 at 2:00 PM, Hall"]
+    home.click("We can't come")
+    home.click("Give it back")
+    expect home.is_visible("You're owed 1 visit") and home.is_visible("Waiting")
+    expect not home.is_checked("Can travel on Sat, Mar 6 at 2:00 PM")
+    expect novak.summary(admin).outlook?.prospect == :in_time
+  })
+}
+
+test "a booked visit is owed until staff confirm it, which they can't do early" {
+  play(() => {
+    admin = signed_in("admin")
+    reyes = add_booked(admin, "Reyes", add_session(admin, 1))
+    (seen, took_place) = (reyes.seen(admin), each(true, false))
+    expect admin.send(Server.outcomes.confirm(seen, took_place)) fails e
+      and e.message == "That session hasn't started yet."
+
+    wait(5h)
+    expect reyes.summary(admin).stage is :to_confirm and reyes.summary(admin).is_owed
+    expect admin.send(Server.outcomes.give_back(seen)) fails e
+      and e.message == "That session has already started."
+    admin.send(Server.outcomes.confirm(seen, took_place))
+    wait(480h)
+    expect reyes.summary(admin).is_owed != took_place
+      and reyes.summary(admin).is_overdue != took_place
+  })
+}
+
+test "an old screen can't give back a place that has been moved since" {
+  play(() => {
+    admin = signed_in("admin")
+    (sixth, ninth) = (add_session(admin, 6), add_session(admin, 9))
+    reyes = add_owed(admin, "Reyes", [sixth, ninth])
+    admin.send(Server.places.give(reyes.visit, sixth, ""))
+    seen = reyes.seen(admin)
+    admin.send(Server.outcomes.take_back(seen, "Wrong day"))
+    admin.send(Server.places.give(reyes.visit, ninth, ""))
+    expect admin.send(Server.outcomes.give_back(seen)) fails e and e.code == "changed_elsewhere"
+    expect admin.send(Server.outcomes.withdraw(reyes.seen(admin), "Released")) fails e
+      and e.message == "Only a waiting visit can be withdrawn."
+  })
+}
+
+test "a withdrawn visit can't be reopened once it has been recorded again" {
+  play(() => {
+    admin = signed_in("admin")
+    reyes = add_owed(admin, "Reyes", [], canceled: 20)
+    admin.send(Server.outcomes.withdraw(reyes.seen(admin), "Wrong deadline"))
+    _ = add_visit(admin, reyes.family, canceled: 20, due: 25)
+    expect admin.send(Server.outcomes.reopen(reyes.seen(admin), "Oops")) fails e
+      and e.message.contains("already on the record")
+  })
+}
