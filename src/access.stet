@@ -3,7 +3,7 @@
 import calls
 import server/backend { User }
 import server/private_rows { Private }
-import ./records { Family, Visit }
+import ./records { Event, Family, Visit }
 import ./roles { Role }
 import ./state { State }
 
@@ -42,4 +42,16 @@ pub fn family(db: State, user: User, id: Str) -> Family {
 pub fn visit(db: State, user: User, id: Str) -> (Text, Visit) {
   stored = db.visits.get(id) else fail calls.not_found()
   (stored.owner, open(db, user, stored) else fail calls.not_found())
+}
+
+// Relatives aren't told who took each step. Nor do they see why a place was given out of turn,
+// since that may be about another family.
+pub fn history(db: State, user: User, id: Str) -> List<Event> {
+  (_, found) = visit(db, user, id)
+  if is_staff(user) { return found.history }
+  found.history.map(event => Event {
+    ..event,
+    user_id: "",
+    note: if event.step is :place_given { "" } else { event.note },
+  })
 }

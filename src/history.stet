@@ -1,9 +1,13 @@
 // What has happened to each visit.
-import server/backend { Tx, User }
+import server/backend { Now, ServerZone, Tx, User }
 import server/private_rows { Private }
 import ./access
+import ./account
+import ./prison_time { PrisonTime }
 import ./records { Event, Status, Step }
+import ./slots { Slot }
 import ./state { State }
+import ./summaries { Summary }
 
 // Moves a visit to a new status, and adds that step to its history.
 pub fn advance(
@@ -21,4 +25,20 @@ pub fn advance(
   session_id = if to is :waiting { saved.session_id() } else { visit.session_id() }
   visit.history.push(Event { step, at: tx.now, user_id: user.id, session_id, note })
   db.visits.put(id, Private(family_id, visit))
+}
+
+pub data Entry { step: Step, at: Moment, who: Text, slot: Slot?, note: Text }
+pub data Story { visit: Summary, entries: List<Entry> }
+
+export query of_visit(user: User, db: State, now: Now, here: ServerZone, id: Text) -> Story {
+  Story {
+    visit: summaries.summary(db, user, id, PrisonTime(now, here)),
+    entries: access.history(db, user, id).map(event => Entry {
+      step: event.step,
+      at: event.at,
+      who: account.name_of(db, event.user_id),
+      slot: event.session_id.map(session_id => slots.slot(db, session_id, now)),
+      note: event.note,
+    }),
+  }
 }

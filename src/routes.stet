@@ -4,6 +4,7 @@ import server/http
 import ./account
 import ./account_mail
 import ./families
+import ./history
 import ./outcomes
 import ./overview
 import ./people
@@ -28,6 +29,7 @@ pub fn config() -> http.Config {
 pub fn add(edit router: backend.Router) {
   account.add_routes(edit router)
   families.add_routes(edit router)
+  history.add_routes(edit router)
   outcomes.add_routes(edit router)
   overview.add_routes(edit router)
   people.add_routes(edit router)

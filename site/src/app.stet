@@ -14,6 +14,7 @@ import ./reset_screens
 import ./session_screen
 import ./sessions_screen
 import ./sign_in { SignInForm }
+import ./visit_screen
 
 // The page's settings, which an ordinary app leaves as they are.
 const config = site.Config {}

@@ -1,7 +1,5 @@
 // The one screen that a relative needs. Staff are sent on to the queue.
-import calls
 import router
-import widgets/dialog
 import widgets/tabs
 import ../../src/account
 import ../../src/overview { Overview }
@@ -9,6 +7,7 @@ import ../../src/summaries { Outlook, Summary }
 import ./family_screen { FamilyFacts }
 import ./layout { Shell }
 import ./tick_list { TickList }
+import ./visit_actions { GiveBackButton }
 import ./visit_parts { VisitCard }
 import ./words
 import ../../src/outcomes
@@ -47,6 +46,7 @@ view HomeScreen() at "/" in Shell {
 
 view FamilyHome(home: Overview) {
   live owed = home.visits.filter(visit => visit.is_owed)
+  live settled = home.visits.filter(visit => not visit.is_owed).reversed()
 
   <div class="stack family-home">
     <hgroup>
@@ -69,29 +69,19 @@ view FamilyHome(home: Overview) {
       </p>
     </hgroup>
     <TickList family={home}/>
+    if not @settled.is_empty() {
+      <h2>"No longer owed"</h2>
+      <ul class="visits">
+        for visit in @settled { <VisitCard visit={visit}/> }
+      </ul>
+    }
   </div>
 }
 
 view OwnVisit(visit: Summary) {
-  live decision = calls.deciding_on(visit.standing)
-
-  action give_back() {
-    skip if running
-
-    detail = "It can go to another family. You'll still be owed this visit, with the same dates."
-    if await dialog.confirm(
-      "Give this place back?",
-      detail,
-      accept: "Give it back",
-      decline: "Keep it",
-    ) {
-      await Server.outcomes.give_back(@decision.seen)
-    }
-  }
-
   <VisitCard visit={visit}>
     if visit.outlook is some(outlook) { <p class="advice">{advice(outlook)}</p> }
-    if visit.stage is :booked { <button on.click={give_back()}>"We can't come"</button> }
+    if visit.stage is :booked { <GiveBackButton visit={visit} label="We can't come"/> }
     if visit.stage is :to_confirm {
       <p class="advice">"This stays owed until staff confirm that it took place."</p>
     }

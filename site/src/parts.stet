@@ -2,6 +2,7 @@
 import locale
 import time { Date }
 import widgets/dialog
+import ../../src/records { Reason }
 
 // An input and its label. If what's typed is refused, Stet puts the reason after the label, inside
 // the div.
@@ -35,4 +36,31 @@ pub view DateTile(date: Date) {
     <span>{locale.month_name(date.month, short: true)}</span>
     <b>"{date.day}"</b>
   </span>
+}
+
+// A button for a step that needs a reason, which it asks for in a dialog.
+pub view ReasonButton(
+  label: Str,
+  detail: Str,
+  accept: Str,
+  is_destructive: Bool = false,
+  on.reason: Reason,
+) {
+  var is_open = false
+
+  <button on.click={@is_open = true}>{label}</button>
+  if @is_open {
+    <FormDialog title="{label}?" on.close={@is_open = false}>
+      <form
+        on.submit={
+          await on.reason(form)
+          @is_open = false
+        }
+      >
+        <p>{detail}</p>
+        <Field label="Reason" hint="Relatives will read this." name="value" required/>
+        <FormButtons accept={accept} is_destructive={is_destructive} on.close={@is_open = false}/>
+      </form>
+    </FormDialog>
+  }
 }

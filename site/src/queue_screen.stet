@@ -71,7 +71,7 @@ view WaitingRow(turn: Int, visit: Summary, children: view()) {
     <span class="turn">"{turn}"</span>
     <ChanceCount count={outlook.chances.size}/>
     <div class="lines">
-      <a class="who" href="/families/{visit.family_id}">"{visit.family.name} family"</a>
+      <a class="who" href="/visits/{visit.id}">"{visit.family.name} family"</a>
       <small>"{visit.family.prisoner} · Canceled {locale.date(visit.original_date)}"</small>
     </div>
     <div class="lines outlook">
@@ -103,7 +103,7 @@ view BookedRow(visit: Summary) {
 
   <li>
     <div>
-      <a class="who" href="/families/{visit.family_id}">"{visit.family.name} family"</a>
+      <a class="who" href="/visits/{visit.id}">"{visit.family.name} family"</a>
       <small><Deadline visit={visit}/></small>
     </div>
     <a href="/sessions/{slot.id}">{words.when(slot)}</a>

@@ -35,11 +35,14 @@ pub view Deadline(visit: Summary) {
 pub view VisitCard(visit: Summary, children: view()) {
   <li class="visit" data-stage={visit.stage.name}>
     <header>
-      <h3>"For the visit of {locale.date(visit.original_date)}"</h3>
+      <h3>
+        <a href="/visits/{visit.id}">"For the visit of {locale.date(visit.original_date)}"</a>
+      </h3>
       <StageBadge stage={visit.stage}/>
     </header>
     if visit.replacement is some(slot) {
       <p class="headline">"{words.when(slot)}, {slot.room}"</p>
+      if slot.date > visit.deadline { <p class="caution">"This is after the deadline."</p> }
     }
     if visit.outlook is some(outlook) {
       <p class="headline">
