@@ -28,6 +28,7 @@
 a.tile:hover { border-color: var(--primary) }
 .lines { display: grid; flex: 1; gap: .2rem; min-width: 0; overflow-wrap: anywhere }
 .lines small { color: var(--muted-foreground) }
+.tile progress { width: 100%; margin-block-start: .2rem }
 .leaf { display: grid; flex: none; width: 3rem; overflow: hidden; border: 1px solid var(--border); border-radius: .45rem; background: var(--background); text-align: center }
 .leaf > span { background: var(--primary); color: var(--primary-foreground); font-size: .68rem; font-weight: 600; letter-spacing: .06em; text-transform: uppercase }
 .leaf > b { font: 600 1.3rem/1.5 var(--font-heading) }
@@ -70,6 +71,16 @@ label.tile { cursor: pointer }
 .offers { margin-block-start: 1rem }
 .offers .stack { --gap: .5rem }
 .caution { color: var(--warning); font-size: .9em; font-weight: 500 }
+
+/* A visit's history */
+.timeline { padding: 0; list-style: none }
+.timeline > li { position: relative; margin: 0 .4rem; padding: 0 1.4rem 1.1rem; border-inline-start: 2px solid var(--border) }
+.timeline > li:last-child { border-color: transparent }
+.timeline > li::before { content: ""; position: absolute; inset-block-start: .3rem; inset-inline-start: -7px; width: 12px; height: 12px; border-radius: 50%; background: var(--primary) }
+
+@media print {
+  .screen-only, main button { display: none }
+}
 
 /* Signing in */
 .sign-in { width: 100%; max-width: 24rem; margin-inline: auto }

@@ -37,6 +37,10 @@ pub fn State.visits_of(self, family_id: Str) -> List<Text> {
   @visits.all_with_key(it => it.family, family_id).keys()
 }
 
+pub fn State.visits_at(self, session_id: Str) -> List<Text> {
+  @visits.all_with_key(it => it.session, session_id).keys()
+}
+
 // In the order that they were recorded.
 pub fn State.owed_visits(self) -> List<Text> { @visits.all_by(it => it.owed).keys() }
 

@@ -85,6 +85,19 @@ fn history_only_grows(before: State, after: State) -> Bool {
   })
 }
 
+// What canceling a session does to each visit, from which its proof shows that it keeps those
+// rules.
+pub spec fn is_released(old_row: Private<Visit>?, new_row: Private<Visit>?) -> Bool {
+  earlier = old_row else return false
+  stored = new_row else return false
+  (was, now) = (inside(earlier), inside(stored))
+  stored.owner == earlier.owner
+    and was.status is :booked(_)
+    and identical(now, Visit { ..was, status: :waiting, history: now.history })
+    and now.history.starts_with(was.history)
+    and now.history.size > was.history.size
+}
+
 // ## Places
 
 // A session can be overfilled by giving a place in it, or by cutting its places or canceling it.

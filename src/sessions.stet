@@ -9,10 +9,14 @@ import ./records { Name, Places, Session }
 import ./slots { Slot }
 import ./state { State }
 
-pub data Listing { slot: Slot, places: Places }
+pub data Listing { slot: Slot, places: Places, taken: Int }
 
 pub fn listing(db: State, id: Str, now: Moment) -> Listing {
-  Listing { slot: slots.slot(db, id, now), places: db.session(id).places }
+  Listing {
+    slot: slots.slot(db, id, now),
+    places: db.session(id).places,
+    taken: db.places_taken(id),
+  }
 }
 
 // Gives the earliest first.

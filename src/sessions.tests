@@ -26,7 +26,7 @@ test "staff list a weekly session, and change one week's places" with test_tabs 
     tab.click("Save")
     tab.click("Sessions")
     expect tab.texts(css(".tile strong + small"))
-      == ["Visits hall · 3 places", "Visits hall · 1 place"]
+      == ["Visits hall · 3 of 3 places free", "Visits hall · 1 of 1 place free"]
   })
 }
 

@@ -22,6 +22,9 @@ pub data Outlook { chances: List<Date>, prospect: Prospect }
 // What a decision about a visit depends on. The page sends this back, in case it's out of date.
 pub data Standing { key id: Text, status: Status }
 
+// A replacement that the prison has called off, which the family mustn't travel to.
+pub data CalledOff { slot: Slot, reason: Text }
+
 pub data Summary {
   key id: Text,
   family_id: Text,
@@ -35,6 +38,7 @@ pub data Summary {
   is_owed: Bool,
   is_overdue: Bool,
   replacement: Slot?,
+  called_off: CalledOff?,
   outlook: Outlook?,  // Only a waiting visit has one.
 }
 
@@ -53,6 +57,7 @@ pub fn summary(db: State, user: User, id: Str, clock: PrisonTime) -> Summary {
     is_owed: visit.is_owed(),
     is_overdue: visit.is_owed() and visit.deadline < clock.today,
     replacement: visit.session_id().map(session_id => slots.slot(db, session_id, clock.now)),
+    called_off: called_off(db, visit, clock.now),
     outlook: chances.waiting(db, user, id, clock.now).map(it => outlook(db, it, clock.now)),
   }
 }
@@ -84,4 +89,10 @@ fn outlook(db: State, waiting: Waiting, now: Moment) -> Outlook {
   }
 
   Outlook { chances: dates, prospect }
+}
+
+fn called_off(db: State, visit: Visit, now: Moment) -> CalledOff? {
+  latest = try visit.history.last()
+  if latest.step is not (:session_canceled | :place_taken_back) { return none }
+  CalledOff { slot: slots.slot(db, try latest.session_id, now), reason: latest.note }
 }

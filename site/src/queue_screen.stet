@@ -64,7 +64,7 @@ view Totals(owed: Queue) {
   </dl>
 }
 
-view WaitingRow(turn: Int, visit: Summary, children: view()) {
+pub view WaitingRow(turn: Int, visit: Summary, children: view()) {
   outlook = visit.outlook else return
 
   <li>
@@ -82,7 +82,7 @@ view WaitingRow(turn: Int, visit: Summary, children: view()) {
   </li>
 }
 
-pub view ChanceCount(count: Int) {
+view ChanceCount(count: Int) {
   <span class="chances" class.none-left={count == 0} class.one-left={count == 1}>
     <b>"{count}"</b>
     if count == 1 { " chance" } else { " chances" }

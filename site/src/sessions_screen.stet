@@ -50,7 +50,7 @@ view SessionsScreen(edit phase: Phase = :upcoming) at "/sessions" in Shell {
   if @is_adding { <NewSessionDialog on.close={@is_adding = false}/> }
 }
 
-pub view SessionTile(listing: Listing) {
+view SessionTile(listing: Listing) {
   live slot = listing.slot
 
   <li>
@@ -58,7 +58,8 @@ pub view SessionTile(listing: Listing) {
       <DateTile date={@slot.date}/>
       <span class="lines">
         <strong>{words.when(@slot)}</strong>
-        <small>"{@slot.room} · {words.places(listing.places)}"</small>
+        <small>"{@slot.room} · {words.occupancy(listing)}"</small>
+        <progress aria-label="Places taken" value={listing.taken} max={listing.places}></progress>
       </span>
     </a>
   </li>

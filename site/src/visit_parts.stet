@@ -40,6 +40,9 @@ pub view VisitCard(visit: Summary, children: view()) {
       </h3>
       <StageBadge stage={visit.stage}/>
     </header>
+    if visit.called_off is some(off) {
+      <p class="alert warning">"The replacement on {words.when(off.slot)} is off: {off.reason}"</p>
+    }
     if visit.replacement is some(slot) {
       <p class="headline">"{words.when(slot)}, {slot.room}"</p>
       if slot.date > visit.deadline { <p class="caution">"This is after the deadline."</p> }

@@ -1,6 +1,7 @@
 // How dates and counts are put into words.
 import locale
 import time { Date }
+import ../../src/sessions { Listing }
 import ../../src/slots { Slot }
 import ../../src/summaries { Summary }
 
@@ -34,5 +35,13 @@ pub fn some_of(names: [Text]) -> Text {
     locale.list(names)
   } else {
     "{names[..2].join(", ")}, and {names.size - 2} others"
+  }
+}
+
+pub fn occupancy(listing: Listing) -> Text {
+  match listing.slot.phase {
+    :upcoming => "{listing.places - listing.taken} of {places(listing.places)} free"
+    :started => "{listing.taken} of {places(listing.places)} filled"
+    :canceled => "Canceled"
   }
 }

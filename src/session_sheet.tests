@@ -1,0 +1,115 @@
+import test_tabs { css }
+import server/scenarios { TestClient, becomes_true, kill, start, wait }
+import ./account { signed_in }
+import ./fixtures { add_booked, add_owed, add_relative, add_session, february, march, tick }
+import ./main { play }
+import ./outcomes
+import ./people { invited }
+import ./places
+import ./queue
+import ./sessions { Setup }
+
+with scenarios
+
+pub fn cancel_session(staff: TestClient, id: Str) {
+  staff.send(
+    Server.session_sheet.cancel(Seen.of(staff.send(Server.session_sheet.get(id)).roll), "Flood")
+  )
+}
+
+test "a liaison fills a session from its own line" with test_tabs {
+  play(() => {
+    admin = signed_in("admin")
+    (sixth, ninth) = (add_session(admin, 6, places: 4), add_session(admin, 9))
+    _ = (
+      add_owed(admin, "Adler", [sixth, ninth]),
+      add_owed(admin, "Novak", [ninth]),
+      add_owed(admin, "Reyes", [sixth]),
+    )
+    tab = admin.open_tab("/sessions/{sixth}")
+    expect tab.texts(css(".queue .who")) == ["Reyes family", "Adler family"]
+    tab.click("Give Reyes a place")
+    tab.click("Give this place")
+    expect tab.texts(css(".roll .who")) == ["Reyes family"]
+      and tab.texts(css(".queue .who")) == ["Adler family"]
+
+    tab.click("Sessions")
+    expect tab.texts(css(".tile small"))
+      == ["Hall · 3 of 4 places free", "Hall · 1 of 1 place free"]
+    expect tab.count(css(`progress[value="1"][max="4"]`)) == 1
+  })
+}
+
+test "a canceled replacement keeps its original date, and so its turn" with test_tabs {
+  play(() => {
+    admin = signed_in("admin")
+    (sixth, ninth) = (add_session(admin, 6), add_session(admin, 9))
+    _ = add_owed(admin, "Novak", [ninth], canceled: 27)
+    reyes = add_booked(admin, "Reyes", sixth)
+    tick(admin, reyes.family, [ninth])
+    home = add_relative(admin, reyes.family, "ana").open_tab("/")
+
+    office = invited("olu", :staff).0.open_tab("/sessions/{sixth}")
+    office.click("Cancel this session")
+    office.type("Reason", "Flood")
+    office.click("Cancel it")
+    expect office.is_visible("This session was canceled: Flood")
+    expect office.texts(css(".roll .who")) == ["Reyes family"]
+    expect becomes_true(15s, () => home.is_visible("1 chance before the deadline"))
+    expect home.is_visible("The replacement on Sat, Mar 6 at 2:00 PM is off: Flood")
+
+    kill()
+    start([])
+    first = admin.send(Server.queue.get()).waiting[0]
+    expect (first.id, first.original_date, first.deadline) == (reyes.visit, february(20), march(20))
+    expect admin.send(Server.places.give(reyes.visit, sixth, "")) fails e
+      and e.message == "That session has been canceled."
+  })
+}
+
+test "a session isn't canceled over a booking that the person hasn't seen, or a visit that took place" {
+  play(() => {
+    admin = signed_in("admin")
+    today = add_session(admin, 1, places: 2)
+    seen = Seen.of(admin.send(Server.session_sheet.get(today)).roll)
+    (novak, reyes) = (add_booked(admin, "Novak", today), add_booked(admin, "Reyes", today))
+    expect admin.send(Server.session_sheet.cancel(seen, "Flood")) fails e
+      and e.code == "changed_elsewhere"
+
+    wait(5h)
+    admin.send(Server.outcomes.confirm(reyes.seen(admin), true))
+    expect cancel_session(admin, today) fails e and e.message.contains("A visit took place")
+    expect novak.summary(admin).stage is :to_confirm
+  })
+}
+
+test "a session's places can't be cut below those that are taken" {
+  play(() => {
+    admin = signed_in("admin")
+    id = add_session(admin, 6, places: 3)
+    _ = (add_booked(admin, "Novak", id), add_booked(admin, "Reyes", id))
+    was = Setup { room: "Hall", places: 3 }
+    expect admin.send(Server.sessions.update(id, calls.Edit.of(was, Setup {
+      ..was,
+      places: 1,
+    }))) fails e and e.message == "2 families already have a place here."
+
+    _ = admin.send(Server.sessions.update(id, calls.Edit.of(was, Setup { ..was, places: 2 })))
+  })
+}
+
+test "after a session, staff say who had their visit" with test_tabs {
+  play(() => {
+    admin = signed_in("admin")
+    today = add_session(admin, 1, places: 2)
+    _ = (add_booked(admin, "Novak", today), add_booked(admin, "Reyes", today))
+    wait(5h)
+    tab = invited("olu", :staff).0.open_tab("/sessions/{today}")
+    tab.click("Novak had their visit")
+    tab.click("Reyes didn't have their visit")
+    tab.click("It's still owed")
+    expect tab.is_visible("Hall · 1 of 2 places filled")
+    tab.click("Queue")
+    expect tab.texts(css(".who")) == ["Reyes family"]
+  })
+}
