@@ -45,6 +45,7 @@ label.tile { cursor: pointer }
 .visit > header { display: flex; justify-content: space-between; align-items: center; gap: 1rem; width: 100% }
 .visit h3 { font: 500 1rem var(--font-sans); color: var(--muted-foreground) }
 .visit > footer { display: grid; width: 100%; margin-block-start: auto; padding-block-start: .6rem; border-block-start: 1px solid var(--border); color: var(--muted-foreground); font-size: .92em }
+.badges { display: inline-flex; gap: .35rem }
 .headline { font: 600 1.35rem/1.25 var(--font-heading) }
 
 /* The queue */

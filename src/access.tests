@@ -76,6 +76,7 @@ fn set_up_users(name: Str) -> Customer {
       "/_calls/people/*",
       "/_calls/families/*",
       "/_calls/relatives/*",
+      "/_calls/register/*",
       "/_calls/outcomes/* except /_calls/outcomes/give_back",
       "/_calls/places/*",
       "/_calls/queue/*",

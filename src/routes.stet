@@ -10,6 +10,7 @@ import ./overview
 import ./people
 import ./places
 import ./queue
+import ./register
 import ./relatives
 import ./reset
 import ./session_sheet
@@ -35,6 +36,7 @@ pub fn add(edit router: backend.Router) {
   people.add_routes(edit router)
   places.add_routes(edit router)
   queue.add_routes(edit router)
+  register.add_routes(edit router)
   relatives.add_routes(edit router)
   reset.add_routes(edit router)
   session_sheet.add_routes(edit router)

@@ -10,6 +10,7 @@ import ./layout { Porch }
 import ./people_screen
 import ./queue_screen
 import ./record_screen
+import ./register_screen
 import ./reset_screens
 import ./session_screen
 import ./sessions_screen

@@ -75,6 +75,10 @@ view StaffNav() {
       <Icon name={icons.calendar_days}/>
       "Sessions"
     </a>
+    <a href="/visits" aria-current={if @section == "visits" { "page" }}>
+      <Icon name={icons.book_open}/>
+      "All visits"
+    </a>
     <a href="/families" aria-current={if @section == "families" { "page" }}>
       <Icon name={icons.users}/>
       "Families"

@@ -1,0 +1,29 @@
+import test_tabs { css }
+import server/scenarios { wait }
+import ./account { signed_in }
+import ./fixtures { add_booked, add_owed, add_session }
+import ./main { play }
+import ./outcomes
+
+test "the record has every visit, and marks those that are late" with scenarios, test_tabs {
+  play(() => {
+    admin = signed_in("admin")
+    expect admin.open_tab("/visits").has_text(css("main"), "No visits have been recorded.")
+    _ = add_owed(admin, "Adler", [], canceled: 6, due: 1)
+    novak = add_owed(admin, "Novak", [], canceled: 27, due: 1)
+    admin.send(Server.outcomes.withdraw(novak.seen(admin), "Released"))
+    _ = add_booked(admin, "Reyes", add_session(admin, 20))
+    _ = add_booked(admin, "Silva", add_session(admin, 21))
+    wait(24h)
+
+    tab = admin.open_tab("/visits")
+    expect tab.texts(css(".row-link")) == ["Novak", "Silva", "Reyes", "Adler"]
+    expect tab.texts(css("tbody .badge"))
+      == ["Withdrawn", "Booked", "Late", "Booked", "Waiting", "Late"]
+    tab.visit("/visits?filter=stage:booked&sort=family")
+    expect tab.texts(css(".row-link")) == ["Reyes", "Silva"]
+    tab.visit("/visits?search=silva")
+    expect tab.texts(css("tbody td"))[2..]
+      == ["Feb 20, 2027", "Mar 20, 2027", "Mar 21, 2027", "Lockdown"]
+  })
+}
