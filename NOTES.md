@@ -39,3 +39,7 @@ The brief leaves these open. Each says what the app does today.
 - A visit that's recorded wrongly is withdrawn and recorded again.
 - A booked visit is still owed until staff say that it took place.
 - Relatives aren't shown their position in the queue, the names of staff, or why a place was given out of turn. They can see that a session is full.
+- Relatives who have accepted their invitation are emailed when a visit is recorded, booked, called off or withdrawn. The mail has no names or dates. Nobody is emailed about a new session or a change of room.
+- A family that gives a place back loses its tick for that session too. A place can't be given back or taken back once its session has started.
+- A session can't be canceled once a visit has been confirmed at it, and a room can't be listed twice for one time.
+- A visit's dates have to be within five years of today, and its deadline can't come before it.

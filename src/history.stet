@@ -3,6 +3,7 @@ import server/backend { Now, ServerZone, Tx, User }
 import server/private_rows { Private }
 import ./access
 import ./account
+import ./news
 import ./prison_time { PrisonTime }
 import ./records { Event, Status, Step }
 import ./slots { Slot }
@@ -12,7 +13,7 @@ import ./summaries { Summary }
 // Moves a visit to a new status, and adds that step to its history.
 pub fn advance(
   edit db: State,
-  tx: Tx,
+  edit tx: Tx,
   user: User,
   id: Str,
   step: Step,
@@ -25,6 +26,7 @@ pub fn advance(
   session_id = if to is :waiting { saved.session_id() } else { visit.session_id() }
   visit.history.push(Event { step, at: tx.now, user_id: user.id, session_id, note })
   db.visits.put(id, Private(family_id, visit))
+  news.announce(db, edit tx, family_id, step)
 }
 
 pub data Entry { step: Step, at: Moment, who: Text, slot: Slot?, note: Text }

@@ -12,7 +12,7 @@ import ./visits
 export mutation give_back(user: User, edit db: State, edit tx: Tx, seen: Seen<Standing>) {
   (family_id, visit) = as_seen(db, user, seen)
   session_id = upcoming_booking(db, visit, tx.now)
-  history.advance(edit db, tx, user, seen.value.id, :place_given_back, :waiting)
+  history.advance(edit db, edit tx, user, seen.value.id, :place_given_back, :waiting)
   db.ticks.remove((family_id, session_id))
 }
 
@@ -25,7 +25,7 @@ export mutation take_back(
 ) {
   access.check_liaison(user)
   _ = upcoming_booking(db, as_seen(db, user, seen).1, tx.now)
-  history.advance(edit db, tx, user, seen.value.id, :place_taken_back, :waiting, reason)
+  history.advance(edit db, edit tx, user, seen.value.id, :place_taken_back, :waiting, reason)
 }
 
 export mutation confirm(
@@ -42,9 +42,9 @@ export mutation confirm(
   }
 
   if took_place {
-    history.advance(edit db, tx, user, seen.value.id, :made_up, :made_up(session_id))
+    history.advance(edit db, edit tx, user, seen.value.id, :made_up, :made_up(session_id))
   } else {
-    history.advance(edit db, tx, user, seen.value.id, :missed, :waiting)
+    history.advance(edit db, edit tx, user, seen.value.id, :missed, :waiting)
   }
 }
 
@@ -58,7 +58,7 @@ export mutation withdraw(
   access.check_liaison(user)
   (_, visit) = as_seen(db, user, seen)
   if visit.status is not :waiting { fail calls.invalid("Only a waiting visit can be withdrawn.") }
-  history.advance(edit db, tx, user, seen.value.id, :withdrawn, :withdrawn, reason)
+  history.advance(edit db, edit tx, user, seen.value.id, :withdrawn, :withdrawn, reason)
 }
 
 // For a visit that was withdrawn or marked as made up by mistake.
@@ -76,7 +76,7 @@ export mutation reopen(
     visits.check_not_recorded(db, user, family_id, visit.original_date)
   }
 
-  history.advance(edit db, tx, user, seen.value.id, :reopened, :waiting, reason)
+  history.advance(edit db, edit tx, user, seen.value.id, :reopened, :waiting, reason)
 }
 
 fn as_seen(db: State, user: User, seen: Seen<Standing>) -> (Text, Visit) {

@@ -62,7 +62,7 @@ export mutation give(
   }
 
   note = excuse(offers_for(db, user, visit_id, tx.now), session_id, reason)
-  history.advance(edit db, tx, user, visit_id, :place_given, :booked(session_id), note)
+  history.advance(edit db, edit tx, user, visit_id, :place_given, :booked(session_id), note)
 }
 
 // Returns what to put on the record, which is nothing unless the place is given out of turn.

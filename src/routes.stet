@@ -5,6 +5,7 @@ import ./account
 import ./account_mail
 import ./families
 import ./history
+import ./news
 import ./outcomes
 import ./overview
 import ./people
@@ -46,6 +47,7 @@ pub fn add(edit router: backend.Router) {
   backend.add_sign_out(edit router, database)
   router.background(() => account_mail.send_codes(database))
   router.background(() => account_mail.send_links(database))
+  router.background(() => news.send_letters())
 }
 
 // Says who sent each request.

@@ -62,14 +62,14 @@ export mutation cancel(user: User, edit db: State, edit tx: Tx, seen: Seen<Roll>
         or state.is_released((old db).visits.row(key), db.visits.row(key))
     }
 
-    release(edit db, tx, user, visit_id, reason)
+    release(edit db, edit tx, user, visit_id, reason)
   }
 
   if db.places_taken(id) > 0 { panic("each of its visits is waiting again") }
   db.sessions.put(id, Session { ..session, why_canceled: reason })
 }
 
-fn release(edit db: State, tx: Tx, user: User, id: Text, reason: Str) {
+fn release(edit db: State, edit tx: Tx, user: User, id: Text, reason: Str) {
   claim if succeeds {
     db.visits.differs_only_at((old db).visits, id)
       and state.is_released((old db).visits.row(id), db.visits.row(id))
@@ -79,5 +79,5 @@ fn release(edit db: State, tx: Tx, user: User, id: Text, reason: Str) {
     fail calls.invalid("A visit took place at this session, so it can't be canceled.")
   }
 
-  history.advance(edit db, tx, user, id, :session_canceled, :waiting, reason)
+  history.advance(edit db, edit tx, user, id, :session_canceled, :waiting, reason)
 }

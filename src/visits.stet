@@ -4,6 +4,7 @@ import time { Date }
 import server/backend { Tx, User }
 import server/private_rows { Private }
 import ./access
+import ./news
 import ./records { Event, Reason, Visit }
 import ./state { State }
 
@@ -40,6 +41,7 @@ export mutation record(
     check_not_recorded(db, user, family_id, original_date)
     id = tx.new_id()
     db.visits.insert(id, Private(family_id, visit))
+    news.announce(db, edit tx, family_id, :recorded)
     ids.push(id)
   }
 
