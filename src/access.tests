@@ -1,13 +1,16 @@
 import server/access_test { Customer }
-import server/scenarios { anonymous }
+import server/scenarios { TestClient, anonymous }
 import server/two_worlds
 import ./account { joined, signed_in }
-import ./fixtures { add_family, add_relative, add_session, add_visits }
+import ./fixtures {
+  Owed, add_family, add_owed, add_relative, add_session, add_visit, add_visits, tick,
+}
 import ./main { play }
+import ./outcomes
 import ./people { invited }
-import ./ticks
-import ./sessions
 import ./places
+import ./sessions
+import ./ticks
 
 // This fails if a user can see or change what's another's, or use what's only for staff. It finds
 // each export by itself.
@@ -21,8 +24,7 @@ test "each route keeps users apart" with scenarios {
 }
 
 // The test above lets a `:shared` route send anything. This one plays a scene twice, changing only
-// a secret, and fails if any route then sends an outsider something different. Copy it for each
-// thing that your app hides, such as a private title or a bid.
+// a secret, and fails if any route then sends an outsider something different.
 test "only staff can tell what a member's email address is" with scenarios {
   set_time_limit(5m)
   two_worlds.run(play, worlds => {
@@ -34,8 +36,32 @@ test "only staff can tell what a member's email address is" with scenarios {
       () => admin.post_call(Server.people.invite("Ann", "amy@example.com", :relative)),
     )
 
-    for outsider in [bo, anonymous()] { expect add_session(outsider, 9) fails _ }
+    for outsider in [bo, anonymous()] { try_staff_work(outsider, "", "") }
   })
+}
+
+test "a relative can't tell that another family is owed a visit, even one that's ahead of theirs"
+    with scenarios {
+  set_time_limit(5m)
+  two_worlds.run(play, worlds => {
+    admin = signed_in("admin")
+    session = add_session(admin, 6)
+    (reyes, novak) = (add_owed(admin, "Reyes", [session]), add_family(admin, "Novak"))
+    ana = add_relative(admin, reyes.family, "ana")
+    _ = worlds.secretly(owner: admin, outsiders: [ana, anonymous()], () => {
+      _ = add_visit(admin, novak, canceled: 1)
+      admin.post_call(Server.ticks.set(session, novak, true))
+    })
+
+    for outsider in [ana, anonymous()] { try_staff_work(outsider, reyes.visit, session) }
+  })
+}
+
+// two_worlds can't make up the arguments of these calls, so each outsider sends them in the scene.
+fn try_staff_work(outsider: TestClient, visit: Str, session: Str) {
+  expect add_session(outsider, 9) fails e and e.kind is :forbidden | :signed_out
+  expect outsider.send(Server.places.give(visit, session, "")) fails e
+    and e.kind is :forbidden | :signed_out
 }
 
 // List what a lower role may use after `except`, so that a route that's added later is refused too.
@@ -62,13 +88,10 @@ fn set_up_users(name: Str) -> Customer {
   (signed_out, admin) = (joined("old-{name}"), signed_in("admin"))
   family = add_family(admin, name)
   user = add_relative(admin, family, name)
-  session = admin.send(Server.sessions.list())[0].slot.id
-  user.send(Server.ticks.set(session, family, true))
-  owed = add_visits(admin, [family, add_family(admin, "{name}-cousins")])
-  admin.send(Server.places.give(owed[0], session, ""))
   expect signed_out.post("/_calls/sign_out", "").status() == 204
   ((clerk, _), (leaver, leaver_id)) =
     (invited("clerk-{name}", :staff), invited("left-{name}", :staff))
+  add_records(admin, user, family, add_family(admin, "{name}-cousins"))
   Customer {
     people: [user],
     staff: [copy admin, copy clerk],  // They may see every user's data.
@@ -92,4 +115,15 @@ fn set_up_users(name: Str) -> Customer {
     ],
     leavers: [(leaver, admin.new_call(Server.people.set_disabled(leaver_id, true)))],
   }
+}
+
+// Takes a family's visit through the steps that the test can't find by itself.
+fn add_records(admin: TestClient, relative: TestClient, family: Text, other_family: Text) {
+  listed = admin.send(Server.sessions.list()).map(it => it.slot.id)
+  relative.send(Server.ticks.set(listed[1], family, false))
+  tick(relative, family, listed)
+  owed = Owed { family, visit: add_visits(admin, [family, other_family])[0] }
+  admin.send(Server.outcomes.withdraw(owed.seen(admin), "A mistake"))
+  admin.send(Server.outcomes.reopen(owed.seen(admin), "Not a mistake"))
+  admin.send(Server.places.give(owed.visit, listed[0], ""))
 }
