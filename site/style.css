@@ -7,13 +7,16 @@
 
 /* The frame */
 .whoami a { display: flex; align-items: center; gap: .5rem; color: inherit; text-decoration: none }
-.porch { padding-block-start: 10vh }
+.porch { max-width: 30rem; margin-inline: auto; padding-block-start: 8vh }
+.porch > :is(p, h1) { text-align: center }
 .porch > .brand { display: flex; justify-content: center; align-items: center; gap: .6rem; font: 600 1.75rem var(--font-heading); text-decoration: none }
 
 /* Forms */
 .form-dialog { width: 32rem }
 .form-dialog > h2 { margin-block-end: 1rem }
+.form-dialog > p { margin: 0 }
 .short-form { max-width: 36rem }
+label[for] { margin-block-end: .35rem }
 .pair { display: grid; grid-template-columns: repeat(auto-fit, minmax(11rem, 1fr)); gap: 1rem }
 .presets { margin-block-start: .3rem; font-size: .9em }
 .hint { display: block; margin-block-start: .3rem }
@@ -42,9 +45,13 @@ label.tile { cursor: pointer }
 .visits:empty { display: none }
 .visit { display: flex; flex-direction: column; align-items: start; gap: .6rem; padding: 1rem 1.25rem; border: 1px solid var(--border); border-radius: var(--radius); background: var(--card); overflow-wrap: anywhere }
 .visit[data-stage=booked] { border-color: var(--primary); background: var(--selected) }
+.visit[data-stage=booked] .badge { background: var(--primary); color: var(--primary-foreground) }
+.visit[data-stage=booked] > button { background: var(--card) }
+.visit > p, .visit h3 { margin: 0 }
 .visit > header { display: flex; justify-content: space-between; align-items: center; gap: 1rem; width: 100% }
 .visit h3 { font: 500 1rem var(--font-sans); color: var(--muted-foreground) }
 .visit > footer { display: grid; width: 100%; margin-block-start: auto; padding-block-start: .6rem; border-block-start: 1px solid var(--border); color: var(--muted-foreground); font-size: .92em }
+.family-home > :is(h2, hgroup):not(:first-child) { margin-block-start: 1.25rem }
 .badges { display: inline-flex; gap: .35rem }
 .headline { font: 600 1.35rem/1.25 var(--font-heading) }
 
@@ -54,6 +61,8 @@ label.tile { cursor: pointer }
 .queue > li { display: flex; align-items: center; gap: .5rem 1rem; margin: 0; padding: .7rem 1rem }
 .queue > li + li { border-block-start: 1px solid var(--border) }
 .turn { min-width: 1.25rem; color: var(--muted-foreground); font-variant-numeric: tabular-nums; text-align: end }
+.whole { white-space: nowrap }
+:is(.booked, .roll) small { white-space: normal }
 .who { color: inherit; font-weight: 600; text-decoration: none }
 .who:hover { text-decoration: underline }
 .chances { display: grid; flex: none; width: 4rem; padding-block: .3rem; border-radius: .5rem; background: var(--secondary); font-size: .72rem; text-align: center }

@@ -26,7 +26,7 @@ test "staff record a closure for two families, and each sees its own visit" with
     home = ana.open_tab("/")
     expect home.texts(css("h1, h3")) == ["You're owed 1 visit", "For the visit of Feb 20, 2027"]
     expect home.texts(css(".visit footer > span"))
-      == ["Canceled: Flood", "Due by Mar 20, 2027 · 19 days left"]
+      == ["The prison's reason: Flood", "Due by Mar 20, 2027 · 19 days left"]
   })
 }
 

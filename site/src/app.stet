@@ -6,7 +6,7 @@ import ./account_screen
 import ./families_screen
 import ./family_screen
 import ./home_screen
-import ./layout { Porch }
+import ./layout { Layout, Porch }
 import ./people_screen
 import ./queue_screen
 import ./record_screen
@@ -22,12 +22,18 @@ const config = site.Config {}
 
 // This takes a screen's place if there's no such address, or if a query that the screen awaits is
 // refused.
-view ErrorPage(error: CallError) at else in Porch {
-  // If a session has just ended, the layout is already offering a sign-in.
-  if error.kind is :signed_out and not Server.session_ended {
-    <SignInForm/>
-  } else {
-    <h1>{error.message}</h1>
-    <a href="/">"Go to the first page"</a>
-  }
+view ErrorPage(error: CallError) at else in Layout {
+  <Porch>
+    // If a session has just ended, the layout is already offering a sign-in.
+    if error.kind is :signed_out and not Server.session_ended {
+      <p class="muted">
+        "When the prison cancels a visit, your family is owed another. See what you're owed, and say when you can come."
+      </p>
+      <SignInForm/>
+      <p class="muted">"No account yet? Ask the prison's family liaison to invite you."</p>
+    } else {
+      <h1>{error.message}</h1>
+      <p><a href="/">"Go to the first page"</a></p>
+    }
+  </Porch>
 }

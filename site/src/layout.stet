@@ -20,7 +20,9 @@ pub view Layout(children: view()) {
 }
 
 // Goes around the screens that need no account.
-pub view Porch(children: view()) in Layout {
+pub view PorchLayout(children: view()) in Layout { <Porch>children()</Porch> }
+
+pub view Porch(children: view()) {
   <main class="flow narrow porch">
     <Brand/>
     children()

@@ -69,10 +69,10 @@ view PlaceForm(visit: Summary, offers: List<Offer>, preferred: Text?, on.close) 
             on.change={@chosen = choice.slot.id}
             aria-label={words.when(choice.slot)}
           />
-          <OfferText offer={choice}/>
-          if offers.size > 1 and choice.slot.id == suggested(offers) {
-            <span class="badge success">"Suggested"</span>
-          }
+          <OfferText
+            offer={choice}
+            is_suggested={offers.size > 1 and choice.slot.id == suggested(offers)}
+          />
         </label>
       }
     </div>
@@ -95,10 +95,11 @@ view PlaceForm(visit: Summary, offers: List<Offer>, preferred: Text?, on.close) 
   </form>
 }
 
-view OfferText(offer: Offer) {
+view OfferText(offer: Offer, is_suggested: Bool) {
   <span class="lines">
     <strong>{words.when(offer.slot)}</strong>
     <small>"{offer.slot.room} · {words.places(offer.free_places)} free"</small>
+    if is_suggested { <span class="status success">"Suggested"</span> }
     if offer.is_late { <span class="caution">"After their deadline"</span> }
     if not offer.passes_over.is_empty() {
       <span class="caution">"Goes ahead of {words.some_of(offer.passes_over)}"</span>

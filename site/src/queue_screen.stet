@@ -6,6 +6,7 @@ import ../../src/queue { Queue }
 import ../../src/summaries { Outlook, Summary }
 import ./layout { Shell }
 import ./place_dialog { PlaceButton, can_be_placed }
+import ./visit_actions { ConfirmButtons }
 import ./visit_parts { Deadline, StageBadge }
 import ./words
 
@@ -72,7 +73,10 @@ pub view WaitingRow(turn: Int, visit: Summary, children: view()) {
     <ChanceCount count={outlook.chances.size}/>
     <div class="lines">
       <a class="who" href="/visits/{visit.id}">"{visit.family.name} family"</a>
-      <small>"{visit.family.prisoner} · Canceled {locale.date(visit.original_date)}"</small>
+      <small>
+        "{visit.family.prisoner} · "
+        <span class="whole">"Canceled {locale.date(visit.original_date)}"</span>
+      </small>
     </div>
     <div class="lines outlook">
       <span class="prospect">{prospect(outlook)}</span>
@@ -107,6 +111,10 @@ view BookedRow(visit: Summary) {
       <small><Deadline visit={visit}/></small>
     </div>
     <a href="/sessions/{slot.id}">{words.when(slot)}</a>
-    <StageBadge stage={visit.stage}/>
+    if visit.stage is :to_confirm {
+      <div class="row"><ConfirmButtons visit={visit}/></div>
+    } else {
+      <StageBadge stage={visit.stage}/>
+    }
   </li>
 }

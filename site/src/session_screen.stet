@@ -1,6 +1,5 @@
 // One session, as staff see it. Printed, it's the list for the gate.
 import calls
-import locale
 import ../../src/account
 import ../../src/session_sheet { Sheet }
 import ../../src/summaries { Summary }
@@ -86,13 +85,11 @@ view FamilyList(heading: Str, visits: List<Summary>, empty: Str) {
         <li>
           <div>
             <a class="who" href="/visits/{visit.id}">"{visit.family.name} family"</a>
-            <small>
-              "Visiting {visit.family.prisoner} ({visit.family.prison_number}) · Canceled {locale.date(visit.original_date)}"
-            </small>
+            <small>"Visiting {visit.family.prisoner} ({visit.family.prison_number})"</small>
           </div>
           <span class="phone">{visit.family.phone}</span>
           if visit.stage is :to_confirm {
-            <ConfirmButtons visit={visit}/>
+            <div class="row"><ConfirmButtons visit={visit}/></div>
           } else {
             <StageBadge stage={visit.stage}/>
           }

@@ -45,7 +45,6 @@ pub view ConfirmButtons(visit: Summary) {
     "It took place"
   </button>
   <button
-    class="ghost"
     aria-label="{visit.family.name} didn't have their visit"
     on.click={
       detail = "The {visit.family.name} family will go back into the queue."

@@ -60,7 +60,7 @@ pub view VisitCard(visit: Summary, children: view()) {
     }
     children()
     <footer>
-      <span>"Canceled: {visit.reason}"</span>
+      <span>"The prison's reason: {visit.reason}"</span>
       <Deadline visit={visit}/>
     </footer>
   </li>
