@@ -43,3 +43,4 @@ The brief leaves these open. Each says what the app does today.
 - A family that gives a place back loses its tick for that session too. A place can't be given back or taken back once its session has started.
 - A session can't be canceled once a visit has been confirmed at it, and a room can't be listed twice for one time.
 - A visit's dates have to be within five years of today, and its deadline can't come before it.
+- A session can be listed up to 300 days ahead.

@@ -108,7 +108,7 @@ test "after a session, staff say who had their visit" with test_tabs {
     tab.click("Novak had their visit")
     tab.click("Reyes didn't have their visit")
     tab.click("It's still owed")
-    expect tab.is_visible("Hall · 1 of 2 places filled")
+    expect tab.is_visible("Hall · 1 of 2 places filled · 2027")
     tab.click("Queue")
     expect tab.texts(css(".who")) == ["Reyes family"]
   })

@@ -44,10 +44,7 @@ export mutation add(
     }
 
     session = Session { date, start: new.start, starts_at, room: new.room, places: new.places }
-    if session.has_started(tx.now) {
-      fail calls.invalid("That time has already passed.", field: "date")
-    }
-
+    check_is_soon(session, tx.now)
     id = tx.new_id()
     if db.places_taken(id) > 0 { panic("nobody has a place at a new session") }
     check_room_is_free(db, id, session)
@@ -56,6 +53,17 @@ export mutation add(
   }
 
   ids
+}
+
+// Families are shown a session's day without its year, so they couldn't spot a mistyped one.
+fn check_is_soon(session: Session, now: Moment) {
+  if session.has_started(now) {
+    fail calls.invalid("That time has already passed.", field: "date")
+  }
+
+  if time.days_between(time.date(now), session.date) > 300 {
+    fail calls.invalid("Sessions can be listed up to 300 days ahead.", field: "date")
+  }
 }
 
 // What can be changed about a session once families may have ticked it.

@@ -16,6 +16,9 @@ test "staff list a weekly session, and change one week's places" with test_tabs 
     tab.type("Weeks in a row", "2")
     tab.click("List it")
     expect tab.is_visible("That time has already passed.")
+    tab.type("Day", "2028-03-07")
+    tab.click("List it")
+    expect tab.is_visible("Sessions can be listed up to 300 days ahead.")
     tab.type("Day", "2027-03-07")
     tab.click("List it")
     expect tab.texts(css(".tile strong")) == ["Sun, Mar 7 at 2:00 PM", "Sun, Mar 14 at 2:00 PM"]

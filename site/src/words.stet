@@ -38,10 +38,11 @@ pub fn some_of(names: [Text]) -> Text {
   }
 }
 
+// Old sessions stay on the record, so they need their year.
 pub fn occupancy(listing: Listing) -> Text {
   match listing.slot.phase {
     :upcoming => "{listing.places - listing.taken} of {places(listing.places)} free"
-    :started => "{listing.taken} of {places(listing.places)} filled"
-    :canceled => "Canceled"
+    :started => "{listing.taken} of {places(listing.places)} filled · {listing.slot.date.year}"
+    :canceled => "Canceled · {listing.slot.date.year}"
   }
 }
