@@ -58,14 +58,48 @@ pub fn Waiting.needs(self, session_id: Str) -> Bool {
 // Returns the families who come first for an opening, if there wouldn't be a place left for each of
 // them once `family_id` had one. `ahead` is the part of the queue that's before their visit.
 pub fn passed_over(ahead: [Waiting], family_id: Str, opening: Opening) -> List<Text> {
+  // A family's chance never goes unnoticed to someone behind them, by way of its last place.
+  claim every other in ahead {
+    if opening.free_places == 1
+        and other.family_id != family_id
+        and has_chance_at(other, opening.session_id) {
+      result.has(other.family_id)
+    }
+  }
+
+  // Whoever comes first is never held up.
+  claim if ahead.is_empty() { result.is_empty() }
+
   rivals = line_for(ahead, opening.session_id).filter(it => it.family_id != family_id)
   if rivals.size < opening.free_places { [] } else { rivals.map(it => it.family_id) }
 }
 
+spec fn has_chance_at(visit: Waiting, session_id: Str) -> Bool {
+  any opening in visit.openings {
+    opening.session_id == session_id and opening.date <= visit.deadline
+  }
+}
+
 // The visits that need a session, in turn. A family can only use one place, so it's listed once.
 pub fn line_for(queue: [Waiting], session_id: Str) -> List<Waiting> {
+  claim result.size <= queue.size
+  claim every asking in queue {
+    if asking.needs(session_id) {
+      any listed in result { listed.family_id == asking.family_id }
+    }
+  }
+
   var line = List<Waiting>(), families = Set<Text>()
-  for visit in queue {
+  for done, visit in queue {
+    invariant line.size <= done
+    invariant every id in families {
+      any listed in line { listed.family_id == id }
+    }
+
+    invariant every asking in queue[..done] {
+      if asking.needs(session_id) { families.has(asking.family_id) }
+    }
+
     if not visit.needs(session_id) or families.has(visit.family_id) { continue }
     families.add(visit.family_id)
     line.push(visit)
