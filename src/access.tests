@@ -9,6 +9,7 @@ import ./main { play }
 import ./outcomes
 import ./people { invited }
 import ./places
+import ./session_sheet { cancel_session }
 import ./sessions
 import ./ticks
 
@@ -121,9 +122,10 @@ fn set_up_users(name: Str) -> Customer {
 fn add_records(admin: TestClient, relative: TestClient, family: Text, other_family: Text) {
   listed = admin.send(Server.sessions.list()).map(it => it.slot.id)
   relative.send(Server.ticks.set(listed[1], family, false))
-  tick(relative, family, listed)
+  tick(relative, family, listed[..2])
   owed = Owed { family, visit: add_visits(admin, [family, other_family])[0] }
   admin.send(Server.outcomes.withdraw(owed.seen(admin), "A mistake"))
   admin.send(Server.outcomes.reopen(owed.seen(admin), "Not a mistake"))
   admin.send(Server.places.give(owed.visit, listed[0], ""))
+  cancel_session(admin, add_session(admin, 27))
 }

@@ -28,6 +28,7 @@ test "the queue goes by chances and then by age, and is counted again as days pa
     tab = admin.open_tab("/queue")
     expect tab.texts(css(".who"))
       == ["Silva family", "Reyes family", "Novak family", "Adler family"]
+    expect tab.texts(css(".whole")) == [27, 13, 20, 1].map(day => "Canceled Feb {day}, 2027")
     expect tab.texts(css(".turn")) == ["1", "2", "3", "4"]
     expect tab.texts(css(".chances")) == ["0 chances", "1 chance", "1 chance", "3 chances"]
     expect tab.texts(css(".stats dd")) == ["4", "4", "0", "7"]

@@ -181,3 +181,9 @@ test "no session has more families than places, and a canceled one has none" {
   canceled = Session { ..session_on(1), why_canceled: "Flood" }
   expect not is_allowed(:admin, db => db.sessions.put("past", canceled))
 }
+
+test "a family never has two places at one session" {
+  second = visit_that_is(:booked("past"))
+  expect sample_state().visits.has_conflict("second", Private("novak", second))
+  expect not sample_state().visits.has_conflict("second", Private("reyes", second))
+}

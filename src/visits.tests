@@ -70,3 +70,24 @@ test "dates that can't be right are refused" {
   expect check_dates(Closure { ..fine, deadline: each(february(19), far_off) }, march(1)) fails e
     and e.field == "deadline"
 }
+
+test "a family that isn't listed yet can be added without leaving the form" with test_tabs {
+  play(() => {
+    office = signed_in("admin").open_tab("/record")
+    office.click("2 weeks")
+    office.type("Reason", "Flood")
+    office.click("Record as owed")
+    expect office.is_visible("Choose at least one family.")
+
+    office.click("Add a family that isn't listed")
+    office.type("Family name", "Reyes")
+    office.type("Person they visit", "Luis Reyes")
+    office.type("Prison number", "A1")
+    office.click("Add family")
+    office.set_network(:lost_reply(1))
+    office.click("Record as owed")
+    wait(45s)
+    expect office.texts(css(".who, .deadline"))
+      == ["Reyes family", "Due by Mar 15, 2027 · 14 days left"]
+  })
+}
