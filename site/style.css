@@ -72,6 +72,8 @@ label.tile { cursor: pointer }
 
 @media (width < 44rem) {
   .queue > li { flex-wrap: wrap; column-gap: .75rem }
+  :is(.booked, .roll) li { flex-wrap: wrap }
+  :is(.booked, .roll) li > .row { flex: 1 0 100% }
   .queue .turn { min-width: 0 }
   .queue .outlook { flex-basis: 100% }
 }
