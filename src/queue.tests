@@ -4,6 +4,7 @@ import ./account { signed_in }
 import ./fixtures { add_owed, add_session }
 import ./main { play }
 import ./people { invited }
+import ./places
 
 with scenarios
 
@@ -89,5 +90,26 @@ test "the liaison who loses a race for the last place is told so" with test_tabs
     expect becomes_true(10s, () => slow.is_visible("That session's last place has been filled."))
     expect quick.texts(css(".booked .who")) == ["Reyes family"]
     expect quick.texts(css(".prospect")) == ["No room at the sessions they ticked"]
+  })
+}
+
+test "booked visits are listed by their sessions, and can still be overdue" with test_tabs {
+  play(() => {
+    admin = signed_in("admin")
+    (sixth, ninth) = (add_session(admin, 6), add_session(admin, 9))
+    (novak, reyes) =
+      (add_owed(admin, "Novak", [ninth], due: 1), add_owed(admin, "Reyes", [sixth], due: 6))
+    expect not admin.send(Server.places.offers(reyes.visit))[0].is_late
+    admin.send(Server.places.give(novak.visit, ninth, ""))
+    admin.send(Server.places.give(reyes.visit, sixth, ""))
+    wait(24h)
+
+    tab = admin.open_tab("/queue")
+    expect tab.texts(css(".booked .who")) == ["Reyes family", "Novak family"]
+    expect tab.texts(css(".stats dd")) == ["2", "0", "1", "0"]
+    tab.click("Novak family")
+    expect tab.is_visible("This is after the deadline.")
+    tab.visit("/visits/{reyes.visit}")
+    expect not tab.is_visible("This is after the deadline.")
   })
 }

@@ -37,6 +37,11 @@ test "a liaison fills a session from its own line" with test_tabs {
     expect tab.texts(css(".tile small"))
       == ["Hall · 3 of 4 places free", "Hall · 1 of 1 place free"]
     expect tab.count(css(`progress[value="1"][max="4"]`)) == 1
+
+    // The sixth would be suggested, but the liaison is filling the ninth.
+    tab.click("Tue, Mar 9 at 2:00 PM")
+    tab.click("Give Adler a place")
+    expect tab.texts(css(".offers .tile:has(:checked) strong")) == ["Tue, Mar 9 at 2:00 PM"]
   })
 }
 

@@ -3,6 +3,7 @@ import server/scenarios { kill, start, wait }
 import ./account { signed_in }
 import ./fixtures { add_session }
 import ./main { play }
+import ./session_sheet { cancel_session }
 
 with scenarios
 
@@ -52,5 +53,20 @@ test "a session starts by the prison's clock" {
     expect admin.send(Server.sessions.list())[0].slot.phase is :upcoming
     wait(10m)
     expect admin.send(Server.sessions.list())[0].slot.phase is :started
+  })
+}
+
+test "upcoming, past and canceled sessions are listed apart, nearest first" with test_tabs {
+  play(() => {
+    admin = signed_in("admin")
+    for day in [1, 2, 9] { _ = add_session(admin, day) }
+    cancel_session(admin, add_session(admin, 6))
+    wait(48h)
+    tab = admin.open_tab("/sessions")
+    expect tab.texts(css(".tile strong")) == ["Tue, Mar 9 at 2:00 PM"]
+    tab.click("Past")
+    expect tab.texts(css(".tile strong")) == ["Tue, Mar 2 at 2:00 PM", "Mon, Mar 1 at 2:00 PM"]
+    tab.click("Canceled")
+    expect tab.texts(css(".tile strong")) == ["Sat, Mar 6 at 2:00 PM"]
   })
 }

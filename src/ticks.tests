@@ -1,8 +1,9 @@
 import test_tabs { css }
 import server/scenarios { becomes_true, wait }
 import ./account { signed_in }
-import ./fixtures { add_family, add_relative, add_session }
+import ./fixtures { add_family, add_relative, add_session, add_visit }
 import ./main { play }
+import ./session_sheet { cancel_session }
 
 with scenarios
 
@@ -47,5 +48,29 @@ test "nobody ticks for another family, or for a session that has started" {
     wait(5h)
     expect ana.send(Server.ticks.set(today, reyes, true)) fails e
       and e.message == "That session has already started."
+  })
+}
+
+test "a session is only marked as late if it's too late for all of a family's visits"
+    with test_tabs {
+  play(() => {
+    admin = signed_in("admin")
+    reyes = add_family(admin, "Reyes")
+    _ = (add_visit(admin, reyes, canceled: 6, due: 5), add_visit(admin, reyes, due: 9))
+    _ = (add_session(admin, 6), add_session(admin, 10))
+    expect admin.open_tab("/families/{reyes}").texts(css(".ticks .status"))
+      == ["After the deadline"]
+  })
+}
+
+test "a canceled session isn't offered, and can't be ticked from an old screen" with test_tabs {
+  play(() => {
+    admin = signed_in("admin")
+    (reyes, sixth) = (add_family(admin, "Reyes"), add_session(admin, 6))
+    ana = add_relative(admin, reyes, "ana")
+    cancel_session(admin, sixth)
+    expect ana.open_tab("/").is_visible("No spare sessions are listed at the moment.")
+    expect ana.send(Server.ticks.set(sixth, reyes, true)) fails e
+      and e.message == "That session has been canceled."
   })
 }
