@@ -33,13 +33,14 @@ The brief leaves these open. Each says what the app does today.
 
 ## Other rules that a user would notice
 - A chance is a session that the family has ticked, on or before the deadline, that hasn't started, isn't canceled or full, and where the family has no place yet.
+- A place is out of turn if it wouldn't leave one for each family ahead that needs that session. A family only needs a session after its deadline if it has no chance before it.
 - A visit is past its deadline from the day after it, by the prison's clock.
 - Nobody joins by themselves. Staff invite each relative to a family, and one person may be in several.
 - A family can't be owed two visits for the same day, so that two people can't record one closure twice.
 - A visit that's recorded wrongly is withdrawn and recorded again.
 - A booked visit is still owed until staff say that it took place.
 - Relatives aren't shown their position in the queue, the names of staff, or why a place was given out of turn. They can see that a session is full.
-- Relatives who have accepted their invitation are emailed when a visit is recorded, booked, called off or withdrawn. The mail has no names or dates. Nobody is emailed about a new session or a change of room.
+- Relatives who have accepted their invitation are emailed when a visit is recorded, booked, called off, owed again or withdrawn. The mail has no names or dates. Nobody is emailed about a new session or a change of room.
 - A family that gives a place back loses its tick for that session too. A place can't be given back or taken back once its session has started.
 - A session can't be canceled once a visit has been confirmed at it, and a room can't be listed twice for one time.
 - A visit's dates have to be within five years of today, and its deadline can't come before it.
