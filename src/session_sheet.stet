@@ -70,9 +70,9 @@ export mutation cancel(user: User, edit db: State, edit tx: Tx, seen: Seen<Roll>
 }
 
 fn release(edit db: State, edit tx: Tx, user: User, id: Text, reason: Str) {
+  claim if succeeds { db.visits.differs_only_at((old db).visits, id) }
   claim if succeeds {
-    db.visits.differs_only_at((old db).visits, id)
-      and state.is_released((old db).visits.row(id), db.visits.row(id))
+    state.is_released((old db).visits.row(id), db.visits.row(id))
   }
 
   if access.visit(db, user, id).1.status is not :booked(_) {

@@ -38,12 +38,13 @@ export mutation add(
 ) -> List<Text> {
   var ids = List<Text>()
   for week in 0..new.weeks {
-    date = new.date.plus_days(7 * week) else fail calls.invalid("Check the year.", field: "date")
-    starts_at = match here.to_moment(LocalTime { date, time: new.start }) {
-      :unique(moment) | :ambiguous(moment, _) | :skipped(_, moment) => moment
+    // The loop only adds empty sessions, and leaves the saved ones alone.
+    invariant every key: Text {
+      identical(db.sessions.row(key), (old db).sessions.row(key))
+        or ((old db).sessions.row(key) is none and db.visits.count_by(it => it.session, key) <= 0)
     }
 
-    session = Session { date, start: new.start, starts_at, room: new.room, places: new.places }
+    session = session_in_week(new, week, here)
     check_is_soon(session, tx.now)
     id = tx.new_id()
     if db.places_taken(id) > 0 { panic("nobody has a place at a new session") }
@@ -53,6 +54,15 @@ export mutation add(
   }
 
   ids
+}
+
+fn session_in_week(new: NewSession, week: Int, here: ServerZone) -> Session {
+  date = new.date.plus_days(7 * week) else fail calls.invalid("Check the year.", field: "date")
+  starts_at = match here.to_moment(LocalTime { date, time: new.start }) {
+    :unique(moment) | :ambiguous(moment, _) | :skipped(_, moment) => moment
+  }
+
+  Session { date, start: new.start, starts_at, room: new.room, places: new.places }
 }
 
 // Families are shown a session's day without its year, so they couldn't spot a mistyped one.
