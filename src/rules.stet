@@ -24,6 +24,11 @@ fn sessions_keep_their_time(before: State, after: State, tx: Tx) -> Bool {
   })
 }
 
+// Its families have been told not to travel, and their old ticks would count as chances again.
+fn cancellations_stand(before: State, after: State) -> Bool {
+  after.sessions.all_old_rows(before.sessions, was => was.why_canceled is none)
+}
+
 fn acts_for(before: State, tx: Tx, family_id: Str) -> Bool {
   is_by_staff(tx) or before.relatives.has((family_id, tx.user_id))
 }
@@ -61,18 +66,23 @@ fn steps_are_allowed(before: State, after: State, tx: Tx) -> Bool {
 
 fn may_move(before: State, tx: Tx, family_id: Str, from: Status, to: Status) -> Bool {
   match (from, to) {
-    (:waiting, :booked(id)) => is_by_liaison(tx)
-      and before.ticks.has((family_id, id))
-      and before.sessions.get(id) is some(session)
-      and tx.now < session.starts_at
-    (:booked(booked_id), :made_up(id)) => is_by_staff(tx)
-      and id == booked_id
-      and before.sessions.get(id) is some(session)
-      and tx.now >= session.starts_at
-    (:booked(_), :waiting) => acts_for(before, tx, family_id)
+    (:waiting, :booked(id)) =>
+      is_by_liaison(tx) and before.ticks.has((family_id, id)) and is_yet_to_start(before, tx, id)
+    (:booked(booked_id), :made_up(id)) =>
+      is_by_staff(tx) and id == booked_id and has_begun(before, tx, id)
+    (:booked(id), :waiting) =>
+      is_by_staff(tx) or (acts_for(before, tx, family_id) and is_yet_to_start(before, tx, id))
     (:waiting, :withdrawn) | (:withdrawn, :waiting) | (:made_up(_), :waiting) => is_by_liaison(tx)
     else => from == to and is_by_staff(tx)
   }
+}
+
+fn is_yet_to_start(db: State, tx: Tx, session_id: Str) -> Bool {
+  db.sessions.get(session_id) is some(session) and tx.now < session.starts_at
+}
+
+fn has_begun(db: State, tx: Tx, session_id: Str) -> Bool {
+  db.sessions.get(session_id) is some(session) and tx.now >= session.starts_at
 }
 
 fn history_only_grows(before: State, after: State) -> Bool {

@@ -66,6 +66,9 @@ pub State is saved_state.Stored {
     )
     proved require sessions
 
+    canceled = tx.keeps_rule("a canceled session never changes", cancellations_stand(before, after))
+    proved require canceled
+
     ticks =
       tx.keeps_rule("only a family or staff change its ticks", ticks_are_own(before, after, tx))
     proved require ticks

@@ -1,6 +1,6 @@
 // These tests break each rule on purpose. The mutations never do, so nothing else would notice if
 // one were weakened or removed.
-import ./fixtures { march, two_pm }
+import ./fixtures { february, march, two_pm }
 import ./records { Event }
 
 const reyes = Family { name: "Reyes", prisoner: "Luis Reyes", prison_number: "A1" }
@@ -24,7 +24,7 @@ fn session_on(day: Int, places: Int = 1) -> Session {
 }
 
 // It's March 2. The Reyes family is waiting, and has ticked the sessions of March 1 and 6. The
-// Novak family was booked for March 1.
+// Novak family was booked for March 1, and is booked for March 8 too.
 fn sample_state() -> State {
   var sample = State {}
   sample.families.insert("reyes", Private("reyes", reyes))
@@ -37,6 +37,10 @@ fn sample_state() -> State {
   sample.visits.insert("waiting", Private("reyes", visit_that_is(:waiting)))
   sample.visits.insert("booked", Private("novak", visit_that_is(:booked("past"))))
   sample.relatives.insert(("novak", "nia"), Moment.epoch())
+  sample.sessions.insert("later", session_on(8))
+  booked_later = Visit { ..visit_that_is(:booked("later")), original_date: february(1) }
+  sample.visits.insert("booked later", Private("novak", booked_later))
+  sample.sessions.insert("canceled", Session { ..session_on(9), why_canceled: "Flood" })
   sample
 }
 
@@ -100,6 +104,19 @@ test "only staff change a session, and never its time" {
   expect not is_allowed(:admin, db => db.sessions.remove("open"))
 }
 
+test "a canceled session never comes back, or changes" {
+  expect is_allowed(:staff, db => db.sessions.put("open", Session {
+    ..session_on(6),
+    why_canceled: "Fire",
+  }))
+
+  expect not is_allowed(:admin, db => db.sessions.put("canceled", session_on(9)))
+  expect not is_allowed(:admin, db => db.sessions.put("canceled", Session {
+    ..session_on(9),
+    why_canceled: "Fire",
+  }))
+}
+
 test "only a family or staff change its ticks" {
   expect is_allowed(:relative, "ana", db => db.ticks.remove(("reyes", "open")))
   expect is_allowed(:staff, "olu", db => db.ticks.remove(("reyes", "open")))
@@ -153,8 +170,17 @@ test "a visit is only settled by taking place, or by a liaison" {
 }
 
 test "only a family or staff give up its place" {
-  expect is_allowed(:relative, "nia", db => move(edit db, "booked", :waiting))
-  expect not is_allowed(:relative, "ana", db => move(edit db, "booked", :waiting))
+  expect is_allowed(:relative, "nia", db => move(edit db, "booked later", :waiting))
+  expect not is_allowed(
+    :relative,
+    "ana",
+    db => move(edit db, each("booked", "booked later"), :waiting),
+  )
+}
+
+test "once a session has started, only staff can undo a booking at it" {
+  expect is_allowed(:staff, "olu", db => move(edit db, "booked", :waiting))
+  expect not is_allowed(:relative, "nia", db => move(edit db, "booked", :waiting))
 }
 
 test "each step is added to a visit's history" {
