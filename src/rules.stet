@@ -85,27 +85,73 @@ fn has_begun(db: State, tx: Tx, session_id: Str) -> Bool {
   db.sessions.get(session_id) is some(session) and tx.now >= session.starts_at
 }
 
-fn history_only_grows(before: State, after: State) -> Bool {
+// ## History
+
+fn history_is_true(before: State, after: State, tx: Tx) -> Bool {
   after.visits.all_changes(before.visits, (_, old_row, new_row) => {
     stored = new_row else return false
-    earlier = old_row else return true
-    (was, now) = (inside(earlier), inside(stored))
-    has_grown = now.history.size > was.history.size
-    now.history.starts_with(was.history) and (has_grown or now.status == was.status)
+    now = inside(stored)
+    earlier = old_row else return adds_entry([], now.history, tx, :recorded, none)
+    was = inside(earlier)
+    if now.status == was.status { return now.history == was.history }
+
+    step = now.history.last()?.step else return false
+    session_id = if now.status is :waiting { was.session_id() } else { now.session_id() }
+    describes(step, was.status, now.status)
+      and adds_entry(was.history, now.history, tx, step, session_id)
+      and is_borne_out(before, after, tx, stored.owner, step, was.status)
   })
+}
+
+// Whether `now` is `was` with just one more entry, which names this change's person and time.
+fn adds_entry(was: [Event], now: [Event], tx: Tx, step: Step, session_id: Text?) -> Bool {
+  entry = now.last() else return false
+  now.size == was.size + 1
+    and now.starts_with(was)
+    and entry == Event { step, at: tx.now, user_id: tx.user_id, session_id, note: entry.note }
+}
+
+table describes(step: Step, from: Status, to: Status) -> Bool {
+  :place_given                           | :waiting                  | :booked(_)  => true
+  :place_given_back or :place_taken_back | :booked(_)                | :waiting    => true
+  :session_canceled or :missed           | :booked(_)                | :waiting    => true
+  :made_up                               | :booked(_)                | :made_up(_) => true
+  :withdrawn                             | :waiting                  | :withdrawn  => true
+  :reopened                              | :withdrawn or :made_up(_) | :waiting    => true
+  _                                      | _                         | _           => false
+}
+
+// A booking can be undone in four ways, which the statuses alone don't tell apart.
+fn is_borne_out(
+  before: State,
+  after: State,
+  tx: Tx,
+  family_id: Str,
+  step: Step,
+  from: Status,
+) -> Bool {
+  :booked(id) = from else return true
+  match step {
+    :place_given_back => is_yet_to_start(before, tx, id) and not after.ticks.has((family_id, id))
+    :place_taken_back => is_yet_to_start(before, tx, id) and is_by_liaison(tx)
+    :session_canceled =>
+      after.sessions.get(id) is some(session) and session.why_canceled is not none
+    :missed => has_begun(before, tx, id)
+    else => true
+  }
 }
 
 // What canceling a session does to each visit, from which its proof shows that it keeps those
 // rules.
-pub spec fn is_released(old_row: Private<Visit>?, new_row: Private<Visit>?) -> Bool {
+pub spec fn is_released(old_row: Private<Visit>?, new_row: Private<Visit>?, entry: Event) -> Bool {
   earlier = old_row else return false
   stored = new_row else return false
   (was, now) = (inside(earlier), inside(stored))
   stored.owner == earlier.owner
-    and was.status is :booked(_)
+    and was.status is :booked(session_id)
+    and entry.session_id == session_id
     and identical(now, Visit { ..was, status: :waiting, history: now.history })
-    and now.history.starts_with(was.history)
-    and now.history.size > was.history.size
+    and identical(now.history, was.history + [entry])
 }
 
 // ## Places

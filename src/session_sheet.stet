@@ -6,7 +6,7 @@ import ./chances
 import ./history
 import ./prison_time { PrisonTime }
 import ./ranking
-import ./records { Reason, Session }
+import ./records { Event, Reason, Session }
 import ./sessions { Listing }
 import ./state { State }
 import ./summaries { Summary }
@@ -59,23 +59,32 @@ export mutation cancel(user: User, edit db: State, edit tx: Tx, seen: Seen<Roll>
   for visit_id in visit_ids {
     invariant every key: Text {
       identical((old db).visits.row(key), db.visits.row(key))
-        or state.is_released((old db).visits.row(key), db.visits.row(key))
+        or state.is_released(
+          (old db).visits.row(key),
+          db.visits.row(key),
+          entry_for(user, (old tx).now, id, reason),
+        )
     }
 
-    release(edit db, edit tx, user, visit_id, reason)
+    release(edit db, edit tx, user, visit_id, id, reason)
   }
 
   if db.places_taken(id) > 0 { panic("each of its visits is waiting again") }
   db.sessions.put(id, Session { ..session, why_canceled: reason })
 }
 
-fn release(edit db: State, edit tx: Tx, user: User, id: Text, reason: Str) {
+spec fn entry_for(user: User, at: Moment, session_id: Text, note: Text) -> Event {
+  Event { step: :session_canceled, at, user_id: user.id, session_id, note }
+}
+
+fn release(edit db: State, edit tx: Tx, user: User, id: Text, session_id: Text, reason: Text) {
+  spec entry = entry_for(user, (old tx).now, session_id, reason)
   claim if succeeds { db.visits.differs_only_at((old db).visits, id) }
   claim if succeeds {
-    state.is_released((old db).visits.row(id), db.visits.row(id))
+    state.is_released((old db).visits.row(id), db.visits.row(id), entry)
   }
 
-  if access.visit(db, user, id).1.status is not :booked(_) {
+  if access.visit(db, user, id).1.status != :booked(session_id) {
     fail calls.invalid("A visit took place at this session, so it can't be canceled.")
   }
 

@@ -8,7 +8,7 @@ import server/members
 import server/private_rows { Private }
 import server/saved_state { Tx }
 import server/store
-import ./records { Family, Name, Session, Status, Visit }
+import ./records { Event, Family, Name, Session, Status, Step, Visit }
 import ./roles { Role }
 
 // The owner of each private row is the id of the family that it's about.
@@ -79,7 +79,8 @@ pub State is saved_state.Stored {
     steps = tx.keeps_rule("a visit takes only allowed steps", steps_are_allowed(before, after, tx))
     proved require steps
 
-    history = tx.keeps_rule("each step is added to the history", history_only_grows(before, after))
+    history =
+      tx.keeps_rule("the history says just what happened", history_is_true(before, after, tx))
     proved require history
   }
 

@@ -1,16 +1,12 @@
 // These tests break each rule on purpose. The mutations never do, so nothing else would notice if
 // one were weakened or removed.
 import ./fixtures { february, march, two_pm }
-import ./records { Event }
 
 const reyes = Family { name: "Reyes", prisoner: "Luis Reyes", prison_number: "A1" }
 
-const event = Event {
-  step: :recorded,
-  at: Moment.epoch(),
-  user_id: "olu",
-  session_id: none,
-  note: "",
+// A true entry for a step that this person takes in one of these tests.
+fn entry(step: Step, session_id: Text? = none, user_id: Str = "ana") -> Event {
+  Event { step, at: march(2).start_of_day(), user_id, session_id, note: "" }
 }
 
 fn session_on(day: Int, places: Int = 1) -> Session {
@@ -24,7 +20,8 @@ fn session_on(day: Int, places: Int = 1) -> Session {
 }
 
 // It's March 2. The Reyes family is waiting, and has ticked the sessions of March 1 and 6. The
-// Novak family was booked for March 1, and is booked for March 8 too.
+// Novak family was booked for March 1, and is booked for March 8 too. The Silva family's visit was
+// withdrawn.
 fn sample_state() -> State {
   var sample = State {}
   sample.families.insert("reyes", Private("reyes", reyes))
@@ -40,6 +37,7 @@ fn sample_state() -> State {
   sample.sessions.insert("later", session_on(8))
   booked_later = Visit { ..visit_that_is(:booked("later")), original_date: february(1) }
   sample.visits.insert("booked later", Private("novak", booked_later))
+  sample.visits.insert("withdrawn", Private("silva", visit_that_is(:withdrawn)))
   sample.sessions.insert("canceled", Session { ..session_on(9), why_canceled: "Flood" })
   sample
 }
@@ -50,21 +48,26 @@ fn visit_that_is(status: Status) -> Visit {
     deadline: march(1),
     reason: "Lockdown",
     status,
-    history: [event],
+    history: [entry(:recorded)],
   }
 }
 
-// Edits a visit without any of the mutations' checks, and adds to its history.
+// Edits a visit without any of the mutations' checks.
 fn force(edit db: State, id: Str, change: fn(edit Visit)) {
   stored = db.visits.get(id) else panic("it's in the sample")
   var visit = inside(stored)
-  visit.history.push(event)
   change(edit visit)
   db.visits.put(id, Private(stored.owner, visit))
 }
 
-fn move(edit db: State, id: Str, status: Status) {
-  force(edit db, id, visit => { visit.status = status })
+fn move(edit db: State, id: Str, step: Step, status: Status, user_id: Str = "ana") {
+  force(edit db, id, visit => {
+    left = visit.session_id()
+    visit.status = status
+    visit.history.push(
+      entry(step, if status is :waiting { left } else { visit.session_id() }, user_id)
+    )
+  })
 }
 
 // Returns whether the rules let someone make this edit to the sample.
@@ -136,7 +139,7 @@ test "only staff record a visit, and it starts out waiting" {
 }
 
 test "a visit stays, with its family, original date and deadline" {
-  expect is_allowed(:admin, db => force(edit db, "waiting", _ => {}))
+  expect is_allowed(:admin, db => force(edit db, "waiting", visit => { visit.reason = "Flood" }))
   expect not is_allowed(:admin, db => db.visits.remove("waiting"))
   expect not is_allowed(:admin, db => force(edit db, "waiting", visit => {
     visit.original_date = march(2)
@@ -153,40 +156,132 @@ test "a visit stays, with its family, original date and deadline" {
 }
 
 test "only a liaison gives a place, at a ticked session that hasn't started" {
-  expect is_allowed(:liaison, db => move(edit db, "waiting", :booked("open")))
+  expect is_allowed(:liaison, db => move(edit db, "waiting", :place_given, :booked("open")))
   expect not is_allowed(
     each(Role.relative, Role.staff),
-    db => move(edit db, "waiting", :booked("open")),
+    db => move(edit db, "waiting", :place_given, :booked("open")),
   )
-  expect not is_allowed(:liaison, db => move(edit db, "waiting", :booked(each("unticked", "past"))))
+  expect not is_allowed(
+    :liaison,
+    db => move(edit db, "waiting", :place_given, :booked(each("unticked", "past"))),
+  )
 }
 
 test "a visit is only settled by taking place, or by a liaison" {
-  expect is_allowed(:staff, db => move(edit db, "booked", :made_up("past")))
-  expect not is_allowed(:relative, "nia", db => move(edit db, "booked", :made_up("past")))
-  expect not is_allowed(:admin, db => move(edit db, "waiting", :made_up("past")))
-  expect is_allowed(:liaison, db => move(edit db, "waiting", :withdrawn))
-  expect not is_allowed(:staff, db => move(edit db, "waiting", :withdrawn))
+  expect is_allowed(:staff, db => move(edit db, "booked", :made_up, :made_up("past")))
+  expect not is_allowed(:relative, "nia", db => move(edit db, "booked", :made_up, :made_up("past")))
+  expect not is_allowed(:admin, db => move(edit db, "waiting", :made_up, :made_up("past")))
+  expect is_allowed(:liaison, db => move(edit db, "waiting", :withdrawn, :withdrawn))
+  expect not is_allowed(:staff, db => move(edit db, "waiting", :withdrawn, :withdrawn))
+}
+
+fn give_back(edit db: State, id: Str, session_id: Str, user_id: Str) {
+  move(edit db, id, :place_given_back, :waiting, user_id)
+  db.ticks.remove(("novak", session_id))
 }
 
 test "only a family or staff give up its place" {
-  expect is_allowed(:relative, "nia", db => move(edit db, "booked later", :waiting))
-  expect not is_allowed(
-    :relative,
-    "ana",
-    db => move(edit db, each("booked", "booked later"), :waiting),
-  )
+  expect is_allowed(:relative, "nia", db => give_back(edit db, "booked later", "later", "nia"))
+  expect is_allowed(:staff, "olu", db => give_back(edit db, "booked later", "later", "olu"))
+  expect not is_allowed(:relative, "ana", db => give_back(edit db, "booked later", "later", "ana"))
+  expect not is_allowed(:relative, "ana", db => give_back(edit db, "booked", "past", "ana"))
 }
 
-test "once a session has started, only staff can undo a booking at it" {
-  expect is_allowed(:staff, "olu", db => move(edit db, "booked", :waiting))
-  expect not is_allowed(:relative, "nia", db => move(edit db, "booked", :waiting))
+test "a family that gives a place back can't keep its tick" {
+  expect not is_allowed(:relative, "nia", db => {
+    give_back(edit db, "booked later", "later", "nia")
+    db.ticks.put(("novak", "later"), Moment.epoch())
+  })
+}
+
+test "once a session has started, only staff can undo a booking at it, as one that was missed" {
+  expect is_allowed(:staff, db => move(edit db, "booked", :missed, :waiting))
+  expect not is_allowed(:relative, "nia", db => move(edit db, "booked", :missed, :waiting, "nia"))
+  expect not is_allowed(
+    each(Role.relative, Role.admin),
+    "nia",
+    db => give_back(edit db, "booked", "past", "nia"),
+  )
+  expect not is_allowed(:admin, db => move(edit db, "booked", :place_taken_back, :waiting))
+}
+
+test "before a session starts, a liaison can take a place back, and nobody can miss it" {
+  expect is_allowed(:liaison, db => move(edit db, "booked later", :place_taken_back, :waiting))
+  expect not is_allowed(:staff, db => move(edit db, "booked later", :place_taken_back, :waiting))
+  expect not is_allowed(:admin, db => move(edit db, "booked later", :missed, :waiting))
+  expect not is_allowed(:admin, db => move(edit db, "booked later", :made_up, :made_up("later")))
+}
+
+test "the history only says that a session was canceled if it was" {
+  is_canceled = each(true, false)
+  expect is_canceled == is_allowed(:staff, db => {
+    move(edit db, "booked later", :session_canceled, :waiting)
+    if is_canceled {
+      db.sessions.put("later", Session { ..session_on(8), why_canceled: "Fire" })
+    }
+  })
+}
+
+fn may_book_with(entries: [Event]) -> Bool {
+  is_allowed(:liaison, db => force(edit db, "waiting", visit => {
+    visit.status = :booked("open")
+    visit.history.extend(entries)
+  }))
+}
+
+test "a step adds one entry, with the right step, person, time and session" {
+  right = entry(:place_given, "open")
+  expect may_book_with([right])
+  expect not may_book_with([right, right])
+  expect not may_book_with([Event { ..right, user_id: "olu" }])
+  expect not may_book_with([Event { ..right, at: right.at - 1ms }])
+  expect not may_book_with([entry(:place_given, "past")])
+  expect not may_book_with([entry(:place_given)])
+  for step in Step.all {
+    expect may_book_with([entry(step, "open")]) == (step is :place_given)
+  }
+}
+
+test "each other change of status has just one name too" {
+  for step in Step.all {
+    expect is_allowed(:admin, db => move(edit db, "waiting", step, :withdrawn))
+      == (step is :withdrawn)
+    expect is_allowed(:admin, db => move(edit db, "booked", step, :made_up("past")))
+      == (step is :made_up)
+    expect is_allowed(:admin, db => move(edit db, "withdrawn", step, :waiting))
+      == (step is :reopened)
+  }
+
+  expect not is_allowed(:staff, db => move(edit db, "withdrawn", :reopened, :waiting))
+}
+
+test "a new visit's history says just who recorded it" {
+  recorded = entry(:recorded)
+  histories: List<List<Event>> = [
+    [],
+    [recorded, recorded],
+    [entry(:reopened)],
+    [entry(:recorded, user_id: "olu")],
+  ]
+  for history in histories {
+    visit = Visit { ..visit_that_is(:waiting), history }
+    expect not is_allowed(:staff, db => db.visits.put("new", Private("adler", visit)))
+  }
+}
+
+test "nothing is added to the history of a visit that took no step" {
+  expect not is_allowed(:admin, db => move(edit db, "waiting", :reopened, :waiting))
 }
 
 test "each step is added to a visit's history" {
   expect not is_allowed(:admin, db => force(edit db, "waiting", visit => {
     visit.history[0].note = "Edited"
   }))
+
+  expect not is_allowed(:admin, db => {
+    move(edit db, "waiting", :withdrawn, :withdrawn)
+    force(edit db, "waiting", visit => { visit.history[0].note = "Edited" })
+  })
 
   expect not is_allowed(
     :admin,
@@ -196,7 +291,7 @@ test "each step is added to a visit's history" {
 
 test "no session has more families than places, and a canceled one has none" {
   var full = sample_state()
-  move(edit full, "waiting", :booked("past"))
+  move(edit full, "waiting", :place_given, :booked("past"))
   expect places_suffice(sample_state(), full)
 
   var crowded = copy full, shrunk = copy full
