@@ -19,6 +19,7 @@ pub data VisitIndexes {
   owed: store.Index<Text>,  // The ids of the visits that are still owed.
   session: store.Index<Text>,
   place: store.Index<(Text, Text)>,  // by family and session
+  day: store.Index<(Text, Date)>,    // by family and original date, unless it's withdrawn
 }
 
 pub VisitIndexes is store.Indexes<Text, Private<Visit>> {
@@ -26,6 +27,7 @@ pub VisitIndexes is store.Indexes<Text, Private<Visit>> {
     visit = stored.read_for_index(@session)
     @family.add(stored.owner)
     if visit.is_owed() { @owed.add(id) }
+    if visit.status is not :withdrawn { @day.add((stored.owner, visit.original_date)) }
     if visit.session_id() is some(session_id) {
       @session.add(session_id)
       @place.add_unique((stored.owner, session_id))
@@ -54,6 +56,11 @@ pub fn State.places_taken(self, session_id: Str) -> Int {
 
 pub fn State.has_place(self, family_id: Str, session_id: Str) -> Bool {
   @visits.count_by(it => it.place, (family_id, session_id)) > 0
+}
+
+// How many of a family's visits were canceled on this day, leaving out any that were withdrawn.
+pub fn State.times_recorded(self, family_id: Str, day: Date) -> Int {
+  @visits.count_by(it => it.day, (family_id, day))
 }
 
 pub fn State.session(self, id: Str) -> Session { @sessions.get(id) else fail calls.not_found() }

@@ -85,6 +85,15 @@ fn has_begun(db: State, tx: Tx, session_id: Str) -> Bool {
   db.sessions.get(session_id) is some(session) and tx.now >= session.starts_at
 }
 
+// A second visit for one day can come by recording it, or by reopening one that was withdrawn.
+fn days_count_once(before: State, after: State) -> Bool {
+  after.visits.all_new_values(
+    before.visits,
+    stored => (stored.owner, inside(stored).original_date, inside(stored).status is :withdrawn),
+    ((family_id, day, is_withdrawn)) => is_withdrawn or after.times_recorded(family_id, day) <= 1,
+  )
+}
+
 // ## History
 
 fn history_is_true(before: State, after: State, tx: Tx) -> Bool {

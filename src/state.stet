@@ -4,6 +4,7 @@ part lookups
 part rules
 
 import calls
+import time { Date }
 import server/members
 import server/private_rows { Private }
 import server/saved_state { Tx }
@@ -88,5 +89,8 @@ pub State is saved_state.Stored {
   fn invariants(before: State, after: State, edit checks: saved_state.Checks) {
     places = checks.keeps_rule("no session is overfilled", places_suffice(before, after))
     proved require places
+
+    days = checks.keeps_rule("a family is owed one visit for a day", days_count_once(before, after))
+    proved require days
   }
 }

@@ -127,15 +127,32 @@ test "only a family or staff change its ticks" {
 }
 
 test "only staff record a visit, and it starts out waiting" {
-  expect is_allowed(:staff, db => db.visits.put("new", Private("reyes", visit_that_is(:waiting))))
+  expect is_allowed(:staff, db => db.visits.put("new", Private("adler", visit_that_is(:waiting))))
   expect not is_allowed(
     :relative,
-    db => db.visits.put("new", Private("reyes", visit_that_is(:waiting))),
+    db => db.visits.put("new", Private("adler", visit_that_is(:waiting))),
   )
   expect not is_allowed(
     :admin,
-    db => db.visits.put("new", Private("reyes", visit_that_is(:withdrawn))),
+    db => db.visits.put("new", Private("adler", visit_that_is(:withdrawn))),
   )
+}
+
+test "a family isn't owed two visits for one day" {
+  again = visit_that_is(:waiting)
+  expect not is_allowed(:admin, db => db.visits.put("new", Private(each("reyes", "novak"), again)))
+  expect is_allowed(:admin, db => db.visits.put("new", Private("reyes", Visit {
+    ..again,
+    original_date: february(28),
+  })))
+}
+
+test "a withdrawn visit can be recorded again or reopened, but not both" {
+  is_reopened = each(true, false)
+  expect is_reopened != is_allowed(:admin, db => {
+    db.visits.put("new", Private("silva", visit_that_is(:waiting)))
+    if is_reopened { move(edit db, "withdrawn", :reopened, :waiting) }
+  })
 }
 
 test "a visit stays, with its family, original date and deadline" {

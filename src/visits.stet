@@ -30,12 +30,13 @@ export mutation record(
   visit = Visit { original_date, deadline, reason, history: [event] }
   var ids = List<Text>()
   for family_id in family_ids {
-    // The loop only adds copies of this visit, and leaves the saved ones alone.
+    // The loop only adds this visit to families that lacked it, and leaves the saved ones alone.
     invariant every key: Text {
       identical(db.visits.row(key), (old db).visits.row(key))
         or ((old db).visits.row(key) is none
           and db.visits.row(key) is some(added)
-          and identical(added, Private(added.owner, visit)))
+          and identical(added, Private(added.owner, visit))
+          and db.visits.rows_with(it => it.day, (added.owner, original_date)).size() <= 1)
     }
 
     check_not_recorded(db, user, family_id, original_date)
@@ -64,10 +65,7 @@ fn check_dates(closure: Closure, today: Date) {
 
 pub fn check_not_recorded(db: State, user: User, family_id: Str, day: Date) {
   family = access.family(db, user, family_id)
-  for id in db.visits_of(family_id) {
-    (_, other) = access.visit(db, user, id)
-    if other.original_date == day and other.status is not :withdrawn {
-      fail calls.invalid("The {family.name} family's visit on that day is already on the record.")
-    }
+  if db.times_recorded(family_id, day) > 0 {
+    fail calls.invalid("The {family.name} family's visit on that day is already on the record.")
   }
 }
