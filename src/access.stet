@@ -47,6 +47,17 @@ pub fn visit(db: State, user: User, id: Str) -> (Text, Visit) {
 // Relatives aren't told who took each step. Nor do they see why a place was given out of turn,
 // since that may be about another family.
 pub fn history(db: State, user: User, id: Str) -> List<Event> {
+  // Staff and the family's relatives get every entry, and nobody else gets any.
+  claim succeeds
+    == (db.visits.row(id) is some(stored)
+      and (user.role >= Role.staff.rank() or db.relatives.has((stored.owner, user.id))))
+
+  claim if succeeds {
+    db.saved_visit(id) is some(saved)
+      and result.size == saved.history.size
+      and every i, event in saved.history { is_shown_as(user, event, result[i]) }
+  }
+
   (_, found) = visit(db, user, id)
   if is_staff(user) { return found.history }
   found.history.map(event => Event {
@@ -54,4 +65,11 @@ pub fn history(db: State, user: User, id: Str) -> List<Event> {
     user_id: "",
     note: if event.step is :place_given { "" } else { event.note },
   })
+}
+
+spec fn is_shown_as(user: User, saved: Event, shown: Event) -> Bool {
+  if user.role >= Role.staff.rank() { return shown == saved }
+  (shown.step, shown.at, shown.session_id) == (saved.step, saved.at, saved.session_id)
+    and shown.user_id == ""
+    and if saved.step is :place_given { shown.note == "" } else { shown.note == saved.note }
 }

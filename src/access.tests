@@ -58,6 +58,24 @@ test "a relative can't tell that another family is owed a visit, even one that's
   })
 }
 
+test "no relative can tell who gave a place out of turn, or why" with scenarios {
+  set_time_limit(5m)
+  two_worlds.run(play, worlds => {
+    (admin, (lee, _)) = (signed_in("admin"), invited("lee", :liaison))
+    session = add_session(admin, 6)
+    (novak, reyes) = (add_owed(admin, "Novak", [session]), add_owed(admin, "Reyes", [session]))
+    outsiders = [add_relative(admin, reyes.family, "ana"), add_relative(admin, novak.family, "nia")]
+    _ = worlds.secretly_either(
+      owner: admin,
+      outsiders: outsiders,
+      () => admin.post_call(Server.places.give(reyes.visit, session, "Novak is in hospital")),
+      () => lee.post_call(Server.places.give(reyes.visit, session, "A funeral")),
+    )
+
+    for outsider in outsiders { try_staff_work(outsider, novak.visit, session) }
+  })
+}
+
 // two_worlds can't make up the arguments of these calls, so each outsider sends them in the scene.
 fn try_staff_work(outsider: TestClient, visit: Str, session: Str) {
   expect add_session(outsider, 9) fails e and e.kind is :forbidden | :signed_out

@@ -6,6 +6,7 @@ import ./account
 import ./news
 import ./prison_time { PrisonTime }
 import ./records { Event, Status, Step }
+import ./roles { Role }
 import ./slots { Slot }
 import ./state { State }
 import ./summaries { Summary }
@@ -33,12 +34,19 @@ pub data Entry { step: Step, at: Moment, who: Text, slot: Slot?, note: Text }
 pub data Story { visit: Summary, entries: List<Entry> }
 
 export query of_visit(user: User, db: State, now: Now, here: ServerZone, id: Text) -> Story {
+  // A relative is sent nobody's name, and no reason for going out of turn.
+  claim if succeeds and user.role < Role.staff.rank() {
+    every entry in result.entries {
+      entry.who == "" and if entry.step is :place_given { entry.note == "" }
+    }
+  }
+
   Story {
     visit: summaries.summary(db, user, id, PrisonTime(now, here)),
     entries: access.history(db, user, id).map(event => Entry {
       step: event.step,
       at: event.at,
-      who: account.name_of(db, event.user_id),
+      who: if event.user_id == "" { "" } else { account.name_of(db, event.user_id) },
       slot: event.session_id.map(session_id => slots.slot(db, session_id, now)),
       note: event.note,
     }),

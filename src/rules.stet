@@ -44,6 +44,9 @@ fn inside(stored: Private<Visit>) -> Visit {
   stored.read(private_rows.read_as(stored.owner)) else panic("an owner can read their own row")
 }
 
+// A visit as it's saved, for claims. No code can call this.
+pub spec fn State.saved_visit(self, id: Str) -> Visit? { inside(try @visits.row(id)) }
+
 fn visits_keep_dates(before: State, after: State) -> Bool {
   after.visits.all_changes(before.visits, (_, old_row, new_row) => {
     stored = new_row else return false

@@ -43,6 +43,13 @@ pub data Summary {
 }
 
 pub fn summary(db: State, user: User, id: Str, clock: PrisonTime) -> Summary {
+  // The only note that it takes from the history is why a replacement was called off.
+  claim if succeeds and result.called_off is some(off) {
+    db.saved_visit(id)?.history.last() is some(latest)
+      and latest.step is :session_canceled | :place_taken_back
+      and off.reason == latest.note
+  }
+
   (family_id, visit) = access.visit(db, user, id)
   Summary {
     id,
