@@ -1,3 +1,4 @@
+import calls { Seen }
 import server/access_test { Customer }
 import server/scenarios { TestClient, anonymous }
 import server/two_worlds
@@ -9,9 +10,13 @@ import ./main { play }
 import ./outcomes
 import ./people { invited }
 import ./places
+import ./records { Status }
 import ./session_sheet { cancel_session }
 import ./sessions
+import ./summaries { Standing }
 import ./ticks
+import ./overview
+import ./history
 
 // This fails if a user can see or change what's another's, or use what's only for staff. It finds
 // each export by itself.
@@ -55,6 +60,9 @@ test "a relative can't tell that another family is owed a visit, even one that's
     })
 
     for outsider in [ana, anonymous()] { try_staff_work(outsider, reyes.visit, session) }
+    for owed in [copy reyes, Owed { ..reyes, family: novak }] {
+      try_family_work(ana, owed, session)
+    }
   })
 }
 
@@ -64,7 +72,7 @@ test "no relative can tell who gave a place out of turn, or why" with scenarios 
     (admin, (lee, _)) = (signed_in("admin"), invited("lee", :liaison))
     session = add_session(admin, 6)
     (novak, reyes) = (add_owed(admin, "Novak", [session]), add_owed(admin, "Reyes", [session]))
-    outsiders = [add_relative(admin, reyes.family, "ana"), add_relative(admin, novak.family, "nia")]
+    outsiders = [add_relative(admin, novak.family, "nia"), add_relative(admin, reyes.family, "ana")]
     _ = worlds.secretly_either(
       owner: admin,
       outsiders: outsiders,
@@ -72,7 +80,10 @@ test "no relative can tell who gave a place out of turn, or why" with scenarios 
       () => lee.post_call(Server.places.give(reyes.visit, session, "A funeral")),
     )
 
-    for outsider in outsiders { try_staff_work(outsider, novak.visit, session) }
+    for outsider in outsiders {
+      try_staff_work(outsider, novak.visit, session)
+      for owed in [novak, reyes] { try_family_work(outsider, owed, session) }
+    }
   })
 }
 
@@ -81,6 +92,19 @@ fn try_staff_work(outsider: TestClient, visit: Str, session: Str) {
   expect add_session(outsider, 9) fails e and e.kind is :forbidden | :signed_out
   expect outsider.send(Server.places.give(visit, session, "")) fails e
     and e.kind is :forbidden | :signed_out
+}
+
+// Nor does it find these writes. It compares each reply, whether or not the call is refused.
+fn try_family_work(relative: TestClient, owed: Owed, session: Text) {
+  _ = relative.post_call(Server.overview.mine())
+  _ = relative.post_call(Server.history.of_visit(owed.visit))
+  for is_ticked in [false, true] {
+    _ = relative.post_call(Server.ticks.set(session, owed.family, is_ticked))
+  }
+
+  for status in [Status.waiting, :booked(session)] {
+    _ = relative.post_call(Server.outcomes.give_back(Seen.of(Standing { id: owed.visit, status })))
+  }
 }
 
 // List what a lower role may use after `except`, so that a route that's added later is refused too.
