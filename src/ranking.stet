@@ -51,6 +51,8 @@ spec fn may_precede(first: Waiting, second: Waiting) -> Bool {
 
 // A visit only competes for a session after its deadline if it has no chance before it.
 pub fn Waiting.needs(self, session_id: Str) -> Bool {
+  claim result == has_need_of(self, session_id)
+
   has_no_chance = @chance_count() == 0
   @openings.any(it => it.session_id == session_id and (it.date <= @deadline or has_no_chance))
 }
@@ -67,11 +69,27 @@ pub fn passed_over(ahead: [Waiting], family_id: Str, opening: Opening) -> List<T
     }
   }
 
+  // It names all of them if there wouldn't be a place left for each, and otherwise none.
+  spec first_in_line = rivals_for(ahead, family_id, opening.session_id)
+  claim if first_in_line.size > opening.free_places - 1 {
+    result == first_in_line
+  } else {
+    result.is_empty()
+  }
+
+  // Nobody is held up for their own family, or for one that has no use for the session.
+  claim every named in result {
+    named != family_id and any other in ahead {
+      other.family_id == named and has_need_of(other, opening.session_id)
+    }
+  }
+
   // Whoever comes first is never held up.
   claim if ahead.is_empty() { result.is_empty() }
 
-  rivals = line_for(ahead, opening.session_id).filter(it => it.family_id != family_id)
-  if rivals.size < opening.free_places { [] } else { rivals.map(it => it.family_id) }
+  in_line = line_for(ahead, opening.session_id).map(it => it.family_id)
+  rivals = in_line.filter(id => id != family_id)
+  if rivals.size < opening.free_places { [] } else { rivals }
 }
 
 spec fn has_chance_at(visit: Waiting, session_id: Str) -> Bool {
@@ -80,9 +98,39 @@ spec fn has_chance_at(visit: Waiting, session_id: Str) -> Bool {
   }
 }
 
+spec fn has_need_of(visit: Waiting, session_id: Str) -> Bool {
+  if chances_left(visit) > 0 { return has_chance_at(visit, session_id) }
+  any opening in visit.openings { opening.session_id == session_id }
+}
+
+pub spec fn rivals_for(ahead: [Waiting], family_id: Str, session_id: Str) -> [Text] {
+  families_needing(ahead, session_id).filter(id => id != family_id)
+}
+
+spec fn families_needing(queue: [Waiting], session_id: Str) -> [Text] {
+  // A family counts once, however many of its visits need the session.
+  claim result.all_distinct(id => id)
+  claim every id in result {
+    any visit in queue { visit.family_id == id and has_need_of(visit, session_id) }
+  }
+
+  claim every visit in queue {
+    if has_need_of(visit, session_id) { result.has(visit.family_id) }
+  }
+
+  last = queue.last() else return []
+  earlier = families_needing(queue[..queue.size - 1], session_id)
+  if has_need_of(last, session_id) and not earlier.has(last.family_id) {
+    earlier + [last.family_id]
+  } else {
+    earlier
+  }
+}
+
 // The visits that need a session, in turn. A family can only use one place, so it's listed once.
 pub fn line_for(queue: [Waiting], session_id: Str) -> List<Waiting> {
   claim result.size <= queue.size
+  claim result.map(it => it.family_id) == families_needing(queue, session_id)
   claim every asking in queue {
     if asking.needs(session_id) {
       any listed in result { listed.family_id == asking.family_id }
@@ -92,6 +140,8 @@ pub fn line_for(queue: [Waiting], session_id: Str) -> List<Waiting> {
   var line = List<Waiting>(), families = Set<Text>()
   for done, visit in queue {
     invariant line.size <= done
+    invariant line.map(it => it.family_id) == families_needing(queue[..done], session_id)
+    invariant every listed in line { families.has(listed.family_id) }
     invariant every id in families {
       any listed in line { listed.family_id == id }
     }
@@ -111,10 +161,31 @@ pub fn line_for(queue: [Waiting], session_id: Str) -> List<Waiting> {
 // Returns the families of the other visits that would lose their last chance if `chosen` took this
 // opening. That may be its own family, which can't have two places there.
 pub fn stranded(queue: [Waiting], chosen: Waiting, opening: Opening) -> List<Text> {
+  // No family loses its last chance without a warning, and there are no false warnings.
+  claim every other in queue {
+    if loses_last_chance(other, chosen, opening) { result.has(other.family_id) }
+  }
+
+  claim every named in result {
+    any other in queue {
+      other.family_id == named and loses_last_chance(other, chosen, opening)
+    }
+  }
+
+  claim result.all_distinct(id => id)
+
   losers = queue.filter(other => {
     is_shut_out = opening.free_places == 1 or other.family_id == chosen.family_id
     is_shut_out and other.visit_id != chosen.visit_id and other.chance_count() == 1
   })
 
   line_for(losers, opening.session_id).map(it => it.family_id)
+}
+
+spec fn loses_last_chance(other: Waiting, chosen: Waiting, opening: Opening) -> Bool {
+  can_still_come = opening.free_places != 1 and other.family_id != chosen.family_id
+  other.visit_id != chosen.visit_id
+    and chances_left(other) == 1
+    and has_chance_at(other, opening.session_id)
+    and not can_still_come
 }
