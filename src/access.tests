@@ -54,14 +54,19 @@ test "a relative can't tell that another family is owed a visit, even one that's
     session = add_session(admin, 6)
     (reyes, novak) = (add_owed(admin, "Reyes", [session]), add_family(admin, "Novak"))
     ana = add_relative(admin, reyes.family, "ana")
+    ninth = add_session(admin, 9)
+    booked = Owed { ..reyes, visit: add_visit(admin, reyes.family, canceled: 2) }
+    tick(ana, reyes.family, [ninth])
+    admin.send(Server.places.give(booked.visit, ninth, ""))
     _ = worlds.secretly(owner: admin, outsiders: [ana, anonymous()], () => {
       _ = add_visit(admin, novak, canceled: 1)
       admin.post_call(Server.ticks.set(session, novak, true))
     })
 
-    for outsider in [ana, anonymous()] { try_staff_work(outsider, reyes.visit, session) }
-    for owed in [copy reyes, Owed { ..reyes, family: novak }] {
-      try_family_work(ana, owed, session)
+    for outsider in [ana, anonymous()] {
+      try_staff_work(outsider, reyes.visit, session)
+      try_family_work(outsider, Owed { ..reyes, family: novak }, session)
+      try_family_work(outsider, booked, ninth)
     }
   })
 }
@@ -103,7 +108,11 @@ fn try_family_work(relative: TestClient, owed: Owed, session: Text) {
   }
 
   for status in [Status.waiting, :booked(session)] {
-    _ = relative.post_call(Server.outcomes.give_back(Seen.of(Standing { id: owed.visit, status })))
+    seen = Seen.of(Standing { id: owed.visit, status })
+    _ = relative.post_call(Server.outcomes.take_back(seen, "Ours"))
+    _ = relative.post_call(Server.outcomes.confirm(seen, true))
+    _ = relative.post_call(Server.outcomes.reopen(seen, "Ours"))
+    _ = relative.post_call(Server.outcomes.give_back(seen))
   }
 }
 
