@@ -2,6 +2,9 @@
 // so a chance that's shown can always be taken.
 import server/backend { User }
 import ./access
+import ./queue_spec {
+  are_openings_of, comes_before, counts_agree, is_as_listed, is_as_saved, is_open_to, is_waiting,
+}
 import ./ranking { Opening, Waiting }
 import ./state { State }
 
@@ -9,13 +12,7 @@ pub type Obstacle = canceled | started | not_ticked | has_place | full
 
 pub fn obstacle(db: State, family_id: Str, session_id: Str, now: Moment) -> Obstacle? {
   // The store's rules would all hold if every place were refused, so this says just when one isn't.
-  claim (succeeds and result is none)
-    == (db.sessions.row(session_id) is some(listed)
-      and listed.why_canceled is none
-      and now < listed.starts_at
-      and db.ticks.has((family_id, session_id))
-      and not db.has_place(family_id, session_id)
-      and db.places_taken(session_id) < listed.places)
+  claim (succeeds and result is none) == is_open_to(db, family_id, session_id, now)
 
   session = db.session(session_id)
   if session.is_canceled() { return :canceled }
@@ -26,31 +23,105 @@ pub fn obstacle(db: State, family_id: Str, session_id: Str, now: Moment) -> Obst
   none
 }
 
+fn opening_at(db: State, session_id: Str) -> Opening {
+  claim succeeds == (db.sessions.row(session_id) is not none)
+  claim if succeeds { result.session_id == session_id and is_as_listed(db, result) }
+
+  Opening { session_id, date: db.session(session_id).date, free_places: db.free_places(session_id) }
+}
+
 // Gives the soonest first.
 fn openings(db: State, family_id: Str, now: Moment) -> List<Opening> {
-  open = db.upcoming_ticks(family_id, now).filter(id => obstacle(db, family_id, id, now) is none)
-  open.map(id => Opening {
-    session_id: id,
-    date: db.session(id).date,
-    free_places: db.free_places(id),
-  })
+  claim succeeds and are_openings_of(db, family_id, now, result)
+
+  ticked = db.upcoming_ticks(family_id, now)
+  open = ticked.filter(id => obstacle(db, family_id, id, now) is none)
+  prove open.all_distinct(id => id)
+  prove every id in open { is_open_to(db, family_id, id, now) }
+  prove every id: Text {
+    if is_open_to(db, family_id, id, now) { ticked.has(id) and open.has(id) }
+  }
+
+  found = open.map(id => opening_at(db, id))
+  prove every i, id in open { found[i].session_id == id }
+  prove found.all_distinct(it => it.session_id)
+  found
 }
 
 // Returns none unless the visit is waiting for a place.
 pub fn waiting(db: State, user: User, visit_id: Str, now: Moment) -> Waiting? {
+  claim if succeeds { (result is not none) == is_waiting(db, visit_id) }
+  claim if succeeds and result is some(found) {
+    found.visit_id == visit_id and is_as_saved(db, now, found)
+  }
+
   (family_id, visit) = access.visit(db, user, visit_id)
   if visit.status is not :waiting { return none }
+  open = openings(db, family_id, now)
+  proof counts_agree(db, family_id, now, open, visit.deadline)
   Waiting {
     visit_id,
     family_id,
     original_date: visit.original_date,
     deadline: visit.deadline,
-    openings: openings(db, family_id, now),
+    openings: open,
   }
 }
 
 // Every waiting visit, in its turn.
 pub fn ranked(db: State, user: User, now: Moment) -> List<Waiting> {
+  claim succeeds == access.is_staff(user)
+  claim if succeeds { result.all_distinct(it => it.visit_id) }
+  claim if succeeds {
+    every later in 0..result.size {
+      every earlier in 0..later {
+        comes_before(db, result[earlier].visit_id, result[later].visit_id, now)
+      }
+    }
+  }
+
+  claim if succeeds {
+    every found in result { is_as_saved(db, now, found) }
+  }
+
+  claim every id: Text {
+    if succeeds and is_waiting(db, id) {
+      any found in result { found.visit_id == id }
+    }
+  }
+
   access.check_staff(user)
-  ranking.rank(db.owed_visits().filter_map(id => waiting(db, user, id, now)))
+  ranking.rank(all_waiting(db, user, now))
+}
+
+// In the order that they were recorded.
+fn all_waiting(db: State, user: User, now: Moment) -> List<Waiting> {
+  claim if access.is_staff(user) { succeeds }
+  claim if succeeds { result.strictly_sorted((a, b) => a.visit_id < b.visit_id) }
+  claim if succeeds {
+    every found in result { is_as_saved(db, now, found) }
+  }
+
+  claim every id: Text {
+    if succeeds and is_waiting(db, id) {
+      any found in result { found.visit_id == id }
+    }
+  }
+
+  owed = db.owed_visits()
+  var gathered = List<Waiting>()
+  for done, id in owed {
+    invariant gathered.strictly_sorted((a, b) => a.visit_id < b.visit_id)
+    invariant every found in gathered { is_as_saved(db, now, found) }
+    invariant every found in gathered { done == owed.size or found.visit_id < owed[done] }
+    invariant every earlier in owed[..done] {
+      if is_waiting(db, earlier) {
+        any found in gathered { found.visit_id == earlier }
+      }
+    }
+
+    if waiting(db, user, id, now) is some(found) { gathered.push(found) }
+  }
+
+  gathered
 }

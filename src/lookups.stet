@@ -16,23 +16,51 @@ pub SessionIndexes is store.Indexes<Text, Session> {
 
 pub data VisitIndexes {
   family: store.Index<Text>,
-  owed: store.Index<Text>,  // The ids of the visits that are still owed.
+  owed: store.Index<Bool>,  // One key, since a proof then knows that a walk finds each visit once.
   session: store.Index<Text>,
   place: store.Index<(Text, Text)>,  // by family and session
   day: store.Index<(Text, Date)>,    // by family and original date, unless it's withdrawn
 }
 
 pub VisitIndexes is store.Indexes<Text, Private<Visit>> {
-  fn add_keys(edit self, id: Text, stored: Private<Visit>) {
+  fn add_keys(edit self, _id: Text, stored: Private<Visit>) {
     visit = stored.read_for_index(@session)
     @family.add(stored.owner)
-    if visit.is_owed() { @owed.add(id) }
+    if visit.is_owed() { @owed.add(true) }
     if visit.status is not :withdrawn { @day.add((stored.owner, visit.original_date)) }
     if visit.session_id() is some(session_id) {
       @session.add(session_id)
       @place.add_unique((stored.owner, session_id))
     }
   }
+}
+
+// The code and the rules both count by these indexes, so this proves that each one finds just the
+// visits that it should. Nothing calls it.
+pub fn indexes_are_right(
+  db: State,
+  id: Text,
+  family_id: Text,
+  session_id: Text,
+  day: Date,
+) -> ProofOnly<Bool> {
+  claim result
+
+  by_family = db.visits.all_with_key(it => it.family, family_id).keys().has(id)
+  by_session = db.visits.all_with_key(it => it.session, session_id).keys().has(id)
+  by_place = db.visits.all_with_key(it => it.place, (family_id, session_id)).keys().has(id)
+  by_day = db.visits.all_with_key(it => it.day, (family_id, day)).keys().has(id)
+
+  spec status = db.saved_visit(id)?.status else :withdrawn
+  spec is_theirs = db.visits.row(id)?.owner == family_id
+  spec is_there = status == :booked(session_id) or status == :made_up(session_id)
+  spec is_for_day = status is not :withdrawn and db.saved_visit(id)?.original_date == day
+  proof_only(
+    by_family == is_theirs
+      and by_session == is_there
+      and by_place == (is_theirs and is_there)
+      and by_day == (is_theirs and is_for_day)
+  )
 }
 
 pub fn State.visits_of(self, family_id: Str) -> List<Text> {
@@ -44,10 +72,27 @@ pub fn State.visits_at(self, session_id: Str) -> List<Text> {
 }
 
 // In the order that they were recorded.
-pub fn State.owed_visits(self) -> List<Text> { @visits.all_by(it => it.owed).keys() }
+pub fn State.owed_visits(self) -> List<Text> {
+  claim every id: Text {
+    result.has(id) == (@saved_visit(id)?.status is some(:waiting | :booked(_)))
+  }
+
+  claim result.strictly_sorted((earlier, later) => earlier < later)
+
+  @visits.all_with_key(it => it.owed, true).keys()
+}
 
 pub fn State.free_places(self, session_id: Str) -> Int {
+  claim succeeds == (@sessions.row(session_id) is not none)
+  claim if succeeds { result == @places_left(session_id) }
+
   @session(session_id).places - @places_taken(session_id)
+}
+
+// The store stops counting at 2^50.
+pub spec fn State.places_left(self, session_id: Str) -> Int {
+  listed = @sessions.row(session_id) else return 0
+  listed.places - min(@visits.rows_with(it => it.session, session_id).size(), 1 << 50)
 }
 
 pub fn State.places_taken(self, session_id: Str) -> Int {
@@ -67,13 +112,39 @@ pub fn State.session(self, id: Str) -> Session { @sessions.get(id) else fail cal
 
 // The sessions that haven't started or been canceled, soonest first.
 pub fn State.upcoming_sessions(self, now: Moment) -> List<Text> {
+  claim every id: Text {
+    result.has(id)
+      == (@sessions.row(id) is some(listed)
+        and listed.why_canceled is none
+        and now < listed.starts_at)
+  }
+
   ids = @sessions.all_by(it => it.starts_at).after(now).keys()
   ids.filter(id => @sessions.get(id) is some(session) and not session.is_canceled())
 }
 
 // Those of them that a family has ticked.
 pub fn State.upcoming_ticks(self, family_id: Str, now: Moment) -> List<Text> {
-  @upcoming_sessions(now).filter(id => @ticks.has((family_id, id)))
+  claim every id: Text {
+    result.has(id)
+      == (@ticks.row((family_id, id)) is not none
+        and @sessions.row(id) is some(listed)
+        and listed.why_canceled is none
+        and now < listed.starts_at)
+  }
+
+  claim result.all_distinct(id => id)
+
+  ticked = @ticks.all().under(family_id).keys().map(key => key.1)
+  prove ticked.all_distinct(id => id)
+  prove every id: Text { ticked.has(id) == (@ticks.row((family_id, id)) is not none) }
+  upcoming = ticked.filter(
+    id => @sessions.get(id) is some(session)
+      and not session.is_canceled()
+      and not session.has_started(now)
+  )
+  prove upcoming.all_distinct(id => id)
+  upcoming.sorted_by(id => @sessions.get(id)?.starts_at else now)
 }
 
 pub fn State.families_of(self, user_id: Str) -> List<Text> {

@@ -22,7 +22,7 @@ pub fn Waiting.chances(self) -> List<Opening> {
 
 fn Waiting.chance_count(self) -> Int { @openings.count(opening => opening.date <= @deadline) }
 
-spec fn chances_left(visit: Waiting) -> Int {
+pub spec fn chances_left(visit: Waiting) -> Int {
   visit.openings.count(opening => opening.date <= visit.deadline)
 }
 
@@ -34,6 +34,16 @@ pub fn rank(waiting: [Waiting]) -> List<Waiting> {
   // Those with the fewest chances come first, and ties go to the oldest cancellation.
   claim every later in 0..result.size {
     every earlier in 0..later { may_precede(result[earlier], result[later]) }
+  }
+
+  claim if waiting.strictly_sorted((a, b) => a.visit_id < b.visit_id) {
+    every later in 0..result.size {
+      every earlier in 0..later {
+        if may_precede(result[later], result[earlier]) {
+          result[earlier].visit_id < result[later].visit_id
+        }
+      }
+    }
   }
 
   waiting.sorted_by(visit => (visit.chance_count(), visit.original_date.day_number()))

@@ -1,0 +1,103 @@
+// What the claims about the queue mean, in terms of the saved rows. None of this is ever run, and
+// it's kept apart from the code that it judges, so that one slip can't change both.
+import time { Date }
+import ./ranking { Opening, Waiting }
+import ./state { State }
+
+pub spec fn is_waiting(db: State, visit_id: Str) -> Bool {
+  db.saved_visit(visit_id)?.status is some(:waiting)
+}
+
+pub spec fn is_open_to(db: State, family_id: Str, session_id: Str, now: Moment) -> Bool {
+  db.sessions.row(session_id) is some(listed)
+    and listed.why_canceled is none
+    and now < listed.starts_at
+    and db.ticks.row((family_id, session_id)) is not none
+    and db.visits.rows_with(it => it.place, (family_id, session_id)).size() == 0
+    and db.places_left(session_id) > 0
+}
+
+// A visit's chances as NOTES.md defines them, counted over every session that was ever listed.
+pub spec fn chances_of(db: State, visit_id: Str, now: Moment) -> Int {
+  family_id = db.visits.row(visit_id)?.owner else return 0
+  deadline = db.saved_visit(visit_id)?.deadline else return 0
+  db.sessions.entries()
+    .count(((id, listed)) => is_open_to(db, family_id, id, now) and listed.date <= deadline)
+}
+
+// Rule 3, with ties in every way going to the one that was recorded first.
+pub spec fn comes_before(db: State, first_id: Str, second_id: Str, now: Moment) -> Bool {
+  (first_count, second_count) = (chances_of(db, first_id, now), chances_of(db, second_id, now))
+  if first_count != second_count { return first_count < second_count }
+  first_date = db.saved_visit(first_id)?.original_date else return false
+  second_date = db.saved_visit(second_id)?.original_date else return false
+  if first_date.day_number() != second_date.day_number() {
+    first_date.day_number() < second_date.day_number()
+  } else {
+    first_id < second_id
+  }
+}
+
+// ## From the saved rows to what ranking.stet is given
+
+pub spec fn is_as_saved(db: State, now: Moment, found: Waiting) -> Bool {
+  db.saved_visit(found.visit_id) is some(saved)
+    and saved.status is :waiting
+    and db.visits.row(found.visit_id)?.owner == found.family_id
+    and found.original_date == saved.original_date
+    and found.deadline == saved.deadline
+    and are_openings_of(db, found.family_id, now, found.openings)
+    and ranking.chances_left(found) == chances_of(db, found.visit_id, now)
+}
+
+// Whether these are all of the sessions that are open to a family, once each, as they're saved.
+pub spec fn are_openings_of(db: State, family_id: Str, now: Moment, found: [Opening]) -> Bool {
+  found.all_distinct(it => it.session_id)
+    and (every id: Text {
+      if is_open_to(db, family_id, id, now) {
+        any opening in found { opening.session_id == id }
+      }
+    })
+    and every opening in found {
+      is_open_to(db, family_id, opening.session_id, now) and is_as_listed(db, opening)
+    }
+}
+
+pub spec fn is_as_listed(db: State, opening: Opening) -> Bool {
+  db.sessions.row(opening.session_id)?.date == opening.date
+    and opening.free_places == db.places_left(opening.session_id)
+}
+
+// Each side has a different session for each of its items, and both have the same sessions.
+pub proof fn counts_agree(
+  db: State,
+  family_id: Str,
+  now: Moment,
+  found: [Opening],
+  deadline: Date,
+) {
+  require are_openings_of(db, family_id, now, found)
+  claim found.count(it => it.date <= deadline) == db.sessions.entries()
+    .count(((id, listed)) => is_open_to(db, family_id, id, now) and listed.date <= deadline)
+
+  counted = found.filter(it => it.date <= deadline)
+  rows = db.sessions.entries()
+    .filter(((id, listed)) => is_open_to(db, family_id, id, now) and listed.date <= deadline)
+  prove counted.all_distinct(it => it.session_id)
+  prove db.sessions.entries().all_distinct(row => row.0)
+  prove rows.all_distinct(row => row.0)
+  prove every opening in counted {
+    any row in db.sessions.entries() { row.0 == opening.session_id }
+  }
+
+  prove every opening in counted {
+    any row in rows { row.0 == opening.session_id }
+  }
+
+  prove every row in rows {
+    any opening in counted { row.0 == opening.session_id }
+  }
+
+  pigeonhole(counted, it => it.session_id, rows.map(row => row.0))
+  pigeonhole(rows, row => row.0, counted.map(it => it.session_id))
+}
