@@ -8,6 +8,10 @@ pub spec fn is_waiting(db: State, visit_id: Str) -> Bool {
   db.saved_visit(visit_id)?.status is some(:waiting)
 }
 
+pub spec fn is_booked(db: State, visit_id: Str) -> Bool {
+  db.saved_visit(visit_id)?.status is some(:booked(_))
+}
+
 pub spec fn is_open_to(db: State, family_id: Str, session_id: Str, now: Moment) -> Bool {
   db.sessions.row(session_id) is some(listed)
     and listed.why_canceled is none

@@ -6,6 +6,7 @@ import ./access
 import ./chances
 import ./families { Details }
 import ./prison_time { PrisonTime }
+import ./queue_spec { chances_of }
 import ./ranking { Waiting }
 import ./records { Status, Visit }
 import ./slots { Slot }
@@ -43,6 +44,8 @@ pub data Summary {
 }
 
 pub fn summary(db: State, user: User, id: Str, clock: PrisonTime) -> Summary {
+  claim if succeeds { result.id == id and shows_truly(db, clock, result) }
+
   // The only note that it takes from the history is why a replacement was called off.
   claim if succeeds and result.called_off is some(off) {
     db.saved_visit(id)?.history.last() is some(latest)
@@ -69,9 +72,28 @@ pub fn summary(db: State, user: User, id: Str, clock: PrisonTime) -> Summary {
   }
 }
 
+// A visit is shown with its saved dates and all of its chances, and as owed however late it is.
+pub spec fn shows_truly(db: State, clock: PrisonTime, shown: Summary) -> Bool {
+  saved = db.saved_visit(shown.id) else return false
+  db.visits.row(shown.id)?.owner == shown.family_id
+    and (shown.original_date, shown.deadline) == (saved.original_date, saved.deadline)
+    and shown.is_owed == (saved.status is :waiting | :booked(_))
+    and shown.is_overdue == (shown.is_owed and clock.today > saved.deadline)
+    and if saved.status is :waiting {
+      shown.outlook is some(outlook) and outlook.chances.size == chances_of(db, shown.id, clock.now)
+    }
+}
+
 // Gives the oldest cancellation first.
 pub fn all_of(db: State, user: User, ids: [Text], clock: PrisonTime) -> List<Summary> {
-  ids.map(id => summary(db, user, id, clock)).sorted_by(visit => visit.original_date)
+  claim if succeeds { is_permutation(result.map(it => it.id), ids) }
+  claim if succeeds {
+    every shown in result { shows_truly(db, clock, shown) }
+  }
+
+  found = ids.map(id => summary(db, user, id, clock))
+  prove identical(found.map(it => it.id), ids)
+  found.sorted_by(visit => visit.original_date)
 }
 
 fn stage(db: State, visit: Visit, now: Moment) -> Stage {
