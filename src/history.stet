@@ -3,8 +3,10 @@ import server/backend { Now, ServerZone, Tx, User }
 import server/private_rows { Private }
 import ./access
 import ./account
+import ./chances
 import ./news
 import ./prison_time { PrisonTime }
+import ./queue_spec { is_in_turn }
 import ./records { Event, Status, Step }
 import ./roles { Role }
 import ./slots { Slot }
@@ -21,6 +23,11 @@ pub fn advance(
   to: Status,
   note: Str = "",
 ) {
+  // So that a second way to give places can't go out of turn without a reason either.
+  proved require if to is :booked(booked_id) and chances.ranked(db, user, tx.now) returns ranked {
+    is_in_turn(db, ranked, id, booked_id) or not note.is_blank()
+  }
+
   (family_id, saved) = access.visit(db, user, id)
   var visit = copy saved
   visit.status = to

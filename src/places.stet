@@ -4,8 +4,10 @@ import server/backend { Now, Tx, User }
 import ./access
 import ./chances { Obstacle }
 import ./history
-import ./ranking
+import ./queue_spec { can_be_given, is_in_turn }
+import ./ranking { Opening, Waiting }
 import ./records { Note }
+import ./roles { Role }
 import ./slots { Slot }
 import ./state { State }
 
@@ -20,21 +22,54 @@ pub data Offer {
 
 // Gives the soonest first, or none if the visit isn't waiting.
 export query offers(user: User, db: State, now: Now, visit_id: Text) -> List<Offer> {
-  access.check_liaison(user)
-  offers_for(db, user, visit_id, now)
-}
+  // The liaison is offered just the places that `give` would accept.
+  claim every session_id: Text {
+    if succeeds {
+      can_be_given(db, visit_id, session_id, now)
+        == any shown in result { shown.slot.id == session_id }
+    }
+  }
 
-fn offers_for(db: State, user: User, visit_id: Str, now: Moment) -> List<Offer> {
+  // They're asked for a reason just when it would need one.
+  claim if succeeds and chances.ranked(db, user, now) returns ranked {
+    every shown in result {
+      shown.passes_over.is_empty() == is_in_turn(db, ranked, visit_id, shown.slot.id)
+    }
+  }
+
+  access.check_liaison(user)
   queue = chances.ranked(db, user, now)
   turn = queue.find_where(it => it.visit_id == visit_id) else return []
+  proof only_key(queue, it => it.visit_id, turn)
+  found = queue[turn].openings.map(opening => offer(db, user, queue, turn, opening, now))
+  prove every i, opening in queue[turn].openings { found[i].slot.id == opening.session_id }
+  found
+}
+
+fn offer(
+  db: State,
+  user: User,
+  queue: [Waiting],
+  turn: Int,
+  opening: Opening,
+  now: Moment,
+) -> Offer {
+  require 0 <= turn < queue.size
+  claim if succeeds { result.slot.id == opening.session_id }
+  claim if succeeds and opening.free_places > 0 {
+    result.passes_over.is_empty()
+      == (ranking.rivals_for(queue[..turn], queue[turn].family_id, opening.session_id).size
+        < opening.free_places)
+  }
+
   visit = queue[turn]
-  visit.openings.map(opening => Offer {
+  Offer {
     slot: slots.slot(db, opening.session_id, now),
     free_places: opening.free_places,
     is_late: opening.date > visit.deadline,
     passes_over: names(db, user, ranking.passed_over(queue[..turn], visit.family_id, opening)),
     strands: names(db, user, ranking.stranded(queue, visit, opening)),
-  })
+  }
 }
 
 fn names(db: State, user: User, family_ids: [Text]) -> List<Text> {
@@ -51,6 +86,30 @@ export mutation give(
   session_id: Text,
   reason: Note = "",
 ) {
+  // A liaison is never refused an open place that's in turn, and one out of turn takes a reason.
+  claim if chances.ranked(old db, user, (old tx).now) returns ranked {
+    succeeds
+      == (user.role >= Role.liaison.rank()
+        and can_be_given(old db, visit_id, session_id, (old tx).now)
+        and (is_in_turn(old db, ranked, visit_id, session_id) or not reason.is_blank()))
+  }
+
+  // That reason stays on the record.
+  claim if succeeds and chances.ranked(old db, user, (old tx).now) returns ranked {
+    db.saved_visit(visit_id)?.history.last() is some(entry)
+      and if is_in_turn(old db, ranked, visit_id, session_id) {
+        entry.note == ""
+      } else {
+        entry.note == reason
+      }
+  }
+
+  // The place goes to the visit that was asked for, and no other visit changes.
+  claim if succeeds {
+    db.saved_visit(visit_id)?.status == some(:booked(session_id))
+      and db.visits.differs_only_at((old db).visits, visit_id)
+  }
+
   access.check_liaison(user)
   (family_id, visit) = access.visit(db, user, visit_id)
   if visit.status is not :waiting {
@@ -61,15 +120,32 @@ export mutation give(
     fail calls.invalid(explain(obstacle))
   }
 
-  note = excuse(offers_for(db, user, visit_id, tx.now), session_id, reason)
+  note = excuse(db, user, visit_id, session_id, tx.now, reason)
   history.advance(edit db, edit tx, user, visit_id, :place_given, :booked(session_id), note)
 }
 
 // Returns what to put on the record, which is nothing unless the place is given out of turn.
-fn excuse(open: [Offer], session_id: Str, reason: Str) -> Text {
-  offer = open.first_where(it => it.slot.id == session_id) else panic("it has no obstacle")
-  first = offer.passes_over.first() else return ""
+fn excuse(db: State, user: User, visit_id: Str, session_id: Str, now: Moment, reason: Str) -> Text {
+  proved require access.is_staff(user) and can_be_given(db, visit_id, session_id, now)
+  claim if chances.ranked(db, user, now) returns ranked {
+    if is_in_turn(db, ranked, visit_id, session_id) {
+      succeeds and result == ""
+    } else if reason.is_blank() {
+      fails
+    } else {
+      succeeds and result == reason
+    }
+  }
+
+  queue = chances.ranked(db, user, now)
+  turn = queue.find_where(it => it.visit_id == visit_id) else panic("it's waiting")
+  proof only_key(queue, it => it.visit_id, turn)
+  visit = queue[turn]
+  opening =
+    visit.openings.first_where(it => it.session_id == session_id) else panic("it has no obstacle")
+  first_id = ranking.passed_over(queue[..turn], visit.family_id, opening).first() else return ""
   if reason.is_blank() {
+    first = access.family(db, user, first_id).name
     fail calls.invalid("The {first} family comes first for this place. Give a reason to go ahead.")
   }
 

@@ -21,6 +21,12 @@ pub spec fn is_open_to(db: State, family_id: Str, session_id: Str, now: Moment) 
     and db.places_left(session_id) > 0
 }
 
+pub spec fn can_be_given(db: State, visit_id: Str, session_id: Str, now: Moment) -> Bool {
+  is_waiting(db, visit_id)
+    and db.visits.row(visit_id) is some(stored)
+    and is_open_to(db, stored.owner, session_id, now)
+}
+
 // A visit's chances as NOTES.md defines them, counted over every session that was ever listed.
 pub spec fn chances_of(db: State, visit_id: Str, now: Moment) -> Int {
   family_id = db.visits.row(visit_id)?.owner else return 0
@@ -39,6 +45,17 @@ pub spec fn comes_before(db: State, first_id: Str, second_id: Str, now: Moment) 
     first_date.day_number() < second_date.day_number()
   } else {
     first_id < second_id
+  }
+}
+
+// Whether a place for this visit would still leave one for each family ahead that needs the
+// session.
+pub spec fn is_in_turn(db: State, queue: [Waiting], visit_id: Str, session_id: Str) -> Bool {
+  every turn, visit in queue {
+    if visit.visit_id == visit_id {
+      ranking.rivals_for(queue[..turn], visit.family_id, session_id).size
+        <= db.places_left(session_id) - 1
+    }
   }
 }
 
