@@ -1,4 +1,5 @@
 // Every promise that's still unmet, for staff.
+import time { Date, TimeOfDay }
 import server/backend { Now, ServerZone, User }
 import ./access
 import ./chances
@@ -80,7 +81,7 @@ fn booked(db: State, user: User, clock: PrisonTime) -> List<Summary> {
   prove ids.all_distinct(id => id)
   prove every id: Text { ids.has(id) == is_booked(db, id) }
   by_age = summaries.all_of(db, user, ids, clock)
-  listed = by_age.sorted_by(visit => visit.replacement?.date else visit.deadline)
+  listed = by_age.sorted_by(visit => starts(visit))
   prove is_permutation(listed.map(it => it.id), ids)
   prove listed.all_distinct(it => it.id)
   prove every id: Text {
@@ -98,6 +99,11 @@ fn has_booking(db: State, user: User, id: Str) -> Bool {
   claim if succeeds { result == is_booked(db, id) }
 
   access.visit(db, user, id).1.status is :booked(_)
+}
+
+fn starts(visit: Summary) -> (Date, TimeOfDay) {
+  slot = visit.replacement else panic("it's booked")
+  (slot.date, slot.start)
 }
 
 proof fn listed_once(listed: [Summary], id: Text) {

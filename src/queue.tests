@@ -1,10 +1,12 @@
 import test_tabs { css }
+import time { TimeOfDay }
 import server/scenarios { becomes_true, wait }
 import ./account { signed_in }
-import ./fixtures { add_owed, add_session }
+import ./fixtures { add_booked, add_owed, add_session, march, two_pm }
 import ./main { play }
 import ./people { invited }
 import ./places
+import ./sessions { NewSession }
 
 with scenarios
 
@@ -111,5 +113,22 @@ test "booked visits are listed by their sessions, and can still be overdue" with
     expect tab.is_visible("This is after the deadline.")
     tab.visit("/visits/{reyes.visit}")
     expect not tab.is_visible("This is after the deadline.")
+  })
+}
+
+test "of two replacements on one day, the morning's is listed first" {
+  play(() => {
+    admin = signed_in("admin")
+    morning = NewSession {
+      date: march(6),
+      start: TimeOfDay { ..two_pm, hour: 10 },
+      room: "Hall",
+      places: 1,
+    }
+
+    _ = add_booked(admin, "Novak", add_session(admin, 6))
+    _ = add_booked(admin, "Reyes", admin.send(Server.sessions.add(morning))[0])
+    expect admin.send(Server.queue.get()).booked.map(it => Text(it.family.name))
+      == ["Reyes", "Novak"]
   })
 }
