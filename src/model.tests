@@ -1,0 +1,221 @@
+// A slow, plain prison, written from NOTES.md, which long_runs.tests compares with the server. It
+// shares no code with the server, and has to stay that way. Everything is named by its position in
+// a list. Visits were canceled on days of February, and the other days are in March.
+import ./records { Step }
+import ./roles { Role }
+
+pub data Person { name: Text, role: Role, families: List<Int> = [] }
+pub data Session { day: Int, hour: Int, places: Int, is_canceled: Bool = false }
+pub type Status = waiting | booked(Int) | made_up(Int) | withdrawn
+pub data Logged { step: Step, who: Text, hour: Int, session: Int?, note: Text }
+
+pub data Visit {
+  family: Int,
+  canceled: Int,
+  due: Int,
+  status: Status = :waiting,
+  log: List<Logged> = [],
+}
+
+pub data Prison {
+  people: List<Person>,
+  hour: Int = 24 + 9,  // 24 for each day of the month, and then the time.
+  sessions: List<Session> = [],
+  visits: List<Visit> = [],
+  ticks: List<(Int, Int)> = [],  // by family and session
+}
+
+pub type Action =
+  | list(Session)
+  | resize(session: Int, places: Int)
+  | cancel(session: Int)
+  | relate(person: Int, family: Int, is_related: Bool)
+  | record(Visit)
+  | tick(family: Int, session: Int, is_ticked: Bool)
+  | give(visit: Int, session: Int, reason: Text)
+  | give_back(visit: Int)
+  | take_back(visit: Int)
+  | confirm(visit: Int, took_place: Bool)
+  | withdraw(visit: Int)
+  | reopen(visit: Int)
+
+pub fn positions(size: Int) -> List<Int> { List.filled_by(size, i => i) }
+
+pub fn Prison.has_started(self, session: Int) -> Bool { @start_of(session) <= @hour }
+
+fn Prison.start_of(self, session: Int) -> Int {
+  24 * @sessions[session].day + @sessions[session].hour
+}
+
+pub fn Prison.session_of(self, visit: Int) -> Int? {
+  match @visits[visit].status {
+    :booked(session) | :made_up(session) => session
+    else => none
+  }
+}
+
+pub fn Prison.placed(self, session: Int) -> List<Int> {
+  positions(@visits.size).filter(visit => @session_of(visit) == session)
+}
+
+pub fn Prison.free(self, session: Int) -> Int { @sessions[session].places - @placed(session).size }
+
+pub fn Prison.has_place(self, family: Int, session: Int) -> Bool {
+  @placed(session).any(visit => @visits[visit].family == family)
+}
+
+pub fn Prison.upcoming(self) -> List<Int> {
+  positions(@sessions.size)
+    .filter(it => not @has_started(it) and not @sessions[it].is_canceled)
+    .sorted_by(it => @start_of(it))
+}
+
+// ## The queue
+
+pub fn Prison.openings(self, visit: Int) -> List<Int> {
+  if @visits[visit].status is not :waiting { return [] }
+  family = @visits[visit].family
+  @upcoming()
+    .filter(it => @ticks.has((family, it)) and @free(it) > 0 and not @has_place(family, it))
+}
+
+pub fn Prison.chances(self, visit: Int) -> List<Int> {
+  @openings(visit).filter(it => @sessions[it].day <= @visits[visit].due)
+}
+
+pub fn Prison.queue(self) -> List<Int> {
+  waiting = positions(@visits.size).filter(it => @visits[it].status is :waiting)
+  waiting.map(it => (@chances(it).size, @visits[it].canceled, it)).sorted().map(it => it.2)
+}
+
+pub fn Prison.booked(self) -> List<Int> {
+  found = positions(@visits.size).filter_map(it => {
+    :booked(session) = @visits[it].status else return none
+    some((@start_of(session), @visits[it].canceled, it))
+  })
+
+  found.sorted().map(it => it.2)
+}
+
+// Those of these visits that need a session, with one for each family.
+pub fn Prison.line(self, visits: [Int], session: Int) -> List<Int> {
+  @one_per_family(visits.filter(it => {
+    chances = @chances(it)
+    if chances.is_empty() { @openings(it).has(session) } else { chances.has(session) }
+  }))
+}
+
+fn Prison.one_per_family(self, visits: [Int]) -> List<Int> {
+  visits.filter(
+    it => visits.first_where(other => @visits[other].family == @visits[it].family) == it
+  )
+}
+
+// The server predicts what a place would cost the others. These two give it, and then look.
+pub fn Prison.passed_over(self, visit: Int, session: Int) -> List<Int> {
+  queue = @queue()
+  ahead = queue[..queue.find(visit) else panic("it's waiting")]
+  rivals = @line(ahead, session).filter(it => @visits[it].family != @visits[visit].family)
+  if @with_place(visit, session).free(session) >= rivals.size { [] } else { rivals }
+}
+
+pub fn Prison.stranded(self, visit: Int, session: Int) -> List<Int> {
+  after = @with_place(visit, session)
+  @one_per_family(
+    @queue()
+      .filter(it => it != visit and not @chances(it).is_empty() and after.chances(it).is_empty())
+  )
+}
+
+fn Prison.with_place(self, visit: Int, session: Int) -> Prison {
+  var after = copy self
+  after.visits[visit].status = :booked(session)
+  after
+}
+
+// ## Changes
+
+pub fn Prison.allows(self, who: Person, action: Action) -> Bool {
+  (is_staff, is_liaison) = (who.role is not :relative, who.role is :liaison | :admin)
+  match action {
+    :list(new) => is_staff
+      and 24 * new.day + new.hour > @hour
+      and @sessions.all(it => it.is_canceled or (it.day, it.hour) != (new.day, new.hour))
+    :resize(session, places) =>
+      is_staff and not @sessions[session].is_canceled and places >= @placed(session).size
+    :cancel(session) => is_staff
+      and not @sessions[session].is_canceled
+      and @visits.all(it => it.status != :made_up(session))
+    :relate(_, _, _) => is_staff
+    :record(new) => is_staff and not @is_on_record(new)
+    :tick(family, session, is_ticked) => (is_staff or who.families.has(family))
+      and @upcoming().has(session)
+      and (is_ticked or not @has_place(family, session))
+    :give(visit, session, reason) => is_liaison
+      and @openings(visit).has(session)
+      and (not reason.is_blank() or @passed_over(visit, session).is_empty())
+    :give_back(visit) => (is_staff or who.families.has(@visits[visit].family))
+      and @is_booked(visit, has_started: false)
+    :take_back(visit) => is_liaison and @is_booked(visit, has_started: false)
+    :confirm(visit, _) => is_staff and @is_booked(visit, has_started: true)
+    :withdraw(visit) => is_liaison and @visits[visit].status is :waiting
+    :reopen(visit) => is_liaison and match @visits[visit].status {
+      :made_up(_) => true
+      :withdrawn => not @is_on_record(@visits[visit])
+      else => false
+    }
+  }
+}
+
+fn Prison.is_on_record(self, visit: Visit) -> Bool {
+  @visits.any(
+    it => (it.family, it.canceled) == (visit.family, visit.canceled) and it.status is not :withdrawn
+  )
+}
+
+fn Prison.is_booked(self, visit: Int, has_started: Bool) -> Bool {
+  @visits[visit].status is :booked(session) and @has_started(session) == has_started
+}
+
+pub fn Prison.apply(edit self, who: Str, action: Action) {
+  match action {
+    :list(new) => @sessions.push(new)
+    :resize(session, places) => @sessions[session].places = places
+    :cancel(session) => {
+      for visit in @placed(session) { @move(who, visit, :session_canceled, :waiting, "Flood") }
+      @sessions[session].is_canceled = true
+    }
+    :relate(person, family, is_related) => {
+      @people[person].families.retain(it => it != family)
+      if is_related { @people[person].families.push(family) }
+    }
+    :record(new) => {
+      @visits.push(new)
+      @move(who, @visits.size - 1, :recorded, :waiting)
+    }
+    :tick(family, session, true) => @ticks.push((family, session))
+    :tick(family, session, false) => @ticks.retain(it => it != (family, session))
+    :give(visit, session, reason) => {
+      note = if @passed_over(visit, session).is_empty() { "" } else { reason }
+      @move(who, visit, :place_given, :booked(session), note)
+    }
+    :give_back(visit) => {
+      (family, session) = (@visits[visit].family, @session_of(visit))
+      @ticks.retain(it => it.0 != family or session != it.1)
+      @move(who, visit, :place_given_back, :waiting)
+    }
+    :take_back(visit) => @move(who, visit, :place_taken_back, :waiting, "A mistake")
+    :confirm(visit, true) =>
+      @move(who, visit, :made_up, :made_up(@session_of(visit) else panic("it's booked")))
+    :confirm(visit, false) => @move(who, visit, :missed, :waiting)
+    :withdraw(visit) => @move(who, visit, :withdrawn, :withdrawn, "Released")
+    :reopen(visit) => @move(who, visit, :reopened, :waiting, "Recalled")
+  }
+}
+
+fn Prison.move(edit self, who: Str, visit: Int, step: Step, status: Status, note: Str = "") {
+  left = @session_of(visit)
+  @visits[visit].status = status
+  session = if left is none { @session_of(visit) } else { left }
+  @visits[visit].log.push(Logged { step, who, hour: @hour, session, note })
+}
