@@ -1,0 +1,110 @@
+// Two people change the same thing at once, in different ways. Whichever is first has to win whole.
+// places.tests has the races between liaisons.
+import calls { Edit, Seen }
+import tasks
+import server/scenarios
+import ./account { signed_in }
+import ./fixtures { add_booked, add_owed, add_relative, add_session, add_visit }
+import ./main { play }
+import ./outcomes
+import ./overview
+import ./places
+import ./queue
+import ./session_sheet { Roll }
+import ./sessions { Setup }
+import ./ticks
+
+with scenarios
+
+// Runs both at once, expects just one to be refused, and returns whether the first won.
+fn race(
+  first: concurrent fn() fails calls.CallError,
+  second: concurrent fn() fails calls.CallError,
+) -> Bool {
+  won = tasks.map_index(2, i => {
+    (if i == 0 { first() } else { second() }) catch e {
+      expect e.kind is :invalid or e.code == "changed_elsewhere"
+      return false
+    }
+
+    true
+  })
+
+  expect won[0] != won[1]
+  won[0]
+}
+
+test "a place isn't given at a session that's being canceled" {
+  play(() => {
+    admin = signed_in("admin")
+    session = add_session(admin, 6)
+    reyes = add_owed(admin, "Reyes", [session])
+    empty = Seen.of(Roll { session_id: session, visit_ids: [] })
+    is_given = simulate(
+      only: [],
+      () => race(
+        () => admin.send(Server.places.give(reyes.visit, session, "")),
+        () => admin.send(Server.session_sheet.cancel(empty, "Flood")),
+      ),
+    )
+
+    sheet = admin.send(Server.session_sheet.get(session))
+    expect sheet.placed.size == Int(is_given) and (sheet.why_canceled is none) == is_given
+  })
+}
+
+test "a last place isn't both given and cut" {
+  play(() => {
+    admin = signed_in("admin")
+    session = add_session(admin, 6, places: 2)
+    (_, reyes) = (add_booked(admin, "Novak", session), add_owed(admin, "Reyes", [session]))
+    cut = Edit.of(Setup { room: "Hall", places: 2 }, Setup { room: "Hall", places: 1 })
+    is_given = simulate(
+      only: [],
+      () => race(
+        () => admin.send(Server.places.give(reyes.visit, session, "")),
+        () => { _ = admin.send(Server.sessions.update(session, cut)) },
+      ),
+    )
+
+    listing = admin.send(Server.sessions.list())[0]
+    expect (listing.taken, listing.places) == if is_given { (2, 2) } else { (1, 1) }
+  })
+}
+
+test "a family isn't booked for a session as it takes its tick back" {
+  play(() => {
+    admin = signed_in("admin")
+    session = add_session(admin, 6)
+    reyes = add_owed(admin, "Reyes", [session])
+    ana = add_relative(admin, reyes.family, "ana")
+    is_given = simulate(
+      only: [],
+      () => race(
+        () => admin.send(Server.places.give(reyes.visit, session, "")),
+        () => ana.send(Server.ticks.set(session, reyes.family, false)),
+      ),
+    )
+
+    choice = ana.send(Server.overview.mine())[0].choices[0]
+    expect (choice.has_place, choice.is_ticked) == (is_given, is_given)
+  })
+}
+
+test "a withdrawn visit isn't both reopened and recorded again" {
+  play(() => {
+    admin = signed_in("admin")
+    reyes = add_owed(admin, "Reyes", [])
+    admin.send(Server.outcomes.withdraw(reyes.seen(admin), "Wrong deadline"))
+    seen = reyes.seen(admin)
+    is_reopened = simulate(
+      only: [],
+      () => race(
+        () => admin.send(Server.outcomes.reopen(seen, "It was right")),
+        () => { _ = add_visit(admin, reyes.family, due: 25) },
+      ),
+    )
+
+    expect admin.send(Server.queue.get()).waiting.map(it => it.id == reyes.visit) == [is_reopened]
+  })
+}
