@@ -183,3 +183,16 @@ fn everyone_fits(db: State, session_id: Str) -> Bool {
   limit: Int = if session.why_canceled is none { session.places } else { 0 }
   db.places_taken(session_id) <= limit
 }
+
+// The store would refuse a second place too, since its index is unique, but only as it saves.
+fn families_take_one_place(before: State, after: State) -> Bool {
+  after.visits.all_new_values(
+    before.visits,
+    stored => (stored.owner, inside(stored).session_id()),
+    ((family_id, session_id)) => if session_id is some(id) {
+      after.visits.count_by(it => it.place, (family_id, id)) <= 1
+    } else {
+      true
+    },
+  )
+}

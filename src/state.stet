@@ -90,6 +90,12 @@ pub State is saved_state.Stored {
     places = checks.keeps_rule("no session is overfilled", places_suffice(before, after))
     proved require places
 
+    one_each = checks.keeps_rule(
+      "a family has one place at a session",
+      families_take_one_place(before, after),
+    )
+    proved require one_each
+
     days = checks.keeps_rule("a family is owed one visit for a day", days_count_once(before, after))
     proved require days
   }

@@ -324,4 +324,10 @@ test "a family never has two places at one session" {
   second = visit_that_is(:booked("past"))
   expect sample_state().visits.has_conflict("second", Private("novak", second))
   expect not sample_state().visits.has_conflict("second", Private("reyes", second))
+
+  family_id = each("novak", "reyes")
+  before = sample_state()
+  var after = copy before
+  after.visits.put("second", Private(family_id, second))
+  expect families_take_one_place(before, after) == (family_id == "reyes")
 }
