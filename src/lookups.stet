@@ -64,6 +64,8 @@ pub fn indexes_are_right(
 }
 
 pub fn State.visits_of(self, family_id: Str) -> List<Text> {
+  claim every id: Text { result.has(id) == (@visits.row(id)?.owner == family_id) }
+
   @visits.all_with_key(it => it.family, family_id).keys()
 }
 
@@ -148,6 +150,10 @@ pub fn State.upcoming_ticks(self, family_id: Str, now: Moment) -> List<Text> {
 }
 
 pub fn State.families_of(self, user_id: Str) -> List<Text> {
+  claim every id: Text {
+    result.has(id) == (@relatives.row((id, user_id)) is not none)
+  }
+
   @relatives.all_with_key(it => it.user, user_id).keys().map(key => key.0)
 }
 
