@@ -111,8 +111,8 @@ fn all_waiting(db: State, user: User, now: Moment) -> List<Waiting> {
   owed = db.owed_visits()
   var gathered = List<Waiting>()
   for done, id in owed {
+    // Ids sort in the order that they were made, so this also says that none is gathered twice.
     invariant gathered.strictly_sorted((a, b) => a.visit_id < b.visit_id)
-    invariant every found in gathered { is_as_saved(db, now, found) }
     invariant every found in gathered { done == owed.size or found.visit_id < owed[done] }
     invariant every earlier in owed[..done] {
       if is_waiting(db, earlier) {

@@ -4,7 +4,6 @@ import calls { Edit, Seen }
 import random
 import time { TimeOfDay }
 import server/scenarios { TestClient, kill, move_clock, start }
-import ./account { signed_in }
 import ./fixtures { add_family, add_relative, add_visit, february, march, two_pm }
 import ./history
 import ./main { play }

@@ -55,14 +55,9 @@ fn waiting(db: State, user: User, clock: PrisonTime) -> List<Summary> {
 
   ranked = chances.ranked(db, user, clock.now)
   listed = ranked.map(it => summaries.summary(db, user, it.visit_id, clock))
-  prove every i, found in ranked { listed[i].id == found.visit_id }
   prove listed.all_distinct(it => it.id)
   prove every id: Text {
     is_waiting(db, id) == any shown in listed { shown.id == id }
-  }
-
-  prove every id: Text { listed.count(it => it.id == id) == Int(is_waiting(db, id)) } by {
-    listed_once(listed, id)
   }
 
   listed

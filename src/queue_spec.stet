@@ -104,12 +104,8 @@ pub proof fn counts_agree(
   counted = found.filter(it => it.date <= deadline)
   rows = db.sessions.entries()
     .filter(((id, listed)) => is_open_to(db, family_id, id, now) and listed.date <= deadline)
-  prove counted.all_distinct(it => it.session_id)
   prove db.sessions.entries().all_distinct(row => row.0)
   prove rows.all_distinct(row => row.0)
-  prove every opening in counted {
-    any row in db.sessions.entries() { row.0 == opening.session_id }
-  }
 
   prove every opening in counted {
     any row in rows { row.0 == opening.session_id }
