@@ -19,9 +19,9 @@ fn session_on(day: Int, places: Int = 1) -> Session {
   }
 }
 
-// It's March 2. The Reyes family is waiting, and has ticked the sessions of March 1 and 6. The
-// Novak family was booked for March 1, and is booked for March 8 too. The Silva family's visit was
-// withdrawn.
+// It's the first moment of March 2. The Reyes family is waiting, and has ticked the sessions of
+// March 1, 2 and 6. The Novak family was booked for March 1, and is booked for March 8 too. The
+// Silva family's visit was withdrawn, and two more have places at a session that's just starting.
 fn sample_state() -> State {
   var sample = State {}
   sample.families.insert("reyes", Private("reyes", reyes))
@@ -38,6 +38,14 @@ fn sample_state() -> State {
   booked_later = Visit { ..visit_that_is(:booked("later")), original_date: february(1) }
   sample.visits.insert("booked later", Private("novak", booked_later))
   sample.visits.insert("withdrawn", Private("silva", visit_that_is(:withdrawn)))
+  sample.sessions.insert("starting", Session {
+    ..session_on(2, places: 3),
+    starts_at: march(2).start_of_day(),
+  })
+
+  sample.ticks.insert(("reyes", "starting"), Moment.epoch())
+  sample.visits.insert("booked now", Private("okoye", visit_that_is(:booked("starting"))))
+  sample.visits.insert("made up", Private("patel", visit_that_is(:made_up("starting"))))
   sample.sessions.insert("canceled", Session { ..session_on(9), why_canceled: "Flood" })
   sample
 }
@@ -168,7 +176,7 @@ test "a visit stays, with its family, original date and deadline" {
 
   expect not is_allowed(
     :admin,
-    db => db.visits.put("waiting", Private("novak", visit_that_is(:waiting))),
+    db => db.visits.put("waiting", Private(each("novak", "adler"), visit_that_is(:waiting))),
   )
 }
 
@@ -190,6 +198,17 @@ test "a visit is only settled by taking place, or by a liaison" {
   expect not is_allowed(:admin, db => move(edit db, "waiting", :made_up, :made_up("past")))
   expect is_allowed(:liaison, db => move(edit db, "waiting", :withdrawn, :withdrawn))
   expect not is_allowed(:staff, db => move(edit db, "waiting", :withdrawn, :withdrawn))
+}
+
+test "a visit is only made up where it was booked, and only a liaison undoes that" {
+  expect not is_allowed(:admin, db => move(edit db, "booked", :made_up, :made_up("starting")))
+  expect is_allowed(:liaison, db => move(edit db, "made up", :reopened, :waiting))
+  expect not is_allowed(:staff, db => move(edit db, "made up", :reopened, :waiting))
+}
+
+test "a session has started from its very first moment" {
+  expect not is_allowed(:liaison, db => move(edit db, "waiting", :place_given, :booked("starting")))
+  expect is_allowed(:staff, db => move(edit db, "booked now", :made_up, :made_up("starting")))
 }
 
 fn give_back(edit db: State, id: Str, session_id: Str, user_id: Str) {
