@@ -25,23 +25,25 @@ The brief leaves these open. Each says what the app does today.
 4. A visit stays owed past its deadline. It's only settled when staff record that its replacement took place, or a liaison withdraws it. It's never deleted.
 5. A visit's original date and its deadline never change, even if its replacement is canceled.
 6. Only a liaison gives a place, and only at a session that the family has ticked, and that hasn't started.
-7. Nobody is left holding a place at a canceled session.
+7. Nobody is left holding a place at a canceled session, and such a session never comes back or changes.
 8. A family never has two places at one session.
 9. A session's day and time never change, since families have ticked it for those.
 10. Only a family's own relatives, or staff, change its ticks.
-11. Whatever happens to a visit is added to its history, which is never rewritten.
+11. Each step that a visit takes adds one entry to its history, which names that step, the person, the time and the session. The history is never rewritten.
+12. A family is never owed two visits for the same day, so that two people can't record one closure twice. A visit that was made up counts, and one that was withdrawn doesn't.
+13. A place can't be given back or taken back once its session has started. A family that gives one back loses its tick for that session too.
+14. A place that's out of turn needs a reason, and one that's in turn doesn't.
+15. Relatives are never told which member of staff took a step, or why a place was given out of turn.
 
 ## Other rules that a user would notice
 - A chance is a session that the family has ticked, on or before the deadline, that hasn't started, isn't canceled or full, and where the family has no place yet.
 - A place is out of turn if it wouldn't leave one for each family ahead that needs that session. A family only needs a session after its deadline if it has no chance before it.
 - A visit is past its deadline from the day after it, by the prison's clock.
 - Nobody joins by themselves. Staff invite each relative to a family, and one person may be in several.
-- A family can't be owed two visits for the same day, so that two people can't record one closure twice.
 - A visit that's recorded wrongly is withdrawn and recorded again.
-- A booked visit is still owed until staff say that it took place.
-- Relatives aren't shown their position in the queue, the names of staff, or why a place was given out of turn. They can see that a session is full.
+- A booked visit is still owed until staff say that it took place. The queue lists booked visits by the day and time of their replacements.
+- Relatives aren't shown their position in the queue. They can see that a session is full, and why a place was taken back, a session canceled, or a visit withdrawn or reopened.
 - Relatives who have accepted their invitation are emailed when a visit is recorded, booked, called off, owed again or withdrawn. The mail has no names or dates. Nobody is emailed about a new session or a change of room.
-- A family that gives a place back loses its tick for that session too. A place can't be given back or taken back once its session has started.
 - A session can't be canceled once a visit has been confirmed at it, and a room can't be listed twice for one time.
 - A visit's dates have to be within five years of today, and its deadline can't come before it.
 - A session can be listed up to 300 days ahead.

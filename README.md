@@ -18,26 +18,43 @@ To check a change, run `stet prove --thorough` and `stet test --thorough --scrip
 
 ## What's proved
 
-These are proved for every mutation, and checked again before each save:
-- No session has more families than places, and a canceled one has none.
-- A visit is never deleted, and its family, original date and deadline never change.
-- A visit's status only stops being owed when staff confirm its booking after the session has started, or when a liaison withdraws it.
-- Only a liaison or an admin gives a place, at a session that the family has ticked and that hasn't started.
-- Each change of status adds to the visit's history, and earlier entries never change.
-- Only a family's own relatives or staff change its ticks, or give up its place. Only staff change families, their relatives and sessions, and a session's time never changes.
+The proofs are about the server, and about calls that don't panic. They trust Stet's store, and that sign-in finds the right person.
 
-These are proved of one function each:
-- **Privacy.** Apart from those rules, only `access.open` can read a saved family or visit, and it does so just for staff and that family's relatives. That nothing leaks by a count, a tick or a history note is only tested.
-- **Ranking.** Of the visits that it's given, none is dropped, those with the fewest chances come first, and ties go to the oldest cancellation. Whether one session is open to a family is proved too. Gathering the waiting visits and their sessions is only tested.
-- **Turns.** If a session's last place is a chance for a family that's ahead in the queue, that family is named as passed over. That a reason is then demanded is only tested.
+### What's saved
+These are proved for every mutation, and checked again before each save:
+- No session has more families than places, and a canceled one has none. A family has at most one place at a session.
+- A canceled session never comes back or changes, and no session's time ever changes.
+- A visit is never deleted, and its family, original date and deadline never change. A family has at most one visit for a day, apart from any that are withdrawn.
+- A visit only stops being owed when staff confirm its booking after the session has started, or when a liaison withdraws it.
+- Only a liaison or an admin gives a place, at a session that the family has ticked and that hasn't started.
+- Until its session starts, a place can be taken back by a liaison, or given back by that family's relatives or staff, which also removes the tick. After that, staff can mark it as missed. The only other way to lose a booking is for its session to be canceled.
+- Recording a visit, and each change of its status, adds just one entry to its history, with the right step, person, time and session. Nothing else changes a history.
+- Only a family's own relatives or staff change its ticks. Only staff change families, their relatives and sessions.
+
+A server that refused everything would keep those rules too. Apart from giving a place, it's only tested that a valid request is accepted, and that it saves what was asked for. That only staff set someone else's name isn't proved, but is checked before each save.
+
+### What's sent and decided
+- **The queue** that staff are sent has every owed visit just once, overdue or not, and no other. Each has its saved dates, and is marked overdue from the day after its deadline. A waiting visit's number of chances is that of all the sessions open to it by its deadline. The fewest come first, then the oldest cancellation, and then the first recorded.
+  - Only tested: that staff get an answer at all, the days shown for those chances, the order of the booked visits, the total of free places, and what day it is at the prison.
+- **Turns.** A liaison who asks for a place gets it just when the visit is waiting, the session is open to its family, and either it's in turn or they give a reason. It's in turn if it leaves a place for each other family ahead that needs the session, however many places there are. The reason for going out of turn is saved. The places on offer are just those that are open, and each passes someone over just when it's out of turn.
+  - The two functions that find who is passed over, and who would lose their last chance, name all such families in the queue that they're given, and no others. That an offer shows those families' names is only tested, as is the line on a session's own screen.
+  - Turns aren't a rule of the store. Any code that books through `history.advance` has to prove that it has a reason or is in turn, but code that wrote the row itself wouldn't have to.
+- **Privacy.** Apart from the store's rules and indexes, only `access.open` can read a saved family or visit, and it does so just for staff and that family's relatives. A relative's home screen is sent all of their own families' visits, and no others. The history that they're sent doesn't say who took a step, or why a place was given out of turn. The only note that a visit's summary takes from its history is why a replacement was called off.
+  - Only tested: that nothing leaks by another route, a count, a tick or a refusal. Those tests play a scene with and without a secret, and compare all that a relative is sent.
+  - Not checked: what can be guessed from a reply's timing or from the counter that begins an id, and what staff type into a reason that the family reads.
 
 ## What's only tested
 
-Everything else, including all that the page shows, what counts as overdue, time zones, email, and that a family has at most one place at a session. The tests also cover liaisons racing for a last place, out-of-date screens, lost replies, crashes, and each role calling what it shouldn't.
+Everything else, including all that the page shows, the searchable record, the limits on dates, time zones, accounts and email.
+
+- src/long_runs.tests takes random runs of up to 300 steps by relatives, staff and a liaison, while days pass and the server is killed. The server has to accept, refuse and show just what the plain model in src/model.tests does.
+- src/state.tests breaks each of the store's rules on purpose, since a rule that allowed too much would be proved too.
+- src/places.tests and src/races.tests have people act at once, as when liaisons race for a last place. Each race is only tried in some of its possible orders.
+- The rest cover out-of-date screens, lost replies, crashes, and each role calling what it shouldn't.
 
 ## Reading the code
 
-Start with src/records.stet and src/state.stet for the data, src/rules.stet and src/access.stet for the rules, and src/ranking.stet for who comes first. The screens are in site/src/.
+Start with src/records.stet and src/state.stet for the data, src/rules.stet and src/access.stet for the rules, and src/ranking.stet for who comes first. src/queue_spec.stet says what the claims mean by a chance and a turn. The screens are in site/src/.
 
 The page uses Stet's look, data tables, dialogs, tabs, menus, toasts and MultiSelect. The queue and a session's families are plain lists and not extra/data_table, since the queue's order is the rule and mustn't be sorted away, and a session has only a few families.
 
