@@ -6,6 +6,7 @@ import ./account { mailed_code, signed_in }
 import ./families { Details }
 import ./overview
 import ./places
+import ./records { Name }
 import ./relatives
 import ./reset
 import ./sessions { NewSession }
@@ -34,8 +35,8 @@ pub fn accept_invitation(name: Str, since: Checkpoint) -> TestClient {
 }
 
 // Lists a session for 14:00 on a day in March.
-pub fn add_session(staff: TestClient, day: Int, places: Int = 1) -> Text {
-  new = NewSession { date: march(day), start: two_pm, room: "Hall", places }
+pub fn add_session(staff: TestClient, day: Int, places: Int = 1, room: Name = "Hall") -> Text {
+  new = NewSession { date: march(day), start: two_pm, room, places }
   staff.send(Server.sessions.add(new))[0]
 }
 

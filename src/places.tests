@@ -92,3 +92,19 @@ test "only a liaison gives a place, and only one that the family can use" {
       and e.message.contains("Give its place back")
   })
 }
+
+test "a family isn't booked into two rooms at the same time" {
+  play(() => {
+    admin = signed_in("admin")
+    (hall, chapel) = (add_session(admin, 6), add_session(admin, 6, room: "Chapel"))
+    reyes = add_owed(admin, "Reyes", [hall, chapel], canceled: 1)
+    (second, novak) =
+      (add_visit(admin, reyes.family, canceled: 2), add_owed(admin, "Novak", [chapel]))
+    warned_of = admin.send(Server.places.offers(reyes.visit))[0].strands
+    expect refusal(admin, reyes.visit, hall) == ""
+
+    expect refusal(admin, second, chapel) == "The family already has a place at that time."
+    expect warned_of == ["Reyes"]
+    expect refusal(admin, novak.visit, chapel) == ""
+  })
+}
