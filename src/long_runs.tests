@@ -96,13 +96,13 @@ fn run(seed: Int, steps: Int) -> Prison {
 // So that even a short run has families who compete for places.
 fn opening_moves(edit rng: random.Rng, prison: Prison) -> List<Action> {
   var moves: List<Action> = [:relate(0, 0, true), :relate(1, 1, true), :relate(1, 2, true)]
-  for (day, hour) in [(3, 14), (2, 14), (3, 10)] {
-    moves.push(:list(Session { day, hour, places: 1 + rng.below(3) }))
+  for (day, hour, room) in [(3, 14, "Hall"), (2, 14, "Hall"), (3, 10, "Hall"), (3, 14, "Chapel")] {
+    moves.push(:list(Session { day, hour, room, places: 1 + rng.below(3) }))
   }
 
   for family in 0..4 {
     moves.push(:record(Visit { ..draw_visit(edit rng, prison), family }))
-    for session in 0..3 { moves.push(:tick(family, session, rng.below(4) > 0)) }
+    for session in 0..4 { moves.push(:tick(family, session, rng.below(4) > 0)) }
   }
 
   moves
@@ -129,6 +129,7 @@ fn draw_action(edit rng: random.Rng, prison: Prison, kind: Int) -> Action {
     0..=2 => :list(Session {
       day: prison.hour / 24 + rng.below(5),
       hour: if coin { 10 } else { 14 },
+      room: if rng.below(2) == 0 { "Hall" } else { "Chapel" },
       places,
     })
     3 => :resize(session, places)
@@ -168,11 +169,11 @@ fn send(prison: Prison, edit real: Real, who: Int, action: Action) {
   match action {
     :list(it) => {
       start_time = TimeOfDay { ..two_pm, hour: it.hour }
-      new = NewSession { date: march(it.day), start: start_time, room: "Hall", places: it.places }
+      new = NewSession { date: march(it.day), start: start_time, room: it.room, places: it.places }
       real.sessions.extend(client.send(Server.sessions.add(new)))
     }
     :resize(session, size) => {
-      was = Setup { room: "Hall", places: prison.sessions[session].places }
+      was = Setup { room: prison.sessions[session].room, places: prison.sessions[session].places }
       _ = client.send(Server.sessions.update(real.sessions[session], Edit.of(was, Setup {
         ..was,
         places: size,

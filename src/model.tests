@@ -5,7 +5,7 @@ import ./records { Step }
 import ./roles { Role }
 
 pub data Person { name: Text, role: Role, families: List<Int> = [] }
-pub data Session { day: Int, hour: Int, places: Int, is_canceled: Bool = false }
+pub data Session { day: Int, hour: Int, room: Text, places: Int, is_canceled: Bool = false }
 pub type Status = waiting | booked(Int) | made_up(Int) | withdrawn
 pub data Logged { step: Step, who: Text, hour: Int, session: Int?, note: Text }
 
@@ -64,6 +64,11 @@ pub fn Prison.has_place(self, family: Int, session: Int) -> Bool {
   @placed(session).any(visit => @visits[visit].family == family)
 }
 
+// Whether a family has a place in any room at the time of this session.
+pub fn Prison.is_busy(self, family: Int, session: Int) -> Bool {
+  positions(@sessions.size).any(it => @start_of(it) == @start_of(session) and @has_place(family, it))
+}
+
 pub fn Prison.upcoming(self) -> List<Int> {
   positions(@sessions.size)
     .filter(it => not @has_started(it) and not @sessions[it].is_canceled)
@@ -76,7 +81,7 @@ pub fn Prison.openings(self, visit: Int) -> List<Int> {
   if @visits[visit].status is not :waiting { return [] }
   family = @visits[visit].family
   @upcoming()
-    .filter(it => @ticks.has((family, it)) and @free(it) > 0 and not @has_place(family, it))
+    .filter(it => @ticks.has((family, it)) and @free(it) > 0 and not @is_busy(family, it))
 }
 
 pub fn Prison.chances(self, visit: Int) -> List<Int> {
@@ -140,7 +145,7 @@ pub fn Prison.allows(self, who: Person, action: Action) -> Bool {
   match action {
     :list(new) => is_staff
       and 24 * new.day + new.hour > @hour
-      and @sessions.all(it => it.is_canceled or (it.day, it.hour) != (new.day, new.hour))
+      and @sessions.all(it => it.is_canceled or (it.day, it.hour, it.room) != (new.day, new.hour, new.room))
     :resize(session, places) =>
       is_staff and not @sessions[session].is_canceled and places >= @placed(session).size
     :cancel(session) => is_staff

@@ -196,3 +196,22 @@ fn families_take_one_place(before: State, after: State) -> Bool {
     },
   )
 }
+
+// Sessions in different rooms can start together, and a family can only be at one of them.
+fn families_keep_to_one_room(before: State, after: State) -> Bool {
+  after.visits.all_new_values(
+    before.visits,
+    stored => (stored.owner, inside(stored).session_id()),
+    ((family_id, session_id)) => if session_id is some(id) {
+      is_only_room(after, family_id, id)
+    } else {
+      true
+    },
+  )
+}
+
+fn is_only_room(db: State, family_id: Str, session_id: Str) -> Bool {
+  session = db.sessions.get(session_id) else return false
+  together = db.sessions.all_with_key(it => it.starts_at, session.starts_at).keys()
+  together.all(id => id == session_id or not db.has_place(family_id, id))
+}

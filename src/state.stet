@@ -83,6 +83,11 @@ pub State is saved_state.Stored {
     history =
       tx.keeps_rule("the history says just what happened", history_is_true(before, after, tx))
     proved require history
+
+    // This isn't an invariant, since that would stop a server whose older rows break it.
+    rooms =
+      tx.keeps_rule("a family is in one room at a time", families_keep_to_one_room(before, after))
+    proved require rooms
   }
 
   // These are proved too, and a release tests them on the rows that it starts with.

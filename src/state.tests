@@ -350,3 +350,15 @@ test "a family never has two places at one session" {
   after.visits.put("second", Private(family_id, second))
   expect families_take_one_place(before, after) == (family_id == "reyes")
 }
+
+test "a family is never booked into two rooms at one time, by one step or by two" {
+  (chapel_day, is_one_change) = (each(6, 7), each(true, false))
+  var before = sample_state()
+  before.sessions.insert("chapel", Session { ..session_on(chapel_day), room: "Chapel" })
+  before.visits.insert("second", Private("reyes", visit_that_is(:waiting)))
+  var after = copy before
+  move(edit after, "waiting", :place_given, :booked("open"))
+  if not is_one_change { before = copy after }
+  move(edit after, "second", :place_given, :booked("chapel"))
+  expect families_keep_to_one_room(before, after) == (chapel_day == 7)
+}
