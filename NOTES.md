@@ -26,7 +26,7 @@ The brief leaves these open. Each says what the app does today.
 5. A visit's original date and its deadline never change, even if its replacement is canceled.
 6. Only a liaison gives a place, and only at a session that the family has ticked, and that hasn't started.
 7. Nobody is left holding a place at a canceled session, and such a session never comes back or changes.
-8. A family never has two places at one session.
+8. A family is never given two places for the same time, at one session or in different rooms.
 9. A session's day and time never change, since families have ticked it for those.
 10. Only a family's own relatives, or staff, change its ticks.
 11. Each step that a visit takes adds one entry to its history, which names that step, the person, the time and the session. The history is never rewritten.
@@ -36,7 +36,7 @@ The brief leaves these open. Each says what the app does today.
 15. Relatives are never told which member of staff took a step, or why a place was given out of turn.
 
 ## Other rules that a user would notice
-- A chance is a session that the family has ticked, on or before the deadline, that hasn't started, isn't canceled or full, and where the family has no place yet.
+- A chance is a session that the family has ticked, on or before the deadline, that hasn't started, isn't canceled or full, and at whose time the family has no place yet, in any room.
 - A place is out of turn if it wouldn't leave one for each family ahead that needs that session. A family only needs a session after its deadline if it has no chance before it.
 - A visit is past its deadline from the day after it, by the prison's clock.
 - Nobody joins by themselves. Staff invite each relative to a family, and one person may be in several.

@@ -22,7 +22,7 @@ The proofs are about the server, and about calls that don't panic. They trust St
 
 ### What's saved
 These are proved for every mutation, and checked again before each save:
-- No session has more families than places, and a canceled one has none. A family has at most one place at a session.
+- No session has more families than places, and a canceled one has none. A family has at most one place at a session, and is never given one in another room at the same time.
 - A canceled session never comes back or changes, and no session's time ever changes.
 - A visit is never deleted, and its family, original date and deadline never change. A family has at most one visit for a day, apart from any that are withdrawn.
 - A visit only stops being owed when staff confirm its booking after the session has started, or when a liaison withdraws it.

@@ -8,7 +8,7 @@ import ./queue_spec {
 import ./ranking { Opening, Waiting }
 import ./state { State }
 
-pub type Obstacle = canceled | started | not_ticked | has_place | full
+pub type Obstacle = canceled | started | not_ticked | busy | full
 
 pub fn obstacle(db: State, family_id: Str, session_id: Str, now: Moment) -> Obstacle? {
   // The store's rules would all hold if every place were refused, so this says just when one isn't.
@@ -18,7 +18,7 @@ pub fn obstacle(db: State, family_id: Str, session_id: Str, now: Moment) -> Obst
   if session.is_canceled() { return :canceled }
   if session.has_started(now) { return :started }
   if not db.ticks.has((family_id, session_id)) { return :not_ticked }
-  if db.has_place(family_id, session_id) { return :has_place }
+  if db.is_busy(family_id, session.starts_at) { return :busy }
   if db.free_places(session_id) <= 0 { return :full }
   none
 }
@@ -27,7 +27,13 @@ fn opening_at(db: State, session_id: Str) -> Opening {
   claim succeeds == (db.sessions.row(session_id) is not none)
   claim if succeeds { result.session_id == session_id and is_as_listed(db, result) }
 
-  Opening { session_id, date: db.session(session_id).date, free_places: db.free_places(session_id) }
+  session = db.session(session_id)
+  Opening {
+    session_id,
+    date: session.date,
+    starts_at: session.starts_at,
+    free_places: db.free_places(session_id),
+  }
 }
 
 // Gives the soonest first.

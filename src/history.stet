@@ -28,6 +28,15 @@ pub fn advance(
     is_in_turn(db, ranked, id, booked_id) or not note.is_blank()
   }
 
+  // A family that was free at a session's time is then booked there, and in no other room.
+  claim if succeeds
+      and to is :booked(booked_id)
+      and (old db).visits.row(id) is some(stored)
+      and (old db).sessions.row(booked_id) is some(listed)
+      and (old db).is_free_at(stored.owner, listed.starts_at) {
+    db.is_sole_booking(stored.owner, booked_id)
+  }
+
   (family_id, saved) = access.visit(db, user, id)
   var visit = copy saved
   visit.status = to

@@ -105,6 +105,21 @@ pub fn State.has_place(self, family_id: Str, session_id: Str) -> Bool {
   @visits.count_by(it => it.place, (family_id, session_id)) > 0
 }
 
+// Whether a family has a place at a session that starts at this moment, in any room.
+pub fn State.is_busy(self, family_id: Str, starts_at: Moment) -> Bool {
+  claim result != @is_free_at(family_id, starts_at)
+
+  @sessions.all_with_key(it => it.starts_at, starts_at).keys().any(id => @has_place(family_id, id))
+}
+
+pub spec fn State.is_free_at(self, family_id: Str, starts_at: Moment) -> Bool {
+  every id: Text {
+    if @sessions.row(id)?.starts_at == starts_at {
+      @visits.rows_with(it => it.place, (family_id, id)).size() == 0
+    }
+  }
+}
+
 // How many of a family's visits were canceled on this day, leaving out any that were withdrawn.
 pub fn State.times_recorded(self, family_id: Str, day: Date) -> Int {
   @visits.count_by(it => it.day, (family_id, day))

@@ -66,7 +66,8 @@ pub fn Prison.has_place(self, family: Int, session: Int) -> Bool {
 
 // Whether a family has a place in any room at the time of this session.
 pub fn Prison.is_busy(self, family: Int, session: Int) -> Bool {
-  positions(@sessions.size).any(it => @start_of(it) == @start_of(session) and @has_place(family, it))
+  positions(@sessions.size)
+    .any(it => @start_of(it) == @start_of(session) and @has_place(family, it))
 }
 
 pub fn Prison.upcoming(self) -> List<Int> {
@@ -80,8 +81,7 @@ pub fn Prison.upcoming(self) -> List<Int> {
 pub fn Prison.openings(self, visit: Int) -> List<Int> {
   if @visits[visit].status is not :waiting { return [] }
   family = @visits[visit].family
-  @upcoming()
-    .filter(it => @ticks.has((family, it)) and @free(it) > 0 and not @is_busy(family, it))
+  @upcoming().filter(it => @ticks.has((family, it)) and @free(it) > 0 and not @is_busy(family, it))
 }
 
 pub fn Prison.chances(self, visit: Int) -> List<Int> {
@@ -145,7 +145,9 @@ pub fn Prison.allows(self, who: Person, action: Action) -> Bool {
   match action {
     :list(new) => is_staff
       and 24 * new.day + new.hour > @hour
-      and @sessions.all(it => it.is_canceled or (it.day, it.hour, it.room) != (new.day, new.hour, new.room))
+      and @sessions.all(
+        it => it.is_canceled or (it.day, it.hour, it.room) != (new.day, new.hour, new.room)
+      )
     :resize(session, places) =>
       is_staff and not @sessions[session].is_canceled and places >= @placed(session).size
     :cancel(session) => is_staff

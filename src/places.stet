@@ -122,6 +122,7 @@ export mutation give(
 
   note = excuse(db, user, visit_id, session_id, tx.now, reason)
   history.advance(edit db, edit tx, user, visit_id, :place_given, :booked(session_id), note)
+  prove db.is_sole_booking(family_id, session_id)
 }
 
 // Returns what to put on the record, which is nothing unless the place is given out of turn.
@@ -156,6 +157,6 @@ table explain(obstacle: Obstacle) -> Str {
   :canceled   => "That session has been canceled."
   :started    => "That session has already started."
   :not_ticked => "The family hasn't ticked that session, or has taken its tick back."
-  :has_place  => "The family already has a place at that session."
+  :busy       => "The family already has a place at that time."
   :full       => "That session's last place has been filled."
 }

@@ -17,7 +17,7 @@ pub spec fn is_open_to(db: State, family_id: Str, session_id: Str, now: Moment) 
     and listed.why_canceled is none
     and now < listed.starts_at
     and db.ticks.row((family_id, session_id)) is not none
-    and db.visits.rows_with(it => it.place, (family_id, session_id)).size() == 0
+    and db.is_free_at(family_id, listed.starts_at)
     and db.places_left(session_id) > 0
 }
 
@@ -86,6 +86,7 @@ pub spec fn are_openings_of(db: State, family_id: Str, now: Moment, found: [Open
 
 pub spec fn is_as_listed(db: State, opening: Opening) -> Bool {
   db.sessions.row(opening.session_id)?.date == opening.date
+    and db.sessions.row(opening.session_id)?.starts_at == opening.starts_at
     and opening.free_places == db.places_left(opening.session_id)
 }
 

@@ -2,7 +2,7 @@
 import time { Date }
 
 // A session at which a family could be given a place now.
-pub data Opening { session_id: Text, date: Date, free_places: Int }
+pub data Opening { session_id: Text, date: Date, starts_at: Moment, free_places: Int }
 
 // A visit that has no place yet. Its openings are soonest first.
 pub data Waiting {
@@ -169,7 +169,7 @@ pub fn line_for(queue: [Waiting], session_id: Str) -> List<Waiting> {
 }
 
 // Returns the families of the other visits that would lose their last chance if `chosen` took this
-// opening. That may be its own family, which can't have two places there.
+// opening. That may be its own family, which can't have two places at that time.
 pub fn stranded(queue: [Waiting], chosen: Waiting, opening: Opening) -> List<Text> {
   // No family loses its last chance without a warning, and there are no false warnings.
   claim every other in queue {
@@ -185,17 +185,28 @@ pub fn stranded(queue: [Waiting], chosen: Waiting, opening: Opening) -> List<Tex
   claim result.all_distinct(id => id)
 
   losers = queue.filter(other => {
-    is_shut_out = opening.free_places == 1 or other.family_id == chosen.family_id
-    is_shut_out and other.visit_id != chosen.visit_id and other.chance_count() == 1
+    is_shut_out = if other.family_id == chosen.family_id {
+      other.openings.all(it => it.date > other.deadline or it.starts_at == opening.starts_at)
+    } else {
+      opening.free_places == 1 and other.chance_count() == 1
+    }
+
+    is_shut_out and other.visit_id != chosen.visit_id and other.chance_count() > 0
   })
 
   line_for(losers, opening.session_id).map(it => it.family_id)
 }
 
 spec fn loses_last_chance(other: Waiting, chosen: Waiting, opening: Opening) -> Bool {
-  can_still_come = opening.free_places != 1 and other.family_id != chosen.family_id
+  can_still_come = if other.family_id == chosen.family_id {
+    any it in other.openings {
+      it.date <= other.deadline and it.starts_at != opening.starts_at
+    }
+  } else {
+    opening.free_places != 1 or chances_left(other) > 1
+  }
+
   other.visit_id != chosen.visit_id
-    and chances_left(other) == 1
     and has_chance_at(other, opening.session_id)
     and not can_still_come
 }

@@ -1,4 +1,4 @@
-import ./fixtures { february, march }
+import ./fixtures { february, march, two_pm }
 
 // A visit whose family could come on these days in March. Each session's id is its day.
 fn visit(
@@ -13,7 +13,12 @@ fn visit(
     family_id,
     original_date: february(canceled),
     deadline: march(due),
-    openings: days.map(day => Opening { session_id: "{day}", date: march(day), free_places }),
+    openings: days.map(day => Opening {
+      session_id: "{day}",
+      date: march(day),
+      starts_at: march(day).at(two_pm),
+      free_places,
+    }),
   }
 }
 

@@ -211,7 +211,19 @@ fn families_keep_to_one_room(before: State, after: State) -> Bool {
 }
 
 fn is_only_room(db: State, family_id: Str, session_id: Str) -> Bool {
+  claim result == db.is_sole_booking(family_id, session_id)
+
   session = db.sessions.get(session_id) else return false
   together = db.sessions.all_with_key(it => it.starts_at, session.starts_at).keys()
   together.all(id => id == session_id or not db.has_place(family_id, id))
+}
+
+// Whether the family has no place at any other session that starts when this one does.
+pub spec fn State.is_sole_booking(self, family_id: Str, session_id: Str) -> Bool {
+  starts_at = @sessions.row(session_id)?.starts_at else return false
+  every id: Text {
+    if id != session_id and @sessions.row(id)?.starts_at == starts_at {
+      @visits.rows_with(it => it.place, (family_id, id)).size() == 0
+    }
+  }
 }
