@@ -1,6 +1,6 @@
-import server/scenarios { Checkpoint, checkpoint, last_as_reply, wait }
+import server/scenarios { Checkpoint, checkpoint, last_as_reply, set_peer, wait }
 import ./account { signed_in }
-import ./fixtures { add_family, add_relative, add_session, add_visit, tick }
+import ./fixtures { add_family, add_owed, add_relative, add_session, add_visit, tick }
 import ./main { play }
 import ./places
 import ./relatives
@@ -38,5 +38,31 @@ test "a family's own relatives are told when a visit is owed, booked and called 
     for name in ["nia", "stranger"] {
       expect start.outgoing_calls("MAIL {name}@example.com").is_empty()
     }
+  })
+}
+
+fn subjects(name: Str, since: Checkpoint) -> List<Text> {
+  since.outgoing_calls("MAIL {name}@example.com").map(mail => mail.header("subject"))
+}
+
+test "a booking's mail that was held up doesn't come after the one that calls it off"
+    with scenarios {
+  play(() => {
+    admin = signed_in("admin")
+    session = add_session(admin, 6)
+    reyes = add_owed(admin, "Reyes", [session])
+    wait(30s)
+    _ = add_relative(admin, reyes.family, "ana")
+    wait(30s)
+
+    start = checkpoint()
+    set_peer("smtp", :down)
+    admin.send(Server.places.give(reyes.visit, session, ""))
+    wait(30m)
+    set_peer("smtp", :ok)
+    cancel_session(admin, session)
+    wait(30m)
+    expect subjects("ana", start)
+      == ["A replacement visit has been booked", "A replacement visit is off"]
   })
 }
