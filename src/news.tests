@@ -1,7 +1,11 @@
-import server/scenarios { Checkpoint, checkpoint, last_as_reply, set_peer, wait }
+import random
+import server/scenarios {
+  Checkpoint, PeerResponse, TestClient, checkpoint, kill, last_as_reply, set_peer, wait,
+}
 import ./account { signed_in }
-import ./fixtures { add_family, add_owed, add_relative, add_session, add_visit, tick }
+import ./fixtures { Owed, add_family, add_owed, add_relative, add_session, add_visit, tick }
 import ./main { play }
+import ./outcomes
 import ./places
 import ./relatives
 import ./session_sheet { cancel_session }
@@ -41,8 +45,16 @@ test "a family's own relatives are told when a visit is owed, booked and called 
   })
 }
 
+// In the order that they arrived. A mail that's sent again at once, because the relay's answer was
+// lost, counts as one.
 fn subjects(name: Str, since: Checkpoint) -> List<Text> {
-  since.outgoing_calls("MAIL {name}@example.com").map(mail => mail.header("subject"))
+  var found = List<Text>(), latest_id: Text? = none
+  for sent in since.outgoing_calls("MAIL {name}@example.com") {
+    if latest_id != sent.header("message-id") { found.push(sent.header("subject")) }
+    latest_id = sent.header("message-id")
+  }
+
+  found
 }
 
 test "a booking's mail that was held up doesn't come after the one that calls it off"
@@ -64,5 +76,66 @@ test "a booking's mail that was held up doesn't come after the one that calls it
     wait(30m)
     expect subjects("ana", start)
       == ["A replacement visit has been booked", "A replacement visit is off"]
+  })
+}
+
+// Takes a step that the visit allows, and returns the subject of the mail that's due for it.
+fn move_on(liaison: TestClient, owed: Owed, session: Text, coin: Bool) -> Text {
+  seen = owed.seen(liaison)
+  match seen.value.status {
+    :waiting if coin => {
+      liaison.send(Server.places.give(owed.visit, session, "Urgent"))
+      "A replacement visit has been booked"
+    }
+    :waiting => {
+      liaison.send(Server.outcomes.withdraw(seen, "Released"))
+      "A visit is no longer listed as owed"
+    }
+    :booked(_) => {
+      liaison.send(Server.outcomes.take_back(seen, "A mistake"))
+      "A replacement visit is off"
+    }
+    else => {
+      liaison.send(Server.outcomes.reopen(seen, "Recalled"))
+      "You're owed a visit"
+    }
+  }
+}
+
+test "each relative gets all their news in the order that it happened, whatever the relay does" (
+  seed: u32,
+) with scenarios {
+  set_time_limit(5m)
+  play(() => {
+    admin = signed_in("admin")
+    sessions = [6, 7, 8].map(day => add_session(admin, day))
+    (reyes, novak) = (add_owed(admin, "Reyes", sessions), add_owed(admin, "Novak", sessions))
+    visits = [
+      copy novak,
+      copy reyes,
+      Owed { ..reyes, visit: add_visit(admin, reyes.family, canceled: 2) },
+    ]
+    _ = (add_relative(admin, reyes.family, "ana"), add_relative(admin, novak.family, "nia"))
+    admin.send(Server.relatives.invite(novak.family, "Ana", "ana@example.com"))
+    wait(30s)
+
+    since = checkpoint()
+    var rng = random.new(u64(seed)), for_ana = List<Text>(), for_nia = List<Text>()
+    for step in 0..10 {
+      set_peer("smtp", [PeerResponse.ok, :down, :slow(20s)][rng.below(3)], optional: true)
+      which = rng.below(3)
+      subject = move_on(admin, visits[which], sessions[which], rng.below(2) == 0)
+      if which == 0 { for_nia.push(copy subject) }
+      for_ana.push(subject)
+      wait([0s, 10s, 5m][rng.below(3)])
+      if step == 5 {
+        kill()
+        scenarios.start([])
+      }
+    }
+
+    set_peer("smtp", :ok, optional: true)
+    wait(30m)
+    expect (subjects("ana", since), subjects("nia", since)) == (for_ana, for_nia)
   })
 }
