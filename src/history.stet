@@ -43,7 +43,7 @@ pub fn advance(
   session_id = if to is :waiting { saved.session_id() } else { visit.session_id() }
   visit.history.push(Event { step, at: tx.now, user_id: user.id, session_id, note })
   db.visits.put(id, Private(family_id, visit))
-  news.announce(db, edit tx, family_id, step)
+  news.announce(edit db, edit tx, family_id, step)
 }
 
 pub data Entry { step: Step, at: Moment, who: Text, slot: Slot?, note: Text }

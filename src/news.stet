@@ -10,11 +10,11 @@ import ./mail_settings
 import ./records { Step }
 import ./state { database, State }
 
-table News   | subject: Str                          | advice: Str {
-  owed       | "You're owed a visit"                 | "Please tick the sessions that you can travel to."
-  booked     | "A replacement visit has been booked" | "Please check its day and time."
-  called_off | "A replacement visit is off"          | "It's still owed to you. Please check before you travel."
-  withdrawn  | "A visit is no longer listed as owed" | "You can read why when you sign in."
+pub table News | subject: Str                          | advice: Str {
+  owed         | "You're owed a visit"                 | "Please tick the sessions that you can travel to."
+  booked       | "A replacement visit has been booked" | "Please check its day and time."
+  called_off   | "A replacement visit is off"          | "It's still owed to you. Please check before you travel."
+  withdrawn    | "A visit is no longer listed as owed" | "You can read why when you sign in."
 }
 
 table news_of(step: Step) -> News? {
@@ -25,31 +25,67 @@ table news_of(step: Step) -> News? {
   :made_up                          => none
 }
 
-data Letter { family_id: Text, relative_id: Text, news: News }
+pub data Letter { family_id: Text, news: News }
 
-Letter is Json { is_saved = true }
+// People go by their newest mail, but jobs run in any order. So the letters wait in `State.outbox`,
+// and a job holds just a relative's id, and sends whichever of their letters is the oldest.
+data Deliveries {}
 
-data Letters {}
-
-Letters is jobs.Queue {
-  name = "news"
-  Value = Letter
-}
+Deliveries is jobs.Queue { name = "deliveries" }
 
 // The letters are saved with the change, and so are sent even if the server stops just after it.
-pub fn announce(db: State, edit tx: Tx, family_id: Str, step: Step) {
+pub fn announce(edit db: State, edit tx: Tx, family_id: Str, step: Step) {
   news = news_of(step) else return
   for relative_id in db.relatives_of(family_id) {
-    Letters {}.add(edit tx, family_id, Letter { family_id, relative_id, news })
+    db.outbox.insert((relative_id, tx.new_id()), Letter { family_id, news })
+    Deliveries {}.add(edit tx, relative_id, relative_id)
   }
 }
 
 // Runs until the server stops.
-pub fn send_letters() { Letters {}.run_calls(database, :one_peer, send) }
+pub fn send_letters() {
+  one_at_a_time = jobs.Options { max_concurrent_per_owner: 1 }
+  Deliveries {}.run(database, :one_peer, send_oldest, cross_off, options: one_at_a_time)
+}
+
+// Returns the letter's id, or none if they have no more.
+fn send_oldest(job: jobs.Job<Text>) -> Text? {
+  (id, letter) = try database.state().oldest_letter(job.value)
+  send(job.value, letter, id)
+  id
+}
+
+fn cross_off(edit db: State, edit tx: Tx, relative_id: Text, sent: Text?) {
+  if sent is some(id) { db.outbox.remove((relative_id, id)) }
+
+  // A job that was given up has left more letters than jobs.
+  if db.outbox.count_under(relative_id) > Deliveries {}.count_for(tx, relative_id) {
+    Deliveries {}.add(edit tx, relative_id, relative_id)
+  }
+}
+
+// Releases from before the outbox put each letter in its job. Nothing adds to this queue now.
+data OldLetter { family_id: Text, relative_id: Text, news: News }
+
+OldLetter is Json { is_saved = true }
+
+data OldLetters {}
+
+OldLetters is jobs.Queue {
+  name = "news"
+  Value = OldLetter
+}
+
+pub fn send_old_letters() {
+  OldLetters {}.run_calls(database, :one_peer, job => {
+    OldLetter { family_id, relative_id, news } = job.value
+    send(relative_id, Letter { family_id, news }, job.idempotency_key)
+  })
+}
 
 // If this fails, it's called again later, by when the relative may have left the family.
-fn send(job: jobs.Job<Letter>) {
-  Letter { family_id, relative_id, news } = job.value
+fn send(relative_id: Str, letter: Letter, key: Str) {
+  Letter { family_id, news } = letter
   member = database.members().get(relative_id) else return
   if member.disabled
       or member.invited
@@ -67,7 +103,5 @@ fn send(job: jobs.Job<Letter>) {
     text: "{news.subject}. {news.advice}\n\n{mail_settings.site_url()}\n",
   }
 
-  with mail.Transport = mailer.relay {
-    jobs.require_sent(mail.try_send(job.idempotency_key, message))
-  }
+  with mail.Transport = mailer.relay { jobs.require_sent(mail.try_send(key, message)) }
 }

@@ -139,3 +139,25 @@ test "each relative gets all their news in the order that it happened, whatever 
     expect (subjects("ana", since), subjects("nia", since)) == (for_ana, for_nia)
   })
 }
+
+test "mail that was given up after three days is sent before their next one" with scenarios {
+  play(() => {
+    admin = signed_in("admin")
+    session = add_session(admin, 20)
+    reyes = add_owed(admin, "Reyes", [session])
+    _ = add_relative(admin, reyes.family, "ana")
+    wait(30s)
+
+    since = checkpoint()
+    set_peer("smtp", :down)
+    lost = [move_on(admin, reyes, session, true), move_on(admin, reyes, session, true)]
+    wait(80h)
+    set_peer("smtp", :ok)
+    wait(30m)
+    expect subjects("ana", since).is_empty()
+
+    latest = move_on(admin, reyes, session, false)
+    wait(1m)
+    expect subjects("ana", since) == lost[..] + [latest]
+  })
+}

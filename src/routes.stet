@@ -48,6 +48,7 @@ pub fn add(edit router: backend.Router) {
   router.background(() => account_mail.send_codes(database))
   router.background(() => account_mail.send_links(database))
   router.background(() => news.send_letters())
+  router.background(() => news.send_old_letters())
 }
 
 // Says who sent each request.

@@ -37,6 +37,13 @@ fn ticks_are_own(before: State, after: State, tx: Tx) -> Bool {
   after.ticks.all_changes(before.ticks, (key, _, _) => acts_for(before, tx, key.0))
 }
 
+fn news_is_own(before: State, after: State) -> Bool {
+  after.outbox.all_changes(before.outbox, (key, _, row) => {
+    letter = row else return true
+    after.relatives.has((letter.family_id, key.0))
+  })
+}
+
 // ## Visits
 
 // The rules have to read every family's visits. Nothing else may call this (see main.stet).

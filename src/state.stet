@@ -9,6 +9,7 @@ import server/members
 import server/private_rows { Private }
 import server/saved_state { Tx }
 import server/store
+import ./news { Letter }
 import ./records { Event, Family, Name, Session, Status, Step, Visit }
 import ./roles { Role }
 
@@ -24,6 +25,9 @@ pub type State {
 
   // When each family said that it can travel to a session, by family and session.
   pub ticks: store.Table<(Text, Text), Moment> = store.Table(),
+
+  // The mail that hasn't been sent yet, by relative and id, so that each one's oldest is first.
+  pub outbox: store.Table<(Text, Text), Letter> = store.Table(),
 }
 
 pub State is store.Tables
@@ -50,9 +54,11 @@ pub State is saved_state.Stored {
   // is saved. Each `proved require` also has `stet prove` show that no mutation breaks that rule.
   fn rules(before: State, after: State, edit tx: Tx) {
     // A new table won't compile until it's listed here. Give it a rule in rules.stet.
-    State { names: _, families: _, visits: _, sessions: _, relatives: _, ticks: _ } = after
+    State { names: _, families: _, visits: _, sessions: _, relatives: _, ticks: _, outbox: _ } =
+      after
 
     tx.guard_rule("only staff can set someone else's name", names_are_own(before, after, tx))
+    tx.guard_rule("a family's news is only for its relatives", news_is_own(before, after))
 
     families = tx.keeps_rule("only staff change a family", staff_keep_families(before, after, tx))
     proved require families

@@ -134,6 +134,12 @@ test "only a family or staff change its ticks" {
   expect not is_allowed(:relative, "bo", db => db.ticks.remove(("reyes", "open")))
 }
 
+test "a family's news is only for its relatives" {
+  letter = Letter { family_id: "reyes", news: :owed }
+  expect is_allowed(:staff, db => db.outbox.put(("ana", "1"), letter))
+  expect not is_allowed(:admin, db => db.outbox.put((each("nia", "bo"), "1"), letter))
+}
+
 test "only staff record a visit, and it starts out waiting" {
   expect is_allowed(:staff, db => db.visits.put("new", Private("adler", visit_that_is(:waiting))))
   expect not is_allowed(

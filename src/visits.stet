@@ -42,7 +42,7 @@ export mutation record(
     check_not_recorded(db, user, family_id, original_date)
     id = tx.new_id()
     db.visits.insert(id, Private(family_id, visit))
-    news.announce(db, edit tx, family_id, :recorded)
+    news.announce(edit db, edit tx, family_id, :recorded)
     ids.push(id)
   }
 
