@@ -69,3 +69,24 @@ test "a withdrawn visit can't be reopened once it has been recorded again" {
       and e.message.contains("already on the record")
   })
 }
+
+test "a family isn't told that a session is off while another of their visits is booked for it"
+    with test_tabs {
+  play(() => {
+    admin = signed_in("admin")
+    sixth = add_session(admin, 6)
+    reyes = add_booked(admin, "Reyes", sixth)
+    (ana, urgent) = (
+      add_relative(admin, reyes.family, "ana"),
+      add_visit(admin, reyes.family, canceled: 2, due: 7),
+    )
+    admin.send(Server.outcomes.take_back(reyes.seen(admin), "Wrong visit"))
+    expect ana.open_tab("/").texts(css(".visit .alert"))
+      == ["The replacement on Sat, Mar 6 at 2:00 PM is off: Wrong visit"]
+
+    admin.send(Server.places.give(urgent, sixth, ""))
+    home = ana.open_tab("/")
+    expect home.texts(css(".headline"))[0] == "Sat, Mar 6 at 2:00 PM, Hall"
+    expect home.texts(css(".visit .alert")).is_empty()
+  })
+}
