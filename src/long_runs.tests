@@ -236,6 +236,9 @@ fn compare_visits(prison: Prison, real: Real, sent: [Summary], expected: [Int]) 
     expect shown.standing == real.seen(prison, position).value
     expect shown.is_owed == (visit.status is :waiting | :booked(_))
     expect shown.is_overdue == (shown.is_owed and prison.hour / 24 > visit.due)
+    expect shown.replacement?.id == prison.session_of(position).map(it => copy real.sessions[it])
+    expect shown.called_off?.slot.id
+      == prison.called_off(position).map(it => copy real.sessions[it])
     expect (shown.outlook?.chances else [])
       == prison.chances(position).map(it => march(prison.sessions[it].day))
   }

@@ -76,6 +76,14 @@ pub fn Prison.upcoming(self) -> List<Int> {
     .sorted_by(it => @start_of(it))
 }
 
+// The replacement that a visit's family is warned not to travel to.
+pub fn Prison.called_off(self, visit: Int) -> Int? {
+  latest = try @visits[visit].log.last()
+  session = try latest.session
+  is_off = latest.step is :session_canceled | :place_taken_back
+  if is_off and not @is_busy(@visits[visit].family, session) { session } else { none }
+}
+
 // ## The queue
 
 pub fn Prison.openings(self, visit: Int) -> List<Int> {

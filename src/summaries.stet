@@ -53,6 +53,12 @@ pub fn summary(db: State, user: User, id: Str, clock: PrisonTime) -> Summary {
       and off.reason == latest.note
   }
 
+  // A family is never warned away from a time at which it's expected.
+  claim if succeeds and result.called_off is some(off) {
+    db.sessions.row(off.slot.id) is some(listed)
+      and db.is_free_at(result.family_id, listed.starts_at)
+  }
+
   (family_id, visit) = access.visit(db, user, id)
   Summary {
     id,
