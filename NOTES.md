@@ -43,6 +43,7 @@ The brief leaves these open. Each says what the app does today.
 - A visit that's recorded wrongly is withdrawn and recorded again.
 - A booked visit is still owed until staff say that it took place. The queue lists booked visits by the day and time of their replacements.
 - Relatives aren't shown their position in the queue. They can see that a session is full, and why a place was taken back, a session canceled, or a visit withdrawn or reopened.
+- A visit warns that its replacement is off until its next step, unless the family has another place at that time.
 - Relatives who have accepted their invitation are emailed when a visit is recorded, booked, called off, owed again or withdrawn. The mail has no names or dates. Nobody is emailed about a new session or a change of room.
 - Each relative's mail is sent in the order that things happened. A mail that's refused, or can't be sent for three days, is tried again when they next have news, and goes first.
 - A session can't be canceled once a visit has been confirmed at it, and a room can't be listed twice for one time.

@@ -73,7 +73,7 @@ pub fn summary(db: State, user: User, id: Str, clock: PrisonTime) -> Summary {
     is_owed: visit.is_owed(),
     is_overdue: visit.is_owed() and visit.deadline < clock.today,
     replacement: visit.session_id().map(session_id => slots.slot(db, session_id, clock.now)),
-    called_off: called_off(db, visit, clock.now),
+    called_off: called_off(db, family_id, visit, clock.now),
     outlook: chances.waiting(db, user, id, clock.now).map(it => outlook(db, it, clock.now)),
   }
 }
@@ -126,8 +126,12 @@ fn outlook(db: State, waiting: Waiting, now: Moment) -> Outlook {
   Outlook { chances: dates, prospect }
 }
 
-fn called_off(db: State, visit: Visit, now: Moment) -> CalledOff? {
+fn called_off(db: State, family_id: Str, visit: Visit, now: Moment) -> CalledOff? {
   latest = try visit.history.last()
   if latest.step is not (:session_canceled | :place_taken_back) { return none }
-  CalledOff { slot: slots.slot(db, try latest.session_id, now), reason: latest.note }
+  session_id = try latest.session_id
+
+  // Another of their visits may have been booked for that time since.
+  if db.is_busy(family_id, db.session(session_id).starts_at) { return none }
+  CalledOff { slot: slots.slot(db, session_id, now), reason: latest.note }
 }
