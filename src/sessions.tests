@@ -1,7 +1,7 @@
 import test_tabs { css }
 import server/scenarios { kill, start, wait }
 import ./account { signed_in }
-import ./fixtures { add_session }
+import ./fixtures { add_session, february, march, two_pm }
 import ./main { play }
 import ./session_sheet { cancel_session }
 
@@ -68,5 +68,20 @@ test "upcoming, past and canceled sessions are listed apart, nearest first" with
     expect tab.texts(css(".tile strong")) == ["Tue, Mar 2 at 2:00 PM", "Mon, Mar 1 at 2:00 PM"]
     tab.click("Canceled")
     expect tab.texts(css(".tile strong")) == ["Sat, Mar 6 at 2:00 PM"]
+  })
+}
+
+test "a session can be listed 300 days ahead by the prison's calendar, and no more" {
+  play(() => {
+    // It's now March 1 in UTC, and still February 28 in Hawaii.
+    (zone, today) = each(("TZ=UTC0", march(1)), ("TZ=HST10", february(28)))
+    kill()
+    start([zone])
+    admin = signed_in("admin")
+    for days in [300, 301] {
+      date = today.plus_days(days) else panic("it's this year")
+      listing = Server.sessions.add(NewSession { date, start: two_pm, room: "Hall", places: 1 })
+      expect admin.post_call(listing).status() == if days == 300 { 200 } else { 400 }
+    }
   })
 }

@@ -91,3 +91,19 @@ test "a family that isn't listed yet can be added without leaving the form" with
       == ["Reyes family", "Due by Mar 15, 2027 · 14 days left"]
   })
 }
+
+test "a visit's dates can be five years from the prison's today, and no more" {
+  play(() => {
+    kill()
+    start(["TZ=HST10"])  // It's still February 28 there.
+    admin = signed_in("admin")
+    reyes = add_family(admin, "Reyes")
+    (earliest, latest) = (Date { ..february(28), year: 2022 }, Date { ..february(28), year: 2032 })
+    widest = Closure { original_date: earliest, deadline: latest, reason: "Flood" }
+    too_early = Closure { ..widest, original_date: Date { ..earliest, day: 27 } }
+    too_late = Closure { ..widest, deadline: Date { ..latest, day: 29 } }
+    expect admin.send(Server.visits.record([reyes], each(too_early, too_late))) fails e
+      and e.message == "Check the year."
+    expect admin.send(Server.visits.record([reyes], widest)).size == 1
+  })
+}
