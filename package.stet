@@ -9,6 +9,8 @@ limits src/main.stet
   may edit ($DATA or data) including $MORE_DATA
   // A change that called this would be left out of the proofs of the store's rules.
   nobody may use saved_state.Tx.skip_proof
+  // This gives the date in UTC. Today is always the prison's, which `PrisonTime` has.
+  nobody may use time.date
 
 // The sites that the page may load from or send to. It checks each address against this as it runs (stet doc NEEDS, Pages).
 limits site
