@@ -5,6 +5,7 @@ import unicode
 import zone { LocalTime }
 import server/backend { Now, ServerZone, Staff, Tx, User }
 import ./access
+import ./prison_time { PrisonTime }
 import ./records { Name, Places, Session }
 import ./slots { Slot }
 import ./state { State }
@@ -45,7 +46,7 @@ export mutation add(
     }
 
     session = session_in_week(new, week, here)
-    check_is_soon(session, tx.now)
+    check_is_soon(session, PrisonTime(tx.now, here))
     id = tx.new_id()
     if db.places_taken(id) > 0 { panic("nobody has a place at a new session") }
     check_room_is_free(db, id, session)
@@ -66,12 +67,12 @@ fn session_in_week(new: NewSession, week: Int, here: ServerZone) -> Session {
 }
 
 // Families are shown a session's day without its year, so they couldn't spot a mistyped one.
-fn check_is_soon(session: Session, now: Moment) {
-  if session.has_started(now) {
+fn check_is_soon(session: Session, clock: PrisonTime) {
+  if session.has_started(clock.now) {
     fail calls.invalid("That time has already passed.", field: "date")
   }
 
-  if time.days_between(time.date(now), session.date) > 300 {
+  if time.days_between(clock.today, session.date) > 300 {
     fail calls.invalid("Sessions can be listed up to 300 days ahead.", field: "date")
   }
 }

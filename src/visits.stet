@@ -1,28 +1,27 @@
 // Recording the visits that the prison has canceled.
 import calls
 import time { Date }
-import server/backend { Tx, User }
+import server/backend { ServerZone, Tx, User }
 import server/private_rows { Private }
 import ./access
 import ./news
+import ./prison_time { PrisonTime }
 import ./records { Event, Reason, Visit }
 import ./state { State }
 
 pub data Closure { original_date: Date, deadline: Date, reason: Reason }
-
-// Dates can't be changed later, and a mistyped year would decide a family's turn.
-const most_days_away = 5 * 365
 
 // Records a visit for each of the families, or for none of them, and returns the visits' ids.
 export mutation record(
   user: User,
   edit db: State,
   edit tx: Tx,
+  here: ServerZone,
   family_ids: List<Text>,
   closure: Closure,
 ) -> List<Text> {
   access.check_staff(user)
-  check_dates(closure, time.date(tx.now))
+  check_dates(closure, PrisonTime(tx.now, here).today)
   if family_ids.is_empty() { fail calls.invalid("Choose at least one family.") }
 
   Closure { original_date, deadline, reason } = closure
@@ -50,7 +49,7 @@ export mutation record(
 }
 
 fn check_dates(closure: Closure, today: Date) {
-  if time.days_between(today, closure.original_date).abs() > most_days_away {
+  if not is_within_five_years(closure.original_date, today) {
     fail calls.invalid("Check the year.", field: "original_date")
   }
 
@@ -58,9 +57,16 @@ fn check_dates(closure: Closure, today: Date) {
     fail calls.invalid("The deadline can't be before the canceled visit.", field: "deadline")
   }
 
-  if time.days_between(today, closure.deadline) > most_days_away {
+  if not is_within_five_years(closure.deadline, today) {
     fail calls.invalid("Check the year.", field: "deadline")
   }
+}
+
+// Dates can't be changed later, and a mistyped year would decide a family's turn.
+fn is_within_five_years(date: Date, today: Date) -> Bool {
+  earliest = today.plus_months(-5 * 12) else panic("the clock is set")
+  latest = today.plus_months(5 * 12) else panic("the clock is set")
+  earliest <= date <= latest
 }
 
 pub fn check_not_recorded(db: State, user: User, family_id: Str, day: Date) {
