@@ -3,12 +3,18 @@
 ## Open questions
 The brief leaves these open. Each says what the app does today.
 
-1. **What makes a cancellation the oldest?** The day on which the visit should have happened, and not the day on which staff typed it in. If that ties too, the one that was recorded first wins.
-2. **Is the order binding?** Nearly. A liaison can pass over a family that comes first, but only by giving a reason, which stays on the record.
-3. **Where do families with no chances go?** To the top, since none is the fewest. That includes those past their deadline, and those who haven't ticked anything. So a family can move up by ticking less, at the risk of getting nothing.
+1. **What makes a cancellation the oldest?** The day on which the visit should have happened, and not the day on which staff typed it in. If that ties too, the one that was recorded first wins. Within one closure, that's the order in which staff picked the families.
+2. **Is the order binding?** Nearly. A liaison can pass over a family that comes first, but only by giving a reason, which stays on the record. But a turn is only judged at that moment. A liaison who first unticks the family ahead, or adds a place and then removes it, needs no reason, and neither change is in any history.
+3. **Where do families with no chances go?** To the top, since none is the fewest. That includes those past their deadline, and those who haven't ticked anything. So a family can move up by ticking less, at the risk of getting nothing. And an overdue family that could come on other days is in turn for the last place of one that has a single chance. The liaison is warned of that, but needs no reason.
 4. **Can a visit be made up after its deadline?** Yes, since it stays owed. Such a session doesn't count as a chance, and the visit is marked as late.
 5. **What if a family is owed several visits?** Each is ranked by its own deadline, and needs a session of its own.
 6. **What's a place?** Room for one family's visit, however many people come.
+7. **May two households that visit one prisoner be booked for the same time?** They can be, with no warning, even in different rooms. The app only keeps each family to one place at a time.
+8. **How long is a session?** It has no length, so only sessions that start together clash. One room can be listed for 14:00 and 14:15, and one family booked for both.
+9. **Does recording a closure cancel that day's spare sessions?** No. Their families still see "Booked" until staff cancel each one. A visit that's canceled in advance can also be made up before its original date.
+10. **May a relative be made staff?** Staff can't be added to a family, but an admin can give a relative a staff role, and they stay in their family. As a liaison they could give it places.
+11. **Should staff be told when a mail can't be delivered?** They aren't. It's only in the server's log, so phone a family whose replacement is off.
+12. **May a family learn how many others a closure hit?** A visit's id, which is in its address, shows roughly how many were recorded before it in that closure. It doesn't show who they are.
 
 ## Who may see and do what
 | Person | Sees | Does |

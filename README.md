@@ -31,7 +31,7 @@ These are proved for every mutation, and checked again before each save:
 - Recording a visit, and each change of its status, adds just one entry to its history, with the right step, person, time and session. Nothing else changes a history.
 - Only a family's own relatives or staff change its ticks. Only staff change families, their relatives and sessions.
 
-A server that refused everything would keep those rules too. Apart from giving a place, it's only tested that a valid request is accepted, and that it saves what was asked for. That only staff set someone else's name isn't proved, but is checked before each save.
+A server that refused everything would keep those rules too. Apart from giving a place, it's only tested that a valid request is accepted, and that it saves what was asked for. Two rules aren't proved, but are checked before each save: only staff set someone else's name, and a family's mail is only queued for its own relatives.
 
 ### What's sent and decided
 - **The queue** that staff are sent has every owed visit just once, overdue or not, and no other. Each has its saved dates, and is marked overdue from the day after its deadline. A waiting visit's number of chances is that of all the sessions open to it by its deadline. The fewest come first, then the oldest cancellation, and then the first recorded.
@@ -39,10 +39,11 @@ A server that refused everything would keep those rules too. Apart from giving a
 - **Turns.** A liaison who asks for a place gets it just when the visit is waiting, the session is open to its family, and either it's in turn or they give a reason. It's in turn if it leaves a place for each other family ahead that needs the session, however many places there are. The reason for going out of turn is saved. The places on offer are just those that are open, and each passes someone over just when it's out of turn.
   - The two functions that find who is passed over, and who would lose their last chance, name all such families in the queue that they're given, and no others. That an offer shows those families' names is only tested, as is the line on a session's own screen.
   - Turns aren't a rule of the store. Any code that books through `history.advance` has to prove that it has a reason or is in turn, but code that wrote the row itself wouldn't have to.
+  - A turn goes by the ticks and places as they are at that moment, and staff can change both. See question 2 in NOTES.md.
 - **Warnings.** A family is never warned that a replacement is off while it has a place at that time. That the other warnings are given is only tested, as are the day, time and room shown for a booking.
 - **Privacy.** Apart from the store's rules and indexes, only `access.open` can read a saved family or visit, and it does so just for staff and that family's relatives. A relative's home screen is sent all of their own families' visits, and no others. The history that they're sent doesn't say who took a step, or why a place was given out of turn. The only note that a visit's summary takes from its history is why a replacement was called off.
   - Only tested: that nothing leaks by another route, a count, a tick or a refusal. Those tests play a scene with and without a secret, and compare all that a relative is sent.
-  - Not checked: what can be guessed from a reply's timing or from the counter that begins an id, and what staff type into a reason that the family reads.
+  - Not checked: what can be guessed from a reply's timing, and what staff type into a reason that the family reads. An id does give away a count, as question 12 in NOTES.md says.
 
 ## What's only tested
 

@@ -122,7 +122,7 @@ export mutation give(
 
   note = excuse(db, user, visit_id, session_id, tx.now, reason)
   history.advance(edit db, edit tx, user, visit_id, :place_given, :booked(session_id), note)
-  prove db.is_sole_booking(family_id, session_id)
+  prove db.is_sole_booking(family_id, session_id)  // for the store's rule about rooms
 }
 
 // Returns what to put on the record, which is nothing unless the place is given out of turn.
