@@ -108,3 +108,17 @@ test "a family isn't booked into two rooms at the same time" {
     expect refusal(admin, novak.visit, chapel) == ""
   })
 }
+
+test "two liaisons can't put one family in two rooms" {
+  set_time_limit(2m)
+  play(() => {
+    admin = signed_in("admin")
+    rooms = [add_session(admin, 6), add_session(admin, 6, room: "Chapel")]
+    reyes = add_owed(admin, "Reyes", rooms, canceled: 1)
+    visits = [copy reyes.visit, add_visit(admin, reyes.family, canceled: 2)]
+    simulate(only: [], () => {
+      answers = tasks.map_index(2, i => refusal(admin, visits[i], rooms[i]))
+      expect answers.sorted() == ["", "The family already has a place at that time."]
+    })
+  })
+}
