@@ -24,8 +24,8 @@ pub fn obstacle(db: State, family_id: Str, session_id: Str, now: Moment) -> Obst
 }
 
 fn opening_at(db: State, session_id: Str) -> Opening {
-  claim succeeds == (db.sessions.row(session_id) is not none)
-  claim if succeeds { result.session_id == session_id and is_as_listed(db, result) }
+  proved require db.sessions.row(session_id) is not none
+  claim succeeds and result.session_id == session_id and is_as_listed(db, result)
 
   session = db.session(session_id)
   Opening {

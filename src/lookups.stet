@@ -113,6 +113,8 @@ pub fn State.is_busy(self, family_id: Str, starts_at: Moment) -> Bool {
 }
 
 pub spec fn State.is_free_at(self, family_id: Str, starts_at: Moment) -> Bool {
+  opaque  // Proofs about a list of sessions get lost if they look inside this for each one.
+
   every id: Text {
     if @sessions.row(id)?.starts_at == starts_at {
       @visits.rows_with(it => it.place, (family_id, id)).size() == 0
