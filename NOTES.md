@@ -3,18 +3,8 @@
 ## Open questions
 The brief leaves these open. Each says what the app does today.
 
-1. **What makes a cancellation the oldest?** The day on which the visit should have happened, and not the day on which staff typed it in. If that ties too, the one that was recorded first wins. Within one closure, that's the order in which staff picked the families.
-2. **Is the order binding?** Nearly. A liaison can pass over a family that comes first, but only by giving a reason, which stays on the record. But a turn is only judged at that moment. A liaison who first unticks the family ahead, or adds a place and then removes it, needs no reason, and neither change is in any history.
-3. **Where do families with no chances go?** To the top, since none is the fewest. That includes those past their deadline, and those who haven't ticked anything. So a family can move up by ticking less, at the risk of getting nothing. And an overdue family that could come on other days is in turn for the last place of one that has a single chance. The liaison is warned of that, but needs no reason.
-4. **Can a visit be made up after its deadline?** Yes, since it stays owed. Such a session doesn't count as a chance, and the visit is marked as late.
-5. **What if a family is owed several visits?** Each is ranked by its own deadline, and needs a session of its own.
-6. **What's a place?** Room for one family's visit, however many people come.
-7. **May two households that visit one prisoner be booked for the same time?** They can be, with no warning, even in different rooms. The app only keeps each family to one place at a time.
-8. **How long is a session?** It has no length, so only sessions that start together clash. One room can be listed for 14:00 and 14:15, and one family booked for both.
-9. **Does recording a closure cancel that day's spare sessions?** No. Their families still see "Booked" until staff cancel each one. A visit that's canceled in advance can also be made up before its original date.
-10. **May a relative be made staff?** Staff can't be added to a family, but an admin can give a relative a staff role, and they stay in their family. As a liaison they could give it places.
-11. **Should staff be told when a mail can't be delivered?** They aren't. It's only in the server's log, so phone a family whose replacement is off.
-12. **May a family learn how many others a closure hit?** A visit's id, which is in its address, shows roughly how many were recorded before it in that closure. It doesn't show who they are.
+1. **May two households that visit one prisoner be booked for the same time?** They can be, with no warning, even in different rooms. The app only keeps each family to one place at a time.
+2. **May a relative be made staff?** Staff can't be added to a family, but an admin can give a relative a staff role, and they stay in their family. As a liaison they could give it places.
 
 ## Who may see and do what
 | Person | Sees | Does |
@@ -40,18 +30,31 @@ The brief leaves these open. Each says what the app does today.
 13. A place can't be given back or taken back once its session has started. A family that gives one back loses its tick for that session too.
 14. A place that's out of turn needs a reason, and one that's in turn doesn't.
 15. Relatives are never told which member of staff took a step, or why a place was given out of turn.
+16. The day, time and room that a family is shown are those of its session.
+17. Each tick that staff set or remove for a family, and each change to a session's places, is kept with who, when and what changed. Those entries are never rewritten, and never sent to relatives.
 
 ## Other rules that a user would notice
+- The oldest cancellation is the visit that should have happened first, whenever staff typed it in. If that ties too, the one that was recorded first wins. Within one closure, that's the order in which staff picked the families.
+- A visit with no chances comes first, even if it's past its deadline or its family has ticked nothing.
+- A visit can be made up after its deadline. Such a session isn't a chance, and the visit is marked as late. One that's canceled in advance can be made up before its original day.
+- Each of a family's visits is ranked by its own deadline, and needs a session of its own.
+- A place is room for one family's visit, however many people come.
+- A session has no length, so only sessions that start together clash.
 - A chance is a session that the family has ticked, on or before the deadline, that hasn't started, isn't canceled or full, and at whose time the family has no place yet, in any room.
 - A place is out of turn if it wouldn't leave one for each family ahead that needs that session. A family only needs a session after its deadline if it has no chance before it.
+- A turn goes by the ticks and places as they are at that moment. Taking the last chance of a family that comes later gets a warning, and needs no reason.
+- Staff see the ticks that staff changed on the family's screen, and the changes of places on the session's, newest first. That includes the tick that goes when staff give a place back for a family. A relative's own ticks aren't listed, and nor is a save that changed nothing.
+- Recording a closure cancels no session, since it may affect just one wing. The form lists that day's sessions that haven't started or been canceled, with how many families are booked at each. After saving, staff get a link to each, and are told to cancel any that won't run.
 - A visit is past its deadline from the day after it, by the prison's clock.
 - Nobody joins by themselves. Staff invite each relative to a family, and one person may be in several.
 - A visit that's recorded wrongly is withdrawn and recorded again.
 - A booked visit is still owed until staff say that it took place. The queue lists booked visits by the day and time of their replacements.
 - Relatives aren't shown their position in the queue. They can see that a session is full, and why a place was taken back, a session canceled, or a visit withdrawn or reopened.
+- A visit's id, which is in its address, may show roughly how many were recorded before it in that closure, but not whose they are.
 - A visit warns that its replacement is off until its next step, unless the family has another place at that time.
 - Relatives who have accepted their invitation are emailed when a visit is recorded, booked, called off, owed again or withdrawn. The mail has no names or dates. Nobody is emailed about a new session or a change of room.
 - Each relative's mail is sent in the order that things happened. A mail that's refused, or can't be sent for three days, is tried again when they next have news, and goes first.
+- Above the queue, staff are told to phone each family that has a mail still unsent after an hour, including one that was refused, until it's sent. Relatives who are removed or disabled don't count, and nor do those who haven't accepted, since no mail is due to them.
 - A session can't be canceled once a visit has been confirmed at it, and a room can't be listed twice for one time.
 - A visit's dates have to be within five years of today, and its deadline can't come before it.
 - A session can be listed up to 300 days ahead.

@@ -8,6 +8,10 @@ A record of the family visits that a prison has canceled, which offers replaceme
 
 NOTES.md has the rules, and the questions that the brief left open.
 
+## Limits
+- **A session has no length,** so only sessions that start together clash. One room can be listed for 14:00 and 14:15, and one family or prisoner booked for both, with no warning.
+- **A visit's id gives away a count.** It's in the visit's address, and shows its family roughly how many visits were recorded before theirs in that closure. It doesn't show whose they are.
+
 ## Starting it
 
     ADMIN_EMAIL=you@example.com ADMIN_PASSWORD=a-long-password stet run --watch
@@ -39,11 +43,11 @@ A server that refused everything would keep those rules too. Apart from giving a
 - **Turns.** A liaison who asks for a place gets it just when the visit is waiting, the session is open to its family, and either it's in turn or they give a reason. It's in turn if it leaves a place for each other family ahead that needs the session, however many places there are. The reason for going out of turn is saved. The places on offer are just those that are open, and each passes someone over just when it's out of turn.
   - The two functions that find who is passed over, and who would lose their last chance, name all such families in the queue that they're given, and no others. That an offer shows those families' names is only tested, as is the line on a session's own screen.
   - Turns aren't a rule of the store. Any code that books through `history.advance` has to prove that it has a reason or is in turn, but code that wrote the row itself wouldn't have to.
-  - A turn goes by the ticks and places as they are at that moment, and staff can change both. See question 2 in NOTES.md.
+  - A turn goes by the ticks and places as they are at that moment, and staff can change both.
 - **Warnings.** A family is never warned that a replacement is off while it has a place at that time. That the other warnings are given is only tested, as are the day, time and room shown for a booking.
 - **Privacy.** Apart from the store's rules and indexes, only `access.open` can read a saved family or visit, and it does so just for staff and that family's relatives. A relative's home screen is sent all of their own families' visits, and no others. The history that they're sent doesn't say who took a step, or why a place was given out of turn. The only note that a visit's summary takes from its history is why a replacement was called off.
   - Only tested: that nothing leaks by another route, a count, a tick or a refusal. Those tests play a scene with and without a secret, and compare all that a relative is sent.
-  - Not checked: what can be guessed from a reply's timing, and what staff type into a reason that the family reads. An id does give away a count, as question 12 in NOTES.md says.
+  - Not checked: what can be guessed from a reply's timing, and what staff type into a reason that the family reads.
 
 ## What's only tested
 
