@@ -29,8 +29,9 @@ test "staff add a family, correct it, and find it in the list" with test_tabs {
 test "a family isn't listed twice, however its name is typed" {
   play(() => {
     admin = signed_in("admin")
-    _ = add_family(admin, "Reyes")
-    expect add_family(admin, " REYES ") fails e and e.message.contains("already listed")
+    _ = add_family(admin, "Reyes", number: "A1234")
+    expect add_family(admin, " REYES ", number: "A1234") fails e
+      and e.message.contains("already listed")
   })
 }
 

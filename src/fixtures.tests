@@ -19,8 +19,10 @@ pub const two_pm: TimeOfDay = TimeOfDay { hour: 14, minute: 0, second: 0, ms: 0 
 pub fn february(day: Int) -> Date { Date { year: 2027, month: 2, day } }
 pub fn march(day: Int) -> Date { Date { year: 2027, month: 3, day } }
 
-pub fn add_family(staff: TestClient, name: Str) -> Text {
-  staff.send(Server.families.add(Details { name, prisoner: "Sam {name}", prison_number: "A1234" }))
+// Each family visits a prisoner of its own, unless it's given another's prison number.
+pub fn add_family(staff: TestClient, name: Str, number: Text? = none) -> Text {
+  prison_number = number else "{name}1"
+  staff.send(Server.families.add(Details { name, prisoner: "Sam {name}", prison_number }))
 }
 
 pub fn add_relative(staff: TestClient, family_id: Str, name: Str) -> TestClient {
@@ -68,8 +70,9 @@ pub fn add_owed(
   session_ids: [Text],
   canceled: Int = 20,
   due: Int = 20,
+  number: Text? = none,
 ) -> Owed {
-  family = add_family(staff, name)
+  family = add_family(staff, name, number)
   tick(staff, family, session_ids)
   Owed { family, visit: add_visit(staff, family, canceled, due) }
 }

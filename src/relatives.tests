@@ -18,7 +18,7 @@ test "a relative sees their family from being invited until they're removed" wit
     expect office.is_visible("Invited")
 
     home = accept_invitation("ana", since).open_tab("/")
-    expect home.texts(css(".facts")) == ["Visiting Sam Reyes (A1234)"]
+    expect home.texts(css(".facts")) == ["Visiting Sam Reyes (Reyes1)"]
     office.click("Remove Ana")
     office.click(css("dialog .danger"))
     expect becomes_true(15s, () => home.has_text(css("main"), "You aren't in a family yet."))
@@ -32,7 +32,7 @@ test "one relative can be in two families" with test_tabs {
     admin.send(Server.relatives.invite(add_family(admin, "Novak"), "Other", "ANA@example.com"))
     tab = ana.open_tab("/")
     tab.click("Sam Novak")
-    expect tab.texts(css(".facts")) == ["Visiting Sam Novak (A1234)"]
+    expect tab.texts(css(".facts")) == ["Visiting Sam Novak (Novak1)"]
     expect ana.send(Server.account.me()).name == "ana"
   })
 }

@@ -16,7 +16,7 @@ test "staff record a closure for two families, and each sees its own visit" with
 
     office = admin.open_tab("/record?family={reyes}")
     office.type("Whose visits were canceled?", "nov")
-    office.click("Novak (Sam Novak, A1234)")
+    office.click("Novak (Sam Novak, Novak1)")
     office.type("Day of the canceled visits", "2027-02-20")
     office.click("4 weeks")
     office.type("Reason", "Flood")
