@@ -10,7 +10,7 @@ import ./ticks
 with scenarios
 
 // Returns why a place wasn't given, or "" if it was.
-fn refusal(person: TestClient, visit: Str, session: Str, reason: Str = "") -> Text {
+pub fn refusal(person: TestClient, visit: Str, session: Str, reason: Str = "") -> Text {
   person.send(Server.places.give(visit, session, reason)) catch e { return e.message }
   ""
 }

@@ -1,0 +1,108 @@
+// Two households that visit one prisoner, who can only be in one place at a time.
+import calls { Edit }
+import tasks
+import test_tabs { css }
+import server/scenarios { TestClient }
+import ./account { signed_in }
+import ./families { Details }
+import ./fixtures { Owed, add_booked, add_owed, add_relative, add_session }
+import ./main { play }
+import ./outcomes
+import ./people { invited }
+import ./places { refusal }
+import ./queue
+
+with scenarios
+
+const prisoner_is_busy = "The person they visit already has another visit at that time."
+
+// Both households have ticked both rooms, which have two places each on March 4 at 14:00.
+fn two_households(staff: TestClient) -> (List<Text>, Owed, Owed) {
+  rooms = [add_session(staff, 4, places: 2), add_session(staff, 4, places: 2, room: "Chapel")]
+  adams = add_owed(staff, "Adams", rooms, canceled: 20, number: "A1234BC")
+  baker = add_owed(staff, "Baker", rooms, canceled: 22, number: "a1234bc")
+  (rooms, adams, baker)
+}
+
+// Each waiting family's name and number of chances, in turn.
+fn turns(staff: TestClient) -> List<Text> {
+  staff.send(Server.queue.get()).waiting
+    .map(it => "{it.family.name} {it.outlook?.chances.size else -1}")
+}
+
+test "while one household has a place, the other has no chance at that time" with test_tabs {
+  play(() => {
+    admin = signed_in("admin")
+    (rooms, adams, baker) = two_households(admin)
+    bea = add_relative(admin, baker.family, "bea")
+    admin.send(Server.places.give(adams.visit, rooms[0], ""))
+    for room in rooms {
+      expect refusal(admin, baker.visit, room, "Urgent") == prisoner_is_busy
+    }
+
+    expect turns(admin) == ["Baker 0"]
+    expect admin.send(Server.places.offers(baker.visit)).is_empty()
+
+    home = bea.open_tab("/")
+    expect home.texts(css(".ticks .status")) == ["Full for now", "Full for now"]
+    expect home.has_text(css(".advice"), "have no room for this visit")
+
+    admin.send(Server.outcomes.give_back(adams.seen(admin)))
+    expect turns(admin) == ["Adams 1", "Baker 2"]
+  })
+}
+
+test "the household that's ahead comes first for every room at that time" {
+  play(() => {
+    admin = signed_in("admin")
+    (rooms, adams, baker) = two_households(admin)
+    expect turns(admin) == ["Adams 2", "Baker 2"]
+    for room in rooms {
+      expect refusal(admin, baker.visit, room).starts_with("The Adams family comes first")
+    }
+
+    offers = admin.send(Server.places.offers(adams.visit))
+    expect offers.size == 2
+    for offer in offers {
+      expect offer.passes_over.is_empty() and offer.strands == ["Baker"]
+    }
+  })
+}
+
+test "two liaisons can't put one prisoner in two rooms" {
+  set_time_limit(2m)
+  play(() => {
+    admin = signed_in("admin")
+    (rooms, adams, baker) = two_households(admin)
+    visits = [copy adams.visit, copy baker.visit]
+    liaisons = ["lee", "mo"].map(name => invited(name, :liaison).0)
+    simulate(only: [], () => {
+      answers = tasks.map_index(2, i => refusal(liaisons[i], visits[i], rooms[i], "Urgent"))
+      expect answers.sorted() == ["", prisoner_is_busy]
+    })
+
+    expect admin.send(Server.queue.get()).booked.size == 1
+  })
+}
+
+fn renumber(staff: TestClient, owed: Owed, prison_number: Text) {
+  was = owed.summary(staff).family
+  change = Edit.of(was, Details { ..was, prison_number })
+  _ = staff.send(Server.families.update(owed.family, change))
+}
+
+test "a prison number can't be changed so that its prisoner has two places at one time" {
+  play(() => {
+    admin = signed_in("admin")
+    (hall, chapel) = (add_session(admin, 4, places: 2), add_session(admin, 4, room: "Chapel"))
+    adams = add_owed(admin, "Adams", [hall], number: "A1234BC")
+    admin.send(Server.places.give(adams.visit, hall, ""))
+    cole = add_booked(admin, "Cole", each(hall, chapel))
+    number = each("A1234BC", " a1234bc")
+    expect renumber(admin, cole, number) fails e and e.field == "prison_number"
+
+    admin.send(Server.outcomes.take_back(cole.seen(admin), "Wrong prisoner"))
+    renumber(admin, cole, number)
+    expect turns(admin) == ["Cole 0"]
+  })
+}
