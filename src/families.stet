@@ -59,6 +59,6 @@ fn save(edit db: State, user: User, id: Str, entered: Details) {
 
 // Two households may visit one prisoner separately, so the number alone doesn't make a repeat.
 fn is_repeat(one: Family, other: Family) -> Bool {
-  unicode.name_key(one.prison_number) == unicode.name_key(other.prison_number)
+  one.prisoner_key() == other.prisoner_key()
     and unicode.name_key(one.name) == unicode.name_key(other.name)
 }

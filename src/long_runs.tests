@@ -4,6 +4,7 @@ import calls { Edit, Seen }
 import random
 import time { TimeOfDay }
 import server/scenarios { TestClient, kill, move_clock, start }
+import ./families { Details }
 import ./fixtures { add_family, add_relative, add_visit, february, march, two_pm }
 import ./history
 import ./main { play }
@@ -59,13 +60,19 @@ data Real {
   visits: List<Text> = [],
 }
 
+// Half of the families write their prisoner's number in lower case.
+fn number_of(prison: Prison, family: Int) -> Text {
+  "{if family % 2 == 0 { "A" } else { "a" }}{prison.prisoners[family]}"
+}
+
 fn run(seed: Int, steps: Int) -> Prison {
   accounts = everyone.map(person => invited(person.name, person.role))
-  var rng = random.new(u64(seed)), prison = Prison { people: everyone }
+  var rng = random.new(u64(seed)), prison = Prison { people: everyone, prisoners: [0, 0, 1, 2] }
   var real = Real {
     clients: accounts.map(it => copy it.0),
     accounts: accounts.map(it => copy it.1),
-    families: family_names.map(name => add_family(accounts[liaison].0, name)),
+    families: positions(4)
+      .map(it => add_family(accounts[liaison].0, family_names[it], number_of(prison, it))),
   }
 
   for action in opening_moves(edit rng, prison) { attempt(edit prison, edit real, liaison, action) }
@@ -110,7 +117,7 @@ fn opening_moves(edit rng: random.Rng, prison: Prison) -> List<Action> {
 
 // Most steps that are drawn blindly would be refused, so this usually looks for one that isn't.
 fn draw_step(edit rng: random.Rng, prison: Prison) -> (Int, Action) {
-  (kind, tries) = (rng.below(30), if rng.below(4) == 0 { 1 } else { 300 })
+  (kind, tries) = (rng.below(32), if rng.below(4) == 0 { 1 } else { 300 })
   for _ in 1..tries {
     (who, action) = (rng.below(everyone.size), draw_action(edit rng, prison, kind))
     if prison.allows(prison.people[who], action) { return (who, action) }
@@ -142,7 +149,8 @@ fn draw_action(edit rng: random.Rng, prison: Prison, kind: Int) -> Action {
     25 => :take_back(visit)
     26..=27 => :confirm(visit, coin)
     28 => :withdraw(visit)
-    else => :reopen(visit)
+    29 => :reopen(visit)
+    else => :renumber(family, rng.below(3))
   }
 }
 
@@ -190,6 +198,13 @@ fn send(prison: Prison, edit real: Real, who: Int, action: Action) {
     }
     :relate(person, family, false) =>
       client.send(Server.relatives.remove(real.families[family], real.accounts[person]))
+    :renumber(family, _) => {
+      var after = copy prison
+      after.apply("", action)
+      was = real.clients[liaison].send(Server.families.list())[family].family
+      change = Edit.of(was, Details { ..was, prison_number: number_of(after, family) })
+      _ = client.send(Server.families.update(real.families[family], change))
+    }
     :record(it) =>
       real.visits.push(add_visit(client, real.families[it.family], it.canceled, it.due))
     :tick(family, session, is_ticked) =>
@@ -278,7 +293,7 @@ fn compare_home(prison: Prison, real: Real, person: Int) {
       choice = sent[i].choices[k]
       expect choice.is_ticked == prison.ticks.has((family, session))
       expect choice.has_place == prison.has_place(family, session)
-      expect choice.is_full == (prison.free(session) == 0)
+      expect choice.is_full == prison.looks_full(family, session)
     }
   }
 }

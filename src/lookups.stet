@@ -2,6 +2,14 @@
 // for its caller.
 part of state
 
+pub data FamilyIndexes { prisoner: store.Index<Text> }
+
+pub FamilyIndexes is store.Indexes<Text, Private<Family>> {
+  fn add_keys(edit self, _id: Text, stored: Private<Family>) {
+    @prisoner.add(stored.read_for_index(@prisoner).prisoner_key())
+  }
+}
+
 pub data RelativeIndexes { user: store.Index<Text> }
 
 pub RelativeIndexes is store.Indexes<(Text, Text), Moment> {
@@ -119,6 +127,39 @@ pub spec fn State.is_free_at(self, family_id: Str, starts_at: Moment) -> Bool {
     if @sessions.row(id)?.starts_at == starts_at {
       @visits.rows_with(it => it.place, (family_id, id)).size() == 0
     }
+  }
+}
+
+// The families that visit the prisoner who has this key, apart from this one.
+pub fn State.other_households(self, family_id: Str, prisoner: Str) -> List<Text> {
+  claim every id: Text {
+    result.has(id) == (id != family_id and @prisoner_of(id) == prisoner)
+  }
+
+  @families.all_with_key(it => it.prisoner, prisoner).keys().filter(id => id != family_id)
+}
+
+pub spec fn State.are_other_households(self, family_id: Str, others: [Text]) -> Bool {
+  @prisoner_of(family_id) is some(prisoner) and every id: Text {
+    others.has(id) == (id != family_id and @prisoner_of(id) == prisoner)
+  }
+}
+
+// Whether one of the `others`, who visit this family's prisoner too, has a place at this moment.
+pub fn State.is_prisoner_busy(self, family_id: Str, others: [Text], starts_at: Moment) -> Bool {
+  proved require @are_other_households(family_id, others)
+  claim result != @has_prisoner_free(family_id, starts_at)
+
+  others.any(id => @is_busy(id, starts_at))
+}
+
+// Whether no other family that visits this one's prisoner has a place at this moment.
+pub spec fn State.has_prisoner_free(self, family_id: Str, starts_at: Moment) -> Bool {
+  opaque
+
+  prisoner = @prisoner_of(family_id) else return true
+  every id: Text {
+    if id != family_id and @prisoner_of(id) == prisoner { @is_free_at(id, starts_at) }
   }
 }
 

@@ -19,7 +19,8 @@ pub data Visit {
 
 pub data Prison {
   people: List<Person>,
-  hour: Int = 24 + 9,  // 24 for each day of the month, and then the time.
+  prisoners: List<Int>,  // whom each family visits
+  hour: Int = 24 + 9,    // 24 for each day of the month, and then the time.
   sessions: List<Session> = [],
   visits: List<Visit> = [],
   ticks: List<(Int, Int)> = [],  // by family and session
@@ -30,6 +31,7 @@ pub type Action =
   | resize(session: Int, places: Int)
   | cancel(session: Int)
   | relate(person: Int, family: Int, is_related: Bool)
+  | renumber(family: Int, prisoner: Int)
   | record(Visit)
   | tick(family: Int, session: Int, is_ticked: Bool)
   | give(visit: Int, session: Int, reason: Text)
@@ -70,6 +72,16 @@ pub fn Prison.is_busy(self, family: Int, session: Int) -> Bool {
     .any(it => @start_of(it) == @start_of(session) and @has_place(family, it))
 }
 
+// Whether a family other than this one has a place with this prisoner at the time of this session.
+pub fn Prison.has_other_visit(self, prisoner: Int, family: Int, session: Int) -> Bool {
+  positions(@prisoners.size)
+    .any(it => it != family and @prisoners[it] == prisoner and @is_busy(it, session))
+}
+
+pub fn Prison.looks_full(self, family: Int, session: Int) -> Bool {
+  @free(session) == 0 or @has_other_visit(@prisoners[family], family, session)
+}
+
 pub fn Prison.upcoming(self) -> List<Int> {
   positions(@sessions.size)
     .filter(it => not @has_started(it) and not @sessions[it].is_canceled)
@@ -89,7 +101,9 @@ pub fn Prison.called_off(self, visit: Int) -> Int? {
 pub fn Prison.openings(self, visit: Int) -> List<Int> {
   if @visits[visit].status is not :waiting { return [] }
   family = @visits[visit].family
-  @upcoming().filter(it => @ticks.has((family, it)) and @free(it) > 0 and not @is_busy(family, it))
+  @upcoming().filter(
+    it => @ticks.has((family, it)) and not @looks_full(family, it) and not @is_busy(family, it)
+  )
 }
 
 pub fn Prison.chances(self, visit: Int) -> List<Int> {
@@ -112,24 +126,35 @@ pub fn Prison.booked(self) -> List<Int> {
 
 // Those of these visits that need a session, with one for each family.
 pub fn Prison.line(self, visits: [Int], session: Int) -> List<Int> {
-  @one_per_family(visits.filter(it => {
-    chances = @chances(it)
-    if chances.is_empty() { @openings(it).has(session) } else { chances.has(session) }
-  }))
+  @one_per_family(visits.filter(it => @needs(it).has(session)))
+}
+
+fn Prison.needs(self, visit: Int) -> List<Int> {
+  if @chances(visit).is_empty() { @openings(visit) } else { @chances(visit) }
 }
 
 fn Prison.one_per_family(self, visits: [Int]) -> List<Int> {
-  visits.filter(
-    it => visits.first_where(other => @visits[other].family == @visits[it].family) == it
-  )
+  var firsts = List<Int>()
+  for visit in visits {
+    if firsts.all(it => @visits[it].family != @visits[visit].family) { firsts.push(visit) }
+  }
+
+  firsts
 }
 
 // The server predicts what a place would cost the others. These two give it, and then look.
 pub fn Prison.passed_over(self, visit: Int, session: Int) -> List<Int> {
   queue = @queue()
-  ahead = queue[..queue.find(visit) else panic("it's waiting")]
-  rivals = @line(ahead, session).filter(it => @visits[it].family != @visits[visit].family)
-  if @with_place(visit, session).free(session) >= rivals.size { [] } else { rivals }
+  (family, turn) = (@visits[visit].family, queue.find(visit) else panic("it's waiting"))
+  ahead = queue[..turn].filter(it => @visits[it].family != family)
+  rivals = @line(ahead, session)
+  households = ahead.filter(
+    it => @prisoners[@visits[it].family] == @prisoners[family]
+      and @needs(it).any(needed => @start_of(needed) == @start_of(session))
+  )
+
+  has_room = @with_place(visit, session).free(session) >= rivals.size
+  @one_per_family(if has_room { households } else { rivals + households })
 }
 
 pub fn Prison.stranded(self, visit: Int, session: Int) -> List<Int> {
@@ -162,6 +187,9 @@ pub fn Prison.allows(self, who: Person, action: Action) -> Bool {
       and not @sessions[session].is_canceled
       and @visits.all(it => it.status != :made_up(session))
     :relate(_, _, _) => is_staff
+    :renumber(family, prisoner) => is_staff
+      and @upcoming()
+        .all(it => not (@has_place(family, it) and @has_other_visit(prisoner, family, it)))
     :record(new) => is_staff and not @is_on_record(new)
     :tick(family, session, is_ticked) => (is_staff or who.families.has(family))
       and @upcoming().has(session)
@@ -204,6 +232,7 @@ pub fn Prison.apply(edit self, who: Str, action: Action) {
       @people[person].families.retain(it => it != family)
       if is_related { @people[person].families.push(family) }
     }
+    :renumber(family, prisoner) => @prisoners[family] = prisoner
     :record(new) => {
       @visits.push(new)
       @move(who, @visits.size - 1, :recorded, :waiting)

@@ -1,5 +1,6 @@
 // The rows that the server saves. A form shows the message that follows each `where`.
 import time { Date, TimeOfDay }
+import unicode
 
 pub type Name = Text
   where not it.is_blank() and it.char_count() <= 100, "Enter a name of up to 100 characters."
@@ -18,6 +19,9 @@ pub data Family {
   phone: Phone = "",
   travel_note: Note = "",
 }
+
+// Two families visit the same prisoner if this is the same for both.
+pub fn Family.prisoner_key(self) -> Text { unicode.name_key(@prison_number) }
 
 pub type Places = Int where 1 <= it <= 500, "Enter from 1 to 500 places."
 

@@ -46,8 +46,8 @@ fn news_is_own(before: State, after: State) -> Bool {
 
 // ## Visits
 
-// The rules have to read every family's visits. Nothing else may call this (see main.stet).
-fn inside(stored: Private<Visit>) -> Visit {
+// The rules have to read every family's rows. Nothing else may call this (see main.stet).
+fn inside<T: Copy + Owned>(stored: Private<T>) -> T {
   stored.read(private_rows.read_as(stored.owner)) else panic("an owner can read their own row")
 }
 
@@ -233,4 +233,48 @@ pub spec fn State.is_sole_booking(self, family_id: Str, session_id: Str) -> Bool
       @visits.rows_with(it => it.place, (family_id, id)).size() == 0
     }
   }
+}
+
+// ## Prisoners
+
+// The key of the prisoner that a family visits, for claims.
+pub spec fn State.prisoner_of(self, family_id: Str) -> Text? {
+  inside(try @families.row(family_id)).prisoner_key()
+}
+
+// With the two rules above, this leaves a prisoner one place at a time, whoever visits them.
+fn prisoners_get_one_place(before: State, after: State) -> Bool {
+  after.visits.all_new_values(
+    before.visits,
+    stored => (stored.owner, inside(stored).session_id()),
+    ((family_id, session_id)) => if session_id is some(id) {
+      is_only_household(after, family_id, id)
+    } else {
+      true
+    },
+  )
+}
+
+// A family takes its places with it to the prisoner whose number it's given.
+fn new_numbers_fit(before: State, after: State, tx: Tx) -> Bool {
+  after.families.all_changes(before.families, (family_id, old_row, new_row) => {
+    stored = new_row else return false
+    if old_row is some(was) and inside(was).prisoner_key() == inside(stored).prisoner_key() {
+      return true
+    }
+
+    after.upcoming_sessions(tx.now)
+      .all(id => not after.has_place(family_id, id) or is_only_household(after, family_id, id))
+  })
+}
+
+fn is_only_household(db: State, family_id: Str, session_id: Str) -> Bool {
+  claim result
+    == (db.sessions.row(session_id) is some(listed)
+      and db.has_prisoner_free(family_id, listed.starts_at))
+
+  session = db.sessions.get(session_id) else return false
+  stored = db.families.get(family_id) else return true
+  others = db.other_households(family_id, inside(stored).prisoner_key())
+  not db.is_prisoner_busy(family_id, others, session.starts_at)
 }

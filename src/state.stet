@@ -16,7 +16,7 @@ import ./roles { Role }
 // The owner of each private row is the id of the family that it's about.
 pub type State {
   pub names: store.Table<Text, Name> = store.Table(),  // by user id
-  pub families: store.Table<Text, Private<Family>> = store.Table(),
+  pub families: store.Table<Text, Private<Family>, store.InMemory, FamilyIndexes> = store.Table(),
   pub visits: store.Table<Text, Private<Visit>, store.InMemory, VisitIndexes> = store.Table(),
   pub sessions: store.Table<Text, Session, store.InMemory, SessionIndexes> = store.Table(),
 
@@ -90,10 +90,20 @@ pub State is saved_state.Stored {
       tx.keeps_rule("the history says just what happened", history_is_true(before, after, tx))
     proved require history
 
-    // This isn't an invariant, since that would stop a server whose older rows break it.
+    // These aren't invariants, since that would stop a server whose older rows break them.
     rooms =
       tx.keeps_rule("a family is in one room at a time", families_keep_to_one_room(before, after))
     proved require rooms
+
+    prisoners = tx.keeps_rule(
+      "a prisoner is given one place at a time",
+      prisoners_get_one_place(before, after),
+    )
+    proved require prisoners
+
+    numbers =
+      tx.keeps_rule("a new prison number double-books nobody", new_numbers_fit(before, after, tx))
+    proved require numbers
   }
 
   // These are proved too, and a release tests them on the rows that it starts with.

@@ -80,7 +80,15 @@ fn move(edit db: State, id: Str, step: Step, status: Status, user_id: Str = "ana
 
 // Returns whether the rules let someone make this edit to the sample.
 fn is_allowed(role: Role, user_id: Str = "ana", make_edit: fn(edit State)) -> Bool {
-  before = sample_state()
+  is_allowed_on(sample_state(), role, user_id, make_edit)
+}
+
+fn is_allowed_on(
+  before: State,
+  role: Role,
+  user_id: Str = "ana",
+  make_edit: fn(edit State),
+) -> Bool {
   var after = copy before, tx = saved_state.fake_tx(user_id, march(2).start_of_day(), role.rank())
   make_edit(edit after)
   saved_state.run_rules(before, after, edit tx)
@@ -367,4 +375,48 @@ test "a family is never booked into two rooms at one time, by one step or by two
   if not is_one_change { before = copy after }
   move(edit after, "second", :place_given, :booked("chapel"))
   expect families_keep_to_one_room(before, after) == (chapel_day == 7)
+}
+
+// The Novak family is booked for March 8, and was for March 1. Reyes has ticked both rooms on the
+// 8th.
+fn two_households(novak_number: Text) -> State {
+  var sample = sample_state()
+  novak = Family { ..reyes, name: "Novak", prison_number: novak_number }
+  sample.families.insert("novak", Private("novak", novak))
+  sample.sessions.put("later", session_on(8, places: 2))
+  sample.sessions.insert("chapel", Session { ..session_on(8), room: "Chapel" })
+  for id in ["later", "chapel"] { sample.ticks.insert(("reyes", id), Moment.epoch()) }
+  sample
+}
+
+fn renumber(edit db: State, family_id: Str, prison_number: Text) {
+  db.families.put(family_id, Private(family_id, Family { ..reyes, prison_number }))
+}
+
+test "a prisoner is never given two places for one time, in one room or two" {
+  (number, session_id) = (each("A1", " a1 ", "A2"), each("later", "chapel", "open"))
+  expect (number == "A2" or session_id == "open") == is_allowed_on(
+    two_households(number),
+    :liaison,
+    db => move(edit db, "waiting", :place_given, :booked(session_id)),
+  )
+}
+
+test "a new prison number can't double-book a time that's still to come" {
+  (number, session_id) = (each("a1", "A3"), each("later", "chapel", "open", "past"))
+  var before = two_households("A2")
+  move(edit before, "waiting", :place_given, :booked(session_id))
+  expect (number == "A3" or session_id is "open" | "past")
+    == is_allowed_on(before, :staff, db => renumber(edit db, "novak", number))
+}
+
+test "a double booking that's already saved can stay, or be undone" {
+  var before = two_households("A1")
+  move(edit before, "waiting", :place_given, :booked("chapel"))
+  expect is_allowed_on(before, :staff, db => renumber(edit db, "reyes", each("a1", "A2")))
+  expect is_allowed_on(
+    before,
+    :liaison,
+    db => move(edit db, "waiting", :place_taken_back, :waiting),
+  )
 }
