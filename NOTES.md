@@ -3,7 +3,7 @@
 ## Open questions
 The brief leaves these open. Each says what the app does today.
 
-1. **May two households that visit one prisoner be booked for the same time?** They can be, with no warning, even in different rooms. The app only keeps each family to one place at a time.
+1. **Do two households of one prisoner need two places at a session?** For someone else's turn they count as two families, though only one of them could come. So a liaison may be asked for a reason when a place would have been left.
 2. **May a relative be made staff?** Staff can't be added to a family, but an admin can give a relative a staff role, and they stay in their family. As a liaison they could give it places.
 
 ## Who may see and do what
@@ -15,7 +15,7 @@ The brief leaves these open. Each says what the app does today.
 | Admin | The same | Also invites staff and gives out roles |
 
 ## Rules that must always hold
-1. Relatives see only their own family's visits.
+1. Relatives see only their own family's visits, even when another household visits the same prisoner.
 2. A session never has more families than places, even if two people fill its last place at once.
 3. Those with the fewest chances left come first, and ties go to the oldest cancellation.
 4. A visit stays owed past its deadline. It's only settled when staff record that its replacement took place, or a liaison withdraws it. It's never deleted.
@@ -32,6 +32,7 @@ The brief leaves these open. Each says what the app does today.
 15. Relatives are never told which member of staff took a step, or why a place was given out of turn.
 16. The day, time and room that a family is shown are those of its session.
 17. Each tick that staff set or remove for a family, and each change to a session's places, is kept with who, when and what changed. Those entries are never rewritten, and never sent to relatives.
+18. A prisoner is never given two places for the same time, in one room or two, even if two liaisons act at once. Nor can a change of prison number double-book a time that's still to come. Double bookings that were saved before this rule stay, and can be undone as usual.
 
 ## Other rules that a user would notice
 - The oldest cancellation is the visit that should have happened first, whenever staff typed it in. If that ties too, the one that was recorded first wins. Within one closure, that's the order in which staff picked the families.
@@ -40,8 +41,9 @@ The brief leaves these open. Each says what the app does today.
 - Each of a family's visits is ranked by its own deadline, and needs a session of its own.
 - A place is room for one family's visit, however many people come.
 - A session has no length, so only sessions that start together clash.
-- A chance is a session that the family has ticked, on or before the deadline, that hasn't started, isn't canceled or full, and at whose time the family has no place yet, in any room.
-- A place is out of turn if it wouldn't leave one for each family ahead that needs that session. A family only needs a session after its deadline if it has no chance before it.
+- A chance is a session that the family has ticked, on or before the deadline, that hasn't started, isn't canceled or full, and at whose time the family's prisoner has no place yet, in any room and with any household.
+- Families visit the same prisoner if their prison numbers match, apart from case and spaces at either end. While one of them has a place, the others see every session at that time as "Full for now".
+- A place is out of turn if it wouldn't leave one for each family ahead that needs that session, or if another household of its prisoner is ahead and needs any session at that time. A family only needs a session after its deadline if it has no chance before it.
 - A turn goes by the ticks and places as they are at that moment. Taking the last chance of a family that comes later gets a warning, and needs no reason.
 - Staff see the ticks that staff changed on the family's screen, and the changes of places on the session's, newest first. That includes the tick that goes when staff give a place back for a family. A relative's own ticks aren't listed, and nor is a save that changed nothing.
 - Recording a closure cancels no session, since it may affect just one wing. The form lists that day's sessions that haven't started or been canceled, with how many families are booked at each. After saving, staff get a link to each, and are told to cancel any that won't run.

@@ -27,6 +27,7 @@ The proofs are about the server, and about calls that don't panic. They trust St
 ### What's saved
 These are proved for every mutation, and checked again before each save:
 - No session has more families than places, and a canceled one has none. A family has at most one place at a session, and is never given one in another room at the same time.
+- A family is never given a place at a time when another household has one with the same prisoner, and a change of prison number never double-books a time that's still to come. Double bookings that were already saved can stay. That prison numbers match whatever their case is only tested.
 - A canceled session never comes back or changes, and no session's time ever changes.
 - A visit is never deleted, and its family, original date and deadline never change. A family has at most one visit for a day, apart from any that are withdrawn.
 - A visit only stops being owed when staff confirm its booking after the session has started, or when a liaison withdraws it.
@@ -40,7 +41,7 @@ A server that refused everything would keep those rules too. Apart from giving a
 ### What's sent and decided
 - **The queue** that staff are sent has every owed visit just once, overdue or not, and no other. Each has its saved dates, and is marked overdue from the day after its deadline. A waiting visit's number of chances is that of all the sessions open to it by its deadline. The fewest come first, then the oldest cancellation, and then the first recorded.
   - Only tested: that staff get an answer at all, the days shown for those chances, the order of the booked visits, the total of free places, and what day it is at the prison.
-- **Turns.** A liaison who asks for a place gets it just when the visit is waiting, the session is open to its family, and either it's in turn or they give a reason. It's in turn if it leaves a place for each other family ahead that needs the session, however many places there are. The reason for going out of turn is saved. The places on offer are just those that are open, and each passes someone over just when it's out of turn.
+- **Turns.** A liaison who asks for a place gets it just when the visit is waiting, the session is open to its family, and either it's in turn or they give a reason. It's in turn if it leaves a place for each other family ahead that needs the session, however many places there are, and no other household of its prisoner is ahead and needs a session at that time. A session isn't open to a family while another of those households has a place at its time. The reason for going out of turn is saved. The places on offer are just those that are open, and each passes someone over just when it's out of turn.
   - The two functions that find who is passed over, and who would lose their last chance, name all such families in the queue that they're given, and no others. That an offer shows those families' names is only tested, as is the line on a session's own screen.
   - Turns aren't a rule of the store. Any code that books through `history.advance` has to prove that it has a reason or is in turn, but code that wrote the row itself wouldn't have to.
   - A turn goes by the ticks and places as they are at that moment, and staff can change both.

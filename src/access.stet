@@ -38,6 +38,14 @@ pub fn family(db: State, user: User, id: Str) -> Family {
   open(db, user, stored) else fail calls.not_found()
 }
 
+// The key of the prisoner that a family visits.
+pub fn prisoner(db: State, user: User, family_id: Str) -> Text {
+  claim if is_staff(user) and db.families.has(family_id) { succeeds }
+  claim if succeeds { db.prisoner_of(family_id) == result }
+
+  family(db, user, family_id).prisoner_key()
+}
+
 // Returns the id of the visit's family, and the visit.
 pub fn visit(db: State, user: User, id: Str) -> (Text, Visit) {
   stored = db.visits.get(id) else fail calls.not_found()

@@ -92,6 +92,31 @@ test "no relative can tell who gave a place out of turn, or why" with scenarios 
   })
 }
 
+test "a relative can't tell a session that's full from one at which another household visits"
+    with scenarios {
+  set_time_limit(5m)
+  two_worlds.run(play, worlds => {
+    admin = signed_in("admin")
+    (hall, chapel) = (add_session(admin, 4), add_session(admin, 4, room: "Chapel"))
+    adams = add_owed(admin, "Adams", [hall], canceled: 1, number: "A1234BC")
+    baker = add_owed(admin, "Baker", [hall, chapel], canceled: 22, number: "a1234bc")
+    (cole, eze) = (add_owed(admin, "Cole", [hall]), add_owed(admin, "Eze", [chapel]))
+    bea = add_relative(admin, baker.family, "bea")
+    _ = worlds.secretly_either(
+      owner: admin,
+      outsiders: [copy bea],
+      () => admin.post_call(Server.places.give(adams.visit, hall, "")),
+      () => {
+        admin.send(Server.places.give(eze.visit, chapel, "Urgent"))
+        admin.post_call(Server.places.give(cole.visit, hall, "Urgent"))
+      },
+    )
+
+    try_staff_work(bea, baker.visit, hall)
+    for owed in [adams, baker] { try_family_work(bea, owed, chapel) }
+  })
+}
+
 // two_worlds can't make up the arguments of these calls, so each outsider sends them in the scene.
 fn try_staff_work(outsider: TestClient, visit: Str, session: Str) {
   expect add_session(outsider, 9) fails e and e.kind is :forbidden | :signed_out

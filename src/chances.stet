@@ -8,9 +8,18 @@ import ./queue_spec {
 import ./ranking { Opening, Waiting }
 import ./state { State }
 
-pub type Obstacle = canceled | started | not_ticked | busy | full
+pub type Obstacle = canceled | started | not_ticked | busy | prisoner_busy | full
 
-pub fn obstacle(db: State, family_id: Str, session_id: Str, now: Moment) -> Obstacle? {
+// `others` are the other households that visit the family's prisoner.
+pub fn obstacle(
+  db: State,
+  family_id: Str,
+  others: [Text],
+  session_id: Str,
+  now: Moment,
+) -> Obstacle? {
+  proved require db.are_other_households(family_id, others)
+
   // The store's rules would all hold if every place were refused, so this says just when one isn't.
   claim (succeeds and result is none) == is_open_to(db, family_id, session_id, now)
 
@@ -19,6 +28,7 @@ pub fn obstacle(db: State, family_id: Str, session_id: Str, now: Moment) -> Obst
   if session.has_started(now) { return :started }
   if not db.ticks.has((family_id, session_id)) { return :not_ticked }
   if db.is_busy(family_id, session.starts_at) { return :busy }
+  if db.is_prisoner_busy(family_id, others, session.starts_at) { return :prisoner_busy }
   if db.free_places(session_id) <= 0 { return :full }
   none
 }
@@ -37,17 +47,22 @@ fn opening_at(db: State, session_id: Str) -> Opening {
 }
 
 // Gives the soonest first.
-fn openings(db: State, family_id: Str, now: Moment) -> List<Opening> {
-  claim succeeds and are_openings_of(db, family_id, now, result)
-
-  ticked = db.upcoming_ticks(family_id, now)
-  open = ticked.filter(id => obstacle(db, family_id, id, now) is none)
-  prove open.all_distinct(id => id)
-  prove every id in open { is_open_to(db, family_id, id, now) }
-  prove every id: Text {
-    if is_open_to(db, family_id, id, now) { ticked.has(id) and open.has(id) }
+fn open_sessions(db: State, family_id: Str, others: [Text], now: Moment) -> List<Text> {
+  proved require db.are_other_households(family_id, others)
+  claim succeeds and result.all_distinct(id => id)
+  claim every id: Text {
+    if succeeds { result.has(id) == is_open_to(db, family_id, id, now) }
   }
 
+  db.upcoming_ticks(family_id, now).filter(id => obstacle(db, family_id, others, id, now) is none)
+}
+
+fn openings(db: State, family_id: Str, others: [Text], now: Moment) -> List<Opening> {
+  proved require db.are_other_households(family_id, others)
+  claim succeeds and are_openings_of(db, family_id, now, result)
+
+  open = open_sessions(db, family_id, others, now)
+  prove every id in open { db.sessions.row(id) is not none }
   found = open.map(id => opening_at(db, id))
   prove every i, id in open { found[i].session_id == id }
   prove found.all_distinct(it => it.session_id)
@@ -56,6 +71,7 @@ fn openings(db: State, family_id: Str, now: Moment) -> List<Opening> {
 
 // Returns none unless the visit is waiting for a place.
 pub fn waiting(db: State, user: User, visit_id: Str, now: Moment) -> Waiting? {
+  claim if access.is_staff(user) and db.visits.has(visit_id) { succeeds }
   claim if succeeds { (result is not none) == is_waiting(db, visit_id) }
   claim if succeeds and result is some(found) {
     found.visit_id == visit_id and is_as_saved(db, now, found)
@@ -63,11 +79,13 @@ pub fn waiting(db: State, user: User, visit_id: Str, now: Moment) -> Waiting? {
 
   (family_id, visit) = access.visit(db, user, visit_id)
   if visit.status is not :waiting { return none }
-  open = openings(db, family_id, now)
+  prisoner = access.prisoner(db, user, family_id) catch _ { panic("they may see its family too") }
+  open = openings(db, family_id, db.other_households(family_id, prisoner), now)
   proof counts_agree(db, family_id, now, open, visit.deadline)
   Waiting {
     visit_id,
     family_id,
+    prisoner,
     original_date: visit.original_date,
     deadline: visit.deadline,
     openings: open,

@@ -34,18 +34,24 @@ export query list(user: User, db: State) -> List<ListedFamily> {
 export mutation add(user: User, edit db: State, edit tx: Tx, family: Details) -> Text {
   access.check_staff(user)
   id = tx.new_id()
-  save(edit db, user, id, family)
+  save(edit db, user, id, family, tx.now)
   id
 }
 
-export mutation update(user: User, edit db: State, id: Text, change: Edit<Details>) -> Details {
+export mutation update(
+  user: User,
+  edit db: State,
+  edit tx: Tx,
+  id: Text,
+  change: Edit<Details>,
+) -> Details {
   access.check_staff(user)
   family = change.over(details(db, user, id))
-  save(edit db, user, id, family)
+  save(edit db, user, id, family, tx.now)
   family
 }
 
-fn save(edit db: State, user: User, id: Str, entered: Details) {
+fn save(edit db: State, user: User, id: Str, entered: Details, now: Moment) {
   Details { name, prisoner, prison_number, phone, travel_note } = entered
   family = Family { name, prisoner, prison_number, phone, travel_note }
   for other_id in db.families.all().keys() {
@@ -54,7 +60,15 @@ fn save(edit db: State, user: User, id: Str, entered: Details) {
     }
   }
 
+  prisoner_key = family.prisoner_key()
+  is_moved = not db.families.has(id) or access.prisoner(db, user, id) != prisoner_key
   db.families.put(id, Private(id, family))
+  if is_moved and db.is_double_booked(id, db.other_households(id, prisoner_key), now) {
+    fail calls.invalid(
+      "Another family visits that prisoner at a time when this one is booked. Take one of the places back first.",
+      field: "prison_number",
+    )
+  }
 }
 
 // Two households may visit one prisoner separately, so the number alone doesn't make a repeat.

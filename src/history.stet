@@ -37,6 +37,15 @@ pub fn advance(
     db.is_sole_booking(stored.owner, booked_id)
   }
 
+  // No other household gains a place at that time.
+  claim if succeeds
+      and to is :booked(booked_id)
+      and (old db).visits.row(id) is some(stored)
+      and (old db).sessions.row(booked_id) is some(listed)
+      and (old db).has_prisoner_free(stored.owner, listed.starts_at) {
+    db.has_prisoner_free(stored.owner, listed.starts_at)
+  }
+
   (family_id, saved) = access.visit(db, user, id)
   var visit = copy saved
   visit.status = to

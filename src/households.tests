@@ -2,7 +2,7 @@
 import calls { Edit }
 import tasks
 import test_tabs { css }
-import server/scenarios { TestClient }
+import server/scenarios { TestClient, move_clock }
 import ./account { signed_in }
 import ./families { Details }
 import ./fixtures { Owed, add_booked, add_owed, add_relative, add_session }
@@ -104,5 +104,35 @@ test "a prison number can't be changed so that its prisoner has two places at on
     admin.send(Server.outcomes.take_back(cole.seen(admin), "Wrong prisoner"))
     renumber(admin, cole, number)
     expect turns(admin) == ["Cole 0"]
+  })
+}
+
+test "a double booking that's already saved doesn't hold up other changes, and can be undone" {
+  play(() => {
+    admin = signed_in("admin")
+    hall = add_session(admin, 1, places: 2)
+    (adams, cole) = (add_booked(admin, "Adams", hall), add_booked(admin, "Cole", hall))
+
+    // A time that has passed doesn't count, so a clock that's then put back leaves them both
+    // booked.
+    move_clock(6h)
+    renumber(admin, cole, "Adams1")
+    move_clock(-6h)
+    renumber(admin, cole, "ADAMS1")
+    expect adams.summary(admin).stage is :booked and cole.summary(admin).stage is :booked
+
+    admin.send(Server.outcomes.take_back(cole.seen(admin), "Booked twice"))
+    expect turns(admin) == ["Cole 0"]
+  })
+}
+
+test "a household is still warned that its place is off once the other has that time" {
+  play(() => {
+    admin = signed_in("admin")
+    (rooms, adams, baker) = two_households(admin)
+    admin.send(Server.places.give(adams.visit, rooms[0], ""))
+    admin.send(Server.outcomes.take_back(adams.seen(admin), "A mistake"))
+    admin.send(Server.places.give(baker.visit, rooms[0], "Urgent"))
+    expect adams.summary(admin).called_off?.slot.id == rooms[0]
   })
 }

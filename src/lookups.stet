@@ -132,14 +132,17 @@ pub spec fn State.is_free_at(self, family_id: Str, starts_at: Moment) -> Bool {
 
 // The families that visit the prisoner who has this key, apart from this one.
 pub fn State.other_households(self, family_id: Str, prisoner: Str) -> List<Text> {
-  claim every id: Text {
-    result.has(id) == (id != family_id and @prisoner_of(id) == prisoner)
-  }
+  proved require @prisoner_of(family_id) == prisoner
+  claim @are_other_households(family_id, result)
 
-  @families.all_with_key(it => it.prisoner, prisoner).keys().filter(id => id != family_id)
+  households = @families.all_with_key(it => it.prisoner, prisoner).keys()
+  prove every id: Text { households.has(id) == (@prisoner_of(id) == prisoner) }
+  households.filter(id => id != family_id)
 }
 
 pub spec fn State.are_other_households(self, family_id: Str, others: [Text]) -> Bool {
+  opaque
+
   @prisoner_of(family_id) is some(prisoner) and every id: Text {
     others.has(id) == (id != family_id and @prisoner_of(id) == prisoner)
   }
@@ -151,6 +154,17 @@ pub fn State.is_prisoner_busy(self, family_id: Str, others: [Text], starts_at: M
   claim result != @has_prisoner_free(family_id, starts_at)
 
   others.any(id => @is_busy(id, starts_at))
+}
+
+// Whether the family has a place that's still to come, at a time when one of those others has too.
+pub fn State.is_double_booked(self, family_id: Str, others: [Text], now: Moment) -> Bool {
+  proved require @are_other_households(family_id, others)
+
+  @upcoming_sessions(now).any(
+    id => @has_place(family_id, id)
+      and @sessions.get(id) is some(session)
+      and @is_prisoner_busy(family_id, others, session.starts_at)
+  )
 }
 
 // Whether no other family that visits this one's prisoner has a place at this moment.

@@ -4,7 +4,7 @@ import server/backend { Now, Tx, User }
 import ./access
 import ./chances { Obstacle }
 import ./history
-import ./queue_spec { can_be_given, is_in_turn }
+import ./queue_spec { can_be_given, is_in_turn, is_open_to }
 import ./ranking { Opening, Waiting }
 import ./records { Note }
 import ./roles { Role }
@@ -59,7 +59,8 @@ fn offer(
   claim if succeeds and opening.free_places > 0 {
     result.passes_over.is_empty()
       == (ranking.rivals_for(queue[..turn], queue[turn].family_id, opening.session_id).size
-        < opening.free_places)
+          < opening.free_places
+        and not ranking.has_household_ahead(queue[..turn], queue[turn], opening.starts_at))
   }
 
   visit = queue[turn]
@@ -67,7 +68,7 @@ fn offer(
     slot: slots.slot(db, opening.session_id, now),
     free_places: opening.free_places,
     is_late: opening.date > visit.deadline,
-    passes_over: names(db, user, ranking.passed_over(queue[..turn], visit.family_id, opening)),
+    passes_over: names(db, user, ranking.passed_over(queue[..turn], visit, opening)),
     strands: names(db, user, ranking.stranded(queue, visit, opening)),
   }
 }
@@ -116,13 +117,22 @@ export mutation give(
     fail calls.invalid("That visit is no longer waiting for a place.")
   }
 
-  if chances.obstacle(db, family_id, session_id, tx.now) is some(obstacle) {
-    fail calls.invalid(explain(obstacle))
-  }
-
+  check_open(db, user, family_id, session_id, tx.now)
   note = excuse(db, user, visit_id, session_id, tx.now, reason)
   history.advance(edit db, edit tx, user, visit_id, :place_given, :booked(session_id), note)
   prove db.is_sole_booking(family_id, session_id)  // for the store's rule about rooms
+}
+
+fn check_open(db: State, user: User, family_id: Str, session_id: Str, now: Moment) {
+  claim if succeeds { is_open_to(db, family_id, session_id, now) }
+  claim if access.is_staff(user) and db.prisoner_of(family_id) is not none {
+    succeeds == is_open_to(db, family_id, session_id, now)
+  }
+
+  others = db.other_households(family_id, access.prisoner(db, user, family_id))
+  if chances.obstacle(db, family_id, others, session_id, now) is some(obstacle) {
+    fail calls.invalid(explain(obstacle))
+  }
 }
 
 // Returns what to put on the record, which is nothing unless the place is given out of turn.
@@ -144,7 +154,7 @@ fn excuse(db: State, user: User, visit_id: Str, session_id: Str, now: Moment, re
   visit = queue[turn]
   opening =
     visit.openings.first_where(it => it.session_id == session_id) else panic("it has no obstacle")
-  first_id = ranking.passed_over(queue[..turn], visit.family_id, opening).first() else return ""
+  first_id = ranking.passed_over(queue[..turn], visit, opening).first() else return ""
   if reason.is_blank() {
     first = access.family(db, user, first_id).name
     fail calls.invalid("The {first} family comes first for this place. Give a reason to go ahead.")
@@ -154,9 +164,10 @@ fn excuse(db: State, user: User, visit_id: Str, session_id: Str, now: Moment, re
 }
 
 table explain(obstacle: Obstacle) -> Str {
-  :canceled   => "That session has been canceled."
-  :started    => "That session has already started."
-  :not_ticked => "The family hasn't ticked that session, or has taken its tick back."
-  :busy       => "The family already has a place at that time."
-  :full       => "That session's last place has been filled."
+  :canceled      => "That session has been canceled."
+  :started       => "That session has already started."
+  :not_ticked    => "The family hasn't ticked that session, or has taken its tick back."
+  :busy          => "The family already has a place at that time."
+  :prisoner_busy => "The person they visit already has another visit at that time."
+  :full          => "That session's last place has been filled."
 }

@@ -13,11 +13,14 @@ pub spec fn is_booked(db: State, visit_id: Str) -> Bool {
 }
 
 pub spec fn is_open_to(db: State, family_id: Str, session_id: Str, now: Moment) -> Bool {
+  opaque
+
   db.sessions.row(session_id) is some(listed)
     and listed.why_canceled is none
     and now < listed.starts_at
     and db.ticks.row((family_id, session_id)) is not none
     and db.is_free_at(family_id, listed.starts_at)
+    and db.has_prisoner_free(family_id, listed.starts_at)
     and db.places_left(session_id) > 0
 }
 
@@ -49,12 +52,14 @@ pub spec fn comes_before(db: State, first_id: Str, second_id: Str, now: Moment) 
 }
 
 // Whether a place for this visit would still leave one for each family ahead that needs the
-// session.
+// session, and no other household of its prisoner is ahead and needs a session at that time.
 pub spec fn is_in_turn(db: State, queue: [Waiting], visit_id: Str, session_id: Str) -> Bool {
   every turn, visit in queue {
     if visit.visit_id == visit_id {
       ranking.rivals_for(queue[..turn], visit.family_id, session_id).size
-        <= db.places_left(session_id) - 1
+          <= db.places_left(session_id) - 1
+        and db.sessions.row(session_id) is some(listed)
+        and not ranking.has_household_ahead(queue[..turn], visit, listed.starts_at)
     }
   }
 }
@@ -65,6 +70,7 @@ pub spec fn is_as_saved(db: State, now: Moment, found: Waiting) -> Bool {
   db.saved_visit(found.visit_id) is some(saved)
     and saved.status is :waiting
     and db.visits.row(found.visit_id)?.owner == found.family_id
+    and db.prisoner_of(found.family_id) == found.prisoner
     and found.original_date == saved.original_date
     and found.deadline == saved.deadline
     and are_openings_of(db, found.family_id, now, found.openings)

@@ -8,6 +8,7 @@ pub data Opening { session_id: Text, date: Date, starts_at: Moment, free_places:
 pub data Waiting {
   visit_id: Text,
   family_id: Text,
+  prisoner: Text,  // The same for each household that visits one prisoner.
   original_date: Date,
   deadline: Date,
   openings: List<Opening>,
@@ -67,9 +68,53 @@ pub fn Waiting.needs(self, session_id: Str) -> Bool {
   @openings.any(it => it.session_id == session_id and (it.date <= @deadline or has_no_chance))
 }
 
+// Returns the families that `chosen` would go ahead of by taking this opening. `ahead` is the part
+// of the queue that's before it.
+pub fn passed_over(ahead: [Waiting], chosen: Waiting, opening: Opening) -> List<Text> {
+  // It names those who are crowded out, and each other household that needs the prisoner then.
+  claim every id: Text {
+    result.has(id)
+      == (crowded_out(ahead, chosen.family_id, opening).has(id) or any other in ahead {
+        other.family_id == id and is_rival_household(other, chosen, opening.starts_at)
+      })
+  }
+
+  claim result.is_empty()
+    == (crowded_out(ahead, chosen.family_id, opening).is_empty()
+      and not has_household_ahead(ahead, chosen, opening.starts_at))
+
+  households = ahead.filter(
+    other => other.prisoner == chosen.prisoner
+      and other.family_id != chosen.family_id
+      and other.openings.any(it => it.starts_at == opening.starts_at and other.needs(it.session_id))
+  )
+
+  once_each(crowded_out(ahead, chosen.family_id, opening) + households.map(it => it.family_id))
+}
+
+pub spec fn has_household_ahead(ahead: [Waiting], chosen: Waiting, starts_at: Moment) -> Bool {
+  any other in ahead { is_rival_household(other, chosen, starts_at) }
+}
+
+spec fn is_rival_household(other: Waiting, chosen: Waiting, starts_at: Moment) -> Bool {
+  other.family_id != chosen.family_id
+    and other.prisoner == chosen.prisoner
+    and any it in other.openings {
+      it.starts_at == starts_at and has_need_of(other, it.session_id)
+    }
+}
+
+// Keeps the first of each id, in the order given.
+fn once_each(ids: [Text]) -> List<Text> {
+  claim result.all_distinct(id => id)
+  claim every id: Text { result.has(id) == ids.has(id) }
+
+  Set.of(ids).keys()
+}
+
 // Returns the families who come first for an opening, if there wouldn't be a place left for each of
-// them once `family_id` had one. `ahead` is the part of the queue that's before their visit.
-pub fn passed_over(ahead: [Waiting], family_id: Str, opening: Opening) -> List<Text> {
+// them once `family_id` had one.
+fn crowded_out(ahead: [Waiting], family_id: Str, opening: Opening) -> List<Text> {
   // A family's chance never goes unnoticed to someone behind them, by way of its last place.
   claim every other in ahead {
     if opening.free_places == 1
@@ -169,7 +214,8 @@ pub fn line_for(queue: [Waiting], session_id: Str) -> List<Waiting> {
 }
 
 // Returns the families of the other visits that would lose their last chance if `chosen` took this
-// opening. That may be its own family, which can't have two places at that time.
+// opening. Its prisoner can't have two places at that time, so they may include another household
+// that visits them, or its own family.
 pub fn stranded(queue: [Waiting], chosen: Waiting, opening: Opening) -> List<Text> {
   // No family loses its last chance without a warning, and there are no false warnings.
   claim every other in queue {
@@ -185,28 +231,28 @@ pub fn stranded(queue: [Waiting], chosen: Waiting, opening: Opening) -> List<Tex
   claim result.all_distinct(id => id)
 
   losers = queue.filter(other => {
-    is_shut_out = if other.family_id == chosen.family_id {
+    is_shut_out = if other.prisoner == chosen.prisoner {
       other.openings.all(it => it.date > other.deadline or it.starts_at == opening.starts_at)
     } else {
-      opening.free_places == 1 and other.chance_count() == 1
+      opening.free_places == 1 and other.chance_count() == 1 and other.needs(opening.session_id)
     }
 
     is_shut_out and other.visit_id != chosen.visit_id and other.chance_count() > 0
   })
 
-  line_for(losers, opening.session_id).map(it => it.family_id)
+  once_each(losers.map(it => it.family_id))
 }
 
 spec fn loses_last_chance(other: Waiting, chosen: Waiting, opening: Opening) -> Bool {
-  can_still_come = if other.family_id == chosen.family_id {
+  can_still_come = if other.prisoner == chosen.prisoner {
     any it in other.openings {
       it.date <= other.deadline and it.starts_at != opening.starts_at
     }
   } else {
-    opening.free_places != 1 or chances_left(other) > 1
+    opening.free_places != 1
+      or chances_left(other) > 1
+      or not has_chance_at(other, opening.session_id)
   }
 
-  other.visit_id != chosen.visit_id
-    and has_chance_at(other, opening.session_id)
-    and not can_still_come
+  other.visit_id != chosen.visit_id and chances_left(other) > 0 and not can_still_come
 }

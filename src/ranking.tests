@@ -11,6 +11,7 @@ fn visit(
   Waiting {
     visit_id: "{family_id}{canceled}",
     family_id,
+    prisoner: family_id,
     original_date: february(canceled),
     deadline: march(due),
     openings: days.map(day => Opening {
@@ -41,11 +42,36 @@ test "a visit with no chances comes first" {
   expect order([]) == ""
 }
 
+fn passed_by(ahead: [Waiting], chosen: Waiting) -> List<Text> {
+  passed_over(ahead, chosen, chosen.openings[0])
+}
+
 test "nobody is passed over while there's still a place for each family ahead" {
   ahead = [visit("a", [6]), visit("a", [6], canceled: 21), visit("b", [6, 7]), visit("c", [7])]
-  expect passed_over(ahead, "z", visit("z", [6], free_places: 3).openings[0]).is_empty()
-  expect passed_over(ahead, "z", visit("z", [6], free_places: 2).openings[0]) == ["a", "b"]
-  expect passed_over(ahead, "a", visit("a", [6], free_places: 2).openings[0]).is_empty()
+  expect passed_by(ahead, visit("z", [6], free_places: 3)).is_empty()
+  expect passed_by(ahead, visit("z", [6], free_places: 2)) == ["a", "b"]
+  expect passed_by(ahead, visit("a", [6], free_places: 2)).is_empty()
+}
+
+// Another household that visits the prisoner of the family "a", and can only come to the chapel.
+fn household(days: [Int], due: Int = 20) -> Waiting {
+  other = visit("b", days, due: due)
+  openings = other.openings.map(it => Opening { ..it, session_id: "chapel {it.session_id}" })
+  Waiting { ..other, prisoner: "a", openings }
+}
+
+test "a household that's ahead is passed over if it needs any room at that time" {
+  chosen = visit("a", [6], free_places: 5)
+  expect passed_by([household([6, 9]), household([6])], chosen) == ["b"]
+  expect passed_by([household([6], due: 1)], chosen) == ["b"]
+  expect passed_by([household([5, 6], due: 5), household([9]), household([])], chosen).is_empty()
+}
+
+test "any place strands a household whose chances are all at that time" {
+  chosen = visit("a", [6], free_places: 5)
+  expect stranded([household([6, 21])], chosen, chosen.openings[0]) == ["b"]
+  spared = [household([6, 9]), household([9]), household([6], due: 1)]
+  expect stranded(spared, chosen, chosen.openings[0]).is_empty()
 }
 
 test "a family only competes for a late session if it has no chance in time" {

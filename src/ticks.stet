@@ -5,16 +5,18 @@ import ./access
 import ./slots { Slot }
 import ./state { State }
 
-// An upcoming session, as one family sees it.
+// An upcoming session, as one family sees it. It also looks full while another household has a
+// place with their prisoner at that time, so that they learn nothing of that household.
 pub data Choice { slot: Slot, is_ticked: Bool, has_place: Bool, is_full: Bool }
 
 pub fn choices(db: State, user: User, family_id: Str, now: Moment) -> List<Choice> {
-  _ = access.family(db, user, family_id)
+  others = db.other_households(family_id, access.prisoner(db, user, family_id))
   db.upcoming_sessions(now).map(id => Choice {
     slot: slots.slot(db, id, now),
     is_ticked: db.ticks.has((family_id, id)),
     has_place: db.has_place(family_id, id),
-    is_full: db.free_places(id) == 0,
+    is_full: db.free_places(id) == 0
+      or db.is_prisoner_busy(family_id, others, db.session(id).starts_at),
   })
 }
 
