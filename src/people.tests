@@ -1,8 +1,10 @@
 import test_tabs { open_tab }
 import server/scenarios { TestClient, anonymous, checkpoint }
 import ./account { mailed_code, signed_in }
+import ./fixtures { accept_invitation, add_family, add_relative }
 import ./main { play }
 import ./people
+import ./relatives
 import ./reset
 import ./roles { Role }
 
@@ -60,5 +62,39 @@ test "an admin can disable another, even the first, but not themselves" with sce
     ann.send(Server.people.set_disabled(id_of(ann, "admin"), true))
     expect first.send(Server.people.list()) fails e and e.kind is :signed_out
     expect ann.send(Server.people.set_disabled(ann_id, true)) fails e and e.kind is :forbidden
+  })
+}
+
+const still_in_a_family =
+  "They're in a family, so they can't be given that role. Remove them from it first."
+
+test "a relative can't be given a staff role until they're removed from their family"
+    with scenarios {
+  play(() => {
+    admin = signed_in("admin")
+    adams = add_family(admin, "Adams")
+    (ann, ann_id) = (add_relative(admin, adams, "ann"), id_of(admin, "ann"))
+    for role in [Role.staff, :liaison, :admin] {
+      expect admin.send(Server.people.set_role(ann_id, role)) fails e
+        and e.message == still_in_a_family
+    }
+
+    expect not ann.send(Server.account.me()).is_staff
+    admin.send(Server.relatives.remove(adams, ann_id))
+    admin.send(Server.people.set_role(ann_id, :liaison))
+    expect ann.send(Server.account.me()).is_liaison
+  })
+}
+
+test "someone who has been invited to a family can't be invited as staff" with scenarios {
+  play(() => {
+    (admin, since) = (signed_in("admin"), checkpoint())
+    admin.send(Server.relatives.invite(add_family(admin, "Adams"), "Bo", "bo@example.com"))
+    inviting = Server.people.invite("Robert", each("bo@example.com", "Bo@Example.com"), :liaison)
+    expect admin.send(inviting) fails e and e.message == still_in_a_family
+
+    // His first invitation still works.
+    me = accept_invitation("bo", since).send(Server.account.me())
+    expect me.name == "Bo" and not me.is_staff
   })
 }
