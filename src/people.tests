@@ -1,3 +1,4 @@
+import random
 import test_tabs { open_tab }
 import server/scenarios { TestClient, anonymous, checkpoint }
 import ./account { mailed_code, signed_in }
@@ -96,5 +97,46 @@ test "someone who has been invited to a family can't be invited as staff" with s
     // His first invitation still works.
     me = accept_invitation("bo", since).send(Server.account.me())
     expect me.name == "Bo" and not me.is_staff
+  })
+}
+
+// Bo's account, if he has one, and how many of these families he's in.
+fn standing_of_bo(admin: TestClient, families: [Text]) -> (Person?, Int) {
+  bo = admin.send(Server.people.list()).first_where(it => it.name == "Bo").map(it => copy it)
+  (bo, families.count(id => not admin.send(Server.relatives.list(id)).is_empty()))
+}
+
+test "whatever an admin does to an account, it never has both a staff role and a family" (seed: u32)
+    with scenarios {
+  set_time_limit(5m)
+  play(() => {
+    (admin, since) = (signed_in("admin"), checkpoint())
+    families = [add_family(admin, "Adams"), add_family(admin, "Baker")]
+    if seed % 2 == 0 {
+      admin.send(Server.people.invite("Bo", "bo@example.com", :relative))
+      _ = accept_invitation("bo", since)
+    }
+
+    var rng = random.new(u64(seed))
+    for _ in 0..40 {
+      (bo, family_count) = standing_of_bo(admin, families)
+      (id, family) = (bo?.id else "nobody", families[rng.below(2)])
+      role = if rng.below(2) == 0 { Role.relative } else { Role.all[rng.below(4)] }
+      email = ["bo@example.com", "BO@example.com", " bo@example.com "][rng.below(3)]
+      match rng.below(8) {
+        0 | 1 => _ = admin.post_call(Server.relatives.invite(family, "Bo", email))
+        2 => _ = admin.post_call(Server.relatives.remove(family, id))
+        3 => _ = admin.post_call(Server.people.invite("Bo", email, role))
+        4 => _ = admin.post_call(Server.people.withdraw(id))
+        5 => _ = admin.post_call(Server.people.set_disabled(id, rng.below(3) == 0))
+        else => {
+          is_given = admin.post_call(Server.people.set_role(id, role)).status() < 300
+          expect is_given == (bo is not none and (role is :relative or family_count == 0))
+        }
+      }
+
+      (after, families_after) = standing_of_bo(admin, families)
+      expect families_after == 0 or after?.role == some(:relative)
+    }
   })
 }
