@@ -4,7 +4,7 @@
 The brief leaves these open. Each says what the app does today.
 
 1. **Do two households of one prisoner need two places at a session?** For someone else's turn they count as two families, though only one of them could come. So a liaison may be asked for a reason when a place would have been left.
-2. **May a relative be made staff?** Staff can't be added to a family, but an admin can give a relative a staff role, and they stay in their family. As a liaison they could give it places.
+2. **How far may someone who is already both staff and a relative be demoted?** To any lower role, so a liaison can be made plain staff and stay in their family. They can't be promoted.
 
 ## Who may see and do what
 | Person | Sees | Does |
@@ -33,6 +33,7 @@ The brief leaves these open. Each says what the app does today.
 16. The day, time and room that a family is shown are those of its session.
 17. Each tick that staff set or remove for a family, and each change to a session's places, is kept with who, when and what changed. Those entries are never rewritten, and never sent to relatives.
 18. A prisoner is never given two places for the same time, in one room or two, even if two liaisons act at once. Nor can a change of prison number double-book a time that's still to come. Double bookings that were saved before this rule stay, and can be undone as usual.
+19. Nobody in a family is given a staff role, by a change of role or by an invitation, and staff aren't added to a family. Those who were both before this rule stay, and can be demoted.
 
 ## Other rules that a user would notice
 - The oldest cancellation is the visit that should have happened first, whenever staff typed it in. If that ties too, the one that was recorded first wins. Within one closure, that's the order in which staff picked the families.

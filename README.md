@@ -57,6 +57,7 @@ Everything else, including all that the page shows, the searchable record, the l
 - src/long_runs.tests takes random runs of up to 300 steps by relatives, staff and a liaison, while days pass and the server is killed. The server has to accept, refuse and show just what the plain model in src/model.tests does.
 - src/state.tests breaks each of the store's rules on purpose, since a rule that allowed too much would be proved too.
 - src/places.tests and src/races.tests have people act at once, as when liaisons race for a last place. Each race is only tried in some of its possible orders.
+- src/people.tests takes random steps on an account, which must never have both a staff role and a family. It's proved that one function sets every role but a first admin's, and its check is only tested.
 - src/news.tests takes random steps while the mail relay fails, and expects each relative to get all their news in order.
 - The rest cover out-of-date screens, lost replies, crashes, and each role calling what it shouldn't.
 

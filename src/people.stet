@@ -4,6 +4,7 @@
 //
 // Nothing here sets a password or an address, since whoever can do that can sign in as anyone, and
 // read what's private to them. People choose their own passwords, by a link that's mailed to them.
+import calls
 import fields
 import server/backend { After, Staff, Tx }
 import server/members
@@ -65,8 +66,11 @@ data Invitation { name: UserName, email: Text, role: Role }
 Invitation is backend.Change {
   fn save(self, staff: Staff, edit db: State, edit tx: Tx) {
     if @role is not :relative { roles.check_at_least(staff.role, :admin) }
+
+    // A relative who has accepted would otherwise just be refused because their address is taken.
+    if tx.members.by_name(@email) is some(known) { check_can_have(db, known, @role) }
     member = password_reset.invite(edit tx, @email, members.as_staff(staff), database)
-    members.set_role(edit tx, member.id, @role.rank(), members.as_staff(staff), database)
+    give_role(staff, db, edit tx, member.id, @role)
     db.names.put(member.id, @name)
   }
 }
@@ -78,9 +82,24 @@ export mutation withdraw(staff: Staff, edit db: State, edit tx: Tx, id: Text) {
   for family_id in db.families_of(id) { db.relatives.remove((family_id, id)) }
 }
 
-export mutation set_role(staff: Staff, edit _db: State, edit tx: Tx, id: Text, role: Role) {
+export mutation set_role(staff: Staff, edit db: State, edit tx: Tx, id: Text, role: Role) {
   roles.check_at_least(staff.role, :admin)
+  give_role(staff, db, edit tx, id, role)
+}
+
+// Nothing else may set a role (see main.stet).
+fn give_role(staff: Staff, db: State, edit tx: Tx, id: Str, role: Role) {
+  if tx.members.get(id) is some(member) { check_can_have(db, member, role) }
   members.set_role(edit tx, id, role.rank(), members.as_staff(staff), database)
+}
+
+// As staff, a relative could favor their own family. Someone who is already both can be demoted.
+fn check_can_have(db: State, member: members.Member, role: Role) {
+  if role.rank() > member.role and not db.families_of(member.id).is_empty() {
+    fail calls.invalid(
+      "They're in a family, so they can't be given that role. Remove them from it first."
+    )
+  }
 }
 
 // For someone who has left. They're signed out and can't sign in, and their rows stay.

@@ -80,6 +80,8 @@ test "a relative can't be given a staff role until they're removed from their fa
         and e.message == still_in_a_family
     }
 
+    expect admin.send(Server.people.invite("Ann", "ann@example.com", :liaison)) fails e
+      and e.message == still_in_a_family
     expect not ann.send(Server.account.me()).is_staff
     admin.send(Server.relatives.remove(adams, ann_id))
     admin.send(Server.people.set_role(ann_id, :liaison))
@@ -98,6 +100,14 @@ test "someone who has been invited to a family can't be invited as staff" with s
     me = accept_invitation("bo", since).send(Server.account.me())
     expect me.name == "Bo" and not me.is_staff
   })
+}
+
+test "a liaison who is already in a family can stay or be demoted, but not promoted" {
+  var db = State {}
+  db.relatives.insert(("adams", "ann"), Moment.epoch())
+  ann = members.Member { id: "ann", name: "ann@example.com", role: Role.liaison.rank() }
+  check_can_have(db, ann, each(Role.relative, Role.staff, Role.liaison))
+  expect check_can_have(db, ann, :admin) fails e and e.message == still_in_a_family
 }
 
 // Bo's account, if he has one, and how many of these families he's in.
