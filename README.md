@@ -45,7 +45,8 @@ A server that refused everything would keep those rules too. Apart from giving a
   - The two functions that find who is passed over, and who would lose their last chance, name all such families in the queue that they're given, and no others. That an offer shows those families' names is only tested, as is the line on a session's own screen.
   - Turns aren't a rule of the store. Any code that books through `history.advance` has to prove that it has a reason or is in turn, but code that wrote the row itself wouldn't have to.
   - A turn goes by the ticks and places as they are at that moment, and staff can change both.
-- **Warnings.** A family is never warned that a replacement is off while it has a place at that time. That the other warnings are given is only tested, as are the day, time and room shown for a booking.
+- **Warnings.** A family is never warned that a replacement is off while it has a place at that time. That the other warnings are given is only tested.
+- **Day, time and room.** A relative is sent a booking just when their visit has one, with the day, time and room of that session. So it is with the session in a warning, in each step of a history, and in the list to tick. How the page writes them out is only tested, as are the days of a waiting visit's chances.
 - **Privacy.** Apart from the store's rules and indexes, only `access.open` can read a saved family or visit, and it does so just for staff and that family's relatives. A relative's home screen is sent all of their own families' visits, and no others. The history that they're sent doesn't say who took a step, or why a place was given out of turn. The only note that a visit's summary takes from its history is why a replacement was called off.
   - Only tested: that nothing leaks by another route, a count, a tick or a refusal. Those tests play a scene with and without a secret, and compare all that a relative is sent.
   - Not checked: what can be guessed from a reply's timing, and what staff type into a reason that the family reads.

@@ -36,9 +36,15 @@ pub fn accept_invitation(name: Str, since: Checkpoint) -> TestClient {
   signed_in(name)
 }
 
-// Lists a session for 14:00 on a day in March.
-pub fn add_session(staff: TestClient, day: Int, places: Int = 1, room: Name = "Hall") -> Text {
-  new = NewSession { date: march(day), start: two_pm, room, places }
+// Lists a session on a day in March.
+pub fn add_session(
+  staff: TestClient,
+  day: Int,
+  places: Int = 1,
+  room: Name = "Hall",
+  hour: Int = 14,
+) -> Text {
+  new = NewSession { date: march(day), start: TimeOfDay { ..two_pm, hour }, room, places }
   staff.send(Server.sessions.add(new))[0]
 }
 

@@ -11,7 +11,7 @@ import ./records { Event, Status, Step }
 import ./roles { Role }
 import ./slots { Slot }
 import ./state { State }
-import ./summaries { Summary }
+import ./summaries { Summary, shows_truly }
 
 // Moves a visit to a new status, and adds that step to its history.
 pub fn advance(
@@ -64,6 +64,17 @@ export query of_visit(user: User, db: State, now: Now, here: ServerZone, id: Tex
     every entry in result.entries {
       entry.who == "" and if entry.step is :place_given { entry.note == "" }
     }
+  }
+
+  // The visit, and each step that it took, is shown with the right session's day, time and room.
+  claim if succeeds {
+    result.visit.id == id
+      and shows_truly(db, PrisonTime(now, here), result.visit)
+      and db.saved_visit(id) is some(saved)
+      and result.entries.size == saved.history.size
+      and every i, event in saved.history {
+        slots.is_for(db, result.entries[i].slot, event.session_id)
+      }
   }
 
   Story {

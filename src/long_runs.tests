@@ -18,6 +18,7 @@ import ./records { Status, Step }
 import ./relatives
 import ./session_sheet { Roll }
 import ./sessions { NewSession, Setup }
+import ./slots { Slot }
 import ./summaries { Standing, Summary }
 import ./ticks
 
@@ -235,6 +236,23 @@ fn Real.seen(self, prison: Prison, visit: Int) -> Seen<Standing> {
 
 // ## Comparing
 
+fn Real.slot(self, prison: Prison, session: Int) -> Slot {
+  listed = prison.sessions[session]
+  Slot {
+    id: @sessions[session],
+    date: march(listed.day),
+    start: TimeOfDay { ..two_pm, hour: listed.hour },
+    room: listed.room,
+    phase: if listed.is_canceled {
+      :canceled
+    } else if prison.has_started(session) {
+      :started
+    } else {
+      :upcoming
+    },
+  }
+}
+
 fn compare_queue(prison: Prison, real: Real) {
   sent = real.clients[liaison].send(Server.queue.get())
   compare_visits(prison, real, sent.waiting, prison.queue())
@@ -251,9 +269,8 @@ fn compare_visits(prison: Prison, real: Real, sent: [Summary], expected: [Int]) 
     expect shown.standing == real.seen(prison, position).value
     expect shown.is_owed == (visit.status is :waiting | :booked(_))
     expect shown.is_overdue == (shown.is_owed and prison.hour / 24 > visit.due)
-    expect shown.replacement?.id == prison.session_of(position).map(it => copy real.sessions[it])
-    expect shown.called_off?.slot.id
-      == prison.called_off(position).map(it => copy real.sessions[it])
+    expect shown.replacement == prison.session_of(position).map(it => real.slot(prison, it))
+    expect shown.called_off?.slot == prison.called_off(position).map(it => real.slot(prison, it))
     expect (shown.outlook?.chances else [])
       == prison.chances(position).map(it => march(prison.sessions[it].day))
   }
@@ -272,7 +289,7 @@ fn compare_screens(prison: Prison, real: Real) {
 fn compare_offers(prison: Prison, real: Real, visit: Int) {
   (offers, open) =
     (real.clients[liaison].send(Server.places.offers(real.visits[visit])), prison.openings(visit))
-  expect offers.map(it => it.slot.id) == open.map(it => real.sessions[it])
+  expect offers.map(it => it.slot) == open.map(it => real.slot(prison, it))
   for i, session in open {
     expect offers[i].free_places == prison.free(session)
     expect offers[i].is_late != prison.chances(visit).has(session)
@@ -288,7 +305,7 @@ fn compare_home(prison: Prison, real: Real, person: Int) {
   for i, family in families {
     own = positions(prison.visits.size).filter(it => prison.visits[it].family == family)
     compare_visits(prison, real, sent[i].visits, oldest_first(prison, own))
-    expect sent[i].choices.map(it => it.slot.id) == prison.upcoming().map(it => real.sessions[it])
+    expect sent[i].choices.map(it => it.slot) == prison.upcoming().map(it => real.slot(prison, it))
     for k, session in prison.upcoming() {
       choice = sent[i].choices[k]
       expect choice.is_ticked == prison.ticks.has((family, session))
@@ -307,7 +324,10 @@ fn compare_histories(prison: Prison, real: Real) {
         continue
       }
 
-      sent = real.clients[who].send(asking).entries.map(entry => Logged {
+      entries = real.clients[who].send(asking).entries
+      expect entries.map(it => it.slot)
+        == visit.log.map(logged => logged.session.map(it => real.slot(prison, it)))
+      sent = entries.map(entry => Logged {
         step: entry.step,
         who: entry.who,
         hour: (entry.at - february(28).start_of_day()).ms() / 1h.ms(),

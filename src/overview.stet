@@ -3,6 +3,7 @@ import server/backend { Now, ServerZone, User }
 import ./access
 import ./families { Details }
 import ./prison_time { PrisonTime }
+import ./slots
 import ./state { State }
 import ./summaries { Summary, shows_truly }
 import ./ticks { Choice }
@@ -18,7 +19,9 @@ export query mine(user: User, db: State, now: Now, here: ServerZone) -> List<Ove
   }
 
   claim if succeeds {
-    every sent in result { has_own_visits(db, PrisonTime(now, here), sent) }
+    every sent in result {
+      has_own_visits(db, PrisonTime(now, here), sent) and has_true_choices(db, sent)
+    }
   }
 
   db.families_of(user.id).map(id => overview(db, user, id, PrisonTime(now, here)))
@@ -30,7 +33,9 @@ export query of_family(user: User, db: State, now: Now, here: ServerZone, id: Te
 }
 
 fn overview(db: State, user: User, id: Str, clock: PrisonTime) -> Overview {
-  claim if succeeds { result.id == id and has_own_visits(db, clock, result) }
+  claim if succeeds {
+    result.id == id and has_own_visits(db, clock, result) and has_true_choices(db, result)
+  }
 
   Overview {
     id,
@@ -48,4 +53,8 @@ spec fn has_own_visits(db: State, clock: PrisonTime, sent: Overview) -> Bool {
         any shown in sent.visits { shown.id == id }
       }
     }
+}
+
+spec fn has_true_choices(db: State, sent: Overview) -> Bool {
+  every choice in sent.choices { slots.is_true(db, choice.slot) }
 }

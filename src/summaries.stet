@@ -78,13 +78,18 @@ pub fn summary(db: State, user: User, id: Str, clock: PrisonTime) -> Summary {
   }
 }
 
-// A visit is shown with its saved dates and all of its chances, and as owed however late it is.
+// A visit is shown with its saved dates and all of its chances, and as owed however late it is. Its
+// replacement, or the one that was called off, has the day, time and room of that very session.
 pub spec fn shows_truly(db: State, clock: PrisonTime, shown: Summary) -> Bool {
   saved = db.saved_visit(shown.id) else return false
   db.visits.row(shown.id)?.owner == shown.family_id
     and (shown.original_date, shown.deadline) == (saved.original_date, saved.deadline)
     and shown.is_owed == (saved.status is :waiting | :booked(_))
     and shown.is_overdue == (shown.is_owed and clock.today > saved.deadline)
+    and slots.is_for(db, shown.replacement, saved.session_id())
+    and (if shown.called_off is some(off) {
+      slots.is_for(db, off.slot, saved.history.last()?.session_id)
+    })
     and if saved.status is :waiting {
       shown.outlook is some(outlook) and outlook.chances.size == chances_of(db, shown.id, clock.now)
     }

@@ -10,6 +10,10 @@ import ./state { State }
 pub data Choice { slot: Slot, is_ticked: Bool, has_place: Bool, is_full: Bool }
 
 pub fn choices(db: State, user: User, family_id: Str, now: Moment) -> List<Choice> {
+  claim if succeeds {
+    every choice in result { slots.is_true(db, choice.slot) }
+  }
+
   others = db.other_households(family_id, access.prisoner(db, user, family_id))
   db.upcoming_sessions(now).map(id => Choice {
     slot: slots.slot(db, id, now),
