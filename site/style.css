@@ -21,6 +21,11 @@ label[for] { margin-block-end: .35rem }
 .presets { margin-block-start: .3rem; font-size: .9em }
 .hint { display: block; margin-block-start: .3rem }
 
+/* A list of things for staff to see to */
+.notice { padding: .8rem 1rem; border: 1px solid var(--warning); border-radius: var(--radius); background: var(--warning-soft); overflow-wrap: anywhere }
+.notice > p { margin: 0; font-weight: 600 }
+.notice > ul { margin: .4rem 0 0; padding-inline-start: 1.25rem }
+
 /* A line of facts, each with its icon */
 .facts { display: flex; flex-wrap: wrap; gap: .25rem 1.25rem }
 .facts > span { display: inline-flex; align-items: center; gap: .4rem }

@@ -26,6 +26,11 @@ export query list(user: User, db: State, now: Now) -> List<Listing> {
   db.sessions.all_by(it => it.starts_at).keys().map(id => listing(db, id, now))
 }
 
+// The sessions that a closure on this day may stop. Gives the earliest first.
+export query upcoming_on(_: Staff, db: State, now: Now, day: Date) -> List<Listing> {
+  db.upcoming_sessions(now).map(id => listing(db, id, now)).filter(it => it.slot.date == day)
+}
+
 pub type Weeks = Int where 1 <= it <= 12, "Choose from 1 to 12 weeks."
 pub data NewSession { date: Date, start: TimeOfDay, room: Name, places: Places, weeks: Weeks = 1 }
 

@@ -1,9 +1,10 @@
 import test_tabs { css }
-import server/scenarios { kill, start, wait }
+import server/scenarios { becomes_true, kill, start, wait }
 import ./account { signed_in }
-import ./fixtures { add_family, add_relative, add_visit, february, march }
+import ./fixtures { add_booked, add_family, add_relative, add_session, add_visit, february, march }
 import ./main { play }
 import ./overview
+import ./session_sheet { cancel_session }
 
 with scenarios
 
@@ -105,5 +106,53 @@ test "a visit's dates can be five years from the prison's today, and no more" {
     expect admin.send(Server.visits.record([reyes], each(too_early, too_late))) fails e
       and e.message == "Check the year."
     expect admin.send(Server.visits.record([reyes], widest)).size == 1
+  })
+}
+
+test "a closure cancels no session, but lists that day's and then links to each" with test_tabs {
+  play(() => {
+    admin = signed_in("admin")
+    (afternoon, morning) = (add_session(admin, 4), add_session(admin, 4, places: 3, hour: 10))
+    cancel_session(admin, add_session(admin, 4, room: "Chapel"))
+    _ = add_session(admin, 6)
+    booked = [add_booked(admin, "Adams", morning), add_booked(admin, "Baker", morning)]
+    cole = add_family(admin, "Cole")
+
+    office = admin.open_tab("/record?family={cole}")
+    office.type("Day of the canceled visits", "2027-03-05")
+    expect office.count(css(".closure")) == 0
+    office.type("Day of the canceled visits", "2027-03-04")
+    listed: List<Text> = [
+      "Thu, Mar 4 at 10:00 AM, Hall · 2 families booked",
+      "Thu, Mar 4 at 2:00 PM, Hall · 0 families booked",
+    ]
+    expect office.texts(css(".closure li")) == listed
+
+    office.click("2 weeks")
+    office.type("Reason", "Flood")
+    office.click("Record as owed")
+    expect admin.send(Server.overview.of_family(cole)).visits.map(it => it.original_date)
+      == [march(4)]
+    for owed in booked { expect owed.summary(admin).stage is :booked }
+    expect office.has_text(css(".closure"), "Cancel any that won't run.")
+    expect office.texts(css(".closure li")) == listed
+
+    office.click("Thu, Mar 4 at 2:00 PM, Hall")
+    expect office.address() == "/sessions/{afternoon}"
+    cancel_session(admin, afternoon)
+    office.back()
+    expect becomes_true(15s, () => office.texts(css(".closure li")) == listed[..1])
+    office.click("Thu, Mar 4 at 10:00 AM, Hall")
+    expect office.address() == "/sessions/{morning}"
+  })
+}
+
+test "a closure's form leaves out a session that has started" with test_tabs {
+  play(() => {
+    admin = signed_in("admin")
+    _ = (add_session(admin, 1, hour: 10), add_session(admin, 1))
+    wait(1h)
+    expect admin.open_tab("/record").texts(css(".closure li"))
+      == ["Mon, Mar 1 at 2:00 PM, Hall · 0 families booked"]
   })
 }

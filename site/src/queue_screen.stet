@@ -1,16 +1,19 @@
 // The staff's first screen: every visit that's still owed, with the most pressing at the top.
 import icons { Icon }
 import locale
+import time { Date }
 import ../../src/account
 import ../../src/queue { Queue }
 import ../../src/summaries { Outlook, Summary }
+import ./closure_sessions { SessionsToCancel }
 import ./layout { Shell }
 import ./place_dialog { PlaceButton, can_be_placed }
 import ./visit_actions { ConfirmButtons }
 import ./visit_parts { Deadline, StageBadge }
 import ./words
 
-view QueueScreen() at "/queue" in Shell {
+// `closure` is the day of one that has just been recorded.
+view QueueScreen(closure: Date? = none) at "/queue" in Shell {
   live me = await Server.account.me()
   live owed = await Server.queue.get()
   live next = @owed.waiting.find_where(can_be_placed)
@@ -25,6 +28,7 @@ view QueueScreen() at "/queue" in Shell {
       <Icon name={icons.calendar_x}/>"Record canceled visits"
     </a>
   </header>
+  if closure is some(day) { <SessionsToCancel day={day}/> }
   <Totals owed={@owed}/>
   <section>
     <h2>"Waiting for a place"</h2>

@@ -7,6 +7,7 @@ import widgets/combobox { MultiSelect, Option }
 import widgets/toasts
 import ../../src/families { ListedFamily }
 import ../../src/visits
+import ./closure_sessions { SessionsThatDay }
 import ./family_forms { NewFamilyDialog }
 import ./layout { Shell }
 import ./parts { Field, FormButtons }
@@ -22,6 +23,7 @@ view RecordScreen(family: Text? = none) at "/record" in Shell {
   live options = @listed.map(option).sorted_by(it => it.label)
   var chosen: List<Text> = if family is some(id) { [id] } else { [] }
   var search = ""
+  var original_date: Date? = locale.local_date(Clock.now())
   var is_adding_family = false
 
   <title>"Record canceled visits"</title>
@@ -32,10 +34,12 @@ view RecordScreen(family: Text? = none) at "/record" in Shell {
   <form
     class="card short-form"
     on.submit={
+      day = @original_date else return
+
       // allow(unchecked-edit): This only adds visits, and its date starts as today's.
       ids = await Server.visits.record(@chosen, form)
       toasts.show("Recorded {words.visits(ids.size)} as owed.", kind: :success)
-      router.push("/queue")
+      router.push("/queue?closure={day}")
     }
   >
     <div>
@@ -54,7 +58,8 @@ view RecordScreen(family: Text? = none) at "/record" in Shell {
         "Add a family that isn't listed"
       </button>
     </div>
-    <DateFields/>
+    <DateFields original_date={edit @original_date}/>
+    if @original_date is some(day) { <SessionsThatDay day={day}/> }
     <Field label="Reason" hint="The families will read this." name="reason" required/>
     <FormButtons accept="Record as owed" on.close={router.return_to("/queue")}/>
   </form>
@@ -69,8 +74,7 @@ view RecordScreen(family: Text? = none) at "/record" in Shell {
   }
 }
 
-view DateFields() {
-  var original_date: Date? = locale.local_date(Clock.now())
+view DateFields(edit original_date: Date?) {
   var deadline: Date? = none
 
   <div class="pair">

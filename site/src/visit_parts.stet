@@ -44,7 +44,7 @@ pub view VisitCard(visit: Summary, children: view()) {
       <p class="alert warning">"The replacement on {words.when(off.slot)} is off: {off.reason}"</p>
     }
     if visit.replacement is some(slot) {
-      <p class="headline">"{words.when(slot)}, {slot.room}"</p>
+      <p class="headline">{words.when_and_where(slot)}</p>
       if slot.date > visit.deadline { <p class="caution">"This is after the deadline."</p> }
     }
     if visit.outlook is some(outlook) {

@@ -14,6 +14,7 @@ pub fn any_of(dates: [Date]) -> Text {
 }
 
 pub fn when(slot: Slot) -> Text { "{day(slot.date)} at {locale.time(slot.start)}" }
+pub fn when_and_where(slot: Slot) -> Text { "{when(slot)}, {slot.room}" }
 
 pub fn chances(count: Int) -> Text { count.with_noun("chance", "chances") }
 pub fn places(count: Int) -> Text { count.with_noun("place", "places") }
