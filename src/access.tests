@@ -11,6 +11,7 @@ import ./outcomes
 import ./people { invited }
 import ./places
 import ./records { Status }
+import ./roles { Role }
 import ./session_sheet { cancel_session }
 import ./sessions
 import ./summaries { Standing }
@@ -168,6 +169,8 @@ fn set_up_users(name: Str) -> Customer {
   expect signed_out.post("/_calls/sign_out", "").status() == 204
   ((clerk, _), (leaver, leaver_id)) =
     (invited("clerk-{name}", :staff), invited("left-{name}", :staff))
+  (_, mover_id) = invited("moved-{name}")
+  for role in [Role.admin, :liaison, :staff] { admin.send(Server.people.set_role(mover_id, role)) }
   add_records(admin, user, family, add_family(admin, "{name}-cousins"))
   Customer {
     people: [user],
