@@ -5,6 +5,7 @@ The brief leaves these open. Each says what the app does today.
 
 1. **Do two households of one prisoner need two places at a session?** For someone else's turn they count as two families, though only one of them could come. So a liaison may be asked for a reason when a place would have been left.
 2. **How far may someone who is already both staff and a relative be demoted?** To any lower role, so a liaison can be made plain staff and stay in their family. They can't be promoted.
+3. **Should staff be able to cross off a family that they've phoned?** They can't. A refused mail is only tried again with that relative's next news, so the family stays on the list until then, or until the relative is removed or disabled.
 
 ## Who may see and do what
 | Person | Sees | Does |
@@ -57,7 +58,7 @@ The brief leaves these open. Each says what the app does today.
 - A visit warns that its replacement is off until its next step, unless the family has another place at that time.
 - Relatives who have accepted their invitation are emailed when a visit is recorded, booked, called off, owed again or withdrawn. The mail has no names or dates. Nobody is emailed about a new session or a change of room.
 - Each relative's mail is sent in the order that things happened. A mail that's refused, or can't be sent for three days, is tried again when they next have news, and goes first.
-- Above the queue, staff are told to phone each family that has a mail still unsent after an hour, including one that was refused, until it's sent. Relatives who are removed or disabled don't count, and nor do those who haven't accepted, since no mail is due to them.
+- Above the queue, staff are told to phone each family that has a mail still unsent after an hour, including one that was refused, until it's sent. Relatives who are removed or disabled don't count, and nor do those who haven't accepted, since no mail is due to them. Unsent mail from before this rule has no time, and counts as late.
 - A session can't be canceled once a visit has been confirmed at it, and a room can't be listed twice for one time.
 - A visit's dates have to be within five years of today, and its deadline can't come before it.
 - A session can be listed up to 300 days ahead.

@@ -181,6 +181,7 @@ fn set_up_users(name: Str) -> Customer {
       "/_calls/relatives/*",
       "/_calls/register/*",
       "/_calls/outcomes/* except /_calls/outcomes/give_back",
+      "/_calls/news/*",
       "/_calls/places/*",
       "/_calls/queue/*",
       "/_calls/visits/*",

@@ -3,9 +3,11 @@
 import error
 import json { Json }
 import smtp
-import server/backend { Tx }
+import server/backend { Now, Staff, Tx, User }
 import server/jobs
 import server/mail
+import server/members
+import ./families { ListedFamily }
 import ./mail_settings
 import ./records { Step }
 import ./state { database, State }
@@ -25,7 +27,8 @@ table news_of(step: Step) -> News? {
   :made_up                          => none
 }
 
-pub data Letter { family_id: Text, news: News }
+// A letter that an older release saved has no time, and counts as late.
+pub data Letter { family_id: Text, news: News, queued_at: Moment = Moment.epoch() }
 
 // People go by their newest mail, but jobs run in any order. So the letters wait in `State.outbox`,
 // and a job holds just a relative's id, and sends whichever of their letters is the oldest.
@@ -37,7 +40,7 @@ Deliveries is jobs.Queue { name = "deliveries" }
 pub fn announce(edit db: State, edit tx: Tx, family_id: Str, step: Step) {
   news = news_of(step) else return
   for relative_id in db.relatives_of(family_id) {
-    db.outbox.insert((relative_id, tx.new_id()), Letter { family_id, news })
+    db.outbox.insert((relative_id, tx.new_id()), Letter { family_id, news, queued_at: tx.now })
     Deliveries {}.add(edit tx, relative_id, relative_id)
   }
 }
@@ -64,6 +67,19 @@ fn cross_off(edit db: State, edit tx: Tx, relative_id: Text, sent: Text?) {
   }
 }
 
+// The families whose mail is still unsent after an hour. The one that has waited longest is first.
+export query to_phone(staff: Staff, now: Now) -> List<ListedFamily> {
+  db = database.state()
+  late = db.outbox.all()
+    .to_list()
+    .filter(
+      ((key, letter)) => now - letter.queued_at >= 1h and recipient(db, key.0, letter) is not none
+    )
+
+  ids = Set.of(late.sorted_by(row => row.1.queued_at).map(row => row.1.family_id)).keys()
+  ids.map(id => ListedFamily { id, family: families.details(db, User.of_staff(staff), id) })
+}
+
 // Releases from before the outbox put each letter in its job. Nothing adds to this queue now.
 data OldLetter { family_id: Text, relative_id: Text, news: News }
 
@@ -83,16 +99,20 @@ pub fn send_old_letters() {
   })
 }
 
-// If this fails, it's called again later, by when the relative may have left the family.
-fn send(relative_id: Str, letter: Letter, key: Str) {
-  Letter { family_id, news } = letter
-  member = database.members().get(relative_id) else return
-  if member.disabled
-      or member.invited
-      or not database.state().relatives.has((family_id, relative_id)) {
-    return
+// Returns none if no mail is due to them, since they've left the family or can't sign in.
+fn recipient(db: State, relative_id: Str, letter: Letter) -> members.Member? {
+  member = try database.members().get(relative_id)
+  if member.disabled or member.invited or not db.relatives.has((letter.family_id, relative_id)) {
+    return none
   }
 
+  member
+}
+
+// If this fails, it's called again later, by when the relative may have left the family.
+fn send(relative_id: Str, letter: Letter, key: Str) {
+  member = recipient(database.state(), relative_id, letter) else return
+  news = letter.news
   address =
     smtp.Address.parse_international(member.name) else fail jobs.give_up(error.other("bad address"))
   mailer = mail_settings.mailer()

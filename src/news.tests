@@ -1,11 +1,15 @@
+import calls { Edit }
 import random
+import test_tabs { css }
 import server/scenarios {
   Checkpoint, PeerResponse, TestClient, checkpoint, kill, last_as_reply, set_peer, wait,
 }
 import ./account { signed_in }
+import ./families { Details }
 import ./fixtures { Owed, add_family, add_owed, add_relative, add_session, add_visit, tick }
 import ./main { play }
 import ./outcomes
+import ./people
 import ./places
 import ./relatives
 import ./session_sheet { cancel_session }
@@ -159,5 +163,98 @@ test "mail that was given up after three days is sent before their next one" wit
     latest = move_on(admin, reyes, session, false)
     wait(1m)
     expect subjects("ana", since) == lost[..] + [latest]
+  })
+}
+
+fn names_to_phone(staff: TestClient) -> List<Text> {
+  staff.send(Server.news.to_phone()).map(it => Text(it.family.name))
+}
+
+test "staff are told to phone a family from an hour after its mail was due, until it's sent"
+    with scenarios, test_tabs {
+  play(() => {
+    admin = signed_in("admin")
+    session = add_session(admin, 6)
+    adams = add_owed(admin, "Adams", [session], number: "A1234BC")
+    was = adams.summary(admin).family
+    _ = admin.send(Server.families.update(adams.family, Edit.of(was, Details {
+      ..was,
+      phone: "555 0101",
+    })))
+
+    _ = (add_relative(admin, adams.family, "ann"), add_relative(admin, adams.family, "al"))
+    wait(10m)
+
+    set_peer("smtp", :down)
+    admin.send(Server.places.give(adams.visit, session, ""))
+    wait(30m)
+    office = admin.open_tab("/queue")
+    expect office.count(css(".to-phone")) == 0
+    wait(29m)
+    expect names_to_phone(admin).is_empty()
+    wait(1m)
+    expect names_to_phone(admin) == ["Adams"]
+    wait(5m)
+    expect office.texts(css(".to-phone li")) == ["Adams family (A1234BC) · 555 0101"]
+
+    kill()
+    scenarios.start([])
+    expect admin.open_tab("/queue").texts(css(".to-phone li"))
+      == ["Adams family (A1234BC) · 555 0101"]
+
+    since = checkpoint()
+    set_peer("smtp", :ok)
+    wait(30m)
+    expect subjects("ann", since) == ["A replacement visit has been booked"]
+    expect admin.open_tab("/queue").count(css(".to-phone")) == 0
+  })
+}
+
+test "a family whose mail was refused is to be phoned, unless that relative has gone since"
+    with scenarios, test_tabs {
+  play(() => {
+    admin = signed_in("admin")
+    (adams, baker) = (add_family(admin, "Adams"), add_family(admin, "Baker"))
+    _ = (add_relative(admin, adams, "ann"), add_relative(admin, baker, "bea"))
+    wait(30s)
+
+    set_peer("smtp", :status(550))
+    _ = (add_visit(admin, baker), add_visit(admin, adams))
+    wait(1m)
+    set_peer("smtp", :ok, optional: true)
+    wait(1h)
+    expect admin.open_tab("/queue").texts(css(".to-phone li")) == [
+      "Baker family (Baker1) · No phone number is listed",
+      "Adams family (Adams1) · No phone number is listed",
+    ]
+
+    ann = admin.send(Server.relatives.list(adams))[0].id
+    if each(true, false) {
+      admin.send(Server.relatives.remove(adams, ann))
+    } else {
+      admin.send(Server.people.set_disabled(ann, true))
+    }
+
+    expect names_to_phone(admin) == ["Baker"]
+
+    // Their next news has the refused mail tried again.
+    _ = add_visit(admin, baker, canceled: 2)
+    wait(1m)
+    expect names_to_phone(admin).is_empty()
+  })
+}
+
+test "nobody is to be phoned for a relative who hasn't accepted, since no mail is due to them"
+    with scenarios {
+  play(() => {
+    admin = signed_in("admin")
+    (adams, baker) = (add_family(admin, "Adams"), add_family(admin, "Baker"))
+    _ = add_relative(admin, adams, "ann")
+    admin.send(Server.relatives.invite(baker, "Bo", "bo@example.com"))
+    wait(30s)
+    set_peer("smtp", :down)
+    _ = (add_visit(admin, adams), add_visit(admin, baker))
+    wait(2h)
+    expect names_to_phone(admin) == ["Adams"]
   })
 }

@@ -32,6 +32,7 @@ pub fn add(edit router: backend.Router) {
   account.add_routes(edit router)
   families.add_routes(edit router)
   history.add_routes(edit router)
+  news.add_routes(edit router)
   outcomes.add_routes(edit router)
   overview.add_routes(edit router)
   people.add_routes(edit router)

@@ -3,6 +3,8 @@ import icons { Icon }
 import locale
 import time { Date }
 import ../../src/account
+import ../../src/families { ListedFamily }
+import ../../src/news
 import ../../src/queue { Queue }
 import ../../src/summaries { Outlook, Summary }
 import ./closure_sessions { SessionsToCancel }
@@ -16,6 +18,7 @@ import ./words
 view QueueScreen(closure: Date? = none) at "/queue" in Shell {
   live me = await Server.account.me()
   live owed = await Server.queue.get()
+  live to_phone = await Server.news.to_phone()
   live next = @owed.waiting.find_where(can_be_placed)
 
   <title>"Visits still owed"</title>
@@ -29,6 +32,7 @@ view QueueScreen(closure: Date? = none) at "/queue" in Shell {
     </a>
   </header>
   if closure is some(day) { <SessionsToCancel day={day}/> }
+  if not @to_phone.is_empty() { <PhoneList listed={@to_phone}/> }
   <Totals owed={@owed}/>
   <section>
     <h2>"Waiting for a place"</h2>
@@ -56,6 +60,22 @@ view QueueScreen(closure: Date? = none) at "/queue" in Shell {
       </ul>
     </section>
   }
+}
+
+view PhoneList(listed: List<ListedFamily>) {
+  <div class="notice to-phone" role="status">
+    <p>"Phone these families. An email about a visit is still unsent after an hour."</p>
+    <ul>
+      for entry in listed {
+        family = entry.family
+        <li>
+          <a href="/families/{entry.id}">"{family.name} family"</a>
+          " ({family.prison_number}) · "
+          if family.phone.is_blank() { "No phone number is listed" } else { <b>{family.phone}</b> }
+        </li>
+      }
+    </ul>
+  </div>
 }
 
 view Totals(owed: Queue) {
