@@ -34,6 +34,7 @@ These are proved for every mutation, and checked again before each save:
 - Only a liaison or an admin gives a place, at a session that the family has ticked and that hasn't started.
 - Until its session starts, a place can be taken back by a liaison, or given back by that family's relatives or staff, which also removes the tick. After that, staff can mark it as missed. The only other way to lose a booking is for its session to be canceled.
 - Recording a visit, and each change of its status, adds just one entry to its history, with the right step, person, time and session. Nothing else changes a history.
+- Each tick that staff set or remove adds just one entry, with who, when and what changed. Nothing else adds one, and none is ever changed or removed.
 - Only a family's own relatives or staff change its ticks. Only staff change families, their relatives and sessions.
 
 A server that refused everything would keep those rules too. Apart from giving a place, it's only tested that a valid request is accepted, and that it saves what was asked for. Two rules aren't proved, but are checked before each save: only staff set someone else's name, and a family's mail is only queued for its own relatives.

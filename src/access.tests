@@ -188,6 +188,7 @@ fn set_up_users(name: Str) -> Customer {
       "/_calls/sessions/*",
       "/_calls/session_sheet/*",
       "/_calls/overview/of_family",
+      "/_calls/ticks/changes",
     ],
     refused: [
       (signed_out, "/_calls/account/me"),

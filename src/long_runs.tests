@@ -8,7 +8,7 @@ import ./families { Details }
 import ./fixtures { add_family, add_relative, add_visit, february, march, two_pm }
 import ./history
 import ./main { play }
-import ./model { Action, Logged, Person, Prison, Session, Visit, positions }
+import ./model { Action, Logged, Person, Prison, Session, TickLog, Visit, positions }
 import ./outcomes
 import ./overview
 import ./people { invited }
@@ -96,6 +96,7 @@ fn run(seed: Int, steps: Int) -> Prison {
   }
 
   compare_histories(prison, real)
+  compare_changes(prison, real)
   prison
 }
 
@@ -330,7 +331,7 @@ fn compare_histories(prison: Prison, real: Real) {
       sent = entries.map(entry => Logged {
         step: entry.step,
         who: entry.who,
-        hour: (entry.at - february(28).start_of_day()).ms() / 1h.ms(),
+        hour: hour_of(entry.at),
         session: entry.slot.map(slot => real.sessions.find(slot.id) else -1),
         note: entry.note,
       })
@@ -342,6 +343,22 @@ fn compare_histories(prison: Prison, real: Real) {
     }
   }
 }
+
+fn compare_changes(prison: Prison, real: Real) {
+  for family, id in real.families {
+    sent = real.clients[liaison].send(Server.ticks.changes(id)).map(entry => TickLog {
+      family,
+      session: real.sessions.find(entry.slot.id) else -1,
+      is_ticked: entry.is_ticked,
+      who: entry.who,
+      hour: hour_of(entry.at),
+    })
+
+    expect sent == prison.tick_log.filter(it => it.family == family).reversed()
+  }
+}
+
+fn hour_of(at: Moment) -> Int { (at - february(28).start_of_day()).ms() / 1h.ms() }
 
 fn oldest_first(prison: Prison, visits: [Int]) -> List<Int> {
   visits.sorted_by(it => prison.visits[it].canceled)

@@ -8,6 +8,7 @@ pub data Person { name: Text, role: Role, families: List<Int> = [] }
 pub data Session { day: Int, hour: Int, room: Text, places: Int, is_canceled: Bool = false }
 pub type Status = waiting | booked(Int) | made_up(Int) | withdrawn
 pub data Logged { step: Step, who: Text, hour: Int, session: Int?, note: Text }
+pub data TickLog { family: Int, session: Int, is_ticked: Bool, who: Text, hour: Int }
 
 pub data Visit {
   family: Int,
@@ -24,6 +25,7 @@ pub data Prison {
   sessions: List<Session> = [],
   visits: List<Visit> = [],
   ticks: List<(Int, Int)> = [],  // by family and session
+  tick_log: List<TickLog> = [],
 }
 
 pub type Action =
@@ -237,15 +239,13 @@ pub fn Prison.apply(edit self, who: Str, action: Action) {
       @visits.push(new)
       @move(who, @visits.size - 1, :recorded, :waiting)
     }
-    :tick(family, session, true) => @ticks.push((family, session))
-    :tick(family, session, false) => @ticks.retain(it => it != (family, session))
+    :tick(family, session, is_ticked) => @set_tick(who, family, session, is_ticked)
     :give(visit, session, reason) => {
       note = if @passed_over(visit, session).is_empty() { "" } else { reason }
       @move(who, visit, :place_given, :booked(session), note)
     }
     :give_back(visit) => {
-      (family, session) = (@visits[visit].family, @session_of(visit))
-      @ticks.retain(it => it.0 != family or session != it.1)
+      @set_tick(who, @visits[visit].family, @session_of(visit) else panic("it's booked"), false)
       @move(who, visit, :place_given_back, :waiting)
     }
     :take_back(visit) => @move(who, visit, :place_taken_back, :waiting, "A mistake")
@@ -254,6 +254,19 @@ pub fn Prison.apply(edit self, who: Str, action: Action) {
     :confirm(visit, false) => @move(who, visit, :missed, :waiting)
     :withdraw(visit) => @move(who, visit, :withdrawn, :withdrawn, "Released")
     :reopen(visit) => @move(who, visit, :reopened, :waiting, "Recalled")
+  }
+}
+
+fn Prison.set_tick(edit self, who: Str, family: Int, session: Int, is_ticked: Bool) {
+  if @ticks.has((family, session)) == is_ticked { return }
+  if is_ticked {
+    @ticks.push((family, session))
+  } else {
+    @ticks.retain(it => it != (family, session))
+  }
+
+  if @people.any(it => it.name == who and it.role is not :relative) {
+    @tick_log.push(TickLog { family, session, is_ticked, who, hour: @hour })
   }
 }
 

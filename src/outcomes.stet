@@ -6,6 +6,7 @@ import ./history
 import ./records { Reason, Visit }
 import ./state { State }
 import ./summaries { Standing }
+import ./ticks
 import ./visits
 
 // The family can't come after all, so their tick goes too. Staff do this for a family that phones.
@@ -13,7 +14,7 @@ export mutation give_back(user: User, edit db: State, edit tx: Tx, seen: Seen<St
   (family_id, visit) = as_seen(db, user, seen)
   session_id = upcoming_booking(db, visit, tx.now)
   history.advance(edit db, edit tx, user, seen.value.id, :place_given_back, :waiting)
-  db.ticks.remove((family_id, session_id))
+  ticks.save(edit db, edit tx, user, family_id, session_id, false)
 }
 
 export mutation take_back(

@@ -38,6 +38,9 @@ pub data Session {
 pub fn Session.is_canceled(self) -> Bool { @why_canceled is not none }
 pub fn Session.has_started(self, now: Moment) -> Bool { @starts_at <= now }
 
+// A tick that staff set or removed for a family.
+pub data TickChange { is_ticked: Bool, at: Moment, user_id: Text }
+
 pub type Reason = Text
   where not it.is_blank() and it.char_count() <= 300, "Give a reason, in up to 300 characters."
 

@@ -37,6 +37,23 @@ fn ticks_are_own(before: State, after: State, tx: Tx) -> Bool {
   after.ticks.all_changes(before.ticks, (key, _, _) => acts_for(before, tx, key.0))
 }
 
+// Each such change adds one entry, each entry is of such a change, and none is ever rewritten.
+fn tick_changes_are_true(before: State, after: State, tx: Tx) -> Bool {
+  each_is_kept = after.ticks.all_changes(before.ticks, (key, old_row, new_row) => {
+    not is_by_staff(tx)
+      or (old_row is none) == (new_row is none)
+      or after.tick_changes.count_under(key) == before.tick_changes.count_under(key) + 1
+  })
+
+  each_is_kept and after.tick_changes.all_changes(before.tick_changes, (key, old_row, new_row) => {
+    is_ticked = after.ticks.has((key.0, key.1))
+    is_by_staff(tx)
+      and before.ticks.has((key.0, key.1)) != is_ticked
+      and old_row is none
+      and new_row == TickChange { is_ticked, at: tx.now, user_id: tx.user_id }
+  })
+}
+
 fn news_is_own(before: State, after: State) -> Bool {
   after.outbox.all_changes(before.outbox, (key, _, row) => {
     letter = row else return true

@@ -10,7 +10,7 @@ import server/private_rows { Private }
 import server/saved_state { Tx }
 import server/store
 import ./news { Letter }
-import ./records { Event, Family, Name, Session, Status, Step, Visit }
+import ./records { Event, Family, Name, Session, Status, Step, TickChange, Visit }
 import ./roles { Role }
 
 // The owner of each private row is the id of the family that it's about.
@@ -25,6 +25,9 @@ pub type State {
 
   // When each family said that it can travel to a session, by family and session.
   pub ticks: store.Table<(Text, Text), Moment> = store.Table(),
+
+  // What staff have done to those ticks, by family, session and id. It's only for staff to see.
+  pub tick_changes: store.Table<(Text, Text, Text), TickChange> = store.Table(),
 
   // The mail that hasn't been sent yet, by relative and id, so that each one's oldest is first.
   pub outbox: store.Table<(Text, Text), Letter> = store.Table(),
@@ -54,8 +57,16 @@ pub State is saved_state.Stored {
   // is saved. Each `proved require` also has `stet prove` show that no mutation breaks that rule.
   fn rules(before: State, after: State, edit tx: Tx) {
     // A new table won't compile until it's listed here. Give it a rule in rules.stet.
-    State { names: _, families: _, visits: _, sessions: _, relatives: _, ticks: _, outbox: _ } =
-      after
+    State {
+      names: _,
+      families: _,
+      visits: _,
+      sessions: _,
+      relatives: _,
+      ticks: _,
+      tick_changes: _,
+      outbox: _,
+    } = after
 
     tx.guard_rule("only staff can set someone else's name", names_are_own(before, after, tx))
     tx.guard_rule("a family's news is only for its relatives", news_is_own(before, after))
@@ -79,6 +90,12 @@ pub State is saved_state.Stored {
     ticks =
       tx.keeps_rule("only a family or staff change its ticks", ticks_are_own(before, after, tx))
     proved require ticks
+
+    tick_changes = tx.keeps_rule(
+      "each tick that staff change is on record",
+      tick_changes_are_true(before, after, tx),
+    )
+    proved require tick_changes
 
     dates = tx.keeps_rule("a visit keeps its family and dates", visits_keep_dates(before, after))
     proved require dates

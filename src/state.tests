@@ -136,9 +136,45 @@ test "a canceled session never comes back, or changes" {
   }))
 }
 
+// A true entry for olu's removal of a tick.
+const unticked = TickChange { is_ticked: false, at: march(2).start_of_day(), user_id: "olu" }
+
+fn untick_with(edit db: State, entries: [TickChange], session_id: Str = "open") {
+  db.ticks.remove(("reyes", "open"))
+  for i, change in entries { db.tick_changes.insert(("reyes", session_id, "{i}"), change) }
+}
+
+test "a tick that staff change adds one true entry" {
+  wrong: List<List<TickChange>> = [
+    [],
+    [unticked, unticked],
+    [TickChange { ..unticked, is_ticked: true }],
+    [TickChange { ..unticked, user_id: "lee" }],
+    [TickChange { ..unticked, at: unticked.at - 1ms }],
+  ]
+  for entries in wrong {
+    expect not is_allowed(:staff, "olu", db => untick_with(edit db, entries))
+  }
+
+  expect not is_allowed(:staff, "olu", db => untick_with(edit db, [unticked], "unticked"))
+  expect not is_allowed(:staff, "olu", db => db.ticks.put(("reyes", "later"), Moment.epoch()))
+}
+
+test "nothing else changes those entries" {
+  own = TickChange { ..unticked, user_id: "ana" }
+  expect not is_allowed(:relative, "ana", db => untick_with(edit db, [own]))
+
+  var before = sample_state()
+  key = (Text("reyes"), Text("later"), Text("0"))
+  expect not is_allowed(:admin, "olu", db => db.tick_changes.put(key, unticked))
+  before.tick_changes.insert(key, own)
+  expect not is_allowed_on(before, :admin, "olu", db => db.tick_changes.put(key, unticked))
+  expect not is_allowed_on(before, :admin, "olu", db => db.tick_changes.remove(key))
+}
+
 test "only a family or staff change its ticks" {
   expect is_allowed(:relative, "ana", db => db.ticks.remove(("reyes", "open")))
-  expect is_allowed(:staff, "olu", db => db.ticks.remove(("reyes", "open")))
+  expect is_allowed(:staff, "olu", db => untick_with(edit db, [unticked]))
   expect not is_allowed(:relative, "bo", db => db.ticks.remove(("reyes", "open")))
 }
 

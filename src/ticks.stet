@@ -1,7 +1,9 @@
 // The sessions that each family can travel to.
 import calls
-import server/backend { Tx, User }
+import server/backend { Now, Staff, Tx, User }
 import ./access
+import ./account
+import ./records { TickChange }
 import ./slots { Slot }
 import ./state { State }
 
@@ -37,11 +39,46 @@ export mutation set(
   if session.is_canceled() { fail calls.invalid("That session has been canceled.") }
   if session.has_started(tx.now) { fail calls.invalid("That session has already started.") }
 
+  if not is_ticked and db.has_place(family_id, session_id) {
+    fail calls.invalid("A visit is booked for that session. Give its place back first.")
+  }
+
+  save(edit db, edit tx, user, family_id, session_id, is_ticked)
+}
+
+// Staff could go round a turn by changing a family's ticks, so what they change is kept.
+pub fn save(
+  edit db: State,
+  edit tx: Tx,
+  user: User,
+  family_id: Str,
+  session_id: Str,
+  is_ticked: Bool,
+) {
+  if access.is_staff(user) and db.ticks.has((family_id, session_id)) != is_ticked {
+    change = TickChange { is_ticked, at: tx.now, user_id: user.id }
+    db.tick_changes.insert((family_id, session_id, tx.new_id()), change)
+  }
+
   if is_ticked {
     db.ticks.put((family_id, session_id), tx.now)
-  } else if db.has_place(family_id, session_id) {
-    fail calls.invalid("A visit is booked for that session. Give its place back first.")
   } else {
     db.ticks.remove((family_id, session_id))
   }
+}
+
+pub data TickEntry { key id: Text, slot: Slot, is_ticked: Bool, at: Moment, who: Text }
+
+// Gives the newest first, since ids sort in the order that they were made.
+export query changes(_: Staff, db: State, now: Now, family_id: Text) -> List<TickEntry> {
+  rows = db.tick_changes.all().under(family_id).to_list()
+  entries = rows.map(((key, change)) => TickEntry {
+    id: key.2,
+    slot: slots.slot(db, key.1, now),
+    is_ticked: change.is_ticked,
+    at: change.at,
+    who: account.name_of(db, change.user_id),
+  })
+
+  entries.sorted_by(it => it.id).reversed()
 }

@@ -1,8 +1,9 @@
 import test_tabs { css }
 import server/scenarios { becomes_true, wait }
 import ./account { signed_in }
-import ./fixtures { add_family, add_relative, add_session, add_visit }
+import ./fixtures { add_family, add_relative, add_session, add_visit, tick }
 import ./main { play }
+import ./people { invited }
 import ./session_sheet { cancel_session }
 
 with scenarios
@@ -72,5 +73,30 @@ test "a canceled session isn't offered, and can't be ticked from an old screen" 
     expect ana.open_tab("/").is_visible("No spare sessions are listed at the moment.")
     expect ana.send(Server.ticks.set(sixth, reyes, true)) fails e
       and e.message == "That session has been canceled."
+  })
+}
+
+test "staff see the ticks that staff changed, newest first, and relatives don't" with test_tabs {
+  play(() => {
+    (admin, (lee, _)) = (signed_in("admin"), invited("lee", :liaison))
+    (eze, fourth) = (add_family(admin, "Eze"), add_session(admin, 4))
+    ebo = add_relative(admin, eze, "ebo")
+    tick(ebo, eze, [fourth])
+    tick(admin, add_family(admin, "Cole"), [fourth])
+
+    office = lee.open_tab("/families/{eze}")
+    expect office.count(css(".timeline")) == 0
+    for _ in 0..2 {
+      wait(10m)
+      office.click("Can travel on Thu, Mar 4 at 2:00 PM")
+    }
+
+    tick(admin, eze, [fourth])  // This changes nothing.
+    tab = admin.open_tab("/families/{eze}")
+    expect tab.texts(css(".timeline strong"))
+      == ["Ticked Thu, Mar 4 at 2:00 PM, Hall", "Unticked Thu, Mar 4 at 2:00 PM, Hall"]
+    expect tab.texts(css(".timeline small"))
+      == ["Mar 1, 2027, 9:20 AM · lee", "Mar 1, 2027, 9:10 AM · lee"]
+    expect ebo.send(Server.ticks.changes(eze)) fails e and e.kind is :forbidden
   })
 }

@@ -3,15 +3,19 @@ import icons { Icon }
 import ../../src/families { Details }
 import ../../src/overview
 import ../../src/relatives
+import ../../src/ticks
 import ./family_forms { EditFamilyDialog }
 import ./layout { Shell }
+import ./parts { Change }
 import ./relatives_panel { RelativesPanel }
 import ./tick_list { TickList }
 import ./visit_parts { VisitCard }
+import ./words
 
 view FamilyScreen(id: Text) at "/families/{id}" in Shell {
   live shown = await Server.overview.of_family(id)
   live accounts = await Server.relatives.list(id)
+  live changes = await Server.ticks.changes(id)
   live family = @shown.family
   var is_editing = false
 
@@ -38,6 +42,20 @@ view FamilyScreen(id: Text) at "/families/{id}" in Shell {
     <TickList family={@shown}/>
   </section>
   <RelativesPanel family_id={id} listed={@accounts}/>
+  if not @changes.is_empty() {
+    <section>
+      <hgroup>
+        <h2>"Ticks that staff changed"</h2>
+        <p>"Only staff can see these."</p>
+      </hgroup>
+      <ol class="timeline">
+        for entry in @changes {
+          verb = if entry.is_ticked { "Ticked" } else { "Unticked" }
+          <Change what="{verb} {words.when_and_where(entry.slot)}" at={entry.at} who={entry.who}/>
+        }
+      </ol>
+    </section>
+  }
   if @is_editing {
     <EditFamilyDialog id={id} family={@family} on.close={@is_editing = false}/>
   }

@@ -38,6 +38,14 @@ pub view DateTile(date: Date) {
   </span>
 }
 
+// One line of a timeline, with when it happened and who did it.
+pub view Change(what: Str, at: Moment, who: Str) {
+  <li class="lines">
+    <strong>{what}</strong>
+    <small>"{locale.date_time(at)} · {who}"</small>
+  </li>
+}
+
 // A button for a step that needs a reason, which it asks for in a dialog.
 pub view ReasonButton(
   label: Str,
