@@ -34,7 +34,7 @@ These are proved for every mutation, and checked again before each save:
 - Only a liaison or an admin gives a place, at a session that the family has ticked and that hasn't started.
 - Until its session starts, a place can be taken back by a liaison, or given back by that family's relatives or staff, which also removes the tick. After that, staff can mark it as missed. The only other way to lose a booking is for its session to be canceled.
 - Recording a visit, and each change of its status, adds just one entry to its history, with the right step, person, time and session. Nothing else changes a history.
-- Each tick that staff set or remove adds just one entry, with who, when and what changed. Nothing else adds one, and none is ever changed or removed.
+- Each tick that staff set or remove, and each change to a session's places, adds just one entry, with who, when and what changed. Nothing else adds one, and none is ever changed or removed.
 - Only a family's own relatives or staff change its ticks. Only staff change families, their relatives and sessions.
 
 A server that refused everything would keep those rules too. Apart from giving a place, it's only tested that a valid request is accepted, and that it saves what was asked for. Two rules aren't proved, but are checked before each save: only staff set someone else's name, and a family's mail is only queued for its own relatives.
@@ -45,11 +45,11 @@ A server that refused everything would keep those rules too. Apart from giving a
 - **Turns.** A liaison who asks for a place gets it just when the visit is waiting, the session is open to its family, and either it's in turn or they give a reason. It's in turn if it leaves a place for each other family ahead that needs the session, however many places there are, and no other household of its prisoner is ahead and needs a session at that time. A session isn't open to a family while another of those households has a place at its time. The reason for going out of turn is saved. The places on offer are just those that are open, and each passes someone over just when it's out of turn.
   - The two functions that find who is passed over, and who would lose their last chance, name all such families in the queue that they're given, and no others. That an offer shows those families' names is only tested, as is the line on a session's own screen.
   - Turns aren't a rule of the store. Any code that books through `history.advance` has to prove that it has a reason or is in turn, but code that wrote the row itself wouldn't have to.
-  - A turn goes by the ticks and places as they are at that moment, and staff can change both.
+  - A turn goes by the ticks and places as they are at that moment, and staff can change both. Those changes are listed on the family's screen and the session's.
 - **Warnings.** A family is never warned that a replacement is off while it has a place at that time. That the other warnings are given is only tested.
 - **Day, time and room.** A relative is sent a booking just when their visit has one, with the day, time and room of that session. So it is with the session in a warning, in each step of a history, and in the list to tick. How the page writes them out is only tested, as are the days of a waiting visit's chances.
 - **Privacy.** Apart from the store's rules and indexes, only `access.open` can read a saved family or visit, and it does so just for staff and that family's relatives. A relative's home screen is sent all of their own families' visits, and no others. The history that they're sent doesn't say who took a step, or why a place was given out of turn. The only note that a visit's summary takes from its history is why a replacement was called off.
-  - Only tested: that nothing leaks by another route, a count, a tick or a refusal. Those tests play a scene with and without a secret, and compare all that a relative is sent.
+  - Only tested: that nothing leaks by another route, a count, a tick or a refusal. That includes another household's place, and the lists of changes to ticks and places. Those tests play a scene with and without a secret, and compare all that a relative is sent.
   - Not checked: what can be guessed from a reply's timing, and what staff type into a reason that the family reads.
 
 ## What's only tested

@@ -1,4 +1,4 @@
-import calls { Seen }
+import calls { Edit, Seen }
 import server/access_test { Customer }
 import server/scenarios { TestClient, anonymous }
 import server/two_worlds
@@ -13,7 +13,7 @@ import ./places
 import ./records { Status }
 import ./roles { Role }
 import ./session_sheet { cancel_session }
-import ./sessions
+import ./sessions { Setup }
 import ./summaries { Standing }
 import ./ticks
 import ./overview
@@ -115,6 +115,28 @@ test "a relative can't tell a session that's full from one at which another hous
 
     try_staff_work(bea, baker.visit, hall)
     for owed in [adams, baker] { try_family_work(bea, owed, chapel) }
+  })
+}
+
+test "a relative can't tell that staff changed their tick or a session's places, and put them back"
+    with scenarios {
+  set_time_limit(5m)
+  two_worlds.run(play, worlds => {
+    admin = signed_in("admin")
+    (session, ninth) = (add_session(admin, 4), add_session(admin, 9))
+    eze = add_owed(admin, "Eze", [session, ninth])
+    admin.send(Server.places.give(eze.visit, ninth, ""))
+    ebo = add_relative(admin, eze.family, "ebo")
+    _ = worlds.secretly(owner: admin, outsiders: [copy ebo], () => {
+      (one, two) = (Setup { room: "Hall", places: 1 }, Setup { room: "Hall", places: 2 })
+      admin.send(Server.ticks.set(session, eze.family, false))
+      tick(admin, eze.family, [session])
+      _ = admin.send(Server.sessions.update(session, Edit.of(one, two)))
+      admin.post_call(Server.sessions.update(session, Edit.of(two, one)))
+    })
+
+    try_staff_work(ebo, eze.visit, session)
+    for id in [session, ninth] { try_family_work(ebo, eze, id) }
   })
 }
 

@@ -8,7 +8,7 @@ import ./families { Details }
 import ./fixtures { add_family, add_relative, add_visit, february, march, two_pm }
 import ./history
 import ./main { play }
-import ./model { Action, Logged, Person, Prison, Session, TickLog, Visit, positions }
+import ./model { Action, Logged, Person, PlacesLog, Prison, Session, TickLog, Visit, positions }
 import ./outcomes
 import ./overview
 import ./people { invited }
@@ -355,6 +355,17 @@ fn compare_changes(prison: Prison, real: Real) {
     })
 
     expect sent == prison.tick_log.filter(it => it.family == family).reversed()
+  }
+
+  for session, id in real.sessions {
+    entries = real.clients[liaison].send(Server.session_sheet.get(id)).changes
+    expect entries.map(it => PlacesLog {
+      session,
+      from: it.from,
+      to: it.to,
+      who: it.who,
+      hour: hour_of(it.at),
+    }) == prison.places_log.filter(it => it.session == session).reversed()
   }
 }
 

@@ -9,6 +9,7 @@ pub data Session { day: Int, hour: Int, room: Text, places: Int, is_canceled: Bo
 pub type Status = waiting | booked(Int) | made_up(Int) | withdrawn
 pub data Logged { step: Step, who: Text, hour: Int, session: Int?, note: Text }
 pub data TickLog { family: Int, session: Int, is_ticked: Bool, who: Text, hour: Int }
+pub data PlacesLog { session: Int, from: Int, to: Int, who: Text, hour: Int }
 
 pub data Visit {
   family: Int,
@@ -26,6 +27,7 @@ pub data Prison {
   visits: List<Visit> = [],
   ticks: List<(Int, Int)> = [],  // by family and session
   tick_log: List<TickLog> = [],
+  places_log: List<PlacesLog> = [],
 }
 
 pub type Action =
@@ -225,7 +227,14 @@ fn Prison.is_booked(self, visit: Int, has_started: Bool) -> Bool {
 pub fn Prison.apply(edit self, who: Str, action: Action) {
   match action {
     :list(new) => @sessions.push(new)
-    :resize(session, places) => @sessions[session].places = places
+    :resize(session, to) => {
+      from = @sessions[session].places
+      if from != to {
+        @places_log.push(PlacesLog { session, from, to, who, hour: @hour })
+      }
+
+      @sessions[session].places = to
+    }
     :cancel(session) => {
       for visit in @placed(session) { @move(who, visit, :session_canceled, :waiting, "Flood") }
       @sessions[session].is_canceled = true

@@ -38,6 +38,8 @@ pub data Session {
 pub fn Session.is_canceled(self) -> Bool { @why_canceled is not none }
 pub fn Session.has_started(self, now: Moment) -> Bool { @starts_at <= now }
 
+pub data PlacesChange { from: Places, to: Places, at: Moment, user_id: Text }
+
 // A tick that staff set or removed for a family.
 pub data TickChange { is_ticked: Bool, at: Moment, user_id: Text }
 

@@ -29,6 +29,24 @@ fn cancellations_stand(before: State, after: State) -> Bool {
   after.sessions.all_old_rows(before.sessions, was => was.why_canceled is none)
 }
 
+// Each such change adds one entry, each entry is of such a change, and none is ever rewritten.
+fn places_changes_are_true(before: State, after: State, tx: Tx) -> Bool {
+  each_is_kept = after.sessions.all_changes(before.sessions, (id, old_row, new_row) => {
+    old_row is none
+      or old_row?.places == new_row?.places
+      or after.places_changes.count_under(id) == before.places_changes.count_under(id) + 1
+  })
+
+  each_is_kept
+    and after.places_changes.all_changes(before.places_changes, (key, old_row, new_row) => {
+      from = before.sessions.get(key.0)?.places else return false
+      to = after.sessions.get(key.0)?.places else return false
+      from != to
+        and old_row is none
+        and new_row == PlacesChange { from, to, at: tx.now, user_id: tx.user_id }
+    })
+}
+
 fn acts_for(before: State, tx: Tx, family_id: Str) -> Bool {
   is_by_staff(tx) or before.relatives.has((family_id, tx.user_id))
 }

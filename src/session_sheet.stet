@@ -2,6 +2,7 @@
 import calls { Seen }
 import server/backend { Now, ServerZone, Tx, User }
 import ./access
+import ./account
 import ./chances
 import ./history
 import ./prison_time { PrisonTime }
@@ -14,6 +15,8 @@ import ./summaries { Summary }
 // Whoever cancels a session should know whose visits that cancels.
 pub data Roll { key session_id: Text, visit_ids: List<Text> }
 
+pub data PlacesEntry { key id: Text, from: Int, to: Int, at: Moment, who: Text }
+
 pub data Sheet {
   listing: Listing,
   roll: Roll,
@@ -21,6 +24,7 @@ pub data Sheet {
   line: List<Summary>,  // Those who need a place here, in turn.
   why_canceled: Text?,
   turned_away: List<Summary>,  // Those who had a place when it was canceled.
+  changes: List<PlacesEntry>,  // The newest is first.
 }
 
 export query get(user: User, db: State, now: Now, here: ServerZone, id: Text) -> Sheet {
@@ -34,7 +38,19 @@ export query get(user: User, db: State, now: Now, here: ServerZone, id: Text) ->
     line: line.map(waiting => summaries.summary(db, user, waiting.visit_id, clock)),
     why_canceled: db.session(id).why_canceled,
     turned_away: summaries.all_of(db, user, turned_away(db, user, id), clock),
+    changes: changes(db, id),
   }
+}
+
+fn changes(db: State, session_id: Str) -> List<PlacesEntry> {
+  rows = db.places_changes.all().under(session_id).reversed().to_list()
+  rows.map(((key, change)) => PlacesEntry {
+    id: key.1,
+    from: change.from,
+    to: change.to,
+    at: change.at,
+    who: account.name_of(db, change.user_id),
+  })
 }
 
 fn turned_away(db: State, user: User, session_id: Str) -> List<Text> {

@@ -118,3 +118,24 @@ test "after a session, staff say who had their visit" with test_tabs {
     expect tab.texts(css(".who")) == ["Reyes family"]
   })
 }
+
+test "staff see each change to a session's places, newest first" with test_tabs {
+  play(() => {
+    (admin, (lee, _)) = (signed_in("admin"), invited("lee", :liaison))
+    (fourth, fifth) = (add_session(admin, 4), add_session(admin, 5))
+    office = lee.open_tab("/sessions/{fourth}")
+    for (field, typed) in [("Places", "2"), ("Places", "1"), ("Room", "Chapel")] {
+      wait(10m)
+      office.click("Edit")
+      office.type(field, typed)
+      office.click("Save")
+    }
+
+    tab = admin.open_tab("/sessions/{fourth}")
+    expect tab.texts(css(".timeline strong"))
+      == ["Lowered from 2 to 1 place", "Raised from 1 to 2 places"]
+    expect tab.texts(css(".timeline small"))
+      == ["Mar 1, 2027, 9:20 AM · lee", "Mar 1, 2027, 9:10 AM · lee"]
+    expect admin.open_tab("/sessions/{fifth}").count(css(".timeline")) == 0
+  })
+}

@@ -6,7 +6,7 @@ import zone { LocalTime }
 import server/backend { Now, ServerZone, Staff, Tx, User }
 import ./access
 import ./prison_time { PrisonTime }
-import ./records { Name, Places, Session }
+import ./records { Name, Places, PlacesChange, Session }
 import ./slots { Slot }
 import ./state { State }
 
@@ -85,7 +85,13 @@ fn check_is_soon(session: Session, clock: PrisonTime) {
 // What can be changed about a session once families may have ticked it.
 pub data Setup { room: Name, places: Places }
 
-export mutation update(user: User, edit db: State, id: Text, change: Edit<Setup>) -> Setup {
+export mutation update(
+  user: User,
+  edit db: State,
+  edit tx: Tx,
+  id: Text,
+  change: Edit<Setup>,
+) -> Setup {
   access.check_staff(user)
   saved = db.session(id)
   setup = change.over(Setup { room: saved.room, places: saved.places })
@@ -98,6 +104,13 @@ export mutation update(user: User, edit db: State, id: Text, change: Edit<Setup>
 
   check_room_is_free(db, id, session)
   db.sessions.put(id, session)
+
+  // Staff could go round a turn by adding a place and then removing it.
+  if session.places != saved.places {
+    entry = PlacesChange { from: saved.places, to: session.places, at: tx.now, user_id: user.id }
+    db.places_changes.insert((id, tx.new_id()), entry)
+  }
+
   setup
 }
 

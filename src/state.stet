@@ -10,7 +10,7 @@ import server/private_rows { Private }
 import server/saved_state { Tx }
 import server/store
 import ./news { Letter }
-import ./records { Event, Family, Name, Session, Status, Step, TickChange, Visit }
+import ./records { Event, Family, Name, PlacesChange, Session, Status, Step, TickChange, Visit }
 import ./roles { Role }
 
 // The owner of each private row is the id of the family that it's about.
@@ -19,6 +19,9 @@ pub type State {
   pub families: store.Table<Text, Private<Family>, store.InMemory, FamilyIndexes> = store.Table(),
   pub visits: store.Table<Text, Private<Visit>, store.InMemory, VisitIndexes> = store.Table(),
   pub sessions: store.Table<Text, Session, store.InMemory, SessionIndexes> = store.Table(),
+
+  // Each change to a session's places, by session and id. It's only for staff to see.
+  pub places_changes: store.Table<(Text, Text), PlacesChange> = store.Table(),
 
   // When each relative was added, by family and user.
   pub relatives: store.Table<(Text, Text), Moment, store.InMemory, RelativeIndexes> = store.Table(),
@@ -62,6 +65,7 @@ pub State is saved_state.Stored {
       families: _,
       visits: _,
       sessions: _,
+      places_changes: _,
       relatives: _,
       ticks: _,
       tick_changes: _,
@@ -86,6 +90,12 @@ pub State is saved_state.Stored {
 
     canceled = tx.keeps_rule("a canceled session never changes", cancellations_stand(before, after))
     proved require canceled
+
+    places_changes = tx.keeps_rule(
+      "each change of places is on record",
+      places_changes_are_true(before, after, tx),
+    )
+    proved require places_changes
 
     ticks =
       tx.keeps_rule("only a family or staff change its ticks", ticks_are_own(before, after, tx))

@@ -113,12 +113,43 @@ test "only staff choose relatives" {
   expect not is_allowed(:relative, "bo", db => db.relatives.put(("reyes", "bo"), Moment.epoch()))
 }
 
+// A true entry for ana's adding a second place.
+const raised = PlacesChange { from: 1, to: 2, at: march(2).start_of_day(), user_id: "ana" }
+
+fn raise_with(edit db: State, entries: [PlacesChange], session_id: Str = "open") {
+  db.sessions.put("open", session_on(6, places: 2))
+  for i, change in entries { db.places_changes.insert((session_id, "{i}"), change) }
+}
+
+test "a change of places adds one true entry, and nothing else changes those" {
+  wrong: List<List<PlacesChange>> = [
+    [],
+    [raised, raised],
+    [PlacesChange { ..raised, from: 3 }],
+    [PlacesChange { ..raised, to: 3 }],
+    [PlacesChange { ..raised, user_id: "lee" }],
+    [PlacesChange { ..raised, at: raised.at - 1ms }],
+  ]
+  for entries in wrong {
+    expect not is_allowed(:staff, db => raise_with(edit db, entries))
+  }
+
+  expect not is_allowed(:staff, db => raise_with(edit db, [raised], "later"))
+
+  var before = sample_state()
+  key = (Text("open"), Text("0"))
+  idle = PlacesChange { ..raised, to: 1 }
+  expect not is_allowed(:admin, db => db.places_changes.put(key, idle))
+  before.places_changes.insert(key, raised)
+  expect not is_allowed_on(before, :admin, db => db.places_changes.put(key, idle))
+  expect not is_allowed_on(before, :admin, db => db.places_changes.remove(key))
+}
+
 test "only staff change a session, and never its time" {
-  expect is_allowed(:staff, db => db.sessions.put(each("open", "new"), session_on(6, places: 2)))
-  expect not is_allowed(
-    :relative,
-    db => db.sessions.put(each("open", "new"), session_on(6, places: 2)),
-  )
+  expect is_allowed(:staff, db => db.sessions.put("new", session_on(6, places: 2)))
+  expect is_allowed(:staff, db => raise_with(edit db, [raised]))
+  expect not is_allowed(:relative, db => db.sessions.put("new", session_on(6, places: 2)))
+  expect not is_allowed(:relative, db => raise_with(edit db, [raised]))
   expect not is_allowed(:admin, db => db.sessions.put("open", session_on(7)))
   expect not is_allowed(:admin, db => db.sessions.remove("open"))
 }
@@ -385,7 +416,7 @@ test "no session has more families than places, and a canceled one has none" {
   shrunk.sessions.put("past", session_on(1, places: 1))
   for after in [crowded, shrunk] { expect not places_suffice(full, after) }
 
-  canceled = Session { ..session_on(1), why_canceled: "Flood" }
+  canceled = Session { ..session_on(1, places: 2), why_canceled: "Flood" }
   expect not is_allowed(:admin, db => db.sessions.put("past", canceled))
 }
 

@@ -4,7 +4,7 @@ import ../../src/account
 import ../../src/session_sheet { Sheet }
 import ../../src/summaries { Summary }
 import ./layout { Shell }
-import ./parts { ReasonButton }
+import ./parts { Change, ReasonButton }
 import ./place_dialog { PlaceButton }
 import ./queue_screen { WaitingRow }
 import ./session_forms { EditSessionDialog }
@@ -51,6 +51,21 @@ view SessionScreen(id: Text) at "/sessions/{id}" in Shell {
               <PlaceButton visit={visit} preferred={id} is_next={index == 0}/>
             }
           </WaitingRow>
+        }
+      </ol>
+    </section>
+  }
+  if not @sheet.changes.is_empty() {
+    <section class="screen-only">
+      <h2>"Changes to its places"</h2>
+      <ol class="timeline">
+        for entry in @sheet.changes {
+          verb = if entry.to > entry.from { "Raised" } else { "Lowered" }
+          <Change
+            what="{verb} from {entry.from} to {words.places(entry.to)}"
+            at={entry.at}
+            who={entry.who}
+          />
         }
       </ol>
     </section>
