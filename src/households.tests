@@ -136,3 +136,16 @@ test "a household is still warned that its place is off once the other has that 
     expect adams.summary(admin).called_off?.slot.id == rooms[0]
   })
 }
+
+test "the family's form says why a prison number is refused" with test_tabs {
+  play(() => {
+    admin = signed_in("admin")
+    hall = add_session(admin, 4, places: 2)
+    (_, cole) = (add_booked(admin, "Adams", hall), add_booked(admin, "Cole", hall))
+    office = admin.open_tab("/families/{cole.family}")
+    office.click("Edit details")
+    office.type("Prison number", "Adams1")
+    office.click("Save")
+    expect office.has_text(css("dialog"), "Take one of the places back first.")
+  })
+}

@@ -1,5 +1,5 @@
 import random
-import test_tabs { open_tab }
+import test_tabs { css, open_tab }
 import server/scenarios { TestClient, anonymous, checkpoint }
 import ./account { mailed_code, signed_in }
 import ./fixtures { accept_invitation, add_family, add_relative }
@@ -86,6 +86,18 @@ test "a relative can't be given a staff role until they're removed from their fa
     admin.send(Server.relatives.remove(adams, ann_id))
     admin.send(Server.people.set_role(ann_id, :liaison))
     expect ann.send(Server.account.me()).is_liaison
+  })
+}
+
+test "the list of people says why a relative can't be made a liaison" with scenarios, test_tabs {
+  play(() => {
+    admin = signed_in("admin")
+    _ = add_relative(admin, add_family(admin, "Adams"), "ann")
+    office = admin.open_tab("/people")
+    office.click("Change ann@example.com")
+    office.click("Make liaison")
+    office.click("Change role")
+    expect office.has_text(css("body"), still_in_a_family)
   })
 }
 
