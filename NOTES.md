@@ -6,6 +6,7 @@ The brief leaves these open. Each says what the app does today.
 1. **Do two households of one prisoner need two places at a session?** For someone else's turn they count as two families, though only one of them could come. So a liaison may be asked for a reason when a place would have been left.
 2. **How far may someone who is already both staff and a relative be demoted?** To any lower role, so a liaison can be made plain staff and stay in their family. They can't be promoted.
 3. **Should staff be able to cross off a family that they've phoned?** They can't. A refused mail is only tried again with that relative's next news, so the family stays on the list until then, or until the relative is removed or disabled.
+4. **Should a change of prison number be kept too?** It isn't. A liaison who changes a household's number, gives it a place and changes the number back goes ahead of the prisoner's other household with no reason or trace.
 
 ## Who may see and do what
 | Person | Sees | Does |

@@ -2,11 +2,11 @@
 
 A record of the family visits that a prison has canceled, which offers replacements first to the families with the fewest chances left.
 
-- **Staff** record a closure for all the families that it hit, list spare sessions, and confirm that replacements took place.
+- **Staff** record a closure for all the families that it hit, list spare sessions, and confirm that replacements took place. They're shown which sessions a closure may stop, and whom to phone when mail can't be sent.
 - **Relatives** see what they're owed, tick the sessions that they can travel to, and are emailed when a visit is booked or called off.
-- **The liaison** works down the queue. Each place that could be given says whom it would pass over, and whose last chance it would take. Going out of turn takes a reason.
+- **The liaison** works down the queue. Each place that could be given says whom it would pass over, and whose last chance it would take. Going out of turn takes a reason, and a prisoner is only given one place at a time, whichever household visits.
 
-NOTES.md has the rules, and the questions that the brief left open.
+NOTES.md has the rules, and the questions that are still open.
 
 ## Limits
 - **A session has no length,** so only sessions that start together clash. One room can be listed for 14:00 and 14:15, and one family or prisoner booked for both, with no warning.
@@ -54,11 +54,11 @@ A server that refused everything would keep those rules too. Apart from giving a
 
 ## What's only tested
 
-Everything else, including all that the page shows, the searchable record, the limits on dates, time zones, accounts and email.
+Everything else, including all that the page shows, the searchable record, a closure's sessions, whom to phone, how the changes to ticks and places are listed, the limits on dates, time zones, accounts and email.
 
 - src/long_runs.tests takes random runs of up to 300 steps by relatives, staff and a liaison, while days pass and the server is killed. The server has to accept, refuse and show just what the plain model in src/model.tests does.
 - src/state.tests breaks each of the store's rules on purpose, since a rule that allowed too much would be proved too.
-- src/places.tests and src/races.tests have people act at once, as when liaisons race for a last place. Each race is only tried in some of its possible orders.
+- src/places.tests, src/households.tests and src/races.tests have people act at once, as when liaisons race for a last place. Each race is only tried in some of its possible orders.
 - src/people.tests takes random steps on an account, which must never have both a staff role and a family. It's proved that one function sets every role but a first admin's, and its check is only tested.
 - src/news.tests takes random steps while the mail relay fails, and expects each relative to get all their news in order.
 - The rest cover out-of-date screens, lost replies, crashes, and each role calling what it shouldn't.
@@ -67,7 +67,7 @@ Everything else, including all that the page shows, the searchable record, the l
 
 Start with src/records.stet and src/state.stet for the data, src/rules.stet and src/access.stet for the rules, and src/ranking.stet for who comes first. src/queue_spec.stet says what the claims mean by a chance and a turn. The screens are in site/src/.
 
-The page uses Stet's look, data tables, dialogs, tabs, menus, toasts and MultiSelect. The queue and a session's families are plain lists and not extra/data_table, since the queue's order is the rule and mustn't be sorted away, and a session has only a few families.
+The page uses Stet's look, data tables, dialogs, tabs, menus, toasts and MultiSelect. The queue and a session's families are plain lists and not extra/data_table, since the queue's order is the rule and mustn't be sorted away, and a session has only a few families. Nor are the changes to ticks and places, which are timelines like a visit's history.
 
 ## Putting it online
 Stet's pages are experimental, and `stet doc KNOWN.pages` lists their known bugs.
