@@ -4,7 +4,7 @@ import server/backend { Now, Tx, User }
 import ./access
 import ./chances { Obstacle }
 import ./history
-import ./queue_spec { can_be_given, is_in_turn, is_open_to }
+import ./queue_spec { can_be_given, is_as_listed, is_in_turn, is_open_to }
 import ./ranking { Opening, Waiting }
 import ./records { Note }
 import ./roles { Role }
@@ -154,7 +154,10 @@ fn excuse(db: State, user: User, visit_id: Str, session_id: Str, now: Moment, re
   visit = queue[turn]
   opening =
     visit.openings.first_where(it => it.session_id == session_id) else panic("it has no obstacle")
-  first_id = ranking.passed_over(queue[..turn], visit, opening).first() else return ""
+  prove is_as_listed(db, opening) and opening.free_places > 0
+  passed_over = ranking.passed_over(queue[..turn], visit, opening)
+  prove passed_over.is_empty() == is_in_turn(db, queue, visit_id, session_id)
+  first_id = passed_over.first() else return ""
   if reason.is_blank() {
     first = access.family(db, user, first_id).name
     fail calls.invalid("The {first} family comes first for this place. Give a reason to go ahead.")
