@@ -3,17 +3,15 @@
 ## Open questions
 The brief leaves these open. Each says what the app does today.
 
-1. **Do two households of one prisoner need two places at a session?** For someone else's turn they count as two families, though only one of them could come. So a liaison may be asked for a reason when a place would have been left.
-2. **How far may someone who is already both staff and a relative be demoted?** To any lower role, so a liaison can be made plain staff and stay in their family. They can't be promoted.
-3. **Should staff be able to cross off a family that they've phoned?** They can't. A refused mail is only tried again with that relative's next news, so the family stays on the list until then, or until the relative is removed or disabled.
-4. **Should a change of prison number be kept too?** It isn't. A liaison who changes a household's number, gives it a place and changes the number back goes ahead of the prisoner's other household with no reason or trace.
+1. **Does a change of room stop a plan?** Yes, if the plan has a place at that session, since the room is part of the place that was shown. The liaison is offered the same plan with the new room.
+2. **Is retyping a prison number in another case a change?** Yes. B1 to b1 is kept and listed, though it's the same prisoner.
 
 ## Who may see and do what
 | Person | Sees | Does |
 |-|-|-|
 | Relative | Their own family's details and visits, and the spare sessions | Ticks the sessions that they can travel to, and gives back a place |
-| Staff | Every family, visit and session, and the queue | Adds families, invites relatives, records canceled visits, lists and cancels sessions, ticks for a family that phones, and records whether a replacement took place |
-| Liaison | The same | Also gives places and takes them back, and withdraws and reopens visits |
+| Staff | Every family, visit and session, the queue and its plan | Adds families, invites relatives, records canceled visits, lists and cancels sessions, ticks for a family that phones, marks a family as phoned, and records whether a replacement took place |
+| Liaison | The same | Also gives places, singly or as a plan, takes them back, and withdraws and reopens visits |
 | Admin | The same | Also invites staff and gives out roles |
 
 ## Rules that must always hold
@@ -30,15 +28,19 @@ The brief leaves these open. Each says what the app does today.
 11. Each step that a visit takes adds one entry to its history, which names that step, the person, the time and the session. The history is never rewritten.
 12. A family is never owed two visits for the same day, so that two people can't record one closure twice. A visit that was made up counts, and one that was withdrawn doesn't.
 13. A place can't be given back or taken back once its session has started. A family that gives one back loses its tick for that session too.
-14. A place that's out of turn needs a reason, and one that's in turn doesn't.
-15. Relatives are never told which member of staff took a step, or why a place was given out of turn.
+14. A place that's out of turn needs a reason, and one that's in turn doesn't. A plan's places count as in turn.
+15. Relatives are never told which member of staff took a step, why a place was given out of turn, or that it came from a plan and with what extra wait. They never see a plan.
 16. The day, time and room that a family is shown are those of its session.
-17. Each tick that staff set or remove for a family, and each change to a session's places, is kept with who, when and what changed. Those entries are never rewritten, and never sent to relatives.
+17. Each tick that staff set or remove for a family, each change to a session's places, and each change of prison number is kept with who, when and what changed. Those entries are never rewritten, and never sent to relatives.
 18. A prisoner is never given two places for the same time, in one room or two, even if two liaisons act at once. Nor can a change of prison number double-book a time that's still to come. Double bookings that were saved before this rule stay, and can be undone as usual.
-19. Nobody in a family is given a staff role, by a change of role or by an invitation, and staff aren't added to a family. Those who were both before this rule stay, and can be demoted.
+19. Nobody in a family is given a staff role, by a change of role or by an invitation, and staff aren't added to a family. Those who were both before this rule stay, and can be demoted to any lower role.
+20. A plan is given exactly as shown or not at all, even if two people act at once or the server stops. It moves no booking, and looking at one saves nothing.
+21. A plan never makes a visit miss its deadline for the sake of one behind it in the queue, apart from the limit about households that README.md gives.
+22. A plan never overfills a session, or gives a prisoner two places for the same time.
 
 ## Other rules that a user would notice
 - The oldest cancellation is the visit that should have happened first, whenever staff typed it in. If that ties too, the one that was recorded first wins. Within one closure, that's the order in which staff picked the families.
+- The queue names each day that a family can come on once, though each session that day is a chance.
 - A visit with no chances comes first, even if it's past its deadline or its family has ticked nothing.
 - A visit can be made up after its deadline. Such a session isn't a chance, and the visit is marked as late. One that's canceled in advance can be made up before its original day.
 - Each of a family's visits is ranked by its own deadline, and needs a session of its own.
@@ -46,9 +48,9 @@ The brief leaves these open. Each says what the app does today.
 - A session has no length, so only sessions that start together clash.
 - A chance is a session that the family has ticked, on or before the deadline, that hasn't started, isn't canceled or full, and at whose time the family's prisoner has no place yet, in any room and with any household.
 - Families visit the same prisoner if their prison numbers match, apart from case and spaces at either end. While one of them has a place, the others see every session at that time as "Full for now".
-- A place is out of turn if it wouldn't leave one for each family ahead that needs that session, or if another household of its prisoner is ahead and needs any session at that time. A family only needs a session after its deadline if it has no chance before it.
+- A place is out of turn if it wouldn't leave one for each family ahead that needs that session, or if another household of its prisoner is ahead and needs any session at that time. A family only needs a session after its deadline if it has no chance before it. Two households of one prisoner count as two families for someone else's turn, though only one of them could come.
 - A turn goes by the ticks and places as they are at that moment. Taking the last chance of a family that comes later gets a warning, and needs no reason.
-- Staff see the ticks that staff changed on the family's screen, and the changes of places on the session's, newest first. That includes the tick that goes when staff give a place back for a family. A relative's own ticks aren't listed, and nor is a save that changed nothing.
+- Staff see the ticks that staff changed and the changes of prison number on the family's screen, and the changes of places on the session's, newest first. That includes the tick that goes when staff give a place back for a family. A relative's own ticks aren't listed, and nor is a save that changed nothing.
 - Recording a closure cancels no session, since it may affect just one wing. The form lists that day's sessions that haven't started or been canceled, with how many families are booked at each. After saving, staff get a link to each, and are told to cancel any that won't run.
 - A visit is past its deadline from the day after it, by the prison's clock.
 - Nobody joins by themselves. Staff invite each relative to a family, and one person may be in several.
@@ -59,7 +61,20 @@ The brief leaves these open. Each says what the app does today.
 - A visit warns that its replacement is off until its next step, unless the family has another place at that time.
 - Relatives who have accepted their invitation are emailed when a visit is recorded, booked, called off, owed again or withdrawn. The mail has no names or dates. Nobody is emailed about a new session or a change of room.
 - Each relative's mail is sent in the order that things happened. A mail that's refused, or can't be sent for three days, is tried again when they next have news, and goes first.
-- Above the queue, staff are told to phone each family that has a mail still unsent after an hour, including one that was refused, until it's sent. Relatives who are removed or disabled don't count, and nor do those who haven't accepted, since no mail is due to them. Unsent mail from before this rule has no time, and counts as late.
+- Above the queue, staff are told to phone each family that has a mail still unsent after an hour, including one that was refused, until it's sent or they mark the family as phoned. It then stays off the list until a mail that was queued after that is an hour late, and its mail is still tried. Relatives who are removed or disabled don't count, and nor do those who haven't accepted, since no mail is due to them. Unsent mail from before this rule has no time, and counts as late.
 - A session can't be canceled once a visit has been confirmed at it, and a room can't be listed twice for one time.
 - A visit's dates have to be within five years of today, and its deadline can't come before it.
 - A session can be listed up to 300 days ahead.
+
+### The plan
+- A plan proposes places for all waiting visits, by the queue and the chances as they stand. Visits *fit* if some arrangement gives each a session that it's allowed and that's open to its family, with none overfilled, and each prisoner in one place at a time. Each step goes in queue order, and a visit joins if it fits with all that have joined.
+  1. Visits with no chances join, allowed any session. Each one's day is found as step 4 would if only these had joined. From then on, it's allowed no session more than the *extra wait* after that day.
+  2. Visits with chances join, allowed only their chances.
+  3. Those still out join, allowed late sessions too.
+  4. Each that joined is fixed at the soonest session with which all still fit. Of sessions that start together, the first listed wins.
+- The user chooses the extra wait, from 0 to 300 whole days. It starts at 14.
+- Staff see every waiting visit in queue order, with its day, time, room and any days late, or else why it has no place: no upcoming session is ticked, or there's no room. Totals give the visits in time, late and without a place, and the days late in all.
+- A plan is only given whole, and only while the steps yield just the places that were shown. Other changes, such as to the order of the queue, don't stop it. One with no places can't be given.
+- A plan stays on screen as it was. If anything in it has changed, staff are told, and offered the new one.
+- Each of a plan's places gets one history entry and the usual mail, and is then an ordinary booking. Staff see in that entry that it came from a plan, and the extra wait.
+- With 2,000 visits, 100 sessions of 10 places and 10 ticks a family, looking and giving each take five seconds at most.
