@@ -52,6 +52,23 @@ test "the queue goes by chances and then by age, and is counted again as days pa
   })
 }
 
+test "the queue names each day once, and its way to a family's ticks is a button" with test_tabs {
+  play(() => {
+    admin = signed_in("admin")
+    sixth = [add_session(admin, 6), add_session(admin, 6, room: "Chapel")]
+    _ = add_owed(
+      admin,
+      "Novak",
+      sixth[..] + [add_session(admin, 9), add_session(admin, 6, hour: 10)],
+    )
+
+    tab = invited("olu", :staff).0.open_tab("/queue")
+    expect tab.texts(css(".chances")) == ["4 chances"]
+    expect tab.texts(css(".prospect")) == ["Can come on Mar 6 or Mar 9"]
+    expect tab.attribute("See their ticks", "class") == "button"
+  })
+}
+
 test "the suggested place spares another family's last chance" with test_tabs {
   play(() => {
     admin = signed_in("admin")

@@ -43,7 +43,7 @@ view QueueScreen(closure: Date? = none) at "/queue" in Shell {
           if @me.is_liaison and can_be_placed(visit) {
             <PlaceButton visit={visit} is_next={@next == index}/>
           } else {
-            <a class="button ghost" href="/families/{visit.family_id}">"See their ticks"</a>
+            <a class="button" href="/families/{visit.family_id}">"See their ticks"</a>
           }
         </WaitingRow>
       }

@@ -9,8 +9,9 @@ pub fn weekday(date: Date) -> Text { locale.weekday_name(date.weekday(), short: 
 
 pub fn day(date: Date) -> Text { "{weekday(date)}, {locale.date(date, :month_and_day)}" }
 
+// Names each day once, however many sessions it has.
 pub fn any_of(dates: [Date]) -> Text {
-  locale.list(dates.map(date => locale.date(date, :month_and_day)), :disjunction)
+  locale.list(Set.of(dates).map(date => locale.date(date, :month_and_day)), :disjunction)
 }
 
 pub fn when(slot: Slot) -> Text { "{day(slot.date)} at {locale.time(slot.start)}" }
