@@ -25,6 +25,8 @@ label[for] { margin-block-end: .35rem }
 .notice { padding: .8rem 1rem; border: 1px solid var(--warning); border-radius: var(--radius); background: var(--warning-soft); overflow-wrap: anywhere }
 .notice > p { margin: 0; font-weight: 600 }
 .notice > ul { margin: .4rem 0 0; padding-inline-start: 1.25rem }
+.to-phone > ul { padding: 0 }
+.to-phone button { background: var(--card) }
 
 /* A line of facts, each with its icon */
 .facts { display: flex; flex-wrap: wrap; gap: .25rem 1.25rem }

@@ -7,6 +7,7 @@ import server/backend { Now, Staff, Tx, User }
 import server/jobs
 import server/mail
 import server/members
+import ./access
 import ./families { ListedFamily }
 import ./mail_settings
 import ./records { Step }
@@ -67,17 +68,27 @@ fn cross_off(edit db: State, edit tx: Tx, relative_id: Text, sent: Text?) {
   }
 }
 
-// The families whose mail is still unsent after an hour. The one that has waited longest is first.
+// The families whose mail is still unsent after an hour, unless they've been phoned since it was
+// queued. The one that has waited longest is first.
 export query to_phone(staff: Staff, now: Now) -> List<ListedFamily> {
   db = database.state()
   late = db.outbox.all()
     .to_list()
     .filter(
-      ((key, letter)) => now - letter.queued_at >= 1h and recipient(db, key.0, letter) is not none
+      ((key, letter)) => now - letter.queued_at >= 1h
+        and key.1 > (db.phoned.get(letter.family_id) else "")
+        and recipient(db, key.0, letter) is not none
     )
 
   ids = Set.of(late.sorted_by(row => row.1.queued_at).map(row => row.1.family_id)).keys()
   ids.map(id => ListedFamily { id, family: families.details(db, User.of_staff(staff), id) })
+}
+
+// Their letters stay in the outbox, and are still tried.
+export mutation mark_phoned(user: User, edit db: State, edit tx: Tx, family_id: Text) {
+  access.check_staff(user)
+  _ = access.family(db, user, family_id)
+  db.phoned.put(family_id, tx.new_id())
 }
 
 // Releases from before the outbox put each letter in its job. Nothing adds to this queue now.

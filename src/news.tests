@@ -9,7 +9,7 @@ import ./families { Details }
 import ./fixtures { Owed, add_family, add_owed, add_relative, add_session, add_visit, tick }
 import ./main { play }
 import ./outcomes
-import ./people
+import ./people { invited }
 import ./places
 import ./relatives
 import ./session_sheet { cancel_session }
@@ -195,11 +195,11 @@ test "staff are told to phone a family from an hour after its mail was due, unti
     wait(1m)
     expect names_to_phone(admin) == ["Adams"]
     wait(5m)
-    expect office.texts(css(".to-phone li")) == ["Adams family (A1234BC) · 555 0101"]
+    expect office.texts(css(".to-phone li > span")) == ["Adams family (A1234BC) · 555 0101"]
 
     kill()
     scenarios.start([])
-    expect admin.open_tab("/queue").texts(css(".to-phone li"))
+    expect admin.open_tab("/queue").texts(css(".to-phone li > span"))
       == ["Adams family (A1234BC) · 555 0101"]
 
     since = checkpoint()
@@ -223,7 +223,7 @@ test "a family whose mail was refused is to be phoned, unless that relative has 
     wait(1m)
     set_peer("smtp", :ok, optional: true)
     wait(1h)
-    expect admin.open_tab("/queue").texts(css(".to-phone li")) == [
+    expect admin.open_tab("/queue").texts(css(".to-phone li > span")) == [
       "Baker family (Baker1) · No phone number is listed",
       "Adams family (Adams1) · No phone number is listed",
     ]
@@ -256,5 +256,59 @@ test "nobody is to be phoned for a relative who hasn't accepted, since no mail i
     _ = (add_visit(admin, adams), add_visit(admin, baker))
     wait(2h)
     expect names_to_phone(admin) == ["Adams"]
+  })
+}
+
+test "a family that's been phoned is off the list until a later mail is an hour late"
+    with scenarios, test_tabs {
+  play(() => {
+    (admin, (olu, _)) = (signed_in("admin"), invited("olu", :staff))
+    (adams, baker) = (add_family(admin, "Adams"), add_family(admin, "Baker"))
+    (ann, _) = (add_relative(admin, adams, "ann"), add_relative(admin, baker, "bea"))
+    wait(10m)
+
+    set_peer("smtp", :status(550))
+    _ = (add_visit(admin, adams), add_visit(admin, baker))
+    wait(65m)  // It's 10:15.
+    expect ann.send(Server.news.mark_phoned(adams)) fails e and e.kind is :forbidden
+    office = olu.open_tab("/queue")
+    office.click("Mark Adams as phoned")
+    expect office.texts(css(".to-phone a")) == ["Baker family"]
+    office.close()
+
+    kill()
+    scenarios.start([])
+    expect names_to_phone(olu) == ["Baker"]
+
+    wait(45m)
+    since = checkpoint()
+    set_peer("smtp", :down)
+    _ = add_visit(admin, adams, canceled: 2)
+    wait(30m)
+    expect names_to_phone(olu) == ["Baker"]
+    wait(35m)  // It's 12:05.
+    expect names_to_phone(olu) == ["Baker", "Adams"]
+
+    // Both mails are still sent.
+    olu.send(Server.news.mark_phoned(adams))
+    set_peer("smtp", :ok)
+    wait(30m)
+    expect subjects("ann", since) == ["You're owed a visit", "You're owed a visit"]
+  })
+}
+
+test "a call covers the mail from just before it, and not the mail from just after" with scenarios {
+  play(() => {
+    admin = signed_in("admin")
+    (adams, baker) = (add_family(admin, "Adams"), add_family(admin, "Baker"))
+    _ = (add_relative(admin, adams, "ann"), add_relative(admin, baker, "bea"))
+    wait(30s)
+    set_peer("smtp", :down)
+    _ = add_visit(admin, adams)
+    for family in [adams, baker] { admin.send(Server.news.mark_phoned(family)) }
+    _ = add_visit(admin, baker)
+    wait(2h)
+    expect names_to_phone(admin) == ["Baker"]
+    expect admin.send(Server.news.mark_phoned("nobody")) fails e and e.kind is :not_found
   })
 }

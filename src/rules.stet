@@ -16,6 +16,10 @@ fn staff_choose_relatives(before: State, after: State, tx: Tx) -> Bool {
   after.relatives.all_changes(before.relatives, (_, _, _) => is_by_staff(tx))
 }
 
+fn staff_mark_calls(before: State, after: State, tx: Tx) -> Bool {
+  after.phoned.all_changes(before.phoned, (_, _, _) => is_by_staff(tx))
+}
+
 fn sessions_keep_their_time(before: State, after: State, tx: Tx) -> Bool {
   after.sessions.all_changes(before.sessions, (_, old_row, new_row) => {
     now = new_row else return false

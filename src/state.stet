@@ -34,6 +34,10 @@ pub type State {
 
   // The mail that hasn't been sent yet, by relative and id, so that each one's oldest is first.
   pub outbox: store.Table<(Text, Text), Letter> = store.Table(),
+
+  // An id that was made when each family was last marked as phoned, by family. The letters that
+  // were queued after that have greater ids.
+  pub phoned: store.Table<Text, Text> = store.Table(),
 }
 
 pub State is store.Tables
@@ -70,6 +74,7 @@ pub State is saved_state.Stored {
       ticks: _,
       tick_changes: _,
       outbox: _,
+      phoned: _,
     } = after
 
     tx.guard_rule("only staff can set someone else's name", names_are_own(before, after, tx))
@@ -81,6 +86,10 @@ pub State is saved_state.Stored {
     relatives =
       tx.keeps_rule("only staff choose relatives", staff_choose_relatives(before, after, tx))
     proved require relatives
+
+    phoned =
+      tx.keeps_rule("only staff mark a family as phoned", staff_mark_calls(before, after, tx))
+    proved require phoned
 
     sessions = tx.keeps_rule(
       "only staff change a session, and never its time",

@@ -113,6 +113,11 @@ test "only staff choose relatives" {
   expect not is_allowed(:relative, "bo", db => db.relatives.put(("reyes", "bo"), Moment.epoch()))
 }
 
+test "only staff mark a family as phoned" {
+  expect is_allowed(:staff, db => db.phoned.put("reyes", "1"))
+  expect not is_allowed(:relative, db => db.phoned.put("reyes", "1"))
+}
+
 // A true entry for ana's adding a second place.
 const raised = PlacesChange { from: 1, to: 2, at: march(2).start_of_day(), user_id: "ana" }
 

@@ -68,10 +68,19 @@ view PhoneList(listed: List<ListedFamily>) {
     <ul>
       for entry in listed {
         family = entry.family
-        <li>
-          <a href="/families/{entry.id}">"{family.name} family"</a>
-          " ({family.prison_number}) · "
-          if family.phone.is_blank() { "No phone number is listed" } else { <b>{family.phone}</b> }
+        <li class="row">
+          <span>
+            <a href="/families/{entry.id}">"{family.name} family"</a>
+            " ({family.prison_number}) · "
+            if family.phone.is_blank() { "No phone number is listed" } else { <b>{family.phone}</b> }
+          </span>
+          <button
+            class="small end"
+            aria-label="Mark {family.name} as phoned"
+            on.click={await Server.news.mark_phoned(entry.id)}
+          >
+            "Mark as phoned"
+          </button>
         </li>
       }
     </ul>
