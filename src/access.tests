@@ -3,6 +3,7 @@ import server/access_test { Customer }
 import server/scenarios { TestClient, anonymous }
 import server/two_worlds
 import ./account { joined, signed_in }
+import ./families { Details }
 import ./fixtures {
   Owed, add_family, add_owed, add_relative, add_session, add_visit, add_visits, tick,
 }
@@ -118,7 +119,7 @@ test "a relative can't tell a session that's full from one at which another hous
   })
 }
 
-test "a relative can't tell that staff changed their tick or a session's places, and put them back"
+test "a relative can't tell that staff changed a tick, places or a prison number, and put them back"
     with scenarios {
   set_time_limit(5m)
   two_worlds.run(play, worlds => {
@@ -131,6 +132,12 @@ test "a relative can't tell that staff changed their tick or a session's places,
       (one, two) = (Setup { room: "Hall", places: 1 }, Setup { room: "Hall", places: 2 })
       admin.send(Server.ticks.set(session, eze.family, false))
       tick(admin, eze.family, [session])
+      was = eze.summary(admin).family
+      moved = Details { ..was, prison_number: "B2" }
+      for change in [Edit.of(was, moved), Edit.of(moved, was)] {
+        _ = admin.send(Server.families.update(eze.family, change))
+      }
+
       _ = admin.send(Server.sessions.update(session, Edit.of(one, two)))
       admin.post_call(Server.sessions.update(session, Edit.of(two, one)))
     })

@@ -5,7 +5,8 @@ import unicode
 import server/backend { Tx, User }
 import server/private_rows { Private }
 import ./access
-import ./records { Family, Name, Note, Phone, PrisonNumber }
+import ./account
+import ./records { Family, Name, Note, NumberChange, Phone, PrisonNumber }
 import ./state { State }
 
 // What the page may see and set of a family.
@@ -46,9 +47,35 @@ export mutation update(
   change: Edit<Details>,
 ) -> Details {
   access.check_staff(user)
-  family = change.over(details(db, user, id))
+  saved = details(db, user, id)
+  family = change.over(saved)
   save(edit db, user, id, family, tx.now)
+
+  // Staff could go round another household's turn by changing a number and then changing it back.
+  (from, to) = (saved.prison_number, family.prison_number)
+  if from != to {
+    entry = NumberChange { from, to, at: tx.now, user_id: user.id }
+    db.number_changes.insert((id, tx.new_id()), Private(id, entry))
+  }
+
   family
+}
+
+pub data NumberEntry { key id: Text, from: Text, to: Text, at: Moment, who: Text }
+
+// Gives the newest first.
+export query number_changes(user: User, db: State, id: Text) -> List<NumberEntry> {
+  access.check_staff(user)
+  db.number_changes.all().under(id).reversed().to_list().map(((key, stored)) => {
+    change = access.open(db, user, stored) else panic("staff may see every row")
+    NumberEntry {
+      id: key.1,
+      from: change.from,
+      to: change.to,
+      at: change.at,
+      who: account.name_of(db, change.user_id),
+    }
+  })
 }
 
 fn save(edit db: State, user: User, id: Str, entered: Details, now: Moment) {

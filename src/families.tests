@@ -1,7 +1,7 @@
 import test_tabs { css }
-import server/scenarios
+import server/scenarios { wait }
 import ./account { signed_in }
-import ./fixtures { add_family }
+import ./fixtures { add_family, add_relative }
 import ./main { play }
 import ./people { invited }
 
@@ -43,5 +43,28 @@ test "an edit from an old screen doesn't undo someone else's" {
     _ = admin.send(Server.families.update(id, Edit.of(seen, Details { ..seen, phone: "1" })))
     late = Edit.of(seen, Details { ..seen, phone: "2" })
     expect admin.send(Server.families.update(id, late)) fails e and e.code == "changed_elsewhere"
+  })
+}
+
+test "staff see each change of prison number, newest first, and relatives don't" with test_tabs {
+  play(() => {
+    (admin, (lee, _)) = (signed_in("admin"), invited("lee", :liaison))
+    (baker, cole) = (add_family(admin, "Baker", number: "B1"), add_family(admin, "Cole"))
+    bea = add_relative(admin, baker, "bea")
+    office = lee.open_tab("/families/{baker}")
+    for (field, text) in [("Prison number", "B2"), ("Prison number", "B1"), ("Phone", "555 0101")] {
+      wait(10m)
+      office.click("Edit details")
+      office.type(field, text)
+      office.click("Save")
+    }
+
+    tab = invited("olu", :staff).0.open_tab("/families/{baker}")
+    expect tab.is_visible("555 0101")
+    expect tab.texts(css(".timeline strong")) == ["Changed from B2 to B1", "Changed from B1 to B2"]
+    expect tab.texts(css(".timeline small"))
+      == ["Mar 1, 2027, 9:20 AM · lee", "Mar 1, 2027, 9:10 AM · lee"]
+    expect admin.open_tab("/families/{cole}").count(css(".timeline")) == 0
+    expect bea.send(Server.families.number_changes(baker)) fails e and e.kind is :forbidden
   })
 }

@@ -8,7 +8,9 @@ import ./families { Details }
 import ./fixtures { add_family, add_relative, add_visit, february, march, two_pm }
 import ./history
 import ./main { play }
-import ./model { Action, Logged, Person, PlacesLog, Prison, Session, TickLog, Visit, positions }
+import ./model {
+  Action, Logged, NumberLog, Person, PlacesLog, Prison, Session, TickLog, Visit, positions,
+}
 import ./outcomes
 import ./overview
 import ./people { invited }
@@ -355,6 +357,17 @@ fn compare_changes(prison: Prison, real: Real) {
     })
 
     expect sent == prison.tick_log.filter(it => it.family == family).reversed()
+
+    numbers = real.clients[liaison].send(Server.families.number_changes(id))
+      .map(entry => NumberLog {
+        family,
+        from: entry.from[1..].to_int() else -1,
+        to: entry.to[1..].to_int() else -1,
+        who: entry.who,
+        hour: hour_of(entry.at),
+      })
+
+    expect numbers == prison.number_log.filter(it => it.family == family).reversed()
   }
 
   for session, id in real.sessions {

@@ -10,6 +10,7 @@ pub type Status = waiting | booked(Int) | made_up(Int) | withdrawn
 pub data Logged { step: Step, who: Text, hour: Int, session: Int?, note: Text }
 pub data TickLog { family: Int, session: Int, is_ticked: Bool, who: Text, hour: Int }
 pub data PlacesLog { session: Int, from: Int, to: Int, who: Text, hour: Int }
+pub data NumberLog { family: Int, from: Int, to: Int, who: Text, hour: Int }
 
 pub data Visit {
   family: Int,
@@ -28,6 +29,7 @@ pub data Prison {
   ticks: List<(Int, Int)> = [],  // by family and session
   tick_log: List<TickLog> = [],
   places_log: List<PlacesLog> = [],
+  number_log: List<NumberLog> = [],
 }
 
 pub type Action =
@@ -243,7 +245,14 @@ pub fn Prison.apply(edit self, who: Str, action: Action) {
       @people[person].families.retain(it => it != family)
       if is_related { @people[person].families.push(family) }
     }
-    :renumber(family, prisoner) => @prisoners[family] = prisoner
+    :renumber(family, to) => {
+      from = @prisoners[family]
+      if from != to {
+        @number_log.push(NumberLog { family, from, to, who, hour: @hour })
+      }
+
+      @prisoners[family] = to
+    }
     :record(new) => {
       @visits.push(new)
       @move(who, @visits.size - 1, :recorded, :waiting)

@@ -23,6 +23,8 @@ pub data Family {
 // Two families visit the same prisoner if this is the same for both.
 pub fn Family.prisoner_key(self) -> Text { unicode.name_key(@prison_number) }
 
+pub data NumberChange { from: PrisonNumber, to: PrisonNumber, at: Moment, user_id: Text }
+
 pub type Places = Int where 1 <= it <= 500, "Enter from 1 to 500 places."
 
 // A spare session. Its date and start are as the prison's clock shows them.

@@ -12,6 +12,30 @@ fn staff_keep_families(before: State, after: State, tx: Tx) -> Bool {
   after.families.all_changes(before.families, (id, _, row) => is_by_staff(tx) and row?.owner == id)
 }
 
+// Each such change adds one entry, each entry is of such a change, and none is ever rewritten.
+fn number_changes_are_true(before: State, after: State, tx: Tx) -> Bool {
+  each_is_kept = after.families.all_changes(before.families, (id, old_row, _) => {
+    old_row is none
+      or number_of(before, id) == number_of(after, id)
+      or after.number_changes.count_under(id) == before.number_changes.count_under(id) + 1
+  })
+
+  each_is_kept
+    and after.number_changes.all_changes(before.number_changes, (key, old_row, new_row) => {
+      stored = new_row else return false
+      from = number_of(before, key.0) else return false
+      to = number_of(after, key.0) else return false
+      from != to
+        and old_row is none
+        and stored.owner == key.0
+        and inside(stored) == NumberChange { from, to, at: tx.now, user_id: tx.user_id }
+    })
+}
+
+fn number_of(db: State, family_id: Str) -> PrisonNumber? {
+  inside(try db.families.get(family_id)).prison_number
+}
+
 fn staff_choose_relatives(before: State, after: State, tx: Tx) -> Bool {
   after.relatives.all_changes(before.relatives, (_, _, _) => is_by_staff(tx))
 }

@@ -10,7 +10,10 @@ import server/private_rows { Private }
 import server/saved_state { Tx }
 import server/store
 import ./news { Letter }
-import ./records { Event, Family, Name, PlacesChange, Session, Status, Step, TickChange, Visit }
+import ./records {
+  Event, Family, Name, NumberChange, PlacesChange, PrisonNumber, Session, Status, Step, TickChange,
+  Visit,
+}
 import ./roles { Role }
 
 // The owner of each private row is the id of the family that it's about.
@@ -19,6 +22,9 @@ pub type State {
   pub families: store.Table<Text, Private<Family>, store.InMemory, FamilyIndexes> = store.Table(),
   pub visits: store.Table<Text, Private<Visit>, store.InMemory, VisitIndexes> = store.Table(),
   pub sessions: store.Table<Text, Session, store.InMemory, SessionIndexes> = store.Table(),
+
+  // Each change of a family's prison number, by family and id. It's only for staff to see.
+  pub number_changes: store.Table<(Text, Text), Private<NumberChange>> = store.Table(),
 
   // Each change to a session's places, by session and id. It's only for staff to see.
   pub places_changes: store.Table<(Text, Text), PlacesChange> = store.Table(),
@@ -69,6 +75,7 @@ pub State is saved_state.Stored {
       families: _,
       visits: _,
       sessions: _,
+      number_changes: _,
       places_changes: _,
       relatives: _,
       ticks: _,
@@ -82,6 +89,12 @@ pub State is saved_state.Stored {
 
     families = tx.keeps_rule("only staff change a family", staff_keep_families(before, after, tx))
     proved require families
+
+    number_changes = tx.keeps_rule(
+      "each change of prison number is on record",
+      number_changes_are_true(before, after, tx),
+    )
+    proved require number_changes
 
     relatives =
       tx.keeps_rule("only staff choose relatives", staff_choose_relatives(before, after, tx))

@@ -108,6 +108,46 @@ test "only staff change a family, and it stays" {
   expect not is_allowed(:admin, db => db.families.remove("reyes"))
 }
 
+// A true entry for ana's change of the Reyes family's number.
+const renumbered = NumberChange {
+  from: "A1",
+  to: "A2",
+  at: march(2).start_of_day(),
+  user_id: "ana",
+}
+
+fn renumber_with(edit db: State, entries: [NumberChange], owner: Str = "reyes") {
+  db.families.put("reyes", Private("reyes", Family { ..reyes, prison_number: "A2" }))
+  for i, change in entries {
+    db.number_changes.insert(("reyes", "{i}"), Private(owner, change))
+  }
+}
+
+test "a change of prison number adds one true entry, and nothing else changes those" {
+  expect is_allowed(:staff, db => renumber_with(edit db, [renumbered]))
+  wrong: List<List<NumberChange>> = [
+    [],
+    [renumbered, renumbered],
+    [NumberChange { ..renumbered, from: "A3" }],
+    [NumberChange { ..renumbered, to: "A3" }],
+    [NumberChange { ..renumbered, user_id: "lee" }],
+    [NumberChange { ..renumbered, at: renumbered.at - 1ms }],
+  ]
+  for entries in wrong {
+    expect not is_allowed(:staff, db => renumber_with(edit db, entries))
+  }
+
+  expect not is_allowed(:staff, db => renumber_with(edit db, [renumbered], "novak"))
+
+  var before = sample_state()
+  key = (Text("reyes"), Text("0"))
+  idle = Private("reyes", NumberChange { ..renumbered, to: "A1" })
+  expect not is_allowed(:admin, db => db.number_changes.put(key, idle))
+  before.number_changes.insert(key, Private("reyes", renumbered))
+  expect not is_allowed_on(before, :admin, db => db.number_changes.put(key, idle))
+  expect not is_allowed_on(before, :admin, db => db.number_changes.remove(key))
+}
+
 test "only staff choose relatives" {
   expect is_allowed(:staff, db => db.relatives.put(("reyes", "bo"), Moment.epoch()))
   expect not is_allowed(:relative, "bo", db => db.relatives.put(("reyes", "bo"), Moment.epoch()))
@@ -462,6 +502,9 @@ fn two_households(novak_number: Text) -> State {
 }
 
 fn renumber(edit db: State, family_id: Str, prison_number: Text) {
+  from = number_of(db, family_id) else panic("it's in the sample")
+  entry = NumberChange { ..renumbered, from, to: prison_number }
+  db.number_changes.insert((family_id, "0"), Private(family_id, entry))
   db.families.put(family_id, Private(family_id, Family { ..reyes, prison_number }))
 }
 

@@ -16,6 +16,7 @@ view FamilyScreen(id: Text) at "/families/{id}" in Shell {
   live shown = await Server.overview.of_family(id)
   live accounts = await Server.relatives.list(id)
   live changes = await Server.ticks.changes(id)
+  live numbers = await Server.families.number_changes(id)
   live family = @shown.family
   var is_editing = false
 
@@ -52,6 +53,19 @@ view FamilyScreen(id: Text) at "/families/{id}" in Shell {
         for entry in @changes {
           verb = if entry.is_ticked { "Ticked" } else { "Unticked" }
           <Change what="{verb} {words.when_and_where(entry.slot)}" at={entry.at} who={entry.who}/>
+        }
+      </ol>
+    </section>
+  }
+  if not @numbers.is_empty() {
+    <section>
+      <hgroup>
+        <h2>"Changes of prison number"</h2>
+        <p>"Only staff can see these."</p>
+      </hgroup>
+      <ol class="timeline">
+        for entry in @numbers {
+          <Change what="Changed from {entry.from} to {entry.to}" at={entry.at} who={entry.who}/>
         }
       </ol>
     </section>

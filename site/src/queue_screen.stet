@@ -72,7 +72,11 @@ view PhoneList(listed: List<ListedFamily>) {
           <span>
             <a href="/families/{entry.id}">"{family.name} family"</a>
             " ({family.prison_number}) · "
-            if family.phone.is_blank() { "No phone number is listed" } else { <b>{family.phone}</b> }
+            if family.phone.is_blank() {
+              "No phone number is listed"
+            } else {
+              <b>{family.phone}</b>
+            }
           </span>
           <button
             class="small end"
