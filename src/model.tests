@@ -177,6 +177,82 @@ fn Prison.with_place(self, visit: Int, session: Int) -> Prison {
   after
 }
 
+// ## The plan
+
+// A visit that has joined, and the sessions that it's allowed.
+data Joined { visit: Int, allowed: List<Int> }
+
+// Each visit's session, in queue order.
+pub fn Prison.plan(self, extra_wait: Int) -> List<Int?> {
+  queue = @queue()
+  var joined = List<Joined>()
+  for visit in queue.filter(it => @chances(it).is_empty()) {
+    @join(edit joined, visit, @within_limit(visit))
+  }
+
+  days = @fixed(joined).map(it => @sessions[it.allowed[0]].day)
+  for i, day in days { joined[i].allowed.retain(it => @sessions[it].day <= day + extra_wait) }
+
+  for visit in queue.filter(it => not @chances(it).is_empty()) {
+    @join(edit joined, visit, @within_limit(visit).filter(it => @chances(visit).has(it)))
+  }
+
+  for visit in queue {
+    if joined.all(it => it.visit != visit) { @join(edit joined, visit, @within_limit(visit)) }
+  }
+
+  fixed = @fixed(joined.sorted_by(it => queue.find(it.visit) else panic("it's waiting")))
+  queue.map(visit => fixed.first_where(it => it.visit == visit).map(it => it.allowed[0]))
+}
+
+fn Prison.join(self, edit joined: List<Joined>, visit: Int, allowed: List<Int>) {
+  joined.push(Joined { visit, allowed })
+  if not @fit(joined, []) { _ = joined.pop() }
+}
+
+fn Prison.fixed(self, joined: [Joined]) -> List<Joined> {
+  var fixed: List<Joined> = joined
+  for i, joiner in joined {
+    for session in joiner.allowed {
+      fixed[i].allowed = [session]
+      if @fit(fixed, []) { break }
+    }
+  }
+
+  fixed
+}
+
+// Whether the rest fit, once the first few have these sessions.
+fn Prison.fit(self, joined: [Joined], chosen: [Int]) -> Bool {
+  next = joined.get(chosen.size) else return true
+  next.allowed.any(
+    session => chosen.count(it => it == session) < @free(session)
+      and positions(chosen.size).all(
+        i => @prisoner_of(joined[i].visit) != @prisoner_of(next.visit)
+          or @start_of(chosen[i]) != @start_of(session)
+      )
+      and @fit(joined, chosen + [session])
+  )
+}
+
+fn Prison.prisoner_of(self, visit: Int) -> Int { @prisoners[@visits[visit].family] }
+
+// The sessions that the steps may give a visit, by the rule about households in README.md.
+fn Prison.within_limit(self, visit: Int) -> List<Int> {
+  visitors = @queue().filter(it => @prisoner_of(it) == @prisoner_of(visit))
+  @openings(visit).filter(session => {
+    first = visitors.first_where(it => not @at_time_of(session, @needs(it)).is_empty())
+      else visitors.first_where(it => not @at_time_of(session, @openings(it)).is_empty())
+      else panic("this visit has it open")
+    rooms = @at_time_of(session, @openings(first))
+    rooms.has(session) and rooms.all(it => @openings(visit).has(it))
+  })
+}
+
+fn Prison.at_time_of(self, session: Int, sessions: [Int]) -> List<Int> {
+  sessions.filter(it => @start_of(it) == @start_of(session))
+}
+
 // ## Changes
 
 pub fn Prison.allows(self, who: Person, action: Action) -> Bool {
