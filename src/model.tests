@@ -202,7 +202,33 @@ pub fn Prison.plan(self, extra_wait: Int) -> List<Int?> {
   }
 
   fixed = @fixed(joined.sorted_by(it => queue.find(it.visit) else panic("it's waiting")))
-  queue.map(visit => fixed.first_where(it => it.visit == visit).map(it => it.allowed[0]))
+  places = queue.map(visit => fixed.first_where(it => it.visit == visit).map(it => it.allowed[0]))
+
+  // Only the rule about households can leave anything over.
+  if queue.all(it => @within_limit(it) == @openings(it)) { places } else { @with_leftovers(places) }
+}
+
+fn Prison.with_leftovers(self, places: [Int?]) -> List<Int?> {
+  queue = @queue()
+  for turn, visit in queue {
+    var others: List<Int?> = places
+    others[turn] = none
+    soonest = @with_places(others).openings(visit).first() else continue
+    if places[turn] is some(held) and @start_of(held) <= @start_of(soonest) { continue }
+    others[turn] = soonest
+    return @with_leftovers(others)
+  }
+
+  places
+}
+
+pub fn Prison.with_places(self, places: [Int?]) -> Prison {
+  var after = copy self
+  for turn, visit in @queue() {
+    if places[turn] is some(session) { after.visits[visit].status = :booked(session) }
+  }
+
+  after
 }
 
 fn Prison.join(self, edit joined: List<Joined>, visit: Int, allowed: List<Int>) {

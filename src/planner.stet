@@ -28,7 +28,57 @@ pub fn plan(queue: [Waiting], extra_wait: ExtraWait) -> List<Opening?> {
     if not draft.joined.has(turn) { draft.join(turn) }
   }
 
-  draft.fix()
+  with_leftovers(queue, draft.fix())
+}
+
+// The limit in `rooms_by_time` can keep a household from a time that nobody ends up using. So while
+// a visit could have a place that's still open, and has none or a later one, the first such takes
+// it. Where the limit doesn't apply, the steps leave no such visit.
+fn with_leftovers(queue: [Waiting], take fixed: List<Opening?>) -> List<Opening?> {
+  var places = fixed, taken = Taken {}, turn = 0
+  for at, place in places {
+    if place is some(opening) { taken.add(queue[at], opening) }
+  }
+
+  while turn < queue.size {
+    (visit, held) = (queue[turn], copy places[turn])
+    sooner = visit.openings.first_where(
+      it => (held is none or held is some(own) and it.starts_at < own.starts_at)
+        and taken.allows(visit, it)
+    )
+
+    if sooner is some(opening) {
+      taken.add(visit, opening)
+      places[turn] = opening
+      if held is some(left) {
+        taken.remove(visit, left)
+        turn = 0  // Someone ahead may want the place that it has left.
+        continue
+      }
+    }
+
+    turn += 1
+  }
+
+  places
+}
+
+// How many of each session's places a plan has taken, and which of each prisoner's times.
+data Taken { places: Map<Text, Int> = Map(), times: Set<(Text, Moment)> = Set() }
+
+fn Taken.allows(self, visit: Waiting, opening: Opening) -> Bool {
+  (@places.get(opening.session_id) else 0) < opening.free_places
+    and not @times.has((visit.prisoner, opening.starts_at))
+}
+
+fn Taken.add(edit self, visit: Waiting, opening: Opening) {
+  @places.get_or_insert(opening.session_id, 0) += 1
+  @times.add((visit.prisoner, opening.starts_at))
+}
+
+fn Taken.remove(edit self, visit: Waiting, opening: Opening) {
+  @places[opening.session_id] -= 1
+  @times.swap_remove((visit.prisoner, opening.starts_at))
 }
 
 // ## Fitting visits together

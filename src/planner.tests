@@ -100,3 +100,43 @@ test "no visit misses a deadline that it would keep with nobody behind it" (seed
     }
   })
 }
+
+test "no visit is left out while a session is still open to it" (seed: u32) {
+  set_time_limit(2m)
+  for_prisons(seed, false, (prison, extra_wait) => {
+    after = prison.with_places(planned(prison, extra_wait))
+    for visit in after.queue() { expect after.openings(visit).is_empty() }
+  })
+}
+
+// Families 0 and 1 visit one prisoner. Sessions 0 and 1 are on March 4, and 2 and 3 on March 11.
+fn households(ticks: List<(Int, Int)>, dues: [Int] = [20, 20]) -> Prison {
+  Prison {
+    people: [],
+    prisoners: [0, 0, 1],
+    sessions: [(4, "Hall"), (4, "Chapel"), (11, "Hall"), (11, "Chapel")].map(
+      ((day, room)) => Session { day, hour: 14, room, places: 1 }
+    ),
+    visits: positions(dues.size).map(it => Visit { family: it, canceled: 1 + it, due: dues[it] }),
+    ticks,
+  }
+}
+
+test "a household with other rooms than the first gets the times that are left over" {
+  ticks: List<(Int, Int)> = [(0, 0), (0, 2), (1, 1), (1, 3)]
+  expect planned(households(ticks)) == [some(0), some(3)]
+
+  // This is the limit. A third family, which is behind it, gets that place first.
+  expect planned(households(ticks + [(2, 0), (2, 3)], [20, 20, 20])) == [some(0), none, some(3)]
+}
+
+test "a time goes by the household that needs it, and not one ahead for which it's late" {
+  prison = households([(0, 0), (0, 2), (1, 3), (2, 3), (2, 0)], [5, 20, 20])
+  expect planned(prison) == [some(0), some(3), none]
+}
+
+test "a household that has all of the first one's rooms is planned with it" {
+  prison =
+    households([(0, 0), (1, 0), (1, 1), (0, 2), (1, 2), (2, 0), (2, 1), (2, 2)], [20, 20, 20])
+  expect planned(prison) == [some(0), some(2), some(1)]
+}
