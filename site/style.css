@@ -91,6 +91,10 @@ label.tile { cursor: pointer }
 .offers .stack { --gap: .5rem }
 .caution { color: var(--warning); font-size: .9em; font-weight: 500 }
 
+/* A plan */
+.extra-wait { display: flex; flex-flow: row wrap; align-items: start; gap: .5rem 1rem }
+.plan { max-height: 75vh }
+
 /* A visit's history */
 .timeline { padding: 0; list-style: none }
 .timeline > li { position: relative; margin: 0 .4rem; padding: 0 1.4rem 1.1rem; border-inline-start: 2px solid var(--border) }

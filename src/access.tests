@@ -212,6 +212,7 @@ fn set_up_users(name: Str) -> Customer {
       "/_calls/outcomes/* except /_calls/outcomes/give_back",
       "/_calls/news/*",
       "/_calls/places/*",
+      "/_calls/plans/*",
       "/_calls/queue/*",
       "/_calls/visits/*",
       "/_calls/sessions/*",

@@ -10,6 +10,7 @@ import ./outcomes
 import ./overview
 import ./people
 import ./places
+import ./plans
 import ./queue
 import ./register
 import ./relatives
@@ -37,6 +38,7 @@ pub fn add(edit router: backend.Router) {
   overview.add_routes(edit router)
   people.add_routes(edit router)
   places.add_routes(edit router)
+  plans.add_routes(edit router)
   queue.add_routes(edit router)
   register.add_routes(edit router)
   relatives.add_routes(edit router)

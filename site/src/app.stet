@@ -8,6 +8,7 @@ import ./family_screen
 import ./home_screen
 import ./layout { Layout, Porch }
 import ./people_screen
+import ./plan_screen
 import ./queue_screen
 import ./record_screen
 import ./register_screen

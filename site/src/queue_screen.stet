@@ -27,6 +27,7 @@ view QueueScreen(closure: Date? = none) at "/queue" in Shell {
       <h1>"Visits still owed"</h1>
       <p>"Families with the fewest chances left come first. Ties go to the oldest cancellation."</p>
     </hgroup>
+    <a class="button" href="/queue/plan"><Icon name={icons.list_checks}/>"Plan the whole queue"</a>
     <a class="button primary" href="/record">
       <Icon name={icons.calendar_x}/>"Record canceled visits"
     </a>

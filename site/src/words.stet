@@ -18,17 +18,18 @@ pub fn when(slot: Slot) -> Text { "{day(slot.date)} at {locale.time(slot.start)}
 pub fn when_and_where(slot: Slot) -> Text { "{when(slot)}, {slot.room}" }
 
 pub fn chances(count: Int) -> Text { count.with_noun("chance", "chances") }
+pub fn days(count: Int) -> Text { count.with_noun("day", "days") }
 pub fn places(count: Int) -> Text { count.with_noun("place", "places") }
 pub fn visits(count: Int) -> Text { count.with_noun("visit", "visits") }
 
 pub fn time_left(visit: Summary) -> Text {
-  days = visit.days_left.abs().with_noun("day", "days")
+  span = days(visit.days_left.abs())
   if visit.days_left < 0 {
-    "{days} overdue"
+    "{span} overdue"
   } else if visit.days_left == 0 {
     "Due today"
   } else {
-    "{days} left"
+    "{span} left"
   }
 }
 

@@ -1,0 +1,155 @@
+import test_tabs { BrowserTab, css }
+import time { Date }
+import server/scenarios { TestClient, wait }
+import ./account { signed_in }
+import ./fixtures {
+  Owed, add_booked, add_family, add_owed, add_relative, add_session, add_visit, february, tick,
+}
+import ./main { play }
+import ./people { invited }
+import ./queue
+import ./ticks
+import ./visits { Closure }
+
+with scenarios
+
+// Each line in a few words, with its day of March.
+fn planned(staff: TestClient, extra_wait: ExtraWait = 14) -> List<Text> {
+  staff.send(Server.plans.get(extra_wait)).lines.map(line => match line.outcome {
+    :in_time(slot) => "{line.family} {slot.date.day} {slot.room}"
+    :late(slot, days) => "{line.family} {slot.date.day} {slot.room}, {days} late"
+    :nothing_ticked => "{line.family} nothing ticked"
+    :no_room => "{line.family} no room"
+  })
+}
+
+// Adams is overdue and can come to any of these sessions. Baker's only chance is the first.
+fn add_overdue_and_pressed(staff: TestClient, sessions: [Text]) {
+  adams = add_family(staff, "Adams")
+  tick(staff, adams, sessions)
+  closure = Closure { original_date: february(10), deadline: february(24), reason: "Lockdown" }
+  _ = staff.send(Server.visits.record([adams], closure))
+  _ = add_owed(staff, "Baker", sessions[..1], due: 5)
+}
+
+fn choose_wait(tab: BrowserTab, days: Str) {
+  tab.type("Extra wait, in days", days)
+  tab.click("Plan with this wait")
+}
+
+fn places_on(tab: BrowserTab) -> List<Text> { tab.texts(css(".outcome > span")) }
+
+const fourth = "Thu, Mar 4 at 2:00 PM, Hall"
+const eleventh = "Thu, Mar 11 at 2:00 PM, Hall"
+const eighteenth = "Thu, Mar 18 at 2:00 PM, Hall"
+
+test "a family with no chances waits for another's deadline, within the extra wait" with test_tabs {
+  play(() => {
+    admin = signed_in("admin")
+    add_overdue_and_pressed(admin, [add_session(admin, 4), add_session(admin, 11)])
+    tab = invited("olu", :staff).0.open_tab("/queue")
+    tab.click("Plan the whole queue")
+    expect tab.value("Extra wait, in days") == "14"
+    expect tab.texts(css(".who")) == ["Adams family", "Baker family"]
+    expect tab.is_visible("Sam Adams · Canceled Feb 10, 2027") and tab.is_visible("Feb 24, 2027")
+    expect places_on(tab) == [eleventh, "15 days late", fourth]
+    expect tab.texts(css(".stats dd")) == ["1", "1", "0", "15"]
+
+    choose_wait(tab, "7")
+    expect places_on(tab) == [eleventh, "15 days late", fourth]
+    choose_wait(tab, "6")
+    expect places_on(tab) == [fourth, "8 days late", "No place: no room"]
+    expect tab.texts(css(".stats dd")) == ["0", "1", "1", "8"]
+    expect tab.count(css(".out-of-date")) == 0
+
+    choose_wait(tab, each("-1", "301"))
+    expect tab.is_visible("Enter from 0 to 300 whole days.")
+    expect places_on(tab) == [fourth, "8 days late", "No place: no room"]
+    expect admin.send(Server.queue.get()).booked.is_empty()
+  })
+}
+
+test "no extra wait leaves a family with no chances without a place" with test_tabs {
+  play(() => {
+    admin = signed_in("admin")
+    add_overdue_and_pressed(admin, [add_session(admin, 4)])
+    _ = add_owed(admin, "Cole", [], canceled: 22)
+    tab = admin.open_tab("/queue/plan")
+    choose_wait(tab, "300")
+    expect tab.texts(css(".who")) == ["Adams family", "Cole family", "Baker family"]
+    expect places_on(tab)
+      == [fourth, "8 days late", "No place: nothing ticked", "No place: no room"]
+    expect tab.texts(css(".stats dd")) == ["0", "1", "2", "8"]
+  })
+}
+
+// The sessions are on March 4, 11 and 18, and the families are Adams, Baker and Cole.
+pub data Three { sessions: List<Text>, owed: List<Owed> }
+
+pub fn add_three(staff: TestClient) -> Three {
+  sessions = [4, 11, 18].map(day => add_session(staff, day))
+  far: List<Text> = [sessions[0], sessions[2]]
+  owed: List<Owed> = [
+    add_owed(staff, "Adams", sessions[..2], canceled: 20),
+    add_owed(staff, "Baker", far, canceled: 21),
+    add_owed(staff, "Cole", far, canceled: 22),
+  ]
+  Three { sessions, owed }
+}
+
+test "the first in the queue takes a later session, so that everyone is in time" {
+  play(() => {
+    admin = signed_in("admin")
+    _ = add_three(admin)
+    expect planned(admin) == ["Adams 11 Hall", "Baker 4 Hall", "Cole 18 Hall"]
+  })
+}
+
+test "a visit that's late anyway takes no chance from one behind it" {
+  play(() => {
+    admin = signed_in("admin")
+    sessions = [4, 11, 25].map(day => add_session(admin, day))
+    _ = add_owed(admin, "Adams", sessions[..1], canceled: 20, due: 5)
+    _ = add_owed(admin, "Baker", sessions, canceled: 21, due: 5)
+    _ = add_owed(admin, "Cole", sessions[..2], canceled: 22)
+    expect planned(admin) == ["Adams 4 Hall", "Baker 25 Hall, 20 late", "Cole 11 Hall"]
+  })
+}
+
+test "a prisoner has one place at a time, in the room that was listed first" {
+  play(() => {
+    admin = signed_in("admin")
+    sessions = [(4, "Hall"), (4, "Chapel"), (11, "Hall")].map(
+      ((day, room)) => add_session(admin, day, places: 2, room: room)
+    )
+    adams = add_owed(admin, "Adams", sessions, canceled: 20, number: "A1")
+    _ = add_visit(admin, adams.family, canceled: 22)
+    _ = add_owed(admin, "Baker", sessions, canceled: 21, number: "a1")
+    expect planned(admin) == ["Adams 4 Hall", "Baker 11 Hall", "Adams no room"]
+  })
+}
+
+test "a plan works round the bookings, and a place on the deadline is in time" {
+  play(() => {
+    admin = signed_in("admin")
+    sessions = [add_session(admin, 4), add_session(admin, 5, places: 2), add_session(admin, 6)]
+    _ = (add_booked(admin, "Eze", sessions[0]), add_booked(admin, "Fox", sessions[1]))
+    for name in ["Adams", "Baker", "Cole"] { _ = add_owed(admin, name, sessions, due: 5) }
+    expect planned(admin) == ["Adams 5 Hall", "Baker 6 Hall, 1 late", "Cole no room"]
+  })
+}
+
+test "a plan stays on screen until staff ask for the new one" with test_tabs {
+  play(() => {
+    admin = signed_in("admin")
+    tab = admin.open_tab("/queue/plan")
+    expect tab.is_visible("Nobody is waiting for a place.")
+    expect tab.texts(css(".stats dd")) == ["0", "0", "0", "0"]
+
+    _ = add_three(admin)
+    wait(10m)
+    expect tab.count(css(".out-of-date")) == 1 and places_on(tab).is_empty()
+    tab.click("Show the new plan")
+    expect tab.count(css(".out-of-date")) == 0 and places_on(tab) == [eleventh, fourth, eighteenth]
+  })
+}
