@@ -53,7 +53,7 @@ pub fn visit(db: State, user: User, id: Str) -> (Text, Visit) {
 }
 
 // Relatives aren't told who took each step. Nor do they see why a place was given out of turn,
-// since that may be about another family.
+// or that it came from a plan, since those may be about another family.
 pub fn history(db: State, user: User, id: Str) -> List<Event> {
   // Staff and the family's relatives get every entry, and nobody else gets any.
   claim succeeds
@@ -72,6 +72,7 @@ pub fn history(db: State, user: User, id: Str) -> List<Event> {
     ..event,
     user_id: "",
     note: if event.step is :place_given { "" } else { event.note },
+    extra_wait: none,
   })
 }
 
@@ -79,5 +80,6 @@ spec fn is_shown_as(user: User, saved: Event, shown: Event) -> Bool {
   if user.role >= Role.staff.rank() { return shown == saved }
   (shown.step, shown.at, shown.session_id) == (saved.step, saved.at, saved.session_id)
     and shown.user_id == ""
+    and shown.extra_wait is none
     and if saved.step is :place_given { shown.note == "" } else { shown.note == saved.note }
 }

@@ -11,6 +11,7 @@ import ./main { play }
 import ./outcomes
 import ./people { invited }
 import ./places
+import ./plans { Place, Proposal, look }
 import ./records { Status }
 import ./roles { Role }
 import ./session_sheet { cancel_session }
@@ -94,6 +95,26 @@ test "no relative can tell who gave a place out of turn, or why" with scenarios 
   })
 }
 
+test "no relative can tell that their place came from a plan" with scenarios {
+  set_time_limit(5m)
+  two_worlds.run(play, worlds => {
+    admin = signed_in("admin")
+    session = add_session(admin, 6)
+    reyes = add_owed(admin, "Reyes", [session])
+    ana = add_relative(admin, reyes.family, "ana")
+    seen = look(admin)
+    _ = worlds.secretly_either(
+      owner: admin,
+      outsiders: [copy ana],
+      () => admin.post_call(Server.places.give(reyes.visit, session, "")),
+      () => admin.post_call(Server.plans.give(seen)),
+    )
+
+    try_staff_work(ana, reyes.visit, session)
+    try_family_work(ana, reyes, session)
+  })
+}
+
 test "a relative can't tell a session that's full from one at which another household visits"
     with scenarios {
   set_time_limit(5m)
@@ -152,6 +173,10 @@ fn try_staff_work(outsider: TestClient, visit: Str, session: Str) {
   expect add_session(outsider, 9) fails e and e.kind is :forbidden | :signed_out
   expect outsider.send(Server.places.give(visit, session, "")) fails e
     and e.kind is :forbidden | :signed_out
+
+  place = Place { visit_id: visit, session_id: session, room: "Hall" }
+  guess = Seen.of(Proposal { extra_wait: 14, places: [place] })
+  expect outsider.send(Server.plans.give(guess)) fails e and e.kind is :forbidden | :signed_out
 }
 
 // Nor does it find these writes. It compares each reply, whether or not the call is refused.
@@ -178,7 +203,8 @@ const only_for_admins = """
   """
 
 const only_for_liaisons = """
-  /_calls/places/* /_calls/outcomes/* except /_calls/outcomes/give_back /_calls/outcomes/confirm
+  /_calls/plans/give /_calls/places/*
+  /_calls/outcomes/* except /_calls/outcomes/give_back /_calls/outcomes/confirm
   """
 
 // The sessions are the prison's and not any family's, so they're listed before the users come.

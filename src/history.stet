@@ -7,7 +7,7 @@ import ./chances
 import ./news
 import ./prison_time { PrisonTime }
 import ./queue_spec { is_in_turn }
-import ./records { Event, Status, Step }
+import ./records { Event, ExtraWait, Status, Step }
 import ./roles { Role }
 import ./slots { Slot }
 import ./state { State }
@@ -28,6 +28,31 @@ pub fn advance(
     is_in_turn(db, ranked, id, booked_id) or not note.is_blank()
   }
 
+  take_step(edit db, edit tx, user, id, step, to, note, extra_wait: none)
+}
+
+// A plan's places count as in turn, so only `plans.give` may call this (see main.stet).
+pub fn book_as_planned(
+  edit db: State,
+  edit tx: Tx,
+  user: User,
+  id: Str,
+  session_id: Text,
+  extra_wait: ExtraWait,
+) {
+  take_step(edit db, edit tx, user, id, :place_given, :booked(session_id), "", extra_wait)
+}
+
+fn take_step(
+  edit db: State,
+  edit tx: Tx,
+  user: User,
+  id: Str,
+  step: Step,
+  to: Status,
+  note: Str,
+  extra_wait: ExtraWait?,
+) {
   // A family that was free at a session's time is then booked there, and in no other room.
   claim if succeeds
       and to is :booked(booked_id)
@@ -50,19 +75,21 @@ pub fn advance(
   var visit = copy saved
   visit.status = to
   session_id = if to is :waiting { saved.session_id() } else { visit.session_id() }
-  visit.history.push(Event { step, at: tx.now, user_id: user.id, session_id, note })
+  visit.history.push(Event { step, at: tx.now, user_id: user.id, session_id, note, extra_wait })
   db.visits.put(id, Private(family_id, visit))
   news.announce(edit db, edit tx, family_id, step)
 }
 
-pub data Entry { step: Step, at: Moment, who: Text, slot: Slot?, note: Text }
+pub data Entry { step: Step, at: Moment, who: Text, slot: Slot?, note: Text, extra_wait: Int? }
 pub data Story { visit: Summary, entries: List<Entry> }
 
 export query of_visit(user: User, db: State, now: Now, here: ServerZone, id: Text) -> Story {
-  // A relative is sent nobody's name, and no reason for going out of turn.
+  // A relative is sent nobody's name, no reason for going out of turn, and nothing about a plan.
   claim if succeeds and user.role < Role.staff.rank() {
     every entry in result.entries {
-      entry.who == "" and if entry.step is :place_given { entry.note == "" }
+      entry.who == ""
+        and entry.extra_wait is none
+        and if entry.step is :place_given { entry.note == "" }
     }
   }
 
@@ -85,6 +112,7 @@ export query of_visit(user: User, db: State, now: Now, here: ServerZone, id: Tex
       who: if event.user_id == "" { "" } else { account.name_of(db, event.user_id) },
       slot: event.session_id.map(session_id => slots.slot(db, session_id, now)),
       note: event.note,
+      extra_wait: event.extra_wait,
     }),
   }
 }

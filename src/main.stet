@@ -14,7 +14,9 @@ import server/members
 import server/private_rows
 import server/saved_state
 import ./access
+import ./history
 import ./people
+import ./plans
 import ./routes
 import ./state { database }
 
@@ -27,6 +29,9 @@ claim never uses private_rows.read_as except [
 
 // Every change of role goes through the check that keeps staff out of families.
 claim never uses members.set_role except [people.give_role]
+
+// Nothing but a whole plan gets round the test of whose turn it is.
+claim never uses history.book_as_planned except [plans.give]
 
 fn main() {
   system.private_file_modes()  // so that this machine's other users can't read what it saves

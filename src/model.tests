@@ -191,7 +191,9 @@ pub fn Prison.plan(self, extra_wait: Int) -> List<Int?> {
   }
 
   days = @fixed(joined).map(it => @sessions[it.allowed[0]].day)
-  for i, day in days { joined[i].allowed.retain(it => @sessions[it].day <= day + extra_wait) }
+  for i, day in days {
+    joined[i].allowed.retain(it => @sessions[it].day <= day + extra_wait)
+  }
 
   for visit in queue.filter(it => not @chances(it).is_empty()) {
     @join(edit joined, visit, @within_limit(visit).filter(it => @chances(visit).has(it)))

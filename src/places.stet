@@ -123,7 +123,7 @@ export mutation give(
   prove db.is_sole_booking(family_id, session_id)  // for the store's rule about rooms
 }
 
-fn check_open(db: State, user: User, family_id: Str, session_id: Str, now: Moment) {
+pub fn check_open(db: State, user: User, family_id: Str, session_id: Str, now: Moment) {
   claim if succeeds { is_open_to(db, family_id, session_id, now) }
   claim if access.is_staff(user) and db.prisoner_of(family_id) is not none {
     succeeds == is_open_to(db, family_id, session_id, now)

@@ -1,9 +1,12 @@
-// A plan for the whole queue, for staff to look over.
+// A plan for the whole queue, for staff to look over and a liaison to give.
+import calls { Seen }
 import fields
 import time { Date }
-import server/backend { Now, User }
+import server/backend { Now, Tx, User }
 import ./access
 import ./chances
+import ./history
+import ./places
 import ./planner
 import ./ranking { Opening, Waiting }
 import ./records { ExtraWait }
@@ -24,14 +27,25 @@ pub data Line {
 
 pub Line is fields.Fields
 
+// A session's day and time never change, but its room can.
+pub data Place { visit_id: Text, session_id: Text, room: Text }
+
+// What giving a plan depends on. The page sends this back, in case it's out of date. The places are
+// in the order of their visits' ids, so that a change in the queue's order makes no difference.
+pub data Proposal { extra_wait: ExtraWait, places: List<Place> }
+
 // It has a line for each waiting visit, in turn.
-pub data Plan { extra_wait: ExtraWait, lines: List<Line> }
+pub data Plan { lines: List<Line>, proposal: Proposal }
 
 export query get(user: User, db: State, now: Now, extra_wait: ExtraWait) -> Plan {
   claim if succeeds { access.is_staff(user) }
 
+  plan(db, user, now, extra_wait)
+}
+
+fn plan(db: State, user: User, now: Moment, extra_wait: ExtraWait) -> Plan {
   queue = chances.ranked(db, user, now)
-  places = planner.plan(queue, extra_wait)
+  planned = planner.plan(queue, extra_wait)
   lines = List.filled_by(queue.size, turn => {
     visit = queue[turn]
     family = access.family(db, user, visit.family_id)
@@ -42,11 +56,12 @@ export query get(user: User, db: State, now: Now, extra_wait: ExtraWait) -> Plan
       prisoner: family.prisoner,
       original_date: visit.original_date,
       deadline: visit.deadline,
-      outcome: outcome(db, visit, places[turn], now),
+      outcome: outcome(db, visit, planned[turn], now),
     }
   })
 
-  Plan { extra_wait, lines }
+  shown = lines.filter_map(place_of).sorted_by(it => it.visit_id)
+  Plan { lines, proposal: Proposal { extra_wait, places: shown } }
 }
 
 fn outcome(db: State, visit: Waiting, place: Opening?, now: Moment) -> Outcome {
@@ -61,4 +76,34 @@ fn outcome(db: State, visit: Waiting, place: Opening?, now: Moment) -> Outcome {
   slot = slots.slot(db, opening.session_id, now)
   days = time.days_between(visit.deadline, slot.date)
   if days > 0 { :late(slot, days) } else { :in_time(slot) }
+}
+
+fn place_of(line: Line) -> Place? {
+  match line.outcome {
+    :in_time(slot) | :late(slot, _) => Place {
+      visit_id: line.visit_id,
+      session_id: slot.id,
+      room: slot.room,
+    }
+    :nothing_ticked | :no_room => none
+  }
+}
+
+// The plan is made again here, and it's all one change to the store. So of two who give it at once,
+// the second finds that it has changed, and a server that stops saves all of it or none.
+export mutation give(user: User, edit db: State, edit tx: Tx, seen: Seen<Proposal>) {
+  access.check_liaison(user)
+  proposal = plan(db, user, tx.now, seen.value.extra_wait).proposal
+  seen.check_unchanged(proposal, "Nothing was given, since the plan has changed.")
+  if proposal.places.is_empty() { fail calls.invalid("This plan has no places to give.") }
+
+  for place in proposal.places { book(edit db, edit tx, user, place, proposal.extra_wait) }
+}
+
+// The planner isn't proved, so each of its places is checked as one that's given by hand is.
+fn book(edit db: State, edit tx: Tx, user: User, place: Place, extra_wait: ExtraWait) {
+  (family_id, visit) = access.visit(db, user, place.visit_id)
+  if visit.status is not :waiting { panic("a plan has each waiting visit once") }
+  places.check_open(db, user, family_id, place.session_id, tx.now)
+  history.book_as_planned(edit db, edit tx, user, place.visit_id, place.session_id, extra_wait)
 }

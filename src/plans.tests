@@ -1,13 +1,16 @@
+import calls { Edit }
+import tasks
 import test_tabs { BrowserTab, css }
-import time { Date }
-import server/scenarios { TestClient, wait }
+import server/scenarios { Checkpoint, TestClient, checkpoint, wait }
 import ./account { signed_in }
 import ./fixtures {
   Owed, add_booked, add_family, add_owed, add_relative, add_session, add_visit, february, tick,
 }
 import ./main { play }
 import ./people { invited }
+import ./outcomes
 import ./queue
+import ./sessions { Setup }
 import ./ticks
 import ./visits { Closure }
 
@@ -151,5 +154,164 @@ test "a plan stays on screen until staff ask for the new one" with test_tabs {
     expect tab.count(css(".out-of-date")) == 1 and places_on(tab).is_empty()
     tab.click("Show the new plan")
     expect tab.count(css(".out-of-date")) == 0 and places_on(tab) == [eleventh, fourth, eighteenth]
+  })
+}
+
+// ## Giving it
+
+pub fn look(staff: TestClient, extra_wait: ExtraWait = 14) -> Seen<Proposal> {
+  Seen.of(staff.send(Server.plans.get(extra_wait)).proposal)
+}
+
+// Returns why a plan wasn't given, or "" if it was.
+fn refusal(person: TestClient, seen: Seen<Proposal>) -> Text {
+  person.send(Server.plans.give(seen)) catch e { return e.message }
+  ""
+}
+
+const has_changed = "Nothing was given, since the plan has changed."
+
+// Each booked family, with its day of March.
+fn booked(staff: TestClient) -> List<Text> {
+  staff.send(Server.queue.get()).booked
+    .map(it => "{it.family.name} {it.replacement?.date.day else 0}")
+}
+
+const relatives: List<Text> = ["ann", "bea", "cy"]
+
+fn Three.add_relatives(self, staff: TestClient) -> List<TestClient> {
+  clients = List.filled_by(3, i => add_relative(staff, @owed[i].family, relatives[i]))
+  wait(30s)
+  clients
+}
+
+fn mail_counts(since: Checkpoint) -> List<Int> {
+  wait(30s)
+  relatives.map(name => Int(since.outgoing_calls("MAIL {name}@example.com").size))
+}
+
+fn Three.history_sizes(self, staff: TestClient) -> List<Int> {
+  @owed.map(it => Int(staff.send(Server.history.of_visit(it.visit)).entries.size))
+}
+
+test "of two liaisons who give a plan at once, one books it all, with one entry and mail each" {
+  set_time_limit(2m)
+  play(() => {
+    admin = signed_in("admin")
+    three = add_three(admin)
+    (bea, (olu, _)) = (copy three.add_relatives(admin)[1], invited("olu", :staff))
+    liaisons = ["lee", "mo"].map(name => invited(name, :liaison).0)
+    expect look(bea) fails e and e.kind is :forbidden
+    (seen, since) = (look(olu), checkpoint())
+    for person in [bea, olu] {
+      expect refusal(person, seen) == "Only a family liaison can do that."
+    }
+
+    simulate(only: [], () => {
+      expect tasks.map_index(2, i => refusal(liaisons[i], seen)).sorted() == ["", has_changed]
+    })
+
+    expect booked(admin) == ["Baker 4", "Adams 11", "Cole 18"]
+    expect three.history_sizes(admin) == [2, 2, 2] and mail_counts(since) == [1, 1, 1]
+
+    asking = Server.history.of_visit(three.owed[1].visit)
+    (full, own) = (olu.send(asking).entries[1], bea.send(asking).entries[1])
+    expect full.step is :place_given and full.note == "" and full.extra_wait == 14
+    expect own == history.Entry { ..full, who: "", extra_wait: none }
+
+    expect planned(admin).is_empty()
+    expect refusal(admin, look(admin)) == "This plan has no places to give."
+  })
+}
+
+test "a plan is only given while the steps yield the places that were shown" {
+  play(() => {
+    admin = signed_in("admin")
+    three = add_three(admin)
+    cy = copy three.add_relatives(admin)[2]
+    (seen, since) = (look(admin), checkpoint())
+
+    [adams, baker, cole] = seen.value.places else panic("all three have a place")
+    swapped: List<Place> = [
+      adams,
+      Place { ..baker, session_id: cole.session_id },
+      Place { ..cole, session_id: baker.session_id },
+    ]
+    wrong: List<List<Place>> = [swapped, [adams, baker], [adams, baker, cole, cole], []]
+    for asked in wrong {
+      expect refusal(admin, Seen.of(Proposal { extra_wait: 14, places: asked })) == has_changed
+    }
+
+    cy.send(Server.ticks.set(three.sessions[2], three.owed[2].family, false))
+    expect refusal(admin, seen) == has_changed
+    expect booked(admin).is_empty() and mail_counts(since) == [0, 0, 0]
+
+    expect planned(admin) == ["Cole 4 Hall", "Adams 11 Hall", "Baker 18 Hall"]
+    fresh = look(admin)
+    _ = add_session(admin, 25)
+    expect refusal(admin, fresh) == ""
+    expect booked(admin) == ["Cole 4", "Adams 11", "Baker 18"]
+  })
+}
+
+test "a change of order, or one more visit without a place, doesn't stop a plan" {
+  play(() => {
+    admin = signed_in("admin")
+    three = add_three(admin)
+    seen = look(admin)
+    _ = add_owed(admin, "Dunn", [])
+    tick(admin, three.owed[0].family, three.sessions[2..])
+    expect planned(admin)
+      == ["Dunn nothing ticked", "Baker 4 Hall", "Cole 18 Hall", "Adams 11 Hall"]
+    expect refusal(admin, seen) == ""
+  })
+}
+
+test "a plan is stopped by a change of room, or by a session that has started" {
+  play(() => {
+    admin = signed_in("admin")
+    today = add_session(admin, 1)
+    _ = add_owed(admin, "Adams", [today])
+    seen = look(admin)
+    if each(true, false) {
+      hall = Setup { room: "Hall", places: 1 }
+      _ = admin.send(Server.sessions.update(today, Edit.of(hall, Setup { ..hall, room: "Gym" })))
+    } else {
+      wait(5h)
+    }
+
+    expect refusal(admin, seen) == has_changed
+  })
+}
+
+test "a plan is given whole or not at all, even if the server crashes or its disk fails" {
+  set_time_limit(2m)
+  play(() => {
+    admin = signed_in("admin")
+    three = add_three(admin)
+    giving = Server.plans.give(look(admin))
+    same_call = admin.with_header("idempotency-key", "first-plan")
+    _ = simulate(() => same_call.post_call(giving))
+    expect booked(admin).size is 0 | 3
+    same_call.send(giving)
+    expect booked(admin) == ["Baker 4", "Adams 11", "Cole 18"]
+    expect three.history_sizes(admin) == [2, 2, 2]
+  })
+}
+
+test "staff see that a place came from a plan, and it's then an ordinary booking" with test_tabs {
+  play(() => {
+    admin = signed_in("admin")
+    three = add_three(admin)
+    (baker, bea) = (three.owed[1], copy three.add_relatives(admin)[1])
+    admin.send(Server.plans.give(look(admin, extra_wait: 3)))
+    bea.send(Server.outcomes.give_back(baker.seen(admin)))
+    expect booked(admin) == ["Adams 11", "Cole 18"]
+
+    address = "/visits/{baker.visit}"
+    expect admin.open_tab(address).texts(css(".from-plan"))
+      == ["From a plan, with an extra wait of 3 days"]
+    own = bea.open_tab(address)
+    expect own.count(css(".timeline li")) == 3 and own.count(css(".from-plan")) == 0
   })
 }

@@ -9,6 +9,7 @@ import ./main { play }
 import ./outcomes
 import ./overview
 import ./places
+import ./plans { add_three, look }
 import ./queue
 import ./session_sheet { Roll }
 import ./sessions { Setup }
@@ -106,5 +107,23 @@ test "a withdrawn visit isn't both reopened and recorded again" {
     )
 
     expect admin.send(Server.queue.get()).waiting.map(it => it.id == reyes.visit) == [is_reopened]
+  })
+}
+
+test "a plan isn't given round a place that's being given by hand" {
+  play(() => {
+    admin = signed_in("admin")
+    three = add_three(admin)
+    seen = look(admin)
+    is_planned = simulate(
+      only: [],
+      () => race(
+        () => admin.send(Server.plans.give(seen)),
+        () => admin.send(Server.places.give(three.owed[0].visit, three.sessions[0], "")),
+      ),
+    )
+
+    expect admin.send(Server.queue.get()).booked.map(it => Text(it.family.name))
+      == if is_planned { ["Baker", "Adams", "Cole"] } else { ["Adams"] }
   })
 }

@@ -66,7 +66,14 @@ pub type Step =
 // How many days longer a plan may make a visit with no chances wait, to keep others' deadlines.
 pub type ExtraWait = Int where 0 <= it <= 300, "Enter from 0 to 300 whole days."
 
-pub data Event { step: Step, at: Moment, user_id: Text, session_id: Text?, note: Text }
+pub data Event {
+  step: Step,
+  at: Moment,
+  user_id: Text,
+  session_id: Text?,
+  note: Text,
+  extra_wait: ExtraWait? = none,  // Only a place that came from a plan has one.
+}
 
 // A visit that the prison canceled. `original_date` is the day on which it should have happened.
 pub data Visit {

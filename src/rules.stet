@@ -190,7 +190,8 @@ fn adds_entry(was: [Event], now: [Event], tx: Tx, step: Step, session_id: Text?)
   entry = now.last() else return false
   now.size == was.size + 1
     and now.starts_with(was)
-    and entry == Event { step, at: tx.now, user_id: tx.user_id, session_id, note: entry.note }
+    and entry == Event { ..entry, step, at: tx.now, user_id: tx.user_id, session_id }
+    and (entry.extra_wait is none or step is :place_given)
 }
 
 table describes(step: Step, from: Status, to: Status) -> Bool {

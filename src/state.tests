@@ -404,6 +404,14 @@ test "a step adds one entry, with the right step, person, time and session" {
   }
 }
 
+test "only a place that's given can come from a plan" {
+  expect may_book_with([Event { ..entry(:place_given, "open"), extra_wait: 14 }])
+  expect not is_allowed(:liaison, db => force(edit db, "waiting", visit => {
+    visit.status = :withdrawn
+    visit.history.push(Event { ..entry(:withdrawn), extra_wait: 14 })
+  }))
+}
+
 test "each other change of status has just one name too" {
   for step in Step.all {
     expect is_allowed(:admin, db => move(edit db, "waiting", step, :withdrawn))

@@ -16,7 +16,9 @@ view PlanScreen(edit extra_wait: ExtraWait = 14) at "/queue/plan" in Shell {
   <nav><a href="/queue">"← The queue"</a></nav>
   <hgroup>
     <h1>"A plan for the queue"</h1>
-    <p>"It keeps as many deadlines as it can, in turn, and moves no booking. Looking saves nothing."</p>
+    <p>
+      "It keeps as many deadlines as it can, in turn, and moves no booking. Looking saves nothing."
+    </p>
   </hgroup>
   <form class="extra-wait" key={@extra_wait} on.submit={choose(form)}>
     <Field
@@ -28,11 +30,11 @@ view PlanScreen(edit extra_wait: ExtraWait = 14) at "/queue/plan" in Shell {
     />
     <button>"Plan with this wait"</button>
   </form>
-  <Proposal latest={@latest} key={@latest.extra_wait}/>
+  <ShownPlan latest={@latest} key={@latest.proposal.extra_wait}/>
 }
 
 // The server's plan follows everyone's changes, but the one that's shown only changes on request.
-view Proposal(latest: Plan) {
+view ShownPlan(latest: Plan) {
   var shown = latest
 
   if latest != @shown {
@@ -71,7 +73,12 @@ fn columns() -> List<Column> {
 view PlanTable(lines: List<Line>) {
   live table = data_table.table(lines, line => line.visit_id, columns(), is_paged: false)
 
-  <data_table.Table table={@table} class="plan" label="The plan" empty="Nobody is waiting for a place.">
+  <data_table.Table
+    table={@table}
+    class="plan"
+    label="The plan"
+    empty="Nobody is waiting for a place."
+  >
     view cell(line, field) {
       match field {
         "family" => <span class="lines">

@@ -53,6 +53,9 @@ view TimelineEntry(entry: Entry) {
   <li class="lines">
     <strong>{describe(entry)}</strong>
     if not entry.note.is_empty() { <q>{entry.note}</q> }
+    if entry.extra_wait is some(days) {
+      <span class="from-plan">"From a plan, with an extra wait of {words.days(days)}"</span>
+    }
     <small>
       {locale.date_time(entry.at)}
       if not entry.who.is_empty() { " · {entry.who}" }
