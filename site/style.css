@@ -26,7 +26,8 @@ label[for] { margin-block-end: .35rem }
 .notice > p { margin: 0; font-weight: 600 }
 .notice > ul { margin: .4rem 0 0; padding-inline-start: 1.25rem }
 .to-phone > ul { padding: 0 }
-.to-phone button { background: var(--card) }
+.to-phone li { flex-wrap: nowrap; margin-block-start: .4rem }
+.notice button { flex: none; background: var(--card) }
 
 /* A line of facts, each with its icon */
 .facts { display: flex; flex-wrap: wrap; gap: .25rem 1.25rem }
@@ -92,7 +93,9 @@ label.tile { cursor: pointer }
 .caution { color: var(--warning); font-size: .9em; font-weight: 500 }
 
 /* A plan */
-.extra-wait { display: flex; flex-flow: row wrap; align-items: start; gap: .5rem 1rem }
+.extra-wait { justify-items: start; gap: .5rem }
+.extra-wait input { max-width: 8rem }
+.giving > p { margin: 0 }
 .plan { max-height: 75vh }
 
 /* A visit's history */

@@ -1,7 +1,7 @@
 import calls { Edit }
 import tasks
 import test_tabs { BrowserTab, css }
-import server/scenarios { Checkpoint, TestClient, checkpoint, wait }
+import server/scenarios { Checkpoint, TestClient, becomes_true, checkpoint, wait }
 import ./account { signed_in }
 import ./fixtures {
   Owed, add_booked, add_family, add_owed, add_relative, add_session, add_visit, february, tick,
@@ -57,8 +57,10 @@ test "a family with no chances waits for another's deadline, within the extra wa
     expect tab.is_visible("Sam Adams · Canceled Feb 10, 2027") and tab.is_visible("Feb 24, 2027")
     expect places_on(tab) == [eleventh, "15 days late", fourth]
     expect tab.texts(css(".stats dd")) == ["1", "1", "0", "15"]
+    expect tab.texts(css(".giving")) == ["Only a family liaison can give a plan."]
 
     choose_wait(tab, "7")
+    expect tab.texts(css("h2")) == ["With an extra wait of 7 days"]
     expect places_on(tab) == [eleventh, "15 days late", fourth]
     choose_wait(tab, "6")
     expect places_on(tab) == [fourth, "8 days late", "No place: no room"]
@@ -79,6 +81,7 @@ test "no extra wait leaves a family with no chances without a place" with test_t
     _ = add_owed(admin, "Cole", [], canceled: 22)
     tab = admin.open_tab("/queue/plan")
     choose_wait(tab, "300")
+    expect tab.texts(css(".turn")) == ["1", "2", "3"]
     expect tab.texts(css(".who")) == ["Adams family", "Cole family", "Baker family"]
     expect places_on(tab)
       == [fourth, "8 days late", "No place: nothing ticked", "No place: no room"]
@@ -148,6 +151,7 @@ test "a plan stays on screen until staff ask for the new one" with test_tabs {
     tab = admin.open_tab("/queue/plan")
     expect tab.is_visible("Nobody is waiting for a place.")
     expect tab.texts(css(".stats dd")) == ["0", "0", "0", "0"]
+    expect tab.texts(css(".giving")) == ["This plan has no places to give."]
 
     _ = add_three(admin)
     wait(10m)
@@ -313,5 +317,52 @@ test "staff see that a place came from a plan, and it's then an ordinary booking
       == ["From a plan, with an extra wait of 3 days"]
     own = bea.open_tab(address)
     expect own.count(css(".timeline li")) == 3 and own.count(css(".from-plan")) == 0
+  })
+}
+
+test "a liaison gives the plan that's on screen, once, even if the reply is lost" with test_tabs {
+  play(() => {
+    admin = signed_in("admin")
+    three = add_three(admin)
+    tab = invited("lee", :liaison).0.open_tab("/queue/plan")
+    choose_wait(tab, "3")
+    tab.type("Extra wait, in days", "9")  // They don't ask for this plan.
+    _ = add_owed(admin, "Dunn", [])
+    expect becomes_true(10s, () => tab.count(css(".out-of-date")) == 1)
+    expect tab.has_text(css(".out-of-date"), "its places are the same")
+
+    tab.click("Give this plan")
+    expect tab.is_visible("Give 3 places, as planned with an extra wait of 3 days?")
+    tab.set_network(each(:ok, :lost_reply(1)))
+    tab.click("Give 3 places")
+    expect becomes_true(45s, () => tab.is_visible("Gave 3 places."))
+    expect tab.texts(css(".booked .who")) == ["Baker family", "Adams family", "Cole family"]
+    expect three.history_sizes(admin) == [2, 2, 2]
+    expect admin.send(Server.history.of_visit(three.owed[0].visit)).entries[1].extra_wait == 3
+  })
+}
+
+test "a liaison whose plan has changed is told so, and offered the new one" with test_tabs {
+  play(() => {
+    admin = signed_in("admin")
+    three = add_three(admin)
+    tab = admin.open_tab("/queue/plan")
+    tab.click("Give this plan")
+    tab.set_network(:late_request(2s))
+    tab.click("Give 3 places")
+    admin.send(Server.ticks.set(three.sessions[2], three.owed[2].family, false))
+    tab.set_network(:ok)
+    expect becomes_true(10s, () => tab.is_visible(has_changed))
+    expect becomes_true(10s, () => tab.is_visible("This plan is out of date, and can't be given."))
+    expect tab.is_disabled("Give this plan") and booked(admin).is_empty()
+    expect tab.texts(css(".who")) == ["Adams family", "Baker family", "Cole family"]
+    expect places_on(tab) == [eleventh, fourth, eighteenth]
+
+    tab.click("Show the new plan")
+    expect tab.texts(css(".who")) == ["Cole family", "Adams family", "Baker family"]
+    expect places_on(tab) == [fourth, eleventh, eighteenth]
+    tab.click("Give this plan")
+    tab.click("Give 3 places")
+    expect booked(admin) == ["Cole 4", "Adams 11", "Baker 18"]
   })
 }
