@@ -273,6 +273,7 @@ test "a family that's been phoned is off the list until a later mail is an hour 
     expect ann.send(Server.news.mark_phoned(adams)) fails e and e.kind is :forbidden
     office = olu.open_tab("/queue")
     office.click("Mark Adams as phoned")
+    office.click("They have")
     expect office.texts(css(".to-phone a")) == ["Baker family"]
     office.close()
 

@@ -2,6 +2,7 @@
 import icons { Icon }
 import locale
 import time { Date }
+import widgets/dialog
 import ../../src/account
 import ../../src/families { ListedFamily }
 import ../../src/news
@@ -82,7 +83,13 @@ view PhoneList(listed: List<ListedFamily>) {
           <button
             class="small end"
             aria-label="Mark {family.name} as phoned"
-            on.click={await Server.news.mark_phoned(entry.id)}
+            on.click={
+              question = "Has the {family.name} family been phoned?"
+              detail = "They'll stay off this list until a later email is an hour late."
+              if await dialog.confirm(question, detail, accept: "They have", decline: "Go back") {
+                await Server.news.mark_phoned(entry.id)
+              }
+            }
           >
             "Mark as phoned"
           </button>
