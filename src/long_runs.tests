@@ -15,6 +15,7 @@ import ./outcomes
 import ./overview
 import ./people { invited }
 import ./places
+import ./plans { Outcome, look }
 import ./queue
 import ./records { Status, Step }
 import ./relatives
@@ -29,12 +30,14 @@ with scenarios
 test "the server agrees with a plain model, through every kind of step" {
   set_time_limit(5m)
   play(() => {
-    prison = run(seed: each(1, 2), steps: 300)
+    prison = run(seed: each(2, 4), steps: 300)
     logged = prison.visits.flat_map(visit => copy visit.log)
     for step in Step.all { expect logged.any(it => it.step == step) }
     for note in ["", "A funeral"] {
-      expect logged.any(it => it.step is :place_given and it.note == note)
+      expect logged.any(it => it.step is :place_given and it.note == note and it.extra_wait is none)
     }
+
+    expect logged.any(it => it.extra_wait is not none)
   })
 }
 
@@ -121,7 +124,7 @@ fn opening_moves(edit rng: random.Rng, prison: Prison) -> List<Action> {
 
 // Most steps that are drawn blindly would be refused, so this usually looks for one that isn't.
 fn draw_step(edit rng: random.Rng, prison: Prison) -> (Int, Action) {
-  (kind, tries) = (rng.below(32), if rng.below(4) == 0 { 1 } else { 300 })
+  (kind, tries) = (rng.below(33), if rng.below(4) == 0 { 1 } else { 300 })
   for _ in 1..tries {
     (who, action) = (rng.below(everyone.size), draw_action(edit rng, prison, kind))
     if prison.allows(prison.people[who], action) { return (who, action) }
@@ -154,6 +157,7 @@ fn draw_action(edit rng: random.Rng, prison: Prison, kind: Int) -> Action {
     26..=27 => :confirm(visit, coin)
     28 => :withdraw(visit)
     29 => :reopen(visit)
+    30 => :give_plan(rng.below(3))
     else => :renumber(family, rng.below(3))
   }
 }
@@ -215,6 +219,8 @@ fn send(prison: Prison, edit real: Real, who: Int, action: Action) {
       client.send(Server.ticks.set(real.sessions[session], real.families[family], is_ticked))
     :give(visit, session, reason) =>
       client.send(Server.places.give(real.visits[visit], real.sessions[session], reason))
+    :give_plan(extra_wait) =>
+      client.send(Server.plans.give(look(real.clients[liaison], extra_wait)))
     :give_back(it) => client.send(Server.outcomes.give_back(real.seen(prison, it)))
     :take_back(it) => client.send(Server.outcomes.take_back(real.seen(prison, it), "A mistake"))
     :confirm(it, took_place) =>
@@ -279,7 +285,25 @@ fn compare_visits(prison: Prison, real: Real, sent: [Summary], expected: [Int]) 
   }
 }
 
+fn compare_plan(prison: Prison, real: Real, extra_wait: Int) {
+  (lines, queue) = (real.clients[liaison].send(Server.plans.get(extra_wait)).lines, prison.queue())
+  expect lines.map(it => it.visit_id) == real.ids(queue)
+  for turn, place in prison.plan(extra_wait) {
+    visit = prison.visits[queue[turn]]
+    expected: Outcome = match place {
+      some(session) if prison.sessions[session].day > visit.due =>
+        :late(real.slot(prison, session), prison.sessions[session].day - visit.due)
+      some(session) => :in_time(real.slot(prison, session))
+      none if prison.upcoming().any(it => prison.ticks.has((visit.family, it))) => :no_room
+      none => :nothing_ticked
+    }
+
+    expect lines[turn].outcome == expected
+  }
+}
+
 fn compare_screens(prison: Prison, real: Real) {
+  for extra_wait in [0, 14] { compare_plan(prison, real, extra_wait) }
   for visit in 0..prison.visits.size { compare_offers(prison, real, visit) }
   for person in 0..everyone.size { compare_home(prison, real, person) }
   for session in prison.upcoming() {
@@ -336,11 +360,13 @@ fn compare_histories(prison: Prison, real: Real) {
         hour: hour_of(entry.at),
         session: entry.slot.map(slot => real.sessions.find(slot.id) else -1),
         note: entry.note,
+        extra_wait: entry.extra_wait,
       })
 
       expect sent == visit.log.map(it => {
         if person.role is not :relative { return copy it }
-        Logged { ..it, who: "", note: if it.step is :place_given { "" } else { it.note } }
+        note = if it.step is :place_given { "" } else { it.note }
+        Logged { ..it, who: "", note, extra_wait: none }
       })
     }
   }

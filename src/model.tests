@@ -7,7 +7,7 @@ import ./roles { Role }
 pub data Person { name: Text, role: Role, families: List<Int> = [] }
 pub data Session { day: Int, hour: Int, room: Text, places: Int, is_canceled: Bool = false }
 pub type Status = waiting | booked(Int) | made_up(Int) | withdrawn
-pub data Logged { step: Step, who: Text, hour: Int, session: Int?, note: Text }
+pub data Logged { step: Step, who: Text, hour: Int, session: Int?, note: Text, extra_wait: Int? }
 pub data TickLog { family: Int, session: Int, is_ticked: Bool, who: Text, hour: Int }
 pub data PlacesLog { session: Int, from: Int, to: Int, who: Text, hour: Int }
 pub data NumberLog { family: Int, from: Int, to: Int, who: Text, hour: Int }
@@ -41,6 +41,7 @@ pub type Action =
   | record(Visit)
   | tick(family: Int, session: Int, is_ticked: Bool)
   | give(visit: Int, session: Int, reason: Text)
+  | give_plan(extra_wait: Int)
   | give_back(visit: Int)
   | take_back(visit: Int)
   | confirm(visit: Int, took_place: Bool)
@@ -307,6 +308,7 @@ pub fn Prison.allows(self, who: Person, action: Action) -> Bool {
     :give(visit, session, reason) => is_liaison
       and @openings(visit).has(session)
       and (not reason.is_blank() or @passed_over(visit, session).is_empty())
+    :give_plan(extra_wait) => is_liaison and @plan(extra_wait).any(it => it is not none)
     :give_back(visit) => (is_staff or who.families.has(@visits[visit].family))
       and @is_booked(visit, has_started: false)
     :take_back(visit) => is_liaison and @is_booked(visit, has_started: false)
@@ -366,6 +368,13 @@ pub fn Prison.apply(edit self, who: Str, action: Action) {
       note = if @passed_over(visit, session).is_empty() { "" } else { reason }
       @move(who, visit, :place_given, :booked(session), note)
     }
+    :give_plan(extra_wait) => {
+      queue = @queue()
+      for turn, place in @plan(extra_wait) {
+        session = place else continue
+        @move(who, queue[turn], :place_given, :booked(session), extra_wait: extra_wait)
+      }
+    }
     :give_back(visit) => {
       @set_tick(who, @visits[visit].family, @session_of(visit) else panic("it's booked"), false)
       @move(who, visit, :place_given_back, :waiting)
@@ -392,9 +401,9 @@ fn Prison.set_tick(edit self, who: Str, family: Int, session: Int, is_ticked: Bo
   }
 }
 
-fn Prison.move(edit self, who: Str, visit: Int, step: Step, status: Status, note: Str = "") {
+fn Prison.move(edit self, who: Str, visit: Int, step: Step, status: Status, note: Str = "", extra_wait: Int? = none) {
   left = @session_of(visit)
   @visits[visit].status = status
   session = if left is none { @session_of(visit) } else { left }
-  @visits[visit].log.push(Logged { step, who, hour: @hour, session, note })
+  @visits[visit].log.push(Logged { step, who, hour: @hour, session, note, extra_wait })
 }
