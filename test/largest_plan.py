@@ -1,0 +1,100 @@
+#!/usr/bin/env python3
+# Looks at a plan and gives it on the built server, with 2,000 visits, 100 sessions of 10 places and
+# 10 ticks a family. Each has to take five seconds at most.
+import collections, datetime, http.client, json, os, random, subprocess, threading, time, uuid
+from concurrent.futures import ThreadPoolExecutor
+
+port = int(os.environ["PORT"])
+settings = {"ADMIN_EMAIL": "admin@example.com", "ADMIN_PASSWORD": "a-long-password", "DATA": "data"}
+headers = {"Content-Type": "application/json"}
+connections = threading.local()
+
+
+def call(export, **arguments):
+    if not hasattr(connections, "own"):
+        connections.own = http.client.HTTPConnection("127.0.0.1", port, timeout=60)
+    sent = {**headers, "Idempotency-Key": str(uuid.uuid4())}
+    connections.own.request("POST", f"/_calls/{export}", json.dumps(arguments), sent)
+    reply = connections.own.getresponse()
+    body = reply.read()
+    if cookie := reply.getheader("Set-Cookie"):
+        headers["Cookie"] = cookie.split(";")[0]
+    return reply.status, json.loads(body or "null")
+
+
+def send(export, **arguments):
+    status, result = call(export, **arguments)
+    assert status == 200, (export, status, result)
+    return result
+
+
+def timed(export, **arguments):
+    start = time.monotonic()
+    result = send(export, **arguments)
+    seconds = time.monotonic() - start
+    print(f"{export} took {seconds:.2f} s")
+    assert seconds <= 5
+    return result
+
+
+def day(from_today):
+    return str(datetime.date.today() + datetime.timedelta(from_today))
+
+
+def sign_in():
+    for _ in range(300):
+        try:
+            return send("account/sign_in", email="admin@example.com", password="a-long-password")
+        except ConnectionRefusedError:
+            del connections.own
+            time.sleep(0.1)
+    raise SystemExit("the server didn't start")
+
+
+# A fifth of the families share a prisoner with the one before.
+def add_family(number, sessions):
+    prisoner = number - 1 if number % 5 == 4 else number
+    details = {"name": f"F{number}", "prisoner": f"P{prisoner}", "prison_number": f"A{prisoner}"}
+    family = send("families/add", family={**details, "phone": "", "travel_note": ""})
+    for session in random.Random(number).sample(sessions, 10):
+        send("ticks/set", session_id=session, family_id=family, is_ticked=True)
+    return family
+
+
+def fill_queue():
+    sessions = [
+        send("sessions/add", new={"date": day(2 + n // 2), "start": "14:00:00", "room": f"Room {n % 2}", "places": 10, "weeks": 1})[0]
+        for n in range(100)
+    ]
+    with ThreadPoolExecutor(16) as pool:
+        families = list(pool.map(lambda number: add_family(number, sessions), range(2000)))
+
+    # Twenty closures, of which the first five are overdue.
+    for n in range(20):
+        closure = {"original_date": day(n - 40), "deadline": day(3 * n - 14), "reason": "Lockdown"}
+        send("visits/record", family_ids=families[n::20], closure=closure)
+
+
+def check_plan():
+    for refused in [-1, 301]:
+        assert call("plans/get", extra_wait=refused)[0] in (400, 422)
+
+    plan = timed("plans/get", extra_wait=14)
+    places = plan["proposal"]["places"]
+    assert len(plan["lines"]) == 2000
+    assert list(collections.Counter(place["session_id"] for place in places).values()) == [10] * 100
+
+    timed("plans/give", seen=plan["proposal"])
+    booked = {visit["id"]: visit["replacement"]["id"] for visit in send("queue/get")["booked"]}
+    assert booked == {place["visit_id"]: place["session_id"] for place in places}
+
+
+with open("server.log", "w") as log:
+    server = subprocess.Popen([os.environ["PROGRAM"]], env={**os.environ, **settings}, stdout=log, stderr=log)
+    try:
+        sign_in()
+        fill_queue()
+        check_plan()
+    finally:
+        server.terminate()
+        server.wait()
