@@ -35,6 +35,7 @@ export query list(user: User, db: State) -> List<ListedFamily> {
 export mutation add(user: User, edit db: State, edit tx: Tx, family: Details) -> Text {
   access.check_staff(user)
   id = tx.new_id()
+  if db.families.has(id) { panic("the id is new") }
   save(edit db, user, id, family, tx.now)
   id
 }

@@ -6,7 +6,7 @@ import ./account
 import ./chances
 import ./news
 import ./prison_time { PrisonTime }
-import ./queue_spec { is_in_turn }
+import ./queue_spec { is_in_turn, is_waiting }
 import ./records { Event, ExtraWait, Status, Step }
 import ./roles { Role }
 import ./slots { Slot }
@@ -40,6 +40,20 @@ pub fn book_as_planned(
   session_id: Text,
   extra_wait: ExtraWait,
 ) {
+  spec entry = Event {
+    step: :place_given,
+    at: (old tx).now,
+    user_id: user.id,
+    session_id,
+    note: "",
+    extra_wait,
+  }
+
+  claim if succeeds { db.visits.differs_only_at((old db).visits, id) }
+  claim if succeeds and is_waiting(old db, id) {
+    state.is_given((old db).visits.row(id), db.visits.row(id), entry)
+  }
+
   take_step(edit db, edit tx, user, id, :place_given, :booked(session_id), "", extra_wait)
 }
 

@@ -401,7 +401,15 @@ fn Prison.set_tick(edit self, who: Str, family: Int, session: Int, is_ticked: Bo
   }
 }
 
-fn Prison.move(edit self, who: Str, visit: Int, step: Step, status: Status, note: Str = "", extra_wait: Int? = none) {
+fn Prison.move(
+  edit self,
+  who: Str,
+  visit: Int,
+  step: Step,
+  status: Status,
+  note: Str = "",
+  extra_wait: Int? = none,
+) {
   left = @session_of(visit)
   @visits[visit].status = status
   session = if left is none { @session_of(visit) } else { left }

@@ -7,9 +7,11 @@ import ./access
 import ./chances
 import ./history
 import ./places
+import ./plan_spec { holds_soundly, is_planned, is_sound }
 import ./planner
 import ./ranking { Opening, Waiting }
 import ./records { ExtraWait }
+import ./roles { Role }
 import ./slots { Slot }
 import ./state { State }
 
@@ -92,18 +94,91 @@ fn place_of(line: Line) -> Place? {
 // The plan is made again here, and it's all one change to the store. So of two who give it at once,
 // the second finds that it has changed, and a server that stops saves all of it or none.
 export mutation give(user: User, edit db: State, edit tx: Tx, seen: Seen<Proposal>) {
+  // It's given just as it was shown, and no other visit changes.
+  claim if succeeds {
+    every place in seen.value.places {
+      is_planned(old db, db, place.visit_id, user.id, (old tx).now, seen.value.extra_wait)
+        and db.saved_visit(place.visit_id)?.status == some(:booked(place.session_id))
+    }
+  }
+
+  claim every id: Text {
+    if succeeds and not identical((old db).visits.row(id), db.visits.row(id)) {
+      any place in seen.value.places { place.visit_id == id }
+    }
+  }
+
+  // No session is overfilled, and no prisoner is given two places for one time.
+  claim every id: Text {
+    if succeeds and not identical((old db).visits.row(id), db.visits.row(id)) { is_sound(db, id) }
+  }
+
+  // Only a liaison gives one, and they can't have places of their own choosing count as in turn.
+  claim if succeeds { user.role >= Role.liaison.rank() }
+  claim if succeeds and plan(old db, user, (old tx).now, seen.value.extra_wait) returns made {
+    made.proposal == seen.value
+  }
+
   access.check_liaison(user)
   proposal = plan(db, user, tx.now, seen.value.extra_wait).proposal
   seen.check_unchanged(proposal, "Nothing was given, since the plan has changed.")
   if proposal.places.is_empty() { fail calls.invalid("This plan has no places to give.") }
 
-  for place in proposal.places { book(edit db, edit tx, user, place, proposal.extra_wait) }
+  for done, place in proposal.places {
+    invariant every given in proposal.places[..done] {
+      is_planned(old db, db, given.visit_id, user.id, (old tx).now, proposal.extra_wait)
+        and db.saved_visit(given.visit_id)?.status == some(:booked(given.session_id))
+    }
+
+    invariant every id: Text {
+      if not identical((old db).visits.row(id), db.visits.row(id)) {
+        any given in proposal.places[..done] { given.visit_id == id }
+      }
+    }
+
+    invariant every id: Text {
+      identical((old db).visits.row(id), db.visits.row(id))
+        or is_planned(old db, db, id, user.id, (old tx).now, proposal.extra_wait)
+    }
+
+    invariant every id: Text {
+      if not identical((old db).visits.row(id), db.visits.row(id)) { is_sound(db, id) }
+    }
+
+    book(edit db, edit tx, user, place, proposal.extra_wait)
+  }
 }
 
 // The planner isn't proved, so each of its places is checked as one that's given by hand is.
 fn book(edit db: State, edit tx: Tx, user: User, place: Place, extra_wait: ExtraWait) {
+  claim if succeeds {
+    db.visits.differs_only_at((old db).visits, place.visit_id)
+      and db.saved_visit(place.visit_id)?.status == some(:booked(place.session_id))
+      and is_planned(old db, db, place.visit_id, user.id, (old tx).now, extra_wait)
+  }
+
+  claim if succeeds { is_sound(db, place.visit_id) }
+
+  // No earlier place is spoiled.
+  claim every family_id: Text {
+    every session_id: Text {
+      if succeeds and holds_soundly(old db, family_id, session_id) {
+        holds_soundly(db, family_id, session_id)
+      }
+    }
+  }
+
   (family_id, visit) = access.visit(db, user, place.visit_id)
   if visit.status is not :waiting { panic("a plan has each waiting visit once") }
   places.check_open(db, user, family_id, place.session_id, tx.now)
   history.book_as_planned(edit db, edit tx, user, place.visit_id, place.session_id, extra_wait)
+  if not db.has_place(family_id, place.session_id) { panic("it has just been booked") }
+  proof plan_spec.open_place_is_sound(
+    old db,
+    db,
+    place.visit_id,
+    family_id,
+    place.session_id,
+    tx.now,
+  )
 }

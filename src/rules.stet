@@ -237,6 +237,18 @@ pub spec fn is_released(old_row: Private<Visit>?, new_row: Private<Visit>?, entr
     and identical(now.history, was.history + [entry])
 }
 
+// The same for giving a plan.
+pub spec fn is_given(old_row: Private<Visit>?, new_row: Private<Visit>?, entry: Event) -> Bool {
+  earlier = old_row else return false
+  stored = new_row else return false
+  session_id = entry.session_id else return false
+  (was, now) = (inside(earlier), inside(stored))
+  stored.owner == earlier.owner
+    and was.status is :waiting
+    and identical(now, Visit { ..was, status: :booked(session_id), history: now.history })
+    and identical(now.history, was.history + [entry])
+}
+
 // ## Places
 
 // A session can be overfilled by giving a place in it, or by cutting its places or canceling it.
