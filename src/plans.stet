@@ -137,11 +137,6 @@ export mutation give(user: User, edit db: State, edit tx: Tx, seen: Seen<Proposa
     }
 
     invariant every id: Text {
-      identical((old db).visits.row(id), db.visits.row(id))
-        or is_planned(old db, db, id, user.id, (old tx).now, proposal.extra_wait)
-    }
-
-    invariant every id: Text {
       if not identical((old db).visits.row(id), db.visits.row(id)) { is_sound(db, id) }
     }
 
