@@ -40,7 +40,7 @@ The brief leaves these open. Each says what the app does today.
 
 ## Other rules that a user would notice
 - The oldest cancellation is the visit that should have happened first, whenever staff typed it in. If that ties too, the one that was recorded first wins. Within one closure, that's the order in which staff picked the families.
-- The queue names each day that a family can come on once, though each session that day is a chance.
+- The queue, and a relative's own screen, name each day that a family can come on once, though each session that day is a chance.
 - A visit with no chances comes first, even if it's past its deadline or its family has ticked nothing.
 - A visit can be made up after its deadline. Such a session isn't a chance, and the visit is marked as late. One that's canceled in advance can be made up before its original day.
 - Each of a family's visits is ranked by its own deadline, and needs a session of its own.
