@@ -65,7 +65,7 @@ Everything else, including all that the page shows, the searchable record, a clo
 
 - src/long_runs.tests takes random runs of up to 300 steps by relatives, staff and a liaison, while days pass and the server is killed. The server has to accept, refuse and show just what the plain model in src/model.tests does.
 - src/planner.tests compares plans for thousands of small prisons with that model, which tries every arrangement. It also checks that no visit misses a deadline that it would keep with nobody behind it.
-- test/largest_plan.py looks at a plan of 2,000 visits on the built server and gives it, in five seconds each at most. Each takes about a second or less. The time grows with the square of the size, so a queue of about 8,000 would pass the server's limit of ten seconds.
+- test/largest_plan.py looks at a plan of 2,000 visits on the built server and gives it, in five seconds each at most. By hand, each took from half a second to 1.5 s. With 6,000 visits for 3,000 places each took nearly 6 s, and the server stops a request after ten.
 - src/state.tests breaks each of the store's rules on purpose, since a rule that allowed too much would be proved too.
 - src/places.tests, src/households.tests, src/plans.tests and src/races.tests have people act at once, as when liaisons race for a last place. Each race is only tried in some of its possible orders.
 - src/people.tests takes random steps on an account, which must never have both a staff role and a family. It's proved that one function sets every role but a first admin's, and its check is only tested.
