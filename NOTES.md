@@ -3,15 +3,14 @@
 ## Open questions
 The brief leaves these open. Each says what the app does today.
 
-1. **Does a change of room stop a plan?** Yes, if the plan has a place at that session, since the room is part of the place that was shown. The liaison is offered the same plan with the new room.
-2. **Is retyping a prison number in another case a change?** Yes. B1 to b1 is kept and listed, though it's the same prisoner.
+1. **May a move go out of turn without a reason?** No. The ticket for moves says that the liaison picks a session and confirms, "and that's all", but it doesn't lift rule 14, and a move can take the last chance of a family that's ahead. So just those moves ask for a reason. All others take one confirmation.
 
 ## Who may see and do what
 | Person | Sees | Does |
 |-|-|-|
 | Relative | Their own family's details and visits, and the spare sessions | Ticks the sessions that they can travel to, and gives back a place |
 | Staff | Every family, visit and session, the queue and its plan | Adds families, invites relatives, records canceled visits, lists and cancels sessions, ticks for a family that phones, marks a family as phoned, and records whether a replacement took place |
-| Liaison | The same | Also gives places, singly or as a plan, takes them back, and withdraws and reopens visits |
+| Liaison | The same | Also gives places, singly or as a plan, moves them, takes them back, and withdraws and reopens visits |
 | Admin | The same | Also invites staff and gives out roles |
 
 ## Rules that must always hold
@@ -20,16 +19,16 @@ The brief leaves these open. Each says what the app does today.
 3. Those with the fewest chances left come first, and ties go to the oldest cancellation.
 4. A visit stays owed past its deadline. It's only settled when staff record that its replacement took place, or a liaison withdraws it. It's never deleted.
 5. A visit's original date and its deadline never change, even if its replacement is canceled.
-6. Only a liaison gives a place, and only at a session that the family has ticked, and that hasn't started.
+6. Only a liaison gives or moves a place, and only at a session that the family has ticked, and that hasn't started.
 7. Nobody is left holding a place at a canceled session, and such a session never comes back or changes.
 8. A family is never given two places for the same time, at one session or in different rooms.
 9. A session's day and time never change, since families have ticked it for those.
 10. Only a family's own relatives, or staff, change its ticks.
-11. Each step that a visit takes adds one entry to its history, which names that step, the person, the time and the session. The history is never rewritten.
+11. Each step that a visit takes adds one entry to its history, which names that step, the person, the time and the session. A move is one step, and names both sessions. The history is never rewritten.
 12. A family is never owed two visits for the same day, so that two people can't record one closure twice. A visit that was made up counts, and one that was withdrawn doesn't.
-13. A place can't be given back or taken back once its session has started. A family that gives one back loses its tick for that session too.
-14. A place that's out of turn needs a reason, and one that's in turn doesn't. A plan's places count as in turn.
-15. Relatives are never told which member of staff took a step, why a place was given out of turn, or that it came from a plan and with what extra wait. They never see a plan.
+13. A place can't be given back, taken back or moved once its session has started. A family that gives one back loses its tick for that session too.
+14. A place that's out of turn needs a reason, and one that's in turn doesn't. That includes the place that a visit is moved to. A plan's places count as in turn.
+15. Relatives are never told which member of staff took a step, why a place was given or moved out of turn, or that it came from a plan and with what extra wait. They never see a plan.
 16. The day, time and room that a family is shown are those of its session.
 17. Each tick that staff set or remove for a family, each change to a session's places, and each change of prison number is kept with who, when and what changed. Those entries are never rewritten, and never sent to relatives.
 18. A prisoner is never given two places for the same time, in one room or two, even if two liaisons act at once. Nor can a change of prison number double-book a time that's still to come. Double bookings that were saved before this rule stay, and can be undone as usual.
@@ -37,6 +36,8 @@ The brief leaves these open. Each says what the app does today.
 20. A plan is given exactly as shown or not at all, even if two people act at once or the server stops. It moves no booking, and looking at one saves nothing.
 21. A plan never makes a visit miss its deadline for the sake of one behind it in the queue, apart from the limit about households that README.md gives.
 22. A plan never overfills a session, or gives a prisoner two places for the same time.
+23. A move happens whole or not at all, even if two people act at once or the server stops. The visit never ends up with both places, or neither.
+24. A move changes no other visit's booking.
 
 ## Other rules that a user would notice
 - The oldest cancellation is the visit that should have happened first, whenever staff typed it in. If that ties too, the one that was recorded first wins. Within one closure, that's the order in which staff picked the families.
@@ -47,10 +48,10 @@ The brief leaves these open. Each says what the app does today.
 - A place is room for one family's visit, however many people come.
 - A session has no length, so only sessions that start together clash.
 - A chance is a session that the family has ticked, on or before the deadline, that hasn't started, isn't canceled or full, and at whose time the family's prisoner has no place yet, in any room and with any household.
-- Families visit the same prisoner if their prison numbers match, apart from case and spaces at either end. While one of them has a place, the others see every session at that time as "Full for now".
+- Families visit the same prisoner if their prison numbers match, apart from case and spaces at either end. While one of them has a place, the others see every session at that time as "Full for now". Where such a session has room, staff see "Prisoner has another visit" instead, and relatives are sent nothing that says why.
 - A place is out of turn if it wouldn't leave one for each family ahead that needs that session, or if another household of its prisoner is ahead and needs any session at that time. A family only needs a session after its deadline if it has no chance before it. Two households of one prisoner count as two families for someone else's turn, though only one of them could come.
 - A turn goes by the ticks and places as they are at that moment. Taking the last chance of a family that comes later gets a warning, and needs no reason.
-- Staff see the ticks that staff changed and the changes of prison number on the family's screen, and the changes of places on the session's, newest first. That includes the tick that goes when staff give a place back for a family. A relative's own ticks aren't listed, and nor is a save that changed nothing.
+- Staff see the ticks that staff changed and the changes of prison number on the family's screen, and the changes of places on the session's, newest first. That includes the tick that goes when staff give a place back for a family. A relative's own ticks aren't listed, and nor is a save that changed nothing. Retyping a prison number in another case is listed, though it's the same prisoner.
 - Recording a closure cancels no session, since it may affect just one wing. The form lists that day's sessions that haven't started or been canceled, with how many families are booked at each. After saving, staff get a link to each, and are told to cancel any that won't run.
 - A visit is past its deadline from the day after it, by the prison's clock.
 - Nobody joins by themselves. Staff invite each relative to a family, and one person may be in several.
@@ -59,12 +60,19 @@ The brief leaves these open. Each says what the app does today.
 - Relatives aren't shown their position in the queue. They can see that a session is full, and why a place was taken back, a session canceled, or a visit withdrawn or reopened.
 - A visit's id, which is in its address, may show roughly how many were recorded before it in that closure, but not whose they are.
 - A visit warns that its replacement is off until its next step, unless the family has another place at that time.
-- Relatives who have accepted their invitation are emailed when a visit is recorded, booked, called off, owed again or withdrawn. The mail has no names or dates. Nobody is emailed about a new session or a change of room.
+- Relatives who have accepted their invitation are emailed when a visit is recorded, booked, moved, called off, owed again or withdrawn. The mail has no names or dates. Nobody is emailed about a new session, or when a session's room is renamed.
 - Each relative's mail is sent in the order that things happened. A mail that's refused, or can't be sent for three days, is tried again when they next have news, and goes first.
 - Above the queue, staff are told to phone each family that has a mail still unsent after an hour, including one that was refused, until it's sent or they mark the family as phoned. It then stays off the list until a mail that was queued after that is an hour late, and its mail is still tried. Relatives who are removed or disabled don't count, and nor do those who haven't accepted, since no mail is due to them. Unsent mail from before this rule has no time, and counts as late.
 - A session can't be canceled once a visit has been confirmed at it, and a room can't be listed twice for one time.
 - A visit's dates have to be within five years of today, and its deadline can't come before it.
 - A session can be listed up to 300 days ahead.
+
+### Moving a visit
+- A liaison is offered the other sessions that the visit could be given if its place were taken back, soonest first, with those after the deadline marked. Another room at the same time will do. If there are none, they're told so.
+- The old place is freed, and goes to nobody by itself. The new one is an ordinary booking, and the family's ticks stay as they are.
+- A move's turn and warnings are those that the new place would have once the old one was taken back. But a move to another room at the same time ignores the prisoner's other visits, which can't have that time either way.
+- Staff and the family see one history entry, with the day, time and room of both sessions. Relatives get one mail, "A replacement visit has been moved", which asks them to check its day, time and room. No mail or warning says that it's off.
+- Nothing moves if the new place has gone, or if the booking has changed since the liaison opened the list, even if it has been changed back. They're told why.
 
 ### The plan
 - A plan proposes places for all waiting visits, by the queue and the chances as they stand. Visits *fit* if some arrangement gives each a session that it's allowed and that's open to its family, with none overfilled, and each prisoner in one place at a time. Each step goes in queue order, and a visit joins if it fits with all that have joined.
@@ -74,7 +82,7 @@ The brief leaves these open. Each says what the app does today.
   4. Each that joined is fixed at the soonest session with which all still fit. Of sessions that start together, the first listed wins.
 - The user chooses the extra wait, from 0 to 300 whole days. It starts at 14.
 - Staff see every waiting visit in queue order, with its day, time, room and any days late, or else why it has no place: no upcoming session is ticked, or there's no room. Totals give the visits in time, late and without a place, and the days late in all.
-- A plan is only given whole, and only while the steps yield just the places that were shown. Other changes, such as to the order of the queue, don't stop it. One with no places can't be given.
+- A plan is only given whole, and only while the steps yield just the places that were shown. A place includes its room, so renaming that stops it. Other changes, such as to the order of the queue, don't. One with no places can't be given.
 - A plan stays on screen as it was. If anything in it has changed, staff are told, and offered the new one.
 - Each of a plan's places gets one history entry and the usual mail, and is then an ordinary booking. Staff see in that entry that it came from a plan, and the extra wait.
 - With 2,000 visits, 100 sessions of 10 places and 10 ticks a family, looking and giving each take five seconds at most.
