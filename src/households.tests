@@ -5,12 +5,14 @@ import test_tabs { css }
 import server/scenarios { TestClient, move_clock }
 import ./account { signed_in }
 import ./families { Details }
-import ./fixtures { Owed, add_booked, add_owed, add_relative, add_session }
+import ./fixtures { Owed, add_booked, add_family, add_owed, add_relative, add_session }
 import ./main { play }
 import ./outcomes
+import ./overview
 import ./people { invited }
 import ./places { refusal }
 import ./queue
+import ./sessions { Setup }
 
 with scenarios
 
@@ -49,6 +51,28 @@ test "while one household has a place, the other has no chance at that time" wit
 
     admin.send(Server.outcomes.give_back(adams.seen(admin)))
     expect turns(admin) == ["Adams 1", "Baker 2"]
+  })
+}
+
+test "only staff are told that a session with room is closed by the prisoner's other visit"
+    with test_tabs {
+  play(() => {
+    (admin, (olu, _)) = (signed_in("admin"), invited("olu", :staff))
+    sessions = [4, 11, 25].map(day => add_session(admin, day))
+    adams = add_owed(admin, "Adams", sessions)
+    admin.send(Server.places.give(adams.visit, sessions[1], ""))
+    cole = add_family(admin, "Cole", "Adams1")
+    cy = add_relative(admin, cole, "cy")
+    expect olu.open_tab("/families/{cole}").texts(css(".ticks .status")) == ["Full for now"]
+    while_full = cy.send(Server.overview.mine())
+
+    one = Setup { room: "Hall", places: 1 }
+    _ = admin.send(Server.sessions.update(sessions[1], Edit.of(one, Setup { ..one, places: 2 })))
+    office = olu.open_tab("/families/{cole}")
+    expect office.texts(css(".ticks .status")) == ["Prisoner has another visit"]
+    expect office.has_text(css(".ticks li", showing: "Mar 11"), "Prisoner has another visit")
+    expect cy.open_tab("/").texts(css(".ticks .status")) == ["Full for now"]
+    expect cy.send(Server.overview.mine()) == while_full
   })
 }
 

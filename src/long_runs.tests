@@ -306,6 +306,7 @@ fn compare_screens(prison: Prison, real: Real) {
   for extra_wait in [0, 14] { compare_plan(prison, real, extra_wait) }
   for visit in 0..prison.visits.size { compare_offers(prison, real, visit) }
   for person in 0..everyone.size { compare_home(prison, real, person) }
+  for family in 0..real.families.size { compare_other_visits(prison, real, family) }
   for session in prison.upcoming() {
     sheet = real.clients[liaison].send(Server.session_sheet.get(real.sessions[session]))
     compare_visits(prison, real, sheet.line, prison.line(prison.queue(), session))
@@ -338,8 +339,15 @@ fn compare_home(prison: Prison, real: Real, person: Int) {
       expect choice.is_ticked == prison.ticks.has((family, session))
       expect choice.has_place == prison.has_place(family, session)
       expect choice.is_full == prison.looks_full(family, session)
+      expect not choice.has_other_visit
     }
   }
+}
+
+fn compare_other_visits(prison: Prison, real: Real, family: Int) {
+  sent = real.clients[liaison].send(Server.overview.of_family(real.families[family]))
+  expect sent.choices.map(it => it.has_other_visit) == prison.upcoming()
+    .map(it => prison.free(it) > 0 and prison.has_other_visit(prison.prisoners[family], family, it))
 }
 
 fn compare_histories(prison: Prison, real: Real) {

@@ -9,7 +9,13 @@ import ./state { State }
 
 // An upcoming session, as one family sees it. It also looks full while another household has a
 // place with their prisoner at that time, so that they learn nothing of that household.
-pub data Choice { slot: Slot, is_ticked: Bool, has_place: Bool, is_full: Bool }
+pub data Choice {
+  slot: Slot,
+  is_ticked: Bool,
+  has_place: Bool,
+  is_full: Bool,
+  has_other_visit: Bool,  // Whether that's the only reason that it looks full. Only staff are told.
+}
 
 pub fn choices(db: State, user: User, family_id: Str, now: Moment) -> List<Choice> {
   claim if succeeds {
@@ -17,12 +23,16 @@ pub fn choices(db: State, user: User, family_id: Str, now: Moment) -> List<Choic
   }
 
   others = db.other_households(family_id, access.prisoner(db, user, family_id))
-  db.upcoming_sessions(now).map(id => Choice {
-    slot: slots.slot(db, id, now),
-    is_ticked: db.ticks.has((family_id, id)),
-    has_place: db.has_place(family_id, id),
-    is_full: db.free_places(id) == 0
-      or db.is_prisoner_busy(family_id, others, db.session(id).starts_at),
+  db.upcoming_sessions(now).map(id => {
+    has_room = db.free_places(id) > 0
+    is_prisoner_busy = db.is_prisoner_busy(family_id, others, db.session(id).starts_at)
+    Choice {
+      slot: slots.slot(db, id, now),
+      is_ticked: db.ticks.has((family_id, id)),
+      has_place: db.has_place(family_id, id),
+      is_full: not has_room or is_prisoner_busy,
+      has_other_visit: access.is_staff(user) and has_room and is_prisoner_busy,
+    }
   })
 }
 

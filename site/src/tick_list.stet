@@ -33,6 +33,8 @@ view TickTile(family_id: Text, choice: Choice, is_late: Bool) {
         <small>{@slot.room}</small>
         if choice.has_place {
           <span class="status primary">"Booked"</span>
+        } else if choice.has_other_visit {
+          <span class="status">"Prisoner has another visit"</span>
         } else if choice.is_full {
           <span class="status">"Full for now"</span>
         } else if is_late {
