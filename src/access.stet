@@ -52,8 +52,8 @@ pub fn visit(db: State, user: User, id: Str) -> (Text, Visit) {
   (stored.owner, open(db, user, stored) else fail calls.not_found())
 }
 
-// Relatives aren't told who took each step. Nor do they see why a place was given out of turn,
-// or that it came from a plan, since those may be about another family.
+// Relatives aren't told who took each step. Nor do they see why a place was given or moved out of
+// turn, or that it came from a plan, since those may be about another family.
 pub fn history(db: State, user: User, id: Str) -> List<Event> {
   // Staff and the family's relatives get every entry, and nobody else gets any.
   claim succeeds
@@ -71,7 +71,7 @@ pub fn history(db: State, user: User, id: Str) -> List<Event> {
   found.history.map(event => Event {
     ..event,
     user_id: "",
-    note: if event.step is :place_given { "" } else { event.note },
+    note: if event.step is :place_given | :moved { "" } else { event.note },
     extra_wait: none,
   })
 }
@@ -79,7 +79,12 @@ pub fn history(db: State, user: User, id: Str) -> List<Event> {
 spec fn is_shown_as(user: User, saved: Event, shown: Event) -> Bool {
   if user.role >= Role.staff.rank() { return shown == saved }
   (shown.step, shown.at, shown.session_id) == (saved.step, saved.at, saved.session_id)
+    and shown.moved_from == saved.moved_from
     and shown.user_id == ""
     and shown.extra_wait is none
-    and if saved.step is :place_given { shown.note == "" } else { shown.note == saved.note }
+    and if saved.step is :place_given | :moved {
+      shown.note == ""
+    } else {
+      shown.note == saved.note
+    }
 }

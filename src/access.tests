@@ -8,6 +8,7 @@ import ./fixtures {
   Owed, add_family, add_owed, add_relative, add_session, add_visit, add_visits, tick,
 }
 import ./main { play }
+import ./moves { Booking, move_to }
 import ./outcomes
 import ./people { invited }
 import ./places
@@ -177,6 +178,10 @@ fn try_staff_work(outsider: TestClient, visit: Str, session: Str) {
   place = Place { visit_id: visit, session_id: session, room: "Hall" }
   guess = Seen.of(Proposal { extra_wait: 14, places: [place] })
   expect outsider.send(Server.plans.give(guess)) fails e and e.kind is :forbidden | :signed_out
+
+  booking = Seen.of(Booking { visit_id: visit, steps: 2 })
+  expect outsider.send(Server.moves.move(booking, session, "")) fails e
+    and e.kind is :forbidden | :signed_out
 }
 
 // Nor does it find these writes. It compares each reply, whether or not the call is refused.
@@ -203,7 +208,7 @@ const only_for_admins = """
   """
 
 const only_for_liaisons = """
-  /_calls/plans/give /_calls/places/*
+  /_calls/plans/give /_calls/places/* /_calls/moves/*
   /_calls/outcomes/* except /_calls/outcomes/give_back /_calls/outcomes/confirm
   """
 
@@ -236,6 +241,7 @@ fn set_up_users(name: Str) -> Customer {
       "/_calls/relatives/*",
       "/_calls/register/*",
       "/_calls/outcomes/* except /_calls/outcomes/give_back",
+      "/_calls/moves/*",
       "/_calls/news/*",
       "/_calls/places/*",
       "/_calls/plans/*",
@@ -264,5 +270,6 @@ fn add_records(admin: TestClient, relative: TestClient, family: Text, other_fami
   admin.send(Server.outcomes.withdraw(owed.seen(admin), "A mistake"))
   admin.send(Server.outcomes.reopen(owed.seen(admin), "Not a mistake"))
   admin.send(Server.places.give(owed.visit, listed[0], ""))
+  move_to(admin, owed, listed[1])
   cancel_session(admin, add_session(admin, 27))
 }

@@ -89,12 +89,31 @@ fn take_step(
   var visit = copy saved
   visit.status = to
   session_id = if to is :waiting { saved.session_id() } else { visit.session_id() }
-  visit.history.push(Event { step, at: tx.now, user_id: user.id, session_id, note, extra_wait })
+  moved_from = if step is :moved { saved.session_id() } else { none }
+  visit.history.push(Event {
+    step,
+    at: tx.now,
+    user_id: user.id,
+    session_id,
+    note,
+    extra_wait,
+    moved_from,
+  })
+
   db.visits.put(id, Private(family_id, visit))
   news.announce(edit db, edit tx, family_id, step)
 }
 
-pub data Entry { step: Step, at: Moment, who: Text, slot: Slot?, note: Text, extra_wait: Int? }
+pub data Entry {
+  step: Step,
+  at: Moment,
+  who: Text,
+  slot: Slot?,
+  moved_from: Slot?,
+  note: Text,
+  extra_wait: Int?,
+}
+
 pub data Story { visit: Summary, entries: List<Entry> }
 
 export query of_visit(user: User, db: State, now: Now, here: ServerZone, id: Text) -> Story {
@@ -103,7 +122,7 @@ export query of_visit(user: User, db: State, now: Now, here: ServerZone, id: Tex
     every entry in result.entries {
       entry.who == ""
         and entry.extra_wait is none
-        and if entry.step is :place_given { entry.note == "" }
+        and if entry.step is :place_given | :moved { entry.note == "" }
     }
   }
 
@@ -115,6 +134,7 @@ export query of_visit(user: User, db: State, now: Now, here: ServerZone, id: Tex
       and result.entries.size == saved.history.size
       and every i, event in saved.history {
         slots.is_for(db, result.entries[i].slot, event.session_id)
+          and slots.is_for(db, result.entries[i].moved_from, event.moved_from)
       }
   }
 
@@ -125,6 +145,7 @@ export query of_visit(user: User, db: State, now: Now, here: ServerZone, id: Tex
       at: event.at,
       who: if event.user_id == "" { "" } else { account.name_of(db, event.user_id) },
       slot: event.session_id.map(session_id => slots.slot(db, session_id, now)),
+      moved_from: event.moved_from.map(session_id => slots.slot(db, session_id, now)),
       note: event.note,
       extra_wait: event.extra_wait,
     }),

@@ -11,6 +11,7 @@ import ./main { play }
 import ./model {
   Action, Logged, NumberLog, Person, PlacesLog, Prison, Session, TickLog, Visit, positions,
 }
+import ./moves { Booking }
 import ./outcomes
 import ./overview
 import ./people { invited }
@@ -30,11 +31,12 @@ with scenarios
 test "the server agrees with a plain model, through every kind of step" {
   set_time_limit(5m)
   play(() => {
-    prison = run(seed: each(2, 4), steps: 300)
+    prison = run(seed: each(6, 20, 34), steps: 300)
     logged = prison.visits.flat_map(visit => copy visit.log)
     for step in Step.all { expect logged.any(it => it.step == step) }
     for note in ["", "A funeral"] {
       expect logged.any(it => it.step is :place_given and it.note == note and it.extra_wait is none)
+      expect logged.any(it => it.step is :moved and it.note == note)
     }
 
     expect logged.any(it => it.extra_wait is not none)
@@ -124,7 +126,7 @@ fn opening_moves(edit rng: random.Rng, prison: Prison) -> List<Action> {
 
 // Most steps that are drawn blindly would be refused, so this usually looks for one that isn't.
 fn draw_step(edit rng: random.Rng, prison: Prison) -> (Int, Action) {
-  (kind, tries) = (rng.below(33), if rng.below(4) == 0 { 1 } else { 300 })
+  (kind, tries) = (rng.below(37), if rng.below(4) == 0 { 1 } else { 300 })
   for _ in 1..tries {
     (who, action) = (rng.below(everyone.size), draw_action(edit rng, prison, kind))
     if prison.allows(prison.people[who], action) { return (who, action) }
@@ -158,6 +160,7 @@ fn draw_action(edit rng: random.Rng, prison: Prison, kind: Int) -> Action {
     28 => :withdraw(visit)
     29 => :reopen(visit)
     30 => :give_plan(rng.below(3))
+    31..=34 => :move(visit, session, ["", " ", "A funeral"][rng.below(3)])
     else => :renumber(family, rng.below(3))
   }
 }
@@ -219,6 +222,10 @@ fn send(prison: Prison, edit real: Real, who: Int, action: Action) {
       client.send(Server.ticks.set(real.sessions[session], real.families[family], is_ticked))
     :give(visit, session, reason) =>
       client.send(Server.places.give(real.visits[visit], real.sessions[session], reason))
+    :move(visit, session, reason) => {
+      booking = Booking { visit_id: real.visits[visit], steps: prison.visits[visit].log.size }
+      client.send(Server.moves.move(Seen.of(booking), real.sessions[session], reason))
+    }
     :give_plan(extra_wait) =>
       client.send(Server.plans.give(look(real.clients[liaison], extra_wait)))
     :give_back(it) => client.send(Server.outcomes.give_back(real.seen(prison, it)))
@@ -304,7 +311,11 @@ fn compare_plan(prison: Prison, real: Real, extra_wait: Int) {
 
 fn compare_screens(prison: Prison, real: Real) {
   for extra_wait in [0, 14] { compare_plan(prison, real, extra_wait) }
-  for visit in 0..prison.visits.size { compare_offers(prison, real, visit) }
+  for visit in 0..prison.visits.size {
+    compare_offers(prison, real, visit)
+    compare_moves(prison, real, visit)
+  }
+
   for person in 0..everyone.size { compare_home(prison, real, person) }
   for family in 0..real.families.size { compare_other_visits(prison, real, family) }
   for session in prison.upcoming() {
@@ -323,6 +334,19 @@ fn compare_offers(prison: Prison, real: Real, visit: Int) {
     expect offers[i].is_late != prison.chances(visit).has(session)
     expect offers[i].passes_over == names(prison, prison.passed_over(visit, session))
     expect offers[i].strands == names(prison, prison.stranded(visit, session))
+  }
+}
+
+fn compare_moves(prison: Prison, real: Real, visit: Int) {
+  (offers, open) =
+    (real.clients[liaison].send(Server.moves.offers(real.visits[visit])), prison.moves(visit))
+  expect offers.map(it => it.slot) == open.map(it => real.slot(prison, it))
+  for i, session in open {
+    midway = prison.midway(visit, session)
+    expect offers[i].free_places == prison.free(session)
+    expect offers[i].is_late == (prison.sessions[session].day > prison.visits[visit].due)
+    expect offers[i].passes_over == names(prison, midway.passed_over(visit, session))
+    expect offers[i].strands == names(prison, midway.stranded(visit, session))
   }
 }
 
@@ -367,13 +391,14 @@ fn compare_histories(prison: Prison, real: Real) {
         who: entry.who,
         hour: hour_of(entry.at),
         session: entry.slot.map(slot => real.sessions.find(slot.id) else -1),
+        moved_from: entry.moved_from.map(slot => real.sessions.find(slot.id) else -1),
         note: entry.note,
         extra_wait: entry.extra_wait,
       })
 
       expect sent == visit.log.map(it => {
         if person.role is not :relative { return copy it }
-        note = if it.step is :place_given { "" } else { it.note }
+        note = if it.step is :place_given | :moved { "" } else { it.note }
         Logged { ..it, who: "", note, extra_wait: none }
       })
     }

@@ -7,7 +7,17 @@ import ./roles { Role }
 pub data Person { name: Text, role: Role, families: List<Int> = [] }
 pub data Session { day: Int, hour: Int, room: Text, places: Int, is_canceled: Bool = false }
 pub type Status = waiting | booked(Int) | made_up(Int) | withdrawn
-pub data Logged { step: Step, who: Text, hour: Int, session: Int?, note: Text, extra_wait: Int? }
+
+pub data Logged {
+  step: Step,
+  who: Text,
+  hour: Int,
+  session: Int?,
+  moved_from: Int?,
+  note: Text,
+  extra_wait: Int?,
+}
+
 pub data TickLog { family: Int, session: Int, is_ticked: Bool, who: Text, hour: Int }
 pub data PlacesLog { session: Int, from: Int, to: Int, who: Text, hour: Int }
 pub data NumberLog { family: Int, from: Int, to: Int, who: Text, hour: Int }
@@ -41,6 +51,7 @@ pub type Action =
   | record(Visit)
   | tick(family: Int, session: Int, is_ticked: Bool)
   | give(visit: Int, session: Int, reason: Text)
+  | move(visit: Int, session: Int, reason: Text)
   | give_plan(extra_wait: Int)
   | give_back(visit: Int)
   | take_back(visit: Int)
@@ -178,6 +189,38 @@ fn Prison.with_place(self, visit: Int, session: Int) -> Prison {
   after
 }
 
+// ## Moves
+
+// The sessions that a visit can be moved to.
+pub fn Prison.moves(self, visit: Int) -> List<Int> {
+  if not @is_booked(visit, has_started: false) { return [] }
+  family = @visits[visit].family
+  @upcoming().filter(
+    session => session != @session_of(visit)
+      and @ticks.has((family, session))
+      and @free(session) > 0
+      and positions(@visits.size).all(
+        other => other == visit
+          or @prisoner_of(other) != @prisoner_of(visit)
+          or @session_of(other).map(it => @start_of(it)) != @start_of(session)
+      )
+  )
+}
+
+// The prison in which a move's turn is judged. If the time stays the same, the prisoner's other
+// waiting visits don't count.
+pub fn Prison.midway(self, visit: Int, session: Int) -> Prison {
+  var midway = copy self
+  if @session_of(visit).map(it => @start_of(it)) == @start_of(session) {
+    for other in @queue().filter(it => @prisoner_of(it) == @prisoner_of(visit)) {
+      midway.visits[other].status = :withdrawn
+    }
+  }
+
+  midway.visits[visit].status = :waiting
+  midway
+}
+
 // ## The plan
 
 // A visit that has joined, and the sessions that it's allowed.
@@ -308,6 +351,9 @@ pub fn Prison.allows(self, who: Person, action: Action) -> Bool {
     :give(visit, session, reason) => is_liaison
       and @openings(visit).has(session)
       and (not reason.is_blank() or @passed_over(visit, session).is_empty())
+    :move(visit, session, reason) => is_liaison
+      and @moves(visit).has(session)
+      and (not reason.is_blank() or @midway(visit, session).passed_over(visit, session).is_empty())
     :give_plan(extra_wait) => is_liaison and @plan(extra_wait).any(it => it is not none)
     :give_back(visit) => (is_staff or who.families.has(@visits[visit].family))
       and @is_booked(visit, has_started: false)
@@ -368,6 +414,10 @@ pub fn Prison.apply(edit self, who: Str, action: Action) {
       note = if @passed_over(visit, session).is_empty() { "" } else { reason }
       @move(who, visit, :place_given, :booked(session), note)
     }
+    :move(visit, session, reason) => {
+      is_in_turn = @midway(visit, session).passed_over(visit, session).is_empty()
+      @move(who, visit, :moved, :booked(session), if is_in_turn { "" } else { reason })
+    }
     :give_plan(extra_wait) => {
       queue = @queue()
       for turn, place in @plan(extra_wait) {
@@ -412,6 +462,7 @@ fn Prison.move(
 ) {
   left = @session_of(visit)
   @visits[visit].status = status
-  session = if left is none { @session_of(visit) } else { left }
-  @visits[visit].log.push(Logged { step, who, hour: @hour, session, note, extra_wait })
+  session = if left is none or step is :moved { @session_of(visit) } else { left }
+  moved_from = if step is :moved { left } else { none }
+  @visits[visit].log.push(Logged { step, who, hour: @hour, session, moved_from, note, extra_wait })
 }

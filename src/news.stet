@@ -18,11 +18,13 @@ pub table News | subject: Str                          | advice: Str {
   booked       | "A replacement visit has been booked" | "Please check its day and time."
   called_off   | "A replacement visit is off"          | "It's still owed to you. Please check before you travel."
   withdrawn    | "A visit is no longer listed as owed" | "You can read why when you sign in."
+  moved        | "A replacement visit has been moved"  | "Please check its day, time and room."
 }
 
 table news_of(step: Step) -> News? {
   :recorded or :reopened or :missed => :owed
   :place_given                      => :booked
+  :moved                            => :moved
   :place_taken_back or :place_given_back or :session_canceled => :called_off
   :withdrawn                        => :withdrawn
   :made_up                          => none

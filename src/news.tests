@@ -15,7 +15,7 @@ import ./relatives
 import ./session_sheet { cancel_session }
 
 // Expects one mail to have reached them, and returns its first line.
-fn only_mail(name: Str, since: Checkpoint) -> Text {
+pub fn only_mail(name: Str, since: Checkpoint) -> Text {
   wait(30s)
   sent = since.outgoing_calls("MAIL {name}@example.com")
   expect sent.size == 1

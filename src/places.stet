@@ -4,7 +4,7 @@ import server/backend { Now, Tx, User }
 import ./access
 import ./chances { Obstacle }
 import ./history
-import ./queue_spec { can_be_given, is_as_listed, is_in_turn, is_open_to }
+import ./queue_spec { can_be_given, is_as_listed, is_as_saved, is_in_turn, is_open_to }
 import ./ranking { Opening, Waiting }
 import ./records { Note }
 import ./roles { Role }
@@ -46,7 +46,7 @@ export query offers(user: User, db: State, now: Now, visit_id: Text) -> List<Off
   found
 }
 
-fn offer(
+pub fn offer(
   db: State,
   user: User,
   queue: [Waiting],
@@ -118,7 +118,8 @@ export mutation give(
   }
 
   check_open(db, user, family_id, session_id, tx.now)
-  note = excuse(db, user, visit_id, session_id, tx.now, reason)
+  queue = chances.ranked(db, user, tx.now)
+  note = excuse(db, user, queue, visit_id, session_id, tx.now, reason)
   history.advance(edit db, edit tx, user, visit_id, :place_given, :booked(session_id), note)
   prove db.is_sole_booking(family_id, session_id)  // for the store's rule about rooms
 }
@@ -136,19 +137,26 @@ pub fn check_open(db: State, user: User, family_id: Str, session_id: Str, now: M
 }
 
 // Returns what to put on the record, which is nothing unless the place is given out of turn.
-fn excuse(db: State, user: User, visit_id: Str, session_id: Str, now: Moment, reason: Str) -> Text {
+pub fn excuse(
+  db: State,
+  user: User,
+  queue: [Waiting],
+  visit_id: Str,
+  session_id: Str,
+  now: Moment,
+  reason: Str,
+) -> Text {
   proved require access.is_staff(user) and can_be_given(db, visit_id, session_id, now)
-  claim if chances.ranked(db, user, now) returns ranked {
-    if is_in_turn(db, ranked, visit_id, session_id) {
-      succeeds and result == ""
-    } else if reason.is_blank() {
-      fails
-    } else {
-      succeeds and result == reason
-    }
+  proved require queue.all_distinct(it => it.visit_id)
+  proved require every found in queue { is_as_saved(db, now, found) }
+  claim if is_in_turn(db, queue, visit_id, session_id) {
+    succeeds and result == ""
+  } else if reason.is_blank() {
+    fails
+  } else {
+    succeeds and result == reason
   }
 
-  queue = chances.ranked(db, user, now)
   turn = queue.find_where(it => it.visit_id == visit_id) else panic("it's waiting")
   proof only_key(queue, it => it.visit_id, turn)
   visit = queue[turn]

@@ -62,6 +62,7 @@ pub type Step =
   | made_up
   | withdrawn
   | reopened
+  | moved
 
 // How many days longer a plan may make a visit with no chances wait, to keep others' deadlines.
 pub type ExtraWait = Int where 0 <= it <= 300, "Enter from 0 to 300 whole days."
@@ -73,6 +74,7 @@ pub data Event {
   session_id: Text?,
   note: Text,
   extra_wait: ExtraWait? = none,  // Only a place that came from a plan has one.
+  moved_from: Text? = none,       // The session that a move left.
 }
 
 // A visit that the prison canceled. `original_date` is the day on which it should have happened.

@@ -5,6 +5,7 @@ import ./account
 import ./account_mail
 import ./families
 import ./history
+import ./moves
 import ./news
 import ./outcomes
 import ./overview
@@ -33,6 +34,7 @@ pub fn add(edit router: backend.Router) {
   account.add_routes(edit router)
   families.add_routes(edit router)
   history.add_routes(edit router)
+  moves.add_routes(edit router)
   news.add_routes(edit router)
   outcomes.add_routes(edit router)
   overview.add_routes(edit router)

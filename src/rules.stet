@@ -139,8 +139,9 @@ fn steps_are_allowed(before: State, after: State, tx: Tx) -> Bool {
 
 fn may_move(before: State, tx: Tx, family_id: Str, from: Status, to: Status) -> Bool {
   match (from, to) {
-    (:waiting, :booked(id)) =>
-      is_by_liaison(tx) and before.ticks.has((family_id, id)) and is_yet_to_start(before, tx, id)
+    (:waiting, :booked(id)) => may_book(before, tx, family_id, id)
+    (:booked(from_id), :booked(id)) if id != from_id =>
+      is_yet_to_start(before, tx, from_id) and may_book(before, tx, family_id, id)
     (:booked(booked_id), :made_up(id)) =>
       is_by_staff(tx) and id == booked_id and has_begun(before, tx, id)
     (:booked(id), :waiting) =>
@@ -148,6 +149,12 @@ fn may_move(before: State, tx: Tx, family_id: Str, from: Status, to: Status) -> 
     (:waiting, :withdrawn) | (:withdrawn, :waiting) | (:made_up(_), :waiting) => is_by_liaison(tx)
     else => from == to and is_by_staff(tx)
   }
+}
+
+fn may_book(before: State, tx: Tx, family_id: Str, session_id: Str) -> Bool {
+  is_by_liaison(tx)
+    and before.ticks.has((family_id, session_id))
+    and is_yet_to_start(before, tx, session_id)
 }
 
 fn is_yet_to_start(db: State, tx: Tx, session_id: Str) -> Bool {
@@ -173,29 +180,38 @@ fn history_is_true(before: State, after: State, tx: Tx) -> Bool {
   after.visits.all_changes(before.visits, (_, old_row, new_row) => {
     stored = new_row else return false
     now = inside(stored)
-    earlier = old_row else return adds_entry([], now.history, tx, :recorded, none)
+    earlier = old_row else return adds_entry([], now.history, tx, :recorded, none, none)
     was = inside(earlier)
     if now.status == was.status { return now.history == was.history }
 
     step = now.history.last()?.step else return false
     session_id = if now.status is :waiting { was.session_id() } else { now.session_id() }
+    moved_from = if step is :moved { was.session_id() } else { none }
     describes(step, was.status, now.status)
-      and adds_entry(was.history, now.history, tx, step, session_id)
+      and adds_entry(was.history, now.history, tx, step, session_id, moved_from)
       and is_borne_out(before, after, tx, stored.owner, step, was.status)
   })
 }
 
 // Whether `now` is `was` with just one more entry, which names this change's person and time.
-fn adds_entry(was: [Event], now: [Event], tx: Tx, step: Step, session_id: Text?) -> Bool {
+fn adds_entry(
+  was: [Event],
+  now: [Event],
+  tx: Tx,
+  step: Step,
+  session_id: Text?,
+  moved_from: Text?,
+) -> Bool {
   entry = now.last() else return false
   now.size == was.size + 1
     and now.starts_with(was)
-    and entry == Event { ..entry, step, at: tx.now, user_id: tx.user_id, session_id }
+    and entry == Event { ..entry, step, at: tx.now, user_id: tx.user_id, session_id, moved_from }
     and (entry.extra_wait is none or step is :place_given)
 }
 
 table describes(step: Step, from: Status, to: Status) -> Bool {
   :place_given                           | :waiting                  | :booked(_)  => true
+  :moved                                 | :booked(_)                | :booked(_)  => true
   :place_given_back or :place_taken_back | :booked(_)                | :waiting    => true
   :session_canceled or :missed           | :booked(_)                | :waiting    => true
   :made_up                               | :booked(_)                | :made_up(_) => true

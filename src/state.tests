@@ -72,9 +72,8 @@ fn move(edit db: State, id: Str, step: Step, status: Status, user_id: Str = "ana
   force(edit db, id, visit => {
     left = visit.session_id()
     visit.status = status
-    visit.history.push(
-      entry(step, if status is :waiting { left } else { visit.session_id() }, user_id)
-    )
+    taken = entry(step, if status is :waiting { left } else { visit.session_id() }, user_id)
+    visit.history.push(Event { ..taken, moved_from: if step is :moved { left } else { none } })
   })
 }
 
@@ -316,6 +315,50 @@ test "only a liaison gives a place, at a ticked session that hasn't started" {
     :liaison,
     db => move(edit db, "waiting", :place_given, :booked(each("unticked", "past"))),
   )
+}
+
+// The Novak family has ticked every session but one.
+fn novak_ticking() -> State {
+  var sample = sample_state()
+  for id in ["open", "past", "later", "starting", "canceled"] {
+    sample.ticks.insert(("novak", id), Moment.epoch())
+  }
+
+  sample
+}
+
+fn may_rebook(role: Role, id: Str, session_id: Text, step: Step = :moved) -> Bool {
+  is_allowed_on(
+    novak_ticking(),
+    role,
+    "nia",
+    db => move(edit db, id, step, :booked(session_id), "nia"),
+  )
+}
+
+test "only a liaison moves a place, before it starts, to another that could be given" {
+  expect may_rebook(:liaison, "booked later", "open")
+  expect not may_rebook(each(Role.relative, Role.staff), "booked later", "open")
+  expect not may_rebook(:admin, "booked", "open")
+  for session_id in ["unticked", "starting", "canceled", "later"] {
+    expect not may_rebook(:admin, "booked later", session_id)
+  }
+}
+
+test "a move has just one name, and its entry alone names a session that was left" {
+  for step in Step.all {
+    expect may_rebook(:liaison, "booked later", "open", step) == (step is :moved)
+  }
+
+  left = each(some(Text("later")), some(Text("open")), none)
+  expect (left == "later") == is_allowed_on(novak_ticking(), :liaison, db => {
+    force(edit db, "booked later", visit => {
+      visit.status = :booked("open")
+      visit.history.push(Event { ..entry(:moved, "open"), moved_from: left })
+    })
+  })
+
+  expect not may_book_with([Event { ..entry(:place_given, "open"), moved_from: "later" }])
 }
 
 test "a visit is only settled by taking place, or by a liaison" {

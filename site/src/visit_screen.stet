@@ -68,6 +68,10 @@ fn describe(entry: Entry) -> Text {
   match entry.step {
     :recorded => "Recorded as owed"
     :place_given => "Given a place on {session}"
+    :moved => {
+      from = entry.moved_from.map(words.when_and_where) else ""
+      "Moved from {from} to {entry.slot.map(words.when_and_where) else ""}"
+    }
     :place_taken_back => "The prison took back the place on {session}"
     :place_given_back => "The family gave back the place on {session}"
     :session_canceled => "The prison canceled the replacement on {session}"

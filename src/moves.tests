@@ -1,0 +1,232 @@
+import server/scenarios { TestClient, checkpoint, kill, start, wait }
+import ./fixtures { Owed, add_owed, add_relative, add_session, add_visit, february, march, tick }
+import ./main { play }
+import ./news { only_mail }
+import ./overview
+import ./people { invited }
+import ./plans
+import ./session_sheet { cancel_session }
+import ./sessions
+import ./ticks
+
+with scenarios
+
+// Each session has one place, in the Hall at 14:00. Adams lost February 20, is due by March 20, has
+// ticked all three, and is booked for the eleventh. Ann is their relative.
+pub data Scene {
+  lee: TestClient,
+  ann: TestClient,
+  adams: Owed,
+  fourth: Text,
+  eleventh: Text,
+  twenty_fifth: Text,
+}
+
+pub fn book_adams() -> Scene {
+  (lee, _) = invited("lee", :liaison)
+  (twenty_fifth, eleventh, fourth) =
+    (add_session(lee, 25), add_session(lee, 11), add_session(lee, 4))
+  adams = add_owed(lee, "Adams", [fourth, eleventh, twenty_fifth])
+  lee.send(Server.places.give(adams.visit, eleventh, ""))
+  wait(30s)
+  ann = add_relative(lee, adams.family, "ann")
+  wait(30s)
+  Scene { lee, ann, adams, fourth, eleventh, twenty_fifth }
+}
+
+fn steps_taken(person: TestClient, owed: Owed) -> Int {
+  person.send(Server.history.of_visit(owed.visit)).entries.size
+}
+
+pub fn booking_of(person: TestClient, owed: Owed) -> Seen<Booking> {
+  Seen.of(Booking { visit_id: owed.visit, steps: steps_taken(person, owed) })
+}
+
+pub fn move_to(liaison: TestClient, owed: Owed, session: Str, reason: Str = "") {
+  liaison.send(Server.moves.move(booking_of(liaison, owed), session, reason))
+}
+
+// Returns why the visit wasn't moved, or "" if it was.
+fn refusal(person: TestClient, seen: Seen<Booking>, session: Str, reason: Str = "") -> Text {
+  person.send(Server.moves.move(seen, session, reason)) catch e { return e.message }
+  ""
+}
+
+fn offered(liaison: TestClient, owed: Owed) -> List<Text> {
+  liaison.send(Server.moves.offers(owed.visit)).map(it => it.slot.id)
+}
+
+// How many places are taken at each session, earliest first.
+fn taken(staff: TestClient) -> List<Int> { staff.send(Server.sessions.list()).map(it => it.taken) }
+
+fn ticked(relative: TestClient) -> List<Bool> {
+  relative.send(Server.overview.mine())[0].choices.map(it => it.is_ticked)
+}
+
+fn mails_to(name: Str, since: scenarios.Checkpoint) -> Int {
+  wait(30s)
+  since.outgoing_calls("MAIL {name}@example.com").size
+}
+
+const has_changed = "Nothing was moved, since this visit's booking has changed."
+
+test "a move frees the old place, keeps the ticks, and makes one entry and one mail" {
+  play(() => {
+    Scene { lee, ann, adams, fourth, eleventh, twenty_fifth } = book_adams()
+    expect lee.send(Server.moves.offers(adams.visit)).map(it => (it.slot.id, it.is_late))
+      == [(fourth, false), (twenty_fifth, true)]
+
+    since = checkpoint()
+    move_to(lee, adams, fourth)
+    expect only_mail("ann", since)
+      == "A replacement visit has been moved. Please check its day, time and room."
+
+    for _ in 0..2 {
+      expect taken(lee) == [1, 0, 0] and ticked(ann) == [true, true, true]
+      for person in [lee, ann] {
+        story = person.send(Server.history.of_visit(adams.visit))
+        expect story.entries.map(it => it.step) == [:recorded, :place_given, :moved]
+        expect story.entries[2].moved_from?.id == eleventh and story.entries[2].slot?.id == fourth
+        expect story.visit.replacement?.id == fourth and story.visit.called_off is none
+      }
+
+      kill()
+      start([])
+    }
+
+    expect mails_to("ann", since) == 1
+  })
+}
+
+test "a moved visit is left alone when its old session is canceled, and waits if its new one is" {
+  play(() => {
+    Scene { lee, adams, eleventh, twenty_fifth, .. } = book_adams()
+    move_to(lee, adams, twenty_fifth)
+    wait(30s)
+
+    since = checkpoint()
+    cancel_session(lee, eleventh)
+    expect steps_taken(lee, adams) == 3 and mails_to("ann", since) == 0
+    expect lee.send(Server.session_sheet.get(eleventh)).turned_away.is_empty()
+
+    cancel_session(lee, twenty_fifth)
+    shown = adams.summary(lee)
+    expect shown.stage is :waiting and (shown.outlook?.chances else []) == [march(4)]
+    expect (shown.original_date, shown.deadline) == (february(20), march(20))
+  })
+}
+
+test "only a liaison moves a visit, and only to another session that the family can use" {
+  play(() => {
+    Scene { lee, ann, adams, fourth, eleventh, twenty_fifth } = book_adams()
+    (olu, _) = invited("olu", :staff)
+    (seen, since) = (booking_of(lee, adams), checkpoint())
+    for person in [olu, ann] {
+      expect refusal(person, seen, fourth) == "Only a family liaison can do that."
+      expect offered(person, adams) fails e and e.kind is :forbidden
+    }
+
+    expect refusal(lee, seen, eleventh) == "The visit is already booked for that session."
+    for id in [fourth, twenty_fifth] { ann.send(Server.ticks.set(id, adams.family, false)) }
+    expect offered(lee, adams).is_empty() and refusal(lee, seen, fourth).contains("hasn't ticked")
+    expect steps_taken(lee, adams) == 2 and mails_to("ann", since) == 0
+  })
+}
+
+test "nothing moves to a session that has started or been canceled, or from one that has started" {
+  play(() => {
+    Scene { lee, adams, fourth, twenty_fifth, .. } = book_adams()
+    (ten, eleven) = (add_session(lee, 1, hour: 10), add_session(lee, 1, hour: 11))
+    tick(lee, adams.family, [ten, eleven])
+    cancel_session(lee, twenty_fifth)
+    wait(1h)
+    expect offered(lee, adams) == [eleven, fourth]
+    seen = booking_of(lee, adams)
+    expect refusal(lee, seen, ten) == "That session has already started."
+    expect refusal(lee, seen, twenty_fifth) == "That session has been canceled."
+
+    move_to(lee, adams, eleven)
+    wait(1h)
+    expect offered(lee, adams).is_empty()
+    expect refusal(lee, booking_of(lee, adams), fourth)
+      == "This visit's own session has already started."
+  })
+}
+
+test "a booking that was moved and moved back has still changed" {
+  play(() => {
+    Scene { lee, adams, fourth, eleventh, twenty_fifth, .. } = book_adams()
+    seen = booking_of(lee, adams)
+    for session in [twenty_fifth, eleventh] { move_to(lee, adams, session) }
+    expect refusal(lee, seen, fourth) == has_changed
+  })
+}
+
+test "the freed place goes to nobody by itself, but is a chance, and the plan proposes it" {
+  play(() => {
+    Scene { lee, adams, fourth, eleventh, .. } = book_adams()
+    baker = add_owed(lee, "Baker", [eleventh])
+    expect baker.summary(lee).outlook?.prospect == :no_room
+    move_to(lee, adams, fourth)
+    expect (baker.summary(lee).outlook?.chances else []) == [march(11)]
+    expect plans.look(lee).value.places.map(it => (it.visit_id, it.session_id))
+      == [(baker.visit, eleventh)]
+  })
+}
+
+test "a move needs a reason just when taking the place back and giving the new one would" {
+  play(() => {
+    Scene { lee, ann, adams, fourth, eleventh, .. } = book_adams()
+
+    // With the eleventh free, Baker would have two chances as Adams does, so the older comes first.
+    (ticks_both, canceled) = (each(true, false), each(10, 25))
+    baker = add_owed(lee, "Baker", [fourth], canceled)
+    if ticks_both { tick(lee, baker.family, [eleventh]) }
+    is_in_turn = ticks_both and canceled == 25
+    offer = lee.send(Server.moves.offers(adams.visit))[0]
+    expect offer.passes_over.is_empty() == is_in_turn and offer.strands.is_empty() == ticks_both
+
+    if not is_in_turn {
+      expect refusal(lee, booking_of(lee, adams), fourth, " ")
+        == "The Baker family comes first for this place. Give a reason to go ahead."
+    }
+
+    move_to(lee, adams, fourth, "Baker is in hospital")
+    asking = Server.history.of_visit(adams.visit)
+    expect lee.send(asking).entries[2].note == if is_in_turn { "" } else { "Baker is in hospital" }
+    expect ann.send(asking).entries[2].note == ""
+  })
+}
+
+test "a change of room takes nothing from another household, but a change of day can" {
+  play(() => {
+    Scene { lee, adams, fourth, .. } = book_adams()
+    chapel = add_session(lee, 11, room: "Chapel")
+    tick(lee, adams.family, [chapel])
+    cole = add_owed(lee, "Cole", [chapel], canceled: 1, number: "Adams1")
+    offer = lee.send(Server.moves.offers(adams.visit))[1]
+    expect offer.slot.id == chapel and offer.passes_over.is_empty() and offer.strands.is_empty()
+    move_to(lee, adams, chapel)
+
+    tick(lee, cole.family, [add_session(lee, 4, room: "Chapel")])
+    expect refusal(lee, booking_of(lee, adams), fourth).starts_with("The Cole family comes first")
+  })
+}
+
+test "a move gives neither the family nor the prisoner two places for one time" {
+  play(() => {
+    Scene { lee, adams, fourth, twenty_fifth, .. } = book_adams()
+    (early, late) = (add_session(lee, 4, room: "Chapel"), add_session(lee, 25, room: "Chapel"))
+    cole = add_owed(lee, "Cole", [early], number: "Adams1")
+    lee.send(Server.places.give(cole.visit, early, ""))
+    tick(lee, adams.family, [late])
+    lee.send(Server.places.give(add_visit(lee, adams.family, canceled: 2), late, ""))
+
+    seen = booking_of(lee, adams)
+    expect offered(lee, adams).is_empty()
+    expect refusal(lee, seen, fourth, "Urgent")
+      == "The person they visit already has another visit at that time."
+    expect refusal(lee, seen, twenty_fifth, "Urgent")
+      == "The family already has a place at that time."
+  })
+}
