@@ -1,7 +1,12 @@
+import test_tabs { BrowserTab, css }
 import server/scenarios { TestClient, checkpoint, kill, start, wait }
-import ./fixtures { Owed, add_owed, add_relative, add_session, add_visit, february, march, tick }
+import ./account { signed_in }
+import ./fixtures {
+  Owed, add_booked, add_owed, add_relative, add_session, add_visit, february, march, tick,
+}
 import ./main { play }
 import ./news { only_mail }
+import ./outcomes
 import ./overview
 import ./people { invited }
 import ./plans
@@ -228,5 +233,131 @@ test "a move gives neither the family nor the prisoner two places for one time" 
       == "The person they visit already has another visit at that time."
     expect refusal(lee, seen, twenty_fifth, "Urgent")
       == "The family already has a place at that time."
+  })
+}
+
+// ## The screen
+
+const early_hall = "Thu, Mar 4 at 2:00 PM, Hall"
+
+fn open_list(liaison: TestClient, owed: Owed) -> BrowserTab {
+  tab = liaison.open_tab("/visits/{owed.visit}")
+  tab.click("Move to another session")
+  tab
+}
+
+test "a liaison or an admin picks a session and confirms, and the family sees it" with test_tabs {
+  play(() => {
+    Scene { lee, ann, adams, .. } = book_adams()
+    for person in [invited("olu", :staff).0, copy ann] {
+      expect not person.open_tab("/visits/{adams.visit}").is_visible("Move to another session")
+    }
+
+    tab = open_list(if each(true, false) { lee } else { signed_in("admin") }, adams)
+    expect tab.texts(css(".offers .lines > *")) == [
+      "Thu, Mar 4 at 2:00 PM",
+      "Hall · 1 place free",
+      "Thu, Mar 25 at 2:00 PM",
+      "Hall · 1 place free",
+      "After their deadline",
+    ]
+    expect tab.is_disabled("Move the visit")
+    tab.click(early_hall)
+    tab.click("Move the visit")
+    expect tab.count(css("dialog")) == 0 and tab.texts(css(".headline")) == [early_hall]
+
+    home = ann.open_tab("/")
+    expect home.texts(css(".headline")) == [early_hall] and home.count(css(".visit .alert")) == 0
+    for screen in [tab, ann.open_tab("/visits/{adams.visit}")] {
+      expect screen.texts(css(".timeline strong"))[2..]
+        == ["Moved from Thu, Mar 11 at 2:00 PM, Hall to {early_hall}"]
+    }
+  })
+}
+
+test "a visit moves to another room at the same time" with test_tabs {
+  play(() => {
+    Scene { lee, ann, adams, .. } = book_adams()
+    tick(ann, adams.family, [add_session(lee, 11, room: "Chapel")])
+    (tab, when) = (open_list(lee, adams), "Thu, Mar 11 at 2:00 PM")
+    expect tab.texts(css(".offers strong"))
+      == ["Thu, Mar 4 at 2:00 PM", when, "Thu, Mar 25 at 2:00 PM"]
+    tab.click("{when}, Chapel")
+    tab.click("Move the visit")
+
+    own = ann.open_tab("/visits/{adams.visit}")
+    expect own.texts(css(".headline")) == ["{when}, Chapel"] and taken(lee) == [0, 0, 1, 0]
+    expect own.texts(css(".timeline strong"))[2..] == ["Moved from {when}, Hall to {when}, Chapel"]
+  })
+}
+
+test "the screen says that there's no session to move to, until the family ticks one"
+    with test_tabs {
+  play(() => {
+    Scene { lee, ann, adams, fourth, twenty_fifth, .. } = book_adams()
+    for id in [fourth, twenty_fifth] { ann.send(Server.ticks.set(id, adams.family, false)) }
+    tab = open_list(lee, adams)
+    expect tab.has_text(css("dialog .alert"), "There's no session to move to.")
+
+    tick(ann, adams.family, [fourth])
+    wait(15s)
+    expect tab.count(css("dialog .alert")) == 0 and tab.is_visible(early_hall)
+  })
+}
+
+test "a list that was open while the visit was moved can't move it again" with test_tabs {
+  play(() => {
+    Scene { lee, ann, adams, fourth, twenty_fifth, .. } = book_adams()
+    tab = open_list(lee, adams)
+    tab.click(early_hall)
+    move_to(invited("mo", :liaison).0, adams, twenty_fifth)
+    wait(each(0s, 15s))  // The screen may or may not have caught up.
+    tab.click("Move the visit")
+    expect tab.has_text(css("dialog"), has_changed)
+    expect adams.summary(lee).replacement?.id == twenty_fifth
+
+    ann.send(Server.outcomes.give_back(adams.seen(lee)))
+    expect ticked(ann) == [true, true, false]
+    expect refusal(lee, booking_of(lee, adams), fourth) == "That visit isn't booked."
+    wait(15s)
+    expect tab.has_text(css("dialog"), "booking has changed. Go back")
+      and tab.is_disabled("Move the visit")
+    tab.click("Go back")
+    expect not tab.is_visible("Move to another session")
+  })
+}
+
+test "the screen says so if the chosen place has gone, or the visit's session has started"
+    with test_tabs {
+  play(() => {
+    Scene { lee, adams, fourth, .. } = book_adams()
+    tab = open_list(lee, adams)
+    tab.click(early_hall)
+    _ = add_booked(lee, "Baker", fourth)
+    wait(15s)
+    expect tab.texts(css("dialog .alert"))
+      == ["The session that you chose is no longer open to them."]
+    expect tab.is_disabled("Move the visit")
+
+    cole = add_booked(lee, "Cole", add_session(lee, 1, hour: 10))
+    late = open_list(lee, cole)
+    wait(65m)
+    expect late.texts(css("dialog .alert")) == ["This visit's own session has already started."]
+  })
+}
+
+test "the screen asks for a reason only for a session that's out of turn" with test_tabs {
+  play(() => {
+    Scene { lee, adams, fourth, .. } = book_adams()
+    _ = add_owed(lee, "Baker", [fourth])
+    tab = open_list(lee, adams)
+    expect tab.texts(css(".offers .caution"))
+      == ["Goes ahead of Baker", "Takes the last chance from Baker", "After their deadline"]
+    tab.click("Thu, Mar 25 at 2:00 PM, Hall")
+    expect not tab.is_visible("Why go out of turn?")
+    tab.click(early_hall)
+    tab.type("Why go out of turn?", "A funeral")
+    tab.click("Move the visit")
+    expect tab.texts(css(".headline")) == [early_hall] and tab.texts(css("q")) == ["A funeral"]
   })
 }

@@ -21,10 +21,15 @@ pub view FormDialog(title: Str, on.close, children: view()) {
 }
 
 // In this app "Cancel" means calling off a visit, so the way out of a form is "Go back".
-pub view FormButtons(accept: Str, is_destructive: Bool = false, on.close) {
+pub view FormButtons(
+  accept: Str,
+  is_destructive: Bool = false,
+  is_disabled: Bool = false,
+  on.close,
+) {
   <footer>
     <button type="button" on.click={on.close()}>"Go back"</button>
-    <button class={if is_destructive { "danger" } else { "primary" }}>
+    <button class={if is_destructive { "danger" } else { "primary" }} disabled={is_disabled}>
       {accept}
     </button>
   </footer>

@@ -77,14 +77,7 @@ view PlaceForm(visit: Summary, offers: List<Offer>, preferred: Text?, on.close) 
       }
     </div>
     if @offer is some(offer) {
-      if not offer.passes_over.is_empty() {
-        <Field
-          label="Why go out of turn?"
-          hint="This stays on the record. Only staff can read it."
-          name="reason"
-          required
-        />
-      }
+      if not offer.passes_over.is_empty() { <TurnReason/> }
       <FormButtons accept="Give this place" on.close={on.close()}/>
     } else {
       <p class="alert warning" role="alert">
@@ -95,7 +88,16 @@ view PlaceForm(visit: Summary, offers: List<Offer>, preferred: Text?, on.close) 
   </form>
 }
 
-view OfferText(offer: Offer, is_suggested: Bool) {
+pub view TurnReason() {
+  <Field
+    label="Why go out of turn?"
+    hint="This stays on the record. Only staff can read it."
+    name="reason"
+    required
+  />
+}
+
+pub view OfferText(offer: Offer, is_suggested: Bool) {
   <span class="lines">
     <strong>{words.when(offer.slot)}</strong>
     <small>"{offer.slot.room} · {words.places(offer.free_places)} free"</small>

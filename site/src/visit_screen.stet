@@ -2,8 +2,10 @@
 import locale
 import ../../src/account
 import ../../src/history { Entry }
+import ../../src/moves { Booking }
 import ./family_screen { FamilyFacts }
 import ./layout { Shell }
+import ./move_dialog { MoveButton }
 import ./visit_actions { ConfirmButtons, GiveBackButton, LiaisonActions }
 import ./visit_parts { VisitCard }
 import ./words
@@ -26,7 +28,10 @@ view VisitScreen(id: Text) at "/visits/{id}" in Shell {
       <h1>"The {@visit.family.name} family's canceled visit"</h1>
       <FamilyFacts family={@visit.family}/>
     </hgroup>
-    if @me.is_liaison { <LiaisonActions visit={@visit}/> }
+    if @me.is_liaison {
+      <MoveButton visit={@visit} booking={Booking { visit_id: id, steps: @story.entries.size }}/>
+      <LiaisonActions visit={@visit}/>
+    }
   </header>
   <ul class="visits">
     <VisitCard visit={@visit}>
