@@ -8,7 +8,7 @@ import ./fixtures {
   Owed, add_family, add_owed, add_relative, add_session, add_visit, add_visits, tick,
 }
 import ./main { play }
-import ./moves { Booking, move_to }
+import ./moves { Booking, book_adams, booking_of, move_to }
 import ./outcomes
 import ./people { invited }
 import ./places
@@ -93,6 +93,24 @@ test "no relative can tell who gave a place out of turn, or why" with scenarios 
       try_staff_work(outsider, novak.visit, session)
       for owed in [novak, reyes] { try_family_work(outsider, owed, session) }
     }
+  })
+}
+
+test "no relative can tell who moved a visit out of turn, or why" with scenarios {
+  set_time_limit(5m)
+  two_worlds.run(play, worlds => {
+    (scene, admin) = (book_adams(), signed_in("admin"))
+    (fourth, seen) = (scene.fourth, booking_of(admin, scene.adams))
+    _ = add_owed(admin, "Baker", [fourth])
+    _ = worlds.secretly_either(
+      owner: admin,
+      outsiders: [copy scene.ann],
+      () => admin.post_call(Server.moves.move(seen, fourth, "Baker is in hospital")),
+      () => scene.lee.post_call(Server.moves.move(seen, fourth, "A funeral")),
+    )
+
+    try_staff_work(scene.ann, scene.adams.visit, fourth)
+    try_family_work(scene.ann, scene.adams, fourth)
   })
 }
 

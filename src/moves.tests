@@ -1,3 +1,4 @@
+import tasks
 import test_tabs { BrowserTab, css }
 import server/scenarios { TestClient, checkpoint, kill, start, wait }
 import ./account { signed_in }
@@ -5,7 +6,7 @@ import ./fixtures {
   Owed, add_booked, add_owed, add_relative, add_session, add_visit, february, march, tick,
 }
 import ./main { play }
-import ./news { only_mail }
+import ./news { only_mail, subjects }
 import ./outcomes
 import ./overview
 import ./people { invited }
@@ -233,6 +234,57 @@ test "a move gives neither the family nor the prisoner two places for one time" 
       == "The person they visit already has another visit at that time."
     expect refusal(lee, seen, twenty_fifth, "Urgent")
       == "The family already has a place at that time."
+  })
+}
+
+// ## Races and crashes
+
+test "of two visits that are moved to a last place at once, the other keeps its own" {
+  set_time_limit(2m)
+  play(() => {
+    Scene { lee, adams, fourth, twenty_fifth, .. } = book_adams()
+    baker = add_booked(lee, "Baker", twenty_fifth)
+    wait(30s)
+    tick(add_relative(lee, baker.family, "bea"), baker.family, [fourth])
+    liaisons = [copy lee, invited("mo", :liaison).0]
+    (seen, since) = ([booking_of(lee, adams), booking_of(lee, baker)], checkpoint())
+    answers =
+      simulate(only: [], () => tasks.map_index(2, i => refusal(liaisons[i], seen[i], fourth)))
+    expect answers.sorted() == ["", "That session's last place has been filled."]
+
+    (for_adams, for_baker) = (Int(answers[0] == ""), Int(answers[1] == ""))
+    expect taken(lee) == [1, 1 - for_adams, 1 - for_baker]
+    expect (steps_taken(lee, adams), steps_taken(lee, baker)) == (2 + for_adams, 2 + for_baker)
+    expect (mails_to("ann", since), mails_to("bea", since)) == (for_adams, for_baker)
+  })
+}
+
+test "of two liaisons who move one visit at once, the second is told that it has changed" {
+  set_time_limit(2m)
+  play(() => {
+    Scene { lee, adams, fourth, twenty_fifth, .. } = book_adams()
+    (liaisons, sessions) = ([copy lee, invited("mo", :liaison).0], [fourth, twenty_fifth])
+    seen = booking_of(lee, adams)
+    answers =
+      simulate(only: [], () => tasks.map_index(2, i => refusal(liaisons[i], seen, sessions[i])))
+    expect answers.sorted() == ["", has_changed]
+    expect taken(lee) == if answers[0] == "" { [1, 0, 0] } else { [0, 0, 1] }
+  })
+}
+
+test "a move is saved whole and once, or not at all, if the server crashes or its disk fails" {
+  set_time_limit(2m)
+  play(() => {
+    Scene { lee, adams, fourth, .. } = book_adams()
+    (moving, since) = (Server.moves.move(booking_of(lee, adams), fourth, ""), checkpoint())
+    same_call = lee.with_header("idempotency-key", "first-move")
+    _ = simulate(() => same_call.post_call(moving))
+    expect (taken(lee), steps_taken(lee, adams)) is ([0, 1, 0], 2) | ([1, 0, 0], 3)
+
+    same_call.send(moving)
+    expect taken(lee) == [1, 0, 0] and steps_taken(lee, adams) == 3
+    wait(30m)
+    expect subjects("ann", since) == ["A replacement visit has been moved"]
   })
 }
 

@@ -51,7 +51,7 @@ test "a family's own relatives are told when a visit is owed, booked and called 
 
 // In the order that they arrived. A mail that's sent again at once, because the relay's answer was
 // lost, counts as one.
-fn subjects(name: Str, since: Checkpoint) -> List<Text> {
+pub fn subjects(name: Str, since: Checkpoint) -> List<Text> {
   var found = List<Text>(), latest_id: Text? = none
   for sent in since.outgoing_calls("MAIL {name}@example.com") {
     if latest_id != sent.header("message-id") { found.push(sent.header("subject")) }

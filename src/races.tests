@@ -6,6 +6,7 @@ import server/scenarios
 import ./account { signed_in }
 import ./fixtures { add_booked, add_owed, add_relative, add_session, add_visit }
 import ./main { play }
+import ./moves { book_adams, booking_of }
 import ./outcomes
 import ./overview
 import ./places
@@ -125,5 +126,29 @@ test "a plan isn't given round a place that's being given by hand" {
 
     expect admin.send(Server.queue.get()).booked.map(it => Text(it.family.name))
       == if is_planned { ["Baker", "Adams", "Cole"] } else { ["Adams"] }
+  })
+}
+
+test "a visit isn't moved as its place is given back, or as either session is canceled" {
+  set_time_limit(2m)
+  play(() => {
+    scene = book_adams()
+    (lee, adams, rival) = (scene.lee, scene.adams, each(0, 1, 2))
+    (booking, standing) = (booking_of(lee, adams), adams.seen(lee))
+    rolls = [scene.eleventh, scene.fourth].map(id => lee.send(Server.session_sheet.get(id)).roll)
+    is_moved = simulate(
+      only: [],
+      () => race(
+        () => lee.send(Server.moves.move(booking, scene.fourth, "")),
+        () => if rival == 2 {
+          scene.ann.send(Server.outcomes.give_back(standing))
+        } else {
+          lee.send(Server.session_sheet.cancel(Seen.of(rolls[rival]), "Flood"))
+        },
+      ),
+    )
+
+    taken = lee.send(Server.sessions.list()).map(it => it.taken)
+    expect taken == [Int(is_moved), Int(not is_moved and rival == 1), 0]
   })
 }
