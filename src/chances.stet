@@ -1,11 +1,14 @@
 // Which sessions a family could still be given. Counting chances and giving a place both ask here,
 // so a chance that's shown can always be taken.
 import server/backend { User }
+import server/private_rows { Private }
 import ./access
 import ./queue_spec {
-  are_openings_of, comes_before, counts_agree, is_as_listed, is_as_saved, is_open_to, is_waiting,
+  are_openings_of, comes_before, counts_agree, is_as_listed, is_as_saved, is_freed, is_open_to,
+  is_waiting,
 }
 import ./ranking { Opening, Waiting }
+import ./records { Visit }
 import ./state { State }
 
 pub type Obstacle = canceled | started | not_ticked | busy | prisoner_busy | full
@@ -116,6 +119,18 @@ pub fn ranked(db: State, user: User, now: Moment) -> List<Waiting> {
 
   access.check_staff(user)
   ranking.rank(all_waiting(db, user, now))
+}
+
+// The store as it would be if this visit's place were taken back. A move is judged on this, so that
+// it's no way round a turn. It's never saved.
+pub fn without_place(db: State, user: User, visit_id: Str) -> State {
+  claim if access.is_staff(user) and db.visits.has(visit_id) { succeeds }
+  claim if succeeds { is_freed(db, result, visit_id) }
+
+  (family_id, visit) = access.visit(db, user, visit_id)
+  var freed = copy db
+  freed.visits.put(visit_id, Private(family_id, Visit { ..visit, status: :waiting }))
+  freed
 }
 
 // In the order that they were recorded.

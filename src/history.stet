@@ -6,7 +6,7 @@ import ./account
 import ./chances
 import ./news
 import ./prison_time { PrisonTime }
-import ./queue_spec { is_in_turn, is_waiting }
+import ./queue_spec { is_booked, is_in_turn, is_move_in_turn, is_waiting }
 import ./records { Event, ExtraWait, Status, Step }
 import ./roles { Role }
 import ./slots { Slot }
@@ -26,6 +26,22 @@ pub fn advance(
   // So that a second way to give places can't go out of turn without a reason either.
   proved require if to is :booked(booked_id) and chances.ranked(db, user, tx.now) returns ranked {
     is_in_turn(db, ranked, id, booked_id) or not note.is_blank()
+  }
+
+  // A booked visit isn't in that queue, so a move has its own test.
+  proved require if to is :booked(booked_id)
+      and is_booked(db, id)
+      and chances.without_place(db, user, id) returns freed
+      and chances.ranked(freed, user, tx.now) returns ranked {
+    is_move_in_turn(db, freed, ranked, id, booked_id) or not note.is_blank()
+  }
+
+  claim if access.is_staff(user) and (old db).visits.has(id) { succeeds }
+  claim if succeeds {
+    db.visits.differs_only_at((old db).visits, id)
+      and db.visits.row(id)?.owner == (old db).visits.row(id)?.owner
+      and db.saved_visit(id)?.status == to
+      and db.saved_visit(id)?.history.last()?.note == note
   }
 
   take_step(edit db, edit tx, user, id, step, to, note, extra_wait: none)

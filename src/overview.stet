@@ -3,6 +3,7 @@ import server/backend { Now, ServerZone, User }
 import ./access
 import ./families { Details }
 import ./prison_time { PrisonTime }
+import ./roles { Role }
 import ./slots
 import ./state { State }
 import ./summaries { Summary, shows_truly }
@@ -24,6 +25,11 @@ export query mine(user: User, db: State, now: Now, here: ServerZone) -> List<Ove
     }
   }
 
+  // Nor are they told that a session only looks full because of another household.
+  claim if succeeds and user.role < Role.staff.rank() {
+    every sent in result { hides_other_visits(sent) }
+  }
+
   db.families_of(user.id).map(id => overview(db, user, id, PrisonTime(now, here)))
 }
 
@@ -36,6 +42,8 @@ fn overview(db: State, user: User, id: Str, clock: PrisonTime) -> Overview {
   claim if succeeds {
     result.id == id and has_own_visits(db, clock, result) and has_true_choices(db, result)
   }
+
+  claim if succeeds and user.role < Role.staff.rank() { hides_other_visits(result) }
 
   Overview {
     id,
@@ -57,4 +65,8 @@ spec fn has_own_visits(db: State, clock: PrisonTime, sent: Overview) -> Bool {
 
 spec fn has_true_choices(db: State, sent: Overview) -> Bool {
   every choice in sent.choices { slots.is_true(db, choice.slot) }
+}
+
+spec fn hides_other_visits(sent: Overview) -> Bool {
+  every choice in sent.choices { not choice.has_other_visit }
 }

@@ -2,6 +2,7 @@
 // it's kept apart from the code that it judges, so that one slip can't change both.
 import time { Date }
 import ./ranking { Opening, Waiting }
+import ./records { Visit }
 import ./state { State }
 
 pub spec fn is_waiting(db: State, visit_id: Str) -> Bool {
@@ -62,6 +63,51 @@ pub spec fn is_in_turn(db: State, queue: [Waiting], visit_id: Str, session_id: S
         and not ranking.has_household_ahead(queue[..turn], visit, listed.starts_at)
     }
   }
+}
+
+// ## Moves
+
+// Whether `freed` is `db` with this visit waiting, and is otherwise the same.
+pub spec fn is_freed(db: State, freed: State, visit_id: Str) -> Bool {
+  identical(freed, State { ..db, visits: freed.visits })
+    and freed.visits.differs_only_at(db.visits, visit_id)
+    and freed.visits.row(visit_id)?.owner == db.visits.row(visit_id)?.owner
+    and db.saved_visit(visit_id) is some(saved)
+    and identical(freed.saved_visit(visit_id), some(Visit { ..saved, status: :waiting }))
+}
+
+// Whether the visit has a place that's still to come, and could be given this other one instead.
+pub spec fn can_be_moved(db: State, freed: State, visit_id: Str, to_id: Str, now: Moment) -> Bool {
+  db.saved_visit(visit_id)?.status is some(:booked(from_id))
+    and from_id != to_id
+    and db.sessions.row(from_id) is some(listed)
+    and now < listed.starts_at
+    and can_be_given(freed, visit_id, to_id, now)
+}
+
+// A move is in turn if its new place would be once the old one was freed. `queue` is that store's.
+pub spec fn is_move_in_turn(
+  db: State,
+  freed: State,
+  queue: [Waiting],
+  visit_id: Str,
+  to_id: Str,
+) -> Bool {
+  some(:booked(from_id)) = db.saved_visit(visit_id)?.status else return false
+  is_in_turn(freed, those_affected(freed, queue, visit_id, from_id, to_id), visit_id, to_id)
+}
+
+// A move within one time makes no difference to its prisoner's other visits.
+pub spec fn those_affected(
+  db: State,
+  queue: [Waiting],
+  visit_id: Str,
+  from_id: Str,
+  to_id: Str,
+) -> [Waiting] {
+  if db.sessions.row(from_id)?.starts_at != db.sessions.row(to_id)?.starts_at { return queue }
+  family_id = db.visits.row(visit_id)?.owner else return queue
+  queue.filter(it => it.visit_id == visit_id or db.prisoner_of(family_id) != it.prisoner)
 }
 
 // ## From the saved rows to what ranking.stet is given

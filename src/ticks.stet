@@ -4,6 +4,7 @@ import server/backend { Now, Staff, Tx, User }
 import ./access
 import ./account
 import ./records { TickChange }
+import ./roles { Role }
 import ./slots { Slot }
 import ./state { State }
 
@@ -20,6 +21,11 @@ pub data Choice {
 pub fn choices(db: State, user: User, family_id: Str, now: Moment) -> List<Choice> {
   claim if succeeds {
     every choice in result { slots.is_true(db, choice.slot) }
+  }
+
+  // A relative isn't told why a session looks full.
+  claim if succeeds and user.role < Role.staff.rank() {
+    every choice in result { not choice.has_other_visit }
   }
 
   others = db.other_households(family_id, access.prisoner(db, user, family_id))
