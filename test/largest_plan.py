@@ -1,6 +1,6 @@
 #!/usr/bin/env python3
 # Looks at a plan and gives it on the built server, with 2,000 visits, 100 sessions of 10 places and
-# 10 ticks a family. Each has to take five seconds at most.
+# 10 ticks a family. It then moves one of those visits. Each has to take five seconds at most.
 import collections, datetime, http.client, json, os, random, subprocess, threading, time, uuid
 from concurrent.futures import ThreadPoolExecutor
 
@@ -89,12 +89,28 @@ def check_plan():
     assert booked == {place["visit_id"]: place["session_id"] for place in places}
 
 
+# The plan has filled every session, so each gets one more place, and the family ticks them all.
+def check_move():
+    visit = send("queue/get")["booked"][0]
+    for listing in send("sessions/list"):
+        session, was = listing["slot"]["id"], {"room": listing["slot"]["room"], "places": 10}
+        send("sessions/update", id=session, change={"was": was, "now": {**was, "places": 11}})
+        send("ticks/set", session_id=session, family_id=visit["family_id"], is_ticked=True)
+
+    offers = timed("moves/offers", visit_id=visit["id"])
+    assert len(offers) >= 97  # Another household may have both rooms' time.
+    chosen = offers[-1]["slot"]["id"]
+    timed("moves/move", seen={"visit_id": visit["id"], "steps": 2}, session_id=chosen, reason="Urgent")
+    assert send("history/of_visit", id=visit["id"])["visit"]["replacement"]["id"] == chosen
+
+
 with open("server.log", "w") as log:
     server = subprocess.Popen([os.environ["PROGRAM"]], env={**os.environ, **settings}, stdout=log, stderr=log)
     try:
         sign_in()
         fill_queue()
         check_plan()
+        check_move()
     finally:
         server.terminate()
         server.wait()
