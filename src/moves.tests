@@ -279,6 +279,7 @@ test "a move is saved whole and once, or not at all, if the server crashes or it
     (moving, since) = (Server.moves.move(booking_of(lee, adams), fourth, ""), checkpoint())
     same_call = lee.with_header("idempotency-key", "first-move")
     _ = simulate(() => same_call.post_call(moving))
+    wait(30s)  // A slow save can outlast its connection, and mustn't land between these two reads.
     expect (taken(lee), steps_taken(lee, adams)) is ([0, 1, 0], 2) | ([1, 0, 0], 3)
 
     same_call.send(moving)
