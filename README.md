@@ -26,39 +26,51 @@ To check a change, run `stet prove --thorough` and `stet test --thorough --scrip
 
 ## What's proved
 
-The proofs are about the server, and about calls that don't panic. They trust Stet's store, and that sign-in finds the right person.
+The proofs are about the server, and about calls that don't panic. They trust Stet's store, and that sign-in finds the right person with the right role. These are only tested, for every rule below:
+- **The page and the mail.** What's proved is what the server saves and replies. It's only tested that the page shows that truly, and sends back what was on screen.
+- **The prison's clock:** what day it is there, and when a session with a given day and time starts.
+- **Which families share a prisoner,** by matching their prison numbers.
+- **That a valid request is accepted,** apart from giving a single place and moving a visit. A server that refused everything else would keep these rules.
+- **That a refusal or a crash saves nothing.**
 
 ### What's saved
-These are proved for every mutation, and checked again before each save:
+These are proved for every request that changes anything, and checked again before each save:
 - No session has more families than places, and a canceled one has none. A family has at most one place at a session, and is never given one in another room at the same time.
-- A family is never given a place at a time when another household has one with the same prisoner, and a change of prison number never double-books a time that's still to come. Double bookings that were already saved can stay. That prison numbers match whatever their case is only tested.
+- A family is never given a place at a time when another household has one with the same prisoner, and a change of prison number never double-books a time that's still to come. Double bookings that were already saved can stay.
 - A canceled session never comes back or changes, and no session's time ever changes.
 - A visit is never deleted, and its family, original date and deadline never change. A family has at most one visit for a day, apart from any that are withdrawn.
 - A visit only stops being owed when staff confirm its booking after the session has started, or when a liaison withdraws it.
 - Only a liaison or an admin gives a place or moves a visit, to a session that the family has ticked and that hasn't started.
-- Until its session starts, a place can be moved or taken back by a liaison, or given back by that family's relatives or staff, which also removes the tick. After that, staff can mark it as missed. The only other way to lose a booking is for its session to be canceled.
+- Before its session starts, a place is only lost if a liaison moves it or takes it back, or if the family or staff give it back, which also removes the tick. Afterward, it's only lost if staff mark it as missed. Canceling the session ends it at any time.
 - Recording a visit, and each change of its status, adds just one entry to its history, with the right step, person, time and session. A move adds one too, which also names the session that it left. Nothing else changes a history.
 - Each tick that staff set or remove, each change to a session's places, and each change of prison number adds just one entry, with who, when and what changed. Nothing else adds one, and none is ever changed or removed.
 - Only a family's own relatives or staff change its ticks. Only staff change families, their relatives and sessions, or mark a family as phoned.
 
-A server that refused everything would keep those rules too. Apart from giving a single place and moving a visit, it's only tested that a valid request is accepted. Apart from those and giving a plan, it's only tested that it saves what was asked for. Two rules aren't proved, but are checked before each save: only staff set someone else's name, and a family's mail is only queued for its own relatives.
+It's only tested that what's saved is what was asked for, such as the dates that staff typed. Giving a place, moving a visit and giving a plan are the exceptions, below. Two more rules are checked before each save, but aren't proved: only staff set someone else's name, and a family's mail is only queued for its own relatives.
 
-### What's sent and decided
-- **The queue** that staff are sent has every owed visit just once, overdue or not, and no other. Each has its saved dates, and is marked overdue from the day after its deadline. A waiting visit's number of chances is that of all the sessions open to it by its deadline. The fewest come first, then the oldest cancellation, and then the first recorded.
-  - Only tested: that staff get an answer at all, the days shown for those chances, the order of the booked visits, the total of free places, and what day it is at the prison.
-- **Turns.** A liaison who asks for a place gets it just when the visit is waiting, the session is open to its family, and either it's in turn or they give a reason. It's in turn if it leaves a place for each other family ahead that needs the session, however many places there are, and no other household of its prisoner is ahead and needs a session at that time. A session isn't open to a family while another of those households has a place at its time. The reason for going out of turn is saved. The places on offer are just those that are open, and each passes someone over just when it's out of turn.
-  - The two functions that find who is passed over, and who would lose their last chance, name all such families in the queue that they're given, and no others. That an offer shows those families' names is only tested, as is the line on a session's own screen.
-  - Turns aren't a rule of the store. Any code that books through `history.advance` has to prove that it has a reason or is in turn, but code that wrote the row itself wouldn't have to. A plan's places count as in turn, and only the mutation that gives a plan may book that way.
-  - A turn goes by the ticks and places as they are at that moment, and on prison numbers, and staff can change all three. Those changes are listed on the family's screen and the session's.
-- **Moving a visit.** A liaison's move is accepted just when the visit has taken no step since they looked, its session hasn't started, a different one is asked for that would be open to the family if its place were taken back, and either that place would then be in turn or they give a reason. A change of room at the same time ignores the prisoner's other visits for its turn. The visit is then booked there and nowhere else, the reason for going out of turn is saved, and no other visit or tick changes. The sessions on offer are just those that it could be moved to.
-  - Only tested: the order of those sessions, their marks for being late or out of turn, that the page sends back the booking that the list was opened on, the words of a refusal, and the mail. That a refusal or a crash saves nothing rests on Stet's store, and is tested.
-- **Giving a plan.** If it succeeds, the caller is a liaison or an admin, and the places that they sent are just those that the planner yields at that moment. Each of those visits was waiting and is booked there, with one history entry that has the extra wait, and no other visit changes. Only staff are sent a plan.
+### Who gets a place
+A session is *open* to a family if they've ticked it, it has room, it hasn't started or been canceled, and their prisoner has no place at that time. A visit *needs* the open sessions up to its deadline, which are its chances, or the later ones if it has no chances. A place is *in turn* if it leaves one for each other family ahead that needs the session, and no other household of its prisoner is ahead and needs a session at that time.
+
+- **The queue** has every owed visit just once, and no other. Each has its saved dates and its true number of chances, and is overdue from the day after its deadline. The fewest chances come first, then the oldest cancellation, and then the first recorded.
+  - Only tested: the order of the booked visits, and the total of free places.
+- **Giving a place.** A liaison's request is accepted just when the visit is waiting, the session is open to its family, and either it's in turn or they give a reason. That visit is then booked there, any reason that was needed is saved, and no other visit changes. The sessions on offer are just those that are open, and each is marked just when it's out of turn.
+  - Finding the families that a place would pass over, or leave with no chance, is proved. That an offer names them, and so that it warns of a last chance at all, is only tested. So is "Next in turn" on a session's screen.
+  - A turn goes by the ticks, places and prison numbers at that moment, and staff can change all three. Those changes are listed on the family's screen and the session's.
+  - Turns aren't checked before each save. New code has to prove them if it books through `history.advance`, but not if it writes the visit itself.
+- **Moving a visit.** A liaison's move is accepted just when the visit hasn't changed since they looked, its session hasn't started, and it could be given the new session by the rule above once its old place was freed. A change of room at the same time ignores the prisoner's other visits for its turn. The visit is then booked there and nowhere else, any reason that was needed is saved, and no other visit or tick changes. The sessions on offer are just those that it could be moved to.
+  - Only tested: the order of those sessions, their marks for being late or out of turn, and the words of a refusal.
+- **Giving a plan.** Only staff are sent a plan, and only a liaison or an admin gives one. It's only accepted if its places are just those that the planner yields at that moment, and they count as in turn. Each of those visits was waiting and is then booked there, with one history entry that has the extra wait, and no other visit changes.
   - That it overfills no session and gives no prisoner two places for one time is checked on every call, a place at a time. What's proved is that those checks are enough.
-  - Only tested: the planner itself, and so that a plan follows the steps and costs nobody a deadline for a visit behind them. So are that the page sends back the places that it shows, that a plan which hasn't changed is accepted, and its mail. That a refusal or a crash saves nothing rests on Stet's store, and is tested.
-- **Warnings.** A family is never warned that a replacement is off while it has a place at that time. That the other warnings are given is only tested.
-- **Day, time and room.** A relative is sent a booking just when their visit has one, with the day, time and room of that session. So it is with the session in a warning, in each step of a history, and in the list to tick. How the page writes them out is only tested, as are the days of a waiting visit's chances.
-- **Privacy.** Apart from the store's rules and indexes, only `access.open` can read a saved family or visit, and it does so just for staff and that family's relatives. A relative's home screen is sent all of their own families' visits, and no others. The history that they're sent doesn't say who took a step or why a place was given or moved out of turn, and has no plan's extra wait. Their list of sessions never has the mark that staff see as "Prisoner has another visit". The only note that a visit's summary takes from its history is why a replacement was called off.
-  - Only tested: that nothing leaks by another route, a count, a tick or a refusal. That includes another household's place, that a place came from a plan, and the lists of changes to ticks, places and prison numbers. Those tests play a scene with and without a secret, and compare all that a relative is sent.
+  - Only tested: the planner itself, and so that a plan follows the steps in NOTES.md and costs nobody a deadline for a visit behind them.
+
+### What a family is sent
+- **Their own visits.** Only staff and a family's own relatives can read its saved details and visits. A relative's home screen is sent all of their own families' visits, and no others.
+- **Day, time and room.** A relative is sent a booking just when their visit has one, with the day, time and room of that session. The sessions in a warning, a history and the list to tick have their true day, time and room too.
+  - Only tested: a visit's label, such as "Booked", its days left, and the days of its chances. So is that the list to tick has every upcoming session, and the right ones ticked or full.
+- **Warnings.** A visit never warns that a replacement is off while its family has a place at that time. The reason in a warning is the one that staff gave for calling it off.
+  - Only tested: that a warning is given when one is due.
+- **What's kept from relatives.** The history that they're sent doesn't say who took a step or why a place was given or moved out of turn, and has no plan's extra wait. Their list of sessions never has the mark that staff see as "Prisoner has another visit".
+  - Only tested: that no secret leaks some other way, such as in the rest of a visit's details, a count, a tick or a refusal. That covers a reason for going out of turn, another household's place, that a place came from a plan, and the lists of changes to ticks, places and prison numbers. Those tests play a scene with and without a secret, and compare all that a relative is sent.
   - Not checked: what can be guessed from a reply's timing, and what staff type into a reason that the family reads.
 
 ## What's only tested
