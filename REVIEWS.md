@@ -23,3 +23,27 @@ README.md or NOTES.md allows each of these, but each was seen and could hurt a f
 7. **A move that's out of turn asks for a reason,** though the ticket says "pick one and confirm, and that's all". This is the open question in NOTES.md.
 
 One unlikely input misses the plan's five seconds. With 1,000 of the 2,000 families under one prison number, as a placeholder might put them, looking and giving each took 6 s, and the queue 12 s.
+
+## January 8, 2027, at 8fe6f5d
+
+**No bug was found.** This looked where the review above didn't, on the built server and in Chromium.
+
+### What was tried
+- **Upgrades** from data that three earlier builds saved (8aed72b, 262bb77 and 7fa7458), with unsent mail, and from the first a double-booked prisoner. Visits and bookings were kept, and could be moved, confirmed and planned.
+- **The data folder:** a second server on it, a link to it, and its log emptied, missing, cut short or with a bit flipped. The server refused to start on each damaged log, except one that was cut short after a kill. It then started without what was cut, and logged that.
+- **Accounts:** staff and a liaison acting on an admin or an admin's invitation, two admins demoting each other at once, ADMIN_EMAIL set to a relative's address, and odd addresses. A relative who was removed or disabled lost their open screen within seconds.
+- **Races:** giving a place against cutting the places, unticking, canceling and changing a prison number. Just one won, in all 60 tries.
+- **The page:** double clicks, two people editing one family or session, the queue reordering under an open dialog, odd addresses, printing a list of 60 families, and a phone's width. Browsers in four other locales and zones, a misspelled TZ, and weekly sessions across a clock change.
+- **Size:** a closure and a plan for 2,000 families with 6,000 invited relatives, and then searching a record of 42,000 visits. None took over a second, and a restart took 2.5 s.
+
+### For the owner to decide
+Nothing rules these out, but each was seen and could hurt a family. The worst is first.
+
+1. **A relative in two families only sees the first one's news.** Ann is in Adams and Cole, and both are booked. Cole's session is canceled, and she's mailed "A replacement visit is off", which names nobody. Her screen opens on Adams and says "Booked", and nothing marks Cole's tab. She could take the mail for a mistake, and travel. Should a tab show that it has a warning?
+2. **A place can be given with no notice.** Evans, whose note says "Three hours by bus", ticked a session that starts in five minutes, and a later one that's also in time. The plan booked the first, and the dialog for giving a place marks it "Suggested". Families are told not to travel until they're booked, so they couldn't come. Should there be a least notice?
+3. **Staff can change ticks off the record, through a second address.** Plain staff invited another address of their own to Dunn, unticked 19 sessions with it, and removed it. "Ticks that staff changed" gained nothing, and Dunn's screen has no trace of that relative. That gets round rule 17. Should adding and removing relatives be listed too?
+4. **A space inside a prison number makes another prisoner.** Adams visits Sam Adams as A1234BC, and Cole as A1234 BC. A plan booked him in the Hall and the Chapel at the same time, with no warning. Should inner spaces be ignored?
+5. **A typo among the families can save a closure early.** Enter picks a family in "Whose visits were canceled?". With two picked and the other fields filled in, typing "Bakr" and pressing Enter recorded the closure without Baker, and sent its mail. The only sign that Baker was left out is "Recorded 2 visits as owed". Should Enter do nothing there when no family matches?
+6. **Nobody is told of a new session.** Adams had no chances and five days left. Two sessions were listed in time, and no mail was sent, as NOTES.md says. Unless they happen to sign in, they can't tick one. Should families with no chances be mailed?
+
+One unlikely input breaks two lines of NOTES.md. It takes an upgrade straight from the first build, 8aed72b, while mail is unsent. That mail ("booked" and then "is off") went out after a newer "has been moved", and didn't put the family on the list to phone. From the two later builds, the order was right.
