@@ -166,7 +166,7 @@ test "mail that was given up after three days is sent before their next one" wit
   })
 }
 
-fn names_to_phone(staff: TestClient) -> List<Text> {
+pub fn names_to_phone(staff: TestClient) -> List<Text> {
   staff.send(Server.news.to_phone()).map(it => Text(it.family.name))
 }
 

@@ -1,0 +1,123 @@
+// Whom staff are told to phone when a family can't be emailed. news.tests has mail that's late.
+import test_tabs { css }
+import server/scenarios { PeerResponse, TestClient, checkpoint, kill, set_peer, start, wait }
+import ./account { signed_in }
+import ./fixtures { Owed, add_family, add_owed, add_relative, add_session, add_visit, tick }
+import ./main { play }
+import ./moves { move_to }
+import ./news { names_to_phone, subjects }
+import ./outcomes
+import ./people { id_of }
+import ./places
+import ./plans { look }
+import ./relatives
+import ./session_sheet { cancel_session }
+import ./queue
+
+with scenarios, test_tabs
+
+data Office { admin: TestClient, fourth: Text, eleventh: Text }
+
+fn open_office() -> Office {
+  admin = signed_in("admin")
+  (fourth, eleventh) = (add_session(admin, 4, places: 3), add_session(admin, 11, places: 3))
+  Office { admin, fourth, eleventh }
+}
+
+fn Office.add(self, name: Str) -> Owed { add_owed(@admin, name, [@fourth, @eleventh]) }
+
+fn Office.book(self, owed: Owed) {
+  @admin.send(Server.places.give(owed.visit, @eleventh, "Urgent"))
+}
+
+fn Office.listed(self) -> List<Text> { names_to_phone(@admin) }
+
+fn Office.mark_phoned(self, name: Str) {
+  tab = @admin.open_tab("/queue")
+  tab.click("Mark {name} as phoned")
+  tab.click("They have")
+  tab.close()
+}
+
+test "a family whose only relative hasn't accepted is listed at once, each time" {
+  play(() => {
+    office = open_office()
+    family = add_family(office.admin, "Adams")
+    office.admin.send(Server.relatives.invite(family, "Ann", "ann@example.com"))
+    tick(office.admin, family, [office.fourth, office.eleventh])
+    wait(30s)
+    since = checkpoint()
+    adams = Owed { family, visit: add_visit(office.admin, family) }
+    expect office.listed().is_empty()
+
+    office.book(adams)
+    expect office.listed() == ["Adams"]
+    expect office.admin.open_tab("/queue").texts(css(".to-phone small"))
+      == ["They had no relative who could be emailed about a visit."]
+    office.mark_phoned("Adams")
+    expect office.listed().is_empty()
+
+    move_to(office.admin, adams, office.fourth)
+    expect office.listed() == ["Adams"]
+    office.mark_phoned("Adams")
+    expect office.listed().is_empty()
+
+    cancel_session(office.admin, office.fourth)
+    expect office.listed() == ["Adams"]
+    kill()
+    start([])
+    wait(5h)
+    expect office.listed() == ["Adams"]
+    expect subjects("ann", since).is_empty()
+  })
+}
+
+test "a plan lists the families that can't be emailed, and a place that's given back lists nobody" {
+  play(() => {
+    office = open_office()
+    admin = office.admin
+    (baker, cole, dunn) = (office.add("Baker"), office.add("Cole"), office.add("Dunn"))
+    _ = (add_relative(admin, cole.family, "cy"), add_relative(admin, dunn.family, "di"))
+    admin.send(Server.people.set_disabled(id_of(admin, "cy"), true))
+    admin.send(Server.relatives.invite(dunn.family, "Don", "don@example.com"))
+
+    admin.send(Server.plans.give(look(admin)))
+    expect admin.send(Server.queue.get()).booked.size == 3
+    expect office.listed() == ["Baker", "Cole"]
+    wait(2h)
+    expect office.listed() == ["Baker", "Cole"]
+
+    office.mark_phoned("Baker")
+    admin.send(Server.outcomes.give_back(baker.seen(admin)))
+    wait(2h)
+    expect office.listed() == ["Cole"]
+  })
+}
+
+test "a family stays listed when its last relative goes with a booking's mail unsent" {
+  play(() => {
+    office = open_office()
+    (admin, adams) = (office.admin, office.add("Adams"))
+    _ = add_relative(admin, adams.family, "ann")
+    wait(30s)
+
+    set_peer("smtp", each(PeerResponse.status(550), :down))
+    office.book(adams)
+    wait(30m)
+    expect office.listed().is_empty()
+    wait(40m)
+    expect office.listed() == ["Adams"]
+
+    if each(true, false) {
+      admin.send(Server.relatives.remove(adams.family, id_of(admin, "ann")))
+    } else {
+      admin.send(Server.people.set_disabled(id_of(admin, "ann"), true))
+    }
+
+    expect office.listed() == ["Adams"]
+    wait(5h)
+    expect office.listed() == ["Adams"]
+    office.mark_phoned("Adams")
+    expect office.listed().is_empty()
+  })
+}
