@@ -1,9 +1,7 @@
 # Notes
 
 ## Open questions
-The brief leaves these open. Each says what the app does today.
-
-1. **May a move go out of turn without a reason?** No. The ticket for moves says that the liaison picks a session and confirms, "and that's all", but it doesn't lift rule 14, and a move can take the last chance of a family that's ahead. So just those moves ask for a reason. All others take one confirmation.
+None.
 
 ## Who may see and do what
 | Person | Sees | Does |
@@ -38,6 +36,7 @@ The brief leaves these open. Each says what the app does today.
 22. A plan never overfills a session, or gives a prisoner two places for the same time.
 23. A move happens whole or not at all, even if two people act at once or the server stops. The visit never ends up with both places, or neither.
 24. A move changes no other visit's booking.
+25. When a visit is booked, moved or taken back, or its session is canceled, then within an hour a relative has been mailed or staff have been told to phone.
 
 ## Other rules that a user would notice
 - The oldest cancellation is the visit that should have happened first, whenever staff typed it in. If that ties too, the one that was recorded first wins. Within one closure, that's the order in which staff picked the families.
@@ -62,13 +61,19 @@ The brief leaves these open. Each says what the app does today.
 - A visit warns that its replacement is off until its next step, unless the family has another place at that time.
 - Relatives who have accepted their invitation are emailed when a visit is recorded, booked, moved, called off, owed again or withdrawn. The mail has no names or dates. Nobody is emailed about a new session, or when a session's room is renamed.
 - Each relative's mail is sent in the order that things happened. A mail that's refused, or can't be sent for three days, is tried again when they next have news, and goes first.
-- Above the queue, staff are told to phone each family that has a mail still unsent after an hour, including one that was refused, until it's sent or they mark the family as phoned. It then stays off the list until a mail that was queued after that is an hour late, and its mail is still tried. Relatives who are removed or disabled don't count, and nor do those who haven't accepted, since no mail is due to them. Unsent mail from before this rule has no time, and counts as late.
 - A session can't be canceled once a visit has been confirmed at it, and a room can't be listed twice for one time.
 - A visit's dates have to be within five years of today, and its deadline can't come before it.
 - A session can be listed up to 300 days ahead.
 
+### Whom to phone
+- Above the queue, staff are told which families to phone and why, with the longest wait first. A relative *can be emailed* if they've accepted their invitation, and haven't been removed or disabled. News is *urgent* if a visit was booked, moved or taken back, or its session was canceled.
+- A family is listed while any mail to such a relative is still unsent after an hour, including one that was refused, unless it's been marked as phoned about that news. Its mail is still tried after the call.
+- A family that has urgent news and no such relative is listed at once. It stays until it's marked as phoned, even if a relative can be emailed later.
+- The same goes if its last such relative is removed or disabled while their own urgent mail is unsent, unless it has been phoned about that. So it does if others are left, but none has been sent that news or will be, as when they accepted after it.
+- Mail that an older release left unsent counts too. If it has no time, it counts as late, and if it says that a visit is off, it counts as urgent, even if the place was given back.
+
 ### Moving a visit
-- A liaison is offered the other sessions that the visit could be given if its place were taken back, soonest first, with those after the deadline marked. Another room at the same time will do. If there are none, they're told so.
+- A liaison is offered the other sessions that the visit could be given if its place were taken back, soonest first, with those after the deadline marked. Another room at the same time will do. If there are none, they're told so. A move takes one confirmation, and only asks for a reason if it's out of turn.
 - The old place is freed, and goes to nobody by itself. The new one is an ordinary booking, and the family's ticks stay as they are.
 - A move's turn and warnings are those that the new place would have once the old one was taken back. But a move to another room at the same time ignores the prisoner's other visits, which can't have that time either way.
 - Staff and the family see one history entry, with the day, time and room of both sessions. Relatives get one mail, "A replacement visit has been moved", which asks them to check its day, time and room. No mail or warning says that it's off.

@@ -26,7 +26,8 @@ label[for] { margin-block-end: .35rem }
 .notice > p { margin: 0; font-weight: 600 }
 .notice > ul { margin: .4rem 0 0; padding-inline-start: 1.25rem }
 .to-phone > ul { padding: 0 }
-.to-phone li { flex-wrap: nowrap; margin-block-start: .4rem }
+.to-phone li { display: grid; grid-template-columns: 1fr auto; align-items: center; column-gap: .75rem; margin-block-start: .5rem }
+.to-phone button { grid-area: 1 / 2 / span 2 }
 .notice button { flex: none; background: var(--card) }
 
 /* A line of facts, each with its icon */

@@ -30,6 +30,9 @@ claim never uses private_rows.read_as except [
 // Every change of role goes through the check that keeps staff out of families.
 claim never uses members.set_role except [people.give_role]
 
+// Whoever is disabled has their unsent news handed over to staff.
+claim never uses members.disable except [people.set_disabled]
+
 // Nothing but a whole plan gets round the test of whose turn it is.
 claim never uses history.book_as_planned except [plans.give]
 

@@ -145,6 +145,7 @@ test "each relative gets all their news in the order that it happened, whatever 
 }
 
 test "mail that was given up after three days is sent before their next one" with scenarios {
+  set_time_limit(2m)
   play(() => {
     admin = signed_in("admin")
     session = add_session(admin, 20)

@@ -12,6 +12,7 @@ import server/password_reset
 import ./account
 import ./account { UserName }
 import ./account_mail
+import ./news
 import ./roles
 import ./roles { Role }
 import ./state { database, State }
@@ -105,12 +106,13 @@ fn check_can_have(db: State, member: members.Member, role: Role) {
 // For someone who has left. They're signed out and can't sign in, and their rows stay.
 export mutation set_disabled(
   staff: Staff,
-  edit _db: State,
+  edit db: State,
   edit tx: Tx,
   id: Text,
   is_disabled: Bool,
 ) {
   if is_disabled {
+    for family_id in db.families_of(id) { news.prepare_to_lose(edit db, tx, family_id, id) }
     members.disable(edit tx, id, members.as_staff(staff), database)
   } else {
     members.enable(edit tx, id, members.as_staff(staff), database)

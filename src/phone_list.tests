@@ -1,4 +1,5 @@
 // Whom staff are told to phone when a family can't be emailed. news.tests has mail that's late.
+import tasks
 import test_tabs { css }
 import server/scenarios { PeerResponse, TestClient, checkpoint, kill, set_peer, start, wait }
 import ./account { signed_in }
@@ -119,5 +120,75 @@ test "a family stays listed when its last relative goes with a booking's mail un
     expect office.listed() == ["Adams"]
     office.mark_phoned("Adams")
     expect office.listed().is_empty()
+  })
+}
+
+test "once one relative has been mailed, another's going only lists the family if they're the last" {
+  play(() => {
+    office = open_office()
+    (admin, adams, baker) = (office.admin, office.add("Adams"), add_family(office.admin, "Baker"))
+    _ = (add_relative(admin, adams.family, "ann"), add_relative(admin, adams.family, "al"))
+    admin.send(Server.relatives.invite(baker, "ann", "ann@example.com"))
+    wait(30s)
+    set_peer("smtp", :status(550))
+    office.book(adams)
+    wait(30s)
+
+    // Ann's other family has news, so her refused mail is tried again, and Al's isn't.
+    since = checkpoint()
+    set_peer("smtp", :ok)
+    _ = add_visit(admin, baker)
+    wait(30s)
+    expect subjects("ann", since).size == 2 and subjects("al", since).is_empty()
+
+    is_last = each(false, true)
+    if is_last {
+      admin.send(Server.relatives.remove(adams.family, id_of(admin, "ann")))
+    }
+
+    admin.send(Server.relatives.remove(adams.family, id_of(admin, "al")))
+    expect office.listed().has("Adams") == is_last
+  })
+}
+
+test "disabling a relative lists just those of their families whose urgent mail is unsent" {
+  play(() => {
+    office = open_office()
+    admin = office.admin
+    (adams, baker, cole) = (office.add("Adams"), office.add("Baker"), office.add("Cole"))
+    _ = add_relative(admin, adams.family, "ann")
+    for owed in [baker, cole] {
+      admin.send(Server.relatives.invite(owed.family, "ann", "ann@example.com"))
+    }
+
+    office.book(baker)
+    wait(30s)
+    set_peer("smtp", :down)
+    for owed in [adams, cole] { office.book(owed) }
+    admin.send(Server.outcomes.give_back(baker.seen(admin)))
+    wait(30s)
+    admin.send(Server.people.set_disabled(id_of(admin, "ann"), true))
+    expect office.listed() == ["Adams", "Cole"]
+  })
+}
+
+test "a family is listed when its last two relatives go at once, as its visit is booked" {
+  set_time_limit(2m)
+  play(() => {
+    office = open_office()
+    (admin, adams) = (office.admin, office.add("Adams"))
+    for name in ["ann", "al"] { _ = add_relative(admin, adams.family, name) }
+    (ann, al) = (id_of(admin, "ann"), id_of(admin, "al"))
+    wait(30s)
+    set_peer("smtp", :down, optional: true)
+    simulate(only: [], () => {
+      _ = tasks.map_index(3, i => match i {
+        0 => admin.send(Server.relatives.remove(adams.family, ann))
+        1 => admin.send(Server.people.set_disabled(al, true))
+        else => office.book(adams)
+      })
+    })
+
+    expect office.listed() == ["Adams"]
   })
 }

@@ -6,6 +6,7 @@ import server/password_reset
 import ./access
 import ./account
 import ./account_mail
+import ./news
 import ./records { Name }
 import ./roles { Role }
 import ./state { database, State }
@@ -62,7 +63,14 @@ fn check_can_be_relative(member: members.Member) {
   }
 }
 
-export mutation remove(user: User, edit db: State, family_id: Text, relative_id: Text) {
+export mutation remove(
+  user: User,
+  edit db: State,
+  edit tx: Tx,
+  family_id: Text,
+  relative_id: Text,
+) {
   access.check_staff(user)
+  news.prepare_to_lose(edit db, tx, family_id, relative_id)
   db.relatives.remove((family_id, relative_id))
 }

@@ -44,6 +44,12 @@ fn staff_mark_calls(before: State, after: State, tx: Tx) -> Bool {
   after.phoned.all_changes(before.phoned, (_, _, _) => is_by_staff(tx))
 }
 
+fn calls_stay_due(before: State, after: State) -> Bool {
+  after.calls_due.all_changes(before.calls_due, (key, _, row) => {
+    row is not none or (after.phoned.get(key.0) is some(mark) and key.1 <= mark)
+  })
+}
+
 fn sessions_keep_their_time(before: State, after: State, tx: Tx) -> Bool {
   after.sessions.all_changes(before.sessions, (_, old_row, new_row) => {
     now = new_row else return false

@@ -41,6 +41,9 @@ pub type State {
   // The mail that hasn't been sent yet, by relative and id, so that each one's oldest is first.
   pub outbox: store.Table<(Text, Text), Letter> = store.Table(),
 
+  // Urgent news that couldn't be emailed, by family and id, until they've been phoned about it.
+  pub calls_due: store.Table<(Text, Text), Letter> = store.Table(),
+
   // An id that was made when each family was last marked as phoned, by family. The letters that
   // were queued after that have greater ids.
   pub phoned: store.Table<Text, Text> = store.Table(),
@@ -81,6 +84,7 @@ pub State is saved_state.Stored {
       ticks: _,
       tick_changes: _,
       outbox: _,
+      calls_due: _,
       phoned: _,
     } = after
 
@@ -103,6 +107,9 @@ pub State is saved_state.Stored {
     phoned =
       tx.keeps_rule("only staff mark a family as phoned", staff_mark_calls(before, after, tx))
     proved require phoned
+
+    calls_due = tx.keeps_rule("a call is due until it's been made", calls_stay_due(before, after))
+    proved require calls_due
 
     sessions = tx.keeps_rule(
       "only staff change a session, and never its time",

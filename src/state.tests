@@ -157,6 +157,19 @@ test "only staff mark a family as phoned" {
   expect not is_allowed(:relative, db => db.phoned.put("reyes", "1"))
 }
 
+test "a call stays due until the family is marked as phoned about it" {
+  var before = sample_state()
+  before.calls_due.insert(("reyes", "2"), Letter { family_id: "reyes", news: :booked })
+  for (family_id, mark, is_made) in [
+    ("reyes", "2", true), ("reyes", "1", false), ("novak", "2", false),
+  ] {
+    expect is_made == is_allowed_on(before, :staff, db => {
+      db.phoned.put(family_id, mark)
+      db.calls_due.remove(("reyes", "2"))
+    })
+  }
+}
+
 // A true entry for ana's adding a second place.
 const raised = PlacesChange { from: 1, to: 2, at: march(2).start_of_day(), user_id: "ana" }
 

@@ -4,8 +4,7 @@ import locale
 import time { Date }
 import widgets/dialog
 import ../../src/account
-import ../../src/families { ListedFamily }
-import ../../src/news
+import ../../src/news { Call, Why }
 import ../../src/queue { Queue }
 import ../../src/summaries { Outlook, Summary }
 import ./closure_sessions { SessionsToCancel }
@@ -64,13 +63,13 @@ view QueueScreen(closure: Date? = none) at "/queue" in Shell {
   }
 }
 
-view PhoneList(listed: List<ListedFamily>) {
+view PhoneList(listed: List<Call>) {
   <div class="notice to-phone" role="status">
-    <p>"Phone these families. An email about a visit is still unsent after an hour."</p>
+    <p>"Phone these families. They have news that hasn't been emailed."</p>
     <ul>
       for entry in listed {
         family = entry.family
-        <li class="row">
+        <li>
           <span>
             <a href="/families/{entry.id}">"{family.name} family"</a>
             " ({family.prison_number}) · "
@@ -80,12 +79,13 @@ view PhoneList(listed: List<ListedFamily>) {
               <b>{family.phone}</b>
             }
           </span>
+          <small>{explain(entry.why)}</small>
           <button
-            class="small end"
+            class="small"
             aria-label="Mark {family.name} as phoned"
             on.click={
               question = "Has the {family.name} family been phoned?"
-              detail = "They'll stay off this list until a later email is an hour late."
+              detail = "They'll stay off this list until they have more news that can't be emailed."
               if await dialog.confirm(question, detail, accept: "They have", decline: "Go back") {
                 await Server.news.mark_phoned(entry.id)
               }
@@ -97,6 +97,11 @@ view PhoneList(listed: List<ListedFamily>) {
       }
     </ul>
   </div>
+}
+
+table explain(why: Why) -> Str {
+  :nobody_to_email => "They had no relative who could be emailed about a visit."
+  :mail_is_late    => "An email about a visit is still unsent after an hour."
 }
 
 view Totals(owed: Queue) {
