@@ -8,7 +8,7 @@ import ./main { play }
 import ./moves { move_to }
 import ./news { names_to_phone, subjects }
 import ./outcomes
-import ./people { id_of }
+import ./people { id_of, invited }
 import ./places
 import ./plans { look }
 import ./relatives
@@ -190,5 +190,40 @@ test "a family is listed when its last two relatives go at once, as its visit is
     })
 
     expect office.listed() == ["Adams"]
+  })
+}
+
+test "a call doesn't cover news that comes while its question is open" {
+  set_time_limit(2m)
+  play(() => {
+    office = open_office()
+    (admin, adams) = (office.admin, office.add("Adams"))
+    ((olu, _), has_relative) = (invited("olu", :staff), each(true, false))
+    if has_relative { _ = add_relative(admin, adams.family, "ann") }
+    office.book(adams)
+    wait(30s)
+    set_peer("smtp", :down, optional: true)
+    move_to(admin, adams, office.fourth)
+
+    wait(70m)  // It's 10:10.
+    tab = olu.open_tab("/queue")
+    tab.click("Mark Adams as phoned")
+    question = tab.texts(css("dialog"))
+    cancel_session(admin, office.fourth)
+    wait(15s)
+    expect tab.texts(css("dialog")) == question
+    tab.click("They have")
+    expect office.listed().is_empty() == has_relative
+    wait(30m)
+    expect office.listed().is_empty() == has_relative
+
+    wait(35m)  // It's 11:15.
+    expect office.listed() == ["Adams"]
+    expect question[0].contains("“A replacement visit has been moved”, from Mar 1, 2027, 9:00 AM")
+    tab.reload()
+    tab.click("Mark Adams as phoned")
+    expect tab.has_text(css("dialog"), "“A replacement visit is off”, from Mar 1, 2027, 10:10 AM")
+    tab.click("They have")
+    expect office.listed().is_empty()
   })
 }
