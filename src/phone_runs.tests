@@ -1,6 +1,7 @@
 // Takes random steps on one family's visits, its relatives and the mail relay. Who is mailed, and
 // when staff are told to phone, has to match a plain model that's written from NOTES.md.
 import random
+import test_tabs { BrowserTab, css }
 import server/scenarios {
   TestClient, anonymous, checkpoint, kill, move_clock, set_peer, start, wait,
 }
@@ -16,7 +17,7 @@ import ./relatives
 import ./reset
 import ./session_sheet { cancel_session }
 
-with scenarios
+with scenarios, test_tabs
 
 test "a family's news reaches a relative or staff are told to phone, in some long runs" {
   set_time_limit(5m)
@@ -113,16 +114,22 @@ fn run(seed: Int, steps: Int) {
   var rng = random.new(u64(seed))
   var model = Model { people: ["ann", "bo", "cy"].map(name => Person { name }) }
   var real = set_up(model)
+  var question: Question? = none
   since = checkpoint()
   for step in 0..steps {
-    match rng.below(12) {
+    match rng.below(14) {
       0..=3 => step_visit(edit model, edit real, rng.below(2), rng.below(4))
       4..=8 => step_relative(edit model, real, rng.below(3), rng.below(2) == 0)
       9 => {
         model.is_relay_up = rng.below(3) == 0
         set_peer("smtp", if model.is_relay_up { :ok } else { :down }, optional: true)
       }
-      else => mark_phoned(edit model, real)
+      10 => mark_phoned(edit model, real)
+      else => if question.take() is some(open) {
+        confirm(edit model, open)
+      } else if model.is_listed() {
+        question = ask(model, real)
+      }
     }
 
     if step == steps / 2 {
@@ -137,6 +144,9 @@ fn run(seed: Int, steps: Int) {
     is_listed = names_to_phone(real.admin) == ["Adams"]
     expect is_listed or not model.is_in_the_dark()
     expect is_listed == model.is_listed()
+
+    // A question goes when its family leaves the list.
+    if not is_listed and question.take() is some(gone) { gone.tab.close() }
   }
 }
 
@@ -217,6 +227,22 @@ fn step_relative(edit model: Model, real: Real, who: Int, coin: Bool) {
   if not model.people[who].can_be_emailed() { model.lose(who) }
 }
 
+// It stays open while other steps are taken. `news` is how much the family had as it opened.
+data Question { tab: BrowserTab, news: Int }
+
+fn ask(model: Model, real: Real) -> Question {
+  tab = real.admin.open_tab("/queue")
+  tab.click("Mark Adams as phoned")
+  Question { tab, news: model.news.size }
+}
+
+fn confirm(edit model: Model, question: Question) {
+  question.tab.click("They have")
+  question.tab.close()
+  model.phoned = max(model.phoned, question.news)
+}
+
+// Someone else does this, with no time for news between their question and their answer.
 fn mark_phoned(edit model: Model, real: Real) {
   real.admin.send(Server.news.mark_phoned(real.visits[0].family))
   model.phoned = model.news.size
