@@ -37,6 +37,7 @@ None.
 23. A move happens whole or not at all, even if two people act at once or the server stops. The visit never ends up with both places, or neither.
 24. A move changes no other visit's booking.
 25. When a visit is booked, moved or taken back, or its session is canceled, then within an hour a relative has been mailed or staff have been told to phone.
+26. Marking a family as phoned never covers news that came after the question was opened.
 
 ## Other rules that a user would notice
 - The oldest cancellation is the visit that should have happened first, whenever staff typed it in. If that ties too, the one that was recorded first wins. Within one closure, that's the order in which staff picked the families.
@@ -70,6 +71,7 @@ None.
 - A family is listed while any mail to such a relative is still unsent after an hour, including one that was refused, unless it's been marked as phoned about that news. Its mail is still tried after the call.
 - A family that has urgent news and no such relative is listed at once. It stays until it's marked as phoned, even if a relative can be emailed later.
 - The same goes if its last such relative is removed or disabled while their own urgent mail is unsent, unless it has been phoned about that. So it does if others are left, but none has been sent that news or will be, as when they accepted after it.
+- The question before a mark names the family's latest news as it opens, and its time. The mark covers that and all earlier news. Newer news lists the family by the rules above.
 - Mail that an older release left unsent counts too. If it has no time, it counts as late, and if it says that a visit is off, it counts as urgent, even if the place was given back.
 
 ### Moving a visit

@@ -1,6 +1,7 @@
 // Tells a family's relatives by email when a visit changes, so that nobody travels for nothing. A
 // mailbox may be shared, so the mail has no names or dates, and they sign in to see those. Where
 // mail won't do, staff are told to phone.
+import calls
 import error
 import json { Json }
 import smtp
@@ -60,8 +61,10 @@ pub fn announce(edit db: State, edit tx: Tx, family_id: Str, step: Step) {
     Deliveries {}.add(edit tx, relative_id, relative_id)
   }
 
+  id = tx.new_id()  // This comes after its letters' ids, so a mark that covers it covers them.
+  db.latest_news.put(family_id, (id, letter))
   if news.is_urgent() and readers(db, tx, family_id).is_empty() {
-    db.calls_due.insert((family_id, tx.new_id()), letter)
+    db.calls_due.insert((family_id, id), letter)
   }
 }
 
@@ -154,16 +157,51 @@ export query to_phone(staff: Staff, now: Now) -> List<Call> {
   })
 }
 
-fn is_phoned(db: State, family_id: Str, letter_id: Str) -> Bool {
-  db.phoned.get(family_id) is some(mark) and letter_id <= mark
+fn is_phoned(db: State, family_id: Str, id: Str) -> Bool {
+  db.phoned.get(family_id) is some(mark) and id <= mark
 }
 
-// Their letters stay in the outbox, and are still tried.
-export mutation mark_phoned(user: User, edit db: State, edit tx: Tx, family_id: Text) {
+pub data Latest { id: Text, subject: Text, at: Moment? }
+
+// What staff are asked about before they mark a family as phoned.
+export query latest(user: User, db: State, family_id: Text) -> Latest? {
+  access.check_staff(user)
+  (id, letter) = try (db.latest_news.get(family_id) else newest_untold(db, family_id))
+  at = if letter.queued_at == Moment.epoch() { none } else { some(letter.queued_at) }
+  Latest { id, subject: letter.news.subject, at }
+}
+
+// Older releases kept no news but what was still to be sent.
+fn newest_untold(db: State, family_id: Str) -> (Text, Letter)? {
+  rows = db.outbox.all().to_list() + db.calls_due.all().to_list()
+  rows.filter(row => row.1.family_id == family_id).map(row => (row.0.1, row.1)).max_by(it => it.0)
+}
+
+// `news_id` is that of the news that staff were asked about. The family's letters stay in the
+// outbox, and are still tried.
+export mutation mark_phoned(
+  user: User,
+  edit db: State,
+  edit tx: Tx,
+  family_id: Text,
+  news_id: Text,
+) {
+  // It covers that news and what came before, and nothing newer or of another family.
+  claim every key: (Text, Text) {
+    if succeeds {
+      is_covered = key.0 == family_id and key.1 <= news_id
+      is_phoned(db, key.0, key.1) == (is_covered or is_phoned(old db, key.0, key.1))
+        and db.calls_due.has(key) == (not is_covered and (old db).calls_due.has(key))
+    }
+  }
+
   access.check_staff(user)
   _ = access.family(db, user, family_id)
-  db.phoned.put(family_id, tx.new_id())
-  for key in db.calls_due.all().under(family_id).keys() { db.calls_due.remove(key) }
+  if news_id >= tx.new_id() { fail calls.invalid("That news hasn't happened.") }
+  if not is_phoned(db, family_id, news_id) { db.phoned.put(family_id, news_id) }
+  for key in db.calls_due.all().under(family_id).keys() {
+    if key.1 <= news_id { db.calls_due.remove(key) }
+  }
 }
 
 // Releases from before the outbox put each letter in its job. Nothing adds to this queue now.

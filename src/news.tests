@@ -6,7 +6,9 @@ import server/scenarios {
 }
 import ./account { signed_in }
 import ./families { Details }
-import ./fixtures { Owed, add_family, add_owed, add_relative, add_session, add_visit, tick }
+import ./fixtures {
+  Owed, add_family, add_owed, add_relative, add_session, add_visit, add_visits, tick,
+}
 import ./main { play }
 import ./outcomes
 import ./people { invited }
@@ -145,7 +147,6 @@ test "each relative gets all their news in the order that it happened, whatever 
 }
 
 test "mail that was given up after three days is sent before their next one" with scenarios {
-  set_time_limit(2m)
   play(() => {
     admin = signed_in("admin")
     session = add_session(admin, 20)
@@ -171,8 +172,14 @@ pub fn names_to_phone(staff: TestClient) -> List<Text> {
   staff.send(Server.news.to_phone()).map(it => Text(it.family.name))
 }
 
+pub fn mark_as_phoned(staff: TestClient, family_id: Str) {
+  named = staff.send(Server.news.latest(family_id)) else panic("they have news")
+  staff.send(Server.news.mark_phoned(family_id, named.id))
+}
+
 test "staff are told to phone a family from an hour after its mail was due, until it's sent"
     with scenarios, test_tabs {
+  set_time_limit(2m)
   play(() => {
     admin = signed_in("admin")
     session = add_session(admin, 6)
@@ -271,7 +278,8 @@ test "a family that's been phoned is off the list until a later mail is an hour 
     set_peer("smtp", :status(550))
     _ = (add_visit(admin, adams), add_visit(admin, baker))
     wait(65m)  // It's 10:15.
-    expect ann.send(Server.news.mark_phoned(adams)) fails e and e.kind is :forbidden
+    expect ann.send(Server.news.latest(adams)) fails e and e.kind is :forbidden
+    expect ann.send(Server.news.mark_phoned(adams, "")) fails e and e.kind is :forbidden
     office = olu.open_tab("/queue")
     office.click("Mark Adams as phoned")
     office.click("They have")
@@ -292,11 +300,27 @@ test "a family that's been phoned is off the list until a later mail is an hour 
     expect names_to_phone(olu) == ["Baker", "Adams"]
 
     // Both mails are still sent.
-    olu.send(Server.news.mark_phoned(adams))
+    mark_as_phoned(olu, adams)
     set_peer("smtp", :ok)
     wait(30m)
     expect subjects("ann", since) == ["You're owed a visit", "You're owed a visit"]
   })
+}
+
+test "news that an older release left unsent is named by its newest letter" {
+  var db = State {}
+  (booked, moved) =
+    (Letter { family_id: "reyes", news: :booked }, Letter { family_id: "reyes", news: :moved })
+  expect newest_untold(db, "reyes") is none
+  db.outbox.insert(("rosa", "1"), booked)
+  db.outbox.insert(("nia", "3"), Letter { family_id: "novak", news: :owed })
+  if each(true, false) {
+    db.outbox.insert(("ana", "2"), moved)
+  } else {
+    db.calls_due.insert(("reyes", "2"), moved)
+  }
+
+  expect newest_untold(db, "reyes") == some(("2", moved))
 }
 
 test "a call covers the mail from just before it, and not the mail from just after" with scenarios {
@@ -306,11 +330,12 @@ test "a call covers the mail from just before it, and not the mail from just aft
     _ = (add_relative(admin, adams, "ann"), add_relative(admin, baker, "bea"))
     wait(30s)
     set_peer("smtp", :down)
-    _ = add_visit(admin, adams)
-    for family in [adams, baker] { admin.send(Server.news.mark_phoned(family)) }
-    _ = add_visit(admin, baker)
+    _ = add_visits(admin, [adams, baker])
+    for family in [adams, baker] { mark_as_phoned(admin, family) }
+    _ = add_visit(admin, baker, canceled: 2)
+    expect admin.send(Server.news.mark_phoned(baker, "z")) fails e and e.kind is :invalid
     wait(2h)
     expect names_to_phone(admin) == ["Baker"]
-    expect admin.send(Server.news.mark_phoned("nobody")) fails e and e.kind is :not_found
+    expect admin.send(Server.news.mark_phoned("nobody", "")) fails e and e.kind is :not_found
   })
 }

@@ -9,7 +9,7 @@ import ./account { mailed_code, signed_in }
 import ./fixtures { Owed, add_owed, add_session, add_visit, tick }
 import ./main { play }
 import ./moves { move_to }
-import ./news { names_to_phone, subjects }
+import ./news { mark_as_phoned, names_to_phone, subjects }
 import ./outcomes
 import ./people { id_of }
 import ./places
@@ -233,6 +233,7 @@ data Question { tab: BrowserTab, news: Int }
 fn ask(model: Model, real: Real) -> Question {
   tab = real.admin.open_tab("/queue")
   tab.click("Mark Adams as phoned")
+  expect tab.has_text(css("dialog"), model.news.last()?.subject else panic("they're listed"))
   Question { tab, news: model.news.size }
 }
 
@@ -244,6 +245,6 @@ fn confirm(edit model: Model, question: Question) {
 
 // Someone else does this, with no time for news between their question and their answer.
 fn mark_phoned(edit model: Model, real: Real) {
-  real.admin.send(Server.news.mark_phoned(real.visits[0].family))
+  mark_as_phoned(real.admin, real.visits[0].family)
   model.phoned = model.news.size
 }

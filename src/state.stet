@@ -44,8 +44,11 @@ pub type State {
   // Urgent news that couldn't be emailed, by family and id, until they've been phoned about it.
   pub calls_due: store.Table<(Text, Text), Letter> = store.Table(),
 
-  // An id that was made when each family was last marked as phoned, by family. The letters that
-  // were queued after that have greater ids.
+  // Each family's latest news and its id, by family, whether or not it has been sent.
+  pub latest_news: store.Table<Text, (Text, Letter)> = store.Table(),
+
+  // The id up to which each family has been phoned about its news, by family. Newer news, and its
+  // letters, have greater ids.
   pub phoned: store.Table<Text, Text> = store.Table(),
 }
 
@@ -85,6 +88,7 @@ pub State is saved_state.Stored {
       tick_changes: _,
       outbox: _,
       calls_due: _,
+      latest_news: _,
       phoned: _,
     } = after
 

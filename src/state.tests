@@ -270,6 +270,8 @@ test "a family's news is only for its relatives" {
   letter = Letter { family_id: "reyes", news: :owed }
   expect is_allowed(:staff, db => db.outbox.put(("ana", "1"), letter))
   expect not is_allowed(:admin, db => db.outbox.put((each("nia", "bo"), "1"), letter))
+  expect is_allowed(:staff, db => db.latest_news.put("reyes", ("1", letter)))
+  expect not is_allowed(:admin, db => db.latest_news.put("novak", ("1", letter)))
 }
 
 test "only staff record a visit, and it starts out waiting" {

@@ -83,13 +83,7 @@ view PhoneList(listed: List<Call>) {
           <button
             class="small"
             aria-label="Mark {family.name} as phoned"
-            on.click={
-              question = "Has the {family.name} family been phoned?"
-              detail = "They'll stay off this list until they have more news that can't be emailed."
-              if await dialog.confirm(question, detail, accept: "They have", decline: "Go back") {
-                await Server.news.mark_phoned(entry.id)
-              }
-            }
+            on.click={await ask_if_phoned(entry)}
           >
             "Mark as phoned"
           </button>
@@ -97,6 +91,17 @@ view PhoneList(listed: List<Call>) {
       }
     </ul>
   </div>
+}
+
+// The list may be out of date, so this asks for the family's news as it is now.
+fn ask_if_phoned(call: Call) {
+  latest = await Server.news.latest(call.id) else return
+  question = "Has the {call.family.name} family been phoned?"
+  from = latest.at.map(at => ", from {locale.date_time(at)}") else ""
+  detail = "Their latest news is “{latest.subject}”{from}. The mark covers that and anything earlier, but nothing newer."
+  if await dialog.confirm(question, detail, accept: "They have", decline: "Go back") {
+    await Server.news.mark_phoned(call.id, latest.id)
+  }
 }
 
 table explain(why: Why) -> Str {
