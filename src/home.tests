@@ -1,13 +1,14 @@
 // The screen of a relative who is in several families.
 import test_tabs { css }
-import server/scenarios
+import server/scenarios { TestClient }
 import ./account { signed_in }
-import ./fixtures { add_owed, add_relative, add_session }
+import ./fixtures { Owed, add_family, add_owed, add_relative, add_session, add_visit, tick }
 import ./main { play }
 import ./overview
 import ./places
 import ./relatives
 import ./session_sheet { cancel_session }
+import ./outcomes
 
 with scenarios, test_tabs
 
@@ -44,6 +45,62 @@ test "a relative in two families sees both one's booking and the other's warning
     expect alone.count(css(".whose, [role=tab]")) == 0
     for secret in ["Cole", cole.family, cole.visit] {
       expect not alone.received_text().contains(secret)
+    }
+  })
+}
+
+table Fate  | shown: Str {
+  waiting   | "Waiting"
+  booked    | "Booked"
+  canceled  | "is off: Flood"
+  taken     | "is off: A mistake"
+  withdrawn | "Withdrawn"
+}
+
+type Whose = Int where 0 <= it <= 2
+
+const names: List<Text> = ["Adams", "Baker", "Cole"]
+
+// Records a visit for a day in February, and books any replacement for that day in March.
+fn add_with_fate(admin: TestClient, family: Text, day: Int, fate: Fate) {
+  owed = Owed { family, visit: add_visit(admin, family, canceled: day) }
+  session = add_session(admin, day)
+  tick(admin, family, [session])
+  if fate is :booked | :canceled | :taken {
+    admin.send(Server.places.give(owed.visit, session, "Urgent"))
+  }
+
+  match fate {
+    :canceled => cancel_session(admin, session)
+    :taken => admin.send(Server.outcomes.take_back(owed.seen(admin), "A mistake"))
+    :withdrawn => admin.send(Server.outcomes.withdraw(owed.seen(admin), "Released"))
+    :waiting | :booked => {}
+  }
+}
+
+test "whatever a relative is mailed about is on their screen, with its prisoner, under any tab" (
+  visits: [(Whose, Fate); 5],
+) {
+  set_time_limit(2m)
+  play(() => {
+    admin = signed_in("admin")
+    families = names.map(name => add_family(admin, name))
+    ann = add_relative(admin, families[0], "ann")
+    for id in families[1..] {
+      admin.send(Server.relatives.invite(id, "ann", "ann@example.com"))
+    }
+
+    for i, (whose, fate) in visits { add_with_fate(admin, families[whose], 2 + i, fate) }
+
+    home = ann.open_tab("/")
+    for name in names {
+      expect home.count(css(".visit")) == visits.size
+      for i, (whose, fate) in visits {
+        card = css(".visit", showing: "For the visit of Feb {2 + i},")
+        expect home.has_text(card, "Sam {names[whose]}") and home.has_text(card, fate.shown)
+      }
+
+      home.click("Sam {name}")
     }
   })
 }
