@@ -55,6 +55,7 @@ None.
 - Recording a closure cancels no session, since it may affect just one wing. The form lists that day's sessions that haven't started or been canceled, with how many families are booked at each. After saving, staff get a link to each, and are told to cancel any that won't run.
 - A visit is past its deadline from the day after it, by the prison's clock.
 - Nobody joins by themselves. Staff invite each relative to a family, and one person may be in several.
+- A relative in several families sees all their visits together, each with its prisoner's name, and those with a warning first. If two of those names are the same, the family's is added. They tick for each family under its own tab, which names it.
 - A visit that's recorded wrongly is withdrawn and recorded again.
 - A booked visit is still owed until staff say that it took place. The queue lists booked visits by the day and time of their replacements.
 - Relatives aren't shown their position in the queue. They can see that a session is full, and why a place was taken back, a session canceled, or a visit withdrawn or reopened.

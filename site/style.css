@@ -61,6 +61,7 @@ label.tile { cursor: pointer }
 .visit h3 { font: 500 1rem var(--font-sans); color: var(--muted-foreground) }
 .visit > footer { display: grid; width: 100%; margin-block-start: auto; padding-block-start: .6rem; border-block-start: 1px solid var(--border); color: var(--muted-foreground); font-size: .92em }
 .family-home > :is(h2, hgroup):not(:first-child) { margin-block-start: 1.25rem }
+.whose { font-weight: 600; font-size: 1.1rem }
 .badges { display: inline-flex; gap: .35rem }
 .headline { font: 600 1.35rem/1.25 var(--font-heading) }
 

@@ -1,6 +1,6 @@
 // The screen of a relative who is in several families.
 import test_tabs { css }
-import server/scenarios { TestClient }
+import server/scenarios { TestClient, becomes_true }
 import ./account { signed_in }
 import ./fixtures { Owed, add_family, add_owed, add_relative, add_session, add_visit, tick }
 import ./main { play }
@@ -9,6 +9,7 @@ import ./places
 import ./relatives
 import ./session_sheet { cancel_session }
 import ./outcomes
+import ./families { Details }
 
 with scenarios, test_tabs
 
@@ -102,5 +103,28 @@ test "whatever a relative is mailed about is on their screen, with its prisoner,
 
       home.click("Sam {name}")
     }
+  })
+}
+
+test "two households of one prisoner are told apart, and joining a third doesn't change the tab" {
+  play(() => {
+    admin = signed_in("admin")
+    session = add_session(admin, 4)
+    (early, adams) = (add_family(admin, "Early"), add_owed(admin, "Adams", []))
+    cole = admin.send(Server.families.add(Details { ..adams.summary(admin).family, name: "Cole" }))
+
+    _ = add_visit(admin, cole)
+    ann = add_relative(admin, adams.family, "ann")
+    admin.send(Server.relatives.invite(cole, "ann", "ann@example.com"))
+    home = ann.open_tab("/")
+    expect home.texts(css(".whose"))
+      == ["Visiting Sam Adams (Adams family)", "Visiting Sam Adams (Cole family)"]
+
+    home.click("Sam Adams (Cole family)")
+    admin.send(Server.relatives.invite(early, "ann", "ann@example.com"))
+    expect becomes_true(15s, () => home.count(css("[role=tab]")) == 3)
+    home.click("Can travel on Thu, Mar 4 at 2:00 PM")
+    ticked = ann.send(Server.overview.mine()).filter(it => it.choices[0].is_ticked)
+    expect ticked.map(it => (it.id, it.choices[0].slot.id)) == [(cole, session)]
   })
 }

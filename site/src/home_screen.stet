@@ -2,6 +2,7 @@
 import router
 import widgets/tabs
 import ../../src/account
+import ../../src/families { Details }
 import ../../src/overview { Overview }
 import ../../src/summaries { Outlook, Summary }
 import ./family_screen { FamilyFacts }
@@ -15,7 +16,6 @@ import ../../src/outcomes
 view HomeScreen() at "/" in Shell {
   live me = await Server.account.me()
   live mine = await Server.overview.mine()
-  var chosen = 0
 
   task send_staff_on {
     run while @me.is_staff
@@ -25,28 +25,24 @@ view HomeScreen() at "/" in Shell {
 
   if @me.is_staff { return }
   <title>"Your visits"</title>
-  if @mine.size > 1 {
-    shown = min(@chosen, @mine.size - 1)
-    <tabs.Tabs
-      id="families"
-      aria-label="Who you visit"
-      items={List.filled_by(@mine.size, i => Int(i))}
-      selected={shown}
-      on.select={@chosen = value}
-    >
-      view label(i) { "{@mine.get(i)?.family.prisoner else ""}" }
-    </tabs.Tabs>
-    <tabs.Panel id="families"><FamilyHome home={@mine[shown]} key={@mine[shown].id}/></tabs.Panel>
-  } else if @mine.first() is some(only) {
-    <FamilyHome home={only}/>
-  } else {
+  if @mine.is_empty() {
     <p class="empty">"You aren't in a family yet. Ask the prison's family liaison to add you."</p>
+  } else {
+    <Home families={@mine}/>
   }
 }
 
-view FamilyHome(home: Overview) {
-  live owed = home.visits.filter(visit => visit.is_owed)
-  live settled = home.visits.filter(visit => not visit.is_owed).reversed()
+// A mail doesn't say which family it's about, so every family's visits are shown together, and
+// their warnings come first.
+view Home(families: List<Overview>) {
+  live visits = families.flat_map(it => copy it.visits).sorted_by(it => it.original_date)
+  live owed =
+    @visits.filter(it => it.is_owed).sorted_by(it => families.size > 1 and it.called_off is none)
+  live settled = @visits.filter(it => not it.is_owed).reversed()
+
+  fn whose(visit: Summary) -> Text? {
+    if families.size > 1 { prisoner_label(families, visit.family) } else { none }
+  }
 
   <div class="stack family-home">
     <hgroup>
@@ -57,10 +53,12 @@ view FamilyHome(home: Overview) {
           "You're owed {words.visits(@owed.size)}"
         }
       </h1>
-      <FamilyFacts family={home.family}/>
+      if families is [only] { <FamilyFacts family={only.family}/> }
     </hgroup>
     <ul class="visits">
-      for visit in @owed { <OwnVisit visit={visit}/> }
+      for visit in @owed {
+        <OwnVisit visit={visit} prisoner={whose(visit)}/>
+      }
     </ul>
     <hgroup>
       <h2>"Which sessions can you travel to?"</h2>
@@ -68,18 +66,54 @@ view FamilyHome(home: Overview) {
         "Tick every one that you could manage. A tick isn't a booking, so please don't travel until your visit says “Booked”."
       </p>
     </hgroup>
-    <TickList family={home}/>
+    if families is [only] { <TickList family={only}/> } else { <TickTabs families={families}/> }
     if not @settled.is_empty() {
       <h2>"No longer owed"</h2>
       <ul class="visits">
-        for visit in @settled { <VisitCard visit={visit}/> }
+        for visit in @settled {
+          <VisitCard visit={visit} prisoner={whose(visit)}/>
+        }
       </ul>
     }
   </div>
 }
 
-view OwnVisit(visit: Summary) {
-  <VisitCard visit={visit}>
+// Two of a relative's families may visit one prisoner, or two of the same name.
+fn prisoner_label(families: [Overview], family: Details) -> Text {
+  is_shared = families.count(it => it.family.prisoner == family.prisoner) > 1
+  if is_shared { "{family.prisoner} ({family.name} family)" } else { family.prisoner }
+}
+
+view TickTabs(families: List<Overview>) {
+  // This is an id, so that the tab stays put if they join or leave another family.
+  var chosen: Text? = families.first()?.id
+
+  shown = families.first_where(it => it.id == @chosen) else families.first() else return
+
+  <tabs.Tabs
+    id="families"
+    aria-label="Whose ticks to change"
+    items={families.map(it => copy it.id)}
+    selected={shown.id}
+    on.select={@chosen = value}
+  >
+    view label(id) {
+      if families.first_where(it => it.id == id) is some(own) {
+        {prisoner_label(families, own.family)}
+      }
+    }
+  </tabs.Tabs>
+  <tabs.Panel id="families" class="stack">
+    <hgroup>
+      <h3>"The {shown.family.name} family's ticks"</h3>
+      <FamilyFacts family={shown.family}/>
+    </hgroup>
+    <TickList family={shown} key={shown.id}/>
+  </tabs.Panel>
+}
+
+view OwnVisit(visit: Summary, prisoner: Text?) {
+  <VisitCard visit={visit} prisoner={prisoner}>
     if visit.outlook is some(outlook) { <p class="advice">{advice(outlook)}</p> }
     if visit.stage is :booked { <GiveBackButton visit={visit} label="We can't come"/> }
     if visit.stage is :to_confirm {

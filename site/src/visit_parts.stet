@@ -31,9 +31,11 @@ pub view Deadline(visit: Summary) {
   </span>
 }
 
-// One of a family's visits, as they or staff see it.
-pub view VisitCard(visit: Summary, children: view()) {
+// One of a family's visits, as they or staff see it. Give it a `prisoner` if it's shown among
+// another family's.
+pub view VisitCard(visit: Summary, prisoner: Text? = none, children: view()) {
   <li class="visit" data-stage={visit.stage.name}>
+    if prisoner is some(name) { <p class="whose">"Visiting {name}"</p> }
     <header>
       <h3>
         <a href="/visits/{visit.id}">"For the visit of {locale.date(visit.original_date)}"</a>
