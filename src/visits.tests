@@ -1,10 +1,11 @@
-import test_tabs { css }
-import server/scenarios { becomes_true, kill, start, wait }
+import test_tabs { BrowserTab, css }
+import server/scenarios { TestClient, becomes_true, kill, start, wait }
 import ./account { signed_in }
 import ./fixtures { add_booked, add_family, add_relative, add_session, add_visit, february, march }
 import ./main { play }
 import ./overview
 import ./session_sheet { cancel_session }
+import ./queue
 
 with scenarios
 
@@ -154,5 +155,46 @@ test "a closure's form leaves out a session that has started" with test_tabs {
     wait(1h)
     expect admin.open_tab("/record").texts(css(".closure li"))
       == ["Mon, Mar 1 at 2:00 PM, Hall · 0 families booked"]
+  })
+}
+
+const picker = "Whose visits were canceled?"
+
+// Adams is picked and the other fields are filled in, so the form is ready to be saved.
+fn start_closure(admin: TestClient) -> BrowserTab {
+  for name in ["Abbot", "Adams", "Baker"] { _ = add_family(admin, name) }
+  office = admin.open_tab("/record")
+  office.type(picker, "Adams")
+  office.click("Adams (Sam Adams, Adams1)")
+  office.type("Day of the canceled visits", "2027-02-20")
+  office.type("Make them up by", "2027-03-20")
+  office.type("Reason", "Flood")
+  office
+}
+
+fn names_owed(staff: TestClient) -> List<Text> {
+  staff.send(Server.queue.get()).waiting.map(it => Text(it.family.name))
+}
+
+test "Enter after a mistyped family says that none matches, and keeps the form" with test_tabs {
+  play(() => {
+    admin = signed_in("admin")
+    office = start_closure(admin)
+    office.type(picker, "Bakr")
+    office.press("enter")
+    expect names_owed(admin).is_empty()
+    expect office.is_visible("No family matches “Bakr”.")
+    fields = ["Day of the canceled visits", "Make them up by", "Reason", picker]
+    expect fields.map(it => office.value(it)) == ["2027-02-20", "2027-03-20", "Flood", "Bakr"]
+
+    office.type(picker, "")
+    office.press("enter")
+    expect names_owed(admin).is_empty()
+
+    office.type(picker, "Baker")
+    office.press("enter")
+    office.click("Record as owed")
+    expect office.is_visible("Recorded 2 visits as owed.")
+    expect names_owed(admin) == ["Adams", "Baker"]
   })
 }
