@@ -198,3 +198,30 @@ test "Enter after a mistyped family says that none matches, and keeps the form" 
     expect names_owed(admin) == ["Adams", "Baker"]
   })
 }
+
+table Stroke  | text: Str? | key: Str? {
+  typo        | "Bakr"     | none
+  picked_name | "Adams"    | none
+  other_name  | "b"        | none
+  nothing     | ""         | none
+  space       | " "        | none
+  down        | none       | "ArrowDown"
+  escape      | none       | "escape"
+  enter       | none       | "enter"
+  shift_enter | none       | "shift+enter"
+  ctrl_enter  | none       | "ctrl+enter"
+}
+
+test "nothing that's typed or pressed among the families saves a closure" (strokes: [Stroke; 12])
+    with test_tabs {
+  set_time_limit(2m)
+  play(() => {
+    admin = signed_in("admin")
+    office = start_closure(admin)
+    for stroke in strokes[..] + [:typo, :shift_enter, :escape, :enter] {
+      if stroke.text is some(text) { office.type(picker, text) }
+      if stroke.key is some(key) { office.press_in(picker, key) }
+      expect names_owed(admin).is_empty() and office.value("Reason") == "Flood"
+    }
+  })
+}
