@@ -52,6 +52,7 @@ None.
 - A place is out of turn if it wouldn't leave one for each family ahead that needs that session, or if another household of its prisoner is ahead and needs any session at that time. A family only needs a session after its deadline if it has no chance before it. Two households of one prisoner count as two families for someone else's turn, though only one of them could come.
 - A turn goes by the ticks and places as they are at that moment. Taking the last chance of a family that comes later gets a warning, and needs no reason.
 - Staff see the ticks that staff changed and the changes of prison number on the family's screen, and the changes of places on the session's, newest first. That includes the tick that goes when staff give a place back for a family. A relative's own ticks aren't listed, and nor is a save that changed nothing. Retyping a prison number in another case is listed, though it's the same prisoner.
+- Enter in "Whose visits were canceled?" only ever picks a family, and never saves the closure. Once the box is emptied it picks nobody, until a click or an arrow opens the list. If no family matches what's typed, or none that isn't picked yet, the form says so.
 - Recording a closure cancels no session, since it may affect just one wing. The form lists that day's sessions that haven't started or been canceled, with how many families are booked at each. After saving, staff get a link to each, and are told to cancel any that won't run.
 - A visit is past its deadline from the day after it, by the prison's clock.
 - Nobody joins by themselves. Staff invite each relative to a family, and one person may be in several.

@@ -20,6 +20,8 @@ label[for] { margin-block-end: .35rem }
 .pair { display: grid; grid-template-columns: repeat(auto-fit, minmax(11rem, 1fr)); gap: 1rem }
 .presets { margin-block-start: .3rem; font-size: .9em }
 .hint { display: block; margin-block-start: .3rem }
+p.hint { margin-block-end: 0; overflow-wrap: anywhere }
+p.hint:empty { margin: 0 }
 
 /* A list of things for staff to see to */
 .notice { padding: .8rem 1rem; border: 1px solid var(--warning); border-radius: var(--radius); background: var(--warning-soft); overflow-wrap: anywhere }

@@ -225,3 +225,18 @@ test "nothing that's typed or pressed among the families saves a closure" (strok
     }
   })
 }
+
+test "an emptied picker still lists the other families for a click or an arrow" with test_tabs {
+  play(() => {
+    office = start_closure(signed_in("admin"))
+    office.type(picker, "Adams")
+    expect office.is_visible("No other family matches.")
+    office.type(picker, "")
+    expect office.count(css("[role=option]")) == 0
+    if each(true, false) { office.click(picker) } else { office.press("ArrowDown") }
+    expect office.texts(css("[role=option]"))
+      == ["Abbot (Sam Abbot, Abbot1)", "Baker (Sam Baker, Baker1)"]
+    office.press("enter")
+    expect office.is_visible("Remove: Abbot (Sam Abbot, Abbot1)")
+  })
+}

@@ -22,7 +22,6 @@ view RecordScreen(family: Text? = none) at "/record" in Shell {
   live listed = await Server.families.list()
   live options = @listed.map(option).sorted_by(it => it.label)
   var chosen: List<Text> = if family is some(id) { [id] } else { [] }
-  var search = ""
   var original_date: Date? = locale.local_date(Clock.now())
   var is_adding_family = false
 
@@ -43,17 +42,7 @@ view RecordScreen(family: Text? = none) at "/record" in Shell {
     }
   >
     <div>
-      <label for="whose">"Whose visits were canceled?"</label>
-      <MultiSelect
-        id="whose"
-        placeholder="Name or prison number"
-        chosen={@chosen.filter_map(
-          id => @options.first_where(it => it.value == id).map(it => copy it)
-        )}
-        options={@options.filter(it => text_search.contains(it.label, @search))}
-        on.search={@search = value}
-        on.change={@chosen = value.map(it => it.value)}
-      />
+      <FamilyPicker options={@options} chosen={edit @chosen}/>
       <button type="button" class="link hint" on.click={@is_adding_family = true}>
         "Add a family that isn't listed"
       </button>
@@ -72,6 +61,48 @@ view RecordScreen(family: Text? = none) at "/record" in Shell {
       on.close={@is_adding_family = false}
     />
   }
+}
+
+view FamilyPicker(options: List<Option>, edit chosen: List<Text>) {
+  var search = ""
+  live matches = options.filter(it => text_search.contains(it.label, @search))
+
+  // Emptying the box would offer everyone, and Enter would then pick whoever is first. So the list
+  // waits for a click or an arrow.
+  var is_emptied = false
+
+  <label for="whose">"Whose visits were canceled?"</label>
+  <div on.pointerdown={@is_emptied = false}>
+    <MultiSelect
+      id="whose"
+      placeholder="Name or prison number"
+      chosen={@chosen.filter_map(
+        id => options.first_where(it => it.value == id).map(it => copy it)
+      )}
+      options={if @is_emptied { [] } else { @matches }}
+      no_options=""
+      on.search={
+        @search = value
+        @is_emptied = value.is_blank()
+      }
+      on.change={@chosen = value.map(it => it.value)}
+      on.keydown={match event.key {
+        // An Enter that picks nobody would otherwise send the form, even with Shift held.
+        "Enter" => event.prevent_default()
+        "ArrowDown" | "ArrowUp" => @is_emptied = false
+        else => {}
+      }}
+    />
+  </div>
+  <p class="caution hint" role="status">
+    if not @search.is_blank() and @matches.all(it => @chosen.has(it.value)) {
+      if @matches.is_empty() {
+        "No family matches “{@search}”."
+      } else {
+        "No other family matches."
+      }
+    }
+  </p>
 }
 
 view DateFields(edit original_date: Date?) {
