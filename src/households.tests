@@ -11,6 +11,7 @@ import ./outcomes
 import ./overview
 import ./people { invited }
 import ./places { refusal }
+import ./plans { look }
 import ./queue
 import ./sessions { Setup }
 
@@ -171,5 +172,26 @@ test "the family's form says why a prison number is refused" with test_tabs {
     office.type("Prison number", "Adams1")
     office.click("Save")
     expect office.has_text(css("dialog"), "Take one of the places back first.")
+  })
+}
+
+test "a space inside a prison number doesn't make a second prisoner, though a hyphen does" {
+  play(() => {
+    admin = signed_in("admin")
+    rooms = ["Hall", "Chapel"].map(room => add_session(admin, 11, places: 3, room: room))
+    adams = add_owed(admin, "Adams", rooms, number: "A1234BC")
+    cole = add_owed(admin, "Cole", rooms, canceled: 21, number: "a1234 BC")
+    plan = admin.send(Server.plans.get(14))
+    expect plan.proposal.places.map(it => (it.visit_id, it.room)) == [(adams.visit, "Hall")]
+    expect plan.lines[1].outcome is :no_room
+
+    admin.send(Server.plans.give(look(admin)))
+    expect refusal(admin, cole.visit, rooms[1], "Urgent") == prisoner_is_busy
+    expect cole.summary(admin).family.prison_number == "a1234 BC"
+    expect add_family(admin, "Adams", number: "A 1234 BC") fails e
+      and e.message == "That family is already listed for this prisoner."
+
+    evans = add_owed(admin, "Evans", rooms[1..], number: "A1234-BC")
+    expect refusal(admin, evans.visit, rooms[1]) == ""
   })
 }

@@ -1,0 +1,2 @@
+
+2729738978 28529 45 2 5940
