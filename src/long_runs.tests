@@ -68,9 +68,18 @@ data Real {
   visits: List<Text> = [],
 }
 
-// Half of the families write their prisoner's number in lower case.
-fn number_of(prison: Prison, family: Int) -> Text {
-  "{if family % 2 == 0 { "A" } else { "a" }}{prison.prisoners[family]}"
+// Each family has its own way to type a prison number.
+fn number_of(family: Int, prisoner: Int) -> Text {
+  match family {
+    0 => "A{prisoner}BC"
+    1 => "a{prisoner} bc"
+    2 => " A {prisoner}B C"
+    else => "a{prisoner}\u{a0}BC "
+  }
+}
+
+fn prisoner_of(family: Int, number: Str) -> Int {
+  positions(3).first_where(it => number_of(family, it) == number) else -1
 }
 
 fn run(seed: Int, steps: Int) -> Prison {
@@ -79,8 +88,9 @@ fn run(seed: Int, steps: Int) -> Prison {
   var real = Real {
     clients: accounts.map(it => copy it.0),
     accounts: accounts.map(it => copy it.1),
-    families: positions(4)
-      .map(it => add_family(accounts[liaison].0, family_names[it], number_of(prison, it))),
+    families: positions(4).map(
+      it => add_family(accounts[liaison].0, family_names[it], number_of(it, prison.prisoners[it]))
+    ),
   }
 
   for action in opening_moves(edit rng, prison) { attempt(edit prison, edit real, liaison, action) }
@@ -209,11 +219,9 @@ fn send(prison: Prison, edit real: Real, who: Int, action: Action) {
     }
     :relate(person, family, false) =>
       client.send(Server.relatives.remove(real.families[family], real.accounts[person]))
-    :renumber(family, _) => {
-      var after = copy prison
-      after.apply("", action)
+    :renumber(family, prisoner) => {
       was = real.clients[liaison].send(Server.families.list())[family].family
-      change = Edit.of(was, Details { ..was, prison_number: number_of(after, family) })
+      change = Edit.of(was, Details { ..was, prison_number: number_of(family, prisoner) })
       _ = client.send(Server.families.update(real.families[family], change))
     }
     :record(it) =>
@@ -420,8 +428,8 @@ fn compare_changes(prison: Prison, real: Real) {
     numbers = real.clients[liaison].send(Server.families.number_changes(id))
       .map(entry => NumberLog {
         family,
-        from: entry.from[1..].to_int() else -1,
-        to: entry.to[1..].to_int() else -1,
+        from: prisoner_of(family, entry.from),
+        to: prisoner_of(family, entry.to),
         who: entry.who,
         hour: hour_of(entry.at),
       })
