@@ -29,7 +29,7 @@ None.
 15. Relatives are never told which member of staff took a step, why a place was given or moved out of turn, or that it came from a plan and with what extra wait. They never see a plan.
 16. The day, time and room that a family is shown are those of its session.
 17. Each tick that staff set or remove for a family, each change to a session's places, and each change of prison number is kept with who, when and what changed. Those entries are never rewritten, and never sent to relatives.
-18. A prisoner is never given two places for the same time, in one room or two, even if two liaisons act at once. Nor can a change of prison number double-book a time that's still to come. Double bookings that were saved before this rule stay, and can be undone as usual.
+18. A prisoner is never given two places for the same time, in one room or two, however the spaces in their number were typed, and even if two liaisons act at once. Nor can a change of prison number double-book a time that's still to come. Double bookings that were saved before this rule stay, and can be undone as usual.
 19. Nobody in a family is given a staff role, by a change of role or by an invitation, and staff aren't added to a family. Those who were both before this rule stay, and can be demoted to any lower role.
 20. A plan is given exactly as shown or not at all, even if two people act at once or the server stops. It moves no booking, and looking at one saves nothing.
 21. A plan never makes a visit miss its deadline for the sake of one behind it in the queue, apart from the limit about households that README.md gives.
@@ -48,15 +48,16 @@ None.
 - A place is room for one family's visit, however many people come.
 - A session has no length, so only sessions that start together clash.
 - A chance is a session that the family has ticked, on or before the deadline, that hasn't started, isn't canceled or full, and at whose time the family's prisoner has no place yet, in any room and with any household.
-- Families visit the same prisoner if their prison numbers match, apart from case and spaces at either end. While one of them has a place, the others see every session at that time as "Full for now". Where such a session has room, staff see "Prisoner has another visit" instead, and relatives are sent nothing that says why.
+- Families visit the same prisoner if their prison numbers match, apart from case and spaces anywhere in them. A number is shown as it was typed. While one of them has a place, the others see every session at that time as "Full for now". Where such a session has room, staff see "Prisoner has another visit" instead, and relatives are sent nothing that says why.
 - A place is out of turn if it wouldn't leave one for each family ahead that needs that session, or if another household of its prisoner is ahead and needs any session at that time. A family only needs a session after its deadline if it has no chance before it. Two households of one prisoner count as two families for someone else's turn, though only one of them could come.
 - A turn goes by the ticks and places as they are at that moment. Taking the last chance of a family that comes later gets a warning, and needs no reason.
-- Staff see the ticks that staff changed and the changes of prison number on the family's screen, and the changes of places on the session's, newest first. That includes the tick that goes when staff give a place back for a family. A relative's own ticks aren't listed, and nor is a save that changed nothing. Retyping a prison number in another case is listed, though it's the same prisoner.
+- Staff see the ticks that staff changed and the changes of prison number on the family's screen, and the changes of places on the session's, newest first. That includes the tick that goes when staff give a place back for a family. A relative's own ticks aren't listed, and nor is a save that changed nothing. Retyping a prison number in another case or with other spaces is listed, though it's the same prisoner.
 - Enter in "Whose visits were canceled?" only ever picks a family, and never saves the closure. Once the box is emptied it picks nobody, until a click or an arrow opens the list. If no family matches what's typed, or none that isn't picked yet, the form says so.
 - Recording a closure cancels no session, since it may affect just one wing. The form lists that day's sessions that haven't started or been canceled, with how many families are booked at each. After saving, staff get a link to each, and are told to cancel any that won't run.
 - A visit is past its deadline from the day after it, by the prison's clock.
 - Nobody joins by themselves. Staff invite each relative to a family, and one person may be in several.
 - A relative in several families sees all their visits together, each with its prisoner's name, and those with a warning first. If two of those names are the same, the family's is added. They tick for each family under its own tab, which names it.
+- A family can't be added, renamed or renumbered so that it has the name and prisoner of another. Two that were already saved like that stay, and can be edited.
 - A visit that's recorded wrongly is withdrawn and recorded again.
 - A booked visit is still owed until staff say that it took place. The queue lists booked visits by the day and time of their replacements.
 - Relatives aren't shown their position in the queue. They can see that a session is full, and why a place was taken back, a session canceled, or a visit withdrawn or reopened.

@@ -82,9 +82,13 @@ export query number_changes(user: User, db: State, id: Text) -> List<NumberEntry
 fn save(edit db: State, user: User, id: Str, entered: Details, now: Moment) {
   Details { name, prisoner, prison_number, phone, travel_note } = entered
   family = Family { name, prisoner, prison_number, phone, travel_note }
-  for other_id in db.families.all().keys() {
-    if other_id != id and is_repeat(access.family(db, user, other_id), family) {
-      fail calls.invalid("That family is already listed for this prisoner.", field: "name")
+
+  // An older release may have saved a repeat, whose other details can still be changed.
+  if not db.families.has(id) or not is_repeat(access.family(db, user, id), family) {
+    for other_id in db.families.all().keys() {
+      if is_repeat(access.family(db, user, other_id), family) {
+        fail calls.invalid("That family is already listed for this prisoner.", field: "name")
+      }
     }
   }
 

@@ -68,3 +68,20 @@ test "staff see each change of prison number, newest first, and relatives don't"
     expect bea.send(Server.families.number_changes(baker)) fails e and e.kind is :forbidden
   })
 }
+
+test "a family can't be renamed or renumbered into a repeat of another" {
+  play(() => {
+    admin = signed_in("admin")
+    _ = add_family(admin, "Reyes", number: "A1234")
+    id = if each(true, false) {
+      add_family(admin, "Novak", number: "A 1234")
+    } else {
+      add_family(admin, "Reyes", number: "B1")
+    }
+
+    was = admin.send(Server.families.list())[1].family
+    change = Edit.of(was, Details { ..was, name: "Reyes", prison_number: "A 1234" })
+    expect admin.send(Server.families.update(id, change)) fails e
+      and e.message.contains("already listed")
+  })
+}

@@ -20,8 +20,10 @@ pub data Family {
   travel_note: Note = "",
 }
 
-// Two families visit the same prisoner if this is the same for both.
-pub fn Family.prisoner_key(self) -> Text { unicode.name_key(@prison_number) }
+// Two families visit the same prisoner if this is the same for both. It ignores case and spaces.
+pub fn Family.prisoner_key(self) -> Text {
+  unicode.name_key(unicode.words(@prison_number).join(""))
+}
 
 pub data NumberChange { from: PrisonNumber, to: PrisonNumber, at: Moment, user_id: Text }
 
