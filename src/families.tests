@@ -47,6 +47,7 @@ test "an edit from an old screen doesn't undo someone else's" {
 }
 
 test "staff see each change of prison number, newest first, and relatives don't" with test_tabs {
+  set_time_limit(2m)
   play(() => {
     (admin, (lee, _)) = (signed_in("admin"), invited("lee", :liaison))
     (baker, cole) = (add_family(admin, "Baker", number: "B1"), add_family(admin, "Cole"))

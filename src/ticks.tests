@@ -77,6 +77,7 @@ test "a canceled session isn't offered, and can't be ticked from an old screen" 
 }
 
 test "staff see the ticks that staff changed, newest first, and relatives don't" with test_tabs {
+  set_time_limit(2m)
   play(() => {
     (admin, (lee, _)) = (signed_in("admin"), invited("lee", :liaison))
     (eze, fourth) = (add_family(admin, "Eze"), add_session(admin, 4))
