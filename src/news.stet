@@ -199,8 +199,13 @@ export mutation mark_phoned(
   _ = access.family(db, user, family_id)
   if news_id >= tx.new_id() { fail calls.invalid("That news hasn't happened.") }
   if not is_phoned(db, family_id, news_id) { db.phoned.put(family_id, news_id) }
-  for key in db.calls_due.all().under(family_id).keys() {
-    if key.1 <= news_id { db.calls_due.remove(key) }
+  made = db.calls_due.all().under(family_id).keys().filter(key => key.1 <= news_id)
+  for done, made_key in made {
+    invariant every key: (Text, Text) {
+      db.calls_due.has(key) == ((old db).calls_due.has(key) and not made[..done].has(key))
+    }
+
+    db.calls_due.remove(made_key)
   }
 }
 

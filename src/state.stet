@@ -94,6 +94,7 @@ pub State is saved_state.Stored {
 
     tx.guard_rule("only staff can set someone else's name", names_are_own(before, after, tx))
     tx.guard_rule("a family's news is only for its relatives", news_is_own(before, after))
+    tx.guard_rule("a call is due until it's been made", calls_stay_due(before, after))
 
     families = tx.keeps_rule("only staff change a family", staff_keep_families(before, after, tx))
     proved require families
@@ -111,9 +112,6 @@ pub State is saved_state.Stored {
     phoned =
       tx.keeps_rule("only staff mark a family as phoned", staff_mark_calls(before, after, tx))
     proved require phoned
-
-    calls_due = tx.keeps_rule("a call is due until it's been made", calls_stay_due(before, after))
-    proved require calls_due
 
     sessions = tx.keeps_rule(
       "only staff change a session, and never its time",
