@@ -1,6 +1,7 @@
 #!/usr/bin/env python3
 # Looks at a plan and gives it on the built server, with 2,000 visits, 100 sessions of 10 places and
-# 10 ticks a family. It then moves one of those visits. Each has to take five seconds at most.
+# 10 ticks a family. It then moves one of those visits, and marks a family as phoned. Each has to
+# take five seconds at most.
 import collections, datetime, http.client, json, os, random, subprocess, threading, time, uuid
 from concurrent.futures import ThreadPoolExecutor
 
@@ -104,6 +105,15 @@ def check_move():
     assert send("history/of_visit", id=visit["id"])["visit"]["replacement"]["id"] == chosen
 
 
+# No family has a relative, so all that were booked are to be phoned.
+def check_calls():
+    listed = timed("news/to_phone")
+    assert len(listed) == 1000
+    family = listed[0]["id"]
+    timed("news/mark_phoned", family_id=family, news_id=timed("news/latest", family_id=family)["id"])
+    assert send("news/to_phone") == listed[1:]
+
+
 with open("server.log", "w") as log:
     server = subprocess.Popen([os.environ["PROGRAM"]], env={**os.environ, **settings}, stdout=log, stderr=log)
     try:
@@ -111,6 +121,7 @@ with open("server.log", "w") as log:
         fill_queue()
         check_plan()
         check_move()
+        check_calls()
     finally:
         server.terminate()
         server.wait()
