@@ -6,7 +6,7 @@ None.
 ## Who may see and do what
 | Person | Sees | Does |
 |-|-|-|
-| Relative | Their own family's details and visits, and the spare sessions | Ticks the sessions that they can travel to, and gives back a place |
+| Relative | Their own families' details and visits, and the spare sessions | Ticks the sessions that they can travel to, and gives back a place |
 | Staff | Every family, visit and session, the queue and its plan | Adds families, invites relatives, records canceled visits, lists and cancels sessions, ticks for a family that phones, marks a family as phoned, and records whether a replacement took place |
 | Liaison | The same | Also gives places, singly or as a plan, moves them, takes them back, and withdraws and reopens visits |
 | Admin | The same | Also invites staff and gives out roles |
@@ -46,12 +46,13 @@ None.
 - A visit can be made up after its deadline. Such a session isn't a chance, and the visit is marked as late. One that's canceled in advance can be made up before its original day.
 - Each of a family's visits is ranked by its own deadline, and needs a session of its own.
 - A place is room for one family's visit, however many people come.
+- A place needs no notice, and can be given or planned until its session starts.
 - A session has no length, so only sessions that start together clash.
 - A chance is a session that the family has ticked, on or before the deadline, that hasn't started, isn't canceled or full, and at whose time the family's prisoner has no place yet, in any room and with any household.
 - Families visit the same prisoner if their prison numbers match, apart from case and spaces anywhere in them. A number is shown as it was typed. While one of them has a place, the others see every session at that time as "Full for now". Where such a session has room, staff see "Prisoner has another visit" instead, and relatives are sent nothing that says why.
 - A place is out of turn if it wouldn't leave one for each family ahead that needs that session, or if another household of its prisoner is ahead and needs any session at that time. A family only needs a session after its deadline if it has no chance before it. Two households of one prisoner count as two families for someone else's turn, though only one of them could come.
 - A turn goes by the ticks and places as they are at that moment. Taking the last chance of a family that comes later gets a warning, and needs no reason.
-- Staff see the ticks that staff changed and the changes of prison number on the family's screen, and the changes of places on the session's, newest first. That includes the tick that goes when staff give a place back for a family. A relative's own ticks aren't listed, and nor is a save that changed nothing. Retyping a prison number in another case or with other spaces is listed, though it's the same prisoner.
+- Staff see the ticks that staff changed and the changes of prison number on the family's screen, and the changes of places on the session's, newest first. That includes the tick that goes when staff give a place back for a family. A relative's own ticks aren't listed, and nor is adding or removing a relative, or a save that changed nothing. Retyping a prison number in another case or with other spaces is listed, though it's the same prisoner.
 - Enter in "Whose visits were canceled?" only ever picks a family, and never saves the closure. Once the box is emptied it picks nobody, until a click or an arrow opens the list. If no family matches what's typed, or none that isn't picked yet, the form says so.
 - Recording a closure cancels no session, since it may affect just one wing. The form lists that day's sessions that haven't started or been canceled, with how many families are booked at each. After saving, staff get a link to each, and are told to cancel any that won't run.
 - A visit is past its deadline from the day after it, by the prison's clock.
@@ -62,7 +63,7 @@ None.
 - A booked visit is still owed until staff say that it took place. The queue lists booked visits by the day and time of their replacements.
 - Relatives aren't shown their position in the queue. They can see that a session is full, and why a place was taken back, a session canceled, or a visit withdrawn or reopened.
 - A visit's id, which is in its address, may show roughly how many were recorded before it in that closure, but not whose they are.
-- A visit warns that its replacement is off until its next step, unless the family has another place at that time.
+- A visit warns that its replacement is off until its next step, except while the family has another place at that time.
 - Relatives who have accepted their invitation are emailed when a visit is recorded, booked, moved, called off, owed again or withdrawn. The mail has no names or dates. Nobody is emailed about a new session, or when a session's room is renamed.
 - Each relative's mail is sent in the order that things happened. A mail that's refused, or can't be sent for three days, is tried again when they next have news, and goes first.
 - A session can't be canceled once a visit has been confirmed at it, and a room can't be listed twice for one time.

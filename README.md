@@ -2,17 +2,19 @@
 
 A record of the family visits that a prison has canceled, which offers replacements first to the families with the fewest chances left.
 
-- **Staff** record a closure for all the families that it hit, list spare sessions, and confirm that replacements took place. They're shown which sessions a closure may stop, and whom to phone when mail can't be sent, until they mark that family as phoned.
-- **Relatives** see what they're owed, tick the sessions that they can travel to, and are emailed when a visit is booked, moved or called off.
+- **Staff** record a closure for all the families that it hit, list spare sessions, and confirm that replacements took place. They're shown which sessions a closure may stop, and whom to phone when a family can't be emailed or its mail is held up, until they mark that family as phoned.
+- **Relatives** see what they're owed in all their families, tick the sessions that they can travel to, and are emailed when a visit is booked, moved or called off.
 - **The liaison** works down the queue. Each place that could be given says whom it would pass over, and whose last chance it would take. Going out of turn takes a reason, and a prisoner is only given one place at a time, whichever household visits. They can move a booked visit to another session in one step, from its own screen.
 - **A plan** proposes places for the whole queue, and keeps deadlines in queue order. Any of the staff can look it over, and a liaison gives it in one go.
 
-NOTES.md has the rules, and the questions that are still open.
+NOTES.md has the rules.
 
 ## Limits
 - **A plan may fall short where a prisoner's households have different rooms open at one start time.** The rule is that the steps use just the rooms of the first household in the queue that needs that time, or if none does, the first that has it open. A household that lacks any of those rooms only gets that time if it's left over.
   - Leftovers are handed out after step 4, in queue order, to any visit that has no place or a later one. So nobody is shown "no room" while a session is still open to them.
   - Such a household can lose its place, or its deadline, to a family that's behind it. To avoid that, give its place by hand first, or have the households tick the same rooms.
+  - Another family can lose a place too, if a household takes its room when one that's left empty would have done. The plan doesn't point out either case.
+- **Prison numbers only match apart from case and spaces.** Any other difference, such as a hyphen or the letter O for a zero, makes another prisoner, who can be booked for the same time with no warning. The searches go by a number as it was typed.
 - **A session has no length,** so only sessions that start together clash. One room can be listed for 14:00 and 14:15, and one family or prisoner booked for both, with no warning.
 - **A visit's id gives away a count.** It's in the visit's address, and shows its family roughly how many visits were recorded before theirs in that closure. It doesn't show whose they are.
 
@@ -46,7 +48,7 @@ These are proved for every request that changes anything, and checked again befo
 - Each tick that staff set or remove, each change to a session's places, and each change of prison number adds just one entry, with who, when and what changed. Nothing else adds one, and none is ever changed or removed.
 - Only a family's own relatives or staff change its ticks. Only staff change families, their relatives and sessions, or mark a family as phoned.
 
-It's only tested that what's saved is what was asked for, such as the dates that staff typed. Giving a place, moving a visit and giving a plan are the exceptions, below. Two more rules are checked before each save, but aren't proved: only staff set someone else's name, and a family's mail is only queued for its own relatives.
+It's only tested that what's saved is what was asked for, such as the dates that staff typed. Giving a place, moving a visit and giving a plan are the exceptions, below. Three more rules are checked before each save, but aren't proved: only staff set someone else's name, a family's mail is only queued for its own relatives, and a family that couldn't be emailed stays due a call until it's marked as phoned about that news.
 
 ### Who gets a place
 A session is *open* to a family if they've ticked it, it has room, it hasn't started or been canceled, and their prisoner has no place at that time. A visit *needs* the open sessions up to its deadline, which are its chances, or the later ones if it has no chances. A place is *in turn* if it leaves one for each other family ahead that needs the session, and no other household of its prisoner is ahead and needs a session at that time.
@@ -73,17 +75,23 @@ A session is *open* to a family if they've ticked it, it has room, it hasn't sta
   - Only tested: that no secret leaks some other way, such as in the rest of a visit's details, a count, a tick or a refusal. That covers a reason for going out of turn, another household's place, that a place came from a plan, and the lists of changes to ticks, places and prison numbers. Those tests play a scene with and without a secret, and compare all that a relative is sent.
   - Not checked: what can be guessed from a reply's timing, and what staff type into a reason that the family reads.
 
+### Whom to phone
+- **Marking a family as phoned** covers the news that the request names and all before it. It covers nothing newer or of another family, and undoes no earlier mark. Newer goes by the order of the store's ids.
+  - Only tested: that the question names the family's latest news as it opens, and sends that back. So is who is on the list, and that within an hour of a booking, a move, a place taken back or a canceled session, a relative has been mailed or staff have been told to phone.
+
 ## What's only tested
 
 Everything else, including all that the page shows, the searchable record, a closure's sessions, whom to phone, when staff see "Prisoner has another visit", how the changes to ticks, places and prison numbers are listed, the limits on dates, time zones, accounts and email.
 
 - src/long_runs.tests takes random runs of up to 300 steps by relatives, staff and a liaison, while days pass and the server is killed. The server has to accept, refuse and show just what the plain model in src/model.tests does.
 - src/planner.tests compares plans for thousands of small prisons with that model, which tries every arrangement. It also checks that no visit misses a deadline that it would keep with nobody behind it.
-- test/largest_plan.py looks at a plan of 2,000 visits on the built server and gives it, and then moves a visit, in five seconds each at most. By hand, looking and giving each took from 0.3 to 1.5 s, and listing a visit's moves or making one about 0.05 s. With 6,000 visits for 3,000 places each took nearly 6 s, and the server stops a request after ten.
+- test/largest_plan.py looks at a plan of 2,000 visits on the built server and gives it, and then moves a visit and marks one of 1,000 families as phoned, in five seconds each at most. By hand, looking and giving each took from 0.3 to 1.5 s, and listing a visit's moves or making one about 0.05 s. With 6,000 visits for 3,000 places each took nearly 6 s, and the server stops a request after ten.
 - src/state.tests breaks each of the store's rules on purpose, since a rule that allowed too much would be proved too.
 - src/places.tests, src/households.tests, src/moves.tests, src/plans.tests and src/races.tests have people act at once, as when liaisons race for a last place. Each race is only tried in some of its possible orders.
 - src/people.tests takes random steps on an account, which must never have both a staff role and a family. It's proved that one function sets every role but a first admin's, and its check is only tested.
 - src/news.tests takes random steps while the mail relay fails, and expects each relative to get all their news in order.
+- src/phone_runs.tests takes random steps while relatives come and go, the relay fails and the question about a call is left open. Who is mailed, and when the family is listed to phone, has to match a plain model.
+- src/upgrade.tests starts on data that an earlier build saved, with a prisoner who is booked twice and mail that's unsent.
 - The rest cover out-of-date screens, lost replies, crashes, and each role calling what it shouldn't.
 
 ## Reading the code

@@ -1,5 +1,7 @@
 # Reviews
 
+The owner has settled every question below. NOTES.md and README.md say what the app does now.
+
 ## January 8, 2027, at b4a15a5
 
 **No bug was found.**
