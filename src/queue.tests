@@ -126,7 +126,7 @@ test "booked visits are listed by their sessions, and can still be overdue" with
     tab = admin.open_tab("/queue")
     expect tab.texts(css(".booked .who")) == ["Reyes family", "Novak family"]
     expect tab.texts(css(".stats dd")) == ["2", "0", "1", "0"]
-    tab.click("Novak family")
+    tab.click(css(".booked .who", text: "Novak family"))
     expect tab.is_visible("This is after the deadline.")
     tab.visit("/visits/{reyes.visit}")
     expect not tab.is_visible("This is after the deadline.")
