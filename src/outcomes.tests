@@ -3,6 +3,7 @@ import server/scenarios { wait }
 import ./account { signed_in }
 import ./fixtures { add_booked, add_owed, add_relative, add_session, add_visit }
 import ./main { play }
+import ./news { mark_as_phoned, names_to_phone }
 import ./places
 
 with scenarios
@@ -88,5 +89,23 @@ test "a family isn't told that a session is off while another of their visits is
     home = ana.open_tab("/")
     expect home.texts(css(".headline"))[0] == "Sat, Mar 6 at 2:00 PM, Hall"
     expect home.texts(css(".visit .alert")).is_empty()
+  })
+}
+
+test "a visit that didn't happen says so in its history, and lists nobody to phone" with test_tabs {
+  play(() => {
+    admin = signed_in("admin")
+    adams = add_booked(admin, "Adams", add_session(admin, 1))
+    mark_as_phoned(admin, adams.family)
+    wait(5h)
+    office = admin.open_tab("/visits/{adams.visit}")
+    office.click("Adams didn't have their visit")
+    office.click("It's still owed")
+    expect office.texts(css(".timeline strong"))[2..]
+      == ["The replacement on Mon, Mar 1 at 2:00 PM didn't happen"]
+    office.close()
+
+    wait(2h)
+    expect names_to_phone(admin).is_empty()
   })
 }

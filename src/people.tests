@@ -162,3 +162,23 @@ test "whatever an admin does to an account, it never has both a staff role and a
     }
   })
 }
+
+test "withdrawing an invitation ends its link, and frees its address" with scenarios, test_tabs {
+  play(() => {
+    (admin, since) = (signed_in("admin"), checkpoint())
+    adams = add_family(admin, "Adams")
+    admin.send(Server.relatives.invite(adams, "Ann", "ann@example.com"))
+    code = mailed_code("ann", since)
+
+    office = admin.open_tab("/people")
+    office.click("Change ann@example.com")
+    office.click("Withdraw the invitation")
+    expect office.count(css("tbody tr")) == 1
+    expect admin.send(Server.people.list()).map(it => it.email) == ["admin@example.com"]
+    expect admin.send(Server.relatives.list(adams)).is_empty()
+    expect anonymous().send(Server.reset.set_password(code, "a-password")) fails e
+      and e.message == "This link has been used or has expired."
+
+    expect invited("ann", :staff).0.send(Server.account.me()).is_staff
+  })
+}

@@ -145,6 +145,22 @@ test "a plan works round the bookings, and a place on the deadline is in time" {
   })
 }
 
+// This is the limit about households that README.md gives. All three would fit, with Cole in the
+// Chapel.
+test "a household can take another family's room, and leave one empty" with test_tabs {
+  play(() => {
+    admin = signed_in("admin")
+    (early, hall, chapel) =
+      (add_session(admin, 4), add_session(admin, 11), add_session(admin, 11, room: "Chapel"))
+    _ = add_owed(admin, "Adams", [early, hall], canceled: 20)
+    _ = add_owed(admin, "Cole", [hall, chapel], canceled: 21, number: "Adams1")
+    _ = add_owed(admin, "Evans", [early, hall], canceled: 22)
+    tab = admin.open_tab("/queue/plan")
+    expect tab.texts(css(".who")) == ["Adams family", "Cole family", "Evans family"]
+    expect places_on(tab) == [fourth, eleventh, "No place: no room"]
+  })
+}
+
 test "a plan stays on screen until staff ask for the new one" with test_tabs {
   play(() => {
     admin = signed_in("admin")

@@ -149,3 +149,21 @@ test "of two replacements on one day, the morning's is listed first" {
       == ["Reyes", "Novak"]
   })
 }
+
+test "a place that would cost more than three families names two, and counts the rest"
+    with test_tabs {
+  play(() => {
+    admin = signed_in("admin")
+    fourth = add_session(admin, 4)
+    for i, name in ["Adams", "Baker", "Cole", "Dunn", "Evans"] {
+      _ = add_owed(admin, name, [fourth], canceled: 1 + i)
+    }
+
+    tab = admin.open_tab("/queue")
+    tab.click("Give Evans a place")
+    expect tab.texts(css(".offers .caution")) == [
+      "Goes ahead of Adams, Baker, and 2 others",
+      "Takes the last chance from Adams, Baker, and 2 others",
+    ]
+  })
+}

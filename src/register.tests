@@ -27,3 +27,21 @@ test "the record has every visit, and marks those that are late" with scenarios,
       == ["Feb 20, 2027", "Mar 20, 2027", "Mar 21, 2027", "Lockdown"]
   })
 }
+
+test "a visit can be due today, and the record sorts by deadline either way"
+    with scenarios, test_tabs {
+  play(() => {
+    admin = signed_in("admin")
+    _ = add_owed(admin, "Adams", [], due: 1)
+    _ = add_owed(admin, "Baker", [], canceled: 10, due: 9)
+    _ = add_owed(admin, "Cole", [], canceled: 25, due: 5)
+    tab = admin.open_tab("/queue")
+    expect tab.has_text(css(".queue li", showing: "Adams"), "Due by Mar 1, 2027 · Due today")
+
+    tab.click("All visits")
+    tab.click("Deadline")
+    expect tab.texts(css(".row-link")) == ["Adams", "Cole", "Baker"]
+    tab.click("Deadline")
+    expect tab.texts(css(".row-link")) == ["Baker", "Cole", "Adams"]
+  })
+}

@@ -3,6 +3,8 @@ import server/scenarios { becomes_true, checkpoint }
 import ./account { signed_in }
 import ./fixtures { accept_invitation, add_family, add_relative }
 import ./main { play }
+import ./overview
+import ./people { id_of }
 
 with scenarios
 
@@ -46,5 +48,21 @@ test "a relative can't add themselves to a family, and staff can't be added" {
       and e.kind is :forbidden
     expect admin.send(Server.relatives.invite(novak, "Me", "admin@example.com")) fails e
       and e.message == "That address belongs to a member of staff."
+  })
+}
+
+test "a disabled relative can't be added to another family until they're enabled" {
+  play(() => {
+    admin = signed_in("admin")
+    (adams, baker) = (add_family(admin, "Adams"), add_family(admin, "Baker"))
+    _ = add_relative(admin, adams, "ann")
+    admin.send(Server.people.set_disabled(id_of(admin, "ann"), true))
+    inviting = Server.relatives.invite(baker, "ann", "ann@example.com")
+    expect admin.send(inviting) fails e
+      and e.message == "That account is disabled. Enable it under People first."
+
+    admin.send(Server.people.set_disabled(id_of(admin, "ann"), false))
+    admin.send(inviting)
+    expect signed_in("ann").send(Server.overview.mine()).map(it => it.id) == [adams, baker]
   })
 }

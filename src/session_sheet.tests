@@ -1,8 +1,9 @@
 import test_tabs { css }
-import server/scenarios { TestClient, becomes_true, kill, start, wait }
+import server/scenarios { TestClient, becomes_true, checkpoint, kill, start, wait }
 import ./account { signed_in }
 import ./fixtures { add_booked, add_owed, add_relative, add_session, february, march, tick }
 import ./main { play }
+import ./news { names_to_phone, only_mail }
 import ./outcomes
 import ./people { invited }
 import ./places
@@ -137,5 +138,35 @@ test "staff see each change to a session's places, newest first" with test_tabs 
     expect tab.texts(css(".timeline small"))
       == ["Mar 1, 2027, 9:20 AM · lee", "Mar 1, 2027, 9:10 AM · lee"]
     expect admin.open_tab("/sessions/{fifth}").count(css(".timeline")) == 0
+  })
+}
+
+test "a renamed room is shown to its families, and isn't news or a change of places"
+    with test_tabs {
+  play(() => {
+    admin = signed_in("admin")
+    fourth = add_session(admin, 4)
+    adams = add_owed(admin, "Adams", [fourth])
+    ann = add_relative(admin, adams.family, "ann")
+    wait(30s)
+    since = checkpoint()
+    admin.send(Server.places.give(adams.visit, fourth, ""))
+    booked = "A replacement visit has been booked. Please check its day and time."
+    expect only_mail("ann", since) == booked
+
+    was = Setup { room: "Hall", places: 1 }
+    _ = admin.send(Server.sessions.update(fourth, calls.Edit.of(was, Setup {
+      ..was,
+      room: "Annex",
+    })))
+
+    home = ann.open_tab("/")
+    expect home.texts(css(".headline")) == ["Thu, Mar 4 at 2:00 PM, Annex"]
+    home.close()
+
+    wait(2h)
+    expect only_mail("ann", since) == booked and names_to_phone(admin).is_empty()
+    office = admin.open_tab("/sessions/{fourth}")
+    expect office.is_visible("Annex · 0 of 1 place free") and office.count(css(".timeline")) == 0
   })
 }

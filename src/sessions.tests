@@ -43,6 +43,17 @@ test "a room isn't listed twice for the same time" {
   })
 }
 
+test "if one week's room is taken, however it's typed, none of the weeks is listed" {
+  play(() => {
+    admin = signed_in("admin")
+    eleventh = add_session(admin, 11)
+    weekly = NewSession { date: march(4), start: two_pm, room: "HALL", places: 1, weeks: 3 }
+    expect admin.send(Server.sessions.add(weekly)) fails e
+      and e.message == "That room already has a session at that time."
+    expect admin.send(Server.sessions.list()).map(it => it.slot.id) == [eleventh]
+  })
+}
+
 test "a session starts by the prison's clock" {
   play(() => {
     kill()
