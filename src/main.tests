@@ -3,8 +3,11 @@
 import server/scenarios
 import ./account { joined }  // so that stet eval has it
 
-// Starts the server and runs a scene. Put any settings that the server needs here, as in "LIMIT=5".
-pub fn play(files: [(Str, [u8])] = [], scene: fn()) {
+// Starts the server and runs a scene. `stet eval` only finds this while it takes nothing else.
+pub fn play(scene: fn()) { play_on_disk([], scene) }
+
+// The same, with these files already on the disk, each as its path and its bytes.
+pub fn play_on_disk(files: [(Str, [u8])], scene: fn()) {
   settings: [Str] = [
     "ADMIN_EMAIL=admin@example.com",
     "ADMIN_PASSWORD=a-password",

@@ -9,7 +9,7 @@ import server/scenarios { TestClient, move_clock, wait }
 import ./account { signed_in }
 import ./families { Details }
 import ./fixtures { Owed }
-import ./main { play }
+import ./main { play_on_disk }
 import ./news { names_to_phone }
 import ./outcomes
 import ./people { id_of }
@@ -23,7 +23,7 @@ const saved = embed "earlier_data/"
 
 fn upgrade(scene: fn(TestClient, [Owed])) {
   paths = saved.map(file => "data/{file.0}")
-  play(files: List.filled_by(saved.size, i => (paths[i][..], saved[i].1[..])), () => {
+  play_on_disk(List.filled_by(saved.size, i => (paths[i][..], saved[i].1[..])), () => {
     // That scene's client used the same idempotency keys, which are kept for a day.
     move_clock(25h)
     wait(1m)
