@@ -2,20 +2,19 @@ import calls { Edit, Seen }
 import server/access_test { Customer }
 import server/scenarios { TestClient, anonymous }
 import server/two_worlds
-import ./account { joined, signed_in }
 import ./families { Details }
 import ./fixtures {
-  Owed, add_family, add_owed, add_relative, add_session, add_visit, add_visits, tick,
+  Owed, add_family, add_owed, add_relative, add_session, add_visit, add_visits, book_adams,
+  booking_of, cancel_session, invited, joined, look, move_to, signed_in, tick,
 }
 import ./main { play }
-import ./moves { Booking, book_adams, booking_of, move_to }
+import ./moves { Booking }
 import ./outcomes
-import ./people { invited }
+import ./people
 import ./places
-import ./plans { Place, Proposal, look }
+import ./plans { Place, Proposal }
 import ./records { Status }
 import ./roles { Role }
-import ./session_sheet { cancel_session }
 import ./sessions { Setup }
 import ./summaries { Standing }
 import ./ticks

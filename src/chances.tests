@@ -1,7 +1,6 @@
 import test_tabs { css }
 import server/scenarios { wait }
-import ./account { signed_in }
-import ./fixtures { add_family, add_relative, add_session, add_visit }
+import ./fixtures { add_family, add_relative, add_session, add_visit, signed_in }
 import ./main { play }
 
 with scenarios

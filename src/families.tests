@@ -1,9 +1,7 @@
 import test_tabs { css }
 import server/scenarios { wait }
-import ./account { signed_in }
-import ./fixtures { add_family, add_relative }
+import ./fixtures { add_family, add_relative, invited, signed_in }
 import ./main { play }
-import ./people { invited }
 
 with scenarios
 

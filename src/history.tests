@@ -1,7 +1,6 @@
 import test_tabs { BrowserTab, css }
 import server/scenarios { wait }
-import ./account { signed_in }
-import ./fixtures { add_booked, add_owed, add_relative, add_session }
+import ./fixtures { add_booked, add_owed, add_relative, add_session, signed_in }
 import ./main { play }
 import ./places
 

@@ -1,13 +1,13 @@
 // The screen of a relative who is in several families.
 import test_tabs { css }
 import server/scenarios { TestClient, becomes_true }
-import ./account { signed_in }
-import ./fixtures { Owed, add_family, add_owed, add_relative, add_session, add_visit, tick }
+import ./fixtures {
+  Owed, add_family, add_owed, add_relative, add_session, add_visit, cancel_session, signed_in, tick,
+}
 import ./main { play }
 import ./overview
 import ./places
 import ./relatives
-import ./session_sheet { cancel_session }
 import ./outcomes
 import ./families { Details }
 

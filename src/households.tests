@@ -3,15 +3,15 @@ import calls { Edit }
 import tasks
 import test_tabs { css }
 import server/scenarios { TestClient, move_clock }
-import ./account { signed_in }
 import ./families { Details }
-import ./fixtures { Owed, add_booked, add_family, add_owed, add_relative, add_session }
+import ./fixtures {
+  Owed, add_booked, add_family, add_owed, add_relative, add_session, invited, look, signed_in,
+}
 import ./main { play }
 import ./outcomes
 import ./overview
-import ./people { invited }
 import ./places { refusal }
-import ./plans { look }
+import ./plans
 import ./queue
 import ./sessions { Setup }
 

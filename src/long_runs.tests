@@ -5,7 +5,7 @@ import random
 import time { TimeOfDay }
 import server/scenarios { TestClient, kill, move_clock, start }
 import ./families { Details }
-import ./fixtures { add_family, add_relative, add_visit, february, march, two_pm }
+import ./fixtures { add_family, add_visit, february, invited, look, march, two_pm }
 import ./history
 import ./main { play }
 import ./model {
@@ -14,9 +14,8 @@ import ./model {
 import ./moves { Booking }
 import ./outcomes
 import ./overview
-import ./people { invited }
 import ./places
-import ./plans { Outcome, look }
+import ./plans { Outcome }
 import ./queue
 import ./records { Status, Step }
 import ./relatives

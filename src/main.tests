@@ -1,7 +1,7 @@
 // Scenes run the real main on a simulated network, disk and clock. fixtures.tests has their
 // helpers.
 import server/scenarios
-import ./account { joined }  // so that stet eval has it
+import ./fixtures { joined, signed_in }  // so that stet eval has them
 
 // Starts the server and runs a scene. `stet eval` only finds this while it takes nothing else.
 pub fn play(scene: fn()) { play_on_disk([], scene) }

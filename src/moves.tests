@@ -1,56 +1,19 @@
 import tasks
 import test_tabs { BrowserTab, css }
 import server/scenarios { TestClient, checkpoint, kill, start, wait }
-import ./account { signed_in }
 import ./fixtures {
-  Owed, add_booked, add_owed, add_relative, add_session, add_visit, february, march, tick,
+  Owed, Scene, add_booked, add_owed, add_relative, add_session, add_visit, book_adams, booking_of,
+  cancel_session, february, invited, look, march, move_to, only_mail, signed_in, steps_taken,
+  subjects, tick,
 }
 import ./main { play }
-import ./news { only_mail, subjects }
 import ./outcomes
 import ./overview
-import ./people { invited }
-import ./plans
-import ./session_sheet { cancel_session }
+import ./session_sheet
 import ./sessions
 import ./ticks
 
 with scenarios
-
-// Each session has one place, in the Hall at 14:00. Adams lost February 20, is due by March 20, has
-// ticked all three, and is booked for the eleventh. Ann is their relative.
-pub data Scene {
-  lee: TestClient,
-  ann: TestClient,
-  adams: Owed,
-  fourth: Text,
-  eleventh: Text,
-  twenty_fifth: Text,
-}
-
-pub fn book_adams() -> Scene {
-  (lee, _) = invited("lee", :liaison)
-  (twenty_fifth, eleventh, fourth) =
-    (add_session(lee, 25), add_session(lee, 11), add_session(lee, 4))
-  adams = add_owed(lee, "Adams", [fourth, eleventh, twenty_fifth])
-  lee.send(Server.places.give(adams.visit, eleventh, ""))
-  wait(30s)
-  ann = add_relative(lee, adams.family, "ann")
-  wait(30s)
-  Scene { lee, ann, adams, fourth, eleventh, twenty_fifth }
-}
-
-fn steps_taken(person: TestClient, owed: Owed) -> Int {
-  person.send(Server.history.of_visit(owed.visit)).entries.size
-}
-
-pub fn booking_of(person: TestClient, owed: Owed) -> Seen<Booking> {
-  Seen.of(Booking { visit_id: owed.visit, steps: steps_taken(person, owed) })
-}
-
-pub fn move_to(liaison: TestClient, owed: Owed, session: Str, reason: Str = "") {
-  liaison.send(Server.moves.move(booking_of(liaison, owed), session, reason))
-}
 
 // Returns why the visit wasn't moved, or "" if it was.
 fn refusal(person: TestClient, seen: Seen<Booking>, session: Str, reason: Str = "") -> Text {
@@ -175,7 +138,7 @@ test "the freed place goes to nobody by itself, but is a chance, and the plan pr
     expect baker.summary(lee).outlook?.prospect == :no_room
     move_to(lee, adams, fourth)
     expect (baker.summary(lee).outlook?.chances else []) == [march(11)]
-    expect plans.look(lee).value.places.map(it => (it.visit_id, it.session_id))
+    expect look(lee).value.places.map(it => (it.visit_id, it.session_id))
       == [(baker.visit, eleventh)]
   })
 }

@@ -4,25 +4,16 @@ import test_tabs { css }
 import server/scenarios {
   Checkpoint, PeerResponse, TestClient, checkpoint, kill, last_as_reply, set_peer, wait,
 }
-import ./account { signed_in }
 import ./families { Details }
 import ./fixtures {
-  Owed, add_family, add_owed, add_relative, add_session, add_visit, add_visits, tick,
+  Owed, add_family, add_owed, add_relative, add_session, add_visit, add_visits, cancel_session,
+  invited, mark_as_phoned, names_to_phone, only_mail, signed_in, subjects, tick,
 }
 import ./main { play }
 import ./outcomes
-import ./people { invited }
+import ./people
 import ./places
 import ./relatives
-import ./session_sheet { cancel_session }
-
-// Expects one mail to have reached them, and returns its first line.
-pub fn only_mail(name: Str, since: Checkpoint) -> Text {
-  wait(30s)
-  sent = since.outgoing_calls("MAIL {name}@example.com")
-  expect sent.size == 1
-  last_as_reply(sent).body.lines()[0]
-}
 
 test "a family's own relatives are told when a visit is owed, booked and called off"
     with scenarios {
@@ -49,18 +40,6 @@ test "a family's own relatives are told when a visit is owed, booked and called 
       expect start.outgoing_calls("MAIL {name}@example.com").is_empty()
     }
   })
-}
-
-// In the order that they arrived. A mail that's sent again at once, because the relay's answer was
-// lost, counts as one.
-pub fn subjects(name: Str, since: Checkpoint) -> List<Text> {
-  var found = List<Text>(), latest_id: Text? = none
-  for sent in since.outgoing_calls("MAIL {name}@example.com") {
-    if latest_id != sent.header("message-id") { found.push(sent.header("subject")) }
-    latest_id = sent.header("message-id")
-  }
-
-  found
 }
 
 test "a booking's mail that was held up doesn't come after the one that calls it off"
@@ -166,15 +145,6 @@ test "mail that was given up after three days is sent before their next one" wit
     wait(1m)
     expect subjects("ana", since) == lost[..] + [latest]
   })
-}
-
-pub fn names_to_phone(staff: TestClient) -> List<Text> {
-  staff.send(Server.news.to_phone()).map(it => Text(it.family.name))
-}
-
-pub fn mark_as_phoned(staff: TestClient, family_id: Str) {
-  named = staff.send(Server.news.latest(family_id)) else panic("they have news")
-  staff.send(Server.news.mark_phoned(family_id, named.id))
 }
 
 test "staff are told to phone a family from an hour after its mail was due, until it's sent"

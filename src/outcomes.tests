@@ -1,9 +1,10 @@
 import test_tabs { css }
 import server/scenarios { wait }
-import ./account { signed_in }
-import ./fixtures { add_booked, add_owed, add_relative, add_session, add_visit }
+import ./fixtures {
+  add_booked, add_owed, add_relative, add_session, add_visit, mark_as_phoned, names_to_phone,
+  signed_in,
+}
 import ./main { play }
-import ./news { mark_as_phoned, names_to_phone }
 import ./places
 
 with scenarios

@@ -2,17 +2,16 @@
 import tasks
 import test_tabs { css }
 import server/scenarios { PeerResponse, TestClient, checkpoint, kill, set_peer, start, wait }
-import ./account { signed_in }
-import ./fixtures { Owed, add_family, add_owed, add_relative, add_session, add_visit, tick }
+import ./fixtures {
+  Owed, add_family, add_owed, add_relative, add_session, add_visit, cancel_session, id_of, invited,
+  look, move_to, names_to_phone, signed_in, subjects, tick,
+}
 import ./main { play }
-import ./moves { move_to }
-import ./news { names_to_phone, subjects }
 import ./outcomes
-import ./people { id_of, invited }
+import ./people
 import ./places
-import ./plans { look }
+import ./plans
 import ./relatives
-import ./session_sheet { cancel_session }
 import ./queue
 
 with scenarios, test_tabs

@@ -5,17 +5,16 @@ import test_tabs { BrowserTab, css }
 import server/scenarios {
   TestClient, anonymous, checkpoint, kill, move_clock, set_peer, start, wait,
 }
-import ./account { mailed_code, signed_in }
-import ./fixtures { Owed, add_owed, add_session, add_visit, tick }
+import ./fixtures {
+  Owed, add_owed, add_session, add_visit, cancel_session, id_of, mailed_code, mark_as_phoned,
+  move_to, names_to_phone, signed_in, subjects, tick,
+}
 import ./main { play }
-import ./moves { move_to }
-import ./news { mark_as_phoned, names_to_phone, subjects }
 import ./outcomes
-import ./people { id_of }
+import ./people
 import ./places
 import ./relatives
 import ./reset
-import ./session_sheet { cancel_session }
 
 with scenarios, test_tabs
 

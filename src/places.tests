@@ -1,9 +1,7 @@
 import tasks
 import server/scenarios { TestClient, wait }
-import ./account { signed_in }
-import ./fixtures { add_owed, add_relative, add_session, add_visit }
+import ./fixtures { add_owed, add_relative, add_session, add_visit, invited, signed_in }
 import ./main { play }
-import ./people { invited }
 import ./queue
 import ./ticks
 

@@ -2,12 +2,11 @@ import calls { Edit }
 import tasks
 import test_tabs { BrowserTab, css }
 import server/scenarios { Checkpoint, TestClient, becomes_true, checkpoint, wait }
-import ./account { signed_in }
 import ./fixtures {
-  Owed, add_booked, add_family, add_owed, add_relative, add_session, add_visit, february, tick,
+  Three, add_booked, add_family, add_owed, add_relative, add_session, add_three, add_visit,
+  february, invited, look, signed_in, tick,
 }
 import ./main { play }
-import ./people { invited }
 import ./outcomes
 import ./queue
 import ./sessions { Setup }
@@ -89,20 +88,6 @@ test "no extra wait leaves a family with no chances without a place" with test_t
   })
 }
 
-// The sessions are on March 4, 11 and 18, and the families are Adams, Baker and Cole.
-pub data Three { sessions: List<Text>, owed: List<Owed> }
-
-pub fn add_three(staff: TestClient) -> Three {
-  sessions = [4, 11, 18].map(day => add_session(staff, day))
-  far: List<Text> = [sessions[0], sessions[2]]
-  owed: List<Owed> = [
-    add_owed(staff, "Adams", sessions[..2], canceled: 20),
-    add_owed(staff, "Baker", far, canceled: 21),
-    add_owed(staff, "Cole", far, canceled: 22),
-  ]
-  Three { sessions, owed }
-}
-
 test "the first in the queue takes a later session, so that everyone is in time" {
   play(() => {
     admin = signed_in("admin")
@@ -178,10 +163,6 @@ test "a plan stays on screen until staff ask for the new one" with test_tabs {
 }
 
 // ## Giving it
-
-pub fn look(staff: TestClient, extra_wait: ExtraWait = 14) -> Seen<Proposal> {
-  Seen.of(staff.send(Server.plans.get(extra_wait)).proposal)
-}
 
 // Returns why a plan wasn't given, or "" if it was.
 fn refusal(person: TestClient, seen: Seen<Proposal>) -> Text {

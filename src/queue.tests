@@ -1,10 +1,8 @@
 import test_tabs { css }
 import time { TimeOfDay }
 import server/scenarios { becomes_true, wait }
-import ./account { signed_in }
-import ./fixtures { add_booked, add_owed, add_session, march, two_pm }
+import ./fixtures { add_booked, add_owed, add_session, invited, march, signed_in, two_pm }
 import ./main { play }
-import ./people { invited }
 import ./places
 import ./sessions { NewSession }
 

@@ -3,14 +3,16 @@
 import calls { Edit, Seen }
 import tasks
 import server/scenarios
-import ./account { signed_in }
-import ./fixtures { add_booked, add_owed, add_relative, add_session, add_visit }
+import ./fixtures {
+  add_booked, add_owed, add_relative, add_session, add_three, add_visit, book_adams, booking_of,
+  look, signed_in,
+}
 import ./main { play }
-import ./moves { book_adams, booking_of }
+import ./moves
 import ./outcomes
 import ./overview
 import ./places
-import ./plans { add_three, look }
+import ./plans
 import ./queue
 import ./session_sheet { Roll }
 import ./sessions { Setup }

@@ -1,10 +1,10 @@
 import test_tabs { css }
 import server/scenarios { becomes_true, checkpoint }
-import ./account { signed_in }
-import ./fixtures { accept_invitation, add_family, add_relative }
+import ./account
+import ./fixtures { accept_invitation, add_family, add_relative, id_of, signed_in }
 import ./main { play }
 import ./overview
-import ./people { id_of }
+import ./people
 
 with scenarios
 

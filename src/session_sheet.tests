@@ -1,22 +1,16 @@
 import test_tabs { css }
 import server/scenarios { TestClient, becomes_true, checkpoint, kill, start, wait }
-import ./account { signed_in }
-import ./fixtures { add_booked, add_owed, add_relative, add_session, february, march, tick }
+import ./fixtures {
+  add_booked, add_owed, add_relative, add_session, cancel_session, february, invited, march,
+  names_to_phone, only_mail, signed_in, tick,
+}
 import ./main { play }
-import ./news { names_to_phone, only_mail }
 import ./outcomes
-import ./people { invited }
 import ./places
 import ./queue
 import ./sessions { Setup }
 
 with scenarios
-
-pub fn cancel_session(staff: TestClient, id: Str) {
-  staff.send(
-    Server.session_sheet.cancel(Seen.of(staff.send(Server.session_sheet.get(id)).roll), "Flood")
-  )
-}
 
 test "a liaison fills a session from its own line" with test_tabs {
   play(() => {

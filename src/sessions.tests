@@ -1,9 +1,7 @@
 import test_tabs { css }
 import server/scenarios { kill, start, wait }
-import ./account { signed_in }
-import ./fixtures { add_session, february, march, two_pm }
+import ./fixtures { add_session, cancel_session, february, march, signed_in, two_pm }
 import ./main { play }
-import ./session_sheet { cancel_session }
 
 with scenarios
 

@@ -1,10 +1,8 @@
 import calls { Edit }
 import test_tabs { css }
 import server/scenarios
-import ./account { signed_in }
-import ./fixtures { add_booked, add_relative, add_session }
+import ./fixtures { add_booked, add_relative, add_session, cancel_session, signed_in }
 import ./main { play }
-import ./session_sheet { cancel_session }
 import ./sessions { Setup }
 
 with scenarios

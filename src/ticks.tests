@@ -1,10 +1,9 @@
 import test_tabs { css }
 import server/scenarios { becomes_true, wait }
-import ./account { signed_in }
-import ./fixtures { add_family, add_relative, add_session, add_visit, tick }
+import ./fixtures {
+  add_family, add_relative, add_session, add_visit, cancel_session, invited, signed_in, tick,
+}
 import ./main { play }
-import ./people { invited }
-import ./session_sheet { cancel_session }
 
 with scenarios
 

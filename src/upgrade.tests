@@ -6,13 +6,10 @@
 import calls { Edit }
 import test_tabs { css }
 import server/scenarios { TestClient, move_clock, wait }
-import ./account { signed_in }
 import ./families { Details }
-import ./fixtures { Owed }
+import ./fixtures { Owed, id_of, names_to_phone, signed_in }
 import ./main { play_on_disk }
-import ./news { names_to_phone }
 import ./outcomes
-import ./people { id_of }
 import ./places { refusal }
 import ./queue
 import ./relatives
