@@ -2,7 +2,7 @@
 //
 // `Server.FILE.NAME(…)` makes the call that the page would. A client's `send` sends it and returns
 // the result, or fails as it would on the page. `post_call` returns the whole reply.
-import calls { Seen }
+import calls { ExportCall, Seen }
 import test_tabs { BrowserTab }
 import time { Date, TimeOfDay }
 import server/scenarios {
@@ -150,6 +150,12 @@ pub fn Owed.seen(self, staff: TestClient) -> Seen<Standing> { Seen.of(@summary(s
 
 // ## Steps
 
+// Sends a call, and returns why it was refused, or "" if it wasn't.
+pub fn refusal(person: TestClient, call: ExportCall<()>) -> Text {
+  person.send(call) catch e { return e.message }
+  ""
+}
+
 pub fn cancel_session(staff: TestClient, id: Str) {
   staff.send(
     Server.session_sheet.cancel(Seen.of(staff.send(Server.session_sheet.get(id)).roll), "Flood")
@@ -174,12 +180,10 @@ pub fn look(staff: TestClient, extra_wait: ExtraWait = 14) -> Seen<Proposal> {
 
 // ## Mail and phone calls
 
-// Expects one mail to have reached them, and returns its first line.
-pub fn only_mail(name: Str, since: Checkpoint) -> Text {
+// Gives their mail time to arrive, and returns the first line of each.
+pub fn mails_to(name: Str, since: Checkpoint) -> List<Text> {
   wait(30s)
-  sent = since.outgoing_calls("MAIL {name}@example.com")
-  expect sent.size == 1
-  last_as_reply(sent).body.lines()[0]
+  since.outgoing_calls("MAIL {name}@example.com").map(it => Text(last_as_reply([it]).body.lines()[0]))
 }
 
 // In the order that they arrived. A mail that's sent again at once, because the relay's answer was

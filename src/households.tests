@@ -5,12 +5,13 @@ import test_tabs { css }
 import server/scenarios { TestClient, move_clock }
 import ./families { Details }
 import ./fixtures {
-  Owed, add_booked, add_family, add_owed, add_relative, add_session, invited, look, signed_in,
+  Owed, add_booked, add_family, add_owed, add_relative, add_session, invited, look, refusal,
+  signed_in,
 }
 import ./main { play }
 import ./outcomes
 import ./overview
-import ./places { refusal }
+import ./places
 import ./plans
 import ./queue
 import ./sessions { Setup }
@@ -40,7 +41,7 @@ test "while one household has a place, the other has no chance at that time" wit
     bea = add_relative(admin, baker.family, "bea")
     admin.send(Server.places.give(adams.visit, rooms[0], ""))
     for room in rooms {
-      expect refusal(admin, baker.visit, room, "Urgent") == prisoner_is_busy
+      expect refusal(admin, Server.places.give(baker.visit, room, "Urgent")) == prisoner_is_busy
     }
 
     expect turns(admin) == ["Baker 0"]
@@ -83,7 +84,8 @@ test "the household that's ahead comes first for every room at that time" {
     (rooms, adams, baker) = two_households(admin)
     expect turns(admin) == ["Adams 2", "Baker 2"]
     for room in rooms {
-      expect refusal(admin, baker.visit, room).starts_with("The Adams family comes first")
+      expect refusal(admin, Server.places.give(baker.visit, room, ""))
+        .starts_with("The Adams family comes first")
     }
 
     offers = admin.send(Server.places.offers(adams.visit))
@@ -102,7 +104,10 @@ test "two liaisons can't put one prisoner in two rooms" {
     visits = [copy adams.visit, copy baker.visit]
     liaisons = ["lee", "mo"].map(name => invited(name, :liaison).0)
     simulate(only: [], () => {
-      answers = tasks.map_index(2, i => refusal(liaisons[i], visits[i], rooms[i], "Urgent"))
+      answers = tasks.map_index(
+        2,
+        i => refusal(liaisons[i], Server.places.give(visits[i], rooms[i], "Urgent")),
+      )
       expect answers.sorted() == ["", prisoner_is_busy]
     })
 
@@ -186,12 +191,12 @@ test "a space inside a prison number doesn't make a second prisoner, though a hy
     expect plan.lines[1].outcome is :no_room
 
     admin.send(Server.plans.give(look(admin)))
-    expect refusal(admin, cole.visit, rooms[1], "Urgent") == prisoner_is_busy
+    expect refusal(admin, Server.places.give(cole.visit, rooms[1], "Urgent")) == prisoner_is_busy
     expect cole.summary(admin).family.prison_number == "a1234 BC"
     expect add_family(admin, "Adams", number: "A 1234 BC") fails e
       and e.message == "That family is already listed for this prisoner."
 
     evans = add_owed(admin, "Evans", rooms[1..], number: "A1234-BC")
-    expect refusal(admin, evans.visit, rooms[1]) == ""
+    expect refusal(admin, Server.places.give(evans.visit, rooms[1], "")) == ""
   })
 }

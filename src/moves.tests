@@ -3,8 +3,8 @@ import test_tabs { BrowserTab, css }
 import server/scenarios { TestClient, checkpoint, kill, start, wait }
 import ./fixtures {
   Owed, Scene, add_booked, add_owed, add_relative, add_session, add_visit, book_adams, booking_of,
-  cancel_session, february, invited, look, march, move_to, only_mail, signed_in, steps_taken,
-  subjects, tick,
+  cancel_session, february, invited, look, mails_to, march, move_to, refusal, signed_in,
+  steps_taken, subjects, tick,
 }
 import ./main { play }
 import ./outcomes
@@ -14,12 +14,6 @@ import ./sessions
 import ./ticks
 
 with scenarios
-
-// Returns why the visit wasn't moved, or "" if it was.
-fn refusal(person: TestClient, seen: Seen<Booking>, session: Str, reason: Str = "") -> Text {
-  person.send(Server.moves.move(seen, session, reason)) catch e { return e.message }
-  ""
-}
 
 fn offered(liaison: TestClient, owed: Owed) -> List<Text> {
   liaison.send(Server.moves.offers(owed.visit)).map(it => it.slot.id)
@@ -32,11 +26,6 @@ fn ticked(relative: TestClient) -> List<Bool> {
   relative.send(Server.overview.mine())[0].choices.map(it => it.is_ticked)
 }
 
-fn mails_to(name: Str, since: scenarios.Checkpoint) -> Int {
-  wait(30s)
-  since.outgoing_calls("MAIL {name}@example.com").size
-}
-
 const has_changed = "Nothing was moved, since this visit's booking has changed."
 
 test "a move frees the old place, keeps the ticks, and makes one entry and one mail" {
@@ -47,8 +36,8 @@ test "a move frees the old place, keeps the ticks, and makes one entry and one m
 
     since = checkpoint()
     move_to(lee, adams, fourth)
-    expect only_mail("ann", since)
-      == "A replacement visit has been moved. Please check its day, time and room."
+    expect mails_to("ann", since)
+      == ["A replacement visit has been moved. Please check its day, time and room."]
 
     for _ in 0..2 {
       expect taken(lee) == [1, 0, 0] and ticked(ann) == [true, true, true]
@@ -63,7 +52,7 @@ test "a move frees the old place, keeps the ticks, and makes one entry and one m
       start([])
     }
 
-    expect mails_to("ann", since) == 1
+    expect mails_to("ann", since).size == 1
   })
 }
 
@@ -75,7 +64,7 @@ test "a moved visit is left alone when its old session is canceled, and waits if
 
     since = checkpoint()
     cancel_session(lee, eleventh)
-    expect steps_taken(lee, adams) == 3 and mails_to("ann", since) == 0
+    expect steps_taken(lee, adams) == 3 and mails_to("ann", since).is_empty()
     expect lee.send(Server.session_sheet.get(eleventh)).turned_away.is_empty()
 
     cancel_session(lee, twenty_fifth)
@@ -91,14 +80,17 @@ test "only a liaison moves a visit, and only to another session that the family 
     (olu, _) = invited("olu", :staff)
     (seen, since) = (booking_of(lee, adams), checkpoint())
     for person in [olu, ann] {
-      expect refusal(person, seen, fourth) == "Only a family liaison can do that."
+      expect refusal(person, Server.moves.move(seen, fourth, ""))
+        == "Only a family liaison can do that."
       expect offered(person, adams) fails e and e.kind is :forbidden
     }
 
-    expect refusal(lee, seen, eleventh) == "The visit is already booked for that session."
+    expect refusal(lee, Server.moves.move(seen, eleventh, ""))
+      == "The visit is already booked for that session."
     for id in [fourth, twenty_fifth] { ann.send(Server.ticks.set(id, adams.family, false)) }
-    expect offered(lee, adams).is_empty() and refusal(lee, seen, fourth).contains("hasn't ticked")
-    expect steps_taken(lee, adams) == 2 and mails_to("ann", since) == 0
+    expect offered(lee, adams).is_empty()
+      and refusal(lee, Server.moves.move(seen, fourth, "")).contains("hasn't ticked")
+    expect steps_taken(lee, adams) == 2 and mails_to("ann", since).is_empty()
   })
 }
 
@@ -111,13 +103,14 @@ test "nothing moves to a session that has started or been canceled, or from one 
     wait(1h)
     expect offered(lee, adams) == [eleven, fourth]
     seen = booking_of(lee, adams)
-    expect refusal(lee, seen, ten) == "That session has already started."
-    expect refusal(lee, seen, twenty_fifth) == "That session has been canceled."
+    expect refusal(lee, Server.moves.move(seen, ten, "")) == "That session has already started."
+    expect refusal(lee, Server.moves.move(seen, twenty_fifth, ""))
+      == "That session has been canceled."
 
     move_to(lee, adams, eleven)
     wait(1h)
     expect offered(lee, adams).is_empty()
-    expect refusal(lee, booking_of(lee, adams), fourth)
+    expect refusal(lee, Server.moves.move(booking_of(lee, adams), fourth, ""))
       == "This visit's own session has already started."
   })
 }
@@ -127,7 +120,7 @@ test "a booking that was moved and moved back has still changed" {
     Scene { lee, adams, fourth, eleventh, twenty_fifth, .. } = book_adams()
     seen = booking_of(lee, adams)
     for session in [twenty_fifth, eleventh] { move_to(lee, adams, session) }
-    expect refusal(lee, seen, fourth) == has_changed
+    expect refusal(lee, Server.moves.move(seen, fourth, "")) == has_changed
   })
 }
 
@@ -156,7 +149,7 @@ test "a move needs a reason just when taking the place back and giving the new o
     expect offer.passes_over.is_empty() == is_in_turn and offer.strands.is_empty() == ticks_both
 
     if not is_in_turn {
-      expect refusal(lee, booking_of(lee, adams), fourth, " ")
+      expect refusal(lee, Server.moves.move(booking_of(lee, adams), fourth, " "))
         == "The Baker family comes first for this place. Give a reason to go ahead."
     }
 
@@ -178,7 +171,8 @@ test "a change of room takes nothing from another household, but a change of day
     move_to(lee, adams, chapel)
 
     tick(lee, cole.family, [add_session(lee, 4, room: "Chapel")])
-    expect refusal(lee, booking_of(lee, adams), fourth).starts_with("The Cole family comes first")
+    expect refusal(lee, Server.moves.move(booking_of(lee, adams), fourth, ""))
+      .starts_with("The Cole family comes first")
   })
 }
 
@@ -193,9 +187,9 @@ test "a move gives neither the family nor the prisoner two places for one time" 
 
     seen = booking_of(lee, adams)
     expect offered(lee, adams).is_empty()
-    expect refusal(lee, seen, fourth, "Urgent")
+    expect refusal(lee, Server.moves.move(seen, fourth, "Urgent"))
       == "The person they visit already has another visit at that time."
-    expect refusal(lee, seen, twenty_fifth, "Urgent")
+    expect refusal(lee, Server.moves.move(seen, twenty_fifth, "Urgent"))
       == "The family already has a place at that time."
   })
 }
@@ -211,14 +205,16 @@ test "of two visits that are moved to a last place at once, the other keeps its 
     tick(add_relative(lee, baker.family, "bea"), baker.family, [fourth])
     liaisons = [copy lee, invited("mo", :liaison).0]
     (seen, since) = ([booking_of(lee, adams), booking_of(lee, baker)], checkpoint())
-    answers =
-      simulate(only: [], () => tasks.map_index(2, i => refusal(liaisons[i], seen[i], fourth)))
+    answers = simulate(
+      only: [],
+      () => tasks.map_index(2, i => refusal(liaisons[i], Server.moves.move(seen[i], fourth, ""))),
+    )
     expect answers.sorted() == ["", "That session's last place has been filled."]
 
     (for_adams, for_baker) = (Int(answers[0] == ""), Int(answers[1] == ""))
     expect taken(lee) == [1, 1 - for_adams, 1 - for_baker]
     expect (steps_taken(lee, adams), steps_taken(lee, baker)) == (2 + for_adams, 2 + for_baker)
-    expect (mails_to("ann", since), mails_to("bea", since)) == (for_adams, for_baker)
+    expect (mails_to("ann", since).size, mails_to("bea", since).size) == (for_adams, for_baker)
   })
 }
 
@@ -228,8 +224,10 @@ test "of two liaisons who move one visit at once, the second is told that it has
     Scene { lee, adams, fourth, twenty_fifth, .. } = book_adams()
     (liaisons, sessions) = ([copy lee, invited("mo", :liaison).0], [fourth, twenty_fifth])
     seen = booking_of(lee, adams)
-    answers =
-      simulate(only: [], () => tasks.map_index(2, i => refusal(liaisons[i], seen, sessions[i])))
+    answers = simulate(
+      only: [],
+      () => tasks.map_index(2, i => refusal(liaisons[i], Server.moves.move(seen, sessions[i], ""))),
+    )
     expect answers.sorted() == ["", has_changed]
     expect taken(lee) == if answers[0] == "" { [1, 0, 0] } else { [0, 0, 1] }
   })
@@ -334,7 +332,8 @@ test "a list that was open while the visit was moved can't move it again" with t
 
     ann.send(Server.outcomes.give_back(adams.seen(lee)))
     expect ticked(ann) == [true, true, false]
-    expect refusal(lee, booking_of(lee, adams), fourth) == "That visit isn't booked."
+    expect refusal(lee, Server.moves.move(booking_of(lee, adams), fourth, ""))
+      == "That visit isn't booked."
     wait(15s)
     expect tab.has_text(css("dialog"), "booking has changed. Go back")
       and tab.is_disabled("Move the visit")

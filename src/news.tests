@@ -1,13 +1,11 @@
 import calls { Edit }
 import random
 import test_tabs { css }
-import server/scenarios {
-  Checkpoint, PeerResponse, TestClient, checkpoint, kill, last_as_reply, set_peer, wait,
-}
+import server/scenarios { PeerResponse, TestClient, checkpoint, kill, set_peer, wait }
 import ./families { Details }
 import ./fixtures {
   Owed, add_family, add_owed, add_relative, add_session, add_visit, add_visits, cancel_session,
-  invited, mark_as_phoned, names_to_phone, only_mail, signed_in, subjects, tick,
+  invited, mails_to, mark_as_phoned, names_to_phone, signed_in, subjects, tick,
 }
 import ./main { play }
 import ./outcomes
@@ -26,19 +24,20 @@ test "a family's own relatives are told when a visit is owed, booked and called 
 
     start = checkpoint()
     visit = add_visit(admin, reyes)
-    expect only_mail("ana", start).starts_with("You're owed a visit.")
+    expect mails_to("ana", start)
+      == ["You're owed a visit. Please tick the sessions that you can travel to."]
 
     tick(admin, reyes, [session])
     before_booking = checkpoint()
     admin.send(Server.places.give(visit, session, ""))
-    expect only_mail("ana", before_booking).starts_with("A replacement visit has been booked.")
+    expect mails_to("ana", before_booking)
+      == ["A replacement visit has been booked. Please check its day and time."]
 
     before_canceling = checkpoint()
     cancel_session(admin, session)
-    expect only_mail("ana", before_canceling).starts_with("A replacement visit is off.")
-    for name in ["nia", "stranger"] {
-      expect start.outgoing_calls("MAIL {name}@example.com").is_empty()
-    }
+    expect mails_to("ana", before_canceling)
+      == ["A replacement visit is off. It's still owed to you. Please check before you travel."]
+    for name in ["nia", "stranger"] { expect mails_to(name, start).is_empty() }
   })
 }
 

@@ -2,10 +2,7 @@
 import tasks
 import test_tabs { css }
 import server/scenarios { PeerResponse, TestClient, checkpoint, kill, set_peer, start, wait }
-import ./fixtures {
-  Owed, add_family, add_owed, add_relative, add_session, add_visit, cancel_session, id_of, invited,
-  look, move_to, names_to_phone, signed_in, subjects, tick,
-}
+import ./fixtures { Owed, add_family, add_owed, add_relative, add_session, add_visit, cancel_session, id_of, invited, look, move_to, names_to_phone, signed_in, subjects, tick }
 import ./main { play }
 import ./outcomes
 import ./people

@@ -1,17 +1,11 @@
 import tasks
-import server/scenarios { TestClient, wait }
-import ./fixtures { add_owed, add_relative, add_session, add_visit, invited, signed_in }
+import server/scenarios { wait }
+import ./fixtures { add_owed, add_relative, add_session, add_visit, invited, refusal, signed_in }
 import ./main { play }
 import ./queue
 import ./ticks
 
 with scenarios
-
-// Returns why a place wasn't given, or "" if it was.
-pub fn refusal(person: TestClient, visit: Str, session: Str, reason: Str = "") -> Text {
-  person.send(Server.places.give(visit, session, reason)) catch e { return e.message }
-  ""
-}
 
 test "of three liaisons who race for a session's last place, just one gets it" {
   set_time_limit(2m)
@@ -21,9 +15,12 @@ test "of three liaisons who race for a session's last place, just one gets it" {
     visits =
       ["Adler", "Novak", "Reyes", "Silva"].map(name => add_owed(admin, name, [session]).visit)
     liaisons = ["lee", "mo", "pat"].map(name => invited(name, :liaison).0)
-    expect refusal(admin, visits[0], session) == ""
+    expect refusal(admin, Server.places.give(visits[0], session, "")) == ""
     simulate(only: [], () => {
-      answers = tasks.map_index(3, i => refusal(liaisons[i], visits[i + 1], session, "Urgent"))
+      answers = tasks.map_index(
+        3,
+        i => refusal(liaisons[i], Server.places.give(visits[i + 1], session, "Urgent")),
+      )
       full = "That session's last place has been filled."
       expect answers.sorted() == ["", full, full]
     })
@@ -38,7 +35,7 @@ test "two liaisons can't give one visit two places" {
     sessions = [add_session(admin, 6), add_session(admin, 7)]
     visit = add_owed(admin, "Reyes", sessions).visit
     simulate(only: [], () => {
-      answers = tasks.map_index(2, i => refusal(admin, visit, sessions[i]))
+      answers = tasks.map_index(2, i => refusal(admin, Server.places.give(visit, sessions[i], "")))
       expect answers.sorted() == ["", "That visit is no longer waiting for a place."]
     })
   })
@@ -63,8 +60,10 @@ test "a place can't be given out of turn without a reason" {
     (sixth, ninth) = (add_session(admin, 6), add_session(admin, 9))
     adler = add_owed(admin, "Adler", [sixth, ninth], canceled: 1)
     _ = add_owed(admin, "Reyes", [sixth])
-    expect refusal(admin, adler.visit, sixth, " ").starts_with("The Reyes family comes first")
-    expect refusal(admin, adler.visit, sixth, "He's being moved on the 8th") == ""
+    expect refusal(admin, Server.places.give(adler.visit, sixth, " "))
+      .starts_with("The Reyes family comes first")
+    expect refusal(admin, Server.places.give(adler.visit, sixth, "He's being moved on the 8th"))
+      == ""
     expect admin.send(Server.queue.get()).waiting[0].outlook?.prospect == :no_room
   })
 }
@@ -77,15 +76,17 @@ test "only a liaison gives a place, and only one that the family can use" {
     reyes = add_owed(admin, "Reyes", [today, sixth])
     ana = add_relative(admin, reyes.family, "ana")
     for person in [copy ana, invited("olu", :staff).0] {
-      expect refusal(person, reyes.visit, sixth) == "Only a family liaison can do that."
+      expect refusal(person, Server.places.give(reyes.visit, sixth, ""))
+        == "Only a family liaison can do that."
     }
 
     wait(5h)
-    expect refusal(admin, reyes.visit, today) == "That session has already started."
-    expect refusal(admin, reyes.visit, ninth).contains("hasn't ticked")
-    expect refusal(admin, reyes.visit, sixth) == ""
-    expect refusal(admin, add_visit(admin, reyes.family, canceled: 27), sixth)
-      .contains("already has a place")
+    expect refusal(admin, Server.places.give(reyes.visit, today, ""))
+      == "That session has already started."
+    expect refusal(admin, Server.places.give(reyes.visit, ninth, "")).contains("hasn't ticked")
+    expect refusal(admin, Server.places.give(reyes.visit, sixth, "")) == ""
+    second = add_visit(admin, reyes.family, canceled: 27)
+    expect refusal(admin, Server.places.give(second, sixth, "")).contains("already has a place")
     expect ana.send(Server.ticks.set(sixth, reyes.family, false)) fails e
       and e.message.contains("Give its place back")
   })
@@ -99,11 +100,12 @@ test "a family isn't booked into two rooms at the same time" {
     (second, novak) =
       (add_visit(admin, reyes.family, canceled: 2), add_owed(admin, "Novak", [chapel]))
     warned_of = admin.send(Server.places.offers(reyes.visit))[0].strands
-    expect refusal(admin, reyes.visit, hall) == ""
+    expect refusal(admin, Server.places.give(reyes.visit, hall, "")) == ""
 
-    expect refusal(admin, second, chapel) == "The family already has a place at that time."
+    expect refusal(admin, Server.places.give(second, chapel, ""))
+      == "The family already has a place at that time."
     expect warned_of == ["Reyes"]
-    expect refusal(admin, novak.visit, chapel) == ""
+    expect refusal(admin, Server.places.give(novak.visit, chapel, "")) == ""
   })
 }
 
@@ -115,7 +117,7 @@ test "two liaisons can't put one family in two rooms" {
     reyes = add_owed(admin, "Reyes", rooms, canceled: 1)
     visits = [copy reyes.visit, add_visit(admin, reyes.family, canceled: 2)]
     simulate(only: [], () => {
-      answers = tasks.map_index(2, i => refusal(admin, visits[i], rooms[i]))
+      answers = tasks.map_index(2, i => refusal(admin, Server.places.give(visits[i], rooms[i], "")))
       expect answers.sorted() == ["", "The family already has a place at that time."]
     })
   })

@@ -1,10 +1,10 @@
 import calls { Edit }
 import tasks
 import test_tabs { BrowserTab, css }
-import server/scenarios { Checkpoint, TestClient, becomes_true, checkpoint, wait }
+import server/scenarios { TestClient, becomes_true, checkpoint, wait }
 import ./fixtures {
   Three, add_booked, add_family, add_owed, add_relative, add_session, add_three, add_visit,
-  february, invited, look, signed_in, tick,
+  february, invited, look, mails_to, refusal, signed_in, steps_taken, tick,
 }
 import ./main { play }
 import ./outcomes
@@ -164,12 +164,6 @@ test "a plan stays on screen until staff ask for the new one" with test_tabs {
 
 // ## Giving it
 
-// Returns why a plan wasn't given, or "" if it was.
-fn refusal(person: TestClient, seen: Seen<Proposal>) -> Text {
-  person.send(Server.plans.give(seen)) catch e { return e.message }
-  ""
-}
-
 const has_changed = "Nothing was given, since the plan has changed."
 
 // Each booked family, with its day of March.
@@ -186,13 +180,8 @@ fn Three.add_relatives(self, staff: TestClient) -> List<TestClient> {
   clients
 }
 
-fn mail_counts(since: Checkpoint) -> List<Int> {
-  wait(30s)
-  relatives.map(name => Int(since.outgoing_calls("MAIL {name}@example.com").size))
-}
-
 fn Three.history_sizes(self, staff: TestClient) -> List<Int> {
-  @owed.map(it => Int(staff.send(Server.history.of_visit(it.visit)).entries.size))
+  @owed.map(it => steps_taken(staff, it))
 }
 
 test "of two liaisons who give a plan at once, one books it all, with one entry and mail each" {
@@ -205,15 +194,17 @@ test "of two liaisons who give a plan at once, one books it all, with one entry 
     expect look(bea) fails e and e.kind is :forbidden
     (seen, since) = (look(olu), checkpoint())
     for person in [bea, olu] {
-      expect refusal(person, seen) == "Only a family liaison can do that."
+      expect refusal(person, Server.plans.give(seen)) == "Only a family liaison can do that."
     }
 
     simulate(only: [], () => {
-      expect tasks.map_index(2, i => refusal(liaisons[i], seen)).sorted() == ["", has_changed]
+      expect tasks.map_index(2, i => refusal(liaisons[i], Server.plans.give(seen))).sorted()
+        == ["", has_changed]
     })
 
     expect booked(admin) == ["Baker 4", "Adams 11", "Cole 18"]
-    expect three.history_sizes(admin) == [2, 2, 2] and mail_counts(since) == [1, 1, 1]
+    expect three.history_sizes(admin) == [2, 2, 2]
+    for name in relatives { expect mails_to(name, since).size == 1 }
 
     asking = Server.history.of_visit(three.owed[1].visit)
     (full, own) = (olu.send(asking).entries[1], bea.send(asking).entries[1])
@@ -221,7 +212,7 @@ test "of two liaisons who give a plan at once, one books it all, with one entry 
     expect own == history.Entry { ..full, who: "", extra_wait: none }
 
     expect planned(admin).is_empty()
-    expect refusal(admin, look(admin)) == "This plan has no places to give."
+    expect refusal(admin, Server.plans.give(look(admin))) == "This plan has no places to give."
   })
 }
 
@@ -240,17 +231,19 @@ test "a plan is only given while the steps yield the places that were shown" {
     ]
     wrong: List<List<Place>> = [swapped, [adams, baker], [adams, baker, cole, cole], []]
     for asked in wrong {
-      expect refusal(admin, Seen.of(Proposal { extra_wait: 14, places: asked })) == has_changed
+      expect refusal(admin, Server.plans.give(Seen.of(Proposal { extra_wait: 14, places: asked })))
+        == has_changed
     }
 
     cy.send(Server.ticks.set(three.sessions[2], three.owed[2].family, false))
-    expect refusal(admin, seen) == has_changed
-    expect booked(admin).is_empty() and mail_counts(since) == [0, 0, 0]
+    expect refusal(admin, Server.plans.give(seen)) == has_changed
+    expect booked(admin).is_empty()
+    for name in relatives { expect mails_to(name, since).is_empty() }
 
     expect planned(admin) == ["Cole 4 Hall", "Adams 11 Hall", "Baker 18 Hall"]
     fresh = look(admin)
     _ = add_session(admin, 25)
-    expect refusal(admin, fresh) == ""
+    expect refusal(admin, Server.plans.give(fresh)) == ""
     expect booked(admin) == ["Cole 4", "Adams 11", "Baker 18"]
   })
 }
@@ -264,7 +257,7 @@ test "a change of order, or one more visit without a place, doesn't stop a plan"
     tick(admin, three.owed[0].family, three.sessions[2..])
     expect planned(admin)
       == ["Dunn nothing ticked", "Baker 4 Hall", "Cole 18 Hall", "Adams 11 Hall"]
-    expect refusal(admin, seen) == ""
+    expect refusal(admin, Server.plans.give(seen)) == ""
   })
 }
 
@@ -281,7 +274,7 @@ test "a plan is stopped by a change of room, or by a session that has started" {
       wait(5h)
     }
 
-    expect refusal(admin, seen) == has_changed
+    expect refusal(admin, Server.plans.give(seen)) == has_changed
   })
 }
 

@@ -1,8 +1,8 @@
 import test_tabs { css }
 import server/scenarios { TestClient, becomes_true, checkpoint, kill, start, wait }
 import ./fixtures {
-  add_booked, add_owed, add_relative, add_session, cancel_session, february, invited, march,
-  names_to_phone, only_mail, signed_in, tick,
+  add_booked, add_owed, add_relative, add_session, cancel_session, february, invited, mails_to,
+  march, names_to_phone, signed_in, tick,
 }
 import ./main { play }
 import ./outcomes
@@ -146,7 +146,7 @@ test "a renamed room is shown to its families, and isn't news or a change of pla
     since = checkpoint()
     admin.send(Server.places.give(adams.visit, fourth, ""))
     booked = "A replacement visit has been booked. Please check its day and time."
-    expect only_mail("ann", since) == booked
+    expect mails_to("ann", since) == [booked]
 
     was = Setup { room: "Hall", places: 1 }
     _ = admin.send(Server.sessions.update(fourth, calls.Edit.of(was, Setup {
@@ -159,7 +159,7 @@ test "a renamed room is shown to its families, and isn't news or a change of pla
     home.close()
 
     wait(2h)
-    expect only_mail("ann", since) == booked and names_to_phone(admin).is_empty()
+    expect mails_to("ann", since) == [booked] and names_to_phone(admin).is_empty()
     office = admin.open_tab("/sessions/{fourth}")
     expect office.is_visible("Annex · 0 of 1 place free") and office.count(css(".timeline")) == 0
   })

@@ -7,10 +7,10 @@ import calls { Edit }
 import test_tabs { css }
 import server/scenarios { TestClient, move_clock, wait }
 import ./families { Details }
-import ./fixtures { Owed, id_of, names_to_phone, signed_in }
+import ./fixtures { Owed, id_of, names_to_phone, refusal, signed_in }
 import ./main { play_on_disk }
 import ./outcomes
-import ./places { refusal }
+import ./places
 import ./queue
 import ./relatives
 
@@ -42,7 +42,7 @@ test "families that were saved as two prisoners keep their places, and can be ed
     slots = booked[..2].filter_map(it => it.summary(admin).replacement)
     expect slots.map(it => it.room) == ["Hall", "Chapel"]
     admin.send(Server.outcomes.take_back(booked[1].seen(admin), "Booked twice"))
-    expect refusal(admin, booked[1].visit, slots[1].id, "Urgent")
+    expect refusal(admin, Server.places.give(booked[1].visit, slots[1].id, "Urgent"))
       == "The person they visit already has another visit at that time."
   })
 }
