@@ -1,9 +1,13 @@
-import calls { Edit, Seen }
+import calls { Seen }
 import server/access_test { Customer }
 import server/scenarios { TestClient, anonymous }
 import server/two_worlds
-import ./families { Details }
-import ./fixtures { Owed, add_family, add_owed, add_relative, add_session, add_visit, add_visits, book_adams, booking_of, cancel_session, invited, joined, look, move_to, signed_in, tick }
+import ./families
+import ./fixtures {
+  Owed, add_family, add_owed, add_relative, add_session, add_visit, add_visits, book_adams,
+  booking_of, cancel_session, family_edit, invited, joined, look, move_to, session_edit, signed_in,
+  tick,
+}
 import ./main { play }
 import ./moves { Booking }
 import ./outcomes
@@ -12,7 +16,7 @@ import ./places
 import ./plans { Place, Proposal }
 import ./records { Status }
 import ./roles { Role }
-import ./sessions { Setup }
+import ./sessions
 import ./summaries { Standing }
 import ./ticks
 import ./overview
@@ -165,17 +169,14 @@ test "a relative can't tell that staff changed a tick, places or a prison number
     admin.send(Server.places.give(eze.visit, ninth, ""))
     ebo = add_relative(admin, eze.family, "ebo")
     _ = worlds.secretly(owner: admin, outsiders: [copy ebo], () => {
-      (one, two) = (Setup { room: "Hall", places: 1 }, Setup { room: "Hall", places: 2 })
       admin.send(Server.ticks.set(session, eze.family, false))
       tick(admin, eze.family, [session])
-      was = eze.summary(admin).family
-      moved = Details { ..was, prison_number: "B2" }
-      for change in [Edit.of(was, moved), Edit.of(moved, was)] {
-        _ = admin.send(Server.families.update(eze.family, change))
+      for number in ["B2", "Eze1"] {
+        _ = admin.send(family_edit(admin, eze.family, number: number))
       }
 
-      _ = admin.send(Server.sessions.update(session, Edit.of(one, two)))
-      admin.post_call(Server.sessions.update(session, Edit.of(two, one)))
+      _ = admin.send(session_edit(admin, session, places: 2))
+      admin.post_call(session_edit(admin, session, places: 1))
     })
 
     try_staff_work(ebo, eze.visit, session)

@@ -1,6 +1,6 @@
 import test_tabs { css }
 import server/scenarios { wait }
-import ./fixtures { add_family, add_relative, invited, signed_in }
+import ./fixtures { add_family, add_relative, family_edit, invited, signed_in }
 import ./main { play }
 
 with scenarios
@@ -37,10 +37,9 @@ test "an edit from an old screen doesn't undo someone else's" {
   play(() => {
     admin = signed_in("admin")
     id = add_family(admin, "Reyes")
-    seen = admin.send(Server.families.list())[0].family
-    _ = admin.send(Server.families.update(id, Edit.of(seen, Details { ..seen, phone: "1" })))
-    late = Edit.of(seen, Details { ..seen, phone: "2" })
-    expect admin.send(Server.families.update(id, late)) fails e and e.code == "changed_elsewhere"
+    late = family_edit(admin, id, phone: "2")
+    _ = admin.send(family_edit(admin, id, phone: "1"))
+    expect admin.send(late) fails e and e.code == "changed_elsewhere"
   })
 }
 
@@ -78,9 +77,7 @@ test "a family can't be renamed or renumbered into a repeat of another" {
       add_family(admin, "Reyes", number: "B1")
     }
 
-    was = admin.send(Server.families.list())[1].family
-    change = Edit.of(was, Details { ..was, name: "Reyes", prison_number: "A 1234" })
-    expect admin.send(Server.families.update(id, change)) fails e
+    expect admin.send(family_edit(admin, id, name: "Reyes", number: "A 1234")) fails e
       and e.message.contains("already listed")
   })
 }

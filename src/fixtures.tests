@@ -2,7 +2,7 @@
 //
 // `Server.FILE.NAME(…)` makes the call that the page would. A client's `send` sends it and returns
 // the result, or fails as it would on the page. `post_call` returns the whole reply.
-import calls { ExportCall, Seen }
+import calls { Edit, ExportCall, Seen }
 import test_tabs { BrowserTab }
 import time { Date, TimeOfDay }
 import server/scenarios {
@@ -17,12 +17,12 @@ import ./overview
 import ./people
 import ./places
 import ./plans { Proposal }
-import ./records { ExtraWait, Name }
+import ./records { ExtraWait, Name, Phone, Places, PrisonNumber }
 import ./relatives
 import ./reset
 import ./roles { Role }
 import ./session_sheet
-import ./sessions { NewSession }
+import ./sessions { NewSession, Setup }
 import ./summaries { Standing, Summary }
 import ./ticks
 import ./visits { Closure }
@@ -154,6 +154,38 @@ pub fn Owed.seen(self, staff: TestClient) -> Seen<Standing> { Seen.of(@summary(s
 pub fn refusal(person: TestClient, call: ExportCall<()>) -> Text {
   person.send(call) catch e { return e.message }
   ""
+}
+
+// The call that saves whichever of these details are given, over those that the family has now.
+pub fn family_edit(
+  staff: TestClient,
+  id: Str,
+  name: Name? = none,
+  number: PrisonNumber? = none,
+  phone: Phone? = none,
+) -> ExportCall<Details> {
+  was = staff.send(Server.overview.of_family(id)).family
+  now = Details {
+    ..was,
+    name: name else was.name,
+    prison_number: number else was.prison_number,
+    phone: phone else was.phone,
+  }
+
+  Server.families.update(id, Edit.of(was, now))
+}
+
+// The same for a session.
+pub fn session_edit(
+  staff: TestClient,
+  id: Str,
+  room: Name? = none,
+  places: Places? = none,
+) -> ExportCall<Setup> {
+  listing = staff.send(Server.session_sheet.get(id)).listing
+  was = Setup { room: listing.slot.room, places: listing.places }
+  now = Setup { room: room else was.room, places: places else was.places }
+  Server.sessions.update(id, Edit.of(was, now))
 }
 
 pub fn cancel_session(staff: TestClient, id: Str) {

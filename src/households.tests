@@ -3,10 +3,10 @@ import calls { Edit }
 import tasks
 import test_tabs { css }
 import server/scenarios { TestClient, move_clock }
-import ./families { Details }
+import ./families
 import ./fixtures {
-  Owed, add_booked, add_family, add_owed, add_relative, add_session, invited, look, refusal,
-  signed_in,
+  Owed, add_booked, add_family, add_owed, add_relative, add_session, family_edit, invited, look,
+  refusal, session_edit, signed_in,
 }
 import ./main { play }
 import ./outcomes
@@ -14,7 +14,7 @@ import ./overview
 import ./places
 import ./plans
 import ./queue
-import ./sessions { Setup }
+import ./sessions
 
 with scenarios
 
@@ -68,8 +68,7 @@ test "only staff are told that a session with room is closed by the prisoner's o
     expect olu.open_tab("/families/{cole}").texts(css(".ticks .status")) == ["Full for now"]
     while_full = cy.send(Server.overview.mine())
 
-    one = Setup { room: "Hall", places: 1 }
-    _ = admin.send(Server.sessions.update(sessions[1], Edit.of(one, Setup { ..one, places: 2 })))
+    _ = admin.send(session_edit(admin, sessions[1], places: 2))
     office = olu.open_tab("/families/{cole}")
     expect office.texts(css(".ticks .status")) == ["Prisoner has another visit"]
     expect office.has_text(css(".ticks li", showing: "Mar 11"), "Prisoner has another visit")
@@ -115,10 +114,8 @@ test "two liaisons can't put one prisoner in two rooms" {
   })
 }
 
-fn renumber(staff: TestClient, owed: Owed, prison_number: Text) {
-  was = owed.summary(staff).family
-  change = Edit.of(was, Details { ..was, prison_number })
-  _ = staff.send(Server.families.update(owed.family, change))
+fn renumber(staff: TestClient, owed: Owed, number: Text) {
+  _ = staff.send(family_edit(staff, owed.family, number: number))
 }
 
 test "a prison number can't be changed so that its prisoner has two places at one time" {

@@ -4,8 +4,8 @@ import calls { Edit, Seen }
 import random
 import time { TimeOfDay }
 import server/scenarios { TestClient, kill, move_clock, start }
-import ./families { Details }
-import ./fixtures { add_family, add_visit, february, invited, look, march, two_pm }
+import ./families
+import ./fixtures { add_family, add_visit, family_edit, february, invited, look, march, two_pm }
 import ./history
 import ./main { play }
 import ./model {
@@ -219,9 +219,8 @@ fn send(prison: Prison, edit real: Real, who: Int, action: Action) {
     :relate(person, family, false) =>
       client.send(Server.relatives.remove(real.families[family], real.accounts[person]))
     :renumber(family, prisoner) => {
-      was = real.clients[liaison].send(Server.families.list())[family].family
-      change = Edit.of(was, Details { ..was, prison_number: number_of(family, prisoner) })
-      _ = client.send(Server.families.update(real.families[family], change))
+      number = number_of(family, prisoner)
+      _ = client.send(family_edit(real.clients[liaison], real.families[family], number: number))
     }
     :record(it) =>
       real.visits.push(add_visit(client, real.families[it.family], it.canceled, it.due))

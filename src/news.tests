@@ -1,11 +1,11 @@
-import calls { Edit }
+import calls
 import random
 import test_tabs { css }
 import server/scenarios { PeerResponse, TestClient, checkpoint, kill, set_peer, wait }
-import ./families { Details }
+import ./families
 import ./fixtures {
   Owed, add_family, add_owed, add_relative, add_session, add_visit, add_visits, cancel_session,
-  invited, mails_to, mark_as_phoned, names_to_phone, signed_in, subjects, tick,
+  family_edit, invited, mails_to, mark_as_phoned, names_to_phone, signed_in, subjects, tick,
 }
 import ./main { play }
 import ./outcomes
@@ -153,12 +153,7 @@ test "staff are told to phone a family from an hour after its mail was due, unti
     admin = signed_in("admin")
     session = add_session(admin, 6)
     adams = add_owed(admin, "Adams", [session], number: "A1234BC")
-    was = adams.summary(admin).family
-    _ = admin.send(Server.families.update(adams.family, Edit.of(was, Details {
-      ..was,
-      phone: "555 0101",
-    })))
-
+    _ = admin.send(family_edit(admin, adams.family, phone: "555 0101"))
     _ = (add_relative(admin, adams.family, "ann"), add_relative(admin, adams.family, "al"))
     wait(10m)
 

@@ -1,15 +1,15 @@
-import calls { Edit }
+import calls
 import tasks
 import test_tabs { BrowserTab, css }
 import server/scenarios { TestClient, becomes_true, checkpoint, wait }
 import ./fixtures {
   Three, add_booked, add_family, add_owed, add_relative, add_session, add_three, add_visit,
-  february, invited, look, mails_to, refusal, signed_in, steps_taken, tick,
+  february, invited, look, mails_to, refusal, session_edit, signed_in, steps_taken, tick,
 }
 import ./main { play }
 import ./outcomes
 import ./queue
-import ./sessions { Setup }
+import ./sessions
 import ./ticks
 import ./visits { Closure }
 
@@ -268,8 +268,7 @@ test "a plan is stopped by a change of room, or by a session that has started" {
     _ = add_owed(admin, "Adams", [today])
     seen = look(admin)
     if each(true, false) {
-      hall = Setup { room: "Hall", places: 1 }
-      _ = admin.send(Server.sessions.update(today, Edit.of(hall, Setup { ..hall, room: "Gym" })))
+      _ = admin.send(session_edit(admin, today, room: "Gym"))
     } else {
       wait(5h)
     }

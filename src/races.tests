@@ -1,9 +1,12 @@
 // Two people change the same thing at once, in different ways. Whichever is first has to win whole.
 // places.tests has the races between liaisons.
-import calls { Edit, Seen }
+import calls { Seen }
 import tasks
 import server/scenarios
-import ./fixtures { add_booked, add_owed, add_relative, add_session, add_three, add_visit, book_adams, booking_of, look, signed_in }
+import ./fixtures {
+  add_booked, add_owed, add_relative, add_session, add_three, add_visit, book_adams, booking_of,
+  look, session_edit, signed_in,
+}
 import ./main { play }
 import ./moves
 import ./outcomes
@@ -12,7 +15,7 @@ import ./places
 import ./plans
 import ./queue
 import ./session_sheet { Roll }
-import ./sessions { Setup }
+import ./sessions
 import ./ticks
 
 with scenarios
@@ -59,12 +62,12 @@ test "a last place isn't both given and cut" {
     admin = signed_in("admin")
     session = add_session(admin, 6, places: 2)
     (_, reyes) = (add_booked(admin, "Novak", session), add_owed(admin, "Reyes", [session]))
-    cut = Edit.of(Setup { room: "Hall", places: 2 }, Setup { room: "Hall", places: 1 })
+    cutting = session_edit(admin, session, places: 1)
     is_given = simulate(
       only: [],
       () => race(
         () => admin.send(Server.places.give(reyes.visit, session, "")),
-        () => { _ = admin.send(Server.sessions.update(session, cut)) },
+        () => { _ = admin.send(cutting) },
       ),
     )
 

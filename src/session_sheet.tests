@@ -2,13 +2,13 @@ import test_tabs { css }
 import server/scenarios { TestClient, becomes_true, checkpoint, kill, start, wait }
 import ./fixtures {
   add_booked, add_owed, add_relative, add_session, cancel_session, february, invited, mails_to,
-  march, names_to_phone, signed_in, tick,
+  march, names_to_phone, session_edit, signed_in, tick,
 }
 import ./main { play }
 import ./outcomes
 import ./places
 import ./queue
-import ./sessions { Setup }
+import ./sessions
 
 with scenarios
 
@@ -88,13 +88,9 @@ test "a session's places can't be cut below those that are taken" {
     admin = signed_in("admin")
     id = add_session(admin, 6, places: 3)
     _ = (add_booked(admin, "Novak", id), add_booked(admin, "Reyes", id))
-    was = Setup { room: "Hall", places: 3 }
-    expect admin.send(Server.sessions.update(id, calls.Edit.of(was, Setup {
-      ..was,
-      places: 1,
-    }))) fails e and e.message == "2 families already have a place here."
-
-    _ = admin.send(Server.sessions.update(id, calls.Edit.of(was, Setup { ..was, places: 2 })))
+    expect admin.send(session_edit(admin, id, places: 1)) fails e
+      and e.message == "2 families already have a place here."
+    _ = admin.send(session_edit(admin, id, places: 2))
   })
 }
 
@@ -148,12 +144,7 @@ test "a renamed room is shown to its families, and isn't news or a change of pla
     booked = "A replacement visit has been booked. Please check its day and time."
     expect mails_to("ann", since) == [booked]
 
-    was = Setup { room: "Hall", places: 1 }
-    _ = admin.send(Server.sessions.update(fourth, calls.Edit.of(was, Setup {
-      ..was,
-      room: "Annex",
-    })))
-
+    _ = admin.send(session_edit(admin, fourth, room: "Annex"))
     home = ann.open_tab("/")
     expect home.texts(css(".headline")) == ["Thu, Mar 4 at 2:00 PM, Annex"]
     home.close()

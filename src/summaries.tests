@@ -1,9 +1,9 @@
-import calls { Edit }
+import calls
 import test_tabs { css }
 import server/scenarios
-import ./fixtures { add_booked, add_relative, add_session, cancel_session, signed_in }
+import ./fixtures { add_booked, add_relative, add_session, cancel_session, session_edit, signed_in }
 import ./main { play }
-import ./sessions { Setup }
+import ./sessions
 
 with scenarios
 
@@ -20,8 +20,7 @@ test "a family is shown its own session's day, time and room, wherever that's na
     expect home.texts(css(".ticks small")) == ["Hall", "Chapel"]
     expect home.texts(css(".ticks .leaf b")) == ["4", "5"]
 
-    was = Setup { room: "Chapel", places: 1 }
-    _ = admin.send(Server.sessions.update(chapel, Edit.of(was, Setup { ..was, room: "Library" })))
+    _ = admin.send(session_edit(admin, chapel, room: "Library"))
     expect ann.open_tab("/visits/{adams.visit}").texts(css(".headline")) == ["{when}, Library"]
 
     cancel_session(admin, chapel)

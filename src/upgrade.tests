@@ -3,11 +3,11 @@
 //   March 11 at 14:00, and are booked in one each.
 // - Baker, Cole and Dunn are booked for March 4. Baker has no relatives. The mail to Cole's Cy and
 //   Dunn's Di was refused, and Di was then disabled.
-import calls { Edit }
+import calls
 import test_tabs { css }
 import server/scenarios { TestClient, move_clock, wait }
-import ./families { Details }
-import ./fixtures { Owed, id_of, names_to_phone, refusal, signed_in }
+import ./families
+import ./fixtures { Owed, family_edit, id_of, names_to_phone, refusal, signed_in }
 import ./main { play_on_disk }
 import ./outcomes
 import ./places
@@ -34,9 +34,7 @@ fn upgrade(scene: fn(TestClient, [Owed])) {
 test "families that were saved as two prisoners keep their places, and can be edited and undone" {
   upgrade((admin, booked) => {
     for owed in booked[..2] {
-      was = owed.summary(admin).family
-      change = Edit.of(was, Details { ..was, phone: "555 0101" })
-      expect admin.send(Server.families.update(owed.family, change)).phone == "555 0101"
+      expect admin.send(family_edit(admin, owed.family, phone: "555 0101")).phone == "555 0101"
     }
 
     slots = booked[..2].filter_map(it => it.summary(admin).replacement)
