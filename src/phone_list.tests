@@ -1,9 +1,14 @@
-// Whom staff are told to phone when a family can't be emailed. news.tests has mail that's late.
+// Whom staff are told to phone, and what marking a family as phoned covers.
 import tasks
 import test_tabs { css }
 import server/scenarios { PeerResponse, TestClient, checkpoint, kill, set_peer, start, wait }
-import ./fixtures { Owed, add_family, add_owed, add_relative, add_session, add_visit, cancel_session, id_of, invited, look, move_to, names_to_phone, signed_in, subjects, tick }
+import ./fixtures {
+  Owed, add_family, add_owed, add_relative, add_session, add_visit, add_visits, cancel_session,
+  family_edit, id_of, invited, look, mark_as_phoned, move_to, names_to_phone, signed_in, subjects,
+  tick,
+}
 import ./main { play }
+import ./news
 import ./outcomes
 import ./people
 import ./places
@@ -35,6 +40,92 @@ fn Office.mark_phoned(self, name: Str) {
   tab.click("They have")
   tab.close()
 }
+
+// ## Mail that's late
+
+test "staff are told to phone a family from an hour after its mail was due, until it's sent" {
+  set_time_limit(2m)
+  play(() => {
+    admin = signed_in("admin")
+    session = add_session(admin, 6)
+    adams = add_owed(admin, "Adams", [session], number: "A1234BC")
+    _ = admin.send(family_edit(admin, adams.family, phone: "555 0101"))
+    _ = (add_relative(admin, adams.family, "ann"), add_relative(admin, adams.family, "al"))
+    wait(10m)
+
+    set_peer("smtp", :down)
+    admin.send(Server.places.give(adams.visit, session, ""))
+    wait(30m)
+    office = admin.open_tab("/queue")
+    expect office.count(css(".to-phone")) == 0
+    wait(29m)
+    expect names_to_phone(admin).is_empty()
+    wait(1m)
+    expect names_to_phone(admin) == ["Adams"]
+    wait(5m)
+    expect office.texts(css(".to-phone li > span")) == ["Adams family (A1234BC) · 555 0101"]
+
+    kill()
+    start([])
+    expect admin.open_tab("/queue").texts(css(".to-phone li > span"))
+      == ["Adams family (A1234BC) · 555 0101"]
+
+    since = checkpoint()
+    set_peer("smtp", :ok)
+    wait(30m)
+    expect subjects("ann", since) == ["A replacement visit has been booked"]
+    expect admin.open_tab("/queue").count(css(".to-phone")) == 0
+  })
+}
+
+test "a family whose mail was refused is to be phoned, unless that relative has gone since" {
+  play(() => {
+    admin = signed_in("admin")
+    (adams, baker) = (add_family(admin, "Adams"), add_family(admin, "Baker"))
+    _ = (add_relative(admin, adams, "ann"), add_relative(admin, baker, "bea"))
+    wait(30s)
+
+    set_peer("smtp", :status(550))
+    _ = (add_visit(admin, baker), add_visit(admin, adams))
+    wait(1m)
+    set_peer("smtp", :ok, optional: true)
+    wait(1h)
+    expect admin.open_tab("/queue").texts(css(".to-phone li > span")) == [
+      "Baker family (Baker1) · No phone number is listed",
+      "Adams family (Adams1) · No phone number is listed",
+    ]
+
+    ann = admin.send(Server.relatives.list(adams))[0].id
+    if each(true, false) {
+      admin.send(Server.relatives.remove(adams, ann))
+    } else {
+      admin.send(Server.people.set_disabled(ann, true))
+    }
+
+    expect names_to_phone(admin) == ["Baker"]
+
+    // Their next news has the refused mail tried again.
+    _ = add_visit(admin, baker, canceled: 2)
+    wait(1m)
+    expect names_to_phone(admin).is_empty()
+  })
+}
+
+test "nobody is to be phoned for a relative who hasn't accepted, since no mail is due to them" {
+  play(() => {
+    admin = signed_in("admin")
+    (adams, baker) = (add_family(admin, "Adams"), add_family(admin, "Baker"))
+    _ = add_relative(admin, adams, "ann")
+    admin.send(Server.relatives.invite(baker, "Bo", "bo@example.com"))
+    wait(30s)
+    set_peer("smtp", :down)
+    _ = (add_visit(admin, adams), add_visit(admin, baker))
+    wait(2h)
+    expect names_to_phone(admin) == ["Adams"]
+  })
+}
+
+// ## Nobody to email
 
 test "a family whose only relative hasn't accepted is listed at once, each time" {
   play(() => {
@@ -186,6 +277,64 @@ test "a family is listed when its last two relatives go at once, as its visit is
     })
 
     expect office.listed() == ["Adams"]
+  })
+}
+
+// ## Marking a family as phoned
+
+test "a family that's been phoned is off the list until a later mail is an hour late" {
+  play(() => {
+    (admin, (olu, _)) = (signed_in("admin"), invited("olu", :staff))
+    (adams, baker) = (add_family(admin, "Adams"), add_family(admin, "Baker"))
+    (ann, _) = (add_relative(admin, adams, "ann"), add_relative(admin, baker, "bea"))
+    wait(10m)
+
+    set_peer("smtp", :status(550))
+    _ = (add_visit(admin, adams), add_visit(admin, baker))
+    wait(65m)  // It's 10:15.
+    expect ann.send(Server.news.latest(adams)) fails e and e.kind is :forbidden
+    expect ann.send(Server.news.mark_phoned(adams, "")) fails e and e.kind is :forbidden
+    office = olu.open_tab("/queue")
+    office.click("Mark Adams as phoned")
+    office.click("They have")
+    expect office.texts(css(".to-phone a")) == ["Baker family"]
+    office.close()
+
+    kill()
+    start([])
+    expect names_to_phone(olu) == ["Baker"]
+
+    wait(45m)
+    since = checkpoint()
+    set_peer("smtp", :down)
+    _ = add_visit(admin, adams, canceled: 2)
+    wait(30m)
+    expect names_to_phone(olu) == ["Baker"]
+    wait(35m)  // It's 12:05.
+    expect names_to_phone(olu) == ["Baker", "Adams"]
+
+    // Both mails are still sent.
+    mark_as_phoned(olu, adams)
+    set_peer("smtp", :ok)
+    wait(30m)
+    expect subjects("ann", since) == ["You're owed a visit", "You're owed a visit"]
+  })
+}
+
+test "a call covers the mail from just before it, and not the mail from just after" {
+  play(() => {
+    admin = signed_in("admin")
+    (adams, baker) = (add_family(admin, "Adams"), add_family(admin, "Baker"))
+    _ = (add_relative(admin, adams, "ann"), add_relative(admin, baker, "bea"))
+    wait(30s)
+    set_peer("smtp", :down)
+    _ = add_visits(admin, [adams, baker])
+    for family in [adams, baker] { mark_as_phoned(admin, family) }
+    _ = add_visit(admin, baker, canceled: 2)
+    expect admin.send(Server.news.mark_phoned(baker, "z")) fails e and e.kind is :invalid
+    wait(2h)
+    expect names_to_phone(admin) == ["Baker"]
+    expect admin.send(Server.news.mark_phoned("nobody", "")) fails e and e.kind is :not_found
   })
 }
 
