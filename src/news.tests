@@ -143,19 +143,3 @@ test "mail that was given up after three days is sent before their next one" wit
     expect subjects("ana", since) == lost[..] + [latest]
   })
 }
-
-test "news that an older release left unsent is named by its newest letter" {
-  var db = State {}
-  (booked, moved) =
-    (Letter { family_id: "reyes", news: :booked }, Letter { family_id: "reyes", news: :moved })
-  expect newest_untold(db, "reyes") is none
-  db.outbox.insert(("rosa", "1"), booked)
-  db.outbox.insert(("nia", "3"), Letter { family_id: "novak", news: :owed })
-  if each(true, false) {
-    db.outbox.insert(("ana", "2"), moved)
-  } else {
-    db.calls_due.insert(("reyes", "2"), moved)
-  }
-
-  expect newest_untold(db, "reyes") == some(("2", moved))
-}

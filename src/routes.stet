@@ -7,6 +7,8 @@ import ./families
 import ./history
 import ./moves
 import ./news
+import ./old_mail
+import ./outbox
 import ./outcomes
 import ./overview
 import ./people
@@ -51,8 +53,8 @@ pub fn add(edit router: backend.Router) {
   visits.add_routes(edit router)
   backend.add_sign_out(edit router, database)
   router.background(() => account_mail.send_links(database))
-  router.background(() => news.send_letters())
-  router.background(() => news.send_old_letters())
+  router.background(() => outbox.send_letters())
+  router.background(() => old_mail.send_old_letters())
 }
 
 // Says who sent each request.
