@@ -2,8 +2,11 @@ import calls { Seen }
 import server/access_test { Customer }
 import server/scenarios { TestClient, anonymous }
 import server/two_worlds
-import ./families
-import ./fixtures { Owed, add_family, add_owed, add_relative, add_session, add_visit, add_visits, book_adams, booking_of, cancel_session, family_edit, invited, joined, look, move_to, session_edit, signed_in, tick }
+import ./fixtures {
+  Owed, add_family, add_owed, add_relative, add_session, add_visit, add_visits, book_adams,
+  booking_of, cancel_session, family_edit, invited, joined, look, move_to, session_edit, signed_in,
+  tick,
+}
 import ./main { play }
 import ./moves { Booking }
 import ./outcomes

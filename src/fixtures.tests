@@ -215,7 +215,8 @@ pub fn look(staff: TestClient, extra_wait: ExtraWait = 14) -> Seen<Proposal> {
 // Gives their mail time to arrive, and returns the first line of each.
 pub fn mails_to(name: Str, since: Checkpoint) -> List<Text> {
   wait(30s)
-  since.outgoing_calls("MAIL {name}@example.com").map(it => Text(last_as_reply([it]).body.lines()[0]))
+  since.outgoing_calls("MAIL {name}@example.com")
+    .map(it => Text(last_as_reply([it]).body.lines()[0]))
 }
 
 // In the order that they arrived. A mail that's sent again at once, because the relay's answer was

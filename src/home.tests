@@ -1,7 +1,9 @@
 // The screen of a relative who is in several families.
 import test_tabs { css }
 import server/scenarios { TestClient, becomes_true }
-import ./fixtures { Owed, add_family, add_owed, add_relative, add_session, add_visit, cancel_session, signed_in, tick }
+import ./fixtures {
+  Owed, add_family, add_owed, add_relative, add_session, add_visit, cancel_session, signed_in, tick,
+}
 import ./main { play }
 import ./overview
 import ./places

@@ -3,15 +3,16 @@ import calls { Edit }
 import tasks
 import test_tabs { css }
 import server/scenarios { TestClient, move_clock }
-import ./families
-import ./fixtures { Owed, add_booked, add_family, add_owed, add_relative, add_session, family_edit, invited, look, refusal, session_edit, signed_in }
+import ./fixtures {
+  Owed, add_booked, add_family, add_owed, add_relative, add_session, family_edit, invited, look,
+  refusal, session_edit, signed_in,
+}
 import ./main { play }
 import ./outcomes
 import ./overview
 import ./places
 import ./plans
 import ./queue
-import ./sessions
 
 with scenarios
 

@@ -1,7 +1,6 @@
 // A slow, plain prison, written from NOTES.md, which long_runs.tests compares with the server. It
 // shares no code with the server, and has to stay that way. Everything is named by its position in
 // a list. Visits were canceled on days of February, and the other days are in March.
-import ./fixtures { tick }
 import ./records { Step }
 import ./roles { Role }
 

@@ -1,7 +1,11 @@
 import tasks
 import test_tabs { BrowserTab, css }
 import server/scenarios { TestClient, checkpoint, kill, start, wait }
-import ./fixtures { Owed, Scene, add_booked, add_owed, add_relative, add_session, add_visit, book_adams, booking_of, cancel_session, february, invited, look, mails_to, march, move_to, refusal, signed_in, steps_taken, subjects, tick }
+import ./fixtures {
+  Owed, Scene, add_booked, add_owed, add_relative, add_session, add_visit, book_adams, booking_of,
+  cancel_session, february, invited, look, mails_to, march, move_to, refusal, signed_in,
+  steps_taken, subjects, tick,
+}
 import ./main { play }
 import ./outcomes
 import ./overview

@@ -1,6 +1,9 @@
 import test_tabs { css }
 import server/scenarios { wait }
-import ./fixtures { add_booked, add_owed, add_relative, add_session, add_visit, mark_as_phoned, names_to_phone, signed_in }
+import ./fixtures {
+  add_booked, add_owed, add_relative, add_session, add_visit, mark_as_phoned, names_to_phone,
+  signed_in,
+}
 import ./main { play }
 import ./places
 

@@ -2,7 +2,9 @@ import random
 import test_tabs { css, open_tab }
 import server/scenarios { TestClient, anonymous, checkpoint }
 import ./account
-import ./fixtures { accept_invitation, add_family, add_relative, id_of, invited, mailed_code, signed_in }
+import ./fixtures {
+  accept_invitation, add_family, add_relative, id_of, invited, mailed_code, signed_in,
+}
 import ./main { play }
 import ./people
 import ./relatives

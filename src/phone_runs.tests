@@ -5,7 +5,10 @@ import test_tabs { BrowserTab, css }
 import server/scenarios {
   TestClient, anonymous, checkpoint, kill, move_clock, set_peer, start, wait,
 }
-import ./fixtures { Owed, add_owed, add_session, add_visit, cancel_session, id_of, mailed_code, mark_as_phoned, move_to, names_to_phone, signed_in, subjects, tick }
+import ./fixtures {
+  Owed, add_owed, add_session, add_visit, cancel_session, id_of, mailed_code, mark_as_phoned,
+  move_to, names_to_phone, signed_in, subjects, tick,
+}
 import ./main { play }
 import ./outcomes
 import ./people

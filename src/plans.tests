@@ -2,11 +2,13 @@ import calls
 import tasks
 import test_tabs { BrowserTab, css }
 import server/scenarios { TestClient, becomes_true, checkpoint, wait }
-import ./fixtures { Three, add_booked, add_family, add_owed, add_relative, add_session, add_three, add_visit, february, invited, look, mails_to, refusal, session_edit, signed_in, steps_taken, tick }
+import ./fixtures {
+  Three, add_booked, add_family, add_owed, add_relative, add_session, add_three, add_visit,
+  february, invited, look, mails_to, refusal, session_edit, signed_in, steps_taken, tick,
+}
 import ./main { play }
 import ./outcomes
 import ./queue
-import ./sessions
 import ./ticks
 import ./visits { Closure }
 

@@ -3,7 +3,10 @@
 import calls { Seen }
 import tasks
 import server/scenarios
-import ./fixtures { add_booked, add_owed, add_relative, add_session, add_three, add_visit, book_adams, booking_of, look, session_edit, signed_in }
+import ./fixtures {
+  add_booked, add_owed, add_relative, add_session, add_three, add_visit, book_adams, booking_of,
+  look, session_edit, signed_in,
+}
 import ./main { play }
 import ./moves
 import ./outcomes

@@ -1,11 +1,13 @@
 import test_tabs { css }
 import server/scenarios { TestClient, becomes_true, checkpoint, kill, start, wait }
-import ./fixtures { add_booked, add_owed, add_relative, add_session, cancel_session, february, invited, mails_to, march, names_to_phone, session_edit, signed_in, tick }
+import ./fixtures {
+  add_booked, add_owed, add_relative, add_session, cancel_session, february, invited, mails_to,
+  march, names_to_phone, session_edit, signed_in, tick,
+}
 import ./main { play }
 import ./outcomes
 import ./places
 import ./queue
-import ./sessions
 
 with scenarios
 

@@ -1,9 +1,7 @@
-import calls
 import test_tabs { css }
 import server/scenarios
 import ./fixtures { add_booked, add_relative, add_session, cancel_session, session_edit, signed_in }
 import ./main { play }
-import ./sessions
 
 with scenarios
 

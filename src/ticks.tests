@@ -1,6 +1,8 @@
 import test_tabs { css }
 import server/scenarios { becomes_true, wait }
-import ./fixtures { add_family, add_relative, add_session, add_visit, cancel_session, invited, signed_in, tick }
+import ./fixtures {
+  add_family, add_relative, add_session, add_visit, cancel_session, invited, signed_in, tick,
+}
 import ./main { play }
 
 with scenarios

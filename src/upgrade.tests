@@ -6,7 +6,6 @@
 import calls
 import test_tabs { css }
 import server/scenarios { TestClient, move_clock, wait }
-import ./families
 import ./fixtures { Owed, family_edit, id_of, names_to_phone, refusal, signed_in }
 import ./main { play_on_disk }
 import ./outcomes

@@ -1,6 +1,9 @@
 import test_tabs { BrowserTab, css }
 import server/scenarios { TestClient, becomes_true, kill, start, wait }
-import ./fixtures { add_booked, add_family, add_relative, add_session, add_visit, cancel_session, february, march, signed_in }
+import ./fixtures {
+  add_booked, add_family, add_relative, add_session, add_visit, cancel_session, february, march,
+  signed_in,
+}
 import ./main { play }
 import ./overview
 import ./queue
