@@ -232,9 +232,3 @@ pub fn State.families_of(self, user_id: Str) -> List<Text> {
 pub fn State.relatives_of(self, family_id: Str) -> List<Text> {
   @relatives.all().under(family_id).keys().map(key => key.1)
 }
-
-// Returns its id too.
-pub fn State.oldest_letter(self, relative_id: Str) -> (Text, Letter)? {
-  for row in @outbox.all().under(relative_id) { return (row.key().1, row.value()) }
-  none
-}

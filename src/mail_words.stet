@@ -1,8 +1,8 @@
 // What a relative's mail says. A mailbox may be shared, so it has no names or dates, and they sign
 // in to see those.
-import ./news { News }
+import ./news { Topic }
 
-pub table subject(news: News) -> Str {
+pub table subject(topic: Topic) -> Str {
   :owed                      => "You're owed a visit"
   :booked                    => "A replacement visit has been booked"
   :moved                     => "A replacement visit has been moved"
@@ -10,7 +10,7 @@ pub table subject(news: News) -> Str {
   :withdrawn                 => "A visit is no longer listed as owed"
 }
 
-table advice(news: News) -> Str {
+table advice(topic: Topic) -> Str {
   :owed                      => "Please tick the sessions that you can travel to."
   :booked                    => "Please check its day and time."
   :moved                     => "Please check its day, time and room."
@@ -18,4 +18,6 @@ table advice(news: News) -> Str {
   :withdrawn                 => "You can read why when you sign in."
 }
 
-pub fn text(news: News, site_url: Href) -> Text { "{subject(news)}. {advice(news)}\n\n{site_url}\n" }
+pub fn text(topic: Topic, site_url: Href) -> Text {
+  "{subject(topic)}. {advice(topic)}\n\n{site_url}\n"
+}

@@ -1,9 +1,8 @@
 import calls
 import random
 import server/scenarios { PeerResponse, TestClient, checkpoint, kill, set_peer, wait }
-import ./families
 import ./fixtures {
-  Owed, add_family, add_owed, add_relative, add_session, add_visit, cancel_session, mails_to,
+  Owed, add_family, add_owed, add_relative, add_session, add_visit, cancel_session, mails_to, march,
   signed_in, subjects, tick,
 }
 import ./main { play }
@@ -142,4 +141,12 @@ test "mail that was given up after three days is sent before their next one" wit
     wait(1m)
     expect subjects("ana", since) == lost[..] + [latest]
   })
+}
+
+test "news that an older release saved has no time, and counts as late" {
+  (nine, untimed) = (march(1).start_of_day() + 9h, News { family_id: "reyes", topic: :booked })
+  expect untimed.time() is none and untimed.is_late(nine)
+
+  timed = News { ..untimed, queued_at: nine }
+  expect timed.time() == nine and not timed.is_late(nine + 59m) and timed.is_late(nine + 1h)
 }

@@ -1,10 +1,10 @@
 test "news that an older release left unsent is named by its newest letter" {
   var db = State {}
   (booked, moved) =
-    (Letter { family_id: "reyes", news: :booked }, Letter { family_id: "reyes", news: :moved })
+    (News { family_id: "reyes", topic: :booked }, News { family_id: "reyes", topic: :moved })
   expect newest_untold(db, "reyes") is none
   db.outbox.insert(("rosa", "1"), booked)
-  db.outbox.insert(("nia", "3"), Letter { family_id: "novak", news: :owed })
+  db.outbox.insert(("nia", "3"), News { family_id: "novak", topic: :owed })
   if each(true, false) {
     db.outbox.insert(("ana", "2"), moved)
   } else {

@@ -10,23 +10,23 @@ pub data Call { key id: Text, family: Details, why: Why }
 // unless they've been phoned about it. The one that has waited longest is first.
 export query to_phone(staff: Staff, now: Now) -> List<Call> {
   db = database.state()
-  late = db.outbox.all()
-    .to_list()
-    .filter(
-      ((key, letter)) => now - letter.queued_at >= 1h
-        and not is_phoned(db, letter.family_id, key.1)
-        and outbox.recipient(db, key.0, letter) is not none
-    )
+  late = outbox.letters(db).filter(letter => {
+    Letter { relative_id, id, news } = letter
+    news.is_late(now)
+      and not is_phoned(db, news.family_id, id)
+      and outbox.can_be_emailed(db, news.family_id, database.members().get(relative_id))
+  })
 
-  untold = (late + db.calls_due.all().to_list()).sorted_by(row => row.1.queued_at)
-  Set.of(untold.map(row => row.1.family_id)).keys().map(id => Call {
+  untold = (late.map(it => it.news) + db.calls_due.all().values()).sorted_by(it => it.queued_at)
+  Set.of(untold.map(it => it.family_id)).keys().map(id => Call {
     id,
     family: families.details(db, User.of_staff(staff), id),
     why: if db.calls_due.count_under(id) > 0 { :nobody_to_email } else { :mail_is_late },
   })
 }
 
-fn is_phoned(db: State, family_id: Str, id: Str) -> Bool {
+// A mark covers the news that it names, and all before it.
+fn is_phoned(db: State, family_id: Str, id: NewsId) -> Bool {
   db.phoned.get(family_id) is some(mark) and id <= mark
 }
 
@@ -37,23 +37,22 @@ pub fn prepare_to_lose(edit db: State, tx: Tx, family_id: Str, relative_id: Str)
   everyone = outbox.readers(db, tx, family_id)
   if not everyone.has(relative_id) { return }
   others = everyone.filter(id => id != relative_id)
-  for (key, letter) in db.outbox.all().under(relative_id).to_list() {
-    if letter.family_id != family_id or not letter.news.is_urgent() { continue }
-    is_lost = letter.is_unheard and others.all(id => outbox.copies(db, id, letter).is_empty())
-    if (others.is_empty() or is_lost) and not is_phoned(db, family_id, key.1) {
-      db.calls_due.put((family_id, key.1), letter)
+  for Letter { id, news, .. } in outbox.letters_to(db, relative_id) {
+    if news.family_id != family_id or not news.topic.is_urgent() { continue }
+    is_lost = news.is_unheard and others.all(other => outbox.copies(db, other, news).is_empty())
+    if (others.is_empty() or is_lost) and not is_phoned(db, family_id, id) {
+      db.calls_due.put((family_id, id), news)
     }
   }
 }
 
-pub data Latest { id: Text, subject: Text, at: Moment? }
+pub data Latest { id: NewsId, subject: Text, at: Moment? }
 
 // What staff are asked about before they mark a family as phoned.
 export query latest(user: User, db: State, family_id: Text) -> Latest? {
   access.check_staff(user)
-  (id, letter) = try (db.latest_news.get(family_id) else old_mail.newest_untold(db, family_id))
-  at = if letter.queued_at == Moment.epoch() { none } else { some(letter.queued_at) }
-  Latest { id, subject: mail_words.subject(letter.news), at }
+  (id, news) = try (db.latest_news.get(family_id) else old_mail.newest_untold(db, family_id))
+  Latest { id, subject: mail_words.subject(news.topic), at: news.time() }
 }
 
 // `news_id` is that of the news that staff were asked about. The family's letters stay in the
@@ -63,7 +62,7 @@ export mutation mark_phoned(
   edit db: State,
   edit tx: Tx,
   family_id: Text,
-  news_id: Text,
+  news_id: NewsId,
 ) {
   // It covers that news and what came before, and nothing newer or of another family.
   claim every key: (Text, Text) {
@@ -76,6 +75,8 @@ export mutation mark_phoned(
 
   access.check_staff(user)
   _ = access.family(db, user, family_id)
+
+  // A mark that's ahead of every id so far would cover news that's still to come.
   if news_id >= tx.new_id() { fail calls.invalid("That news hasn't happened.") }
   if not is_phoned(db, family_id, news_id) { db.phoned.put(family_id, news_id) }
   made = db.calls_due.all().under(family_id).keys().filter(key => key.1 <= news_id)

@@ -108,8 +108,8 @@ fn tick_changes_are_true(before: State, after: State, tx: Tx) -> Bool {
 
 fn news_is_own(before: State, after: State) -> Bool {
   after.outbox.all_changes(before.outbox, (key, _, row) => {
-    letter = row else return true
-    after.relatives.has((letter.family_id, key.0))
+    queued = row else return true
+    after.relatives.has((queued.family_id, key.0))
   }) and after.latest_news.all_changes(before.latest_news, (id, _, row) => row?.1.family_id == id)
 }
 

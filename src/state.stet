@@ -9,7 +9,7 @@ import server/members
 import server/private_rows { Private }
 import server/saved_state { Tx }
 import server/store
-import ./news { Letter }
+import ./news { News, NewsId }
 import ./records {
   Event, Family, Name, NumberChange, PlacesChange, PrisonNumber, Session, Status, Step, TickChange,
   Visit,
@@ -38,18 +38,17 @@ pub type State {
   // What staff have done to those ticks, by family, session and id. It's only for staff to see.
   pub tick_changes: store.Table<(Text, Text, Text), TickChange> = store.Table(),
 
-  // The mail that hasn't been sent yet, by relative and id, so that each one's oldest is first.
-  pub outbox: store.Table<(Text, Text), Letter> = store.Table(),
+  // Each relative's unsent copies of news, by relative and id, so that their oldest is first.
+  pub outbox: store.Table<(Text, NewsId), News> = store.Table(),
 
   // Urgent news that couldn't be emailed, by family and id, until they've been phoned about it.
-  pub calls_due: store.Table<(Text, Text), Letter> = store.Table(),
+  pub calls_due: store.Table<(Text, NewsId), News> = store.Table(),
 
   // Each family's latest news and its id, by family, whether or not it has been sent.
-  pub latest_news: store.Table<Text, (Text, Letter)> = store.Table(),
+  pub latest_news: store.Table<Text, (NewsId, News)> = store.Table(),
 
-  // The id up to which each family has been phoned about its news, by family. Newer news, and its
-  // letters, have greater ids.
-  pub phoned: store.Table<Text, Text> = store.Table(),
+  // The id up to which each family has been phoned about its news, by family.
+  pub phoned: store.Table<Text, NewsId> = store.Table(),
 }
 
 pub State is store.Tables

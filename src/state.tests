@@ -159,7 +159,7 @@ test "only staff mark a family as phoned" {
 
 test "a call stays due until the family is marked as phoned about it" {
   var before = sample_state()
-  before.calls_due.insert(("reyes", "2"), Letter { family_id: "reyes", news: :booked })
+  before.calls_due.insert(("reyes", "2"), News { family_id: "reyes", topic: :booked })
   for (family_id, mark, is_made) in [
     ("reyes", "2", true), ("reyes", "1", false), ("novak", "2", false),
   ] {
@@ -267,11 +267,11 @@ test "only a family or staff change its ticks" {
 }
 
 test "a family's news is only for its relatives" {
-  letter = Letter { family_id: "reyes", news: :owed }
-  expect is_allowed(:staff, db => db.outbox.put(("ana", "1"), letter))
-  expect not is_allowed(:admin, db => db.outbox.put((each("nia", "bo"), "1"), letter))
-  expect is_allowed(:staff, db => db.latest_news.put("reyes", ("1", letter)))
-  expect not is_allowed(:admin, db => db.latest_news.put("novak", ("1", letter)))
+  owed = News { family_id: "reyes", topic: :owed }
+  expect is_allowed(:staff, db => db.outbox.put(("ana", "1"), owed))
+  expect not is_allowed(:admin, db => db.outbox.put((each("nia", "bo"), "1"), owed))
+  expect is_allowed(:staff, db => db.latest_news.put("reyes", ("1", owed)))
+  expect not is_allowed(:admin, db => db.latest_news.put("novak", ("1", owed)))
 }
 
 test "only staff record a visit, and it starts out waiting" {
