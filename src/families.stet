@@ -93,9 +93,9 @@ fn save(edit db: State, user: User, id: Str, entered: Details, now: Moment) {
   }
 
   prisoner_key = family.prisoner_key()
-  is_moved = not db.families.has(id) or access.prisoner(db, user, id) != prisoner_key
+  is_new_prisoner = not db.families.has(id) or access.prisoner(db, user, id) != prisoner_key
   db.families.put(id, Private(id, family))
-  if is_moved and db.is_double_booked(id, db.other_households(id, prisoner_key), now) {
+  if is_new_prisoner and db.is_double_booked(id, db.other_households(id, prisoner_key), now) {
     fail calls.invalid(
       "Another family visits that prisoner at a time when this one is booked. Take one of the places back first.",
       field: "prison_number",

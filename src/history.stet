@@ -13,7 +13,7 @@ import ./slots { Slot }
 import ./state { State }
 import ./summaries { Summary, shows_truly }
 
-// Moves a visit to a new status, and adds that step to its history.
+// Gives a visit a new status, and adds that step to its history.
 pub fn advance(
   edit db: State,
   edit tx: Tx,

@@ -92,7 +92,7 @@ fn run(seed: Int, steps: Int) -> Prison {
     ),
   }
 
-  for action in opening_moves(edit rng, prison) { attempt(edit prison, edit real, liaison, action) }
+  for action in first_steps(edit rng, prison) { attempt(edit prison, edit real, liaison, action) }
   for step in 1..=steps {
     (who, action) = draw_step(edit rng, prison)
     attempt(edit prison, edit real, who, action)
@@ -119,18 +119,18 @@ fn run(seed: Int, steps: Int) -> Prison {
 // ## Drawing steps
 
 // So that even a short run has families who compete for places.
-fn opening_moves(edit rng: random.Rng, prison: Prison) -> List<Action> {
-  var moves: List<Action> = [:relate(0, 0, true), :relate(1, 1, true), :relate(1, 2, true)]
+fn first_steps(edit rng: random.Rng, prison: Prison) -> List<Action> {
+  var actions: List<Action> = [:relate(0, 0, true), :relate(1, 1, true), :relate(1, 2, true)]
   for (day, hour, room) in [(3, 14, "Hall"), (2, 14, "Hall"), (3, 10, "Hall"), (3, 14, "Chapel")] {
-    moves.push(:list(Session { day, hour, room, places: 1 + rng.below(3) }))
+    actions.push(:list(Session { day, hour, room, places: 1 + rng.below(3) }))
   }
 
   for family in 0..4 {
-    moves.push(:record(Visit { ..draw_visit(edit rng, prison), family }))
-    for session in 0..4 { moves.push(:tick(family, session, rng.below(4) > 0)) }
+    actions.push(:record(Visit { ..draw_visit(edit rng, prison), family }))
+    for session in 0..4 { actions.push(:tick(family, session, rng.below(4) > 0)) }
   }
 
-  moves
+  actions
 }
 
 // Most steps that are drawn blindly would be refused, so this usually looks for one that isn't.

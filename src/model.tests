@@ -390,7 +390,7 @@ pub fn Prison.apply(edit self, who: Str, action: Action) {
       @sessions[session].places = to
     }
     :cancel(session) => {
-      for visit in @placed(session) { @move(who, visit, :session_canceled, :waiting, "Flood") }
+      for visit in @placed(session) { @take_step(who, visit, :session_canceled, :waiting, "Flood") }
       @sessions[session].is_canceled = true
     }
     :relate(person, family, is_related) => {
@@ -407,34 +407,34 @@ pub fn Prison.apply(edit self, who: Str, action: Action) {
     }
     :record(new) => {
       @visits.push(new)
-      @move(who, @visits.size - 1, :recorded, :waiting)
+      @take_step(who, @visits.size - 1, :recorded, :waiting)
     }
     :tick(family, session, is_ticked) => @set_tick(who, family, session, is_ticked)
     :give(visit, session, reason) => {
       note = if @passed_over(visit, session).is_empty() { "" } else { reason }
-      @move(who, visit, :place_given, :booked(session), note)
+      @take_step(who, visit, :place_given, :booked(session), note)
     }
     :move(visit, session, reason) => {
       is_in_turn = @midway(visit, session).passed_over(visit, session).is_empty()
-      @move(who, visit, :moved, :booked(session), if is_in_turn { "" } else { reason })
+      @take_step(who, visit, :moved, :booked(session), if is_in_turn { "" } else { reason })
     }
     :give_plan(extra_wait) => {
       queue = @queue()
       for turn, place in @plan(extra_wait) {
         session = place else continue
-        @move(who, queue[turn], :place_given, :booked(session), extra_wait: extra_wait)
+        @take_step(who, queue[turn], :place_given, :booked(session), extra_wait: extra_wait)
       }
     }
     :give_back(visit) => {
       @set_tick(who, @visits[visit].family, @session_of(visit) else panic("it's booked"), false)
-      @move(who, visit, :place_given_back, :waiting)
+      @take_step(who, visit, :place_given_back, :waiting)
     }
-    :take_back(visit) => @move(who, visit, :place_taken_back, :waiting, "A mistake")
+    :take_back(visit) => @take_step(who, visit, :place_taken_back, :waiting, "A mistake")
     :confirm(visit, true) =>
-      @move(who, visit, :made_up, :made_up(@session_of(visit) else panic("it's booked")))
-    :confirm(visit, false) => @move(who, visit, :missed, :waiting)
-    :withdraw(visit) => @move(who, visit, :withdrawn, :withdrawn, "Released")
-    :reopen(visit) => @move(who, visit, :reopened, :waiting, "Recalled")
+      @take_step(who, visit, :made_up, :made_up(@session_of(visit) else panic("it's booked")))
+    :confirm(visit, false) => @take_step(who, visit, :missed, :waiting)
+    :withdraw(visit) => @take_step(who, visit, :withdrawn, :withdrawn, "Released")
+    :reopen(visit) => @take_step(who, visit, :reopened, :waiting, "Recalled")
   }
 }
 
@@ -451,7 +451,7 @@ fn Prison.set_tick(edit self, who: Str, family: Int, session: Int, is_ticked: Bo
   }
 }
 
-fn Prison.move(
+fn Prison.take_step(
   edit self,
   who: Str,
   visit: Int,

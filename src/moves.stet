@@ -2,10 +2,10 @@
 import calls { Seen }
 import server/backend { Now, Tx, User }
 import ./access
+import ./booking_spec
 import ./chances
 import ./history
 import ./places { Offer }
-import ./plan_spec
 import ./queue_spec { can_be_moved, is_freed, is_move_in_turn, those_affected }
 import ./ranking { Opening, Waiting }
 import ./records { Note }
@@ -115,7 +115,7 @@ export mutation move(
 
   // For the store's rules, a move is as good as giving the new place with the old one freed.
   if not db.has_place(family_id, session_id) { panic("it has just been booked") }
-  proof plan_spec.open_place_is_sound(freed, db, visit_id, family_id, session_id, tx.now)
+  proof booking_spec.open_place_is_sound(freed, db, visit_id, family_id, session_id, tx.now)
 }
 
 // Returns what to put on the record, which is nothing unless the move is out of turn.

@@ -61,7 +61,7 @@ test "a booking's mail that was held up doesn't come after the one that calls it
 }
 
 // Takes a step that the visit allows, and returns the subject of the mail that's due for it.
-fn move_on(liaison: TestClient, owed: Owed, session: Text, coin: Bool) -> Text {
+fn take_any_step(liaison: TestClient, owed: Owed, session: Text, coin: Bool) -> Text {
   seen = owed.seen(liaison)
   match seen.value.status {
     :waiting if coin => {
@@ -105,7 +105,7 @@ test "each relative gets all their news in the order that it happened, whatever 
     for step in 0..10 {
       set_peer("smtp", [PeerResponse.ok, :down, :slow(20s)][rng.below(3)], optional: true)
       which = rng.below(3)
-      subject = move_on(admin, visits[which], sessions[which], rng.below(2) == 0)
+      subject = take_any_step(admin, visits[which], sessions[which], rng.below(2) == 0)
       if which == 0 { for_nia.push(copy subject) }
       for_ana.push(subject)
       wait([0s, 10s, 5m][rng.below(3)])
@@ -131,13 +131,13 @@ test "mail that was given up after three days is sent before their next one" wit
 
     since = checkpoint()
     set_peer("smtp", :down)
-    lost = [move_on(admin, reyes, session, true), move_on(admin, reyes, session, true)]
+    lost = [take_any_step(admin, reyes, session, true), take_any_step(admin, reyes, session, true)]
     wait(80h)
     set_peer("smtp", :ok)
     wait(30m)
     expect subjects("ana", since).is_empty()
 
-    latest = move_on(admin, reyes, session, false)
+    latest = take_any_step(admin, reyes, session, false)
     wait(1m)
     expect subjects("ana", since) == lost[..] + [latest]
   })

@@ -4,10 +4,11 @@ import fields
 import time { Date }
 import server/backend { Now, Tx, User }
 import ./access
+import ./booking_spec { holds_soundly }
 import ./chances
 import ./history
 import ./places
-import ./plan_spec { holds_soundly, is_planned, is_sound }
+import ./plan_spec { is_planned, is_sound }
 import ./planner
 import ./ranking { Opening, Waiting }
 import ./records { ExtraWait }
@@ -168,7 +169,7 @@ fn book(edit db: State, edit tx: Tx, user: User, place: Place, extra_wait: Extra
   places.check_open(db, user, family_id, place.session_id, tx.now)
   history.book_as_planned(edit db, edit tx, user, place.visit_id, place.session_id, extra_wait)
   if not db.has_place(family_id, place.session_id) { panic("it has just been booked") }
-  proof plan_spec.open_place_is_sound(
+  proof booking_spec.open_place_is_sound(
     old db,
     db,
     place.visit_id,

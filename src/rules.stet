@@ -139,11 +139,11 @@ fn steps_are_allowed(before: State, after: State, tx: Tx) -> Bool {
     stored = new_row else return false
     status = inside(stored).status
     earlier = old_row else return is_by_staff(tx) and status is :waiting
-    may_move(before, tx, stored.owner, inside(earlier).status, status)
+    may_change_status(before, tx, stored.owner, inside(earlier).status, status)
   })
 }
 
-fn may_move(before: State, tx: Tx, family_id: Str, from: Status, to: Status) -> Bool {
+fn may_change_status(before: State, tx: Tx, family_id: Str, from: Status, to: Status) -> Bool {
   match (from, to) {
     (:waiting, :booked(id)) => may_book(before, tx, family_id, id)
     (:booked(from_id), :booked(id)) if id != from_id =>

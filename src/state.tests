@@ -68,7 +68,7 @@ fn force(edit db: State, id: Str, change: fn(edit Visit)) {
   db.visits.put(id, Private(stored.owner, visit))
 }
 
-fn move(edit db: State, id: Str, step: Step, status: Status, user_id: Str = "ana") {
+fn take_step(edit db: State, id: Str, step: Step, status: Status, user_id: Str = "ana") {
   force(edit db, id, visit => {
     left = visit.session_id()
     visit.status = status
@@ -299,7 +299,7 @@ test "a withdrawn visit can be recorded again or reopened, but not both" {
   is_reopened = each(true, false)
   expect is_reopened != is_allowed(:admin, db => {
     db.visits.put("new", Private("silva", visit_that_is(:waiting)))
-    if is_reopened { move(edit db, "withdrawn", :reopened, :waiting) }
+    if is_reopened { take_step(edit db, "withdrawn", :reopened, :waiting) }
   })
 }
 
@@ -321,14 +321,14 @@ test "a visit stays, with its family, original date and deadline" {
 }
 
 test "only a liaison gives a place, at a ticked session that hasn't started" {
-  expect is_allowed(:liaison, db => move(edit db, "waiting", :place_given, :booked("open")))
+  expect is_allowed(:liaison, db => take_step(edit db, "waiting", :place_given, :booked("open")))
   expect not is_allowed(
     each(Role.relative, Role.staff),
-    db => move(edit db, "waiting", :place_given, :booked("open")),
+    db => take_step(edit db, "waiting", :place_given, :booked("open")),
   )
   expect not is_allowed(
     :liaison,
-    db => move(edit db, "waiting", :place_given, :booked(each("unticked", "past"))),
+    db => take_step(edit db, "waiting", :place_given, :booked(each("unticked", "past"))),
   )
 }
 
@@ -347,7 +347,7 @@ fn may_rebook(role: Role, id: Str, session_id: Text, step: Step = :moved) -> Boo
     novak_ticking(),
     role,
     "nia",
-    db => move(edit db, id, step, :booked(session_id), "nia"),
+    db => take_step(edit db, id, step, :booked(session_id), "nia"),
   )
 }
 
@@ -377,26 +377,33 @@ test "a move has just one name, and its entry alone names a session that was lef
 }
 
 test "a visit is only settled by taking place, or by a liaison" {
-  expect is_allowed(:staff, db => move(edit db, "booked", :made_up, :made_up("past")))
-  expect not is_allowed(:relative, "nia", db => move(edit db, "booked", :made_up, :made_up("past")))
-  expect not is_allowed(:admin, db => move(edit db, "waiting", :made_up, :made_up("past")))
-  expect is_allowed(:liaison, db => move(edit db, "waiting", :withdrawn, :withdrawn))
-  expect not is_allowed(:staff, db => move(edit db, "waiting", :withdrawn, :withdrawn))
+  expect is_allowed(:staff, db => take_step(edit db, "booked", :made_up, :made_up("past")))
+  expect not is_allowed(
+    :relative,
+    "nia",
+    db => take_step(edit db, "booked", :made_up, :made_up("past")),
+  )
+  expect not is_allowed(:admin, db => take_step(edit db, "waiting", :made_up, :made_up("past")))
+  expect is_allowed(:liaison, db => take_step(edit db, "waiting", :withdrawn, :withdrawn))
+  expect not is_allowed(:staff, db => take_step(edit db, "waiting", :withdrawn, :withdrawn))
 }
 
 test "a visit is only made up where it was booked, and only a liaison undoes that" {
-  expect not is_allowed(:admin, db => move(edit db, "booked", :made_up, :made_up("starting")))
-  expect is_allowed(:liaison, db => move(edit db, "made up", :reopened, :waiting))
-  expect not is_allowed(:staff, db => move(edit db, "made up", :reopened, :waiting))
+  expect not is_allowed(:admin, db => take_step(edit db, "booked", :made_up, :made_up("starting")))
+  expect is_allowed(:liaison, db => take_step(edit db, "made up", :reopened, :waiting))
+  expect not is_allowed(:staff, db => take_step(edit db, "made up", :reopened, :waiting))
 }
 
 test "a session has started from its very first moment" {
-  expect not is_allowed(:liaison, db => move(edit db, "waiting", :place_given, :booked("starting")))
-  expect is_allowed(:staff, db => move(edit db, "booked now", :made_up, :made_up("starting")))
+  expect not is_allowed(
+    :liaison,
+    db => take_step(edit db, "waiting", :place_given, :booked("starting")),
+  )
+  expect is_allowed(:staff, db => take_step(edit db, "booked now", :made_up, :made_up("starting")))
 }
 
 fn give_back(edit db: State, id: Str, session_id: Str, user_id: Str) {
-  move(edit db, id, :place_given_back, :waiting, user_id)
+  take_step(edit db, id, :place_given_back, :waiting, user_id)
   db.ticks.remove(("novak", session_id))
 }
 
@@ -415,27 +422,37 @@ test "a family that gives a place back can't keep its tick" {
 }
 
 test "once a session has started, only staff can undo a booking at it, as one that was missed" {
-  expect is_allowed(:staff, db => move(edit db, "booked", :missed, :waiting))
-  expect not is_allowed(:relative, "nia", db => move(edit db, "booked", :missed, :waiting, "nia"))
+  expect is_allowed(:staff, db => take_step(edit db, "booked", :missed, :waiting))
+  expect not is_allowed(
+    :relative,
+    "nia",
+    db => take_step(edit db, "booked", :missed, :waiting, "nia"),
+  )
   expect not is_allowed(
     each(Role.relative, Role.admin),
     "nia",
     db => give_back(edit db, "booked", "past", "nia"),
   )
-  expect not is_allowed(:admin, db => move(edit db, "booked", :place_taken_back, :waiting))
+  expect not is_allowed(:admin, db => take_step(edit db, "booked", :place_taken_back, :waiting))
 }
 
 test "before a session starts, a liaison can take a place back, and nobody can miss it" {
-  expect is_allowed(:liaison, db => move(edit db, "booked later", :place_taken_back, :waiting))
-  expect not is_allowed(:staff, db => move(edit db, "booked later", :place_taken_back, :waiting))
-  expect not is_allowed(:admin, db => move(edit db, "booked later", :missed, :waiting))
-  expect not is_allowed(:admin, db => move(edit db, "booked later", :made_up, :made_up("later")))
+  expect is_allowed(:liaison, db => take_step(edit db, "booked later", :place_taken_back, :waiting))
+  expect not is_allowed(
+    :staff,
+    db => take_step(edit db, "booked later", :place_taken_back, :waiting),
+  )
+  expect not is_allowed(:admin, db => take_step(edit db, "booked later", :missed, :waiting))
+  expect not is_allowed(
+    :admin,
+    db => take_step(edit db, "booked later", :made_up, :made_up("later")),
+  )
 }
 
 test "the history only says that a session was canceled if it was" {
   is_canceled = each(true, false)
   expect is_canceled == is_allowed(:staff, db => {
-    move(edit db, "booked later", :session_canceled, :waiting)
+    take_step(edit db, "booked later", :session_canceled, :waiting)
     if is_canceled {
       db.sessions.put("later", Session { ..session_on(8), why_canceled: "Fire" })
     }
@@ -472,15 +489,15 @@ test "only a place that's given can come from a plan" {
 
 test "each other change of status has just one name too" {
   for step in Step.all {
-    expect is_allowed(:admin, db => move(edit db, "waiting", step, :withdrawn))
+    expect is_allowed(:admin, db => take_step(edit db, "waiting", step, :withdrawn))
       == (step is :withdrawn)
-    expect is_allowed(:admin, db => move(edit db, "booked", step, :made_up("past")))
+    expect is_allowed(:admin, db => take_step(edit db, "booked", step, :made_up("past")))
       == (step is :made_up)
-    expect is_allowed(:admin, db => move(edit db, "withdrawn", step, :waiting))
+    expect is_allowed(:admin, db => take_step(edit db, "withdrawn", step, :waiting))
       == (step is :reopened)
   }
 
-  expect not is_allowed(:staff, db => move(edit db, "withdrawn", :reopened, :waiting))
+  expect not is_allowed(:staff, db => take_step(edit db, "withdrawn", :reopened, :waiting))
 }
 
 test "a new visit's history says just who recorded it" {
@@ -498,7 +515,7 @@ test "a new visit's history says just who recorded it" {
 }
 
 test "nothing is added to the history of a visit that took no step" {
-  expect not is_allowed(:admin, db => move(edit db, "waiting", :reopened, :waiting))
+  expect not is_allowed(:admin, db => take_step(edit db, "waiting", :reopened, :waiting))
 }
 
 test "each step is added to a visit's history" {
@@ -507,7 +524,7 @@ test "each step is added to a visit's history" {
   }))
 
   expect not is_allowed(:admin, db => {
-    move(edit db, "waiting", :withdrawn, :withdrawn)
+    take_step(edit db, "waiting", :withdrawn, :withdrawn)
     force(edit db, "waiting", visit => { visit.history[0].note = "Edited" })
   })
 
@@ -519,7 +536,7 @@ test "each step is added to a visit's history" {
 
 test "no session has more families than places, and a canceled one has none" {
   var full = sample_state()
-  move(edit full, "waiting", :place_given, :booked("past"))
+  take_step(edit full, "waiting", :place_given, :booked("past"))
   expect places_suffice(sample_state(), full)
 
   var crowded = copy full, shrunk = copy full
@@ -549,9 +566,9 @@ test "a family is never booked into two rooms at one time, by one step or by two
   before.sessions.insert("chapel", Session { ..session_on(chapel_day), room: "Chapel" })
   before.visits.insert("second", Private("reyes", visit_that_is(:waiting)))
   var after = copy before
-  move(edit after, "waiting", :place_given, :booked("open"))
+  take_step(edit after, "waiting", :place_given, :booked("open"))
   if not is_one_change { before = copy after }
-  move(edit after, "second", :place_given, :booked("chapel"))
+  take_step(edit after, "second", :place_given, :booked("chapel"))
   expect families_keep_to_one_room(before, after) == (chapel_day == 7)
 }
 
@@ -579,25 +596,25 @@ test "a prisoner is never given two places for one time, in one room or two" {
   expect (number == "A2" or session_id == "open") == is_allowed_on(
     two_households(number),
     :liaison,
-    db => move(edit db, "waiting", :place_given, :booked(session_id)),
+    db => take_step(edit db, "waiting", :place_given, :booked(session_id)),
   )
 }
 
 test "a new prison number can't double-book a time that's still to come" {
   (number, session_id) = (each("a1", "A3"), each("later", "chapel", "open", "past"))
   var before = two_households("A2")
-  move(edit before, "waiting", :place_given, :booked(session_id))
+  take_step(edit before, "waiting", :place_given, :booked(session_id))
   expect (number == "A3" or session_id is "open" | "past")
     == is_allowed_on(before, :staff, db => renumber(edit db, "novak", number))
 }
 
 test "a double booking that's already saved can stay, or be undone" {
   var before = two_households("A1")
-  move(edit before, "waiting", :place_given, :booked("chapel"))
+  take_step(edit before, "waiting", :place_given, :booked("chapel"))
   expect is_allowed_on(before, :staff, db => renumber(edit db, "reyes", each("a1", "A2")))
   expect is_allowed_on(
     before,
     :liaison,
-    db => move(edit db, "waiting", :place_taken_back, :waiting),
+    db => take_step(edit db, "waiting", :place_taken_back, :waiting),
   )
 }
