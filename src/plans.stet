@@ -15,6 +15,7 @@ import ./records { ExtraWait }
 import ./roles { Role }
 import ./slots { Slot }
 import ./state { State }
+import ./summaries
 
 pub type Outcome = in_time(Slot) | late(slot: Slot, days: Int) | nothing_ticked | no_room
 
@@ -69,10 +70,9 @@ fn plan(db: State, user: User, now: Moment, extra_wait: ExtraWait) -> Plan {
 
 fn outcome(db: State, visit: Waiting, place: Opening?, now: Moment) -> Outcome {
   opening = place else {
-    return if db.upcoming_ticks(visit.family_id, now).is_empty() {
-      :nothing_ticked
-    } else {
-      :no_room
+    return match summaries.prospect(db, visit, now) {
+      :nothing_ticked => :nothing_ticked
+      :no_room | :only_late | :in_time => :no_room  // The plan has used up any that were open.
     }
   }
 

@@ -21,7 +21,7 @@ pub fn Waiting.chances(self) -> List<Opening> {
   @openings.filter(opening => opening.date <= @deadline)
 }
 
-fn Waiting.chance_count(self) -> Int { @openings.count(opening => opening.date <= @deadline) }
+pub fn Waiting.chance_count(self) -> Int { @openings.count(opening => opening.date <= @deadline) }
 
 pub spec fn chances_left(visit: Waiting) -> Int {
   visit.openings.count(opening => opening.date <= visit.deadline)

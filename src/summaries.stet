@@ -117,8 +117,11 @@ fn stage(db: State, visit: Visit, now: Moment) -> Stage {
 }
 
 fn outlook(db: State, waiting: Waiting, now: Moment) -> Outlook {
-  dates = waiting.chances().map(chance => chance.date)
-  prospect: Prospect = if not dates.is_empty() {
+  Outlook { chances: waiting.chances().map(it => it.date), prospect: prospect(db, waiting, now) }
+}
+
+pub fn prospect(db: State, waiting: Waiting, now: Moment) -> Prospect {
+  if waiting.chance_count() > 0 {
     :in_time
   } else if not waiting.openings.is_empty() {
     :only_late
@@ -127,8 +130,6 @@ fn outlook(db: State, waiting: Waiting, now: Moment) -> Outlook {
   } else {
     :nothing_ticked
   }
-
-  Outlook { chances: dates, prospect }
 }
 
 fn called_off(db: State, family_id: Str, visit: Visit, now: Moment) -> CalledOff? {
