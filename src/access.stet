@@ -1,7 +1,13 @@
 // Who may see and do what. Queries and mutations get their rows from these functions, and don't
 // test the user themselves.
+//
+// An export that's only for staff takes a `User`, and calls `check_staff` or `check_liaison`. It
+// takes `Staff` instead only if it manages accounts, since the members library asks for that.
+// `Staff` refuses other callers in words of its own, so five older exports keep it for the sake of
+// those words: sessions.add, sessions.upcoming_on, ticks.changes, relatives.list and news.to_phone.
 import calls
 import server/backend { User }
+import server/members
 import server/private_rows { Private }
 import ./records { Event, Family, Visit }
 import ./roles { Role }
@@ -17,6 +23,15 @@ pub fn check_staff(user: User) {
 
 pub fn check_liaison(user: User) {
   if not is_liaison(user) { fail calls.forbidden("Only a family liaison can do that.") }
+}
+
+pub fn check_admin(user: User) {
+  if not is_admin(user) { fail calls.forbidden("You aren't allowed to do that.") }
+}
+
+// Whether the page offers to change this account. The members library has the last word.
+pub fn may_change_account(user: User, member: members.Member) -> Bool {
+  member.role < user.role or (member.role == user.role and is_admin(user) and member.id != user.id)
 }
 
 // The only way for a query or a mutation to look inside a family's row.

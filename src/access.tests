@@ -4,8 +4,8 @@ import server/scenarios { TestClient, anonymous }
 import server/two_worlds
 import ./fixtures {
   Owed, add_family, add_owed, add_relative, add_session, add_visit, add_visits, book_adams,
-  booking_of, cancel_session, family_edit, invited, joined, look, move_to, session_edit, signed_in,
-  tick,
+  booking_of, cancel_session, family_edit, invited, joined, look, move_to, refusal, session_edit,
+  signed_in, tick,
 }
 import ./main { play }
 import ./moves { Booking }
@@ -180,6 +180,30 @@ test "a relative can't tell that staff changed a tick, places or a prison number
 
     try_staff_work(ebo, eze.visit, session)
     for id in [session, ninth] { try_family_work(ebo, eze, id) }
+  })
+}
+
+test "a role that's too low is refused in each call's own words" with scenarios {
+  play(() => {
+    (ann, (olu, olu_id)) = (joined("ann"), invited("olu", :staff))
+    expect ann.send(Server.sessions.list()) fails e
+      and e.message == "Only prison staff can do that."
+
+    // These take `Staff`.
+    for path in [
+      "people/list", "relatives/list", "sessions/add", "sessions/upcoming_on", "ticks/changes",
+      "news/to_phone",
+    ] {
+      reply = ann.post("/_calls/{path}", "\{}")
+      expect reply.status() == 403 and reply.contains("You don't have permission to do that.")
+    }
+
+    for call in [
+      Server.people.set_role(olu_id, :admin),
+      Server.people.invite("Cy", "cy@example.com", :staff),
+    ] {
+      expect refusal(olu, call) == "You aren't allowed to do that."
+    }
   })
 }
 

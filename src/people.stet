@@ -6,14 +6,13 @@
 // read what's private to them. People choose their own passwords, by a link that's mailed to them.
 import calls
 import fields
-import server/backend { After, Staff, Tx }
+import server/backend { After, Staff, Tx, User }
 import server/members
 import server/password_reset
-import ./account
+import ./access
 import ./account { UserName }
 import ./account_mail
 import ./news
-import ./roles
 import ./roles { Role }
 import ./state { database, State }
 
@@ -49,8 +48,7 @@ export query list(staff: Staff) -> List<Person> {
     role: roles.with_rank(member.role),
     is_invited: member.invited,
     is_disabled: member.disabled,
-    may_change: member.role < staff.role
-      or (member.role == staff.role and staff.role >= Role.admin.rank() and member.id != staff.id),
+    may_change: access.may_change_account(User.of_staff(staff), member),
   })
 }
 
@@ -66,7 +64,7 @@ data Invitation { name: UserName, email: Text, role: Role }
 
 Invitation is backend.Change {
   fn save(self, staff: Staff, edit db: State, edit tx: Tx) {
-    if @role is not :relative { roles.check_at_least(staff.role, :admin) }
+    if @role is not :relative { access.check_admin(User.of_staff(staff)) }
 
     // A relative who has accepted would otherwise just be refused because their address is taken.
     if tx.members.by_name(@email) is some(known) { check_can_have(db, known, @role) }
@@ -84,7 +82,7 @@ export mutation withdraw(staff: Staff, edit db: State, edit tx: Tx, id: Text) {
 }
 
 export mutation set_role(staff: Staff, edit db: State, edit tx: Tx, id: Text, role: Role) {
-  roles.check_at_least(staff.role, :admin)
+  access.check_admin(User.of_staff(staff))
   give_role(staff, db, edit tx, id, role)
 }
 

@@ -3,7 +3,7 @@ import test_tabs { css, open_tab }
 import server/scenarios { TestClient, anonymous, checkpoint }
 import ./account
 import ./fixtures {
-  accept_invitation, add_family, add_relative, id_of, invited, mailed_code, signed_in,
+  accept_invitation, add_family, add_relative, id_of, invited, joined, mailed_code, signed_in,
 }
 import ./main { play }
 import ./people
@@ -43,6 +43,20 @@ test "staff can't give a role, or change their equals or an admin" with scenario
     for person in ann.send(Server.people.list()) {
       expect ann.send(Server.people.set_disabled(person.id, true)) fails e and e.kind is :forbidden
     }
+  })
+}
+
+test "staff are offered lower accounts to change, and an admin all but their own" with scenarios {
+  play(() => {
+    (admin, (olu, _)) = (signed_in("admin"), invited("olu", :staff))
+    _ = (joined("ann"), invited("bo", :staff), invited("cy", :admin))
+    offered = [olu, admin].map(
+      person => person.send(Server.people.list())
+        .filter(it => it.may_change)
+        .map(it => it.name)
+        .sorted()
+    )
+    expect offered == [["ann"], ["ann", "bo", "cy", "olu"]]
   })
 }
 
