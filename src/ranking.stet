@@ -115,15 +115,6 @@ fn once_each(ids: [Text]) -> List<Text> {
 // Returns the families who come first for an opening, if there wouldn't be a place left for each of
 // them once `family_id` had one.
 fn crowded_out(ahead: [Waiting], family_id: Str, opening: Opening) -> List<Text> {
-  // A family's chance never goes unnoticed to someone behind them, by way of its last place.
-  claim every other in ahead {
-    if opening.free_places == 1
-        and other.family_id != family_id
-        and has_chance_at(other, opening.session_id) {
-      result.has(other.family_id)
-    }
-  }
-
   // It names all of them if there wouldn't be a place left for each, and otherwise none.
   spec first_in_line = rivals_for(ahead, family_id, opening.session_id)
   claim if first_in_line.size > opening.free_places - 1 {
@@ -131,16 +122,6 @@ fn crowded_out(ahead: [Waiting], family_id: Str, opening: Opening) -> List<Text>
   } else {
     result.is_empty()
   }
-
-  // Nobody is held up for their own family, or for one that has no use for the session.
-  claim every named in result {
-    named != family_id and any other in ahead {
-      other.family_id == named and has_need_of(other, opening.session_id)
-    }
-  }
-
-  // Whoever comes first is never held up.
-  claim if ahead.is_empty() { result.is_empty() }
 
   in_line = line_for(ahead, opening.session_id).map(it => it.family_id)
   rivals = in_line.filter(id => id != family_id)
