@@ -1,12 +1,11 @@
 // One family, as staff see it.
-import icons { Icon }
-import ../../src/families { Details }
+import ../../src/families
 import ../../src/overview
 import ../../src/relatives
 import ../../src/ticks
 import ./family_forms { EditFamilyDialog }
 import ./layout { Shell }
-import ./parts { Change }
+import ./parts { Change, FamilyFacts }
 import ./relatives_panel { RelativesPanel }
 import ./tick_list { TickList }
 import ./visit_parts { VisitCard }
@@ -73,14 +72,4 @@ view FamilyScreen(id: Text) at "/families/{id}" in Shell {
   if @is_editing {
     <EditFamilyDialog id={id} family={@family} on.close={@is_editing = false}/>
   }
-}
-
-pub view FamilyFacts(family: Details) {
-  <p class="facts">
-    <span><Icon name={icons.user}/>"Visiting {family.prisoner} ({family.prison_number})"</span>
-    if not family.phone.is_blank() { <span><Icon name={icons.phone}/>{family.phone}</span> }
-    if not family.travel_note.is_blank() {
-      <span><Icon name={icons.bus}/>{family.travel_note}</span>
-    }
-  </p>
 }

@@ -5,8 +5,8 @@ import ../../src/account
 import ../../src/families { Details }
 import ../../src/overview { Overview }
 import ../../src/summaries { Outlook, Summary }
-import ./family_screen { FamilyFacts }
 import ./layout { Shell }
+import ./parts { FamilyFacts }
 import ./tick_list { TickList }
 import ./visit_actions { GiveBackButton }
 import ./visit_parts { VisitCard }

@@ -4,8 +4,8 @@ import widgets/toasts
 import ../../src/moves { Booking }
 import ../../src/places { Offer }
 import ../../src/summaries { Summary }
+import ./offer_parts { OfferList, TurnReason }
 import ./parts { FormButtons, FormDialog }
-import ./place_dialog { OfferText, TurnReason }
 import ./visit_parts { Deadline }
 import ./words
 
@@ -47,7 +47,14 @@ view MoveDialog(visit: Summary, seen: Booking, has_changed: Bool, on.close) {
       }
     >
       if @loaded is some(offers) {
-        <OfferList offers={offers} chosen={edit @chosen}/>
+        if not offers.is_empty() {
+          <OfferList
+            offers={offers}
+            chosen={@chosen}
+            names_rooms={true}
+            on.choose={@chosen = value}
+          />
+        }
         if @offer is some(offer) {
           if not offer.passes_over.is_empty() { <TurnReason/> }
         } else if hindrance(visit, has_changed, @chosen, offers) is some(why) {
@@ -74,21 +81,4 @@ fn hindrance(visit: Summary, has_changed: Bool, chosen: Text?, offers: [Offer]) 
   } else {
     none
   }
-}
-
-view OfferList(offers: List<Offer>, edit chosen: Text?) {
-  if offers.is_empty() { return }
-  <div class="stack" role="radiogroup" aria-label="Session">
-    for offer in offers key offer.slot.id {
-      <label class="tile">
-        <input
-          type="radio"
-          checked={@chosen == offer.slot.id}
-          on.change={@chosen = offer.slot.id}
-          aria-label={words.when_and_where(offer.slot)}
-        />
-        <OfferText offer={offer} is_suggested={false}/>
-      </label>
-    }
-  </div>
 }

@@ -1,7 +1,9 @@
 // Small views that several screens use.
+import icons { Icon }
 import locale
 import time { Date }
 import widgets/dialog
+import ../../src/families { Details }
 import ../../src/records { Reason }
 
 // An input and its label. If what's typed is refused, Stet puts the reason after the label, inside
@@ -41,6 +43,16 @@ pub view DateTile(date: Date) {
     <span>{locale.month_name(date.month, short: true)}</span>
     <b>"{date.day}"</b>
   </span>
+}
+
+pub view FamilyFacts(family: Details) {
+  <p class="facts">
+    <span><Icon name={icons.user}/>"Visiting {family.prisoner} ({family.prison_number})"</span>
+    if not family.phone.is_blank() { <span><Icon name={icons.phone}/>{family.phone}</span> }
+    if not family.travel_note.is_blank() {
+      <span><Icon name={icons.bus}/>{family.travel_note}</span>
+    }
+  </p>
 }
 
 // One line of a timeline, with when it happened and who did it.

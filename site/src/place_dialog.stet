@@ -2,9 +2,9 @@
 import widgets/toasts
 import ../../src/places { Offer }
 import ../../src/summaries { Summary }
-import ./parts { Field, FormButtons, FormDialog }
+import ./offer_parts { OfferList, TurnReason }
+import ./parts { FormButtons, FormDialog }
 import ./visit_parts { Deadline }
-import ./words
 
 // `preferred` is the session to start with, in place of the suggested one.
 pub view PlaceButton(visit: Summary, preferred: Text? = none, is_next: Bool = false) {
@@ -55,27 +55,18 @@ view PlaceForm(visit: Summary, offers: List<Offer>, preferred: Text?, on.close) 
     class="offers"
     on.submit={
       done = "The {visit.family.name} family has a place."
+      // allow(unchecked-edit): its only named field is the reason, which starts empty.
       await Server.places.give(visit.id, @chosen, form)
       toasts.show(done, kind: :success)
       on.close()
     }
   >
-    <div class="stack" role="radiogroup" aria-label="Session">
-      for choice in offers key choice.slot.id {
-        <label class="tile">
-          <input
-            type="radio"
-            checked={@chosen == choice.slot.id}
-            on.change={@chosen = choice.slot.id}
-            aria-label={words.when(choice.slot)}
-          />
-          <OfferText
-            offer={choice}
-            is_suggested={offers.size > 1 and choice.slot.id == suggested(offers)}
-          />
-        </label>
-      }
-    </div>
+    <OfferList
+      offers={offers}
+      chosen={@chosen}
+      suggested={if offers.size > 1 { suggested(offers) } else { none }}
+      on.choose={@chosen = value}
+    />
     if @offer is some(offer) {
       if not offer.passes_over.is_empty() { <TurnReason/> }
       <FormButtons accept="Give this place" on.close={on.close()}/>
@@ -86,28 +77,4 @@ view PlaceForm(visit: Summary, offers: List<Offer>, preferred: Text?, on.close) 
       <footer><button type="button" on.click={on.close()}>"Go back"</button></footer>
     }
   </form>
-}
-
-pub view TurnReason() {
-  <Field
-    label="Why go out of turn?"
-    hint="This stays on the record. Only staff can read it."
-    name="reason"
-    required
-  />
-}
-
-pub view OfferText(offer: Offer, is_suggested: Bool) {
-  <span class="lines">
-    <strong>{words.when(offer.slot)}</strong>
-    <small>"{offer.slot.room} · {words.places(offer.free_places)} free"</small>
-    if is_suggested { <span class="status success">"Suggested"</span> }
-    if offer.is_late { <span class="caution">"After their deadline"</span> }
-    if not offer.passes_over.is_empty() {
-      <span class="caution">"Goes ahead of {words.some_of(offer.passes_over)}"</span>
-    }
-    if not offer.strands.is_empty() {
-      <span class="caution">"Takes the last chance from {words.some_of(offer.strands)}"</span>
-    }
-  </span>
 }

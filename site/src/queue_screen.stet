@@ -6,12 +6,13 @@ import widgets/dialog
 import ../../src/account
 import ../../src/news { Call, Why }
 import ../../src/queue { Queue }
-import ../../src/summaries { Outlook, Summary }
+import ../../src/summaries { Summary }
 import ./closure_sessions { SessionsToCancel }
 import ./layout { Shell }
 import ./place_dialog { PlaceButton, can_be_placed }
-import ./visit_actions { ConfirmButtons }
-import ./visit_parts { Deadline, StageBadge }
+import ./visit_actions { ConfirmOrBadge }
+import ./visit_parts { Deadline }
+import ./waiting_row { WaitingRow }
 import ./words
 
 // `closure` is the day of one that has just been recorded.
@@ -120,43 +121,6 @@ view Totals(owed: Queue) {
   </dl>
 }
 
-pub view WaitingRow(turn: Int, visit: Summary, children: view()) {
-  outlook = visit.outlook else return
-
-  <li>
-    <span class="turn">"{turn}"</span>
-    <ChanceCount count={outlook.chances.size}/>
-    <div class="lines">
-      <a class="who" href="/visits/{visit.id}">"{visit.family.name} family"</a>
-      <small>
-        "{visit.family.prisoner} · "
-        <span class="whole">"Canceled {locale.date(visit.original_date)}"</span>
-      </small>
-    </div>
-    <div class="lines outlook">
-      <span class="prospect">{prospect(outlook)}</span>
-      <small><Deadline visit={visit}/></small>
-    </div>
-    <div class="act">children()</div>
-  </li>
-}
-
-view ChanceCount(count: Int) {
-  <span class="chances" class.none-left={count == 0} class.one-left={count == 1}>
-    <b>"{count}"</b>
-    if count == 1 { " chance" } else { " chances" }
-  </span>
-}
-
-fn prospect(outlook: Outlook) -> Text {
-  match outlook.prospect {
-    :in_time => "Can come on {words.any_of(outlook.chances)}"
-    :only_late => "Can only come after the deadline"
-    :no_room => "No room at the sessions they ticked"
-    :nothing_ticked => "No upcoming session ticked"
-  }
-}
-
 view BookedRow(visit: Summary) {
   slot = visit.replacement else return
 
@@ -166,10 +130,6 @@ view BookedRow(visit: Summary) {
       <small><Deadline visit={visit}/></small>
     </div>
     <a href="/sessions/{slot.id}">{words.when(slot)}</a>
-    if visit.stage is :to_confirm {
-      <div class="row"><ConfirmButtons visit={visit}/></div>
-    } else {
-      <StageBadge stage={visit.stage}/>
-    }
+    <ConfirmOrBadge visit={visit}/>
   </li>
 }

@@ -18,6 +18,10 @@ fn columns() -> List<Column> {
   ]
 }
 
+fn query_of(search: Text, filter: Text, sort: Text, page: Int, page_size: Int) -> Query {
+  Query { search, filter, sort, page, page_size }
+}
+
 view RegisterScreen(
   edit search: Text = "",
   edit filter: Text = "",
@@ -25,22 +29,9 @@ view RegisterScreen(
   edit page: Int = 1,
   edit page_size: Int = 25,
 ) at "/visits" in Shell {
-  live found = await Server.register.search(Query {
-    search: @search,
-    filter: @filter,
-    sort: @sort,
-    page: @page,
-    page_size: @page_size,
-  })
-
-  live query = Query {
-    search: @search,
-    filter: @filter,
-    sort: @sort,
-    page: @page,
-    page_size: @page_size,
-  }
-
+  // An awaited call can only use the screen's parameters, and so can't be passed `@query`.
+  live found = await Server.register.search(query_of(@search, @filter, @sort, @page, @page_size))
+  live query = query_of(@search, @filter, @sort, @page, @page_size)
   live table = data_table.table(
     @found.rows,
     line => line.id,

@@ -6,10 +6,9 @@ import ../../src/summaries { Summary }
 import ./layout { Shell }
 import ./parts { Change, ReasonButton }
 import ./place_dialog { PlaceButton }
-import ./queue_screen { WaitingRow }
 import ./session_forms { EditSessionDialog }
-import ./visit_actions { ConfirmButtons }
-import ./visit_parts { StageBadge }
+import ./visit_actions { ConfirmOrBadge }
+import ./waiting_row { WaitingRow }
 import ./words
 
 view SessionScreen(id: Text) at "/sessions/{id}" in Shell {
@@ -103,11 +102,7 @@ view FamilyList(heading: Str, visits: List<Summary>, empty: Str) {
             <small>"Visiting {visit.family.prisoner} ({visit.family.prison_number})"</small>
           </div>
           <span class="phone">{visit.family.phone}</span>
-          if visit.stage is :to_confirm {
-            <div class="row"><ConfirmButtons visit={visit}/></div>
-          } else {
-            <StageBadge stage={visit.stage}/>
-          }
+          <ConfirmOrBadge visit={visit}/>
         </li>
       }
     </ul>

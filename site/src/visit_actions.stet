@@ -5,6 +5,7 @@ import ../../src/outcomes
 import ../../src/summaries { Summary }
 import ./parts { ReasonButton }
 import ./place_dialog { PlaceButton, can_be_placed }
+import ./visit_parts { StageBadge }
 
 pub view LiaisonActions(visit: Summary) {
   live decision = calls.deciding_on(visit.standing)
@@ -33,6 +34,15 @@ pub view LiaisonActions(visit: Summary) {
     :to_confirm => {}
   }
   if can_be_placed(visit) { <PlaceButton visit={visit} is_next={true}/> }
+}
+
+// The end of a visit's row in a list, which asks how it went if that's still to be said.
+pub view ConfirmOrBadge(visit: Summary) {
+  if visit.stage is :to_confirm {
+    <div class="row"><ConfirmButtons visit={visit}/></div>
+  } else {
+    <StageBadge stage={visit.stage}/>
+  }
 }
 
 pub view ConfirmButtons(visit: Summary) {

@@ -3,9 +3,9 @@ import locale
 import ../../src/account
 import ../../src/history { Entry }
 import ../../src/moves { Booking }
-import ./family_screen { FamilyFacts }
 import ./layout { Shell }
 import ./move_dialog { MoveButton }
+import ./parts { FamilyFacts }
 import ./visit_actions { ConfirmButtons, GiveBackButton, LiaisonActions }
 import ./visit_parts { VisitCard }
 import ./words
