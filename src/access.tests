@@ -7,9 +7,11 @@ import ./fixtures {
   booking_of, cancel_session, family_edit, invited, joined, look, move_to, refusal, session_edit,
   signed_in, tick,
 }
+import ./history
 import ./main { play }
 import ./moves { Booking }
 import ./outcomes
+import ./overview
 import ./people
 import ./places
 import ./plans { Place, Proposal }
@@ -18,8 +20,6 @@ import ./roles { Role }
 import ./sessions
 import ./summaries { Standing }
 import ./ticks
-import ./overview
-import ./history
 
 // This fails if a user can see or change what's another's, or use what's only for staff. It finds
 // each export by itself.
@@ -239,7 +239,8 @@ fn try_family_work(relative: TestClient, owed: Owed, session: Text) {
   }
 }
 
-// List what a lower role may use after `except`, so that a route that's added later is refused too.
+// What a lower role may use comes after `except`, so that a route that's added later is refused
+// too.
 const only_for_admins = """
   /_calls/people/* except /_calls/people/list /_calls/people/invite /_calls/people/withdraw
   /_calls/people/set_disabled

@@ -1,15 +1,15 @@
 // The screen of a relative who is in several families.
 import test_tabs { css }
 import server/scenarios { TestClient, becomes_true }
+import ./families { Details }
 import ./fixtures {
   Owed, add_family, add_owed, add_relative, add_session, add_visit, cancel_session, signed_in, tick,
 }
 import ./main { play }
+import ./outcomes
 import ./overview
 import ./places
 import ./relatives
-import ./outcomes
-import ./families { Details }
 
 with scenarios, test_tabs
 

@@ -6,7 +6,6 @@ import ./fixtures {
   accept_invitation, add_family, add_relative, id_of, invited, joined, mailed_code, signed_in,
 }
 import ./main { play }
-import ./people
 import ./relatives
 import ./reset
 import ./roles { Role }

@@ -8,13 +8,12 @@ import ./fixtures {
   tick,
 }
 import ./main { play }
-import ./news
 import ./outcomes
 import ./people
 import ./places
 import ./plans
-import ./relatives
 import ./queue
+import ./relatives
 
 with scenarios, test_tabs
 

@@ -3,7 +3,6 @@
 //   March 11 at 14:00, and are booked in one each.
 // - Baker, Cole and Dunn are booked for March 4. Baker has no relatives. The mail to Cole's Cy and
 //   Dunn's Di was refused, and Di was then disabled.
-import calls
 import test_tabs { css }
 import server/scenarios { TestClient, move_clock, wait }
 import ./fixtures { Owed, family_edit, id_of, names_to_phone, refusal, signed_in }

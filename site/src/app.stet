@@ -18,7 +18,7 @@ import ./sessions_screen
 import ./sign_in { SignInForm }
 import ./visit_screen
 
-// The page's settings, which an ordinary app leaves as they are.
+// The page's settings, which are all the defaults.
 const config = site.Config {}
 
 // This takes a screen's place if there's no such address, or if a query that the screen awaits is

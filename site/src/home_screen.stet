@@ -11,7 +11,6 @@ import ./tick_list { TickList }
 import ./visit_actions { GiveBackButton }
 import ./visit_parts { VisitCard }
 import ./words
-import ../../src/outcomes
 
 view HomeScreen() at "/" in Shell {
   live me = await Server.account.me()
