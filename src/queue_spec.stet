@@ -39,7 +39,7 @@ pub spec fn chances_of(db: State, visit_id: Str, now: Moment) -> Int {
     .count(((id, listed)) => is_open_to(db, family_id, id, now) and listed.date <= deadline)
 }
 
-// Rule 3, with ties in every way going to the one that was recorded first.
+// Rule 3 in NOTES.md, with ties in every way going to the one that was recorded first.
 pub spec fn comes_before(db: State, first_id: Str, second_id: Str, now: Moment) -> Bool {
   (first_count, second_count) = (chances_of(db, first_id, now), chances_of(db, second_id, now))
   if first_count != second_count { return first_count < second_count }
