@@ -28,7 +28,7 @@ To go on, invite a relative from their family's screen, or staff under People. T
 
 ## Limits
 
-- **A plan may fall short where two households of one prisoner have different rooms open at one time.** For that time, it uses just the rooms of the first household in the queue that needs it, or if none does, the first that has it open. A household that lacks any of those rooms only gets the time if it's left over. Leftovers go in queue order to any visit that has no place or a later one.
+- **A plan may fall short where two households of one prisoner have different rooms open at one time.** For that time, it uses just the rooms of the first household in the queue that needs it, or if none does, the first that has it open. A household that lacks any of those rooms only gets the time if it's left over. Leftovers go in queue order to any visit that has no place or a later one, so nobody is shown "no room" while a session is still open to them.
   - Such a household can lose its place or its deadline to a family that's behind it. Another family can lose a place too, if a household takes its room when an empty one would have done. The plan doesn't point out either case, so give those places by hand first.
 - **Prison numbers only match apart from case and spaces.** A hyphen, or the letter O for a zero, makes another prisoner, who can be booked for the same time with no warning. The searches go by a number as it was typed.
 - **Families under one placeholder prison number count as one prisoner's,** so only one of them can be booked at a time. With a thousand of them, a plan misses the five seconds that NOTES.md allows it.
@@ -41,15 +41,15 @@ To go on, invite a relative from their family's screen, or staff under People. T
 
 ## What's proved
 
-The proofs are about what the server saves and replies, in calls that don't panic. They trust Stet's store and sign-in. They take as given the prison's clock, and which prison numbers match.
+The proofs are about what the server saves and replies, in calls that don't panic. They trust Stet's store and sign-in. They take as given the prison's clock, and which prison numbers match. NOTES.md says when a session is *open* and a place is *in turn*.
 
 - **Nobody is overbooked.** No session has more families than places, and a canceled one has none. No family or prisoner is given two places for one time, and a change of prison number double-books no time that's still to come.
 - **A promise isn't lost.** A visit is never deleted, and keeps its family and dates. It only stops being owed when staff confirm it after its session has started, or a liaison withdraws it. No family is owed two visits for one day.
 - **Sessions stay put.** A session's time never changes, and a canceled one never changes at all.
 - **Only the right people make changes.** Only staff change families, relatives and sessions, and only staff or a family's relatives change its ticks or give its place back. Only a liaison gives, moves or takes back a place. A place is only given at a ticked session that hasn't started.
-- **The record is kept.** Each step of a visit adds one entry, with who and when, and no entry is rewritten. So does each tick that staff change, and each change of places or of prison number.
+- **The record is kept.** One entry, with who and when, is added for each step of a visit, each tick that staff change, and each change of places or of prison number. No entry is ever rewritten.
 - **The queue is right.** It has every owed visit once, with its saved dates. Those that are waiting have their true number of chances, and the fewest come first, then the oldest cancellation, and then the first recorded.
-- **Turns are kept.** A liaison can give a waiting visit a place just when the session is open to its family, and either it's in turn or they give a reason, which is saved. The same goes for moving a visit, if its own session hasn't started and it hasn't changed since they looked. They're offered just the sessions that are open, and no other visit changes.
+- **Turns are kept.** A liaison can give a waiting visit a place just when the session is open to its family, and either it's in turn or they give a reason, which is saved. The same goes for moving a visit, if its own session hasn't started and it hasn't changed since they looked. They're offered just the sessions that they could choose, and no other visit changes.
 - **A plan is given as it was shown.** It's only accepted if the planner still yields those places, and no other visit changes. Each of its places is checked for overbooking on every call.
 - **Relatives see only their own.** Only staff and a family's relatives can read its saved details and visits. A relative is sent all of their own visits, with each booking's true day, time and room, and isn't warned off a time at which they have a place. Their history has no staff names, no reason for going out of turn, and no plan's extra wait. Their sessions are never marked "Prisoner has another visit".
 - **Marking a family as phoned** covers the news that the request names and all before it, and nothing newer or of another family.
@@ -83,7 +83,7 @@ Stet's pages are still experimental. Run `stet release`, adding `--target x86_64
 
 - HOST=0.0.0.0 serves other machines, and PORT is 8080 by default. HOSTS lists the names that people call it by, separated by commas. The server refuses any other, apart from an address or a local name such as localhost.
 - STET_BEHIND_PROXY=https says that a proxy in front of it handles TLS. With no proxy, as on a local network, set it to `none`. Passwords and cookies then travel unencrypted.
-- DATA is the folder that it saves in, which has to be on a disk that lasts. After the first start, set DATA_THERE=1, so that it won't start empty if that disk is missing. To back it up, stop the server and copy the whole folder. Never copy it while the server is running.
+- DATA is the folder that it saves in, which has to be on a disk that lasts. After the first start, set DATA_THERE=1, so that it won't start empty if that disk is missing. To back it up, stop the server and copy the whole folder. Never copy it while the server is running. A full download of Stet has `stet deploy docker` too, which adds a Dockerfile and a backup tool, `out/backup --from FOLDER --to NEW_FOLDER`.
 - TZ is the prison's time zone, such as Europe/London, or else the machine's is used. Set it before listing sessions, since each one's start is fixed then.
 - ADMIN_EMAIL and ADMIN_PASSWORD add an admin, without whom nobody can sign in to a new server. Use an address that's yours, since its mail can reset the password. If no admin can sign in, a new address adds another.
 - SMTP is the mail relay's HOST:PORT, and SMTP_LOGIN is user:password@HOST if it needs a login. MAIL_FROM is the sender's address, and SITE_URL is where a mail's links lead.
